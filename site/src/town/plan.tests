@@ -1,0 +1,18 @@
+test "no street is a dead end, so a plow never has to reverse" {
+  for street in streets {
+    expect streets.count(other => other.touches(street.from)) >= 2
+    expect streets.count(other => other.touches(street.to)) >= 2
+  }
+}
+
+test "three bridges cross the river" {
+  expect streets.count(street => street.from % columns == 6 and street.to % columns == 7) == 3
+}
+
+test "a point beside a street is nearest to that street" {
+  for id, street in streets {
+    beside = street.point_at(street.length / 2) + street.direction().perpendicular() * 10
+    expect nearest_street(beside) == id
+    expect 9.9 < street.distance_to(beside) < 10.1
+  }
+}
