@@ -1,0 +1,78 @@
+// The cheapest ways through the town. Drivers, plows and trucks all search it, with their own
+// costs.
+import ./plan { JunctionId, StreetId }
+
+pub type Cost = Int where it >= 1
+
+// What it costs to drive each street, or none if it's closed.
+pub type Costs = List<Cost?> where it.size == plan.street_count
+
+// A way to the goal: what it costs in all, and its first street, which the goal itself doesn't
+// have.
+pub data Way { cost: Int, first_street: StreetId? }
+
+// The way from each junction to one goal, or none if it's cut off. Streets run both ways, so these
+// are also the junctions that can be reached from the goal.
+pub type Routes { ways: List<Way?> } where ways.size == plan.junction_count
+
+pub fn Routes.cost_from(self, junction: JunctionId) -> Int? { @ways[junction]?.cost }
+
+pub fn Routes.reaches(self, junction: JunctionId) -> Bool { @ways[junction] is not none }
+
+pub fn Routes.next_street(self, junction: JunctionId) -> StreetId? {
+  (try @ways[junction]).first_street
+}
+
+// The streets from a junction to the goal, in order.
+pub fn Routes.path(self, start: JunctionId) -> List<StreetId> {
+  var path = List<StreetId>(), junction = start
+  while @next_street(junction) is some(street) {
+    path.push(street)
+    junction = plan.streets[street].other_end(junction)
+  }
+
+  path
+}
+
+// This is Bellman and Ford's search: it sweeps over the streets until none gives a better way.
+pub fn toward(goal: JunctionId, costs: Costs) -> Routes {
+  claim result.reaches(goal)
+  claim every id in 0..plan.street_count { is_settled(result, id, costs) }
+
+  var routes = Routes { ways: List.filled(plan.junction_count, none) }
+  routes.ways[goal] = Way { cost: 0, first_street: none }
+  loop {
+    var has_improved = false
+    for id, street in plan.streets {
+      cost = costs[id] else continue
+      if routes.improve(street.from, id, street.to, cost) { has_improved = true }
+      if routes.improve(street.to, id, street.from, cost) { has_improved = true }
+    }
+
+    if not has_improved { return routes }
+  }
+}
+
+// Sends `start` along `street` to `next`, if that's better than the way that it has.
+fn Routes.improve(
+  edit self,
+  start: JunctionId,
+  street: StreetId,
+  next: JunctionId,
+  cost: Cost,
+) -> Bool {
+  total = (@cost_from(next) else return false) + cost
+  if @cost_from(start) is some(known) and known <= total { return false }
+  @ways[start] = Way { cost: total, first_street: street }
+  true
+}
+
+// An open street leads nowhere that the search missed, and is no shortcut to either of its ends.
+pub spec fn is_settled(routes: Routes, id: StreetId, costs: Costs) -> Bool {
+  cost = costs[id] else return true
+  match (routes.cost_from(plan.streets[id].from), routes.cost_from(plan.streets[id].to)) {
+    (some(from), some(to)) => from <= to + cost and to <= from + cost
+    (none, none) => true
+    else => false
+  }
+}
