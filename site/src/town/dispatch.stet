@@ -1,0 +1,188 @@
+// The supervisor's board: which streets have priority, and which street each plow has claimed.
+import ./plan { JunctionId, StreetId }
+import ./routes { Costs, Routes }
+import ./snow { Snow }
+
+pub const plow_count = 12
+
+// Four centimeters of snow are worth a plow's visit.
+pub const worth_clearing = 400
+
+pub type PlowId = Int where 0 <= it < plow_count
+
+// What the traffic reports of a street: whether a car is stuck on it, and how many unfinished trips
+// would use it if it were clear.
+pub data Call { is_blocked: Bool = false, trips: Size = 0 }
+pub type Calls = List<Call> where it.size == plan.street_count
+
+pub type Board { pub readonly is_priority: List<Bool>, pub readonly jobs: List<StreetId?> }
+  where is_priority.size == plan.street_count and jobs.size == plow_count
+  // No two plows are ever sent to the same street.
+  claim every plow in 0..plow_count {
+    every other in 0..plow_count {
+      plow == other or @jobs[plow] is none or @jobs[plow] != @jobs[other]
+    }
+  }
+
+pub fn Board.new() -> Board {
+  Board { is_priority: List.filled(plan.street_count, false), jobs: List.filled(plow_count, none) }
+}
+
+pub fn Board.paint(edit self, street: StreetId, is_priority: Bool) {
+  @is_priority[street] = is_priority
+}
+
+// Has a plow that's at a junction give up its street and pick again, perhaps the same one. Returns
+// the street that it should drive down now, which is the one that it picked or the first on the
+// way.
+pub fn Board.assign(
+  edit self,
+  plow: PlowId,
+  at: JunctionId,
+  snow: Snow,
+  calls: Calls,
+) -> StreetId? {
+  // If any drive at all leads to an unclaimed street that needs clearing, the plow picks a street.
+  // If that street has priority, then so does the one that the plow picks.
+  claim every drive: List<StreetId> {
+    every street in 0..plan.street_count {
+      if leads_to(drive, at, street, calls) and is_waiting(old self, plow, street, snow, calls) {
+        @jobs[plow] is some(job) and (@is_priority[job] or not @is_priority[street])
+      }
+    }
+  }
+
+  claim if @jobs[plow] is some(job) { is_waiting(old self, plow, job, snow, calls) }
+  claim every other in 0..plow_count { other == plow or @jobs[other] == (old @jobs)[other] }
+  claim @is_priority == old @is_priority
+
+  @jobs[plow] = none
+  nearby = routes.toward(at, open_costs(calls))
+  prove every drive: List<StreetId> {
+    every street in 0..plan.street_count {
+      if leads_to(drive, at, street, calls) { is_within(nearby, street) }
+    }
+  } by {
+    search_finds(drive, at, street, calls, nearby)
+  }
+
+  job = try @most_urgent(nearby, snow, calls)
+  @jobs[plow] = job
+  first_street_to(job, nearby)
+}
+
+fn Board.most_urgent(self, nearby: Routes, snow: Snow, calls: Calls) -> StreetId? {
+  claim if result is some(job) { not @jobs.has(job) and needs_clearing(job, snow, calls) }
+  claim every street in 0..plan.street_count {
+    is_no_worse(self, result, street, nearby, snow, calls)
+  }
+
+  var best: StreetId? = none, best_worth = 0
+  for street in 0..plan.street_count {
+    invariant if best is some(job) { not @jobs.has(job) and needs_clearing(job, snow, calls) }
+    invariant every seen in 0..street { is_no_worse(self, best, seen, nearby, snow, calls) }
+
+    distance = nearby.cost_from(nearer_end(street, nearby)) else continue
+    if @jobs.has(street) or not needs_clearing(street, snow, calls) { continue }
+    worth = worth_of(snow.depth(street), calls[street], distance)
+    if best is some(rival) and not @outranks(street, rival, worth > best_worth) { continue }
+    (best, best_worth) = (street, worth)
+  }
+
+  best
+}
+
+fn Board.outranks(self, street: StreetId, rival: StreetId, is_worth_more: Bool) -> Bool {
+  if @is_priority[street] == @is_priority[rival] { is_worth_more } else { @is_priority[street] }
+}
+
+fn needs_clearing(street: StreetId, snow: Snow, calls: Calls) -> Bool {
+  calls[street].is_blocked or snow.depth(street) >= worth_clearing
+}
+
+// A street is worth more the deeper it is and the more trips it would free, and less the farther
+// away it is. Past 30 centimeters, more snow makes it no harder to drive.
+fn worth_of(depth: Int, call: Call, distance: Int) -> Int {
+  need = min(depth, 3000) + (if call.is_blocked { 2500 } else { 0 })
+  need * (4 + call.trips) * 100 / (max(distance, 0) + 70)
+}
+
+// A street that a stuck car blocks is no way to get anywhere else.
+pub fn open_costs(calls: Calls) -> Costs {
+  claim every street in 0..plan.street_count {
+    (result[street] is none) == calls[street].is_blocked
+  }
+
+  List.filled_by(plan.street_count, street => if calls[street].is_blocked {
+    none
+  } else {
+    some(plan.streets[street].length.to_int_clamped(1, 1000))
+  })
+}
+
+fn nearer_end(street: StreetId, nearby: Routes) -> JunctionId {
+  (from, to) = (plan.streets[street].from, plan.streets[street].to)
+  from_cost = nearby.cost_from(from) else return to
+  if nearby.cost_from(to) is some(to_cost) and to_cost < from_cost { to } else { from }
+}
+
+// The search ran toward the vehicle, so the last street of its path is the vehicle's first.
+pub fn first_street_to(street: StreetId, nearby: Routes) -> StreetId {
+  nearby.path(nearer_end(street, nearby)).last() else street
+}
+
+// ## The words of the rule, which the code above doesn't use
+
+// The street needs clearing, and no other plow has claimed it.
+spec fn is_waiting(board: Board, plow: PlowId, street: StreetId, snow: Snow, calls: Calls) -> Bool {
+  (calls[street].is_blocked or snow.depth(street) >= worth_clearing)
+    and every other in 0..plow_count { other == plow or board.jobs[other] != street }
+}
+
+// Driving these streets in turn gets from `at` to an end of `goal`, and passes no stuck car.
+spec fn leads_to(drive: [StreetId], at: JunctionId, goal: StreetId, calls: Calls) -> Bool {
+  first = drive.first() else return plan.streets[goal].touches(at)
+  plan.streets[first].touches(at)
+    and not calls[first].is_blocked
+    and leads_to(drive[1..], plan.streets[first].other_end(at), goal, calls)
+}
+
+// ## Steps of the proof
+
+spec fn is_within(nearby: Routes, street: StreetId) -> Bool {
+  nearby.reaches(plan.streets[street].from) or nearby.reaches(plan.streets[street].to)
+}
+
+// If `street` could have been picked, then something was, whose priority is as high.
+spec fn is_no_worse(
+  board: Board,
+  pick: StreetId?,
+  street: StreetId,
+  nearby: Routes,
+  snow: Snow,
+  calls: Calls,
+) -> Bool {
+  if is_within(nearby, street)
+      and not board.jobs.has(street)
+      and needs_clearing(street, snow, calls) {
+    pick is some(job) and (board.is_priority[job] or not board.is_priority[street])
+  } else {
+    true
+  }
+}
+
+// The search misses no street that a plow could drive to.
+proof fn search_finds(
+  drive: [StreetId],
+  at: JunctionId,
+  goal: StreetId,
+  calls: Calls,
+  nearby: Routes,
+) {
+  require every id in 0..plan.street_count { routes.is_settled(nearby, id, open_costs(calls)) }
+  claim if nearby.reaches(at) and leads_to(drive, at, goal, calls) { is_within(nearby, goal) }
+
+  if drive.first() is some(first) {
+    search_finds(drive[1..], plan.streets[first].other_end(at), goal, calls, nearby)
+  }
+}

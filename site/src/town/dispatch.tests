@@ -1,0 +1,55 @@
+const corner = plan.junction(1, 2)
+
+fn street_east_of(column: Int, row: Int) -> StreetId {
+  from = plan.junction(column, row)
+  plan.streets.find_where(street => street.from == from and street.to == from + 1)
+    else panic("there's no such street")
+}
+
+fn quiet() -> Calls { List.filled(plan.street_count, Call {}) }
+
+fn snow_on(depths: [(StreetId, Size)]) -> Snow {
+  var lying = Snow()
+  for (street, depth) in depths { lying.fall(snow.first_patch(street) + 7, depth) }
+  lying
+}
+
+const west = street_east_of(0, 2)
+const east = street_east_of(1, 2)
+const far = street_east_of(9, 6)
+
+test "the deeper street goes first, and the next plow takes the other" {
+  var board = Board()
+  lying = snow_on([(west, 600), (east, 900)])
+  expect [0, 1, 2].map(plow => board.assign(plow, corner, lying, quiet())) == [east, west, none]
+  expect board.jobs[..3] == [east, west, none]
+}
+
+test "a shallower street goes first if it would free more trips" {
+  var board = Board(), calls = quiet()
+  calls[west].trips = 8
+  expect board.assign(0, corner, snow_on([(west, 600), (east, 900)]), calls) == west
+}
+
+test "a far, shallow priority street goes before a near, deep and busy one" {
+  var board = Board(), calls = quiet()
+  calls[west] = Call { is_blocked: true, trips: 200 }
+  board.paint(far, true)
+  first = board.assign(0, corner, snow_on([(west, 9000), (far, 400)]), calls)
+  expect board.jobs[0] == far
+  expect first is some(street) and street != west and plan.streets[street].touches(corner)
+}
+
+test "a priority street with only a dusting can wait" {
+  var board = Board()
+  board.paint(east, true)
+  expect board.assign(0, corner, snow_on([(west, 400), (east, 399)]), quiet()) == west
+}
+
+test "with stuck cars on every bridge, a plow clears a bridge and not the priority street beyond" {
+  var board = Board(), calls = quiet()
+  for row in [1, 4, 6] { calls[street_east_of(6, row)].is_blocked = true }
+  board.paint(far, true)
+  _ = board.assign(0, corner, snow_on([(far, 2000)]), calls)
+  expect board.jobs[0] == street_east_of(6, 1)
+}
