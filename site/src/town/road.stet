@@ -1,0 +1,62 @@
+// A vehicle's place on a street.
+import shading { Vec2 }
+import ./plan { JunctionId, StreetId }
+import ./snow { PatchId }
+
+// `traveled` counts from the end that the vehicle came in by.
+pub data Place { street: StreetId, is_forward: Bool, traveled: F32 = 0 }
+
+pub fn Place.entering(street: StreetId, from: JunctionId) -> Place {
+  Place { street, is_forward: plan.streets[street].from == from }
+}
+
+pub fn Place.length(self) -> F32 { plan.streets[@street].length }
+
+pub fn Place.is_at_end(self) -> Bool { @traveled >= @length() }
+
+pub fn Place.junction_ahead(self) -> JunctionId {
+  if @is_forward { plan.streets[@street].to } else { plan.streets[@street].from }
+}
+
+// How far it is from the street's own start.
+pub fn Place.along(self) -> F32 {
+  if @is_forward { @traveled } else { @length() - @traveled }
+}
+
+pub fn Place.patch(self) -> PatchId { snow.patch_at(@street, @along()) }
+
+pub fn Place.point(self) -> Vec2 { plan.streets[@street].point_at(@along()) }
+
+pub fn Place.heading(self) -> Vec2 {
+  plan.streets[@street].direction() * (if @is_forward { 1 } else { -1 })
+}
+
+pub fn Place.turned(self) -> Place {
+  Place { street: @street, is_forward: not @is_forward, traveled: @length() - @traveled }
+}
+
+// A vehicle stops at the end of its street, until it has chosen the next.
+pub fn Place.moved(self, distance: F32) -> Place {
+  Place { ..self, traveled: min(@traveled + distance, @length()) }
+}
+
+// How far ahead a point of the same street is. It's negative once it has been passed.
+pub fn Place.distance_to(self, along: F32) -> F32 {
+  if @is_forward { along - @along() } else { @along() - along }
+}
+
+pub fn Place.shares_lane(self, other: Place) -> Bool {
+  @street == other.street and @is_forward == other.is_forward
+}
+
+// How far it is to the next of these vehicles in the same lane, or a long way if there's none.
+pub fn Place.gap_to(self, others: [Place]) -> F32 {
+  var gap: F32 = 1000
+  for other in others {
+    if @shares_lane(other) and other.traveled > @traveled {
+      gap = min(gap, other.traveled - @traveled)
+    }
+  }
+
+  gap
+}
