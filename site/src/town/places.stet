@@ -2,12 +2,13 @@
 import shading { Vec2, vec2 }
 import ./plan { StreetId }
 
-pub table Workplace | letter: u8 | title: Str {
-  hospital          | 'H'        | "Hospital"
-  school            | 'S'        | "School"
-  town_hall         | 'T'        | "Town hall"
-  mill              | 'M'        | "Mill"
-  bakery            | 'B'        | "Bakery"
+// `first_leaves` is the hour when a workplace's earliest worker sets out.
+pub table Workplace | letter: u8 | title: Str | first_leaves: F64 {
+  hospital | 'H' | "Hospital" | 4.5
+  school | 'S' | "School" | 5.2
+  town_hall | 'T' | "Town hall" | 5.3
+  mill | 'M' | "Mill" | 4.7
+  bakery | 'B' | "Bakery" | 4.2
 }
 
 pub const staff_size = 40

@@ -1,0 +1,167 @@
+// One commuter, who drives to work in the morning and home at night, if the snow allows.
+import random { Rng }
+import shading { smoothstep }
+import ./places { Address, Workplace }
+import ./plan { JunctionId, StreetId }
+import ./radio { Report }
+import ./road { Place }
+import ./snow { Snow }
+
+const top_speed: F32 = 50
+const acceleration: F32 = 45
+const following_gap: F32 = 20
+
+// This is from the middle of a plow to the middle of a car that's at its blade.
+const blade_reach: F32 = 24
+
+// A driver who has been held up for this many seconds turns around.
+const patience: F32 = 4
+
+pub type Site = home | work
+pub type State = parked(Site) | driving(Place) | stuck(Place)
+
+// `leaves` and `returns` are hours of the day. A driver who `is_cut_off` has somewhere to be and no
+// way to get there. A car that has been dug out can't bog down again for `run_up` seconds.
+pub data Driver {
+  home: Address,
+  work: Address,
+  workplace: Workplace,
+  leaves: F64,
+  returns: F64,
+  state: State = :parked(:home),
+  is_cut_off: Bool = false,
+  speed: F32 = 0,
+  held_up: F32 = 0,
+  run_up: F32 = 0,
+}
+
+// What drivers share during one step. `vehicles` is everything that one of them could run into.
+pub data Scene { seconds: F32, hour: F64, report: Report, vehicles: List<Place>, luck: Rng }
+
+pub fn Site.other(self) -> Site {
+  if self == :home { :work } else { :home }
+}
+
+pub fn Driver.goal(self, hour: F64) -> Site {
+  if @leaves <= hour < @returns { :work } else { :home }
+}
+
+pub fn Driver.address(self, site: Site) -> Address {
+  if site == :home { @home } else { @work }
+}
+
+pub fn Driver.step(edit self, edit scene: Scene, lying: Snow) {
+  claim if (old @state) is :stuck(_) { identical(self, old self) }
+
+  match @state {
+    :parked(site) => @try_leaving(site, edit scene)
+    :driving(place) if place.is_at_end() => @cross_junction(place, edit scene)
+    :driving(place) => @drive(place, edit scene, lying)
+    :stuck(_) => return
+  }
+}
+
+fn Driver.try_leaving(edit self, site: Site, edit scene: Scene) {
+  @is_cut_off = false
+  if site == @goal(scene.hour) { return }
+  start = way_out(@address(site), @address(@goal(scene.hour)), edit scene.report) else {
+    @is_cut_off = true
+    return
+  }
+
+  _ = @merge(start, edit scene)
+}
+
+// The lane to pull out into, if the whole trip is passable.
+fn way_out(from: Address, to: Address, edit report: Report) -> Place? {
+  if not report.is_open(from.street) or not report.is_open(to.street) { return none }
+  forward = Place { street: from.street, is_forward: true, traveled: from.along }
+  if from.street == to.street {
+    return if from.along < to.along { forward } else { forward.turned() }
+  }
+
+  ways = report.routes_to(entrance(to))
+  ahead = try ways.cost_from(forward.junction_ahead())
+  behind = try ways.cost_from(forward.turned().junction_ahead())
+  if ahead <= behind { forward } else { forward.turned() }
+}
+
+// The junction that's nearest to an address.
+pub fn entrance(address: Address) -> JunctionId {
+  street = plan.streets[address.street]
+  if address.along < street.length / 2 { street.from } else { street.to }
+}
+
+// Drivers choose again at every junction. One who's cut off waits there, by the curb.
+fn Driver.cross_junction(edit self, place: Place, edit scene: Scene) {
+  junction = place.junction_ahead()
+  next = next_street(junction, @address(@goal(scene.hour)), edit scene.report)
+  @is_cut_off = next is none
+  if next is some(street) and @merge(Place.entering(street, junction), edit scene) { return }
+  @speed = 0
+}
+
+fn next_street(junction: JunctionId, to: Address, edit report: Report) -> StreetId? {
+  if not report.is_open(to.street) { return none }
+  if plan.streets[to.street].touches(junction) { return to.street }
+  report.routes_to(entrance(to)).next_street(junction)
+}
+
+// Moves into a lane, unless another vehicle is right there.
+fn Driver.merge(edit self, place: Place, edit scene: Scene) -> Bool {
+  if place.moved(-following_gap / 2).gap_to(scene.vehicles) < following_gap * 1.5 { return false }
+  (@state, @held_up) = (:driving(place), 0)
+  scene.vehicles.push(place)
+  true
+}
+
+fn Driver.drive(edit self, place: Place, edit scene: Scene, lying: Snow) {
+  room = max(place.gap_to(scene.vehicles) - following_gap, 0)
+  limit = min(top_speed * radio.grip(lying, place.patch()), room * 3)
+  @speed = min(@speed + acceleration * scene.seconds, limit)
+  @held_up = if @speed < 2 { @held_up + scene.seconds } else { 0 }
+  @run_up = max(@run_up - scene.seconds, 0)
+
+  goal = @goal(scene.hour)
+  (address, distance) = (@address(goal), min(@speed * scene.seconds, room))
+  if address.street == place.street and 0 <= place.distance_to(address.along) <= distance {
+    (@state, @speed) = (:parked(goal), 0)
+  } else if scene.luck.chance(F64(@risk_of_bogging(place, lying) * scene.seconds)) {
+    (@state, @speed) = (:stuck(place), 0)
+  } else if @held_up > patience {
+    _ = @merge(place.turned(), edit scene)
+  } else {
+    @state = :driving(place.moved(distance))
+  }
+}
+
+// The chance in each second. Traffic packs the snow in a junction, so nobody bogs down there.
+fn Driver.risk_of_bogging(self, place: Place, lying: Snow) -> F32 {
+  if @run_up > 0 or not (18 < place.traveled < place.length() - 18) { return 0 }
+  0.4 * smoothstep(700, 2000, F32(lying.road[place.patch()]))
+}
+
+pub fn Driver.free(edit self) {
+  if @state is :stuck(place) { (@state, @run_up, @held_up) = (:driving(place), 5, 0) }
+}
+
+// Where the car is in other vehicles' way, if it is.
+pub fn Driver.in_lane(self) -> Place? {
+  match @state {
+    :driving(place) if not @is_cut_off => place
+    :stuck(place) => place
+    else => none
+  }
+}
+
+pub fn Driver.is_stuck_on(self, street: StreetId) -> Bool {
+  @state is :stuck(place) and place.street == street
+}
+
+// Whether the car is stuck right in front of a plow or a truck, which needs the street's full
+// width.
+pub fn Driver.blocks(self, vehicle: Place) -> Bool {
+  @state is :stuck(place)
+    and place.street == vehicle.street
+    and 0 <= vehicle.distance_to(place.along()) <= blade_reach
+}

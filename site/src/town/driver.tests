@@ -1,0 +1,85 @@
+import ./dispatch { Call }
+
+// This driver lives in the northwest, and works across the river.
+fn commuter() -> Driver {
+  Driver {
+    home: places.homes[0].address,
+    work: Workplace.school.stall(0),
+    workplace: :school,
+    leaves: 6.0,
+    returns: 17.0,
+  }
+}
+
+fn scene_at(hour: F64, lying: Snow) -> Scene {
+  report = Report(lying, List.filled(plan.street_count, Call {}))
+  Scene { seconds: 0.1, hour, report, vehicles: [], luck: random.new(1) }
+}
+
+fn bury(edit lying: Snow, street: StreetId, depth: Size) {
+  for k in 0..snow.patches_per_street { lying.fall(snow.first_patch(street) + k, depth) }
+}
+
+// Returns the streets that the car was on.
+fn commute(edit driver: Driver, scene: Scene, lying: Snow) -> Set<StreetId> {
+  var used = Set<StreetId>(), shared = copy scene
+  for _ in 0..900 {
+    shared.vehicles = scene.vehicles
+    driver.step(edit shared, lying)
+    if driver.in_lane() is some(place) { used.add(place.street) }
+  }
+
+  used
+}
+
+const north_bridge = plan.nearest_street(plan.bend(6.5, 1))
+const middle_bridge = plan.nearest_street(plan.bend(6.5, 4))
+const south_bridge = plan.nearest_street(plan.bend(6.5, 6))
+
+test "a driver sleeps, goes to work by the nearest bridge, and comes home" {
+  var driver = commuter()
+  expect commute(edit driver, scene_at(5.9, Snow()), Snow()).size == 0
+  expect commute(edit driver, scene_at(6.0, Snow()), Snow()).has(north_bridge)
+  expect driver.state == :parked(:work)
+  _ = commute(edit driver, scene_at(17.0, Snow()), Snow())
+  expect driver.state == :parked(:home)
+}
+
+test "a driver waits at home while the bridges are buried, and takes the first that's cleared" {
+  var driver = commuter(), lying = Snow()
+  for bridge in [north_bridge, middle_bridge, south_bridge] { bury(edit lying, bridge, 1501) }
+  _ = commute(edit driver, scene_at(7.0, lying), lying)
+  expect driver.state == :parked(:home) and driver.is_cut_off
+
+  for k in 0..snow.patches_per_street { lying.scrape(snow.first_patch(south_bridge) + k) }
+  expect commute(edit driver, scene_at(7.0, lying), lying).has(south_bridge)
+  expect driver.state == :parked(:work) and not driver.is_cut_off
+}
+
+test "a driver bogs down in snow that the radio hadn't heard of, and drives on when freed" {
+  var driver = commuter(), lying = Snow()
+  for street in 0..plan.street_count { bury(edit lying, street, 2500) }
+  _ = commute(edit driver, scene_at(7.0, Snow()), lying)
+  expect driver.state is :stuck(_)
+
+  _ = commute(edit driver, scene_at(7.0, Snow()), Snow())
+  expect driver.state is :stuck(_)
+  driver.free()
+  _ = commute(edit driver, scene_at(7.0, Snow()), Snow())
+  expect driver.state == :parked(:work)
+}
+
+test "a driver stops behind a stuck car, and then turns back and goes around it" {
+  eastward = Place { street: north_bridge, is_forward: true }
+  var driver = Driver { ..commuter(), state: :driving(eastward) }
+  var calls = List.filled(plan.street_count, Call {})
+  calls[north_bridge].is_blocked = true
+  scene = Scene {
+    ..scene_at(7.0, Snow()),
+    report: Report(Snow(), calls),
+    vehicles: [eastward.moved(60)],
+  }
+
+  expect commute(edit driver, scene, Snow()).has(middle_bridge)
+  expect driver.state == :parked(:work)
+}

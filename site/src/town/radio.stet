@@ -1,0 +1,46 @@
+// What drivers hear on the radio: which streets are passable, and how slow each one is.
+import shading { mix, saturate }
+import ./dispatch { Calls }
+import ./plan { JunctionId, StreetId }
+import ./routes { Cost, Costs, Routes }
+import ./snow { Snow }
+
+// Nobody drives into more than 15 centimeters on purpose.
+pub const impassable = 1500
+
+// Many drivers share a goal, so each search is kept until the next report.
+pub type Report { costs: Costs, searches: Map<JunctionId, Routes> = Map() }
+
+pub fn Report.new(lying: Snow, calls: Calls) -> Report {
+  Report {
+    costs: List.filled_by(plan.street_count, street => {
+      is_closed = calls[street].is_blocked or lying.depth(street) > impassable
+      if is_closed { none } else { some(cost_of(street, lying)) }
+    }),
+  }
+}
+
+// The town as it could be with a little plowing, where a closed street is only a costly one. Its
+// routes show which streets are holding people up.
+pub fn Report.with_nothing_closed(self) -> Report {
+  Report { costs: @costs.map(cost => some(cost else 700)) }
+}
+
+// Drivers fear deep snow more than it slows them, so a cleared street is worth a long detour.
+fn cost_of(street: StreetId, lying: Snow) -> Cost {
+  fear = 1 + F32(lying.depth(street)) / 450
+  (plan.streets[street].length * fear).to_int_clamped(1, 10_000)
+}
+
+// The share of its speed that a car keeps on a patch. Tall banks narrow the street, and slow it too.
+pub fn grip(lying: Snow, patch: snow.PatchId) -> F32 {
+  mix(1, 0.4, saturate(F32(lying.road[patch]) / impassable))
+    * mix(1, 0.7, saturate(F32(lying.bank[patch]) / 10_000))
+}
+
+pub fn Report.is_open(self, street: StreetId) -> Bool { @costs[street] is not none }
+
+pub fn Report.routes_to(edit self, goal: JunctionId) -> edit Routes {
+  if not @searches.has(goal) { @searches[goal] = routes.toward(goal, @costs) }
+  @searches.get(goal) else panic("it was just added")
+}

@@ -1,0 +1,114 @@
+// All the town's drivers. Other modules can't change one, except to free a car that's stuck.
+import random { Rng }
+import ./dispatch { Call, Calls }
+import ./driver { Driver, Scene }
+import ./places { Workplace }
+import ./plan { JunctionId, StreetId }
+import ./radio { Report }
+import ./road { Place }
+import ./snow { Snow }
+
+const seconds_per_report: F32 = 1
+
+// Plows count the trips that will start within this many hours.
+const foresight = 0.75
+
+// `trips` is how many unfinished trips want each street.
+pub type Traffic {
+  pub readonly drivers: List<Driver>,
+  trips: List<Size>,
+  scene: Scene,
+  report_age: F32 = seconds_per_report,
+} where trips.size == plan.street_count
+
+pub fn Traffic.new(seed: Int) -> Traffic {
+  var luck = random.new(seed), homes = places.homes
+  luck.shuffle(edit homes)
+  var drivers = List<Driver>()
+  for number, home in homes {
+    workplace = Workplace.all[number / places.staff_size]
+    drivers.push(Driver {
+      home: home.address,
+      work: workplace.stall(number % places.staff_size),
+      workplace,
+      leaves: workplace.first_leaves + luck.float() * 2.4,
+      returns: 16.0 + luck.float() * 2.2,
+    })
+  }
+
+  report = Report(Snow(), List.filled(plan.street_count, Call {}))
+  scene = Scene { seconds: 0, hour: 0.0, report, vehicles: [], luck }
+  Traffic { drivers, trips: List.filled(plan.street_count, 0), scene }
+}
+
+// `obstacles` are the plows and trucks, which cars have to follow.
+pub fn Traffic.step(edit self, seconds: F32, hour: F64, lying: Snow, obstacles: [Place]) {
+  // Nothing that drivers do, and no passing of time, moves a stuck car.
+  claim @drivers.size == old @drivers.size
+  claim every number, before in old @drivers {
+    if before.state is :stuck(_) { identical(@drivers[number], before) }
+  }
+
+  @report_age += seconds
+  if @report_age >= seconds_per_report {
+    @scene.report = Report(lying, @calls())
+    @trips = count_trips(@drivers, hour, @scene.report.with_nothing_closed())
+    @report_age = 0
+  }
+
+  (@scene.seconds, @scene.hour) = (seconds, hour)
+  @scene.vehicles = @drivers.filter_map(each => each.in_lane()) + obstacles
+  for edit each in @drivers { each.step(edit @scene, lying) }
+}
+
+fn count_trips(drivers: [Driver], hour: F64, take hopeful: Report) -> List<Size> {
+  claim result.size == plan.street_count
+
+  var trips: List<Size> = List.filled(plan.street_count, 0)
+  for each in drivers {
+    for street in streets_wanted(each, hour, edit hopeful) { trips[street] += 1 }
+  }
+
+  trips
+}
+
+// The rest of the trip that a driver is on, or is about to start.
+fn streets_wanted(each: Driver, hour: F64, edit hopeful: Report) -> Set<StreetId> {
+  (goal, street, junction) = match each.state {
+    :parked(site) if each.goal(hour) == site and each.goal(hour + foresight) == site => return Set()
+    :parked(site) => (site.other(), each.address(site).street, driver.entrance(each.address(site)))
+    :driving(place) | :stuck(place) => (each.goal(hour), place.street, place.junction_ahead())
+  }
+
+  address = each.address(goal)
+  Set.of(hopeful.routes_to(driver.entrance(address)).path(junction) + [street, address.street])
+}
+
+pub fn Traffic.calls(self) -> Calls {
+  claim every street in 0..plan.street_count {
+    result[street].is_blocked == @drivers.any(each => each.is_stuck_on(street))
+  }
+
+  List.filled_by(plan.street_count, street => Call {
+    is_blocked: @drivers.any(each => each.is_stuck_on(street)),
+    trips: @trips[street],
+  })
+}
+
+// The number of a driver who's stuck just ahead of a vehicle, in either lane.
+pub fn Traffic.stuck_ahead_of(self, place: Place) -> Size? {
+  claim if result is some(number) { number < @drivers.size and @drivers[number].blocks(place) }
+  claim (result is none) == not @drivers.any(each => each.blocks(place))
+
+  @drivers.find_where(each => each.blocks(place))
+}
+
+pub fn Traffic.free(edit self, number: Size) {
+  require number < @drivers.size
+  claim @drivers.size == old @drivers.size and @drivers[number].state is not :stuck(_)
+  claim every other, before in old @drivers {
+    other == number or identical(@drivers[other], before)
+  }
+
+  @drivers[number].free()
+}

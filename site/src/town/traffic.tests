@@ -1,0 +1,42 @@
+import ./tally
+
+fn drive(edit traffic: Traffic, seconds: u8, hour: F64, lying: Snow) {
+  for _ in 0..Int(seconds) * 10 { traffic.step(0.1, hour, lying, []) }
+}
+
+fn snow_everywhere(depth: Size) -> Snow {
+  var lying = Snow()
+  for patch in 0..snow.patch_count { lying.fall(patch, depth) }
+  lying
+}
+
+test "on clear streets everyone reaches work, even if they all leave at once" {
+  var traffic = Traffic(1)
+  drive(edit traffic, 120, 8.5, Snow())
+  expect Workplace.all.map(place => tally.arrivals(traffic.drivers, place)) == [40, 40, 40, 40, 40]
+  expect traffic.calls().all(call => call == Call {})
+}
+
+test "a buried town stays home, and its trips call for the bridges" {
+  var traffic = Traffic(1)
+  drive(edit traffic, 2, 8.5, snow_everywhere(2000))
+  expect tally.count(traffic.drivers, :cut_off) == 200
+
+  river = plan.size.x * 0.59
+  crossing = traffic.drivers.count(each => (each.home.spot.x < river) != (each.work.spot.x < river))
+  bridges = [1, 4, 6].map(row => plan.nearest_street(plan.bend(6.5, F32(row))))
+  expect bridges.sum(bridge => traffic.calls()[bridge].trips) == crossing
+}
+
+test "a stuck car blocks its street, and is still there when the snow has gone" {
+  var traffic = Traffic(1)
+  drive(edit traffic, 20, 6.0, snow_everywhere(1450))
+  stuck = traffic.drivers.filter(each => each.state is :stuck(_))
+  expect stuck.size > 10 and tally.count(traffic.drivers, :stuck) == stuck.size
+
+  drive(edit traffic, 20, 18.0, Snow())
+  expect traffic.drivers.filter(each => each.state is :stuck(_)) == stuck
+  for each in stuck {
+    expect each.in_lane() is some(place) and traffic.calls()[place.street].is_blocked
+  }
+}
