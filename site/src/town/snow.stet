@@ -1,5 +1,5 @@
 // Where all the snow is. Other modules can only move it through these methods, so none of them can
-// make any or lose any. A unit is a kilogram, and a hundred of them lie a centimeter deep on a
+// make any or lose any. A unit is a shovelful, and a hundred of them lie a centimeter deep on a
 // patch.
 import ./plan { StreetId }
 

@@ -1,0 +1,81 @@
+// The twelve plows. A blade is always down, so a plow also clears the streets on its way.
+import shading { mix, saturate }
+import ./dispatch { Board, PlowId }
+import ./plan
+import ./road { Place }
+import ./snow { Snow }
+import ./traffic { Traffic }
+
+const top_speed: F32 = 38
+const speed_in_drifts: F32 = 20
+const following_gap: F32 = 30
+pub const seconds_to_dig: F32 = 3.5
+
+// `dug` is how many seconds the crew has spent digging out the car that's at the blade.
+pub data Plow { id: PlowId, place: Place, speed: F32 = 0, dug: F32 = 0 }
+
+// The night shift is already out, and spread over the town.
+pub fn fleet() -> List<Plow> {
+  List.filled_by(dispatch.plow_count, id => Plow {
+    id,
+    place: Place {
+      street: id * plan.street_count / dispatch.plow_count + 4,
+      is_forward: id % 2 == 0,
+    },
+  })
+}
+
+// `others` are the plows that it could run into.
+pub fn Plow.step(
+  edit self,
+  seconds: F32,
+  others: [Place],
+  edit board: Board,
+  edit lying: Snow,
+  edit cars: Traffic,
+) {
+  // It only frees a car that's at its blade, and it doesn't move while one is.
+  claim cars.drivers.size == old cars.drivers.size
+  claim every number, before in old cars.drivers {
+    before.blocks(old @place) or identical(cars.drivers[number], before)
+  }
+
+  claim if (old cars.drivers).any(each => each.blocks(old @place)) { identical(@place, old @place) }
+
+  if cars.stuck_ahead_of(@place) is some(number) {
+    @dig_out(number, seconds, edit lying, edit cars)
+  } else if @place.is_at_end() {
+    @choose_street(edit board, lying, cars)
+  } else {
+    @push_on(seconds, others, edit lying)
+  }
+}
+
+// The crew shovels the stretch from the plow to just past the car into the bank.
+fn Plow.dig_out(edit self, number: Size, seconds: F32, edit lying: Snow, edit cars: Traffic) {
+  (@speed, @dug) = (0, @dug + seconds)
+  if @dug < seconds_to_dig { return }
+  for paces in 0..=36 by 4 { lying.scrape(@place.moved(F32(paces)).patch()) }
+  cars.free(number)
+  @dug = 0
+}
+
+// With nothing to clear, the plow waits at the junction.
+fn Plow.choose_street(edit self, edit board: Board, lying: Snow, cars: Traffic) {
+  junction = @place.junction_ahead()
+  match board.assign(@id, junction, lying, cars.calls()) {
+    some(street) => @place = Place.entering(street, junction)
+    none => @speed = 0
+  }
+}
+
+fn Plow.push_on(edit self, seconds: F32, others: [Place], edit lying: Snow) {
+  drag = saturate(F32(@snow_at_blade(lying)) / 1500)
+  room = max(@place.gap_to(others) - following_gap, 0)
+  @speed = min(min(@speed + 30 * seconds, mix(top_speed, speed_in_drifts, drag)), room * 3)
+  @dug = 0
+  lying.scrape(@place.patch())
+  @place = @place.moved(@speed * seconds)
+}
+
+pub fn Plow.snow_at_blade(self, lying: Snow) -> Int { lying.road[@place.moved(10).patch()] }

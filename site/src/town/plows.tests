@@ -1,0 +1,37 @@
+fn buried() -> Snow {
+  var lying = Snow()
+  for patch in 0..snow.patch_count { lying.fall(patch, 1450) }
+  lying
+}
+
+test "a plow moves all of a street's snow into its banks, and then claims another" {
+  var plow = Plow { id: 3, place: Place { street: 20, is_forward: false } }
+  var board = Board(), lying = buried(), cars = Traffic(1)
+  while plow.place.street == 20 { plow.step(0.1, [], edit board, edit lying, edit cars) }
+  expect lying.depth(20) == 0 and lying.banked(20) == 1450 * 16 and lying.bank.sum() == 1450 * 16
+  expect board.jobs[3] == plow.place.street
+}
+
+test "a stuck car stops a plow until the crew has dug it out" {
+  var board = Board(), lying = buried(), cars = Traffic(1)
+  while not cars.drivers.any(each => each.state is :stuck(_)) { cars.step(0.1, 6.0, lying, []) }
+  number = cars.drivers.find_where(each => each.state is :stuck(_)) else panic("one is stuck")
+  car = cars.drivers[number].in_lane() else panic("it's on the road")
+
+  var plow = Plow { id: 0, place: Place { ..car, traveled: 0 } }, steps_stopped = 0
+  while cars.drivers[number].state is :stuck(_) {
+    plow.step(0.125, [], edit board, edit lying, edit cars)
+    expect plow.place.street == car.street and plow.place.traveled < car.traveled - 17
+    if plow.speed == 0 { steps_stopped += 1 }
+  }
+
+  expect steps_stopped == 28 and lying.road[car.patch()] == 0
+}
+
+test "a plow keeps its distance behind another" {
+  var plow = Plow { id: 0, place: Place { street: 20, is_forward: true } }
+  var board = Board(), lying = Snow(), cars = Traffic(1)
+  ahead = plow.place.moved(70)
+  for _ in 0..100 { plow.step(0.1, [ahead], edit board, edit lying, edit cars) }
+  expect 39 < plow.place.traveled <= 40
+}
