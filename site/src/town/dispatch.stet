@@ -5,8 +5,8 @@ import ./snow { Snow }
 
 pub const plow_count = 12
 
-// Four centimeters of snow are worth a plow's visit.
-pub const worth_clearing = 400
+// Five centimeters of snow are worth a plow's visit.
+pub const worth_clearing = 500
 
 pub type PlowId = Int where 0 <= it < plow_count
 
@@ -68,7 +68,7 @@ pub fn Board.assign(
 
   job = try @most_urgent(nearby, snow, calls)
   @jobs[plow] = job
-  first_street_to(job, nearby)
+  nearby.first_street_to(job)
 }
 
 fn Board.most_urgent(self, nearby: Routes, snow: Snow, calls: Calls) -> StreetId? {
@@ -82,7 +82,7 @@ fn Board.most_urgent(self, nearby: Routes, snow: Snow, calls: Calls) -> StreetId
     invariant if best is some(job) { not @jobs.has(job) and needs_clearing(job, snow, calls) }
     invariant every seen in 0..street { is_no_worse(self, best, seen, nearby, snow, calls) }
 
-    distance = nearby.cost_from(nearer_end(street, nearby)) else continue
+    distance = nearby.cost_to_street(street) else continue
     if @jobs.has(street) or not needs_clearing(street, snow, calls) { continue }
     worth = worth_of(snow.depth(street), calls[street], distance)
     if best is some(rival) and not @outranks(street, rival, worth > best_worth) { continue }
@@ -118,17 +118,6 @@ pub fn open_costs(calls: Calls) -> Costs {
   } else {
     some(plan.streets[street].length.to_int_clamped(1, 1000))
   })
-}
-
-fn nearer_end(street: StreetId, nearby: Routes) -> JunctionId {
-  (from, to) = (plan.streets[street].from, plan.streets[street].to)
-  from_cost = nearby.cost_from(from) else return to
-  if nearby.cost_from(to) is some(to_cost) and to_cost < from_cost { to } else { from }
-}
-
-// The search ran toward the vehicle, so the last street of its path is the vehicle's first.
-pub fn first_street_to(street: StreetId, nearby: Routes) -> StreetId {
-  nearby.path(nearer_end(street, nearby)).last() else street
 }
 
 // ## The words of the rule, which the code above doesn't use

@@ -35,7 +35,7 @@ test "a far, shallow priority street goes before a near, deep and busy one" {
   var board = Board(), calls = quiet()
   calls[west] = Call { is_blocked: true, trips: 200 }
   board.paint(far, true)
-  first = board.assign(0, corner, snow_on([(west, 9000), (far, 400)]), calls)
+  first = board.assign(0, corner, snow_on([(west, 9000), (far, 500)]), calls)
   expect board.jobs[0] == far
   expect first is some(street) and street != west and plan.streets[street].touches(corner)
 }
@@ -43,7 +43,7 @@ test "a far, shallow priority street goes before a near, deep and busy one" {
 test "a priority street with only a dusting can wait" {
   var board = Board()
   board.paint(east, true)
-  expect board.assign(0, corner, snow_on([(west, 400), (east, 399)]), quiet()) == west
+  expect board.assign(0, corner, snow_on([(west, 500), (east, 499)]), quiet()) == west
 }
 
 test "with stuck cars on every bridge, a plow clears a bridge and not the priority street beyond" {

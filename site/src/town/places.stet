@@ -3,12 +3,12 @@ import shading { Vec2, vec2 }
 import ./plan { StreetId }
 
 // `first_leaves` is the hour when a workplace's earliest worker sets out.
-pub table Workplace | letter: u8 | title: Str | first_leaves: F64 {
-  hospital | 'H' | "Hospital" | 4.5
-  school | 'S' | "School" | 5.2
-  town_hall | 'T' | "Town hall" | 5.3
-  mill | 'M' | "Mill" | 4.7
-  bakery | 'B' | "Bakery" | 4.2
+pub table Workplace | letter: u8 | title: Str  | first_leaves: F64 {
+  hospital          | 'H'        | "Hospital"  | 4.5
+  school            | 'S'        | "School"    | 5.2
+  town_hall         | 'T'        | "Town hall" | 5.3
+  mill              | 'M'        | "Mill"      | 4.7
+  bakery            | 'B'        | "Bakery"    | 4.2
 }
 
 pub const staff_size = 40

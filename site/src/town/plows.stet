@@ -1,6 +1,7 @@
 // The twelve plows. A blade is always down, so a plow also clears the streets on its way.
 import shading { mix, saturate }
 import ./dispatch { Board, PlowId }
+import ./driver { Driver }
 import ./plan
 import ./road { Place }
 import ./snow { Snow }
@@ -25,8 +26,33 @@ pub fn fleet() -> List<Plow> {
   })
 }
 
-// `others` are the plows that it could run into.
-pub fn Plow.step(
+// `others` are the plows that one could run into.
+pub fn step_all(
+  edit plows: List<Plow>,
+  seconds: F32,
+  others: [Place],
+  edit board: Board,
+  edit lying: Snow,
+  edit cars: Traffic,
+) {
+  claim frees_only_at_blades(old plows, old cars.drivers, cars.drivers)
+
+  for id in 0..plows.size {
+    invariant frees_only_at_blades(old plows, old cars.drivers, cars.drivers)
+    invariant plows.size == old plows.size
+    invariant every later in id..plows.size { identical(plows[later], (old plows)[later]) }
+
+    plows[id].step(seconds, others, edit board, edit lying, edit cars)
+  }
+}
+
+spec fn frees_only_at_blades(plows: [Plow], before: [Driver], after: [Driver]) -> Bool {
+  after.size == before.size and every number, car in before {
+    identical(after[number], car) or plows.any(plow => car.blocks(plow.place))
+  }
+}
+
+fn Plow.step(
   edit self,
   seconds: F32,
   others: [Place],

@@ -32,7 +32,8 @@ fn cost_of(street: StreetId, lying: Snow) -> Cost {
   (plan.streets[street].length * fear).to_int_clamped(1, 10_000)
 }
 
-// The share of its speed that a car keeps on a patch. Tall banks narrow the street, and slow it too.
+// The share of its speed that a car keeps on a patch. Tall banks narrow the street, and slow it
+// too.
 pub fn grip(lying: Snow, patch: snow.PatchId) -> F32 {
   mix(1, 0.4, saturate(F32(lying.road[patch]) / impassable))
     * mix(1, 0.7, saturate(F32(lying.bank[patch]) / 10_000))

@@ -34,6 +34,19 @@ pub fn Routes.path(self, start: JunctionId) -> List<StreetId> {
   path
 }
 
+// The next two are for a search toward a vehicle, which finds its way to every street at once.
+pub fn Routes.cost_to_street(self, street: StreetId) -> Int? { @cost_from(@nearer_end(street)) }
+
+pub fn Routes.first_street_to(self, street: StreetId) -> StreetId {
+  @path(@nearer_end(street)).last() else street
+}
+
+fn Routes.nearer_end(self, street: StreetId) -> JunctionId {
+  (from, to) = (plan.streets[street].from, plan.streets[street].to)
+  from_cost = @cost_from(from) else return to
+  if @cost_from(to) is some(to_cost) and to_cost < from_cost { to } else { from }
+}
+
 // This is Bellman and Ford's search: it sweeps over the streets until none gives a better way.
 pub fn toward(goal: JunctionId, costs: Costs) -> Routes {
   claim result.reaches(goal)

@@ -3,11 +3,11 @@ import ./driver { Driver }
 import ./places { Workplace }
 
 pub table Status | label: Str {
-  at_work     | "At work"
-  on_the_road | "On the road"
-  stuck       | "Stuck"
-  cut_off     | "Snowed in"
-  at_home     | "At home"
+  at_work        | "At work"
+  on_the_road    | "On the road"
+  stuck          | "Stuck"
+  cut_off        | "Snowed in"
+  at_home        | "At home"
 }
 
 pub fn status_of(each: Driver) -> Status {
@@ -33,8 +33,12 @@ pub fn arrivals(drivers: [Driver], workplace: Workplace) -> Size {
 
 // The tally counts each driver exactly once.
 pub proof fn adds_up(drivers: [Driver]) {
-  claim drivers.size == count(drivers, :at_work) + count(drivers, :on_the_road)
-    + count(drivers, :stuck) + count(drivers, :cut_off) + count(drivers, :at_home)
+  claim drivers.size
+    == count(drivers, :at_work)
+      + count(drivers, :on_the_road)
+      + count(drivers, :stuck)
+      + count(drivers, :cut_off)
+      + count(drivers, :at_home)
 
   if not drivers.is_empty() { adds_up(drivers[1..]) }
 }

@@ -31,7 +31,7 @@ pub fn Traffic.new(seed: Int) -> Traffic {
       home: home.address,
       work: workplace.stall(number % places.staff_size),
       workplace,
-      leaves: workplace.first_leaves + luck.float() * 2.4,
+      leaves: workplace.first_leaves + luck.float() * 2.7,
       returns: 16.0 + luck.float() * 2.2,
     })
   }
@@ -102,6 +102,8 @@ pub fn Traffic.stuck_ahead_of(self, place: Place) -> Size? {
 
   @drivers.find_where(each => each.blocks(place))
 }
+
+pub fn Traffic.gap_ahead_of(self, place: Place) -> F32 { place.gap_to(@scene.vehicles) }
 
 pub fn Traffic.free(edit self, number: Size) {
   require number < @drivers.size

@@ -9,8 +9,8 @@ pub const cloud_count = 4
 pub const cloud_lift = vec2(0, -62)
 
 // These are in units of snow for each patch and second.
-const flurry: F32 = 4
-const heaviest: F32 = 100
+const flurry: F32 = 8
+const heaviest: F32 = 140
 
 const wind_speed: F32 = 9
 

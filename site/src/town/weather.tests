@@ -10,8 +10,8 @@ test "snow piles up under a cloud, and only dusts the rest of the town" {
   }
 
   blow(edit weather, edit lying, 10)
-  expect 800 <= lying.depth(plan.nearest_street(near)) <= 1040
-  expect lying.depth(plan.nearest_street(far)) == 40
+  expect 1200 <= lying.depth(plan.nearest_street(near)) <= 1480
+  expect lying.depth(plan.nearest_street(far)) == 80
 }
 
 test "a cloud rests where it's put, and then the wind takes it back" {

@@ -1,0 +1,78 @@
+// The whole town, and the order in which its parts move.
+import shading { Vec2 }
+import ./day { Day }
+import ./dispatch { Board }
+import ./plan { StreetId }
+import ./plows { Plow }
+import ./snow { Amount, Snow }
+import ./tally
+import ./traffic { Traffic }
+import ./trucks { Truck }
+import ./weather { CloudId, Weather }
+
+// In a longer step, a plow could skip a patch.
+pub const longest_step: F32 = 0.1
+
+// `dumped` is how much the trucks have tipped. `mornings` has how many people were at work by nine
+// on each day so far.
+pub type Town {
+  pub readonly day: Day = Day {},
+  pub readonly weather: Weather,
+  pub readonly snow: Snow,
+  pub readonly board: Board,
+  pub readonly traffic: Traffic,
+  pub readonly plows: List<Plow>,
+  pub readonly trucks: List<Truck>,
+  pub readonly dumped: Amount = 0,
+  pub readonly mornings: List<Size> = [],
+}
+
+// It has been snowing since the evening, and the plows have only just come out.
+pub fn Town.new(seed: Int) -> Town {
+  var lying = Snow(), storm = Weather()
+  for patch in 0..snow.patch_count { lying.fall(patch, 900) }
+  storm.step(8, edit lying)
+  Town {
+    weather: storm,
+    snow: lying,
+    board: Board(),
+    traffic: Traffic(seed),
+    plows: plows.fleet(),
+    trucks: trucks.fleet(),
+  }
+}
+
+pub fn Town.paint(edit self, street: StreetId, is_priority: Bool) {
+  @board.paint(street, is_priority)
+}
+
+pub fn Town.put_cloud(edit self, id: CloudId, at: Vec2) { @weather.put(id, at) }
+
+pub fn Town.run(edit self, seconds: F32) {
+  steps = (seconds / longest_step).ceil().to_int_clamped()
+  for _ in 0..steps { @step(seconds / F32(steps)) }
+}
+
+fn Town.step(edit self, seconds: F32) {
+  // A stuck car stays just as it is, unless a plow has come right up to it.
+  claim @traffic.drivers.size == old @traffic.drivers.size
+  claim every number, before in old @traffic.drivers {
+    if before.state is :stuck(_) and not (old @plows).any(plow => before.blocks(plow.place)) {
+      identical(@traffic.drivers[number], before)
+    }
+  }
+
+  @day.step(seconds)
+  @weather.step(seconds, edit @snow)
+
+  // A plow that's waiting at a junction is in nobody's way.
+  plowing = @plows.map(plow => plow.place).filter(place => not place.is_at_end())
+  hauling = @trucks.map(truck => truck.place).filter(place => not place.is_at_end())
+  plows.step_all(edit @plows, seconds, plowing, edit @board, edit @snow, edit @traffic)
+  @traffic.step(seconds, @day.hour(), @snow, plowing + hauling)
+  for edit truck in @trucks { @dumped += truck.step(seconds, edit @snow, @traffic) }
+
+  if @mornings.size < @day.mornings_over() {
+    @mornings.push(tally.count(@traffic.drivers, :at_work))
+  }
+}

@@ -1,0 +1,97 @@
+import random
+import shading { vec2 }
+
+// The junctions that a plow can get to, found without the search that plows use.
+fn within_reach(town: Town, start: plan.JunctionId) -> Set<plan.JunctionId> {
+  var reached = Set.of([start]), size_before = 0
+  while reached.size > size_before {
+    size_before = reached.size
+    for id, street in plan.streets {
+      if (reached.has(street.from) or reached.has(street.to)) and not is_blocked(town, id) {
+        reached.add(street.from)
+        reached.add(street.to)
+      }
+    }
+  }
+
+  reached
+}
+
+fn is_blocked(town: Town, street: StreetId) -> Bool {
+  town.traffic.drivers.any(each => each.state is :stuck(place) and place.street == street)
+}
+
+// If a plow has just picked an ordinary street, no priority street was left waiting for it. Plows
+// pick one after another in a step, so this only blames a street that waited all through it.
+fn expect_fair_pick(before: Town, after: Town, plow: Plow) {
+  job = after.board.jobs[plow.id] else return
+  if after.board.is_priority[job] or not plow.place.is_at_end() { return }
+  if after.plows[plow.id].place.is_at_end() { return }
+  reached = within_reach(before, plow.place.junction_ahead())
+  for id, street in plan.streets {
+    if not after.board.is_priority[id] or not (reached.has(street.from) or reached.has(street.to)) {
+      continue
+    }
+
+    is_claimed =
+      after.board.jobs.has(id) or (before.board.jobs.has(id) and before.board.jobs[plow.id] != id)
+    expect is_claimed
+      or [before, after].any(town => town.snow.depth(id) < 500 and not is_blocked(town, id))
+  }
+}
+
+fn expect_no_plow_passed_a_stuck_car(before: Town, after: Town) {
+  for each in before.traffic.drivers {
+    :stuck(car) = each.state else continue
+    for plow in before.plows {
+      now = after.plows[plow.id].place
+      if plow.place.street != car.street or not now.shares_lane(plow.place) { continue }
+      expect not (now.distance_to(car.along()) < 0 <= plow.place.distance_to(car.along()))
+    }
+  }
+}
+
+fn watch(edit town: Town, steps: Size) {
+  for _ in 0..steps {
+    before = copy town
+    town.step(longest_step)
+    for plow in before.plows { expect_fair_pick(before, town, plow) }
+    expect_no_plow_passed_a_stuck_car(before, town)
+    expect town.snow.hauled == town.dumped + town.trucks.sum(truck => truck.load)
+  }
+}
+
+test "the rules hold all morning, while the supervisor paints and drags at random" {
+  set_time_limit(120s)
+  seed = each(1, 2, 3)
+  var town = Town(seed), luck = random.new(seed)
+  for _ in 0..90 {
+    town.paint(luck.below(plan.street_count), luck.chance(0.6))
+    (x, y) = luck.float32_pair()
+    if luck.chance(0.2) { town.put_cloud(luck.below(4), vec2(x, y).times(plan.size)) }
+    watch(edit town, 20)
+  }
+
+  expect town.snow.fallen == town.snow.road.sum() + town.snow.bank.sum() + town.snow.hauled
+  expect town.dumped > 0
+}
+
+test "left alone for three days, the town neither seizes up nor beats the storm" {
+  set_time_limit(120s)
+  var town = Town(3)
+  town.run(900)
+  expect town.mornings.size == 3 and town.mornings.all(arrived => 120 < arrived < 200)
+  expect town.snow.bank.sum() < town.snow.hauled
+}
+
+test "dragging the clouds out of town gets more people to work" {
+  set_time_limit(120s)
+  var left_alone = Town(1), tended = Town(1)
+  left_alone.run(181)
+  for _ in 0..19 {
+    for id in 0..weather.cloud_count { tended.put_cloud(id, vec2(-40, 0)) }
+    tended.run(10)
+  }
+
+  expect tended.mornings == [200] and left_alone.mornings[0] < 195
+}

@@ -1,0 +1,80 @@
+// The trucks that blow the banks into their beds, and haul them to the dump.
+import shading { vec2 }
+import ./dispatch
+import ./places
+import ./plan { JunctionId, StreetId }
+import ./road { Place }
+import ./routes
+import ./snow { Amount, Snow }
+import ./traffic { Traffic }
+
+const truck_count = 5
+pub const capacity = 900_000
+const top_speed: F32 = 32
+const following_gap: F32 = 26
+const seconds_to_tip: F32 = 2.5
+const patience: F32 = 2
+
+pub const gate = places.address_of(places.dump, places.dump + vec2(0, plan.block_size.y / 2))
+
+type Load = Int where 0 <= it <= capacity
+
+// `stopped` is how many seconds it has stood still.
+pub data Truck { place: Place, load: Load = 0, stopped: F32 = 0 }
+
+pub fn fleet() -> List<Truck> {
+  List.filled_by(truck_count, k => Truck {
+    place: Place { street: k * plan.street_count / truck_count + 15, is_forward: true },
+  })
+}
+
+pub fn Truck.is_full(self) -> Bool { @load == capacity }
+
+// Returns how much it tipped at the dump.
+pub fn Truck.step(edit self, seconds: F32, edit lying: Snow, cars: Traffic) -> Amount {
+  // What's hauled away stays in the truck until it's tipped.
+  claim @load + result - old @load == lying.hauled - old lying.hauled
+
+  @stopped += seconds
+  if @is_at_gate() {
+    return if @stopped < seconds_to_tip { 0 } else { replace(edit @load, 0) }
+  }
+
+  if @place.is_at_end() {
+    junction = @place.junction_ahead()
+    if @next_street(junction, lying, cars) is some(street) {
+      @place = Place.entering(street, junction)
+    }
+  } else if cars.stuck_ahead_of(@place) is none and cars.gap_ahead_of(@place) > following_gap {
+    @drive(seconds, edit lying)
+  } else if @stopped > patience {
+    (@place, @stopped) = (@place.turned(), 0)
+  }
+
+  0
+}
+
+pub fn Truck.is_at_gate(self) -> Bool {
+  @is_full() and @place.street == gate.street and @place.distance_to(gate.along).abs() < 5
+}
+
+fn Truck.drive(edit self, seconds: F32, edit lying: Snow) {
+  picked_up = lying.haul(@place.patch(), capacity - @load)
+  @load += picked_up
+  (@place, @stopped) = (@place.moved(top_speed * seconds), 0)
+}
+
+// A full truck heads for the dump, and any other for the tallest banks that aren't too far away.
+fn Truck.next_street(self, junction: JunctionId, lying: Snow, cars: Traffic) -> StreetId? {
+  costs = dispatch.open_costs(cars.calls())
+  nearby = routes.toward(junction, costs)
+  var best: StreetId? = none, best_worth = -1
+  for street in 0..plan.street_count {
+    if costs[street] is none or (@is_full() and street != gate.street) { continue }
+    distance = nearby.cost_to_street(street) else continue
+    worth = lying.banked(street) * 100 / (max(distance, 0) + 300)
+    if worth > best_worth { (best, best_worth) = (street, worth) }
+  }
+
+  nearby.first_street_to(try best)
+}
