@@ -1,0 +1,35 @@
+// Which part of the town the canvas shows. Places on the canvas are in CSS pixels.
+import shading { Camera2d, Vec2, vec2 }
+import extra/zoomable/zoom { Extent, Zoom }
+import ./town/plan
+
+// The picture is the town with this much countryside on each side.
+const margin = vec2(52, 78)
+const picture = plan.size + margin * 2
+
+pub data Lens { width: F64 = 1.0, height: F64 = 1.0, zoom: Zoom = Zoom.new() }
+
+// At a zoom of 1, the whole picture just fits.
+fn Lens.extents(self) -> (Extent, Extent) {
+  scale = min(@width / F64(picture.x), @height / F64(picture.y))
+  (Extent.new(@width, F64(picture.x) * scale), Extent.new(@height, F64(picture.y) * scale))
+}
+
+pub fn Lens.ground_at(self, x: F64, y: F64) -> Vec2 {
+  (across, down) = @extents()
+  share = vec2(
+    F32(zoom.point_at(x, @zoom.x, @zoom.scale, across)),
+    F32(zoom.point_at(y, @zoom.y, @zoom.scale, down)),
+  )
+  share.times(picture) - margin
+}
+
+pub fn Lens.camera(self) -> Camera2d {
+  top_left = @ground_at(0.0, 0.0)
+  Camera2d { top_left, size: @ground_at(@width, @height) - top_left }
+}
+
+pub fn Lens.on_canvas(self, ground: Vec2) -> (F64, F64) {
+  share = (ground - @camera().top_left).over(@camera().size)
+  (F64(share.x) * @width, F64(share.y) * @height)
+}

@@ -1,0 +1,36 @@
+// Helpers for tests that look at the picture.
+import shading { Vec2 }
+import test_tabs { BrowserTab, TestColor, css, open_blank_tab, wait }
+import ./lens { Lens }
+
+pub fn canvas() -> Text { css("canvas") }
+
+// The software GPU is slow, so the tab only draws when a test is about to look.
+pub fn open_town() -> BrowserTab {
+  tab = open_blank_tab()
+  tab.add_gpu()
+  tab.resize(1280, 800)
+  tab.set_frame_rate(10)
+  tab.visit("/")
+  draw(tab)
+  tab
+}
+
+pub fn draw(tab: BrowserTab) {
+  tab.set_gpu_drawing(true)
+  wait(200ms)
+  tab.set_gpu_drawing(false)
+}
+
+// Where a point of the ground is on the canvas, before any zooming.
+pub fn on_canvas(tab: BrowserTab, ground: Vec2) -> (F64, F64) {
+  box = tab.bounding_box(canvas())
+  Lens { width: box.width, height: box.height }.on_canvas(ground)
+}
+
+pub fn color_of(tab: BrowserTab, ground: Vec2) -> TestColor {
+  (x, y) = on_canvas(tab, ground)
+  tab.color_at(canvas(), x, y)
+}
+
+pub fn brightness(color: TestColor) -> Int { (Int(color.r) + color.g + color.b) / 3 }
