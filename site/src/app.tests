@@ -1,5 +1,7 @@
+import shading { vec2 }
 import test_tabs { open_tab }
-import ./looking { brightness, color_of, open_town }
+import ./looking { brightness, color_of, is_warm, open_town }
+import ./town/places { Workplace }
 import ./town/plan
 import ./town/snow
 
@@ -25,4 +27,16 @@ test "cleared streets are dark, buried ones are pale, and the river is blue" {
   expect buried.size > 10 and buried.all(level => level > 100)
   water = color_of(tab, plan.bend(6.5, 2.5))
   expect water.r < 60 and water.b > 80
+}
+
+test "the hospital shows its red cross, and the houses their lit windows" {
+  set_time_limit(120s)
+  tab = open_town()
+  cross = color_of(tab, Workplace.hospital.site() + vec2(6, -18))
+  expect cross.r > 200 and cross.g < 90
+
+  // A row of points across the front of each of ten houses should find some windows.
+  fronts =
+    places.homes[..10].flat_map(home => List.filled_by(8, k => home.at + vec2(F32(k) * 2 - 7, 8)))
+  expect fronts.count(point => is_warm(color_of(tab, point))) >= 5
 }

@@ -34,3 +34,6 @@ pub fn color_of(tab: BrowserTab, ground: Vec2) -> TestColor {
 }
 
 pub fn brightness(color: TestColor) -> Int { (Int(color.r) + color.g + color.b) / 3 }
+
+// The night is blue, so anything this yellow is a light or a plow.
+pub fn is_warm(color: TestColor) -> Bool { color.r > 190 and Int(color.r) - color.b > 60 }

@@ -3,7 +3,7 @@ import browser
 import gpu
 import graphics
 import ./lens { Lens }
-import ./picture/scene
+import ./picture/scene { Scene }
 import ./town/town { Town }
 
 // The town has been running for this many seconds when the page opens, so there's something to see.
@@ -38,6 +38,7 @@ task find_gpu {
 task play {
   run while @has_gpu == true and @screen is some(canvas)
 
+  picture = Scene()
   var last_frame = await Window.next_frame(), time = 0.0
   loop {
     now = await Window.next_frame()
@@ -50,6 +51,6 @@ task play {
 
     graphics.resize_to_display(canvas)
     (@lens.width, @lens.height) = (F64(canvas.client_width), F64(canvas.client_height))
-    scene.draw(canvas, @town, @lens.camera(), F32(time))
+    picture.draw(canvas, @town, @lens.camera(), F32(time))
   }
 }

@@ -51,8 +51,7 @@ fn marks_at(at: Vec2, street: Street, lying: Vec2, sky: Sky) -> Rgba {
 
   // Snow closes in from the curbs, and the wheel tracks are the last to go.
   tracks = smoothstep(1.3, 0.3, ((across.abs() - 4.6).abs() - 2.1).abs())
-  streaks =
-    noise(vec2(along * 0.05, across * 0.8) + street.start)
+  streaks = noise(vec2(along * 0.05, across * 0.8) + street.start)
   depth =
     lying.x * (0.8 + streaks * 0.45 - tracks * 0.25 + smoothstep(6.5, half_width, distance) * 0.7)
   bare = smoothstep(1450, -150, depth) * sky.cover(ragged - half_width + 0.6)

@@ -21,15 +21,16 @@ pub type Traffic {
   report_age: F32 = seconds_per_report,
 } where trips.size == plan.street_count
 
+// Drivers are numbered as their homes are, and the jobs are dealt out at random.
 pub fn Traffic.new(seed: Int) -> Traffic {
-  var luck = random.new(seed), homes = places.homes
-  luck.shuffle(edit homes)
+  var luck = random.new(seed), jobs = List.filled_by(places.homes.size, job => job)
+  luck.shuffle(edit jobs)
   var drivers = List<Driver>()
-  for number, home in homes {
-    workplace = Workplace.all[number / places.staff_size]
+  for number, home in places.homes {
+    workplace = Workplace.all[jobs[number] / places.staff_size]
     drivers.push(Driver {
       home: home.address,
-      work: workplace.stall(number % places.staff_size),
+      work: workplace.stall(jobs[number] % places.staff_size),
       workplace,
       leaves: workplace.first_leaves + luck.float() * 2.7,
       returns: 16.0 + luck.float() * 2.2,
