@@ -29,7 +29,7 @@ test "cleared streets are dark, buried ones are pale, and the river is blue" {
   expect water.r < 60 and water.b > 80
 }
 
-test "the hospital shows its red cross, and the houses their lit windows" {
+test "the hospital shows its red cross, the houses their windows, and the forest its pines" {
   set_time_limit(120s)
   tab = open_town()
   cross = color_of(tab, Workplace.hospital.site() + vec2(6, -18))
@@ -39,4 +39,9 @@ test "the hospital shows its red cross, and the houses their lit windows" {
   fronts =
     places.homes[..10].flat_map(home => List.filled_by(8, k => home.at + vec2(F32(k) * 2 - 7, 8)))
   expect fronts.count(point => is_warm(color_of(tab, point))) >= 5
+
+  lamp = color_of(tab, plan.bend(3, 2) - vec2(13, 14))
+  expect brightness(lamp) > 220
+  forest = List.filled_by(20, k => color_of(tab, vec2(1180 + F32(k) * 3, 10)))
+  expect forest.any(color => brightness(color) < 45) and forest.any(color => brightness(color) > 80)
 }

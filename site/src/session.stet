@@ -38,7 +38,7 @@ task find_gpu {
 task play {
   run while @has_gpu == true and @screen is some(canvas)
 
-  picture = Scene()
+  picture = Scene(@town)
   var last_frame = await Window.next_frame(), time = 0.0
   loop {
     now = await Window.next_frame()

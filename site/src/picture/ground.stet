@@ -6,7 +6,7 @@ import /site/src/town/plan
 import ./light { Light, Sky }
 
 pub const snow_white = rgb(0.92, 0.94, 0.97)
-pub const asphalt = rgb(0.022, 0.026, 0.04)
+pub const asphalt = rgb(0.036, 0.04, 0.056)
 const buried_road = rgb(0.7, 0.75, 0.85)
 const line_paint = rgb(0.6, 0.45, 0.12)
 const ice = rgb(0.42, 0.68, 0.8)

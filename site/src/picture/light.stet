@@ -1,7 +1,9 @@
 // The light of the sky through the day, and of the town's lamps. Everything is colored by it.
 import graphics { Texture }
 import math { tau }
-import shading { Camera2d, Rgb, Vec2, direction, rgb, sin, smoothstep }
+import shading { Camera2d, Rgb, Vec2, black, direction, rgb, sin, smoothstep, white }
+import /site/src/town/plan
+import ./shapes
 
 // The conditions of one frame. `pixel` is a pixel's width on the ground, and `night` runs from 0 to
 // 1. After dark, `sun` and `toward_sun` describe the moon behind the clouds.
@@ -43,7 +45,11 @@ pub data Light { sky: Sky, lamps: Texture }
 // How a surface of this color looks, when `exposure` of the sun reaches it.
 pub fn Light.on(self, color: Rgb, at: Vec2, exposure: F32) -> Rgb {
   lamplight = @lamps.sample(@sky.uv(at)).rgb()
-  soften(color * (@sky.ambient + @sky.sun * exposure + lamplight))
+
+  // At night the town lights the clouds above it, and the countryside is darker.
+  out_of_town = smoothstep(-120, 200, shapes.box(at - plan.size / 2, plan.size / 2, 300))
+  skylight = (@sky.ambient + @sky.sun * exposure) * white.mix(rgb(0.24, 0.3, 0.42), out_of_town * @sky.night)
+  soften(color * (skylight + lamplight).max(black))
 }
 
 // Lets bright colors fade gently to white.
