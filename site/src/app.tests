@@ -1,6 +1,8 @@
 import shading { vec2 }
 import test_tabs { open_tab }
 import ./looking { brightness, color_of, is_warm, open_town }
+import ./picture/poses { Poses }
+import ./picture/vehicles
 import ./town/places { Workplace }
 import ./town/plan
 import ./town/snow
@@ -14,10 +16,15 @@ test "a browser without a GPU is told what's missing" {
 test "cleared streets are dark, buried ones are pale, and the river is blue" {
   set_time_limit(120s)
   (tab, town) = (open_town(), session.opening_town())
+  moving = vehicles.all(town, Poses(town)).filter(each => each.is_running)
   var cleared = List<Int>(), buried = List<Int>()
   for id, street in plan.streets {
     mid_patch = street.length * 8.5 / snow.patches_per_street
     beside_line = street.point_at(mid_patch) + street.direction().perpendicular() * 4
+    if moving.any(each => (each.pose.to_ground(vec2(15, 0)) - beside_line).length() < 32) {
+      continue
+    }
+
     depth = town.snow.road[snow.patch_at(id, mid_patch)]
     if depth < 150 { cleared.push(brightness(color_of(tab, beside_line))) }
     if depth > 1500 { buried.push(brightness(color_of(tab, beside_line))) }
@@ -44,4 +51,27 @@ test "the hospital shows its red cross, the houses their windows, and the forest
   expect brightness(lamp) > 220
   forest = List.filled_by(20, k => color_of(tab, vec2(1180 + F32(k) * 3, 10)))
   expect forest.any(color => brightness(color) < 45) and forest.any(color => brightness(color) > 80)
+}
+
+test "plows, trucks and cars are drawn where the town has them" {
+  set_time_limit(120s)
+  (tab, town) = (open_town(), session.opening_town())
+  poses = Poses(town)
+  for plow in poses.plows { expect is_warm(color_of(tab, plow.to_ground(vec2(3, 2.5)))) }
+  for truck in poses.trucks {
+    cab = List.filled_by(5, k => color_of(tab, truck.to_ground(vec2(6 + F32(k) * 2, 0))))
+    expect cab.any(color => color.b > 190 and color.r < 150)
+  }
+
+  // Every eighth car is red.
+  var seen = 0
+  for number in 0..200 by 8 {
+    if town.traffic.drivers[number].state is :parked(:home) { continue }
+    roof =
+      List.filled_by(6, k => color_of(tab, poses.cars[number].to_ground(vec2(F32(k) * 2 - 2, 0))))
+    expect roof.any(color => Int(color.r) > Int(color.b) + 50)
+    seen += 1
+  }
+
+  expect seen >= 2
 }

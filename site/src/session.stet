@@ -38,19 +38,18 @@ task find_gpu {
 task play {
   run while @has_gpu == true and @screen is some(canvas)
 
-  picture = Scene(@town)
-  var last_frame = await Window.next_frame(), time = 0.0
+  var picture = Scene(@town), last_frame = await Window.next_frame()
   loop {
     now = await Window.next_frame()
 
     // A hidden tab gets no frames, so the gap is limited.
     seconds = min(now - last_frame, 250.0) / 1000.0
     last_frame = now
-    time += seconds
     @town.run(F32(seconds))
+    picture.follow(@town, F32(seconds))
 
     graphics.resize_to_display(canvas)
     (@lens.width, @lens.height) = (F64(canvas.client_width), F64(canvas.client_height))
-    picture.draw(canvas, @town, @lens.camera(), F32(time))
+    picture.draw(canvas, @town, @lens.camera())
   }
 }

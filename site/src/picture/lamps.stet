@@ -38,11 +38,8 @@ fn find_posts() -> List<Vec2> {
 }
 
 pub fn pools(sky: Sky, skyline: [Building]) -> List<Glow> {
-  var glows = posts.map(post => Glow {
-    at: post + vec2(5, 6),
-    radius: 58,
-    color: sodium * (sky.night),
-  })
+  var glows =
+    posts.map(post => Glow { at: post + vec2(5, 6), radius: 58, color: sodium * (sky.night) })
 
   for each in skyline {
     color = window_glow * (each.lit * sky.night * 0.6)

@@ -48,7 +48,8 @@ pub fn Light.on(self, color: Rgb, at: Vec2, exposure: F32) -> Rgb {
 
   // At night the town lights the clouds above it, and the countryside is darker.
   out_of_town = smoothstep(-120, 200, shapes.box(at - plan.size / 2, plan.size / 2, 300))
-  skylight = (@sky.ambient + @sky.sun * exposure) * white.mix(rgb(0.24, 0.3, 0.42), out_of_town * @sky.night)
+  skylight =
+    (@sky.ambient + @sky.sun * exposure) * white.mix(rgb(0.24, 0.3, 0.42), out_of_town * @sky.night)
   soften(color * (skylight + lamplight).max(black))
 }
 

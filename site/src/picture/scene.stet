@@ -9,58 +9,66 @@ import ./buildings { Building }
 import ./ground
 import ./lamps
 import ./light { Light, Sky }
+import ./poses { Poses }
 import ./streets
 import ./trees { Tree }
+import ./vehicles { Vehicle }
 import ./yards { Yard }
 
-// The parts of the picture that stay on the GPU from frame to frame.
-pub type Scene { yards: gpu.Buffer<Yard>, forest: gpu.Buffer<Tree> }
+// What the picture keeps from one frame to the next. `time` drives its animation.
+pub type Scene { yards: gpu.Buffer<Yard>, forest: gpu.Buffer<Tree>, poses: Poses, time: F64 = 0.0 }
+
+// What's worked out afresh for each frame.
+data Cast { sky: Sky, skyline: List<Building>, fleet: List<Vehicle> }
 
 pub fn Scene.new(town: Town) -> Scene {
   paved = yards.all()
   forest = trees.plant(architecture.skyline(town.traffic.drivers, 0.0), paved)
-  Scene { yards: gpu.Buffer.of(paved), forest: gpu.Buffer.of(forest) }
+  Scene { yards: gpu.Buffer.of(paved), forest: gpu.Buffer.of(forest), poses: Poses(town) }
 }
 
-pub fn Scene.draw(self, canvas: HTMLCanvasElement, town: Town, view: Camera2d, time: F32) {
+pub fn Scene.follow(edit self, town: Town, seconds: F32) {
+  @time += seconds
+  @poses.follow(town, seconds)
+}
+
+pub fn Scene.draw(self, canvas: HTMLCanvasElement, town: Town, view: Camera2d) {
   var frame = Frame.new(canvas)
-  sky = Sky(F32(town.day.hour()), time, view, view.size.y / F32(frame.height))
-  standing = architecture.skyline(town.traffic.drivers, town.day.hour())
-  skyline = gpu.Buffer.of(standing)
+  cast = Cast {
+    sky: Sky(F32(town.day.hour()), F32(@time), view, view.size.y / F32(frame.height)),
+    skyline: architecture.skyline(town.traffic.drivers, town.day.hour()),
+    fleet: vehicles.all(town, @poses),
+  }
+
   marks = frame.render_to_texture(frame.width, frame.height, transparent, (edit pass) => {
     pass.camera = view
-    streets.stamp(edit pass, sky, town.snow)
-    @stamp_scenery(edit pass, sky, skyline)
+    streets.stamp(edit pass, cast.sky, town.snow)
+    @stamp_scenery(edit pass, cast)
   })
 
   // Lamplight is soft, so it needs fewer pixels.
   (width, height) = (frame.width.ceil_div(2), frame.height.ceil_div(2))
   lamplight = frame.render_to_texture(width, height, transparent, (edit pass) => {
     pass.camera = view
-    lamps.shine(edit pass, lamps.pools(sky, standing))
+    glows = lamps.pools(cast.sky, cast.skyline) + cast.fleet.filter_map(each => each.glow(cast.sky))
+    lamps.shine(edit pass, glows)
+    draw_beams(edit pass, cast, 1.1)
   })
 
-  light = Light { sky, lamps: lamplight }
+  light = Light { sky: cast.sky, lamps: lamplight }
   frame.render_to_screen(black, (edit pass) => {
     pass.camera = view
     pass.fill(pixel => ground.color_at(pixel.position_2d(), marks, light))
-    pass.draw_quads(
-      skyline,
-      :alpha,
-      each => each.quad(),
-      (pixel, each) => each.color_at(pixel.position_2d(), light),
-    )
-    pass.draw_quads(
-      @forest,
-      :alpha,
-      tree => tree.quad(),
-      (pixel, tree) => tree.color_at(pixel.position_2d(), light),
-    )
-    lamps.shine(edit pass, lamps.bulbs(sky))
+
+    // Bare asphalt reflects almost nothing, so the beams also show in the air above it.
+    draw_beams(edit pass, cast, 0.16)
+    @draw_things(edit pass, cast, light)
+    lamps.shine(edit pass, lamps.bulbs(cast.sky))
   })
 }
 
-fn Scene.stamp_scenery(self, edit pass: RenderPass, sky: Sky, skyline: gpu.Buffer<Building>) {
+fn Scene.stamp_scenery(self, edit pass: RenderPass, cast: Cast) {
+  sky = cast.sky
   pass.draw_quads(
     @yards,
     :max,
@@ -68,7 +76,7 @@ fn Scene.stamp_scenery(self, edit pass: RenderPass, sky: Sky, skyline: gpu.Buffe
     (pixel, yard) => yard.marks_at(pixel.position_2d()),
   )
   pass.draw_quads(
-    skyline,
+    gpu.Buffer.of(cast.skyline),
     :max,
     each => each.shadow_quad(),
     (pixel, each) => rgba(0, 0, 0, each.shadow_at(pixel.position_2d(), sky)),
@@ -78,5 +86,36 @@ fn Scene.stamp_scenery(self, edit pass: RenderPass, sky: Sky, skyline: gpu.Buffe
     :max,
     tree => tree.shadow_quad(sky),
     (pixel, _) => rgba(0, 0, 0, trees.shadow_at(pixel.uv)),
+  )
+}
+
+fn draw_beams(edit pass: RenderPass, cast: Cast, strength: F32) {
+  sky = cast.sky
+  pass.draw_quads(
+    gpu.Buffer.of(cast.fleet.filter(each => each.is_running)),
+    :add,
+    each => each.beam_quad(),
+    (pixel, _) => vehicles.beam_at(pixel.uv, sky).times(rgba(1, 1, 1, strength)),
+  )
+}
+
+fn Scene.draw_things(self, edit pass: RenderPass, cast: Cast, light: Light) {
+  pass.draw_quads(
+    gpu.Buffer.of(cast.fleet),
+    :alpha,
+    each => each.quad(),
+    (pixel, each) => each.color_at(pixel.position_2d(), light),
+  )
+  pass.draw_quads(
+    gpu.Buffer.of(cast.skyline),
+    :alpha,
+    each => each.quad(),
+    (pixel, each) => each.color_at(pixel.position_2d(), light),
+  )
+  pass.draw_quads(
+    @forest,
+    :alpha,
+    tree => tree.quad(),
+    (pixel, tree) => tree.color_at(pixel.position_2d(), light),
   )
 }
