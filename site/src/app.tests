@@ -1,6 +1,6 @@
 import shading { vec2 }
 import test_tabs { open_tab }
-import ./looking { brightness, color_of, is_warm, open_town }
+import ./looking { brightness, color_of, is_behind_cloud, is_in_storm, is_warm, open_town }
 import ./picture/poses { Poses }
 import ./picture/vehicles
 import ./town/places { Workplace }
@@ -25,8 +25,9 @@ test "cleared streets are dark, buried ones are pale, and the river is blue" {
       continue
     }
 
+    if is_in_storm(town, beside_line) { continue }
     depth = town.snow.road[snow.patch_at(id, mid_patch)]
-    if depth < 150 { cleared.push(brightness(color_of(tab, beside_line))) }
+    if depth < 250 { cleared.push(brightness(color_of(tab, beside_line))) }
     if depth > 1500 { buried.push(brightness(color_of(tab, beside_line))) }
   }
 
@@ -57,8 +58,11 @@ test "plows, trucks and cars are drawn where the town has them" {
   set_time_limit(120s)
   (tab, town) = (open_town(), session.opening_town())
   poses = Poses(town)
-  for plow in poses.plows { expect is_warm(color_of(tab, plow.to_ground(vec2(3, 2.5)))) }
-  for truck in poses.trucks {
+  for plow in poses.plows.filter(pose => not is_behind_cloud(town, pose.at)) {
+    expect is_warm(color_of(tab, plow.to_ground(vec2(3, 2.5))))
+  }
+
+  for truck in poses.trucks.filter(pose => not is_behind_cloud(town, pose.at)) {
     cab = List.filled_by(5, k => color_of(tab, truck.to_ground(vec2(6 + F32(k) * 2, 0))))
     expect cab.any(color => color.b > 190 and color.r < 150)
   }
@@ -67,6 +71,7 @@ test "plows, trucks and cars are drawn where the town has them" {
   var seen = 0
   for number in 0..200 by 8 {
     if town.traffic.drivers[number].state is :parked(:home) { continue }
+    if is_behind_cloud(town, poses.cars[number].at) { continue }
     roof =
       List.filled_by(6, k => color_of(tab, poses.cars[number].to_ground(vec2(F32(k) * 2 - 2, 0))))
     expect roof.any(color => Int(color.r) > Int(color.b) + 50)
@@ -74,4 +79,21 @@ test "plows, trucks and cars are drawn where the town has them" {
   }
 
   expect seen >= 2
+}
+
+test "each cloud is drawn above its patch of town, with flakes falling under it" {
+  set_time_limit(120s)
+  (tab, town) = (open_town(), session.opening_town())
+  for cloud in town.weather.clouds {
+    crown = List.filled_by(5, k => color_of(tab, cloud.middle() + vec2(F32(k) * 8 - 16, -16)))
+    expect crown.all(color => brightness(color) > 160)
+  }
+
+  // A flake is the only bright thing that's in one frame and gone from the next.
+  below = List.filled_by(60, k => town.weather.clouds[3].at + vec2(F32(k) * 1.5 - 45, 0))
+  before = below.map(point => brightness(color_of(tab, point)))
+  tab.click("Play")
+  looking.draw(tab)
+  after = below.map(point => brightness(color_of(tab, point)))
+  expect List.filled_by(60, k => before[k] - after[k]).count(change => change.abs() > 40) >= 4
 }

@@ -2,16 +2,19 @@
 import shading { Vec2 }
 import test_tabs { BrowserTab, TestColor, css, open_blank_tab, wait }
 import ./lens { Lens }
+import ./town/town { Town }
 
 pub fn canvas() -> Text { css("canvas") }
 
-// The software GPU is slow, so the tab only draws when a test is about to look.
+// It's paused before its first frame, so it shows exactly the opening town. The software GPU is slow,
+// so the tab only draws when a test is about to look.
 pub fn open_town() -> BrowserTab {
   tab = open_blank_tab()
   tab.add_gpu()
   tab.resize(1280, 800)
   tab.set_frame_rate(10)
   tab.visit("/")
+  tab.click("Pause")
   draw(tab)
   tab
 }
@@ -37,3 +40,12 @@ pub fn brightness(color: TestColor) -> Int { (Int(color.r) + color.g + color.b) 
 
 // The night is blue, so anything this yellow is a light or a plow.
 pub fn is_warm(color: TestColor) -> Bool { color.r > 190 and Int(color.r) - color.b > 60 }
+
+pub fn is_behind_cloud(town: Town, ground: Vec2) -> Bool {
+  town.weather.clouds.any(cloud => (ground - cloud.middle()).over(cloud.half_size()).length() < 1.5)
+}
+
+// Here the flakes are too thick to trust a single pixel.
+pub fn is_in_storm(town: Town, ground: Vec2) -> Bool {
+  town.weather.clouds.any(cloud => (ground - cloud.middle().mix(cloud.at, 0.5)).length() < cloud.radius)
+}

@@ -7,9 +7,10 @@ import ./picture/scene { Scene }
 import ./town/town { Town }
 
 // The town has been running for this many seconds when the page opens, so there's something to see.
-pub const head_start: F32 = 40
+pub const head_start: F32 = 56
 
 pub var has_gpu: Bool? = none
+pub var is_paused = false
 var screen: HTMLCanvasElement? = none
 var lens = Lens {}
 var town = opening_town()
@@ -19,6 +20,8 @@ pub fn opening_town() -> Town {
   opening.run(head_start)
   opening
 }
+
+pub fn toggle_pause() { @is_paused = not @is_paused }
 
 pub fn show_on(canvas: HTMLCanvasElement) { @screen = canvas }
 
@@ -43,7 +46,7 @@ task play {
     now = await Window.next_frame()
 
     // A hidden tab gets no frames, so the gap is limited.
-    seconds = min(now - last_frame, 250.0) / 1000.0
+    seconds = if @is_paused { 0.0 } else { min(now - last_frame, 250.0) / 1000.0 }
     last_frame = now
     @town.run(F32(seconds))
     picture.follow(@town, F32(seconds))

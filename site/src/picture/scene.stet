@@ -10,13 +10,20 @@ import ./ground
 import ./lamps
 import ./light { Light, Sky }
 import ./poses { Poses }
+import ./storm { Storm }
 import ./streets
 import ./trees { Tree }
 import ./vehicles { Vehicle }
 import ./yards { Yard }
 
 // What the picture keeps from one frame to the next. `time` drives its animation.
-pub type Scene { yards: gpu.Buffer<Yard>, forest: gpu.Buffer<Tree>, poses: Poses, time: F64 = 0.0 }
+pub type Scene {
+  yards: gpu.Buffer<Yard>,
+  forest: gpu.Buffer<Tree>,
+  storm: Storm,
+  poses: Poses,
+  time: F64 = 0.0,
+}
 
 // What's worked out afresh for each frame.
 data Cast { sky: Sky, skyline: List<Building>, fleet: List<Vehicle> }
@@ -24,7 +31,12 @@ data Cast { sky: Sky, skyline: List<Building>, fleet: List<Vehicle> }
 pub fn Scene.new(town: Town) -> Scene {
   paved = yards.all()
   forest = trees.plant(architecture.skyline(town.traffic.drivers, 0.0), paved)
-  Scene { yards: gpu.Buffer.of(paved), forest: gpu.Buffer.of(forest), poses: Poses(town) }
+  Scene {
+    yards: gpu.Buffer.of(paved),
+    forest: gpu.Buffer.of(forest),
+    storm: Storm(),
+    poses: Poses(town),
+  }
 }
 
 pub fn Scene.follow(edit self, town: Town, seconds: F32) {
@@ -51,7 +63,7 @@ pub fn Scene.draw(self, canvas: HTMLCanvasElement, town: Town, view: Camera2d) {
   lamplight = frame.render_to_texture(width, height, transparent, (edit pass) => {
     pass.camera = view
     glows = lamps.pools(cast.sky, cast.skyline) + cast.fleet.filter_map(each => each.glow(cast.sky))
-    lamps.shine(edit pass, glows)
+    lamps.shine(edit pass, glows + town.weather.clouds.map(cloud => storm.shadow(cloud, cast.sky)))
     draw_beams(edit pass, cast, 1.1)
   })
 
@@ -64,6 +76,7 @@ pub fn Scene.draw(self, canvas: HTMLCanvasElement, town: Town, view: Camera2d) {
     draw_beams(edit pass, cast, 0.16)
     @draw_things(edit pass, cast, light)
     lamps.shine(edit pass, lamps.bulbs(cast.sky))
+    @storm.draw(edit pass, town.weather.clouds, light)
   })
 }
 
