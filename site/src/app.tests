@@ -1,5 +1,5 @@
-import shading { vec2 }
-import test_tabs { open_tab }
+import shading { Vec2, vec2 }
+import test_tabs { TestColor, open_tab }
 import ./looking { brightness, color_of, is_behind_cloud, is_in_storm, is_warm, open_town }
 import ./picture/poses { Poses }
 import ./picture/vehicles
@@ -96,4 +96,38 @@ test "each cloud is drawn above its patch of town, with flakes falling under it"
   looking.draw(tab)
   after = below.map(point => brightness(color_of(tab, point)))
   expect List.filled_by(60, k => before[k] - after[k]).count(change => change.abs() > 40) >= 4
+}
+
+fn is_green(color: TestColor) -> Bool { color.r < 90 and color.g > 190 }
+
+// A point on the north curb of the street that runs east from a junction.
+fn curb(column: F32, row: F32) -> Vec2 {
+  street = plan.streets[plan.nearest_street(plan.bend(column + 0.5, row))]
+  street.point_at(street.length / 2) - street.direction().perpendicular() * 10.1
+}
+
+test "a drag paints the streets that it follows, and another carries a cloud away" {
+  set_time_limit(120s)
+  (tab, town) = (open_town(), session.opening_town())
+  curbs = [curb(1, 0), curb(2, 0), curb(3, 0)]
+  expect not curbs.any(point => is_green(color_of(tab, point)))
+  looking.drag(tab, plan.bend(1, 0), plan.bend(3, 0))
+
+  (cloud, woods) = (town.weather.clouds[0].middle(), vec2(10, 760))
+  expect brightness(color_of(tab, woods - vec2(0, 16))) < 130
+  looking.drag(tab, cloud, woods)
+  looking.draw(tab)
+  expect curbs.map(point => is_green(color_of(tab, point))) == [true, true, false]
+  expect brightness(color_of(tab, woods - vec2(0, 16))) > 160
+}
+
+test "the wheel zooms in on what's under the pointer" {
+  set_time_limit(120s)
+  tab = open_town()
+  cross = Workplace.hospital.site() + vec2(6, -18)
+  expect color_of(tab, cross + vec2(14, 0)).g > 120
+  looking.point_to(tab, cross)
+  for _ in 0..3 { tab.scroll_by(looking.canvas(), 0.0, -400.0) }
+  looking.draw(tab)
+  expect color_of(tab, cross + vec2(14, 0)).g < 90
 }

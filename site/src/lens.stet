@@ -1,11 +1,14 @@
 // Which part of the town the canvas shows. Places on the canvas are in CSS pixels.
 import shading { Camera2d, Vec2, vec2 }
+import extra/gestures { Motion }
 import extra/zoomable/zoom { Extent, Zoom }
 import ./town/plan
 
 // The picture is the town with this much countryside on each side.
 const margin = vec2(52, 78)
 const picture = plan.size + margin * 2
+
+pub const closest_zoom = 6.0
 
 pub data Lens { width: F64 = 1.0, height: F64 = 1.0, zoom: Zoom = Zoom.new() }
 
@@ -32,4 +35,9 @@ pub fn Lens.camera(self) -> Camera2d {
 pub fn Lens.on_canvas(self, ground: Vec2) -> (F64, F64) {
   share = (ground - @camera().top_left).over(@camera().size)
   (F64(share.x) * @width, F64(share.y) * @height)
+}
+
+pub fn Lens.follow(edit self, motion: Motion) {
+  (across, down) = @extents()
+  @zoom.follow(motion, across, down, closest_zoom)
 }

@@ -6,8 +6,8 @@ import ./town/town { Town }
 
 pub fn canvas() -> Text { css("canvas") }
 
-// It's paused before its first frame, so it shows exactly the opening town. The software GPU is slow,
-// so the tab only draws when a test is about to look.
+// It's paused before its first frame, so it shows exactly the opening town. The software GPU is
+// slow, so the tab only draws when a test is about to look.
 pub fn open_town() -> BrowserTab {
   tab = open_blank_tab()
   tab.add_gpu()
@@ -47,5 +47,19 @@ pub fn is_behind_cloud(town: Town, ground: Vec2) -> Bool {
 
 // Here the flakes are too thick to trust a single pixel.
 pub fn is_in_storm(town: Town, ground: Vec2) -> Bool {
-  town.weather.clouds.any(cloud => (ground - cloud.middle().mix(cloud.at, 0.5)).length() < cloud.radius)
+  town.weather.clouds.any(
+    cloud => (ground - cloud.middle().mix(cloud.at, 0.5)).length() < cloud.radius
+  )
+}
+
+pub fn drag(tab: BrowserTab, from: Vec2, to: Vec2) {
+  point_to(tab, from)
+  tab.pointer_down()
+  point_to(tab, to)
+  tab.pointer_up()
+}
+
+pub fn point_to(tab: BrowserTab, ground: Vec2) {
+  (x, y) = on_canvas(tab, ground)
+  tab.point_at(canvas(), x, y)
 }

@@ -2,6 +2,8 @@
 import browser
 import gpu
 import graphics
+import extra/gestures { Motion, Pointers }
+import ./hand { Hand, Tool }
 import ./lens { Lens }
 import ./picture/scene { Scene }
 import ./town/town { Town }
@@ -12,7 +14,9 @@ pub const head_start: F32 = 56
 pub var has_gpu: Bool? = none
 pub var is_paused = false
 var screen: HTMLCanvasElement? = none
-var lens = Lens {}
+var pointers = Pointers.new()
+pub var hand = Hand {}
+pub var lens = Lens {}
 var town = opening_town()
 
 pub fn opening_town() -> Town {
@@ -24,6 +28,47 @@ pub fn opening_town() -> Town {
 pub fn toggle_pause() { @is_paused = not @is_paused }
 
 pub fn show_on(canvas: HTMLCanvasElement) { @screen = canvas }
+
+pub fn choose(tool: Tool) { @hand.tool = tool }
+
+pub fn move_view(motion: Motion) { @lens.follow(motion) }
+
+// ## The pointer
+
+// A second finger, or any mouse button but the main one, moves the map.
+pub fn press(event: PointerEvent) {
+  @pointers.press(event)
+  @hand.press(@lens.ground_at(event.x, event.y), @town)
+  if @pointers.count() > 1 or event.button != 0 { @hand.grip = :map }
+}
+
+pub fn move(event: PointerEvent) {
+  at = @lens.ground_at(event.x, event.y)
+  if @hand.grip == :nothing { @hand.at = at }
+  motion = @pointers.move(event) else return
+  if @hand.grip == :map { @lens.follow(motion) } else { @hand.drag(at, edit @town) }
+}
+
+pub fn lift(event: PointerEvent) {
+  if @pointers.lift(event) { @hand.tap(edit @town) }
+  let_go(event)
+}
+
+pub fn cancel(event: PointerEvent) {
+  @pointers.cancel(event)
+  let_go(event)
+}
+
+fn let_go(event: PointerEvent) {
+  if @pointers.count() == 0 { @hand.grip = :nothing }
+  if event.touch { @hand.at = none }
+}
+
+pub fn leave() {
+  if @hand.grip == :nothing { @hand.at = none }
+}
+
+// ## Frames
 
 // A browser may take its GPU away, as after a long sleep. The town waits until there's another.
 task find_gpu {
@@ -48,11 +93,12 @@ task play {
     // A hidden tab gets no frames, so the gap is limited.
     seconds = if @is_paused { 0.0 } else { min(now - last_frame, 250.0) / 1000.0 }
     last_frame = now
+    @hand.hold(edit @town)
     @town.run(F32(seconds))
     picture.follow(@town, F32(seconds))
 
     graphics.resize_to_display(canvas)
     (@lens.width, @lens.height) = (F64(canvas.client_width), F64(canvas.client_height))
-    picture.draw(canvas, @town, @lens.camera())
+    picture.draw(canvas, @town, @hand, @lens.camera())
   }
 }

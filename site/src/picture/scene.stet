@@ -3,6 +3,7 @@ import browser
 import gpu
 import graphics { Frame, RenderPass, Texture }
 import shading { Camera2d, black, rgba, transparent }
+import /site/src/hand { Hand }
 import /site/src/town/town { Town }
 import ./architecture
 import ./buildings { Building }
@@ -10,6 +11,7 @@ import ./ground
 import ./lamps
 import ./light { Light, Sky }
 import ./poses { Poses }
+import ./signs
 import ./storm { Storm }
 import ./streets
 import ./trees { Tree }
@@ -44,7 +46,7 @@ pub fn Scene.follow(edit self, town: Town, seconds: F32) {
   @poses.follow(town, seconds)
 }
 
-pub fn Scene.draw(self, canvas: HTMLCanvasElement, town: Town, view: Camera2d) {
+pub fn Scene.draw(self, canvas: HTMLCanvasElement, town: Town, hand: Hand, view: Camera2d) {
   var frame = Frame.new(canvas)
   cast = Cast {
     sky: Sky(F32(town.day.hour()), F32(@time), view, view.size.y / F32(frame.height)),
@@ -71,11 +73,13 @@ pub fn Scene.draw(self, canvas: HTMLCanvasElement, town: Town, view: Camera2d) {
   frame.render_to_screen(black, (edit pass) => {
     pass.camera = view
     pass.fill(pixel => ground.color_at(pixel.position_2d(), marks, light))
+    signs.mark_streets(edit pass, town.board, hand.street(town), cast.sky)
 
     // Bare asphalt reflects almost nothing, so the beams also show in the air above it.
     draw_beams(edit pass, cast, 0.16)
     @draw_things(edit pass, cast, light)
     lamps.shine(edit pass, lamps.bulbs(cast.sky))
+    if hand.cloud(town) is some(id) { signs.ring(edit pass, town.weather.clouds[id], cast.sky) }
     @storm.draw(edit pass, town.weather.clouds, light)
   })
 }

@@ -81,11 +81,7 @@ pub fn flake_color(uv: Vec2, at: Vec2, opacity: F32, light: Light) -> Rgba {
 
 // A cloud's shadow is a glow that takes light away.
 pub fn shadow(cloud: Cloud, sky: Sky) -> Glow {
-  Glow {
-    at: cloud.at,
-    radius: cloud.radius * 1.7,
-    color: (sky.ambient + sky.sun * 0.3) * -0.55,
-  }
+  Glow { at: cloud.at, radius: cloud.radius * 1.7, color: (sky.ambient + sky.sun * 0.3) * -0.55 }
 }
 
 fn cloud_color(cloud: Cloud, at: Vec2, sky: Sky) -> Rgba? {

@@ -1,0 +1,73 @@
+// What the supervisor's pointer does to the town. Its places are on the ground.
+import shading { Vec2 }
+import ./town/plan { StreetId }
+import ./town/town { Town }
+import ./town/weather { CloudId }
+
+const brush_reach: F32 = 28
+
+pub type Tool = paint | erase | pan
+
+// A cloud is held by the point where it was picked up, which is `offset` from the cloud's place.
+pub type Grip = nothing | brush | map | cloud(id: CloudId, offset: Vec2)
+
+// `at` is none while the pointer is off the canvas.
+pub data Hand { tool: Tool = :paint, grip: Grip = :nothing, at: Vec2? = none }
+
+// Any tool can pick up a cloud.
+pub fn Hand.press(edit self, at: Vec2, town: Town) {
+  @at = at
+  @grip = match town.weather.cloud_at(at) {
+    some(cloud) => :cloud(cloud.id, cloud.at - at)
+    none => if @tool == :pan { :map } else { :brush }
+  }
+}
+
+pub fn Hand.drag(edit self, to: Vec2, edit town: Town) {
+  if @grip == :brush { @stroke(@at else to, to, edit town) }
+  @at = to
+  @hold(edit town)
+}
+
+// Keeps the wind from taking a cloud out of a hand that isn't moving.
+pub fn Hand.hold(self, edit town: Town) {
+  if @grip is :cloud(id, offset) and @at is some(at) { town.put_cloud(id, at + offset) }
+}
+
+// A stroke only takes a street by passing its middle half, so it leaves the side streets alone.
+fn Hand.stroke(self, from: Vec2, to: Vec2, edit town: Town) {
+  dabs = ((to - from).length() / 8).to_int_clamped(0, 1000) + 1
+  for k in 0..=dabs {
+    point = from.mix(to, F32(k) / F32(dabs))
+    id = street_near(point) else continue
+    street = plan.streets[id]
+    if 0.25 < street.along(point) / street.length < 0.75 { town.paint(id, @tool == :paint) }
+  }
+}
+
+// Tapping with the paint switches a street on or off.
+pub fn Hand.tap(self, edit town: Town) {
+  if @grip != :brush { return }
+  street = street_near(@at else return) else return
+  town.paint(street, @tool == :paint and not town.board.is_priority[street])
+}
+
+fn street_near(point: Vec2) -> StreetId? {
+  id = plan.nearest_street(point)
+  if plan.streets[id].distance_to(point) < brush_reach { id } else { none }
+}
+
+// The cloud that it holds, or that a press would pick up.
+pub fn Hand.cloud(self, town: Town) -> CloudId? {
+  match @grip {
+    :cloud(id, _) => id
+    :nothing => town.weather.cloud_at(try @at)?.id
+    else => none
+  }
+}
+
+// The street that a tap would change.
+pub fn Hand.street(self, town: Town) -> StreetId? {
+  if @tool == :pan or @grip == :map or @cloud(town) is not none { return none }
+  street_near(try @at)
+}

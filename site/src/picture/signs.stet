@@ -1,0 +1,72 @@
+// The supervisor's own marks on the town: priority streets, the plows' claims, and what the pointer
+// is over.
+import gpu
+import graphics { RenderPass }
+import shading { Quad, Rgba, Vec2, fract, rgb, sin, smoothstep, srgb, transparent, vec2 }
+import /site/src/town/dispatch { Board }
+import /site/src/town/plan { Street, StreetId }
+import /site/src/town/weather { Cloud }
+import ./light { Sky }
+import ./streets { half_width }
+
+pub const priority_green = srgb(0x12e6a8)
+
+data Marking { street: Street, is_priority: Bool, is_claimed: Bool, is_pointed_at: Bool }
+
+pub fn mark_streets(edit pass: RenderPass, board: Board, pointed_at: StreetId?, sky: Sky) {
+  markings = List.filled_by(plan.street_count, id => Marking {
+    street: plan.streets[id],
+    is_priority: board.is_priority[id],
+    is_claimed: board.jobs.has(id),
+    is_pointed_at: pointed_at == id,
+  })
+
+  pass.draw_quads(
+    gpu.Buffer.of(
+      markings.filter(each => each.is_priority or each.is_claimed or each.is_pointed_at)
+    ),
+    :premultiplied,
+    each => Quad.stroke(each.street.start, each.street.end, 20),
+    (pixel, each) => each.color_at(pixel.position_2d(), sky),
+  )
+}
+
+// Priority is a glowing line along each curb, and a plow's claim is a row of orange dots.
+fn Marking.color_at(self, at: Vec2, sky: Sky) -> Rgba {
+  (along, distance) = (@street.along(at), @street.distance_to(at))
+  mid_block = smoothstep(7, 12, min(along, @street.length - along))
+  from_curb = (distance - half_width - 0.6).abs()
+  line =
+    max(sky.cover(from_curb - max(1.2, sky.pixel)), smoothstep(7, -4, from_curb) * 0.45) * mid_block
+
+  var color = transparent
+  if @is_priority { color = priority_green.opaque() * line }
+  if @is_pointed_at { color = color.mix(rgb(0.75, 1, 0.9).opaque(), line * 0.55) }
+  if @is_claimed {
+    dot = vec2((fract(along / 9) - 0.5) * 9, distance).length() - 1.5
+    color = color.mix(
+      rgb(1, 0.33, 0.01).opaque(),
+      sky.cover(dot) * mid_block * (0.75 + sin(sky.time * 4) * 0.2),
+    )
+  }
+
+  color
+}
+
+// A dashed ring shows how far a cloud's snow reaches.
+pub fn ring(edit pass: RenderPass, cloud: Cloud, sky: Sky) {
+  pass.draw_quads(
+    gpu.Buffer.of([cloud]),
+    :alpha,
+    each => Quad.square(each.at, each.radius + 8),
+    (pixel, each) => {
+      offset = pixel.position_2d() - each.at
+      outside = offset.length() - each.radius
+      dash = smoothstep(-0.4, -0.2, sin(offset.y.atan2(offset.x) * 36 + sky.time * 3))
+      line = sky.cover(outside.abs() - sky.pixel * 1.5) * dash
+      rgb(0.1, 0.3, 0.9)
+        .mix(rgb(0.8, 0.92, 1), sky.night)
+        .with_alpha(max(line, sky.cover(outside) * 0.07))
+    },
+  )
+}
