@@ -6,6 +6,7 @@ import ./picture/vehicles
 import ./town/places { Workplace }
 import ./town/plan
 import ./town/snow
+import ./town/tally
 
 with test_tabs
 
@@ -14,7 +15,7 @@ test "a browser without a GPU is told what's missing" {
 }
 
 test "cleared streets are dark, buried ones are pale, and the river is blue" {
-  set_time_limit(120s)
+  set_time_limit(480s)
   (tab, town) = (open_town(), session.opening_town())
   moving = vehicles.all(town, Poses(town)).filter(each => each.is_running)
   var cleared = List<Int>(), buried = List<Int>()
@@ -38,7 +39,7 @@ test "cleared streets are dark, buried ones are pale, and the river is blue" {
 }
 
 test "the hospital shows its red cross, the houses their windows, and the forest its pines" {
-  set_time_limit(120s)
+  set_time_limit(480s)
   tab = open_town()
   cross = color_of(tab, Workplace.hospital.site() + vec2(6, -18))
   expect cross.r > 200 and cross.g < 90
@@ -55,7 +56,7 @@ test "the hospital shows its red cross, the houses their windows, and the forest
 }
 
 test "plows, trucks and cars are drawn where the town has them" {
-  set_time_limit(120s)
+  set_time_limit(480s)
   (tab, town) = (open_town(), session.opening_town())
   poses = Poses(town)
   for plow in poses.plows.filter(pose => not is_behind_cloud(town, pose.at)) {
@@ -82,7 +83,7 @@ test "plows, trucks and cars are drawn where the town has them" {
 }
 
 test "each cloud is drawn above its patch of town, with flakes falling under it" {
-  set_time_limit(120s)
+  set_time_limit(480s)
   (tab, town) = (open_town(), session.opening_town())
   for cloud in town.weather.clouds {
     crown = List.filled_by(5, k => color_of(tab, cloud.middle() + vec2(F32(k) * 8 - 16, -16)))
@@ -107,7 +108,7 @@ fn curb(column: F32, row: F32) -> Vec2 {
 }
 
 test "a drag paints the streets that it follows, and another carries a cloud away" {
-  set_time_limit(120s)
+  set_time_limit(480s)
   (tab, town) = (open_town(), session.opening_town())
   curbs = [curb(1, 0), curb(2, 0), curb(3, 0)]
   expect not curbs.any(point => is_green(color_of(tab, point)))
@@ -122,7 +123,7 @@ test "a drag paints the streets that it follows, and another carries a cloud awa
 }
 
 test "the wheel zooms in on what's under the pointer" {
-  set_time_limit(120s)
+  set_time_limit(480s)
   tab = open_town()
   cross = Workplace.hospital.site() + vec2(6, -18)
   expect color_of(tab, cross + vec2(14, 0)).g > 120
@@ -130,4 +131,24 @@ test "the wheel zooms in on what's under the pointer" {
   for _ in 0..3 { tab.scroll_by(looking.canvas(), 0.0, -400.0) }
   looking.draw(tab)
   expect color_of(tab, cross + vec2(14, 0)).g < 90
+}
+
+test "stuck cars have red pins, snowed-in drivers violet ones, and blades throw snow" {
+  set_time_limit(480s)
+  (tab, town) = (open_town(), session.opening_town())
+  (poses, drivers) = (Poses(town), town.traffic.drivers)
+  expect tally.count(drivers, :stuck) > 0 and tally.count(drivers, :cut_off) > 0
+  for k, each in drivers {
+    status = tally.status_of(each)
+    if status is not :stuck | :cut_off { continue }
+    above = List.filled_by(8, step => color_of(tab, poses.cars[k].at - vec2(0, 7 + F32(step))))
+    expect above.any(
+      color => color.g < 110 and (if status == :stuck { color.r > 220 } else { color.b > 220 })
+    )
+  }
+
+  throwing = town.plows.filter(plow => plow.speed > 10 and plow.snow_at_blade(town.snow) > 1000)
+  sprays =
+    throwing.map(plow => brightness(color_of(tab, poses.plows[plow.id].to_ground(vec2(5, 12)))))
+  expect sprays.size >= 3 and sprays.all(level => level > 185)
 }

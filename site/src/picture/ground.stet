@@ -22,7 +22,7 @@ pub fn color_at(at: Vec2, marks: Texture, light: Light) -> Rgb {
 
   // A bridge is a street that's over the water, so the river gives way to any mark.
   land = max(sky.cover(-shore_distance(at)), smoothstep(0.02, 0.08, here.r + here.b))
-  var color = street_color(here) * (1 + slope.clamp(-0.8, 0.5) * 0.22 - here.a * 0.16)
+  var color = street_color(here) * (1 + slope.clamp(-0.9, 0.6) * 0.3 - here.a * 0.16)
   if land < 1 {
     under_bridge = marks.sample(sky.uv(at - vec2(0, 7))).r
     color = (water_color(at, sky) * (1 - under_bridge * 0.6)).mix(color, land)
@@ -34,7 +34,7 @@ pub fn color_at(at: Vec2, marks: Texture, light: Light) -> Rgb {
 // The blend is squared, so that thin snow looks gray and not white.
 fn street_color(marks: Rgba) -> Rgb {
   cover = 1 - saturate(marks.g)
-  lying = snow_white.mix(buried_road, marks.r)
+  lying = (snow_white * (1 + saturate(marks.b) * 0.3)).mix(buried_road, marks.r)
   asphalt.mix(lying, cover * cover).mix(line_paint, saturate(marks.g - 1))
 }
 

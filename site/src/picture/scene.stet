@@ -2,14 +2,17 @@
 import browser
 import gpu
 import graphics { Frame, RenderPass, Texture }
-import shading { Camera2d, black, rgba, transparent }
+import shading { Camera2d, Quad, black, rgba, transparent }
 import /site/src/hand { Hand }
+import /site/src/town/places
 import /site/src/town/town { Town }
 import ./architecture
 import ./buildings { Building }
 import ./ground
 import ./lamps
 import ./light { Light, Sky }
+import ./pins
+import ./plumes
 import ./poses { Poses }
 import ./signs
 import ./storm { Storm }
@@ -58,6 +61,7 @@ pub fn Scene.draw(self, canvas: HTMLCanvasElement, town: Town, hand: Hand, view:
     pass.camera = view
     streets.stamp(edit pass, cast.sky, town.snow)
     @stamp_scenery(edit pass, cast)
+    stamp_heap(edit pass, town.dumped)
   })
 
   // Lamplight is soft, so it needs fewer pixels.
@@ -78,9 +82,11 @@ pub fn Scene.draw(self, canvas: HTMLCanvasElement, town: Town, hand: Hand, view:
     // Bare asphalt reflects almost nothing, so the beams also show in the air above it.
     draw_beams(edit pass, cast, 0.16)
     @draw_things(edit pass, cast, light)
+    plumes.draw(edit pass, plumes.all(town, @poses, cast.skyline, cast.sky.time), light)
     lamps.shine(edit pass, lamps.bulbs(cast.sky))
     if hand.cloud(town) is some(id) { signs.ring(edit pass, town.weather.clouds[id], cast.sky) }
     @storm.draw(edit pass, town.weather.clouds, light)
+    pins.draw(edit pass, pins.all(town, @poses), cast.sky)
   })
 }
 
@@ -103,6 +109,15 @@ fn Scene.stamp_scenery(self, edit pass: RenderPass, cast: Cast) {
     :max,
     tree => tree.shadow_quad(sky),
     (pixel, _) => rgba(0, 0, 0, trees.shadow_at(pixel.uv)),
+  )
+}
+
+fn stamp_heap(edit pass: RenderPass, dumped: Int) {
+  pass.draw_quads(
+    gpu.Buffer.of([yards.heap_radius(dumped)]),
+    :max,
+    radius => Quad.square(places.dump, radius * 1.3),
+    (pixel, radius) => yards.heap_at(pixel.position_2d(), radius),
   )
 }
 

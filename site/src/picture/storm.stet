@@ -92,12 +92,12 @@ fn cloud_color(cloud: Cloud, at: Vec2, sky: Sky) -> Rgba? {
 
   // If a step upward leads toward the outline, this part faces the sky.
   facing_up = (billows(here + vec2(0.03, -0.09), seed, churn) - outside) / 0.09
-  belly = rgb(0.13, 0.16, 0.3).mix(rgb(0.26, 0.31, 0.45), 1 - sky.night)
-  crown = soften((sky.ambient + sky.sun) * mix(1.05, 2.5, sky.night))
+  belly = rgb(0.13, 0.16, 0.3).mix(rgb(0.15, 0.2, 0.34), 1 - sky.night)
+  crown = soften((sky.ambient + sky.sun) * mix(0.5, 2.5, sky.night * sky.night))
   color = belly.mix(crown, smoothstep(-0.9, 1.1, facing_up * 0.6 - here.y * 1.3 + 0.15))
 
   // From close up it thins, so that the streets under it can be watched.
-  opacity = mix(0.45, 0.92, smoothstep(350, 900, sky.view.size.length()))
+  opacity = mix(0.35, 0.92, smoothstep(450, 1000, sky.view.size.length()))
   color.with_alpha(smoothstep(0.05, -0.05, outside) * opacity)
 }
 

@@ -1,0 +1,81 @@
+// Pins over the drivers who need help. They're drawn above the clouds, so that none is missed.
+import gpu
+import graphics { RenderPass }
+import math { tau }
+import shading { Quad, Rgba, Vec2, sin, srgb, vec2, white }
+import /site/src/town/plows
+import /site/src/town/tally
+import /site/src/town/town { Town }
+import ./light { Sky }
+import ./poses { Poses }
+import ./shapes { circle }
+import ./vehicles { plow_orange }
+
+const stuck_red = srgb(0xf0304a)
+const snowed_in_violet = srgb(0x8a5cf0)
+
+// `dug` runs from 0 to 1 as a crew digs the car out.
+pub data Pin { car: Vec2, is_stuck: Bool, dug: F32 = 0 }
+
+// A stuck car's pin comes last, so that it's on top.
+pub fn all(town: Town, poses: Poses) -> List<Pin> {
+  var pins = List<Pin>()
+  for k, each in town.traffic.drivers {
+    status = tally.status_of(each)
+    if status == :cut_off {
+      pins.insert(0, Pin { car: poses.cars[k].at, is_stuck: false })
+    }
+
+    if status == :stuck {
+      dug = town.plows.first_where(plow => each.blocks(plow.place))?.dug else 0
+      pins.push(Pin { car: poses.cars[k].at, is_stuck: true, dug: dug / plows.seconds_to_dig })
+    }
+  }
+
+  pins
+}
+
+pub fn draw(edit pass: RenderPass, pins: [Pin], sky: Sky) {
+  pass.draw_quads(
+    gpu.Buffer.of(pins),
+    :alpha,
+    pin => Quad.square(pin.head(sky), pin.radius() * 1.9),
+    (pixel, pin) => pin.color_at(pixel.position_2d(), sky),
+  )
+}
+
+fn Pin.radius(self) -> F32 {
+  if @is_stuck { 7.5 } else { 5.2 }
+}
+
+fn Pin.head(self, sky: Sky) -> Vec2 {
+  @car - vec2(0, @radius() * 1.6 + 5 + sin(sky.time * 4 + @car.x) * 0.8)
+}
+
+fn Pin.color_at(self, at: Vec2, sky: Sky) -> Rgba {
+  (radius, here) = (@radius(), (at - @head(sky)) / @radius())
+  point = max((here.x.abs() + here.y - 1.5) * 0.7, 0.4 - here.y)
+  outline = min(circle(here, 1), point) * radius
+
+  // The pin fills with orange, clockwise from the top, as the crew digs.
+  turn = (-here.x).atan2(here.y) / tau + 0.5
+  fill = if not @is_stuck {
+    snowed_in_violet
+  } else if turn < @dug {
+    plow_orange
+  } else {
+    stuck_red
+  }
+
+  ink = max(sky.cover(@symbol(here) * radius), sky.cover(-outline - 0.9))
+  fill.mix(white, ink).with_alpha(sky.cover(outline))
+}
+
+// An exclamation mark is for stuck, and a pause sign for waiting.
+fn Pin.symbol(self, here: Vec2) -> F32 {
+  if not @is_stuck {
+    return shapes.box(vec2(here.x.abs() - 0.23, here.y), vec2(0.11, 0.38))
+  }
+
+  min(shapes.stroke(here + vec2(0, 0.48), vec2(0, 0.52), 0.15), circle(here - vec2(0, 0.47), 0.17))
+}
