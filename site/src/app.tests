@@ -147,8 +147,14 @@ test "stuck cars have red pins, snowed-in drivers violet ones, and blades throw 
     )
   }
 
+  // Under a beacon the ground is orange, so only flying snow is this blue.
   throwing = town.plows.filter(plow => plow.speed > 10 and plow.snow_at_blade(town.snow) > 1000)
-  sprays =
-    throwing.map(plow => brightness(color_of(tab, poses.plows[plow.id].to_ground(vec2(5, 12)))))
-  expect sprays.size >= 3 and sprays.all(level => level > 185)
+  in_view =
+    throwing.map(plow => poses.plows[plow.id]).filter(pose => not is_behind_cloud(town, pose.at))
+  expect in_view.size >= 3
+  for pose in in_view {
+    spray =
+      List.filled_by(6, k => color_of(tab, pose.to_ground(vec2(8 - F32(k) * 2, 10 + F32(k) * 1.6))))
+    expect spray.any(color => color.b > 210)
+  }
 }

@@ -24,7 +24,11 @@ pub fn all() -> List<Yard> {
 fn driveway(address: Address, half_width: F32, bareness: F32) -> Yard {
   street = plan.streets[address.street].point_at(address.along)
   reach = street.y - address.spot.y - sign(street.y - address.spot.y) * 8
-  Yard { middle: address.spot + vec2(0, reach / 2), half_size: vec2(half_width, reach.abs() / 2), bareness }
+  Yard {
+    middle: address.spot + vec2(0, reach / 2),
+    half_size: vec2(half_width, reach.abs() / 2),
+    bareness,
+  }
 }
 
 pub fn Yard.quad(self) -> Quad { Quad.rectangle(@middle, @half_size * 2 + vec2(6, 6), 0) }

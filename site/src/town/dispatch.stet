@@ -32,6 +32,8 @@ pub fn Board.paint(edit self, street: StreetId, is_priority: Bool) {
   @is_priority[street] = is_priority
 }
 
+pub fn Board.release(edit self, plow: PlowId) { @jobs[plow] = none }
+
 // Has a plow that's at a junction give up its street and pick again, perhaps the same one. Returns
 // the street that it should drive down now, which is the one that it picked or the first on the
 // way.

@@ -1,5 +1,5 @@
 // The twelve plows. A blade is always down, so a plow also clears the streets on its way.
-import shading { mix, saturate }
+import shading { Vec2, mix, saturate }
 import ./dispatch { Board, PlowId }
 import ./driver { Driver }
 import ./plan
@@ -42,7 +42,19 @@ pub fn step_all(
     invariant plows.size == old plows.size
     invariant every later in id..plows.size { identical(plows[later], (old plows)[later]) }
 
+    if plows[id].place.is_at_end() { hand_over(plows, plows[id].place.point(), edit board) }
     plows[id].step(seconds, others, edit board, edit lying, edit cars)
+  }
+}
+
+// A plow gives up its claim when another, which is about to choose, is much nearer to the street.
+// Otherwise they'd drive past each other's work all night.
+fn hand_over(plows: [Plow], chooser: Vec2, edit board: Board) {
+  for plow in plows {
+    street = plan.streets[board.jobs[plow.id] else continue]
+    if street.distance_to(chooser) + 60 < street.distance_to(plow.place.point()) {
+      board.release(plow.id)
+    }
   }
 }
 

@@ -35,3 +35,16 @@ test "a plow keeps its distance behind another" {
   for _ in 0..100 { plow.step(0.1, [ahead], edit board, edit lying, edit cars) }
   expect 39 < plow.place.traveled <= 40
 }
+
+test "a plow takes over the street in front of it from one that's across town" {
+  var board = Board(), lying = Snow(), cars = Traffic(1)
+  lying.fall(snow.first_patch(20), 900)
+  junction = plan.streets[20].from
+  arriving = plan.streets.find_where(street => street.to == junction) else panic("no way in")
+  var pair = [
+    Plow { id: 0, place: Place { street: 130, is_forward: true }.moved(999) },
+    Plow { id: 1, place: Place { street: arriving, is_forward: true }.moved(999) },
+  ].list()
+  step_all(edit pair, 0.1, [], edit board, edit lying, edit cars)
+  expect board.jobs[..2] == [none, 20] and pair[1].place.street == 20
+}

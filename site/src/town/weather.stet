@@ -10,7 +10,7 @@ pub const cloud_lift = vec2(0, -62)
 
 // These are in units of snow for each patch and second.
 const flurry: F32 = 8
-const heaviest: F32 = 140
+const heaviest: F32 = 180
 
 const wind_speed: F32 = 9
 

@@ -10,7 +10,7 @@ test "snow piles up under a cloud, and only dusts the rest of the town" {
   }
 
   blow(edit weather, edit lying, 10)
-  expect 1200 <= lying.depth(plan.nearest_street(near)) <= 1480
+  expect 1550 <= lying.depth(plan.nearest_street(near)) <= 1880
   expect lying.depth(plan.nearest_street(far)) == 80
 }
 
