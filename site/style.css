@@ -1,4 +1,71 @@
-html, body { margin: 0; height: 100%; overflow: hidden; font: 16px/1.5 system-ui, sans-serif; color: white; background: black; }
-canvas { position: fixed; inset: 0; width: 100%; height: 100%; touch-action: none; }
-p { position: fixed; margin: 1rem; }
-button { position: fixed; }
+@import "stet/look";
+@palette { color: #12c795; gray: cool }
+
+html, body { margin: 0; height: 100%; overflow: hidden; background: #0e1428; }
+
+main {
+  --ink: #e8edfb;
+  --faint: #9aa8cc;
+  --desk: #111830;
+  --rule: #273156;
+  position: fixed;
+  inset: 0;
+  display: grid;
+  grid-template: minmax(0, 1fr) / 17rem minmax(0, 1fr);
+  color: var(--ink);
+  font-variant-numeric: tabular-nums;
+}
+
+/* These match the colors on the map. */
+.is-at_work { --tone: #ffd166; }
+.is-on_the_road { --tone: #6cb6ff; }
+.is-stuck { --tone: #f0304a; }
+.is-cut_off { --tone: #9d75f5; }
+.is-at_home { --tone: #39446e; }
+.is-road { --tone: #f2f6ff; }
+.is-bank { --tone: #9db4e6; }
+.is-hauled { --tone: #2f8fe8; }
+
+/* The desk */
+aside { display: flex; flex-direction: column; gap: 1.1rem; padding: 1.25rem; overflow-y: auto; background: var(--desk); font-size: 0.875rem; }
+aside section { padding-top: 1.1rem; border-top: 1px solid var(--rule); }
+aside h1 { margin: 0; font: italic 600 1.3rem/1.2 Georgia, serif; color: #ffb14d; }
+aside h2 { margin: 0 0 0.6rem; font-size: 0.875rem; font-weight: 600; }
+aside p, aside dl, aside ol, aside dd { margin: 0; padding: 0; }
+aside .muted { color: var(--faint); }
+.clock time { display: block; margin-top: 0.9rem; font-size: 2.1rem; font-weight: 300; line-height: 1.15; }
+.clock small { font-size: inherit; color: var(--faint); }
+aside .headline { font-size: 1rem; font-weight: 400; }
+.headline strong { font-size: 2.1rem; line-height: 1; color: #ffd166; }
+.bar { display: flex; height: 0.55rem; border-radius: 1rem; overflow: hidden; }
+.bar span { flex-basis: 0; background: var(--tone); }
+aside dl { display: grid; grid-template-columns: 1fr; gap: 0.3rem; margin-top: 0.75rem; }
+aside dl div { display: flex; justify-content: space-between; gap: 0.5rem; }
+aside dt { color: var(--faint); font-weight: 400; }
+aside dt::before { content: ""; display: inline-block; width: 0.6rem; height: 0.6rem; margin-right: 0.5rem; border-radius: 50%; background: var(--tone); }
+aside .total { padding-top: 0.3rem; border-top: 1px dashed var(--rule); }
+aside li { display: grid; grid-template-columns: 3.4rem 1fr 2.2rem; align-items: center; margin: 0.25rem 0 0; }
+aside li > span { color: var(--faint); }
+aside li b { text-align: right; }
+
+/* The map */
+.map { position: relative; overflow: hidden; user-select: none; -webkit-user-select: none; }
+canvas { position: absolute; inset: 0; width: 100%; height: 100%; touch-action: none; }
+.map > .alert { position: absolute; top: 40%; left: 50%; translate: -50%; }
+.map > button { position: absolute; }
+.label { position: absolute; translate: -50% -100%; padding: 0 0.45rem; border-radius: 1rem; background: #111830cc; font-size: 0.7rem; line-height: 1.5; white-space: nowrap; pointer-events: none; }
+.label b { color: #ffd166; }
+.toasts { --toasts-inset: 1rem 1rem auto auto; }
+
+/* On a phone the desk goes under the map. */
+@media (max-width: 720px) {
+  main { grid-template: minmax(0, 1fr) 13.5rem / minmax(0, 1fr); }
+  aside { order: 1; gap: 0.6rem; padding: 0.75rem 1rem; }
+  aside header { display: flex; justify-content: space-between; gap: 1rem; }
+  aside h1 { font-size: 1.05rem; }
+  aside section { padding-top: 0.7rem; }
+  .clock { flex: none; text-align: right; }
+  .clock time { margin: 0; font-size: 1.3rem; }
+  .headline strong { font-size: 1.5rem; }
+  #tally dl { grid-template-columns: 1fr 1fr; column-gap: 1.5rem; }
+}

@@ -1,5 +1,5 @@
 import shading { Vec2, vec2 }
-import test_tabs { TestColor, open_tab }
+import test_tabs { TestColor, becomes_true, css, open_tab, wait }
 import ./looking { brightness, color_of, is_behind_cloud, is_in_storm, is_warm, open_town }
 import ./picture/poses { Poses }
 import ./picture/vehicles
@@ -157,4 +157,37 @@ test "stuck cars have red pins, snowed-in drivers violet ones, and blades throw 
       List.filled_by(6, k => color_of(tab, pose.to_ground(vec2(8 - F32(k) * 2, 10 + F32(k) * 1.6))))
     expect spray.any(color => color.b > 210)
   }
+}
+
+test "by nine it's light, the dump has a heap, and the morning's count is announced and listed" {
+  set_time_limit(480s)
+  tab = open_town()
+  tab.click("Play")
+  tab.set_frame_rate(4)
+  expect becomes_true(130s, () => tab.count(css("#mornings li")) == 1)
+  tab.click("Pause")
+  tab.set_frame_rate(10)
+  wait(300ms)
+  looking.draw(tab)
+
+  arrived = tab.texts(css("#mornings b"))[0].to_int() else panic("it isn't a number")
+  expect 120 < arrived < 200
+  expect tab.has_text(css(".toast"), "Nine o'clock: {arrived} of 200 made it to work.")
+  labels = tab.texts(css(".label b")).filter_map(label => label.cut('/').0.to_int())
+  expect labels.size == 5 and tab.texts(css(".headline strong")) == ["{labels.sum()}"]
+
+  // The heap is brighter than level snow on its sunny side, and casts a shadow.
+  across_heap =
+    List.filled_by(20, k => brightness(color_of(tab, places.dump + vec2(F32(k) * 2 - 34, 6))))
+  expect across_heap.any(level => level > 235) and across_heap.any(level => level < 205)
+}
+
+test "the town survives the loss of the GPU" {
+  set_time_limit(480s)
+  tab = open_town()
+  looking.drag(tab, plan.bend(1, 0), plan.bend(2, 0))
+  tab.lose_gpu(missing_for: 1s)
+  wait(5s)
+  looking.draw(tab)
+  expect is_green(color_of(tab, curb(1, 0)))
 }

@@ -3,9 +3,11 @@ import browser
 import gpu
 import graphics
 import extra/gestures { Motion, Pointers }
+import widgets/toasts
 import ./hand { Hand, Tool }
 import ./lens { Lens }
 import ./picture/scene { Scene }
+import ./summary { Summary }
 import ./town/town { Town }
 
 // The town has been running for this many seconds when the page opens, so there's something to see.
@@ -18,6 +20,7 @@ var pointers = Pointers.new()
 pub var hand = Hand {}
 pub var lens = Lens {}
 var town = opening_town()
+pub var summary = Summary(@town)
 
 pub fn opening_town() -> Town {
   var opening = Town(1)
@@ -100,5 +103,15 @@ task play {
     graphics.resize_to_display(canvas)
     (@lens.width, @lens.height) = (F64(canvas.client_width), F64(canvas.client_height))
     picture.draw(canvas, @town, @hand, @lens.camera())
+  }
+}
+
+// Figures that changed on every frame would be a blur.
+task keep_count {
+  loop {
+    await sleep(250ms)
+    mornings_before = @summary.mornings.size
+    @summary = Summary(@town)
+    if @summary.mornings.size > mornings_before { toasts.show(@summary.verdict(), duration: 10s) }
   }
 }

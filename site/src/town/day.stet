@@ -2,6 +2,8 @@
 
 pub const shift_starts: F64 = 4.0
 pub const work_starts: F64 = 9.0
+pub const work_ends: F64 = 16.0
+pub const evening_ends: F64 = 20.0
 
 // `hours` counts from the first midnight.
 pub data Day { hours: F64 = shift_starts }
@@ -20,7 +22,7 @@ pub fn Day.step(edit self, seconds: F32) { @hours += F64(seconds) / seconds_per_
 
 fn seconds_per_hour(hour: F64) -> F64 {
   if shift_starts <= hour < work_starts { return 36.0 }
-  if 16.0 <= hour < 20.0 { return 22.0 }
+  if work_ends <= hour < evening_ends { return 22.0 }
   4.0
 }
 

@@ -1,5 +1,6 @@
 // All the town's drivers. Other modules can't change one, except to free a car that's stuck.
 import random { Rng }
+import ./day
 import ./dispatch { Call, Calls }
 import ./driver { Driver, Scene }
 import ./places { Workplace }
@@ -33,7 +34,7 @@ pub fn Traffic.new(seed: Int) -> Traffic {
       work: workplace.stall(jobs[number] % places.staff_size),
       workplace,
       leaves: workplace.first_leaves + luck.float() * 2.7,
-      returns: 16.0 + luck.float() * 2.2,
+      returns: day.work_ends + luck.float() * 2.2,
     })
   }
 

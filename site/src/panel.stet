@@ -1,0 +1,69 @@
+// The supervisor's desk: the clock, the tally, and the ledger of snow.
+import ./summary { Summary }
+
+const mornings_shown = 5
+
+pub view Panel(summary: Summary) {
+  <aside>
+    <header>
+      <h1>"Plows Before Breakfast"</h1>
+      <p class="clock"><time>{summary.clock}</time><small>{summary.caption}</small></p>
+    </header>
+    <Tally summary={summary}/>
+    <Mornings mornings={summary.mornings} people={summary.people}/>
+    <Ledger summary={summary}/>
+  </aside>
+}
+
+view Tally(summary: Summary) {
+  <section id="tally">
+    <h2 class="headline"><strong>"{summary.at_work()}"</strong>" of {summary.people} at work"</h2>
+    <div class="bar">
+      for (status, count) in summary.by_status key status {
+        <span class="is-{status.name}" style.flex-grow="{count}"></span>
+      }
+    </div>
+    <dl>
+      for (status, count) in summary.by_status key status {
+        if status == :at_work { continue }
+        <div class="is-{status.name}"><dt>{status.label}</dt><dd>"{count}"</dd></div>
+      }
+    </dl>
+  </section>
+}
+
+view Mornings(mornings: [Size], people: Size) {
+  <section id="mornings">
+    <h2>"At work by nine"</h2>
+    if mornings.is_empty() { <p class="muted">"The first count is at 9:00 am."</p> }
+    <ol>
+      for index in max(mornings.size - mornings_shown, 0)..mornings.size {
+        <li>
+          <span>"Day {index + 1}"</span>
+          <div class="bar">
+            <span class="is-at_work" style.flex-grow="{mornings[index]}"></span>
+            <span class="is-at_home" style.flex-grow="{people - mornings[index]}"></span>
+          </div>
+          <b>"{mornings[index]}"</b>
+        </li>
+      }
+    </ol>
+  </section>
+}
+
+view Ledger(summary: Summary) {
+  <section id="ledger">
+    <h2>"Snow, in shovelfuls"</h2>
+    <div class="bar">
+      for (store, amount) in summary.snow key store {
+        <span class="is-{store.name}" style.flex-grow="{amount}"></span>
+      }
+    </div>
+    <dl>
+      for (store, amount) in summary.snow key store {
+        <div class="is-{store.name}"><dt>{store.label}</dt><dd>{amount.with_commas()}</dd></div>
+      }
+      <div class="total"><dt>"Fallen"</dt><dd>{summary.fallen.with_commas()}</dd></div>
+    </dl>
+  </section>
+}

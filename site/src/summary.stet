@@ -1,0 +1,78 @@
+// The figures that the page shows, as they stood at one moment.
+import ./town/places { Workplace }
+import ./town/tally { Status }
+import ./town/town { Town }
+import ./town/day
+
+pub table Store | label: Str {
+  road          | "On the roads"
+  bank          | "In the banks"
+  hauled        | "Hauled away"
+}
+
+pub data Summary {
+  clock: Text,
+  caption: Text,
+  people: Size,
+  by_status: List<(Status, Size)>,
+  by_workplace: List<(Workplace, Size)>,
+  mornings: List<Size>,
+  snow: List<(Store, Int)>,
+  fallen: Int,
+}
+
+pub fn Summary.new(town: Town) -> Summary {
+  // The three figures in the panel always add up to the fourth.
+  claim result.snow.sum(row => row.1) == result.fallen
+
+  drivers = town.traffic.drivers
+  Summary {
+    clock: town.day.label(),
+    caption: "Day {town.day.number()} · {part_of_day(town.day.hour())}",
+    people: drivers.size,
+    by_status: Status.all.map(status => (status, tally.count(drivers, status))),
+    by_workplace: Workplace.all.map(workplace => (workplace, tally.arrivals(drivers, workplace))),
+    mornings: town.mornings,
+    snow: [
+      (:road, town.snow.road.sum()),
+      (:bank, town.snow.bank.sum()),
+      (:hauled, town.snow.hauled),
+    ],
+    fallen: town.snow.fallen,
+  }
+}
+
+fn part_of_day(hour: F64) -> Str {
+  if day.shift_starts <= hour < day.work_starts { return "work starts at nine" }
+  if day.work_starts <= hour < day.work_ends { return "the working day" }
+  if day.work_ends <= hour < day.evening_ends { return "the drive home" }
+  "the town sleeps"
+}
+
+pub fn Summary.at_work(self) -> Size { @by_status[Int(Status.at_work)].1 }
+
+// What the supervisor is told at nine.
+pub fn Summary.verdict(self) -> Text { verdict_on(@mornings, @people) }
+
+fn verdict_on(mornings: [Size], people: Size) -> Text {
+  latest = mornings.last() else return ""
+  if latest == people { return "Nine o'clock, and all {people} made it to work." }
+  is_record = mornings[..mornings.size - 1].max() is some(best) and latest > best
+  "Nine o'clock: {latest} of {people} made it to work."
+    + (if is_record { " That's your best morning yet." } else { "" })
+}
+
+expect verdict_on([150, 150], 200) == "Nine o'clock: 150 of 200 made it to work."
+
+expect verdict_on([150, 120, 151], 200)
+  .ends_with("151 of 200 made it to work. That's your best morning yet.")
+
+expect verdict_on([200], 200) == "Nine o'clock, and all 200 made it to work."
+
+expect [3.9, 4.0, 9.0, 16.0, 20.0].map(hour => "{part_of_day(hour)}") == [
+  "the town sleeps",
+  "work starts at nine",
+  "the working day",
+  "the drive home",
+  "the town sleeps",
+]
