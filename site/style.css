@@ -8,6 +8,14 @@ main {
   --faint: #9aa8cc;
   --desk: #111830;
   --rule: #273156;
+  --background: var(--desk);
+  --card: #192242;
+  --popover: #192242;
+  --secondary: #222c50;
+  --muted: #192242;
+  --accent: #2b3763;
+  --border: var(--rule);
+  --muted-foreground: #b4c0e0;
   position: fixed;
   inset: 0;
   display: grid;
@@ -40,8 +48,8 @@ aside .headline { font-size: 1rem; font-weight: 400; }
 .bar { display: flex; height: 0.55rem; border-radius: 1rem; overflow: hidden; }
 .bar span { flex-basis: 0; background: var(--tone); }
 aside dl { display: grid; grid-template-columns: 1fr; gap: 0.3rem; margin-top: 0.75rem; }
-aside dl div { display: flex; justify-content: space-between; gap: 0.5rem; }
-aside dt { color: var(--faint); font-weight: 400; }
+aside dl div { display: flex; justify-content: space-between; align-items: baseline; gap: 0.5rem; }
+aside dt { color: var(--faint); font-size: inherit; font-weight: 400; }
 aside dt::before { content: ""; display: inline-block; width: 0.6rem; height: 0.6rem; margin-right: 0.5rem; border-radius: 50%; background: var(--tone); }
 aside .total { padding-top: 0.3rem; border-top: 1px dashed var(--rule); }
 aside li { display: grid; grid-template-columns: 3.4rem 1fr 2.2rem; align-items: center; margin: 0.25rem 0 0; }
@@ -52,10 +60,23 @@ aside li b { text-align: right; }
 .map { position: relative; overflow: hidden; user-select: none; -webkit-user-select: none; }
 canvas { position: absolute; inset: 0; width: 100%; height: 100%; touch-action: none; }
 .map > .alert { position: absolute; top: 40%; left: 50%; translate: -50%; }
-.map > button { position: absolute; }
-.label { position: absolute; translate: -50% -100%; padding: 0 0.45rem; border-radius: 1rem; background: #111830cc; font-size: 0.7rem; line-height: 1.5; white-space: nowrap; pointer-events: none; }
+canvas.cursor-brush { cursor: crosshair; }
+canvas.cursor-open { cursor: grab; }
+canvas.cursor-closed { cursor: grabbing; }
+.hint, .toolbar { position: absolute; left: 50%; translate: -50%; width: max-content; max-width: calc(100% - 1rem); background: #111830e6; box-shadow: 0 2px 14px #0006; }
+.hint { top: 0.75rem; margin: 0; padding: 0.35rem 1rem; border-radius: 2rem; font-size: 0.875rem; pointer-events: none; }
+.toolbar { bottom: 0.6rem; display: flex; align-items: center; gap: 0.2rem; padding: 0.3rem; border-radius: 0.8rem; }
+.toolbar button[aria-pressed="true"] { background: #12e6a8; color: #06281f; }
+.toolbar .icon span { display: none; }
+.zoom { position: absolute; right: 0; bottom: 0; width: 9rem; }
+.label { position: absolute; translate: -50% -100%; padding: 0 0.45rem; border-radius: 1rem; background: #111830cc; font-size: 0.68rem; line-height: 1.35; white-space: nowrap; pointer-events: none; }
 .label b { color: #ffd166; }
 .toasts { --toasts-inset: 1rem 1rem auto auto; }
+
+/* In a narrow window the zoom buttons make way for the toolbar. */
+@media (max-width: 1000px) {
+  .zoom { bottom: 3.9rem; }
+}
 
 /* On a phone the desk goes under the map. */
 @media (max-width: 720px) {
@@ -67,5 +88,7 @@ canvas { position: absolute; inset: 0; width: 100%; height: 100%; touch-action: 
   .clock { flex: none; text-align: right; }
   .clock time { margin: 0; font-size: 1.3rem; }
   .headline strong { font-size: 1.5rem; }
+  .toolbar span { display: none; }
+  .hint { font-size: 0.75rem; }
   #tally dl { grid-template-columns: 1fr 1fr; column-gap: 1.5rem; }
 }

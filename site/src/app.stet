@@ -2,13 +2,17 @@
 import browser
 import shading { Vec2, vec2 }
 import extra/gestures
+import extra/zoomable/buttons
 import widgets/toasts
+import widgets/tooltips
+import ./controls
+import ./lens
 import ./panel { Panel }
 import ./session
 import ./town/places
 
 view Page() {
-  <main class="dark">
+  <main class="dark" on.keydown={controls.press_key(event)}>
     <Panel summary={session.summary}/>
     <div class="map">
       <TownCanvas/>
@@ -17,16 +21,26 @@ view Page() {
       } else {
         <Labels/>
       }
-      <button on.click={session.toggle_pause()}>
-        if session.is_paused { "Play" } else { "Pause" }
-      </button>
+      if session.has_gpu == true and not session.has_touched {
+        <p class="hint">"Paint the streets that matter, or drag a cloud away."</p>
+      }
+      <controls.Toolbar/>
+      <div class="zoom">
+        <buttons.Buttons
+          can_zoom_in={session.lens.zoom.scale < lens.closest_zoom}
+          can_zoom_out={session.lens.zoom.scale > 1.0}
+          on.zoom={session.zoom_by(value)}
+        />
+      </div>
     </div>
     <toasts.ToastList/>
+    <tooltips.Tooltips/>
   </main>
 }
 
 view TownCanvas() {
   <canvas
+    class="cursor-{session.cursor.name}"
     role="img"
     aria-label="A snowy town seen from above, where plows open dark streets for the morning's traffic."
     on.mount={session.show_on(element)}
@@ -34,6 +48,7 @@ view TownCanvas() {
     on.pointermove={session.move(event)}
     on.pointerup={session.lift(event)}
     on.pointercancel={session.cancel(event)}
+    on.contextmenu.prevent={}
     on.pointerleave={session.leave()}
     on.wheel.prevent={session.move_view(gestures.wheel(event, always_zooms: true))}
   ></canvas>
@@ -41,11 +56,11 @@ view TownCanvas() {
 
 view Labels() {
   for (workplace, count) in session.summary.by_workplace key workplace {
-    <Label at={workplace.lot() - vec2(0, 36)}>
+    <Label at={workplace.site() + vec2(6, 49)}>
       "{workplace.title} " <b>"{count}/{places.staff_size}"</b>
     </Label>
   }
-  <Label at={places.dump - vec2(0, 40)}>"Snow dump"</Label>
+  <Label at={places.dump - vec2(0, 30)}>"Snow dump"</Label>
 }
 
 view Label(at: Vec2, children: view()) {

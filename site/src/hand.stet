@@ -71,3 +71,10 @@ pub fn Hand.street(self, town: Town) -> StreetId? {
   if @tool == :pan or @grip == :map or @cloud(town) is not none { return none }
   street_near(try @at)
 }
+
+pub type Cursor = brush | open | closed
+
+pub fn Hand.cursor(self, town: Town) -> Cursor {
+  if @grip is :map | :cloud(_, _) { return :closed }
+  if @tool == :pan or @cloud(town) is not none { :open } else { :brush }
+}

@@ -41,3 +41,14 @@ pub fn Lens.follow(edit self, motion: Motion) {
   (across, down) = @extents()
   @zoom.follow(motion, across, down, closest_zoom)
 }
+
+pub fn Lens.zoom_by(edit self, scale: F64) {
+  @follow(Motion { x: @width / 2.0, y: @height / 2.0, scale })
+}
+
+// The whole town would be too small on a phone, so a narrow canvas starts out filled by its middle.
+pub fn Lens.resize(edit self, width: F64, height: F64) {
+  is_first_size = @width <= 1.0
+  (@width, @height) = (max(width, 1.0), max(height, 1.0))
+  if is_first_size and width < 600.0 { @zoom_by(@height / @extents().1.picture) }
+}

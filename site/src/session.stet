@@ -8,19 +8,25 @@ import ./hand { Hand, Tool }
 import ./lens { Lens }
 import ./picture/scene { Scene }
 import ./summary { Summary }
+import ./town/plan
 import ./town/town { Town }
 
 // The town has been running for this many seconds when the page opens, so there's something to see.
 pub const head_start: F32 = 56
 
+const hurrying_pace = 3.0
+
 pub var has_gpu: Bool? = none
 pub var is_paused = false
+pub var is_hurrying = false
+pub var has_touched = false
 var screen: HTMLCanvasElement? = none
 var pointers = Pointers.new()
 pub var hand = Hand {}
 pub var lens = Lens {}
 var town = opening_town()
 pub var summary = Summary(@town)
+pub live cursor = @hand.cursor(@town)
 
 pub fn opening_town() -> Town {
   var opening = Town(1)
@@ -30,16 +36,29 @@ pub fn opening_town() -> Town {
 
 pub fn toggle_pause() { @is_paused = not @is_paused }
 
+pub fn toggle_hurry() { @is_hurrying = not @is_hurrying }
+
+pub fn erase_all() {
+  for street in 0..plan.street_count { @town.paint(street, false) }
+}
+
 pub fn show_on(canvas: HTMLCanvasElement) { @screen = canvas }
 
 pub fn choose(tool: Tool) { @hand.tool = tool }
 
 pub fn move_view(motion: Motion) { @lens.follow(motion) }
 
+pub fn zoom_by(scale: F64) { @lens.zoom_by(scale) }
+
+pub fn steer(event: KeyEvent) {
+  if gestures.key(event, @lens.width, @lens.height) is some(motion) { @lens.follow(motion) }
+}
+
 // ## The pointer
 
 // A second finger, or any mouse button but the main one, moves the map.
 pub fn press(event: PointerEvent) {
+  @has_touched = true
   @pointers.press(event)
   @hand.press(@lens.ground_at(event.x, event.y), @town)
   if @pointers.count() > 1 or event.button != 0 { @hand.grip = :map }
@@ -94,16 +113,20 @@ task play {
     now = await Window.next_frame()
 
     // A hidden tab gets no frames, so the gap is limited.
-    seconds = if @is_paused { 0.0 } else { min(now - last_frame, 250.0) / 1000.0 }
+    seconds = F32(min(now - last_frame, 250.0) / 1000.0 * pace())
     last_frame = now
     @hand.hold(edit @town)
-    @town.run(F32(seconds))
-    picture.follow(@town, F32(seconds))
+    @town.run(seconds)
+    picture.follow(@town, seconds)
 
     graphics.resize_to_display(canvas)
-    (@lens.width, @lens.height) = (F64(canvas.client_width), F64(canvas.client_height))
+    @lens.resize(F64(canvas.client_width), F64(canvas.client_height))
     picture.draw(canvas, @town, @hand, @lens.camera())
   }
+}
+
+fn pace() -> F64 {
+  if @is_paused { 0.0 } else if @is_hurrying { hurrying_pace } else { 1.0 }
 }
 
 // Figures that changed on every frame would be a blur.

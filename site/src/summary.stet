@@ -19,6 +19,7 @@ pub data Summary {
   mornings: List<Size>,
   snow: List<(Store, Int)>,
   fallen: Int,
+  priority_streets: Size,
 }
 
 pub fn Summary.new(town: Town) -> Summary {
@@ -39,6 +40,7 @@ pub fn Summary.new(town: Town) -> Summary {
       (:hauled, town.snow.hauled),
     ],
     fallen: town.snow.fallen,
+    priority_streets: town.board.is_priority.count(is_priority => is_priority),
   }
 }
 

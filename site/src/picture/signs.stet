@@ -40,7 +40,10 @@ fn Marking.color_at(self, at: Vec2, sky: Sky) -> Rgba {
     max(sky.cover(from_curb - max(1.2, sky.pixel)), smoothstep(7, -4, from_curb) * 0.45) * mid_block
 
   var color = transparent
-  if @is_pointed_at { color = priority_green.opaque() * (sky.cover(distance - half_width) * 0.25) }
+  if @is_pointed_at {
+    color = priority_green.opaque() * (sky.cover(distance - half_width) * 0.25)
+  }
+
   if @is_priority { color = color.mix(priority_green.opaque(), line) }
   if @is_claimed {
     dot = vec2((fract(along / 9) - 0.5) * 9, distance).length() - 1.5

@@ -1,0 +1,113 @@
+// The toolbar, its keyboard shortcuts, and the page of help.
+import icons { Icon }
+import widgets/dialog
+import widgets/shortcuts
+import ./hand { Tool }
+import ./session
+
+table Order | label: Str               | keys: Str {
+  paint     | "Paint priority streets" | "p"
+  erase     | "Erase priority streets" | "e"
+  pan       | "Move the map"           | "m"
+  clear     | "Erase them all"         | "c"
+  pause     | "Pause or play"          | "k"
+  hurry     | "Fast forward"           | "f"
+  help      | "How it works"           | "?"
+}
+
+const commands: List<shortcuts.Command<Order>> =
+  Order.all.map(order => shortcuts.Command { id: order, label: order.label, keys: order.keys })
+
+var listener = shortcuts.Listener()
+var shows_help = false
+
+pub fn press_key(event: KeyEvent) {
+  if @listener.press(event, commands) is some(order) { obey(order) } else { session.steer(event) }
+}
+
+fn obey(order: Order) {
+  match order {
+    :paint => session.choose(:paint)
+    :erase => session.choose(:erase)
+    :pan => session.choose(:pan)
+    :clear => session.erase_all()
+    :pause => session.toggle_pause()
+    :hurry => session.toggle_hurry()
+    :help => @shows_help = true
+  }
+}
+
+pub view Toolbar() {
+  tool = session.hand.tool
+
+  <div class="toolbar">
+    <div class="segmented" role="group" aria-label="Tool">
+      <Control order={:paint} name="Paint" icon={icons.paintbrush} aria-pressed={tool == :paint}/>
+      <Control order={:erase} name="Erase" icon={icons.eraser} aria-pressed={tool == :erase}/>
+      <Control order={:pan} name="Move" icon={icons.hand} aria-pressed={tool == :pan}/>
+    </div>
+    <Control
+      order={:clear}
+      name="Erase all"
+      icon={icons.trash_2}
+      class="ghost icon"
+      disabled={session.summary.priority_streets == 0}
+    />
+    <Control
+      order={:pause}
+      name={if session.is_paused { "Play" } else { "Pause" }}
+      icon={if session.is_paused { icons.play } else { icons.pause }}
+      class="ghost icon"
+    />
+    <Control
+      order={:hurry}
+      name="Fast forward"
+      icon={icons.fast_forward}
+      class="ghost icon"
+      aria-pressed={session.is_hurrying}
+    />
+    <Control order={:help} name="Help" icon={icons.circle_question_mark} class="ghost icon"/>
+  </div>
+  if @shows_help { <Help/> }
+}
+
+view Control(order: Order, name: Str, icon: icons.Drawing, ...button) {
+  <button
+    aria-label={name}
+    data-tip={order.label}
+    data-tip-keys={order.keys.upper_ascii()}
+    on.click={obey(order)}
+    ...
+  >
+    <Icon name={icon}/><span>{name}</span>
+  </button>
+}
+
+view Help() {
+  <dialog.Dialog aria-label="How it works" on.close={@shows_help = false}>
+    <h2>"You have twelve plows"</h2>
+    <p>"Two hundred people are due at work by nine, and the storm won't stop."</p>
+    <ul>
+      <li>
+        <b>"Paint streets"</b>
+        " green to have them cleared before any others. Go easy, because the rest of the town waits for them."
+      </li>
+      <li><b>"Drag a cloud"</b>" to make it snow somewhere else. The wind soon brings it back."</li>
+      <li>
+        <b>"Orange dots"</b>
+        " mark the street that a plow has picked, for its depth and the trips it would free."
+      </li>
+      <li>
+        <b>"A red pin"</b>
+        " is a stuck car, which blocks its street until a plow's crew digs it out."
+      </li>
+      <li><b>"A violet pin"</b>" is a driver with no passable route."</li>
+      <li><b>"Blue trucks"</b>" haul the banks to the dump, since tall banks slow the traffic."</li>
+    </ul>
+    <p>"Scroll or pinch to zoom. The arrow keys move the map."</p>
+    <shortcuts.Sheet commands={commands}/>
+    <footer>
+      <button class="primary" on.click={@shows_help = false}>"Back to the storm"</button>
+    </footer>
+  </dialog.Dialog>
+}

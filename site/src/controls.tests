@@ -1,0 +1,75 @@
+import test_tabs { css, open_blank_tab, open_tab, wait }
+import ./looking { open_town }
+import ./town/plan
+
+with test_tabs
+
+test "the keys choose tools and open the help" {
+  tab = open_tab("/")
+  tab.press("e")
+  expect ["Paint", "Erase", "Move"].map(name => tab.attribute(name, "aria-pressed"))
+    == ["false", "true", "false"]
+  tab.press("?")
+  expect tab.is_visible("You have twelve plows")
+  tab.click("Back to the storm")
+  expect not tab.is_visible("You have twelve plows")
+}
+
+test "the clock stops while it's paused, and runs three times as fast when it's hurried" {
+  set_time_limit(480s)
+  tab = open_town()
+  wait(6s)
+  expect tab.texts(css("time")) == ["5:33 am"]
+  tab.click("Play")
+  wait(6250ms)
+  expect tab.texts(css("time")) == ["5:43 am"]
+  tab.click("Fast forward")
+  wait(6s)
+
+  // The figures lag by up to a quarter of a second.
+  tab.click("Pause")
+  wait(300ms)
+  expect tab.texts(css("time")) == ["6:13 am"]
+}
+
+test "Erase all takes the paint off, and the Move tool puts none on" {
+  set_time_limit(480s)
+  tab = open_town()
+  expect tab.is_visible("Paint the streets that matter, or drag a cloud away.")
+  looking.drag(tab, plan.bend(1, 0), plan.bend(3, 0))
+  wait(300ms)
+  expect not tab.is_disabled("Erase all")
+  expect not tab.is_visible("Paint the streets that matter, or drag a cloud away.")
+
+  tab.click("Erase all")
+  tab.click("Move")
+  looking.drag(tab, plan.bend(1, 0), plan.bend(3, 0))
+  wait(300ms)
+  expect tab.is_disabled("Erase all")
+}
+
+test "on a phone the controls fit, and a pinch zooms without painting" {
+  set_time_limit(480s)
+  tab = open_blank_tab()
+  tab.add_gpu()
+  tab.add_touch_screen()
+  tab.resize(390, 800)
+  tab.set_frame_rate(10)
+  tab.visit("/")
+  tab.set_gpu_drawing(false)
+  wait(300ms)
+  (toolbar, zoom) = (tab.bounding_box(css(".toolbar")), tab.bounding_box("Zoom in"))
+  expect toolbar.x >= 0.0
+    and toolbar.x + toolbar.width <= 390.0
+    and zoom.y + zoom.height <= toolbar.y
+
+  label = css(".label", text: "Snow dump")
+  before = tab.bounding_box(label).y
+  tab.finger_down(looking.canvas(), 150.0, 250.0)
+  tab.finger_down(looking.canvas(), 230.0, 250.0, finger: 2)
+  tab.finger_move(looking.canvas(), 290.0, 250.0, finger: 2)
+  tab.finger_up(finger: 2)
+  tab.finger_up()
+  wait(300ms)
+  expect tab.bounding_box(label).y > before + 100.0 and tab.is_disabled("Erase all")
+}
