@@ -27,9 +27,11 @@ main {
 /* These match the colors on the map. */
 .is-at_work { --tone: #ffd166; }
 .is-on_the_road { --tone: #6cb6ff; }
-.is-stuck { --tone: #f0304a; }
+.is-stuck, .is-digging { --tone: #f0304a; }
 .is-cut_off { --tone: #9d75f5; }
-.is-at_home { --tone: #39446e; }
+.is-at_home, .is-waiting { --tone: #39446e; }
+.is-priority { --tone: #12e6a8; }
+.is-ordinary { --tone: #ff8a12; }
 .is-road { --tone: #f2f6ff; }
 .is-bank { --tone: #9db4e6; }
 .is-hauled { --tone: #2f8fe8; }
@@ -47,7 +49,9 @@ aside .headline { font-size: 1rem; font-weight: 400; }
 .headline strong { font-size: 2.1rem; line-height: 1; color: #ffd166; }
 .bar { display: flex; height: 0.55rem; border-radius: 1rem; overflow: hidden; }
 .bar span { flex-basis: 0; background: var(--tone); }
-aside dl { display: grid; grid-template-columns: 1fr; gap: 0.3rem; margin-top: 0.75rem; }
+.chips { display: flex; gap: 0.3rem; margin-bottom: 0.5rem; }
+.chips span { flex: 1; height: 1.2rem; background: var(--tone); clip-path: polygon(50% 0, 100% 25%, 80% 25%, 80% 100%, 20% 100%, 20% 25%, 0 25%); transition: background 0.3s; }
+aside dl { display: grid; grid-template-columns: 1fr; gap: 0.15rem; margin-top: 0.6rem; }
 aside dl div { display: flex; justify-content: space-between; align-items: baseline; gap: 0.5rem; }
 aside dt { color: var(--faint); font-size: inherit; font-weight: 400; }
 aside dt::before { content: ""; display: inline-block; width: 0.6rem; height: 0.6rem; margin-right: 0.5rem; border-radius: 50%; background: var(--tone); }

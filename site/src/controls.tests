@@ -73,3 +73,16 @@ test "on a phone the controls fit, and a pinch zooms without painting" {
   wait(300ms)
   expect tab.bounding_box(label).y > before + 100.0 and tab.is_disabled("Erase all")
 }
+
+test "the desk shows plows turning to the streets that are painted" {
+  set_time_limit(480s)
+  tab = open_town()
+  expect tab.count(css(".chips span")) == 12 and tab.count(css(".chips .is-priority")) == 0
+  looking.drag(tab, plan.bend(1, 0), plan.bend(10, 0))
+  tab.click("Play")
+  wait(6s)
+  (on_priority, digging) =
+    (tab.count(css(".chips .is-priority")), tab.count(css(".chips .is-digging")))
+  expect on_priority >= 2
+  expect tab.texts(css("#fleet p")) == ["{on_priority} on priority streets, {digging} digging"]
+}

@@ -1,5 +1,5 @@
-// The supervisor's desk: the clock, the tally, and the ledger of snow.
-import ./summary { Summary }
+// The supervisor's desk: the clock, the tally, the plows and the ledger of snow.
+import ./summary { Duty, Summary }
 
 const mornings_shown = 5
 
@@ -10,6 +10,7 @@ pub view Panel(summary: Summary) {
       <p class="clock"><time>{summary.clock}</time><small>{summary.caption}</small></p>
     </header>
     <Tally summary={summary}/>
+    <Fleet duties={summary.duties}/>
     <Mornings mornings={summary.mornings} people={summary.people}/>
     <Ledger summary={summary}/>
   </aside>
@@ -29,6 +30,18 @@ view Tally(summary: Summary) {
         <div class="is-{status.name}"><dt>{status.label}</dt><dd>"{count}"</dd></div>
       }
     </dl>
+  </section>
+}
+
+view Fleet(duties: [Duty]) {
+  on_priority = duties.count(duty => duty == :priority)
+  digging = duties.count(duty => duty == :digging)
+  <section id="fleet">
+    <h2>"Plows"</h2>
+    <div class="chips">
+      for number, duty in duties key number { <span class="is-{duty.name}"></span> }
+    </div>
+    <p class="muted">"{on_priority} on priority streets, {digging} digging"</p>
   </section>
 }
 

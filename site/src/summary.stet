@@ -1,8 +1,10 @@
 // The figures that the page shows, as they stood at one moment.
+import ./town/day
+import ./town/dispatch { Board }
 import ./town/places { Workplace }
+import ./town/plows { Plow }
 import ./town/tally { Status }
 import ./town/town { Town }
-import ./town/day
 
 pub table Store | label: Str {
   road          | "On the roads"
@@ -10,12 +12,15 @@ pub table Store | label: Str {
   hauled        | "Hauled away"
 }
 
+pub type Duty = priority | ordinary | digging | waiting
+
 pub data Summary {
   clock: Text,
   caption: Text,
   people: Size,
   by_status: List<(Status, Size)>,
   by_workplace: List<(Workplace, Size)>,
+  duties: List<Duty>,
   mornings: List<Size>,
   snow: List<(Store, Int)>,
   fallen: Int,
@@ -33,6 +38,7 @@ pub fn Summary.new(town: Town) -> Summary {
     people: drivers.size,
     by_status: Status.all.map(status => (status, tally.count(drivers, status))),
     by_workplace: Workplace.all.map(workplace => (workplace, tally.arrivals(drivers, workplace))),
+    duties: town.plows.map(plow => duty_of(plow, town.board)),
     mornings: town.mornings,
     snow: [
       (:road, town.snow.road.sum()),
@@ -41,6 +47,16 @@ pub fn Summary.new(town: Town) -> Summary {
     ],
     fallen: town.snow.fallen,
     priority_streets: town.board.is_priority.count(is_priority => is_priority),
+  }
+}
+
+// A plow that has handed its street over is still clearing the one that it's on.
+fn duty_of(plow: Plow, board: Board) -> Duty {
+  if plow.dug > 0 { return :digging }
+  match board.jobs[plow.id] {
+    some(street) if board.is_priority[street] => :priority
+    none if plow.place.is_at_end() => :waiting
+    else => :ordinary
   }
 }
 

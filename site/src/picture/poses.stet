@@ -25,7 +25,7 @@ pub fn Poses.new(town: Town) -> Poses {
   for number, each in town.traffic.drivers { cars.push(car_pose(number, each, blades)) }
   Poses {
     cars,
-    plows: town.plows.map(plow => beside(plow.place.moved(4), 0)),
+    plows: town.plows.map(plow => plow_pose(plow.place, blades)),
     trucks: town.trucks.map(truck => giving_way(truck.place, blades)),
   }
 }
@@ -58,6 +58,14 @@ fn car_pose(number: Int, each: Driver, blades: [Place]) -> Pose {
       beside(place.moved(F32(number % 5) * -14 - 18), curb_offset)
     :driving(place) => giving_way(place, blades)
   }
+}
+
+// A plow takes the middle of the street, except to pass another that's coming the other way.
+fn plow_pose(place: Place, blades: [Place]) -> Pose {
+  is_meeting = blades.any(
+    other => other.shares_lane(place.turned()) and -22 < place.distance_to(other.along()) < 55
+  )
+  beside(place.moved(4), if is_meeting { 7.5 } else { 0 })
 }
 
 // A parked car faces its street.

@@ -12,6 +12,6 @@ test "poses never jump, and never fall far behind their plows" {
     town.run(0.1)
     poses.follow(town, 0.1)
     for k, car in poses.cars { expect (car.at - before.cars[k].at).length() < 8.1 }
-    for k, plow in poses.plows { expect (plow.at - town.plows[k].place.point()).length() < 8 }
+    for k, plow in poses.plows { expect (plow.at - town.plows[k].place.point()).length() < 12 }
   }
 }

@@ -95,3 +95,16 @@ test "dragging the clouds out of town gets more people to work" {
 
   expect tended.mornings == [200] and left_alone.mornings[0] < 195
 }
+
+test "a buried street in a far corner is cleared sooner for being painted" {
+  corner = plan.nearest_street(plan.bend(9.5, 7))
+  var painted = Town(1), plain = Town(1)
+  painted.paint(corner, true)
+  for _ in 0..600 {
+    if painted.snow.depth(corner) < 900 { break }
+    painted.run(0.1)
+    plain.run(0.1)
+  }
+
+  expect painted.snow.depth(corner) < 900 <= plain.snow.depth(corner)
+}
