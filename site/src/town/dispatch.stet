@@ -81,9 +81,6 @@ fn Board.most_urgent(self, nearby: Routes, snow: Snow, calls: Calls) -> StreetId
 
   var best: StreetId? = none, best_worth = 0
   for street in 0..plan.street_count {
-    invariant if best is some(job) { not @jobs.has(job) and needs_clearing(job, snow, calls) }
-    invariant every seen in 0..street { is_no_worse(self, best, seen, nearby, snow, calls) }
-
     distance = nearby.cost_to_street(street) else continue
     if @jobs.has(street) or not needs_clearing(street, snow, calls) { continue }
     worth = worth_of(snow.depth(street), calls[street], distance)

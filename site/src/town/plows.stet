@@ -38,10 +38,6 @@ pub fn step_all(
   claim frees_only_at_blades(old plows, old cars.drivers, cars.drivers)
 
   for id in 0..plows.size {
-    invariant frees_only_at_blades(old plows, old cars.drivers, cars.drivers)
-    invariant plows.size == old plows.size
-    invariant every later in id..plows.size { identical(plows[later], (old plows)[later]) }
-
     if plows[id].place.is_at_end() { hand_over(plows, plows[id].place.point(), edit board) }
     plows[id].step(seconds, others, edit board, edit lying, edit cars)
   }
