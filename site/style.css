@@ -50,7 +50,7 @@ aside .headline { font-size: 1rem; font-weight: 400; }
 .bar { display: flex; height: 0.55rem; border-radius: 1rem; overflow: hidden; }
 .bar span { flex-basis: 0; background: var(--tone); }
 .chips { display: flex; gap: 0.3rem; margin-bottom: 0.5rem; }
-.chips span { flex: 1; height: 1.2rem; background: var(--tone); clip-path: polygon(50% 0, 100% 25%, 80% 25%, 80% 100%, 20% 100%, 20% 25%, 0 25%); transition: background 0.3s; }
+.chips span { flex: 1; height: 0.9rem; border-radius: 0.2rem; background: var(--tone); }
 aside dl { display: grid; grid-template-columns: 1fr; gap: 0.15rem; margin-top: 0.6rem; }
 aside dl div { display: flex; justify-content: space-between; align-items: baseline; gap: 0.5rem; }
 aside dt { color: var(--faint); font-size: inherit; font-weight: 400; }

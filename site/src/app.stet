@@ -56,7 +56,7 @@ view TownCanvas() {
 
 view Labels() {
   for (workplace, count) in session.summary.by_workplace key workplace {
-    <Label at={workplace.site() + vec2(6, 49)}>
+    <Label at={workplace.site() + vec2(6, 45)}>
       "{workplace.title} " <b>"{count}/{places.staff_size}"</b>
     </Label>
   }

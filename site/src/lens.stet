@@ -4,9 +4,9 @@ import extra/gestures { Motion }
 import extra/zoomable/zoom { Extent, Zoom }
 import ./town/plan
 
-// The picture is the town with this much countryside on each side.
-const margin = vec2(52, 78)
-const picture = plan.size + margin * 2
+// The picture is the town and some countryside, with more to the south for the toolbar to cover.
+const picture_corner = vec2(-48, -66)
+const picture = plan.size + vec2(96, 176)
 
 pub const closest_zoom = 6.0
 
@@ -24,7 +24,7 @@ pub fn Lens.ground_at(self, x: F64, y: F64) -> Vec2 {
     F32(zoom.point_at(x, @zoom.x, @zoom.scale, across)),
     F32(zoom.point_at(y, @zoom.y, @zoom.scale, down)),
   )
-  share.times(picture) - margin
+  picture_corner + share.times(picture)
 }
 
 pub fn Lens.camera(self) -> Camera2d {

@@ -36,6 +36,7 @@ view Tally(summary: Summary) {
 view Fleet(duties: [Duty]) {
   on_priority = duties.count(duty => duty == :priority)
   digging = duties.count(duty => duty == :digging)
+
   <section id="fleet">
     <h2>"Plows"</h2>
     <div class="chips">

@@ -64,7 +64,7 @@ fn part_of_day(hour: F64) -> Str {
   if day.shift_starts <= hour < day.work_starts { return "work starts at nine" }
   if day.work_starts <= hour < day.work_ends { return "the working day" }
   if day.work_ends <= hour < day.evening_ends { return "the drive home" }
-  "the town sleeps"
+  "overnight"
 }
 
 pub fn Summary.at_work(self) -> Size { @by_status[Int(Status.at_work)].1 }
@@ -87,10 +87,5 @@ expect verdict_on([150, 120, 151], 200)
 
 expect verdict_on([200], 200) == "Nine o'clock, and all 200 made it to work."
 
-expect [3.9, 4.0, 9.0, 16.0, 20.0].map(hour => "{part_of_day(hour)}") == [
-  "the town sleeps",
-  "work starts at nine",
-  "the working day",
-  "the drive home",
-  "the town sleeps",
-]
+expect [3.9, 4.0, 9.0, 16.0, 20.0].map(hour => "{part_of_day(hour)}")
+  == ["overnight", "work starts at nine", "the working day", "the drive home", "overnight"]
