@@ -20,7 +20,7 @@ Left alone, the town gets roughly 165 people to work.
 
 It's also proved that the tally counts each driver exactly once, and that only a car parked at work counts as at work. No proof rules out a panic.
 
-The rest is only tested: the weather, drivers' routes and queues, the trucks' rounds, the controls, and three unattended days without gridlock. Tests with a software GPU look in the picture for cleared and buried streets, the river, buildings, trees, lamps, each kind of vehicle, clouds, flakes, spray, pins, paint and the dump's heap. Nothing has been tried on a real GPU.
+The rest is only tested: the weather, drivers' routes and queues, the trucks' rounds, the controls, and three unattended days without gridlock. Tests with a software GPU look in the picture for cleared and buried streets, banks, the river, buildings, trees, lamps, each kind of vehicle, clouds, flakes, spray, pins, paint, claims and the dump's heap. Nothing has been tried on a real GPU.
 
 ## What the brief left open
 - A plow picks again at every junction, and gives up its claim to a plow that's much nearer. Its blade is always down, so it clears ordinary streets on its way to a priority one.

@@ -1,5 +1,5 @@
-import shading { Vec2, vec2 }
-import test_tabs { TestColor, becomes_true, css, open_tab, wait }
+import shading { Vec2, direction, vec2 }
+import test_tabs { BrowserTab, TestColor, becomes_true, css, open_tab, wait }
 import ./looking { brightness, color_of, is_behind_cloud, is_in_storm, is_warm, open_town }
 import ./picture/poses { Poses }
 import ./picture/vehicles
@@ -190,4 +190,48 @@ test "the town survives the loss of the GPU" {
   wait(5s)
   looking.draw(tab)
   expect is_green(color_of(tab, curb(1, 0)))
+}
+
+test "a claimed street has orange dots, and a cloud under the pointer has a ring" {
+  set_time_limit(480s)
+  (tab, town) = (open_town(), session.opening_town())
+  var seen = 0
+  for id, street in plan.streets {
+    dot = street.point_at(49.5)
+    is_hidden =
+      Poses(town).plows.any(pose => (pose.at - dot).length() < 45) or is_in_storm(town, dot)
+    if not town.board.jobs.has(id) or is_hidden { continue }
+    color = color_of(tab, dot)
+    expect Int(color.r) > Int(color.b) + 30
+    seen += 1
+  }
+
+  expect seen >= 2
+  cloud = town.weather.clouds[1]
+  arc = List.filled_by(10, k => cloud.at + direction(1 + F32(k) * 0.04) * cloud.radius)
+  before = arc.count(point => color_of(tab, point).b > 240)
+  looking.point_to(tab, cloud.middle())
+  looking.draw(tab)
+  expect arc.count(point => color_of(tab, point).b > 240) >= before + 3
+}
+
+// How much brighter the ridge beside the middle of a street is than the ground just beyond it.
+fn ridge_of(tab: BrowserTab, street: plan.Street) -> Int {
+  (middle, outward) = (street.point_at(street.length / 2), street.direction().perpendicular())
+  levels = [F32(12), 18].map(offset => brightness(color_of(tab, middle + outward * offset)))
+  levels[0] - levels[1]
+}
+
+test "tall banks stand out beside their streets" {
+  set_time_limit(480s)
+  (tab, town) = (open_town(), session.opening_town())
+  var tall = List<Int>(), none_yet = List<Int>()
+  for id, street in plan.streets {
+    bank = town.snow.bank[snow.patch_at(id, street.length / 2)]
+    if is_in_storm(town, street.point_at(street.length / 2)) { continue }
+    if bank > 1500 { tall.push(ridge_of(tab, street)) }
+    if town.snow.banked(id) == 0 and none_yet.size < 12 { none_yet.push(ridge_of(tab, street)) }
+  }
+
+  expect tall.sorted()[tall.size / 2] > none_yet.sorted()[none_yet.size / 2] + 4
 }
