@@ -24,6 +24,7 @@ The rest is only tested: the weather, drivers' routes and queues, the trucks' ro
 
 ## What the brief left open
 - A plow picks again at every junction, and gives up its claim to a plow that's much nearer. Its blade is always down, so it clears ordinary streets on its way to a priority one.
+- Plows give way to each other at junctions. Cars only queue in their own lane, so they can overlap as they cross one.
 - Drivers won't set out on a street that the radio says is over 15 cm deep, and can bog down in anything over 7 cm. Only a plow's crew frees a car.
 - The count at nine is of the cars parked at work, including any that were snowed in there overnight.
 

@@ -1,6 +1,9 @@
 import shading { Vec2, direction, vec2 }
 import test_tabs { BrowserTab, TestColor, becomes_true, css, open_tab, wait }
-import ./looking { brightness, color_of, is_behind_cloud, is_in_storm, is_warm, open_town }
+import ./lens { Lens }
+import ./looking {
+  brightness, color_of, is_behind_cloud, is_behind_pin, is_in_storm, is_warm, open_town,
+}
 import ./picture/poses { Poses }
 import ./picture/vehicles
 import ./town/places { Workplace }
@@ -60,7 +63,9 @@ test "plows, trucks and cars are drawn where the town has them" {
   (tab, town) = (open_town(), session.opening_town())
   poses = Poses(town)
   for plow in poses.plows.filter(pose => not is_behind_cloud(town, pose.at)) {
-    expect is_warm(color_of(tab, plow.to_ground(vec2(3, 2.5))))
+    // A flake or a puff of spray may cover part of the cab.
+    cab = [vec2(3, 2.5), vec2(3, -2.5), vec2(0, 3), vec2(0, -3)]
+    expect cab.count(point => is_warm(color_of(tab, plow.to_ground(point)))) >= 2
   }
 
   for truck in poses.trucks.filter(pose => not is_behind_cloud(town, pose.at)) {
@@ -86,8 +91,8 @@ test "each cloud is drawn above its patch of town, with flakes falling under it"
   set_time_limit(480s)
   (tab, town) = (open_town(), session.opening_town())
   for cloud in town.weather.clouds {
-    crown = List.filled_by(5, k => color_of(tab, cloud.middle() + vec2(F32(k) * 8 - 16, -16)))
-    expect crown.all(color => brightness(color) > 160)
+    crown = List.filled_by(5, k => cloud.middle() + vec2(F32(k) * 8 - 16, -16))
+    expect crown.all(point => is_behind_pin(town, point) or brightness(color_of(tab, point)) > 160)
   }
 
   // A flake is the only bright thing that's in one frame and gone from the next.
@@ -100,6 +105,10 @@ test "each cloud is drawn above its patch of town, with flakes falling under it"
 }
 
 fn is_green(color: TestColor) -> Bool { color.r < 90 and color.g > 190 }
+
+fn is_red(color: TestColor) -> Bool { color.r > 220 and color.g < 110 }
+
+fn is_violet(color: TestColor) -> Bool { color.b > 220 and Int(color.r) > Int(color.g) + 20 }
 
 // A point on the north curb of the street that runs east from a junction.
 fn curb(column: F32, row: F32) -> Vec2 {
@@ -122,15 +131,17 @@ test "a drag paints the streets that it follows, and another carries a cloud awa
   expect brightness(color_of(tab, woods - vec2(0, 16))) > 160
 }
 
-test "the wheel zooms in on what's under the pointer" {
+test "zooming in enlarges the town hall's clock" {
   set_time_limit(480s)
   tab = open_town()
-  cross = Workplace.hospital.site() + vec2(6, -18)
-  expect color_of(tab, cross + vec2(14, 0)).g > 120
-  looking.point_to(tab, cross)
-  for _ in 0..3 { tab.scroll_by(looking.canvas(), 0.0, -400.0) }
+  box = tab.bounding_box(looking.canvas())
+  var closer = Lens { width: box.width, height: box.height }
+  closer.zoom_by(4.0)
+  (x, y) = closer.on_canvas(Workplace.town_hall.site() + vec2(8.2, -14))
+  expect brightness(tab.color_at(looking.canvas(), x, y)) < 200
+  for _ in 0..2 { tab.click("Zoom in") }
   looking.draw(tab)
-  expect color_of(tab, cross + vec2(14, 0)).g < 90
+  expect brightness(tab.color_at(looking.canvas(), x, y)) > 220
 }
 
 test "stuck cars have red pins, snowed-in drivers violet ones, and blades throw snow" {
@@ -142,9 +153,7 @@ test "stuck cars have red pins, snowed-in drivers violet ones, and blades throw 
     status = tally.status_of(each)
     if status is not :stuck | :cut_off { continue }
     above = List.filled_by(8, step => color_of(tab, poses.cars[k].at - vec2(0, 7 + F32(step))))
-    expect above.any(
-      color => color.g < 110 and (if status == :stuck { color.r > 220 } else { color.b > 220 })
-    )
+    expect above.any(color => if status == :stuck { is_red(color) } else { is_violet(color) })
   }
 
   // Under a beacon the ground is orange, so only flying snow is this blue.
@@ -195,18 +204,21 @@ test "the town survives the loss of the GPU" {
 test "a claimed street has orange dots, and a cloud under the pointer has a ring" {
   set_time_limit(480s)
   (tab, town) = (open_town(), session.opening_town())
-  var seen = 0
-  for id, street in plan.streets {
-    dot = street.point_at(49.5)
-    is_hidden =
-      Poses(town).plows.any(pose => (pose.at - dot).length() < 45) or is_in_storm(town, dot)
-    if not town.board.jobs.has(id) or is_hidden { continue }
+  moving = vehicles.all(town, Poses(town)).filter(each => each.is_running)
+  claimed = town.board.jobs.filter_map(job => job)
+  dots =
+    claimed.flat_map(id => [F32(22.5), 49.5, 85.5].map(along => plan.streets[id].point_at(along)))
+  in_view = dots.filter(
+    dot => not is_in_storm(town, dot)
+      and not is_behind_pin(town, dot)
+      and moving.all(each => (each.pose.at - dot).length() > 22)
+  )
+  expect in_view.size >= 2
+  for dot in in_view {
     color = color_of(tab, dot)
     expect Int(color.r) > Int(color.b) + 30
-    seen += 1
   }
 
-  expect seen >= 2
   cloud = town.weather.clouds[1]
   arc = List.filled_by(10, k => cloud.at + direction(1 + F32(k) * 0.04) * cloud.radius)
   before = arc.count(point => color_of(tab, point).b > 240)

@@ -86,3 +86,13 @@ test "the desk shows plows turning to the streets that are painted" {
   expect on_priority >= 2
   expect tab.texts(css("#fleet p")) == ["{on_priority} on priority streets, {digging} digging"]
 }
+
+test "the wheel zooms in, and Show all goes back" {
+  set_time_limit(480s)
+  (tab, label) = (open_town(), css(".label", text: "Snow dump"))
+  before = tab.bounding_box(label).y
+  tab.scroll_by(looking.canvas(), 0.0, -400.0)
+  expect tab.bounding_box(label).y > before + 50.0
+  tab.click("Show all")
+  expect tab.bounding_box(label).y == before
+}

@@ -1,7 +1,9 @@
 // Helpers for tests that look at the picture.
-import shading { Vec2 }
+import shading { Vec2, vec2 }
 import test_tabs { BrowserTab, TestColor, css, open_blank_tab, wait }
 import ./lens { Lens }
+import ./picture/pins
+import ./picture/poses { Poses }
 import ./town/town { Town }
 
 pub fn canvas() -> Text { css("canvas") }
@@ -43,6 +45,10 @@ pub fn is_warm(color: TestColor) -> Bool { color.r > 190 and Int(color.r) - colo
 
 pub fn is_behind_cloud(town: Town, ground: Vec2) -> Bool {
   town.weather.clouds.any(cloud => (ground - cloud.middle()).over(cloud.half_size()).length() < 1.5)
+}
+
+pub fn is_behind_pin(town: Town, ground: Vec2) -> Bool {
+  pins.all(town, Poses(town)).any(pin => (pin.car - vec2(0, 15) - ground).length() < 13)
 }
 
 // Here the flakes are too thick to trust a single pixel.

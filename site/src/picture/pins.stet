@@ -54,7 +54,7 @@ fn Pin.head(self, sky: Sky) -> Vec2 {
 
 fn Pin.color_at(self, at: Vec2, sky: Sky) -> Rgba {
   (radius, here) = (@radius(), (at - @head(sky)) / @radius())
-  point = max((here.x.abs() + here.y - 1.5) * 0.7, 0.4 - here.y)
+  point = max((here.x.abs() + here.y - 1.41) * 0.7, 0.55 - here.y)
   outline = min(circle(here, 1), point) * radius
 
   // The pin fills with orange, clockwise from the top, as the crew digs.

@@ -9,6 +9,7 @@ import ./traffic { Traffic }
 
 const top_speed: F32 = 38
 const speed_in_drifts: F32 = 20
+const crawl: F32 = 2
 const following_gap: F32 = 30
 pub const seconds_to_dig: F32 = 3.5
 
@@ -107,9 +108,21 @@ fn Plow.push_on(edit self, seconds: F32, others: [Place], edit lying: Snow) {
   drag = saturate(F32(@snow_at_blade(lying)) / 1500)
   room = max(@place.gap_to(others) - following_gap, 0)
   @speed = min(min(@speed + 30 * seconds, mix(top_speed, speed_in_drifts, drag)), room * 3)
+  if must_yield(@place, others) { @speed = min(@speed, crawl) }
   @dug = 0
   lying.scrape(@place.patch())
   @place = @place.moved(@speed * seconds)
+}
+
+// A plow that's coming to a junction holds back for one that's nearer to it. It crawls and doesn't
+// stop, so plows can never all be waiting for each other.
+fn must_yield(place: Place, others: [Place]) -> Bool {
+  remaining = place.length() - place.traveled
+  junction = place.moved(remaining).point()
+  20 < remaining < 36
+    and others.any(
+      other => other.street != place.street and (other.point() - junction).length() < remaining
+    )
 }
 
 pub fn Plow.snow_at_blade(self, lying: Snow) -> Int { lying.road[@place.moved(10).patch()] }

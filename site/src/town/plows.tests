@@ -48,3 +48,20 @@ test "a plow takes over the street in front of it from one that's across town" {
   step_all(edit pair, 0.1, [], edit board, edit lying, edit cars)
   expect board.jobs[..2] == [none, 20] and pair[1].place.street == 20
 }
+
+test "two plows that come to a junction together cross it one at a time" {
+  var board = Board(), lying = buried(), cars = Traffic(1)
+  (from_west, from_north) =
+    (plan.nearest_street(plan.bend(3.5, 2)), plan.nearest_street(plan.bend(4, 1.5)))
+  var pair: List<Plow> = [
+    Plow { id: 0, place: Place { street: from_west, is_forward: false, traveled: 50 }.turned() },
+    Plow { id: 1, place: Place { street: from_north, is_forward: false, traveled: 52 }.turned() },
+  ]
+  for _ in 0..40 {
+    step_all(edit pair, 0.1, pair.map(plow => plow.place), edit board, edit lying, edit cars)
+
+    // If one turns into the other's street, they pass side by side.
+    if pair[0].place.street == pair[1].place.street { break }
+    expect (pair[0].place.point() - pair[1].place.point()).length() > 20
+  }
+}
