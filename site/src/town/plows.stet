@@ -37,6 +37,7 @@ pub fn step_all(
   edit cars: Traffic,
 ) {
   claim frees_only_at_blades(old plows, old cars.drivers, cars.drivers)
+  claim is_only_banked(old lying, lying)
 
   for id in 0..plows.size {
     if plows[id].place.is_at_end() { hand_over(plows, plows[id].place.point(), edit board) }
@@ -61,6 +62,16 @@ spec fn frees_only_at_blades(plows: [Plow], before: [Driver], after: [Driver]) -
   }
 }
 
+// Whatever snow has left a patch is in that patch's bank.
+spec fn is_only_banked(before: Snow, after: Snow) -> Bool {
+  after.fallen == before.fallen
+    and after.hauled == before.hauled
+    and every patch in 0..snow.patch_count {
+      after.road[patch] <= before.road[patch]
+        and after.road[patch] + after.bank[patch] == before.road[patch] + before.bank[patch]
+    }
+}
+
 fn Plow.step(
   edit self,
   seconds: F32,
@@ -76,6 +87,7 @@ fn Plow.step(
   }
 
   claim if (old cars.drivers).any(each => each.blocks(old @place)) { identical(@place, old @place) }
+  claim is_only_banked(old lying, lying)
 
   if cars.stuck_ahead_of(@place) is some(number) {
     @dig_out(number, seconds, edit lying, edit cars)

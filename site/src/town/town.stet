@@ -13,6 +13,9 @@ import ./weather { CloudId, Weather }
 // In a longer step, a plow could skip a patch.
 pub const longest_step: F32 = 0.1
 
+// This much lies on every patch before the clouds arrive.
+const evening_depth = 900
+
 // `dumped` is how much the trucks have tipped. `mornings` has how many people were at work by nine
 // on each day so far.
 pub type Town {
@@ -26,11 +29,18 @@ pub type Town {
   pub readonly dumped: Amount = 0,
   pub readonly mornings: List<Size> = [],
 }
+  // The ledger agrees with the storm about what has fallen, and with the trucks about what's gone.
+  claim @snow.fallen == evening_depth * snow.patch_count + @weather.dropped
+  claim @snow.hauled == @dumped + @trucks.sum(truck => truck.load)
+  // Nothing that has fallen is forgotten, and nothing that's hauled away comes back.
+  claim every method {
+    @snow.fallen >= old @snow.fallen and @snow.hauled >= old @snow.hauled and @dumped >= old @dumped
+  }
 
 // It has been snowing since the evening, and the plows have only just come out.
 pub fn Town.new(seed: Int) -> Town {
   var lying = Snow(), storm = Weather()
-  for patch in 0..snow.patch_count { lying.fall(patch, 900) }
+  for patch in 0..snow.patch_count { lying.fall(patch, evening_depth) }
   storm.step(8, edit lying)
   Town {
     weather: storm,

@@ -34,6 +34,7 @@ pub fn Truck.is_full(self) -> Bool { @load == capacity }
 pub fn Truck.step(edit self, seconds: F32, edit lying: Snow, cars: Traffic) -> Amount {
   // What's hauled away stays in the truck until it's tipped.
   claim @load + result - old @load == lying.hauled - old lying.hauled
+  claim lying.fallen == old lying.fallen and lying.road == old lying.road
 
   @stopped += seconds
   if @is_at_gate() {

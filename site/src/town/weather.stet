@@ -1,7 +1,7 @@
 // The storm: a light flurry that falls everywhere, and clouds that wander about and snow hard.
 import shading { Vec2, sin, smoothstep, vec2 }
 import ./plan
-import ./snow { Snow }
+import ./snow { Amount, Snow }
 
 pub const cloud_count = 4
 
@@ -25,7 +25,13 @@ pub type CloudId = Int where 0 <= it < cloud_count
 // `at` is the middle of the ground that it snows on, and `strength` runs from 0 to 1.
 pub data Cloud { id: CloudId, at: Vec2, radius: F32, strength: F32 = 1, rest: F32 = 0 }
 
-pub type Weather { pub readonly clouds: List<Cloud>, time: F64 = 0.0, since_fall: F32 = 0 }
+// `dropped` is the storm's own count of the snow that it has let fall on the streets.
+pub type Weather {
+  pub readonly clouds: List<Cloud>,
+  pub readonly dropped: Amount = 0,
+  time: F64 = 0.0,
+  since_fall: F32 = 0,
+}
 
 pub fn Weather.new() -> Weather {
   Weather {
@@ -48,6 +54,11 @@ fn course(id: CloudId, time: F32) -> Vec2 {
 }
 
 pub fn Weather.step(edit self, seconds: F32, edit lying: Snow) {
+  // All that it drops lands on the roads, and it takes nothing away.
+  claim lying.fallen - old lying.fallen == @dropped - old @dropped and @dropped >= old @dropped
+  claim lying.bank == old lying.bank and lying.hauled == old lying.hauled
+  claim every patch in 0..snow.patch_count { lying.road[patch] >= (old lying.road)[patch] }
+
   @time += seconds
   for edit cloud in @clouds { cloud.drift(seconds, F32(@time)) }
 
@@ -71,17 +82,16 @@ pub fn Cloud.snowfall_at(self, point: Vec2) -> F32 {
   @strength * smoothstep(@radius, @radius * 0.3, (point - @at).length())
 }
 
-fn Weather.snow_on(self, edit lying: Snow) {
+fn Weather.snow_on(edit self, edit lying: Snow) {
   for id, street in plan.streets {
     above = @clouds.filter(cloud => street.distance_to(cloud.at) < cloud.radius)
     for k in 0..snow.patches_per_street {
       point = street.start.mix(street.end, (F32(k) + 0.5) / snow.patches_per_street)
       var rate = flurry
       for cloud in above { rate += cloud.snowfall_at(point) * heaviest }
-      lying.fall(
-        snow.first_patch(id) + k,
-        (rate * seconds_per_fall).round().to_int_clamped(0, 1000),
-      )
+      amount = (rate * seconds_per_fall).round().to_int_clamped(0, 1000)
+      lying.fall(snow.first_patch(id) + k, amount)
+      @dropped += amount
     }
   }
 }
