@@ -24,6 +24,14 @@ pub fn Hand.press(edit self, at: Vec2, town: Town) {
 }
 
 pub fn Hand.drag(edit self, to: Vec2, edit town: Town) {
+  claim is_only_steered(old town, town)
+
+  // Only the brush changes any paint, and only in the way that its tool says.
+  claim every street, is_priority in town.board.is_priority {
+    is_priority == (old town).board.is_priority[street]
+      or (@grip == :brush and is_priority == (@tool == :paint))
+  }
+
   if @grip == :brush { @stroke(@at else to, to, edit town) }
   @at = to
   @hold(edit town)
@@ -31,6 +39,8 @@ pub fn Hand.drag(edit self, to: Vec2, edit town: Town) {
 
 // Keeps the wind from taking a cloud out of a hand that isn't moving.
 pub fn Hand.hold(self, edit town: Town) {
+  claim is_only_steered(old town, town) and identical(town.board, old town.board)
+
   if @grip is :cloud(id, offset) and @at is some(at) { town.put_cloud(id, at + offset) }
 }
 
@@ -47,6 +57,8 @@ fn Hand.stroke(self, from: Vec2, to: Vec2, edit town: Town) {
 
 // Tapping with the paint switches a street on or off.
 pub fn Hand.tap(self, edit town: Town) {
+  claim is_only_steered(old town, town)
+
   if @grip != :brush { return }
   street = street_near(@at else return) else return
   town.paint(street, @tool == :paint and not town.board.is_priority[street])
@@ -77,4 +89,12 @@ pub type Cursor = brush | open | closed
 pub fn Hand.cursor(self, town: Town) -> Cursor {
   if @grip is :map | :cloud(_, _) { return :closed }
   if @tool == :pan or @cloud(town) is not none { :open } else { :brush }
+}
+
+// Nothing has changed but the paint and the clouds.
+spec fn is_only_steered(before: Town, after: Town) -> Bool {
+  identical(
+    (after.day, after.snow, after.traffic, after.plows, after.trucks, after.mornings),
+    (before.day, before.snow, before.traffic, before.plows, before.trucks, before.mornings),
+  ) and after.board.jobs == before.board.jobs
 }

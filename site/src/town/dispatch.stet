@@ -23,12 +23,18 @@ pub type Board { pub readonly is_priority: List<Bool>, pub readonly jobs: List<S
       plow == other or @jobs[plow] is none or @jobs[plow] != @jobs[other]
     }
   }
+  // Only the supervisor changes the paint.
+  claim every method except [paint] { @is_priority == old @is_priority }
 
 pub fn Board.new() -> Board {
+  claim not result.is_priority.has(true) and result.jobs.all(job => job is none)
+
   Board { is_priority: List.filled(plan.street_count, false), jobs: List.filled(plow_count, none) }
 }
 
 pub fn Board.paint(edit self, street: StreetId, is_priority: Bool) {
+  claim is_painted(old self, self, street, is_priority)
+
   @is_priority[street] = is_priority
 }
 
@@ -56,7 +62,6 @@ pub fn Board.assign(
 
   claim if @jobs[plow] is some(job) { is_waiting(old self, plow, job, snow, calls) }
   claim every other in 0..plow_count { other == plow or @jobs[other] == (old @jobs)[other] }
-  claim @is_priority == old @is_priority
 
   @jobs[plow] = none
   nearby = routes.toward(at, open_costs(calls))
@@ -120,6 +125,13 @@ pub fn open_costs(calls: Calls) -> Costs {
 }
 
 // ## The words of the rule, which the code above doesn't use
+
+// The board is as it was, except that this street has priority or doesn't.
+pub spec fn is_painted(before: Board, after: Board, street: StreetId, is_priority: Bool) -> Bool {
+  after.jobs == before.jobs and every id in 0..plan.street_count {
+    after.is_priority[id] == (if id == street { is_priority } else { before.is_priority[id] })
+  }
+}
 
 // The street needs clearing, and no other plow has claimed it.
 spec fn is_waiting(board: Board, plow: PlowId, street: StreetId, snow: Snow, calls: Calls) -> Bool {

@@ -38,6 +38,7 @@ pub fn step_all(
 ) {
   claim frees_only_at_blades(old plows, old cars.drivers, cars.drivers)
   claim is_only_banked(old lying, lying)
+  claim board.is_priority == old board.is_priority
 
   for id in 0..plows.size {
     if plows[id].place.is_at_end() { hand_over(plows, plows[id].place.point(), edit board) }

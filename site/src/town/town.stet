@@ -36,6 +36,8 @@ pub type Town {
   claim every method {
     @snow.fallen >= old @snow.fallen and @snow.hauled >= old @snow.hauled and @dumped >= old @dumped
   }
+  // The supervisor's paint stays until the supervisor changes it.
+  claim every method except [paint] { @board.is_priority == old @board.is_priority }
 
 // It has been snowing since the evening, and the plows have only just come out.
 pub fn Town.new(seed: Int) -> Town {
@@ -53,10 +55,17 @@ pub fn Town.new(seed: Int) -> Town {
 }
 
 pub fn Town.paint(edit self, street: StreetId, is_priority: Bool) {
+  claim dispatch.is_painted(old @board, @board, street, is_priority)
+  claim identical(self, Town { ..old self, board: @board })
+
   @board.paint(street, is_priority)
 }
 
-pub fn Town.put_cloud(edit self, id: CloudId, at: Vec2) { @weather.put(id, at) }
+pub fn Town.put_cloud(edit self, id: CloudId, at: Vec2) {
+  claim identical(self, Town { ..old self, weather: @weather })
+
+  @weather.put(id, at)
+}
 
 pub fn Town.run(edit self, seconds: F32) {
   steps = (seconds / longest_step).ceil().to_int_clamped()
