@@ -31,7 +31,25 @@ pub fn Summary.new(town: Town) -> Summary {
   // The three figures in the panel always add up to the fourth.
   claim result.snow.sum(row => row.1) == result.fallen
 
+  // The figures are the town's own, each under its own label.
+  claim result.fallen == town.snow.fallen and result.mornings == town.mornings
+  claim every row in result.snow {
+    row.1 == match row.0 {
+      :road => town.snow.road.sum()
+      :bank => town.snow.bank.sum()
+      :hauled => town.snow.hauled
+    }
+  }
+
+  // The tally has everyone once, and its headline only has the cars that are parked at work.
+  spec everyone = town.traffic.drivers
+  claim result.people == everyone.size and result.by_status.sum(row => row.1) == everyone.size
+  claim result.at_work() == everyone.count(each => each.state is :parked(:work))
+  claim every row in result.by_status { row.1 == tally.count(everyone, row.0) }
+  claim every row in result.by_workplace { row.1 == tally.arrivals(everyone, row.0) }
+
   drivers = town.traffic.drivers
+  proof tally.adds_up(drivers)
   Summary {
     clock: town.day.label(),
     caption: "Day {town.day.number()} · {part_of_day(town.day.hour())}",

@@ -13,6 +13,8 @@ pub table Status | label: Str {
 pub fn status_of(each: Driver) -> Status {
   claim (result == :at_work) == (each.state is :parked(:work))
   claim (result == :stuck) == (each.state is :stuck(_))
+  claim (result == :on_the_road) == (each.state is :driving(_) and not each.is_cut_off)
+  claim (result == :at_home) == (each.state is :parked(:home) and not each.is_cut_off)
 
   match each.state {
     :parked(:work) => :at_work
@@ -24,10 +26,17 @@ pub fn status_of(each: Driver) -> Status {
 }
 
 pub fn count(drivers: [Driver], status: Status) -> Size {
+  claim if status == :at_work {
+    result == drivers.count(each => each.state is :parked(:work))
+  }
+
   drivers.count(each => status_of(each) == status)
 }
 
 pub fn arrivals(drivers: [Driver], workplace: Workplace) -> Size {
+  claim result
+    == drivers.count(each => each.workplace == workplace and each.state is :parked(:work))
+
   drivers.count(each => each.workplace == workplace and status_of(each) == :at_work)
 }
 

@@ -81,6 +81,13 @@ fn Town.step(edit self, seconds: F32) {
     }
   }
 
+  // Each morning is counted once, in the step that passes nine, and only cars parked at work count.
+  claim if old @mornings.size < @day.mornings_over() {
+    @mornings == old @mornings + [@traffic.drivers.count(each => each.state is :parked(:work))]
+  } else {
+    @mornings == old @mornings
+  }
+
   @day.step(seconds)
   @weather.step(seconds, edit @snow)
 

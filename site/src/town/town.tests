@@ -108,3 +108,21 @@ test "a buried street in a far corner is cleared sooner for being painted" {
 
   expect painted.snow.depth(corner) < 900 <= plain.snow.depth(corner)
 }
+
+test "each day's count is taken at nine, of the cars that are parked at work" {
+  set_time_limit(120s)
+  var town = Town(2), counts = List<Size>()
+  for nine in [9.0, 33.0] {
+    while town.day.hours < nine {
+      expect town.mornings == counts
+      town.step(longest_step)
+    }
+
+    drivers = town.traffic.drivers
+    counts.push(drivers.count(each => each.state == :parked(:work)))
+    expect town.mornings == counts
+
+    // Some are still on their way, so a count that took them in would be different.
+    expect drivers.any(each => each.state is :driving(_))
+  }
+}
