@@ -142,6 +142,8 @@ fn Driver.risk_of_bogging(self, place: Place, lying: Snow) -> F32 {
 }
 
 pub fn Driver.free(edit self) {
+  claim if (old @state) is :stuck(_) { is_freed(old self, self) } else { identical(self, old self) }
+
   if @state is :stuck(place) { (@state, @run_up, @held_up) = (:driving(place), 5, 0) }
 }
 
@@ -161,7 +163,24 @@ pub fn Driver.is_stuck_on(self, street: StreetId) -> Bool {
 // Whether the car is stuck right in front of a plow or a truck, which needs the street's full
 // width.
 pub fn Driver.blocks(self, vehicle: Place) -> Bool {
+  claim result == is_at_blade(self, vehicle)
+
   @state is :stuck(place)
     and place.street == vehicle.street
     and 0 <= vehicle.distance_to(place.along()) <= blade_reach
+}
+
+// ## The words of the rules, which the code above doesn't use
+
+// The car is stuck on the vehicle's street, in either lane, and no more than 24 paces ahead of it.
+pub spec fn is_at_blade(car: Driver, vehicle: Place) -> Bool {
+  car.state is :stuck(place)
+    and place.street == vehicle.street
+    and 0 <= road.paces_ahead(vehicle, place) <= 24
+}
+
+// The car was stuck, and is now free to drive on from the very same place.
+pub spec fn is_freed(before: Driver, after: Driver) -> Bool {
+  before.state is :stuck(place)
+    and identical(after, Driver { ..before, state: :driving(place), run_up: 5, held_up: 0 })
 }

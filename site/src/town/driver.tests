@@ -83,3 +83,13 @@ test "a driver stops behind a stuck car, and then turns back and goes around it"
   expect commute(edit driver, scene, Snow()).has(middle_bridge)
   expect driver.state == :parked(:work)
 }
+
+test "a stuck car is in a blade's way from 24 paces off, whichever way each of them faces" {
+  (car_is_forward, blade_is_forward) = (each(true, false), each(true, false))
+  car = Place { street: north_bridge, is_forward: car_is_forward, traveled: 40 }
+  driver = Driver { ..commuter(), state: :stuck(car) }
+  level = if blade_is_forward == car_is_forward { car } else { car.turned() }
+  expect [F32(-24.1), -23.9, -0.1, 0.1].map(paces => driver.blocks(level.moved(paces)))
+    == [false, true, true, false]
+  expect not driver.blocks(Place { ..level.moved(-10), street: south_bridge })
+}

@@ -1,7 +1,7 @@
 // The twelve plows. A blade is always down, so a plow also clears the streets on its way.
 import shading { Vec2, mix, saturate }
 import ./dispatch { Board, PlowId }
-import ./driver { Driver }
+import ./driver { Driver, is_at_blade, is_freed }
 import ./plan
 import ./road { Place }
 import ./snow { Snow }
@@ -59,7 +59,8 @@ fn hand_over(plows: [Plow], chooser: Vec2, edit board: Board) {
 
 spec fn frees_only_at_blades(plows: [Plow], before: [Driver], after: [Driver]) -> Bool {
   after.size == before.size and every number, car in before {
-    identical(after[number], car) or plows.any(plow => car.blocks(plow.place))
+    identical(after[number], car)
+      or (is_freed(car, after[number]) and plows.any(plow => is_at_blade(car, plow.place)))
   }
 }
 
@@ -84,10 +85,14 @@ fn Plow.step(
   // It only frees a car that's at its blade, and it doesn't move while one is.
   claim cars.drivers.size == old cars.drivers.size
   claim every number, before in old cars.drivers {
-    before.blocks(old @place) or identical(cars.drivers[number], before)
+    identical(cars.drivers[number], before)
+      or (is_at_blade(before, old @place) and is_freed(before, cars.drivers[number]))
   }
 
-  claim if (old cars.drivers).any(each => each.blocks(old @place)) { identical(@place, old @place) }
+  claim if (old cars.drivers).any(each => is_at_blade(each, old @place)) {
+    identical(@place, old @place)
+  }
+
   claim is_only_banked(old lying, lying)
 
   if cars.stuck_ahead_of(@place) is some(number) {

@@ -60,3 +60,13 @@ pub fn Place.gap_to(self, others: [Place]) -> F32 {
 
   gap
 }
+
+// ## The words of the rules, which the code above doesn't use
+
+// How far ahead of one place another is, on the same street and in either lane.
+pub spec fn paces_ahead(from: Place, to: Place) -> F32 {
+  length = plan.streets[from.street].length
+  start = if from.is_forward { from.traveled } else { length - from.traveled }
+  end = if to.is_forward { to.traveled } else { length - to.traveled }
+  if from.is_forward { end - start } else { start - end }
+}

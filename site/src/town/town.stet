@@ -2,6 +2,7 @@
 import shading { Vec2 }
 import ./day { Day }
 import ./dispatch { Board }
+import ./driver { is_at_blade }
 import ./plan { StreetId }
 import ./plows { Plow }
 import ./snow { Amount, Snow }
@@ -76,7 +77,7 @@ fn Town.step(edit self, seconds: F32) {
   // A stuck car stays just as it is, unless a plow has come right up to it.
   claim @traffic.drivers.size == old @traffic.drivers.size
   claim every number, before in old @traffic.drivers {
-    if before.state is :stuck(_) and not (old @plows).any(plow => before.blocks(plow.place)) {
+    if before.state is :stuck(_) and not (old @plows).any(plow => is_at_blade(before, plow.place)) {
       identical(@traffic.drivers[number], before)
     }
   }

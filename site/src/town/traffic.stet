@@ -2,7 +2,7 @@
 import random { Rng }
 import ./day
 import ./dispatch { Call, Calls }
-import ./driver { Driver, Scene }
+import ./driver { Driver, Scene, is_at_blade, is_freed }
 import ./places { Workplace }
 import ./plan { JunctionId, StreetId }
 import ./radio { Report }
@@ -88,7 +88,8 @@ fn streets_wanted(each: Driver, hour: F64, edit hopeful: Report) -> Set<StreetId
 
 pub fn Traffic.calls(self) -> Calls {
   claim every street in 0..plan.street_count {
-    result[street].is_blocked == @drivers.any(each => each.is_stuck_on(street))
+    result[street].is_blocked
+      == @drivers.any(each => each.state is :stuck(place) and place.street == street)
   }
 
   List.filled_by(plan.street_count, street => Call {
@@ -99,8 +100,11 @@ pub fn Traffic.calls(self) -> Calls {
 
 // The number of a driver who's stuck just ahead of a vehicle, in either lane.
 pub fn Traffic.stuck_ahead_of(self, place: Place) -> Size? {
-  claim if result is some(number) { number < @drivers.size and @drivers[number].blocks(place) }
-  claim (result is none) == not @drivers.any(each => each.blocks(place))
+  claim if result is some(number) {
+    number < @drivers.size and is_at_blade(@drivers[number], place)
+  }
+
+  claim (result is none) == not @drivers.any(each => is_at_blade(each, place))
 
   @drivers.find_where(each => each.blocks(place))
 }
@@ -110,6 +114,10 @@ pub fn Traffic.gap_ahead_of(self, place: Place) -> F32 { place.gap_to(@scene.veh
 pub fn Traffic.free(edit self, number: Size) {
   require number < @drivers.size
   claim @drivers.size == old @drivers.size and @drivers[number].state is not :stuck(_)
+  claim if (old @drivers)[number].state is :stuck(_) {
+    is_freed((old @drivers)[number], @drivers[number])
+  }
+
   claim every other, before in old @drivers {
     other == number or identical(@drivers[other], before)
   }
