@@ -70,7 +70,7 @@ pub fn Summary.new(town: Town) -> Summary {
 
 // A plow that has handed its street over is still clearing the one that it's on.
 fn duty_of(plow: Plow, board: Board) -> Duty {
-  if plow.dug > 0 { return :digging }
+  if plow.dig is not none { return :digging }
   match board.jobs[plow.id] {
     some(street) if board.is_priority[street] => :priority
     none if plow.place.is_at_end() => :waiting

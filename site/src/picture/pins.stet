@@ -20,6 +20,7 @@ pub data Pin { car: Vec2, is_stuck: Bool, dug: F32 = 0 }
 // A stuck car's pin comes last, so that it's on top.
 pub fn all(town: Town, poses: Poses) -> List<Pin> {
   var pins = List<Pin>()
+  digs = town.plows.filter_map(plow => plow.dig)
   for k, each in town.traffic.drivers {
     status = tally.status_of(each)
     if status == :cut_off {
@@ -27,7 +28,7 @@ pub fn all(town: Town, poses: Poses) -> List<Pin> {
     }
 
     if status == :stuck {
-      dug = town.plows.first_where(plow => each.blocks(plow.place))?.dug else 0
+      dug = digs.first_where(dig => dig.car == k)?.seconds else 0
       pins.push(Pin { car: poses.cars[k].at, is_stuck: true, dug: dug / plows.seconds_to_dig })
     }
   }

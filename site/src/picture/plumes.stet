@@ -49,7 +49,7 @@ fn from_plows(town: Town, poses: Poses) -> List<Plume> {
     force = saturate(F32(plow.snow_at_blade(town.snow)) / 1100) * saturate(plow.speed / 10)
     for side in [F32(-1), 1] {
       plumes.push(
-        if plow.dug > 0 {
+        if plow.dig is not none {
           thrown(poses.plows[k], vec2(21, side * 6), vec2(0, side * 13), 0.9, 7)
         } else {
           thrown(poses.plows[k], vec2(11, side * 7), vec2(-17, side * (4 + force * 10)), force, 26)

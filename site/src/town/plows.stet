@@ -13,8 +13,10 @@ const crawl: F32 = 2
 const following_gap: F32 = 30
 pub const seconds_to_dig: F32 = 3.5
 
-// `dug` is how many seconds the crew has spent digging out the car that's at the blade.
-pub data Plow { id: PlowId, place: Place, speed: F32 = 0, dug: F32 = 0 }
+// The number of the car that a crew is digging out, and how long it has spent on that car.
+pub data Dig { car: Size, seconds: F32 = 0 }
+
+pub data Plow { id: PlowId, place: Place, speed: F32 = 0, dig: Dig? = none }
 
 // The night shift is already out, and spread over the town.
 pub fn fleet() -> List<Plow> {
@@ -95,8 +97,9 @@ fn Plow.step(
 
   claim is_only_banked(old lying, lying)
 
-  if cars.stuck_ahead_of(@place) is some(number) {
-    @dig_out(number, seconds, edit lying, edit cars)
+  @dig = @next_dig(cars)
+  if @dig is some(dig) {
+    @dig_out(dig, seconds, edit lying, edit cars)
   } else if @place.is_at_end() {
     @choose_street(edit board, lying, cars)
   } else {
@@ -104,13 +107,20 @@ fn Plow.step(
   }
 }
 
+// A crew keeps to one car until it's free, and the time that it spent counts for no other.
+fn Plow.next_dig(self, cars: Traffic) -> Dig? {
+  if @dig is some(dig) and cars.drivers[dig.car].blocks(@place) { return dig }
+  Dig { car: try cars.stuck_ahead_of(@place) }
+}
+
 // The crew shovels the stretch from the plow to just past the car into the bank.
-fn Plow.dig_out(edit self, number: Size, seconds: F32, edit lying: Snow, edit cars: Traffic) {
-  (@speed, @dug) = (0, @dug + seconds)
-  if @dug < seconds_to_dig { return }
+fn Plow.dig_out(edit self, dig: Dig, seconds: F32, edit lying: Snow, edit cars: Traffic) {
+  spent = dig.seconds + seconds
+  (@speed, @dig) = (0, Dig { car: dig.car, seconds: spent })
+  if spent < seconds_to_dig { return }
   for paces in 0..=36 by 4 { lying.scrape(@place.moved(F32(paces)).patch()) }
-  cars.free(number)
-  @dug = 0
+  cars.free(dig.car)
+  @dig = none
 }
 
 // With nothing to clear, the plow waits at the junction.
@@ -127,7 +137,6 @@ fn Plow.push_on(edit self, seconds: F32, others: [Place], edit lying: Snow) {
   room = max(@place.gap_to(others) - following_gap, 0)
   @speed = min(min(@speed + 30 * seconds, mix(top_speed, speed_in_drifts, drag)), room * 3)
   if must_yield(@place, others) { @speed = min(@speed, crawl) }
-  @dug = 0
   lying.scrape(@place.patch())
   @place = @place.moved(@speed * seconds)
 }

@@ -28,6 +28,47 @@ test "a stuck car stops a plow until the crew has dug it out" {
   expect steps_stopped == 28 and lying.road[car.patch()] == 0
 }
 
+// Runs the plows for ten seconds, and returns when each of the first two cars was freed.
+fn freeing_times(take crews: List<Plow>, edit cars: Traffic, start: F32 = 0) -> [F32?; 2] {
+  var board = Board(), lying = buried(), times: [F32?; 2] = [none, none]
+  for step in 1..=80 {
+    step_all(edit crews, 0.125, [], edit board, edit lying, edit cars)
+    for number in 0..2 {
+      if times[number] is none and cars.drivers[number].state is not :stuck(_) {
+        times[number] = start + F32(step) * 0.125
+      }
+    }
+  }
+
+  times
+}
+
+const eastward = Place { street: 20, is_forward: true, traveled: 30 }
+
+test "a car takes three and a half seconds to dig out, in either lane" {
+  var cars = Traffic(1)
+  traffic.strand(edit cars, 0, each(eastward.moved(20), eastward.moved(20).turned()))
+  expect freeing_times([Plow { id: 0, place: eastward }], edit cars)[0] == 3.5
+}
+
+test "a car that bogs down beside a crew at work waits its turn, and takes just as long" {
+  var plow = Plow { id: 0, place: eastward }, board = Board(), lying = buried(), cars = Traffic(1)
+  traffic.strand(edit cars, 1, eastward.moved(20))
+  for _ in 0..24 { plow.step(0.125, [], edit board, edit lying, edit cars) }
+  traffic.strand(edit cars, 0, eastward.moved(10).turned())
+  expect freeing_times([plow], edit cars, start: 3) == [7, 3.5]
+}
+
+test "a crew that's beaten to one car starts afresh on the next" {
+  var cars = Traffic(1)
+  traffic.strand(edit cars, 0, eastward.moved(20))
+  traffic.strand(edit cars, 1, eastward.moved(35).turned())
+  facing = [Plow { id: 0, place: eastward }, Plow { id: 1, place: eastward.moved(40).turned() }]
+
+  // The first crew frees car 0, and the second turns to car 1 in that same step.
+  expect freeing_times(facing.list(), edit cars) == [3.5, 6.875]
+}
+
 test "a plow keeps its distance behind another" {
   var plow = Plow { id: 0, place: Place { street: 20, is_forward: true } }
   var board = Board(), lying = Snow(), cars = Traffic(1)

@@ -126,3 +126,21 @@ test "each day's count is taken at nine, of the cars that are parked at work" {
     expect drivers.any(each => each.state is :driving(_))
   }
 }
+
+test "left alone for two days, no car is freed before a crew has spent its time on that car" {
+  set_time_limit(120s)
+  var town = Town(each(5, 13)), steps_at_blade = List.filled(200, 0), freed = 0
+  for _ in 0..5000 {
+    before = copy town
+    town.step(longest_step)
+    for number, car in before.traffic.drivers {
+      if before.plows.any(plow => car.blocks(plow.place)) { steps_at_blade[number] += 1 }
+      if car.state is :stuck(_) and town.traffic.drivers[number].state is not :stuck(_) {
+        expect steps_at_blade[number] >= 35
+        (steps_at_blade[number], freed) = (0, freed + 1)
+      }
+    }
+  }
+
+  expect freed > 20
+}

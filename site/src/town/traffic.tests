@@ -10,6 +10,11 @@ fn snow_everywhere(depth: Size) -> Snow {
   lying
 }
 
+// Puts a car straight into a drift, for the tests of plows and trucks.
+pub fn strand(edit cars: Traffic, number: Size, place: Place) {
+  cars.drivers[number].state = :stuck(place)
+}
+
 test "on clear streets everyone reaches work, even if they all leave at once" {
   var traffic = Traffic(1)
   drive(edit traffic, 120, 8.5, Snow())
