@@ -5,6 +5,9 @@ pub const work_starts: F64 = 9.0
 pub const work_ends: F64 = 16.0
 pub const evening_ends: F64 = 20.0
 
+// The seconds that one step takes. The rules about vehicles count on a step's being short.
+pub type Tick = F32 where 0 <= it <= 0.125
+
 // `hours` counts from the first midnight.
 pub data Day { hours: F64 = shift_starts }
 

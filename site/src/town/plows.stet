@@ -1,5 +1,6 @@
 // The twelve plows. A blade is always down, so a plow also clears the streets on its way.
 import shading { Vec2, mix, saturate }
+import ./day { Tick }
 import ./dispatch { Board, PlowId }
 import ./driver { Driver, is_at_blade, is_freed }
 import ./plan
@@ -20,6 +21,8 @@ pub data Plow { id: PlowId, place: Place, speed: F32 = 0, dig: Dig? = none }
 
 // The night shift is already out, and spread over the town.
 pub fn fleet() -> List<Plow> {
+  claim result.size == 12 and every id, plow in result { plow.id == id and plow.dig is none }
+
   List.filled_by(dispatch.plow_count, id => Plow {
     id,
     place: Place {
@@ -32,13 +35,19 @@ pub fn fleet() -> List<Plow> {
 // `others` are the plows that one could run into.
 pub fn step_all(
   edit plows: List<Plow>,
-  seconds: F32,
+  seconds: Tick,
   others: [Place],
   edit board: Board,
   edit lying: Snow,
   edit cars: Traffic,
 ) {
-  claim frees_only_at_blades(old plows, old cars.drivers, cars.drivers)
+  claim plows.size == old plows.size and cars.drivers.size == old cars.drivers.size
+  claim every number, before in old cars.drivers {
+    identical(cars.drivers[number], before)
+      or (is_dug_out(old plows, number, before, seconds) and is_freed(before, cars.drivers[number]))
+  }
+
+  claim every id, before in old plows { keeps_time(before, plows[id], old cars.drivers, seconds) }
   claim is_only_banked(old lying, lying)
   claim board.is_priority == old board.is_priority
 
@@ -59,40 +68,39 @@ fn hand_over(plows: [Plow], chooser: Vec2, edit board: Board) {
   }
 }
 
-spec fn frees_only_at_blades(plows: [Plow], before: [Driver], after: [Driver]) -> Bool {
-  after.size == before.size and every number, car in before {
-    identical(after[number], car)
-      or (is_freed(car, after[number]) and plows.any(plow => is_at_blade(car, plow.place)))
-  }
-}
-
-// Whatever snow has left a patch is in that patch's bank.
-spec fn is_only_banked(before: Snow, after: Snow) -> Bool {
-  after.fallen == before.fallen
-    and after.hauled == before.hauled
-    and every patch in 0..snow.patch_count {
-      after.road[patch] <= before.road[patch]
-        and after.road[patch] + after.bank[patch] == before.road[patch] + before.bank[patch]
-    }
-}
-
 fn Plow.step(
   edit self,
-  seconds: F32,
+  seconds: Tick,
   others: [Place],
   edit board: Board,
   edit lying: Snow,
   edit cars: Traffic,
 ) {
-  // It only frees a car that's at its blade, and it doesn't move while one is.
+  // It only frees a car that its crew has finished digging out, and it doesn't move while one is
+  // at its blade.
   claim cars.drivers.size == old cars.drivers.size
   claim every number, before in old cars.drivers {
     identical(cars.drivers[number], before)
-      or (is_at_blade(before, old @place) and is_freed(before, cars.drivers[number]))
+      or (finishes(old self, number, before, seconds) and is_freed(before, cars.drivers[number]))
   }
 
-  claim if (old cars.drivers).any(each => is_at_blade(each, old @place)) {
-    identical(@place, old @place)
+  spec is_blocked = (old cars.drivers).any(each => is_at_blade(each, old @place))
+  claim if is_blocked { identical(@place, old @place) }
+  claim keeps_time(old self, self, old cars.drivers, seconds)
+
+  // The crew never stands idle by a stuck car, and keeps to the one that it has begun on.
+  claim if is_blocked {
+    @dig is not none or not identical(cars.drivers, old cars.drivers)
+  }
+
+  claim if (old @dig) is some(dig)
+      and dig.car < cars.drivers.size
+      and is_at_blade((old cars.drivers)[dig.car], old @place) {
+    if dig.seconds + seconds >= 3.5 {
+      cars.drivers[dig.car].state is :driving(_)
+    } else {
+      @dig is some(next) and next.car == dig.car
+    }
   }
 
   claim is_only_banked(old lying, lying)
@@ -117,10 +125,11 @@ fn Plow.next_dig(self, cars: Traffic) -> Dig? {
 fn Plow.dig_out(edit self, dig: Dig, seconds: F32, edit lying: Snow, edit cars: Traffic) {
   spent = dig.seconds + seconds
   (@speed, @dig) = (0, Dig { car: dig.car, seconds: spent })
-  if spent < seconds_to_dig { return }
-  for paces in 0..=36 by 4 { lying.scrape(@place.moved(F32(paces)).patch()) }
-  cars.free(dig.car)
-  @dig = none
+  if spent >= seconds_to_dig {
+    for paces in 0..=36 by 4 { lying.scrape(@place.moved(F32(paces)).patch()) }
+    cars.free(dig.car)
+    @dig = none
+  }
 }
 
 // With nothing to clear, the plow waits at the junction.
@@ -153,3 +162,36 @@ fn must_yield(place: Place, others: [Place]) -> Bool {
 }
 
 pub fn Plow.snow_at_blade(self, lying: Snow) -> Int { lying.road[@place.moved(10).patch()] }
+
+// ## The words of the rules, which the code above doesn't use
+
+spec fn time_spent_on(plow: Plow, number: Int) -> F32 {
+  if plow.dig is some(dig) and dig.car == number { dig.seconds } else { 0 }
+}
+
+// A crew's time on a car runs as fast as the clock, and only while that car is at its blade.
+pub spec fn keeps_time(before: Plow, after: Plow, cars: [Driver], seconds: F32) -> Bool {
+  dig = after.dig else return true
+  dig.car < cars.size
+    and is_at_blade(cars[dig.car], before.place)
+    and identical(dig.seconds, time_spent_on(before, dig.car) + seconds)
+}
+
+// The car is at the plow's blade, and this step brings the crew's time on it to 3.5 seconds.
+spec fn finishes(plow: Plow, number: Int, car: Driver, seconds: F32) -> Bool {
+  is_at_blade(car, plow.place) and time_spent_on(plow, number) + seconds >= 3.5
+}
+
+pub spec fn is_dug_out(plows: [Plow], number: Int, car: Driver, seconds: F32) -> Bool {
+  plows.any(plow => finishes(plow, number, car, seconds))
+}
+
+// Whatever snow has left a patch is in that patch's bank.
+spec fn is_only_banked(before: Snow, after: Snow) -> Bool {
+  after.fallen == before.fallen
+    and after.hauled == before.hauled
+    and every patch in 0..snow.patch_count {
+      after.road[patch] <= before.road[patch]
+        and after.road[patch] + after.bank[patch] == before.road[patch] + before.bank[patch]
+    }
+}

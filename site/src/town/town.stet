@@ -1,8 +1,7 @@
 // The whole town, and the order in which its parts move.
 import shading { Vec2 }
-import ./day { Day }
+import ./day { Day, Tick }
 import ./dispatch { Board }
-import ./driver { is_at_blade }
 import ./plan { StreetId }
 import ./plows { Plow }
 import ./snow { Amount, Snow }
@@ -73,13 +72,18 @@ pub fn Town.run(edit self, seconds: F32) {
   for _ in 0..steps { @step(seconds / F32(steps)) }
 }
 
-fn Town.step(edit self, seconds: F32) {
-  // A stuck car stays just as it is, unless a plow has come right up to it.
+fn Town.step(edit self, seconds: Tick) {
+  // A stuck car stays just as it is, until a crew has finished digging it out.
   claim @traffic.drivers.size == old @traffic.drivers.size
   claim every number, before in old @traffic.drivers {
-    if before.state is :stuck(_) and not (old @plows).any(plow => is_at_blade(before, plow.place)) {
+    if before.state is :stuck(_) and not plows.is_dug_out(old @plows, number, before, seconds) {
       identical(@traffic.drivers[number], before)
     }
+  }
+
+  claim @plows.size == old @plows.size
+  claim every id, before in old @plows {
+    plows.keeps_time(before, @plows[id], old @traffic.drivers, seconds)
   }
 
   // Each morning is counted once, in the step that passes nine, and only cars parked at work count.
