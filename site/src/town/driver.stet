@@ -1,6 +1,7 @@
 // One commuter, who drives to work in the morning and home at night, if the snow allows.
 import random { Rng }
 import shading { smoothstep }
+import ./day { Tick }
 import ./places { Address, Workplace }
 import ./plan { JunctionId, StreetId }
 import ./radio { Report }
@@ -36,7 +37,7 @@ pub data Driver {
 }
 
 // What drivers share during one step. `vehicles` is everything that one of them could run into.
-pub data Scene { seconds: F32, hour: F64, report: Report, vehicles: List<Place>, luck: Rng }
+pub data Scene { seconds: Tick, hour: F64, report: Report, vehicles: List<Place>, luck: Rng }
 
 pub fn Site.other(self) -> Site {
   if self == :home { :work } else { :home }
@@ -52,6 +53,14 @@ pub fn Driver.address(self, site: Site) -> Address {
 
 pub fn Driver.step(edit self, edit scene: Scene, lying: Snow) {
   claim if (old @state) is :stuck(_) { identical(self, old self) }
+
+  claim if @state is :stuck(_) and (old @state) is not :stuck(_) {
+    has_bogged_down(old self, self, lying)
+  }
+
+  claim if (old @state) is :driving(place) and is_just_freed(old self, place) {
+    has_pulled_away(self, place)
+  }
 
   match @state {
     :parked(site) => @try_leaving(site, edit scene)
@@ -116,6 +125,10 @@ fn Driver.merge(edit self, place: Place, edit scene: Scene) -> Bool {
 }
 
 fn Driver.drive(edit self, place: Place, edit scene: Scene, lying: Snow) {
+  proved require identical(@state, :driving(place))
+  claim if @state is :stuck(_) { has_bogged_down(old self, self, lying) }
+  claim if is_just_freed(old self, place) { has_pulled_away(self, place) }
+
   room = max(place.gap_to(scene.vehicles) - following_gap, 0)
   limit = min(top_speed * radio.grip(lying, place.patch()), room * 3)
   @speed = min(@speed + acceleration * scene.seconds, limit)
@@ -124,6 +137,14 @@ fn Driver.drive(edit self, place: Place, edit scene: Scene, lying: Snow) {
 
   goal = @goal(scene.hour)
   (address, distance) = (@address(goal), min(@speed * scene.seconds, room))
+  prove 0 <= room <= 1000
+  prove 0 <= limit
+  prove if is_just_freed(old self, place) { 0 <= @speed <= 6 }
+  prove if is_just_freed(old self, place) { 0 <= distance <= 1 }
+  prove if is_just_freed(old self, place) { @run_up > 0 and @held_up <= 1 }
+  prove if is_just_freed(old self, place) { place.traveled <= place.traveled + distance }
+  prove if is_just_freed(old self, place) { place.traveled + distance <= place.traveled + 1 }
+  prove if is_just_freed(old self, place) { place.traveled <= place.length() }
   if address.street == place.street and 0 <= place.distance_to(address.along) <= distance {
     (@state, @speed) = (:parked(goal), 0)
   } else if scene.luck.chance(F64(@risk_of_bogging(place, lying) * scene.seconds)) {
@@ -137,6 +158,11 @@ fn Driver.drive(edit self, place: Place, edit scene: Scene, lying: Snow) {
 
 // The chance in each second. Traffic packs the snow in a junction, so nobody bogs down there.
 fn Driver.risk_of_bogging(self, place: Place, lying: Snow) -> F32 {
+  claim result == 0
+    or (lying.road[place.patch()] > 700
+      and not (@run_up > 0)
+      and 18 < place.traveled < place.length() - 18)
+
   if @run_up > 0 or not (18 < place.traveled < place.length() - 18) { return 0 }
   0.4 * smoothstep(700, 2000, F32(lying.road[place.patch()]))
 }
@@ -183,4 +209,33 @@ pub spec fn is_at_blade(car: Driver, vehicle: Place) -> Bool {
 pub spec fn is_freed(before: Driver, after: Driver) -> Bool {
   before.state is :stuck(place)
     and identical(after, Driver { ..before, state: :driving(place), run_up: 5, held_up: 0 })
+}
+
+// The car is standing still at this place, which is clear of the junctions.
+pub spec fn is_at_rest(car: Driver, place: Place) -> Bool {
+  car.speed == 0 and 18 < place.traveled < place.length() - 18
+}
+
+// The car has stopped where it was driving, in more than seven centimeters of snow.
+pub spec fn has_bogged_down(before: Driver, after: Driver, lying: Snow) -> Bool {
+  after.state is :stuck(place)
+    and identical(before.state, :driving(place))
+    and lying.road[place.patch()] > 700
+    and is_at_rest(after, place)
+}
+
+pub spec fn is_just_freed(car: Driver, place: Place) -> Bool {
+  is_at_rest(car, place) and car.run_up == 5 and car.held_up == 0
+}
+
+// The car has driven no more than a pace from this place, or has parked within a pace of it.
+pub spec fn has_pulled_away(car: Driver, from: Place) -> Bool {
+  match car.state {
+    :driving(to) => to.street == from.street
+      and to.is_forward == from.is_forward
+      and from.traveled <= to.traveled <= from.traveled + 1
+    :parked(site) => car.address(site).street == from.street
+      and 0 <= from.distance_to(car.address(site).along) <= 1
+    :stuck(_) => false
+  }
 }

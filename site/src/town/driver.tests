@@ -69,6 +69,17 @@ test "a driver bogs down in snow that the radio hadn't heard of, and drives on w
   expect driver.state == :parked(:work)
 }
 
+test "the risk of bogging down begins just past seven centimeters, and grows with the depth" {
+  place = Place { street: north_bridge, is_forward: true, traveled: 50 }
+  risks = [700, 701, 1000, 1500].map(depth => {
+    var lying = Snow()
+    bury(edit lying, north_bridge, depth)
+    commuter().risk_of_bogging(place, lying)
+  })
+
+  expect 0 == risks[0] < risks[1] < risks[2] < risks[3]
+}
+
 test "a driver stops behind a stuck car, and then turns back and goes around it" {
   eastward = Place { street: north_bridge, is_forward: true }
   var driver = Driver { ..commuter(), state: :driving(eastward) }

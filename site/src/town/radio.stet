@@ -35,6 +35,8 @@ fn cost_of(street: StreetId, lying: Snow) -> Cost {
 // The share of its speed that a car keeps on a patch. Tall banks narrow the street, and slow it
 // too.
 pub fn grip(lying: Snow, patch: snow.PatchId) -> F32 {
+  claim 0.25 <= result <= 1.01
+
   mix(1, 0.4, saturate(F32(lying.road[patch]) / impassable))
     * mix(1, 0.7, saturate(F32(lying.bank[patch]) / 10_000))
 }

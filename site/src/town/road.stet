@@ -51,6 +51,8 @@ pub fn Place.shares_lane(self, other: Place) -> Bool {
 
 // How far it is to the next of these vehicles in the same lane, or a long way if there's none.
 pub fn Place.gap_to(self, others: [Place]) -> F32 {
+  claim 0 <= result <= 1000
+
   var gap: F32 = 1000
   for other in others {
     if @shares_lane(other) and other.traveled > @traveled {

@@ -2,6 +2,7 @@
 import shading { Vec2 }
 import ./day { Day, Tick }
 import ./dispatch { Board }
+import ./driver
 import ./plan { StreetId }
 import ./plows { Plow }
 import ./snow { Amount, Snow }
@@ -73,11 +74,13 @@ pub fn Town.run(edit self, seconds: F32) {
 }
 
 fn Town.step(edit self, seconds: Tick) {
-  // A stuck car stays just as it is, until a crew has finished digging it out.
+  // A stuck car stays just as it is, until a crew has finished digging it out. Then it drives on
+  // from where it stood.
   claim @traffic.drivers.size == old @traffic.drivers.size
   claim every number, before in old @traffic.drivers {
-    if before.state is :stuck(_) and not plows.is_dug_out(old @plows, number, before, seconds) {
-      identical(@traffic.drivers[number], before)
+    if before.state is :stuck(place) and not identical(@traffic.drivers[number], before) {
+      plows.is_dug_out(old @plows, number, before, seconds)
+        and driver.has_pulled_away(@traffic.drivers[number], place)
     }
   }
 

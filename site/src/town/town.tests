@@ -144,3 +144,10 @@ test "left alone for two days, no car is freed before a crew has spent its time 
 
   expect freed > 20
 }
+
+test "a frame of any length is cut into short steps, and none of it is lost" {
+  seconds: F32 = each(0, 1e-30, 0.016, 0.1, 0.100001, 0.19, 0.75)
+  var town = Town(1)
+  town.run(seconds)
+  expect ((town.day.hours - 4.0) * 36.0 - F64(seconds)).abs() < 1e-6
+}

@@ -1,6 +1,6 @@
 // All the town's drivers. Other modules can't change one, except to free a car that's stuck.
 import random { Rng }
-import ./day
+import ./day { Tick }
 import ./dispatch { Call, Calls }
 import ./driver { Driver, Scene, is_at_blade, is_freed }
 import ./places { Workplace }
@@ -21,6 +21,9 @@ pub type Traffic {
   scene: Scene,
   report_age: F32 = seconds_per_report,
 } where trips.size == plan.street_count
+  claim every car in @drivers {
+    if car.state is :stuck(place) { driver.is_at_rest(car, place) }
+  }
 
 // Drivers are numbered as their homes are, and the jobs are dealt out at random.
 pub fn Traffic.new(seed: Int) -> Traffic {
@@ -44,11 +47,17 @@ pub fn Traffic.new(seed: Int) -> Traffic {
 }
 
 // `obstacles` are the plows and trucks, which cars have to follow.
-pub fn Traffic.step(edit self, seconds: F32, hour: F64, lying: Snow, obstacles: [Place]) {
+pub fn Traffic.step(edit self, seconds: Tick, hour: F64, lying: Snow, obstacles: [Place]) {
   // Nothing that drivers do, and no passing of time, moves a stuck car.
   claim @drivers.size == old @drivers.size
   claim every number, before in old @drivers {
     if before.state is :stuck(_) { identical(@drivers[number], before) }
+  }
+
+  claim every number, before in old @drivers {
+    if before.state is :driving(place) and driver.is_just_freed(before, place) {
+      driver.has_pulled_away(@drivers[number], place)
+    }
   }
 
   @report_age += seconds

@@ -45,3 +45,10 @@ test "a stuck car blocks its street, and is still there when the snow has gone" 
     expect each.in_lane() is some(place) and traffic.calls()[place.street].is_blocked
   }
 }
+
+test "nobody bogs down in seven centimeters, and some do in eight" {
+  var shallow = Traffic(1), deeper = Traffic(1)
+  drive(edit shallow, 30, 8.5, snow_everywhere(700))
+  drive(edit deeper, 30, 8.5, snow_everywhere(800))
+  expect tally.count(shallow.drivers, :stuck) == 0 and tally.count(deeper.drivers, :stuck) > 0
+}
