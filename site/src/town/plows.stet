@@ -48,6 +48,7 @@ pub fn step_all(
   }
 
   claim every id, before in old plows { keeps_time(before, plows[id], old cars.drivers, seconds) }
+  claim every id, before in old plows { keeps_clear(before.place, plows[id].place, cars.drivers) }
   claim is_only_banked(old lying, lying)
   claim board.is_priority == old board.is_priority
 
@@ -86,6 +87,7 @@ fn Plow.step(
 
   spec is_blocked = (old cars.drivers).any(each => is_at_blade(each, old @place))
   claim if is_blocked { identical(@place, old @place) }
+  claim road.is_short_move(old @place, @place)
   claim keeps_time(old self, self, old cars.drivers, seconds)
 
   // The crew never stands idle by a stuck car, and keeps to the one that it has begun on.
@@ -141,11 +143,18 @@ fn Plow.choose_street(edit self, edit board: Board, lying: Snow, cars: Traffic) 
   }
 }
 
-fn Plow.push_on(edit self, seconds: F32, others: [Place], edit lying: Snow) {
+fn Plow.push_on(edit self, seconds: Tick, others: [Place], edit lying: Snow) {
+  claim not (@place.traveled > old @place.traveled + 5)
+
   drag = saturate(F32(@snow_at_blade(lying)) / 1500)
+  prove 0 <= drag <= 1
+  prove mix(top_speed, speed_in_drifts, drag) <= 39
   room = max(@place.gap_to(others) - following_gap, 0)
   @speed = min(min(@speed + 30 * seconds, mix(top_speed, speed_in_drifts, drag)), room * 3)
   if must_yield(@place, others) { @speed = min(@speed, crawl) }
+  prove not (@speed > 39)
+  prove not (@speed * seconds > 5)
+  prove not (@place.traveled + @speed * seconds > @place.traveled + 5)
   lying.scrape(@place.patch())
   @place = @place.moved(@speed * seconds)
 }
@@ -164,6 +173,12 @@ fn must_yield(place: Place, others: [Place]) -> Bool {
 pub fn Plow.snow_at_blade(self, lying: Snow) -> Int { lying.road[@place.moved(10).patch()] }
 
 // ## The words of the rules, which the code above doesn't use
+
+// A plow doesn't move at all while one of these cars is at its blade.
+pub spec fn keeps_clear(from: Place, to: Place, cars: [Driver]) -> Bool {
+  road.is_short_move(from, to)
+    and (identical(to, from) or not cars.any(car => is_at_blade(car, from)))
+}
 
 spec fn time_spent_on(plow: Plow, number: Int) -> F32 {
   if plow.dig is some(dig) and dig.car == number { dig.seconds } else { 0 }

@@ -5,6 +5,7 @@ import ./dispatch { Board }
 import ./driver
 import ./plan { StreetId }
 import ./plows { Plow }
+import ./road
 import ./snow { Amount, Snow }
 import ./tally
 import ./traffic { Traffic }
@@ -87,6 +88,22 @@ fn Town.step(edit self, seconds: Tick) {
   claim @plows.size == old @plows.size
   claim every id, before in old @plows {
     plows.keeps_time(before, @plows[id], old @traffic.drivers, seconds)
+  }
+
+  // No plow or truck drives through a stuck car.
+  claim every id, before in old @plows { road.is_short_move(before.place, @plows[id].place) }
+
+  claim every id, plow in old @plows {
+    every number, car in old @traffic.drivers {
+      if driver.is_at_blade(car, plow.place) and @traffic.drivers[number].state is :stuck(_) {
+        identical(@plows[id].place, plow.place)
+      }
+    }
+  }
+
+  claim @trucks.size == old @trucks.size
+  claim every id, before in old @trucks {
+    trucks.keeps_clear(before.place, @trucks[id].place, @traffic.drivers)
   }
 
   // Each morning is counted once, in the step that passes nine, and only cars parked at work count.

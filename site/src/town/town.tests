@@ -1,5 +1,6 @@
 import random
 import shading { vec2 }
+import ./road { Place }
 
 // The junctions that a plow can get to, found without the search that plows use.
 fn within_reach(town: Town, start: plan.JunctionId) -> Set<plan.JunctionId> {
@@ -40,13 +41,25 @@ fn expect_fair_pick(before: Town, after: Town, plow: Plow) {
   }
 }
 
-fn expect_no_plow_passed_a_stuck_car(before: Town, after: Town) {
+fn has_passed(car: Place, was: Place, now: Place) -> Bool {
+  was.street == car.street
+    and now.shares_lane(was)
+    and now.distance_to(car.along()) < 0 <= was.distance_to(car.along())
+}
+
+// Only a car in the other lane can get by.
+fn expect_nothing_passed_a_stuck_car(before: Town, after: Town) {
   for each in before.traffic.drivers {
     :stuck(car) = each.state else continue
-    for plow in before.plows {
-      now = after.plows[plow.id].place
-      if plow.place.street != car.street or not now.shares_lane(plow.place) { continue }
-      expect not (now.distance_to(car.along()) < 0 <= plow.place.distance_to(car.along()))
+    for k, plow in before.plows { expect not has_passed(car, plow.place, after.plows[k].place) }
+    for k, truck in before.trucks {
+      expect not has_passed(car, truck.place, after.trucks[k].place)
+    }
+
+    for k, other in before.traffic.drivers {
+      if other.state is :driving(was) and after.traffic.drivers[k].state is :driving(now) {
+        expect not (was.shares_lane(car) and has_passed(car, was, now))
+      }
     }
   }
 }
@@ -56,7 +69,7 @@ fn watch(edit town: Town, steps: Size) {
     before = copy town
     town.step(longest_step)
     for plow in before.plows { expect_fair_pick(before, town, plow) }
-    expect_no_plow_passed_a_stuck_car(before, town)
+    expect_nothing_passed_a_stuck_car(before, town)
     expect town.snow.hauled == town.dumped + town.trucks.sum(truck => truck.load)
   }
 }

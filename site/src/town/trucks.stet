@@ -1,6 +1,8 @@
 // The trucks that blow the banks into their beds, and haul them to the dump.
 import shading { vec2 }
+import ./day { Tick }
 import ./dispatch
+import ./driver { Driver, is_at_blade }
 import ./places
 import ./plan { JunctionId, StreetId }
 import ./road { Place }
@@ -31,10 +33,11 @@ pub fn fleet() -> List<Truck> {
 pub fn Truck.is_full(self) -> Bool { @load == capacity }
 
 // Returns how much it tipped at the dump.
-pub fn Truck.step(edit self, seconds: F32, edit lying: Snow, cars: Traffic) -> Amount {
+pub fn Truck.step(edit self, seconds: Tick, edit lying: Snow, cars: Traffic) -> Amount {
   // What's hauled away stays in the truck until it's tipped.
   claim @load + result - old @load == lying.hauled - old lying.hauled
   claim lying.fallen == old lying.fallen and lying.road == old lying.road
+  claim keeps_clear(old @place, @place, cars.drivers)
 
   @stopped += seconds
   if @is_at_gate() {
@@ -59,7 +62,7 @@ pub fn Truck.is_at_gate(self) -> Bool {
   @is_full() and @place.street == gate.street and @place.distance_to(gate.along).abs() < 5
 }
 
-fn Truck.drive(edit self, seconds: F32, edit lying: Snow) {
+fn Truck.drive(edit self, seconds: Tick, edit lying: Snow) {
   picked_up = lying.haul(@place.patch(), capacity - @load)
   @load += picked_up
   (@place, @stopped) = (@place.moved(top_speed * seconds), 0)
@@ -78,4 +81,12 @@ fn Truck.next_street(self, junction: JunctionId, lying: Snow, cars: Traffic) -> 
   }
 
   nearby.first_street_to(try best)
+}
+
+// A truck needs the whole street, so it gets no nearer to a car that's stuck in either lane.
+pub spec fn keeps_clear(from: Place, to: Place, cars: [Driver]) -> Bool {
+  road.is_short_move(from, to)
+    and (from.is_at_end()
+      or road.is_held_up(from, to)
+      or not cars.any(car => is_at_blade(car, from)))
 }
