@@ -38,7 +38,13 @@ pub fn Board.paint(edit self, street: StreetId, is_priority: Bool) {
   @is_priority[street] = is_priority
 }
 
-pub fn Board.release(edit self, plow: PlowId) { @jobs[plow] = none }
+pub fn Board.release(edit self, plow: PlowId) {
+  claim every other in 0..plow_count {
+    @jobs[other] == (if other == plow { none } else { (old @jobs)[other] })
+  }
+
+  @jobs[plow] = none
+}
 
 // Has a plow that's at a junction give up its street and pick again, perhaps the same one. Returns
 // the street that it should drive down now, which is the one that it picked or the first on the
@@ -50,18 +56,7 @@ pub fn Board.assign(
   snow: Snow,
   calls: Calls,
 ) -> StreetId? {
-  // If any drive at all leads to an unclaimed street that needs clearing, the plow picks a street.
-  // If that street has priority, then so does the one that the plow picks.
-  claim every drive: List<StreetId> {
-    every street in 0..plan.street_count {
-      if leads_to(drive, at, street, calls) and is_waiting(old self, plow, street, snow, calls) {
-        @jobs[plow] is some(job) and (@is_priority[job] or not @is_priority[street])
-      }
-    }
-  }
-
-  claim if @jobs[plow] is some(job) { is_waiting(old self, plow, job, snow, calls) }
-  claim every other in 0..plow_count { other == plow or @jobs[other] == (old @jobs)[other] }
+  claim is_fair_pick(old self, self, plow, at, snow, calls)
 
   @jobs[plow] = none
   nearby = routes.toward(at, open_costs(calls))
@@ -133,18 +128,45 @@ pub spec fn is_painted(before: Board, after: Board, street: StreetId, is_priorit
   }
 }
 
-// The street needs clearing, and no other plow has claimed it.
+// If any drive at all leads to an unclaimed street that needs clearing, the plow picks a street. If
+// that street has priority, then so does the one that the plow picks. What it picks needs clearing,
+// and the other plows keep their streets.
+pub spec fn is_fair_pick(
+  before: Board,
+  after: Board,
+  plow: PlowId,
+  at: JunctionId,
+  snow: Snow,
+  calls: Calls,
+) -> Bool {
+  pick = after.jobs[plow]
+  misses_nothing = every drive: List<StreetId> {
+    every street in 0..plan.street_count {
+      if leads_to(drive, at, street, calls) and is_waiting(before, plow, street, snow, calls) {
+        pick is some(job) and (before.is_priority[job] or not before.is_priority[street])
+      }
+    }
+  }
+
+  misses_nothing
+    and (if pick is some(job) { is_waiting(before, plow, job, snow, calls) } else { true })
+    and every other in 0..plow_count { other == plow or after.jobs[other] == before.jobs[other] }
+}
+
+// A car is stuck on the street or some of it is five centimeters deep, and no other plow has
+// claimed it.
 spec fn is_waiting(board: Board, plow: PlowId, street: StreetId, snow: Snow, calls: Calls) -> Bool {
-  (calls[street].is_blocked or snow.depth(street) >= worth_clearing)
+  (calls[street].is_blocked or snow.depth(street) >= 500)
     and every other in 0..plow_count { other == plow or board.jobs[other] != street }
 }
 
 // Driving these streets in turn gets from `at` to an end of `goal`, and passes no stuck car.
 spec fn leads_to(drive: [StreetId], at: JunctionId, goal: StreetId, calls: Calls) -> Bool {
-  first = drive.first() else return plan.streets[goal].touches(at)
-  plan.streets[first].touches(at)
+  first = drive.first() else return plan.streets[goal].from == at or plan.streets[goal].to == at
+  (from, to) = (plan.streets[first].from, plan.streets[first].to)
+  (from == at or to == at)
     and not calls[first].is_blocked
-    and leads_to(drive[1..], plan.streets[first].other_end(at), goal, calls)
+    and leads_to(drive[1..], if from == at { to } else { from }, goal, calls)
 }
 
 // ## Steps of the proof

@@ -16,3 +16,10 @@ test "a point beside a street is nearest to that street" {
     expect 9.9 < street.distance_to(beside) < 10.1
   }
 }
+
+test "two streets share a junction just when their ends meet on the ground" {
+  ends = streets.flat_map(street => [(street.from, street.start), (street.to, street.end)])
+  for (id, point) in ends {
+    expect ends.all(((other, at)) => (other == id) == ((at - point).length() < 1))
+  }
+}

@@ -51,6 +51,7 @@ pub fn step_all(
   claim every id, before in old plows { keeps_clear(before.place, plows[id].place, cars.drivers) }
   claim is_only_banked(old lying, lying)
   claim board.is_priority == old board.is_priority
+  claim every id, before in old plows { plows[id].id == before.id }
 
   for id in 0..plows.size {
     if plows[id].place.is_at_end() { hand_over(plows, plows[id].place.point(), edit board) }
@@ -105,7 +106,14 @@ fn Plow.step(
     }
   }
 
-  claim is_only_banked(old lying, lying)
+  // It picks at every junction, by the snow and the stuck cars as they are at that moment.
+  claim if (old @place).is_at_end() and not is_blocked {
+    dispatch.is_fair_pick(old board, board, @id, (old @place).junction_ahead(), lying, cars.calls())
+  } else {
+    identical(board, old board)
+  }
+
+  claim @id == old @id and is_only_banked(old lying, lying)
 
   @dig = @next_dig(cars)
   if @dig is some(dig) {

@@ -38,6 +38,8 @@ pub type Town {
   claim every method {
     @snow.fallen >= old @snow.fallen and @snow.hauled >= old @snow.hauled and @dumped >= old @dumped
   }
+  // There are twelve plows, and each has its own line on the board.
+  claim @plows.size == 12 and every id, plow in @plows { plow.id == id }
   // The supervisor's paint stays until the supervisor changes it.
   claim every method except [paint] { @board.is_priority == old @board.is_priority }
 
@@ -105,6 +107,10 @@ fn Town.step(edit self, seconds: Tick) {
   claim every id, before in old @trucks {
     trucks.keeps_clear(before.place, @trucks[id].place, @traffic.drivers)
   }
+
+  // A street is only ever picked in a plow's own turn, which goes by the supervisor's paint.
+  claim never uses Board.assign except [Plow.step]
+  claim before Plow.step(_, _, _, board, _, _) { board.is_priority == old @board.is_priority }
 
   // Each morning is counted once, in the step that passes nine, and only cars parked at work count.
   claim if old @mornings.size < @day.mornings_over() {
