@@ -58,6 +58,12 @@ pub fn Board.assign(
 ) -> StreetId? {
   claim is_fair_pick(old self, self, plow, at, snow, calls)
 
+  // The street to drive starts here, and has no stuck car unless it's the one that was picked.
+  claim (result is none) == (@jobs[plow] is none)
+  claim if result is some(next) {
+    plan.streets[next].touches(at) and (@jobs[plow] == next or not calls[next].is_blocked)
+  }
+
   @jobs[plow] = none
   nearby = routes.toward(at, open_costs(calls))
   prove every drive: List<StreetId> {
@@ -74,7 +80,10 @@ pub fn Board.assign(
 }
 
 fn Board.most_urgent(self, nearby: Routes, snow: Snow, calls: Calls) -> StreetId? {
-  claim if result is some(job) { not @jobs.has(job) and needs_clearing(job, snow, calls) }
+  claim if result is some(job) {
+    is_within(nearby, job) and not @jobs.has(job) and needs_clearing(job, snow, calls)
+  }
+
   claim every street in 0..plan.street_count {
     is_no_worse(self, result, street, nearby, snow, calls)
   }

@@ -62,6 +62,8 @@ pub fn Driver.step(edit self, edit scene: Scene, lying: Snow) {
     has_pulled_away(self, place)
   }
 
+  claim heeds_radio(old @state, @state, old scene.report)
+
   match @state {
     :parked(site) => @try_leaving(site, edit scene)
     :driving(place) if place.is_at_end() => @cross_junction(place, edit scene)
@@ -89,9 +91,8 @@ fn way_out(from: Address, to: Address, edit report: Report) -> Place? {
     return if from.along < to.along { forward } else { forward.turned() }
   }
 
-  ways = report.routes_to(entrance(to))
-  ahead = try ways.cost_from(forward.junction_ahead())
-  behind = try ways.cost_from(forward.turned().junction_ahead())
+  ahead = try report.cost(forward.junction_ahead(), entrance(to))
+  behind = try report.cost(forward.turned().junction_ahead(), entrance(to))
   if ahead <= behind { forward } else { forward.turned() }
 }
 
@@ -113,7 +114,7 @@ fn Driver.cross_junction(edit self, place: Place, edit scene: Scene) {
 fn next_street(junction: JunctionId, to: Address, edit report: Report) -> StreetId? {
   if not report.is_open(to.street) { return none }
   if plan.streets[to.street].touches(junction) { return to.street }
-  report.routes_to(entrance(to)).next_street(junction)
+  report.next_street(junction, entrance(to))
 }
 
 // Moves into a lane, unless another vehicle is right there.
@@ -237,5 +238,14 @@ pub spec fn has_pulled_away(car: Driver, from: Place) -> Bool {
     :parked(site) => car.address(site).street == from.street
       and 0 <= from.distance_to(car.address(site).along) <= 1
     :stuck(_) => false
+  }
+}
+
+// A car keeps to its street until the end, and only sets out on one that the radio says is open.
+spec fn heeds_radio(before: State, after: State, report: Report) -> Bool {
+  :driving(to) = after else return true
+  match before {
+    :driving(from) if not from.is_at_end() => to.street == from.street
+    else => identical(after, before) or report.is_open(to.street)
   }
 }

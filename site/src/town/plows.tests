@@ -1,3 +1,5 @@
+import ./routes
+
 fn buried() -> Snow {
   var lying = Snow()
   for patch in 0..snow.patch_count { lying.fall(patch, 1450) }
@@ -105,4 +107,39 @@ test "two plows that come to a junction together cross it one at a time" {
     if pair[0].place.street == pair[1].place.street { break }
     expect (pair[0].place.point() - pair[1].place.point()).length() > 20
   }
+}
+
+test "a plow drives straight to the street that it picked, however far away that is" {
+  target = each(0, 37, 75, 140)
+  var plow = Plow { id: 0, place: eastward.moved(999) }
+  var board = Board()
+  var lying = Snow()
+  var cars = Traffic(1)
+  lying.fall(snow.first_patch(target) + 8, 900)
+  costs = dispatch.open_costs(cars.calls())
+  shortest = routes.toward(eastward.junction_ahead(), costs).cost_to_street(target)
+  var driven = 0
+  for _ in 0..1000 {
+    was_at_junction = plow.place.is_at_end()
+    plow.step(0.1, [], edit board, edit lying, edit cars)
+    if was_at_junction and board.jobs[0] is not none and plow.place.street != target {
+      driven += costs[plow.place.street] else panic("no street is closed")
+    }
+  }
+
+  expect lying.depth(target) == 0 and driven == shortest
+  expect board.jobs[0] is none and plow.place.is_at_end() and plow.speed == 0
+}
+
+test "a plow keeps its claim against one that's only a little nearer" {
+  var board = Board(), lying = Snow()
+  lying.fall(snow.first_patch(20), 900)
+  street = plan.streets[20]
+  _ = board.assign(0, street.from, lying, Traffic(1).calls())
+  holder = Plow { id: 0, place: Place { street: 130, is_forward: true } }
+  distance = street.distance_to(holder.place.point())
+  hand_over([holder], street.end + street.direction() * (distance - 55), edit board)
+  expect board.jobs[0] == 20
+  hand_over([holder], street.end + street.direction() * (distance - 65), edit board)
+  expect board.jobs[0] is none
 }

@@ -10,8 +10,13 @@ pub const impassable = 1500
 
 // Many drivers share a goal, so each search is kept until the next report.
 pub type Report { costs: Costs, searches: Map<JunctionId, Routes> = Map() }
+  claim every _, search in @searches { routes.is_drivable(search, @costs) }
 
 pub fn Report.new(lying: Snow, calls: Calls) -> Report {
+  claim every street in 0..plan.street_count {
+    result.is_open(street) == (not calls[street].is_blocked and lying.depth(street) <= 1500)
+  }
+
   Report {
     costs: List.filled_by(plan.street_count, street => {
       is_closed = calls[street].is_blocked or lying.depth(street) > impassable
@@ -43,7 +48,22 @@ pub fn grip(lying: Snow, patch: snow.PatchId) -> F32 {
 
 pub fn Report.is_open(self, street: StreetId) -> Bool { @costs[street] is not none }
 
-pub fn Report.routes_to(edit self, goal: JunctionId) -> edit Routes {
+pub fn Report.cost(edit self, from: JunctionId, to: JunctionId) -> Int? {
+  @routes_to(to).cost_from(from)
+}
+
+pub fn Report.next_street(edit self, from: JunctionId, to: JunctionId) -> StreetId? {
+  claim @costs == old @costs and if result is some(street) { @is_open(street) }
+
+  @routes_to(to).next_street(from)
+}
+
+pub fn Report.path(edit self, from: JunctionId, to: JunctionId) -> List<StreetId> {
+  @routes_to(to).path(from)
+}
+
+// This is private, since whoever is lent a search could change it.
+fn Report.routes_to(edit self, goal: JunctionId) -> edit Routes {
   if not @searches.has(goal) { @searches[goal] = routes.toward(goal, @costs) }
   @searches.get(goal) else panic("it was just added")
 }

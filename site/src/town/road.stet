@@ -66,10 +66,14 @@ pub fn Place.gap_to(self, others: [Place]) -> F32 {
 // ## The words of the rules, which the code above doesn't use
 
 // In one step, a plow or a truck stays put, turns around, goes at most five paces along its lane,
-// or sets out from a junction. So it can't jump over the 24 paces in which a stuck car stops it.
+// or sets out from the junction that it has reached. So it can't jump over the 24 paces in which a
+// stuck car stops it.
 pub spec fn is_short_move(from: Place, to: Place) -> Bool {
   if is_held_up(from, to) { return true }
-  if from.is_at_end() { return to.traveled == 0 }
+  if from.is_at_end() {
+    return to.traveled == 0 and to.turned().junction_ahead() == from.junction_ahead()
+  }
+
   to.street == from.street
     and to.is_forward == from.is_forward
     and not (to.traveled > from.traveled + 5)

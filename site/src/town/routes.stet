@@ -25,6 +25,18 @@ pub fn Routes.next_street(self, junction: JunctionId) -> StreetId? {
 
 // The streets from a junction to the goal, in order.
 pub fn Routes.path(self, start: JunctionId) -> List<StreetId> {
+  claim every costs: Costs {
+    every goal in 0..plan.junction_count {
+      if is_drivable(self, costs) and ends_at(self, goal) and @reaches(start) {
+        if result.last() is some(id) {
+          costs[id] is not none and plan.streets[id].touches(goal)
+        } else {
+          start == goal
+        }
+      }
+    }
+  }
+
   var path = List<StreetId>(), junction = start
   while @next_street(junction) is some(street) {
     path.push(street)
@@ -51,6 +63,7 @@ fn Routes.nearer_end(self, street: StreetId) -> JunctionId {
 pub fn toward(goal: JunctionId, costs: Costs) -> Routes {
   claim result.reaches(goal)
   claim every id in 0..plan.street_count { is_settled(result, id, costs) }
+  claim is_drivable(result, costs) and ends_at(result, goal)
 
   var routes = Routes { ways: List.filled(plan.junction_count, none) }
   routes.ways[goal] = Way { cost: 0, first_street: none }
@@ -87,5 +100,23 @@ pub spec fn is_settled(routes: Routes, id: StreetId, costs: Costs) -> Bool {
     (some(from), some(to)) => from <= to + cost and to <= from + cost
     (none, none) => true
     else => false
+  }
+}
+
+// Each way begins with an open street, from its own junction to another that has a way.
+pub spec fn is_drivable(routes: Routes, costs: Costs) -> Bool {
+  every junction in 0..plan.junction_count {
+    if routes.next_street(junction) is some(id) {
+      costs[id] is not none
+        and plan.streets[id].touches(junction)
+        and routes.reaches(plan.streets[id].other_end(junction))
+    }
+  }
+}
+
+// No way stops short of the goal.
+pub spec fn ends_at(routes: Routes, goal: JunctionId) -> Bool {
+  every junction in 0..plan.junction_count {
+    if routes.reaches(junction) and routes.next_street(junction) is none { junction == goal }
   }
 }

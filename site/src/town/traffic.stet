@@ -92,7 +92,7 @@ fn streets_wanted(each: Driver, hour: F64, edit hopeful: Report) -> Set<StreetId
   }
 
   address = each.address(goal)
-  Set.of(hopeful.routes_to(driver.entrance(address)).path(junction) + [street, address.street])
+  Set.of(hopeful.path(junction, driver.entrance(address)) + [street, address.street])
 }
 
 pub fn Traffic.calls(self) -> Calls {

@@ -52,3 +52,11 @@ test "nobody bogs down in seven centimeters, and some do in eight" {
   drive(edit deeper, 30, 8.5, snow_everywhere(800))
   expect tally.count(shallow.drivers, :stuck) == 0 and tally.count(deeper.drivers, :stuck) > 0
 }
+
+test "within a second, the radio closes streets that are over fifteen centimeters deep" {
+  var traffic = Traffic(1)
+  for (depth, is_open) in [(1500, true), (1501, false), (0, true)] {
+    drive(edit traffic, 1, 2.0, snow_everywhere(depth))
+    for street in 0..plan.street_count { expect traffic.scene.report.is_open(street) == is_open }
+  }
+}

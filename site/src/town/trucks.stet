@@ -70,10 +70,14 @@ fn Truck.drive(edit self, seconds: Tick, edit lying: Snow) {
 
 // A full truck heads for the dump, and any other for the tallest banks that aren't too far away.
 fn Truck.next_street(self, junction: JunctionId, lying: Snow, cars: Traffic) -> StreetId? {
+  claim if result is some(next) { plan.streets[next].touches(junction) }
+
   costs = dispatch.open_costs(cars.calls())
   nearby = routes.toward(junction, costs)
   var best: StreetId? = none, best_worth = -1
   for street in 0..plan.street_count {
+    invariant if best is some(id) { nearby.cost_to_street(id) is not none }
+
     if costs[street] is none or (@is_full() and street != gate.street) { continue }
     distance = nearby.cost_to_street(street) else continue
     worth = lying.banked(street) * 100 / (max(distance, 0) + 300)
