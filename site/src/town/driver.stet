@@ -18,6 +18,9 @@ const blade_reach: F32 = 24
 // A driver who has been held up for this many seconds turns around.
 const patience: F32 = 4
 
+// One who has waited this long to get into a full street takes another.
+const patience_at_junction: F32 = 10
+
 pub type Site = home | work
 pub type State = parked(Site) | driving(Place) | stuck(Place)
 
@@ -109,6 +112,17 @@ fn Driver.cross_junction(edit self, place: Place, edit scene: Scene) {
   @is_cut_off = next is none
   if next is some(street) and @merge(Place.entering(street, junction), edit scene) { return }
   @speed = 0
+  @held_up = if @is_cut_off { 0 } else { @held_up + scene.seconds }
+  if @held_up > patience_at_junction { @take_any_street(junction, edit scene) }
+}
+
+// Otherwise two full lanes could wait forever, with the car at the head of each turning into the
+// other.
+fn Driver.take_any_street(edit self, junction: JunctionId, edit scene: Scene) {
+  for id, street in plan.streets {
+    if not street.touches(junction) or not scene.report.is_open(id) { continue }
+    if @merge(Place.entering(id, junction), edit scene) { return }
+  }
 }
 
 fn next_street(junction: JunctionId, to: Address, edit report: Report) -> StreetId? {

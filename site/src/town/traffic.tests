@@ -60,3 +60,15 @@ test "within a second, the radio closes streets that are over fifteen centimeter
     for street in 0..plan.street_count { expect traffic.scene.report.is_open(street) == is_open }
   }
 }
+
+fn with_cleared(street: StreetId, lying: Snow) -> Snow {
+  var cleared = copy lying
+  for k in 0..snow.patches_per_street { cleared.scrape(snow.first_patch(street) + k) }
+  cleared
+}
+
+test "cars that crowd onto the one cleared street don't lock it solid" {
+  var traffic = Traffic(1)
+  drive(edit traffic, 200, 8.5, with_cleared(each(82, 84, 87, 89), snow_everywhere(700)))
+  expect tally.count(traffic.drivers, :at_work) == 200
+}
