@@ -31,6 +31,20 @@ test "a shallower street goes first if it would free more trips" {
   expect board.assign(0, corner, snow_on([(west, 600), (east, 900)]), calls) == west
 }
 
+test "of two streets that are as deep and as busy, the nearer goes first" {
+  for (start, nearer) in [(corner, west), (plan.junction(9, 5), far)] {
+    var board = Board()
+    _ = board.assign(0, start, snow_on([(west, 900), (far, 900)]), quiet())
+    expect board.jobs[0] == nearer
+  }
+}
+
+test "a street with a stuck car goes before one that's only deep" {
+  var board = Board(), calls = quiet()
+  calls[east].is_blocked = true
+  expect board.assign(0, corner, snow_on([(west, 2000)]), calls) == east
+}
+
 test "a far, shallow priority street goes before a near, deep and busy one" {
   var board = Board(), calls = quiet()
   calls[west] = Call { is_blocked: true, trips: 200 }

@@ -143,3 +143,16 @@ test "a plow keeps its claim against one that's only a little nearer" {
   hand_over([holder], street.end + street.direction() * (distance - 65), edit board)
   expect board.jobs[0] is none
 }
+
+test "in a buried town, a plow first clears a street that people are waiting for" {
+  var board = Board(), lying = Snow(), cars = Traffic(1)
+  for patch in 0..snow.patch_count { lying.fall(patch, 2000) }
+  junction = eastward.junction_ahead()
+  _ = board.assign(0, junction, lying, cars.calls())
+  unprompted = board.jobs[0] else panic("every street needs clearing")
+
+  cars.step(0.1, 8.5, lying, [])
+  var plow = Plow { id: 0, place: eastward.moved(999) }
+  plow.step(0.1, [], edit board, edit lying, edit cars)
+  expect board.jobs[0] is some(job) and cars.calls()[job].trips > cars.calls()[unprompted].trips
+}

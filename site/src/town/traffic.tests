@@ -72,3 +72,32 @@ test "cars that crowd onto the one cleared street don't lock it solid" {
   drive(edit traffic, 200, 8.5, with_cleared(each(82, 84, 87, 89), snow_everywhere(700)))
   expect tally.count(traffic.drivers, :at_work) == 200
 }
+
+// How many cars drive along each street, when everyone leaves for work at once.
+fn cars_by_street(lying: Snow) -> List<Size> {
+  var traffic = Traffic(1), seen = Set<(Size, StreetId)>()
+  for _ in 0..200 {
+    for _ in 0..5 { traffic.step(0.1, 8.5, lying, []) }
+    for number, each in traffic.drivers {
+      if each.in_lane() is some(place) { seen.add((number, place.street)) }
+    }
+
+    if tally.count(traffic.drivers, :at_work) == 200 { break }
+  }
+
+  expect tally.count(traffic.drivers, :at_work) == 200
+  var cars: List<Size> = List.filled(plan.street_count, 0)
+  for (_, street) in seen { cars[street] += 1 }
+  cars
+}
+
+// Some streets at the edge of town are on nobody's way, even when they're clear.
+test "clearing a street never costs it traffic, and draws more to most streets" {
+  set_time_limit(120s)
+  lying = snow_everywhere(700)
+  before = cars_by_street(lying)
+  after = List.filled_by(plan.street_count, id => cars_by_street(with_cleared(id, lying))[id])
+  gains = List.filled_by(plan.street_count, id => Int(after[id]) - before[id])
+  expect gains.all(gain => gain >= 0) and gains.count(gain => gain > 0) > 90
+  expect after.sum() > before.sum() * 3 / 2
+}
