@@ -66,6 +66,7 @@ pub fn Driver.step(edit self, edit scene: Scene, lying: Snow) {
   }
 
   claim heeds_radio(old @state, @state, old scene.report)
+  claim parks_fairly(old self, self)
 
   match @state {
     :parked(site) => @try_leaving(site, edit scene)
@@ -143,6 +144,7 @@ fn Driver.drive(edit self, place: Place, edit scene: Scene, lying: Snow) {
   proved require identical(@state, :driving(place))
   claim if @state is :stuck(_) { has_bogged_down(old self, self, lying) }
   claim if is_just_freed(old self, place) { has_pulled_away(self, place) }
+  claim parks_fairly(old self, self)
 
   room = max(place.gap_to(scene.vehicles) - following_gap, 0)
   limit = min(top_speed * radio.grip(lying, place.patch()), room * 3)
@@ -153,7 +155,9 @@ fn Driver.drive(edit self, place: Place, edit scene: Scene, lying: Snow) {
   goal = @goal(scene.hour)
   (address, distance) = (@address(goal), min(@speed * scene.seconds, room))
   prove 0 <= room <= 1000
-  prove 0 <= limit
+  prove 0 <= limit <= 51
+  prove not (@speed > 51)
+  prove not (distance > 7)
   prove if is_just_freed(old self, place) { 0 <= @speed <= 6 }
   prove if is_just_freed(old self, place) { 0 <= distance <= 1 }
   prove if is_just_freed(old self, place) { @run_up > 0 and @held_up <= 1 }
@@ -261,5 +265,16 @@ spec fn heeds_radio(before: State, after: State, report: Report) -> Bool {
   match before {
     :driving(from) if not from.is_at_end() => to.street == from.street
     else => identical(after, before) or report.is_open(to.street)
+  }
+}
+
+// A car only parks by driving up to its own address.
+pub spec fn parks_fairly(before: Driver, after: Driver) -> Bool {
+  :parked(site) = after.state else return true
+  address = if site == :home { before.home } else { before.work }
+  match before.state {
+    :parked(was) => was == site
+    :driving(from) | :stuck(from) =>
+      from.street == address.street and 0 <= from.distance_to(address.along) <= 7
   }
 }

@@ -112,6 +112,11 @@ fn Town.step(edit self, seconds: Tick) {
   claim never uses Board.assign except [Plow.step]
   claim before Plow.step(_, _, _, board, _, _) { board.is_priority == old @board.is_priority }
 
+  // Nobody gets to work without driving there.
+  claim every number, before in old @traffic.drivers {
+    driver.parks_fairly(before, @traffic.drivers[number])
+  }
+
   // Each morning is counted once, in the step that passes nine, and only cars parked at work count.
   claim if old @mornings.size < @day.mornings_over() {
     @mornings == old @mornings + [@traffic.drivers.count(each => each.state is :parked(:work))]

@@ -60,6 +60,8 @@ pub fn Traffic.step(edit self, seconds: Tick, hour: F64, lying: Snow, obstacles:
     }
   }
 
+  claim every number, before in old @drivers { driver.parks_fairly(before, @drivers[number]) }
+
   @report_age += seconds
   if @report_age >= seconds_per_report {
     @scene.report = Report(lying, @calls())
