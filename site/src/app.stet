@@ -6,16 +6,15 @@ import extra/zoomable/buttons
 import widgets/toasts
 import widgets/tooltips
 import ./controls
-import ./hand
 import ./lens
 import ./panel { Panel }
 import ./session
 import ./town/places
 import ./town/town
 
-// The page keeps its one town, and nothing paints it but the pointer and Erase all.
+// The page keeps its one town, and nothing paints it but the pointer and the controls.
 claim never uses town.Town.new except [session.town]
-claim never uses town.Town.paint except [hand.Hand.drag, hand.Hand.tap, session.erase_all]
+claim never uses town.Town.paint except [session.move, session.lift, controls.obey]
 
 view Page() {
   <main class="dark" on.keydown={controls.press_key(event)}>

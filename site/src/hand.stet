@@ -64,6 +64,12 @@ pub fn Hand.tap(self, edit town: Town) {
   town.paint(street, @tool == :paint and not town.board.is_priority[street])
 }
 
+pub fn wipe_paint(edit town: Town) {
+  claim is_only_steered(old town, town) and not town.board.is_priority.has(true)
+
+  for street in 0..plan.street_count { town.paint(street, false) }
+}
+
 fn street_near(point: Vec2) -> StreetId? {
   id = plan.nearest_street(point)
   if plan.streets[id].distance_to(point) < brush_reach { id } else { none }

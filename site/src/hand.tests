@@ -28,6 +28,16 @@ test "a tap switches a street on and off, and misses in a garden" {
   expect painted(town).is_empty()
 }
 
+test "a tap with the eraser takes paint off, and never puts any on" {
+  var town = Town(1), hand = Hand { tool: :erase }
+  town.paint(street_at(1.5, 6), true)
+  hand.press(plan.bend(1.5, 6), town)
+  for _ in 0..2 {
+    hand.tap(edit town)
+    expect painted(town).is_empty()
+  }
+}
+
 test "a cloud follows the hand without painting, and stays for as long as it's held" {
   var town = Town(1), hand = Hand {}
   cloud = town.weather.clouds[1]

@@ -4,11 +4,10 @@ import gpu
 import graphics
 import extra/gestures { Motion, Pointers }
 import widgets/toasts
-import ./hand { Hand, Tool }
+import ./hand { Hand, Tool, wipe_paint }
 import ./lens { Lens }
 import ./picture/scene { Scene }
 import ./summary { Summary }
-import ./town/plan
 import ./town/town { Town }
 
 // The town has been running for this many seconds when the page opens, so there's something to see.
@@ -38,9 +37,7 @@ pub fn toggle_pause() { @is_paused = not @is_paused }
 
 pub fn toggle_hurry() { @is_hurrying = not @is_hurrying }
 
-pub fn erase_all() {
-  for street in 0..plan.street_count { @town.paint(street, false) }
-}
+pub fn erase_all() { wipe_paint(edit @town) }
 
 pub fn show_on(canvas: HTMLCanvasElement) { @screen = canvas }
 

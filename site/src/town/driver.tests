@@ -45,6 +45,12 @@ test "a driver sleeps, goes to work by the nearest bridge, and comes home" {
   expect driver.state == :parked(:home)
 }
 
+test "a driver pulls out of the driveway toward work" {
+  var driver = commuter(), scene = scene_at(6.0, Snow())
+  driver.step(edit scene, Snow())
+  expect driver.in_lane() is some(place) and place.heading().x > 0
+}
+
 test "a driver waits at home while the bridges are buried, and takes the first that's cleared" {
   var driver = commuter(), lying = Snow()
   for bridge in [north_bridge, middle_bridge, south_bridge] { bury(edit lying, bridge, 1501) }

@@ -12,3 +12,11 @@ test "each centimeter makes a street dearer, and five make it worse than twice t
     }
   }
 }
+
+test "a car is slowed by the snow on the road, and less so by a tall bank" {
+  var lying = Snow()
+  lying.fall(1, 1500)
+  lying.fall(2, 10_000)
+  lying.scrape(2)
+  expect [0, 1, 2].map(patch => grip(lying, patch).to_fixed(2)) == ["1.00", "0.40", "0.70"]
+}

@@ -64,12 +64,41 @@ fn expect_nothing_passed_a_stuck_car(before: Town, after: Town) {
   }
 }
 
+fn expect_still_behind(was: [Place], now: [Place], was_ahead: [Place], now_ahead: [Place]) {
+  for k, follower in was {
+    for j, leader in was_ahead {
+      if [leader, now[k], now_ahead[j]].all(place => place.shares_lane(follower))
+          and follower.traveled < leader.traveled {
+        expect now[k].traveled <= now_ahead[j].traveled
+      }
+    }
+  }
+}
+
+// Cars queue behind plows and trucks, trucks behind plows, and plows behind each other.
+fn expect_no_overtaking(before: Town, after: Town) {
+  (blades, blades_now) = (before.plows.map(plow => plow.place), after.plows.map(plow => plow.place))
+  (beds, beds_now) =
+    (before.trucks.map(truck => truck.place), after.trucks.map(truck => truck.place))
+  var cars = List<Place>(), cars_now = List<Place>()
+  for k, each in before.traffic.drivers {
+    if each.state is :driving(was) and after.traffic.drivers[k].state is :driving(now) {
+      cars.push(was)
+      cars_now.push(now)
+    }
+  }
+
+  expect_still_behind(cars, cars_now, blades + beds, blades_now + beds_now)
+  expect_still_behind(beds + blades, beds_now + blades_now, blades, blades_now)
+}
+
 fn watch(edit town: Town, steps: Size) {
   for _ in 0..steps {
     before = copy town
     town.step(longest_step)
     for plow in before.plows { expect_fair_pick(before, town, plow) }
     expect_nothing_passed_a_stuck_car(before, town)
+    expect_no_overtaking(before, town)
     expect town.snow.hauled == town.dumped + town.trucks.sum(truck => truck.load)
   }
 }

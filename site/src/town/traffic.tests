@@ -101,3 +101,21 @@ test "clearing a street never costs it traffic, and draws more to most streets" 
   expect gains.all(gain => gain >= 0) and gains.count(gain => gain > 0) > 90
   expect after.sum() > before.sum() * 3 / 2
 }
+
+test "the radio closes a street that has a stuck car, until the car is freed" {
+  var traffic = Traffic(1)
+  strand(edit traffic, 0, Place { street: 20, is_forward: true, traveled: 50 })
+  drive(edit traffic, 1, 2.0, Snow())
+  expect not traffic.scene.report.is_open(20) and traffic.scene.report.is_open(21)
+  traffic.free(0)
+  drive(edit traffic, 1, 2.0, Snow())
+  expect traffic.scene.report.is_open(20)
+}
+
+test "a trip calls for its streets from three quarters of an hour before it starts" {
+  early = Traffic(1).drivers[0]
+  report = Report(Snow(), List.filled(plan.street_count, Call {}))
+  expect count_trips([early], early.leaves - 0.8, report).sum() == 0
+  trips = count_trips([early], early.leaves - 0.7, report)
+  expect trips[early.home.street] == 1 and trips[early.work.street] == 1
+}

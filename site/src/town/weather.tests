@@ -30,3 +30,12 @@ test "a cloud can't be dragged out of reach, and is picked up by its body" {
   expect weather.cloud_at(vec2(-40, -42))?.id == 2
   expect weather.cloud_at(vec2(-40, 20)) is none
 }
+
+test "the storm never stops on any patch, day after day" {
+  var weather = Weather(), lying = Snow()
+  for _ in 0..200 {
+    before = copy lying.road
+    blow(edit weather, edit lying, 5)
+    expect every patch in 0..snow.patch_count { lying.road[patch] >= before[patch] + 40 }
+  }
+}
