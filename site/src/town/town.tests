@@ -193,3 +193,12 @@ test "a frame of any length is cut into short steps, and none of it is lost" {
   town.run(seconds)
   expect ((town.day.hours - 4.0) * 36.0 - F64(seconds)).abs() < 1e-6
 }
+
+test "a plow waits behind another whose crew is digging" {
+  var town = Town(1)
+  start = Place { street: 20, is_forward: true }
+  (town.plows[0].place, town.plows[1].place) = (start.moved(50), start)
+  traffic.strand(edit town.traffic, 0, start.moved(70))
+  town.run(3)
+  expect town.plows[0].place == start.moved(50) and 19 < town.plows[1].place.traveled <= 20
+}
