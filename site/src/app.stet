@@ -9,12 +9,22 @@ import ./controls
 import ./lens
 import ./panel { Panel }
 import ./session
+import ./town/dispatch
 import ./town/places
+import ./town/plows
 import ./town/town
+import ./town/traffic
 
 // The page keeps its one town, and nothing paints it but the pointer and the controls.
 claim never uses town.Town.new except [session.town]
 claim never uses town.Town.paint except [session.move, session.lift, controls.obey]
+
+// Nothing gets around the claims of the town's step. Only a plow's own turn picks a street or frees
+// a car, and the town keeps the cars that it started with.
+claim never uses dispatch.Board.assign except [plows.Plow.step]
+claim never uses traffic.Traffic.free except [plows.Plow.step]
+claim never uses plows.Plow.step except [town.Town.step]
+claim never uses traffic.Traffic.new except [town.Town.new]
 
 view Page() {
   <main class="dark" on.keydown={controls.press_key(event)}>

@@ -56,7 +56,6 @@ pub fn Driver.address(self, site: Site) -> Address {
 
 pub fn Driver.step(edit self, edit scene: Scene, lying: Snow) {
   claim if (old @state) is :stuck(_) { identical(self, old self) }
-
   claim if @state is :stuck(_) and (old @state) is not :stuck(_) {
     has_bogged_down(old self, self, lying)
   }
@@ -154,6 +153,8 @@ fn Driver.drive(edit self, place: Place, edit scene: Scene, lying: Snow) {
 
   goal = @goal(scene.hour)
   (address, distance) = (@address(goal), min(@speed * scene.seconds, room))
+
+  // These steps bound how far a car goes: seven paces at full speed, and one from a standstill.
   prove 0 <= room <= 1000
   prove 0 <= limit <= 51
   prove not (@speed > 51)
@@ -164,6 +165,7 @@ fn Driver.drive(edit self, place: Place, edit scene: Scene, lying: Snow) {
   prove if is_just_freed(old self, place) { place.traveled <= place.traveled + distance }
   prove if is_just_freed(old self, place) { place.traveled + distance <= place.traveled + 1 }
   prove if is_just_freed(old self, place) { place.traveled <= place.length() }
+
   if address.street == place.street and 0 <= place.distance_to(address.along) <= distance {
     (@state, @speed) = (:parked(goal), 0)
   } else if scene.luck.chance(F64(@risk_of_bogging(place, lying) * scene.seconds)) {

@@ -42,6 +42,10 @@ pub type Town {
   claim @plows.size == 12 and every id, plow in @plows { plow.id == id }
   // The supervisor's paint stays until the supervisor changes it.
   claim every method except [paint] { @board.is_priority == old @board.is_priority }
+  // A morning's count is never changed afterward.
+  claim every method {
+    @mornings.size >= old @mornings.size and @mornings[..old @mornings.size] == old @mornings
+  }
 
 // It has been snowing since the evening, and the plows have only just come out.
 pub fn Town.new(seed: Int) -> Town {
@@ -108,8 +112,7 @@ fn Town.step(edit self, seconds: Tick) {
     trucks.keeps_clear(before.place, @trucks[id].place, @traffic.drivers)
   }
 
-  // A street is only ever picked in a plow's own turn, which goes by the supervisor's paint.
-  claim never uses Board.assign except [Plow.step]
+  // Each plow picks by the supervisor's paint.
   claim before Plow.step(_, _, _, board, _, _) { board.is_priority == old @board.is_priority }
 
   // Nobody gets to work without driving there.
