@@ -12,20 +12,41 @@ Left alone, the town gets roughly 165 people to work.
     stet test     # runs the tests, some in Chromium
 
 ## The rules, and what's proved
-**Every unit of fallen snow lies on a road, sits in a bank or has been hauled away.** This is proved of the ledger in snow.stet, which no other module can write, and of the figures that are handed to the panel. A blade moves all of a patch's snow to that patch's bank, and a truck's load grows by just what it hauls. Only snow that lands on a street is counted. Roofs, gardens and parking lots are scenery.
+The town moves in steps of a tenth of a second or less. The proofs are about any one step, from any state. That no step is over an eighth of a second is checked at run time, and no proof rules out a panic.
 
-**A plow never picks an ordinary street over a reachable, unclaimed priority street that needs clearing.** This is proved of each pick, in dispatch.stet. A street *needs clearing* if any of it is 5 cm deep or a car is stuck on it. It's *reachable* if any drive at all leads to one of its ends without using a street that has a stuck car, so the proof covers the route search too. It's also proved that a plow picks something whenever such a street of either kind is waiting, that what it picks needs clearing, and that no two plows claim one street. How it ranks streets of the same kind, and that it then drives to the one it picked, are only tested.
+**Every unit of fallen snow lies on a road, sits in a bank or has been hauled away.** It's proved that:
+- The ledger in snow.stet, which no other module can write, always balances, and the figures that are handed to the panel are its own.
+- What it says has fallen is the evening's snow plus all that the storm has dropped, and what it says is hauled away is in the trucks or at the dump. Neither figure ever goes down.
+- The storm only adds to the roads, a plow only moves snow from a patch to that patch's bank, and a truck only takes from the banks.
 
-**Stuck cars stay until they're freed.** It's proved that a step of the town leaves a stuck car exactly as it was, unless a plow is on its street with the car no more than 24 paces ahead, and that a plow doesn't move while it has a car there. That the crew then frees the car, and takes three and a half seconds over it, is only tested.
+How much snow falls where, that the storm never stops, and that the trucks tip only at the dump are only tested. Only snow that lands on a street is counted. Roofs, gardens and parking lots are scenery.
 
-It's also proved that the tally counts each driver exactly once, and that only a car parked at work counts as at work. No proof rules out a panic.
+**A plow never picks an ordinary street over a reachable, unclaimed priority street that needs clearing.** A street *needs clearing* if any of it is 5 cm deep or a car is stuck on it. It's *reachable* if any drive at all leads to one of its ends without using a street that has a stuck car, so the proof covers the route search too. It's proved that:
+- The rule holds in each plow's turn, for the junction where the plow is, and the snow and the stuck cars that it's given. Nothing else in the page picks a street.
+- Each turn goes by the supervisor's paint. Painting changes just the street that's painted, Erase all leaves none, and nothing else that the town does changes any.
+- A plow at a junction picks something whenever such a street of either kind is waiting, what it picks needs clearing, and no two plows claim one street.
 
-The rest is only tested: the weather, drivers' routes and queues, the trucks' rounds, the controls, and three unattended days without gridlock. Tests with a software GPU look in the picture for cleared and buried streets, banks, the river, buildings, trees, lamps, each kind of vehicle, clouds, flakes, spray, pins, paint, claims and the dump's heap. Nothing has been tried on a real GPU.
+That each turn is given the town's current snow and cars is only tested. So are which street the pointer paints, how a plow ranks streets of the same kind, when it hands one over, and that it drives to the one that it picked.
+
+**Stuck cars stay until they're freed.** It's proved that:
+- A step leaves a stuck car exactly as it was, unless a crew finishes three and a half seconds of digging on that car. A crew's time only runs while the car is on its plow's street, in either lane, and no more than 24 paces ahead.
+- In its turn, a plow with a car there digs, keeps to one car, and frees it when the time is up. The car ends that step no more than a pace from where it stood, or parked, if its driveway was that near.
+- A plow doesn't move while a car is stuck within those 24 paces, and a truck in mid-street can only wait or turn around. Neither goes forward more than five paces in a step, so neither can jump over a car.
+
+That a plow comes for each stuck car, and that cars don't drive through one in their own lane, are only tested.
+
+**The tally shows who reached work.** It's proved that it counts each driver exactly once, that the count at nine is of just the cars parked at work, and that it never changes afterward. A car can only park from its own address's street, within seven paces of the driveway. That the clock calls for the count at nine, and that the panel prints the figures that it's handed, are only tested.
+
+**Drivers take whatever is passable.** It's proved that a driver only sets out on a street that the radio says is open, that a fresh report closes just the streets that are over 15 cm deep or have a stuck car, and that a car only bogs down in more than 7 cm. That the radio reports every second, that cars do bog down past 7 cm, and that a cleared street pulls traffic toward it are only tested. The last is tried for each of the 141 streets.
+
+The compiler also checks that the page never starts a second town, and that only the pointer and the controls can paint.
+
+The rest is only tested: the clouds, drivers' routes and queues, the trucks' rounds, the controls, and three unattended days without gridlock. Tests with a software GPU look in the picture for cleared and buried streets, banks, the river, buildings, trees, lamps, each kind of vehicle, clouds, flakes, spray, pins, paint, claims and the dump's heap. Nothing has been tried on a real GPU.
 
 ## What the brief left open
 - A plow picks again at every junction, and gives up its claim to a plow that's much nearer. Its blade is always down, so it clears ordinary streets on its way to a priority one.
-- Plows give way to each other at junctions. Cars only queue in their own lane, so they can overlap as they cross one.
-- Drivers won't set out on a street that the radio says is over 15 cm deep, and can bog down in anything over 7 cm. Only a plow's crew frees a car.
+- Plows give way to each other at junctions. Cars only queue in their own lane, so they can overlap as they cross one. A driver who has waited ten seconds to get into a full street takes another.
+- Drivers won't set out on a street that the radio says is over 15 cm deep, and can bog down in anything over 7 cm. Only a plow's crew frees a car. It digs out one at a time, and a second crew makes that no quicker.
 - The count at nine is of the cars parked at work, including any that were snowed in there overnight.
 
 ## The code
