@@ -12,7 +12,7 @@ Left alone, the town gets roughly 165 people to work.
     stet test     # runs the tests, some in Chromium
 
 ## The rules, and what's proved
-The town moves in steps of a tenth of a second or less. The proofs are about any one step, from any state. That no step is over an eighth of a second is checked at run time, and no proof rules out a panic.
+The town moves in steps of a tenth of a second or less. The proofs are about any one step, from any state. That no step is over an eighth of a second is checked at run time, and no proof rules out a panic. The claims share the map and a few of road.stet's sums with the code, such as which junction or patch a place is at, and those are only tested.
 
 **Every unit of fallen snow lies on a road, sits in a bank or has been hauled away.** It's proved that:
 - The ledger in snow.stet, which no other module can write, always balances, and the figures that are handed to the panel are its own.
