@@ -51,3 +51,12 @@ test "a cloud follows the hand without painting, and stays for as long as it's h
   expect (town.weather.clouds[1].at - cloud.at - vec2(-100, 200)).length() < 0.01
   expect painted(town).is_empty() and hand.cloud(town) == 1
 }
+
+test "switching to Move with the button down leaves the paint alone" {
+  var town = Town(1), hand = Hand {}
+  town.paint(street_at(1.5, 6), true)
+  hand.press(plan.bend(1.5, 6), town)
+  hand.tool = :pan
+  if each(true, false) { hand.drag(plan.bend(4, 6), edit town) } else { hand.tap(edit town) }
+  expect painted(town) == [street_at(1.5, 6)]
+}
