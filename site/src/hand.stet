@@ -26,10 +26,10 @@ pub fn Hand.press(edit self, at: Vec2, town: Town) {
 pub fn Hand.drag(edit self, to: Vec2, edit town: Town) {
   claim is_only_steered(old town, town)
 
-  // Only the brush changes any paint, and only in the way that its tool says.
+  // A drag only puts paint on with Paint, and only takes it off with Erase.
   claim every street, is_priority in town.board.is_priority {
     is_priority == (old town).board.is_priority[street]
-      or (@grip == :brush and is_priority == (@tool == :paint))
+      or (@grip == :brush and @tool == (if is_priority { Tool.paint } else { Tool.erase }))
   }
 
   if @grip == :brush { @stroke(@at else to, to, edit town) }
@@ -58,6 +58,15 @@ fn Hand.stroke(self, from: Vec2, to: Vec2, edit town: Town) {
 // Tapping with the paint switches a street on or off.
 pub fn Hand.tap(self, edit town: Town) {
   claim is_only_steered(old town, town)
+
+  // It changes no street but the one at the pointer. Move changes none, and Erase paints none.
+  claim every street, is_priority in town.board.is_priority {
+    is_priority == (old town).board.is_priority[street]
+      or (@grip == :brush
+        and (@tool == :paint or (@tool == :erase and not is_priority))
+        and @at is some(at)
+        and street_near(at) == street)
+  }
 
   if @grip != :brush { return }
   street = street_near(@at else return) else return
