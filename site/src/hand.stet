@@ -32,10 +32,13 @@ pub fn Hand.drag(edit self, to: Vec2, edit town: Town) {
       or (@grip == :brush and @tool == (if is_priority { Tool.paint } else { Tool.erase }))
   }
 
-  if @grip == :brush { @stroke(@at else to, to, edit town) }
+  if @is_brushing() { @stroke(@at else to, to, edit town) }
   @at = to
   @hold(edit town)
 }
+
+// A key can switch to Move while the brush is down.
+fn Hand.is_brushing(self) -> Bool { @grip == :brush and @tool != :pan }
 
 // Keeps the wind from taking a cloud out of a hand that isn't moving.
 pub fn Hand.hold(self, edit town: Town) {
@@ -68,7 +71,7 @@ pub fn Hand.tap(self, edit town: Town) {
         and street_near(at) == street)
   }
 
-  if @grip != :brush { return }
+  if not @is_brushing() { return }
   street = street_near(@at else return) else return
   town.paint(street, @tool == :paint and not town.board.is_priority[street])
 }
