@@ -96,3 +96,12 @@ test "the wheel zooms in, and Show all goes back" {
   tab.click("Show all")
   expect tab.bounding_box(label).y == before
 }
+
+test "the arrow keys still move the map after a button has been pressed" {
+  set_time_limit(480s)
+  (tab, label) = (looking.open_undrawn(), css(".label", text: "Snow dump"))
+  tab.click("Zoom in")
+  before = tab.bounding_box(label).y
+  tab.press("down")
+  expect tab.bounding_box(label).y == before - 80.0
+}

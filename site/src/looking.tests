@@ -11,13 +11,21 @@ pub fn canvas() -> Text { css("canvas") }
 // It's paused before its first frame, so it shows exactly the opening town. The software GPU is
 // slow, so the tab only draws when a test is about to look.
 pub fn open_town() -> BrowserTab {
+  tab = open_undrawn()
+  draw(tab)
+  tab
+}
+
+// The same, for a test that never looks at the picture.
+pub fn open_undrawn() -> BrowserTab {
   tab = open_blank_tab()
   tab.add_gpu()
   tab.resize(1280, 800)
   tab.set_frame_rate(10)
   tab.visit("/")
   tab.click("Pause")
-  draw(tab)
+  tab.set_gpu_drawing(false)
+  wait(200ms)
   tab
 }
 
