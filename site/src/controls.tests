@@ -105,3 +105,35 @@ test "the arrow keys still move the map after a button has been pressed" {
   tab.press("down")
   expect tab.bounding_box(label).y == before - 80.0
 }
+
+test "the keys that move and zoom the map work whichever button has the focus" {
+  set_time_limit(480s)
+  (tab, label) = (looking.open_undrawn(), css(".label", text: "Snow dump"))
+  tab.press("+")
+  tab.press("+")
+  buttons = [
+    "Paint", "Erase", "Move", "Play", "Fast forward", "Help", "Zoom in", "Zoom out", "Show all",
+  ]
+  for button in buttons {
+    tab.focus(button)
+    for (there, back) in [("down", "up"), ("left", "right"), ("+", "-")] {
+      start = tab.bounding_box(label)
+      tab.press(there)
+      expect tab.bounding_box(label) != start
+      tab.press(back)
+      expect tab.bounding_box(label) == start
+    }
+  }
+}
+
+test "a desk that scrolls keeps the up and down keys while it has the focus" {
+  set_time_limit(480s)
+  (tab, label) = (looking.open_undrawn(), css(".label", text: "Snow dump"))
+  tab.resize(1280, 400)
+  wait(200ms)
+  tab.press("+")
+  start = tab.bounding_box(label)
+  tab.focus(css("aside"))
+  tab.press("down")
+  expect tab.bounding_box(label) == start
+}
