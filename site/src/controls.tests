@@ -110,7 +110,6 @@ test "the keys that move and zoom the map work whichever button has the focus" {
   set_time_limit(480s)
   (tab, label) = (looking.open_undrawn(), css(".label", text: "Snow dump"))
   tab.press("+")
-  tab.press("+")
   buttons = [
     "Paint", "Erase", "Move", "Play", "Fast forward", "Help", "Zoom in", "Zoom out", "Show all",
   ]
@@ -133,7 +132,11 @@ test "a desk that scrolls keeps the up and down keys while it has the focus" {
   wait(200ms)
   tab.press("+")
   start = tab.bounding_box(label)
-  tab.focus(css("aside"))
+  for _ in 0..12 {
+    if not tab.is_focused(css("aside")) { tab.press("shift+tab") }
+  }
+
+  expect tab.is_focused(css("aside"))
   tab.press("down")
   expect tab.bounding_box(label) == start
 }

@@ -4,7 +4,8 @@ import ./summary { Duty, Summary }
 const mornings_shown = 5
 
 pub view Panel(summary: Summary) {
-  <aside>
+  // While it has the focus, these keys scroll it and don't move the map.
+  <aside on.keydown.up={event.stop_propagation()} on.keydown.down={event.stop_propagation()}>
     <header>
       <h1>"Plows Before Breakfast"</h1>
       <p class="clock"><time>{summary.clock}</time><small>{summary.caption}</small></p>

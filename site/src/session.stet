@@ -47,8 +47,10 @@ pub fn move_view(motion: Motion) { @lens.follow(motion) }
 
 pub fn zoom_by(scale: F64) { @lens.zoom_by(scale) }
 
+// `gestures.key` leaves a key to whatever has the focus, but no button here has a use for these.
 pub fn steer(event: KeyEvent) {
-  if gestures.key(event, @lens.width, @lens.height) is some(motion) { @lens.follow(motion) }
+  for_map = KeyEvent { ..event, target_is_self: true }
+  if gestures.key(for_map, @lens.width, @lens.height) is some(motion) { @lens.follow(motion) }
 }
 
 // ## The pointer
