@@ -1,3 +1,5 @@
+import /site/src/town/town { with_two_crews }
+
 test "a pin fills up only while a crew is digging out its own car" {
   var town = Town(1)
   while not town.plows.any(plow => plow.dig is some(dig) and dig.seconds > 1.75) { town.run(0.1) }
@@ -5,4 +7,24 @@ test "a pin fills up only while a crew is digging out its own car" {
   filling = all(town, poses).filter(pin => pin.dug > 0)
   expect filling.all(pin => digs.any(dig => poses.cars[dig.car].at == pin.car))
   expect filling.any(pin => 0.5 < pin.dug < 0.53)
+}
+
+test "a driver who's snowed in at work has a violet pin" {
+  var town = Town(1)
+  while not town.traffic.drivers.any(each => each.is_cut_off and each.state == :parked(:work)) {
+    town.run(1)
+  }
+
+  poses = Poses(town)
+  for k, each in town.traffic.drivers {
+    if each.is_cut_off {
+      expect all(town, poses).has(Pin { car: poses.cars[k].at, is_stuck: false })
+    }
+  }
+}
+
+test "with two crews on one car, its pin shows the one that's further along" {
+  (first, second) = each((F32(0.875), F32(2.625)), (F32(2.625), F32(0.875)))
+  crowded = with_two_crews(first, second)
+  expect all(crowded, Poses(crowded)).map(pin => pin.dug) == [0.75]
 }

@@ -1,5 +1,6 @@
 import random
 import shading { vec2 }
+import ./plows { Dig }
 import ./road { Place }
 
 // The junctions that a plow can get to, found without the search that plows use.
@@ -201,4 +202,14 @@ test "a plow waits behind another whose crew is digging" {
   traffic.strand(edit town.traffic, 0, start.moved(70))
   town.run(3)
   expect town.plows[0].place == start.moved(50) and 19 < town.plows[1].place.traveled <= 20
+}
+
+// Two crews face each other across a stuck car, and have been digging for this many seconds.
+pub fn with_two_crews(first: F32, second: F32) -> Town {
+  var town = Town(1)
+  car = Place { street: 20, is_forward: true, traveled: 50 }
+  traffic.strand(edit town.traffic, 0, car)
+  town.plows[0] = Plow { id: 0, place: car.moved(-20), dig: Dig { car: 0, seconds: first } }
+  town.plows[1] = Plow { id: 1, place: car.moved(20).turned(), dig: Dig { car: 0, seconds: second } }
+  town
 }
