@@ -19,6 +19,17 @@ pub data Pin { car: Vec2, is_stuck: Bool, dug: F32 = 0 }
 
 // A stuck car's pin comes last, so that it's on top.
 pub fn all(town: Town, poses: Poses) -> List<Pin> {
+  // Each driver who's stuck or has no route gets a pin of that kind, and nobody else does.
+  spec drivers = town.traffic.drivers
+  claim result.size == drivers.count(each => each.state is :stuck(_) or each.is_cut_off)
+  claim every k, each in drivers {
+    if each.state is :stuck(_) or each.is_cut_off {
+      result.any(
+        pin => identical(pin.car, poses.cars[k].at) and pin.is_stuck == (each.state is :stuck(_))
+      )
+    }
+  }
+
   var pins = List<Pin>()
   digs = town.plows.filter_map(plow => plow.dig)
   for k, each in town.traffic.drivers {

@@ -210,6 +210,11 @@ pub fn with_two_crews(first: F32, second: F32) -> Town {
   car = Place { street: 20, is_forward: true, traveled: 50 }
   traffic.strand(edit town.traffic, 0, car)
   town.plows[0] = Plow { id: 0, place: car.moved(-20), dig: Dig { car: 0, seconds: first } }
-  town.plows[1] = Plow { id: 1, place: car.moved(20).turned(), dig: Dig { car: 0, seconds: second } }
+  town.plows[1] = Plow {
+    id: 1,
+    place: car.moved(20).turned(),
+    dig: Dig { car: 0, seconds: second },
+  }
+
   town
 }
