@@ -4,7 +4,6 @@ import graphics { RenderPass }
 import math { tau }
 import shading { Quad, Rgba, Vec2, sin, srgb, vec2, white }
 import /site/src/town/plows
-import /site/src/town/tally
 import /site/src/town/town { Town }
 import ./light { Sky }
 import ./poses { Poses }
@@ -23,7 +22,7 @@ pub fn all(town: Town, poses: Poses) -> List<Pin> {
   spec drivers = town.traffic.drivers
   claim result.size == drivers.count(each => each.state is :stuck(_) or each.is_cut_off)
   claim every k, each in drivers {
-    if each.state is :stuck(_) or each.is_cut_off {
+    if k < poses.cars.size and (each.state is :stuck(_) or each.is_cut_off) {
       result.any(
         pin => identical(pin.car, poses.cars[k].at) and pin.is_stuck == (each.state is :stuck(_))
       )
@@ -33,14 +32,11 @@ pub fn all(town: Town, poses: Poses) -> List<Pin> {
   var pins = List<Pin>()
   digs = town.plows.filter_map(plow => plow.dig)
   for k, each in town.traffic.drivers {
-    status = tally.status_of(each)
-    if status == :cut_off {
-      pins.insert(0, Pin { car: poses.cars[k].at, is_stuck: false })
-    }
-
-    if status == :stuck {
-      dug = digs.first_where(dig => dig.car == k)?.seconds else 0
+    if each.state is :stuck(_) {
+      dug = digs.filter(dig => dig.car == k).max_by(dig => dig.seconds)?.seconds else 0
       pins.push(Pin { car: poses.cars[k].at, is_stuck: true, dug: dug / plows.seconds_to_dig })
+    } else if each.is_cut_off {
+      pins.insert(0, Pin { car: poses.cars[k].at, is_stuck: false })
     }
   }
 
