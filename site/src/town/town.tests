@@ -218,3 +218,14 @@ pub fn with_two_crews(first: F32, second: F32) -> Town {
 
   town
 }
+
+test "two trucks that leave a junction together go one behind the other" {
+  var town = Town(1)
+  for id in 0..2 {
+    town.trucks[id].place = Place { street: 20, is_forward: true }.moved(999)
+  }
+
+  town.run(2)
+  (first, second) = (town.trucks[0].place, town.trucks[1].place)
+  expect first.shares_lane(second) and first.traveled - second.traveled > 20
+}
