@@ -229,3 +229,37 @@ test "two trucks that leave a junction together go one behind the other" {
   (first, second) = (town.trucks[0].place, town.trucks[1].place)
   expect first.shares_lane(second) and first.traveled - second.traveled > 20
 }
+
+// Those that haven't moved off yet may still be side by side.
+fn expect_spaced_out(places: [Place]) {
+  for k, place in places {
+    for other in places[..k] {
+      if place.shares_lane(other) and min(place.traveled, other.traveled) > 0 {
+        expect (place.traveled - other.traveled).abs() > 20
+      }
+    }
+  }
+}
+
+test "plows or trucks that leave any junction together keep their distance" {
+  set_time_limit(120s)
+  are_plows = each(true, false)
+  opening = Town(1)
+  for street in 0..plan.street_count by 5 {
+    var town = copy opening
+    waiting = Place { street, is_forward: true }.moved(999)
+    for id in 0..5 {
+      if are_plows { town.plows[id].place = waiting } else { town.trucks[id].place = waiting }
+    }
+
+    town.run(2.5)
+    places = if are_plows {
+      town.plows.map(plow => plow.place)
+    } else {
+      town.trucks.map(truck => truck.place)
+    }
+
+    expect places[..5].any(place => place.traveled > 30)
+    expect_spaced_out(places[..5])
+  }
+}
