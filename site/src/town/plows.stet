@@ -55,7 +55,12 @@ pub fn step_all(
 
   for id in 0..plows.size {
     if plows[id].place.is_at_end() { hand_over(plows, plows[id].place.point(), edit board) }
-    plows[id].step(seconds, others, edit board, edit lying, edit cars)
+
+    // Of two plows that were level, the second has to see that the first has moved off.
+    in_lane = road.in_lanes(
+      plows.map(plow => plow.place).filter(place => place.shares_lane(plows[id].place))
+    )
+    plows[id].step(seconds, others + in_lane, edit board, edit lying, edit cars)
   }
 }
 

@@ -63,6 +63,9 @@ pub fn Place.gap_to(self, others: [Place]) -> F32 {
   gap
 }
 
+// A plow or a truck that's waiting at a junction is in nobody's way.
+pub fn in_lanes(places: [Place]) -> List<Place> { places.filter(place => not place.is_at_end()) }
+
 // ## The words of the rules, which the code above doesn't use
 
 // In one step, a plow or a truck stays put, turns around, goes at most five paces along its lane,

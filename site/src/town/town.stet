@@ -130,12 +130,14 @@ fn Town.step(edit self, seconds: Tick) {
   @day.step(seconds)
   @weather.step(seconds, edit @snow)
 
-  // A plow that's waiting at a junction is in nobody's way.
-  plowing = @plows.map(plow => plow.place).filter(place => not place.is_at_end())
-  hauling = @trucks.map(truck => truck.place).filter(place => not place.is_at_end())
+  plowing = road.in_lanes(@plows.map(plow => plow.place))
+  hauling = road.in_lanes(@trucks.map(truck => truck.place))
   plows.step_all(edit @plows, seconds, plowing, edit @board, edit @snow, edit @traffic)
   @traffic.step(seconds, @day.hour(), @snow, plowing + hauling)
-  for edit truck in @trucks { @dumped += truck.step(seconds, edit @snow, @traffic) }
+  for id in 0..@trucks.size {
+    others = road.in_lanes(@trucks.map(truck => truck.place))
+    @dumped += @trucks[id].step(seconds, others, edit @snow, @traffic)
+  }
 
   if @mornings.size < @day.mornings_over() {
     @mornings.push(tally.count(@traffic.drivers, :at_work))

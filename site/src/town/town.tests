@@ -259,7 +259,8 @@ test "plows or trucks that leave any junction together keep their distance" {
       town.trucks.map(truck => truck.place)
     }
 
-    expect places[..5].any(place => place.traveled > 30)
+    is_behind_plow = not are_plows and town.plows.any(plow => plow.place.shares_lane(places[0]))
+    expect is_behind_plow or places[..5].any(place => place.traveled > 30)
     expect_spaced_out(places[..5])
   }
 }

@@ -32,8 +32,15 @@ pub fn fleet() -> List<Truck> {
 
 pub fn Truck.is_full(self) -> Bool { @load == capacity }
 
-// Returns how much it tipped at the dump.
-pub fn Truck.step(edit self, seconds: Tick, edit lying: Snow, cars: Traffic) -> Amount {
+// Returns how much it tipped at the dump. `others` are where the trucks are at this moment, which
+// `cars` only knows as of the step's start. So of two that are level, one goes first.
+pub fn Truck.step(
+  edit self,
+  seconds: Tick,
+  others: [Place],
+  edit lying: Snow,
+  cars: Traffic,
+) -> Amount {
   // What's hauled away stays in the truck until it's tipped.
   claim @load + result - old @load == lying.hauled - old lying.hauled
   claim lying.fallen == old lying.fallen and lying.road == old lying.road
@@ -49,7 +56,7 @@ pub fn Truck.step(edit self, seconds: Tick, edit lying: Snow, cars: Traffic) -> 
     if @next_street(junction, lying, cars) is some(street) {
       @place = Place.entering(street, junction)
     }
-  } else if cars.stuck_ahead_of(@place) is none and cars.gap_ahead_of(@place) > following_gap {
+  } else if @has_room(others, cars) {
     @drive(seconds, edit lying)
   } else if @stopped > patience {
     (@place, @stopped) = (@place.turned(), 0)
@@ -60,6 +67,11 @@ pub fn Truck.step(edit self, seconds: Tick, edit lying: Snow, cars: Traffic) -> 
 
 pub fn Truck.is_at_gate(self) -> Bool {
   @is_full() and @place.street == gate.street and @place.distance_to(gate.along).abs() < 5
+}
+
+fn Truck.has_room(self, others: [Place], cars: Traffic) -> Bool {
+  cars.stuck_ahead_of(@place) is none
+    and min(cars.gap_ahead_of(@place), @place.gap_to(others)) > following_gap
 }
 
 fn Truck.drive(edit self, seconds: Tick, edit lying: Snow) {

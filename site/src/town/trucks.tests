@@ -7,7 +7,7 @@ test "a truck fills up from the banks, and tips its load at the dump" {
 
   cars = Traffic(1)
   for _ in 0..1000 {
-    tipped = truck.step(0.1, edit lying, cars)
+    tipped = truck.step(0.1, [], edit lying, cars)
     if tipped > 0 { break }
   }
 
@@ -23,7 +23,7 @@ test "a truck stops short of a car that's stuck in either lane, and then turns b
   traffic.strand(edit cars, 0, each(car, car.turned()))
   while truck.place.is_forward {
     expect truck.place.street == 20 and truck.place.traveled < 50
-    _ = truck.step(0.1, edit lying, cars)
+    _ = truck.step(0.1, [], edit lying, cars)
   }
 
   expect truck.place.street == 20 and 45 < truck.place.along() < 50
