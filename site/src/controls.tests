@@ -1,4 +1,5 @@
 import test_tabs { css, open_blank_tab, open_tab, wait }
+import ./lens { Lens }
 import ./looking { open_town }
 import ./town/plan
 
@@ -139,4 +140,24 @@ test "a desk that scrolls keeps the up and down keys while it has the focus" {
   expect tab.is_focused(css("aside"))
   tab.press("down")
   expect tab.bounding_box(label) == start
+}
+
+test "a stroke that runs off the map paints no street that's out of sight" {
+  set_time_limit(480s)
+  tab = looking.open_undrawn()
+  box = tab.bounding_box(looking.canvas())
+  var closer = Lens { width: box.width, height: box.height }
+  closer.zoom_by(2.0)
+  tab.click("Zoom in")
+
+  // It starts in a garden at the edge of the view, and ends on a street that the desk covers.
+  (x, y) = closer.on_canvas(plan.bend(2.6, 2.5))
+  expect 0.0 < x < 50.0
+  tab.point_at(looking.canvas(), x, y)
+  tab.pointer_down()
+  (far_x, far_y) = closer.on_canvas(plan.bend(1.5, 2))
+  tab.point_at(css("aside"), box.x + far_x, far_y)
+  tab.pointer_up()
+  wait(300ms)
+  expect tab.is_disabled("Erase all")
 }
