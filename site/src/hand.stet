@@ -1,5 +1,5 @@
 // What the supervisor's pointer does to the town. Its places are on the ground.
-import shading { Vec2 }
+import shading { Camera2d, Vec2 }
 import ./town/plan { StreetId }
 import ./town/town { Town }
 import ./town/weather { CloudId }
@@ -23,7 +23,8 @@ pub fn Hand.press(edit self, at: Vec2, town: Town) {
   }
 }
 
-pub fn Hand.drag(edit self, to: Vec2, edit town: Town) {
+// `view` is the ground that the canvas shows. A drag can go on past its edge.
+pub fn Hand.drag(edit self, to: Vec2, view: Camera2d, edit town: Town) {
   claim is_only_steered(old town, town)
 
   // A drag only puts paint on with Paint, and only takes it off with Erase.

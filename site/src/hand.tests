@@ -1,5 +1,7 @@
 import shading { vec2 }
 
+const whole_town = Camera2d { top_left: vec2(-50, -50), size: plan.size + vec2(100, 100) }
+
 fn painted(town: Town) -> List<Int> {
   List.filled_by(plan.street_count, id => id).filter(id => town.board.is_priority[id])
 }
@@ -9,11 +11,11 @@ fn street_at(column: F32, row: F32) -> Int { plan.nearest_street(plan.bend(colum
 test "one quick stroke paints the streets along it and none across it, and the eraser undoes that" {
   var town = Town(1), hand = Hand {}
   hand.press(plan.bend(1, 6), town)
-  hand.drag(plan.bend(4, 6), edit town)
+  hand.drag(plan.bend(4, 6), whole_town, edit town)
   expect painted(town) == [street_at(1.5, 6), street_at(2.5, 6), street_at(3.5, 6)]
 
   hand.tool = :erase
-  hand.drag(plan.bend(3, 6), edit town)
+  hand.drag(plan.bend(3, 6), whole_town, edit town)
   expect painted(town) == [street_at(1.5, 6), street_at(2.5, 6)]
 }
 
@@ -42,7 +44,7 @@ test "a cloud follows the hand without painting, and stays for as long as it's h
   var town = Town(1), hand = Hand {}
   cloud = town.weather.clouds[1]
   hand.press(cloud.middle() + vec2(20, 0), town)
-  hand.drag(cloud.middle() + vec2(-80, 200), edit town)
+  hand.drag(cloud.middle() + vec2(-80, 200), whole_town, edit town)
   for _ in 0..20 {
     hand.hold(edit town)
     town.run(1)
@@ -57,6 +59,25 @@ test "switching to Move with the button down leaves the paint alone" {
   town.paint(street_at(1.5, 6), true)
   hand.press(plan.bend(1.5, 6), town)
   hand.tool = :pan
-  if each(true, false) { hand.drag(plan.bend(4, 6), edit town) } else { hand.tap(edit town) }
+  if each(true, false) {
+    hand.drag(plan.bend(4, 6), whole_town, edit town)
+  } else {
+    hand.tap(edit town)
+  }
+
   expect painted(town) == [street_at(1.5, 6)]
+}
+
+test "a stroke from anywhere to anywhere only paints streets that are in view" (x: u8, y: u8) {
+  view = Camera2d { top_left: plan.bend(2.5, 1.5), size: vec2(400, 300) }
+  var town = Town(1), hand = Hand { grip: :brush, at: plan.bend(4.5, 2) }
+  hand.drag(vec2(F32(x), F32(y)).times(plan.size / 255), view, edit town)
+  expect painted(town).has(street_at(4.5, 2))
+
+  // The brush reaches a little way past the pointer.
+  (low, high) = (view.top_left, view.top_left + view.size)
+  for id in painted(town) {
+    points = List.filled_by(21, k => plan.streets[id].start.mix(plan.streets[id].end, F32(k) / 20))
+    expect points.any(point => (point - point.max(low).min(high)).length() < 32)
+  }
 }

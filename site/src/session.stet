@@ -67,7 +67,7 @@ pub fn move(event: PointerEvent) {
   at = @lens.ground_at(event.x, event.y)
   if @hand.grip == :nothing { @hand.at = at }
   motion = @pointers.move(event) else return
-  if @hand.grip == :map { @lens.follow(motion) } else { @hand.drag(at, edit @town) }
+  if @hand.grip == :map { @lens.follow(motion) } else { @hand.drag(at, @lens.camera(), edit @town) }
 }
 
 pub fn lift(event: PointerEvent) {
