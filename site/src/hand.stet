@@ -33,7 +33,7 @@ pub fn Hand.drag(edit self, to: Vec2, view: Camera2d, edit town: Town) {
       or (@grip == :brush and @tool == (if is_priority { Tool.paint } else { Tool.erase }))
   }
 
-  if @is_brushing() { @stroke(@at else to, to, edit town) }
+  if @is_brushing() { @stroke(@at else to, to, view, edit town) }
   @at = to
   @hold(edit town)
 }
@@ -49,10 +49,11 @@ pub fn Hand.hold(self, edit town: Town) {
 }
 
 // A stroke only takes a street by passing its middle half, so it leaves the side streets alone.
-fn Hand.stroke(self, from: Vec2, to: Vec2, edit town: Town) {
+fn Hand.stroke(self, from: Vec2, to: Vec2, view: Camera2d, edit town: Town) {
   dabs = ((to - from).length() / 8).to_int_clamped(0, 1000) + 1
   for k in 0..=dabs {
     point = from.mix(to, F32(k) / F32(dabs))
+    if not is_in_view(point, view) { continue }
     id = street_near(point) else continue
     street = plan.streets[id]
     if 0.25 < street.along(point) / street.length < 0.75 { town.paint(id, @tool == :paint) }
@@ -81,6 +82,11 @@ pub fn wipe_paint(edit town: Town) {
   claim is_only_steered(old town, town) and not town.board.is_priority.has(true)
 
   for street in 0..plan.street_count { town.paint(street, false) }
+}
+
+fn is_in_view(point: Vec2, view: Camera2d) -> Bool {
+  offset = point - view.top_left
+  0 <= offset.x <= view.size.x and 0 <= offset.y <= view.size.y
 }
 
 fn street_near(point: Vec2) -> StreetId? {
