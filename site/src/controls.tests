@@ -161,3 +161,17 @@ test "a stroke that runs off the map paints no street that's out of sight" {
   wait(300ms)
   expect tab.is_disabled("Erase all")
 }
+
+test "in a small window of any shape, the map has most of it and the controls fit" {
+  set_time_limit(480s)
+  tab = looking.open_undrawn()
+  for (width, height) in [(667, 375), (640, 360), (568, 320), (740, 360), (320, 568), (700, 600)] {
+    tab.resize(width, height)
+    map = tab.bounding_box(looking.canvas())
+    expect map.width * map.height > F64(width * height) / 2.0
+    (toolbar, zoom) = (tab.bounding_box(css(".toolbar")), tab.bounding_box("Zoom in"))
+    expect map.x <= toolbar.x and zoom.y + zoom.height <= toolbar.y
+    help = tab.bounding_box("Help")
+    expect help.x + help.width <= toolbar.x + toolbar.width <= map.x + map.width
+  }
+}
