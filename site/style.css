@@ -82,8 +82,14 @@ canvas.cursor-closed { cursor: grabbing; }
   .zoom { bottom: 3.9rem; }
 }
 
-/* On a phone the desk goes under the map. */
+/* On a phone, the tools lose their names. */
 @media (max-width: 720px) {
+  .toolbar span { display: none; }
+  .hint { font-size: 0.75rem; }
+}
+
+/* Unless it's held sideways, the desk goes under the map. */
+@media (max-width: 720px) and (min-height: 451px) {
   main { grid-template: minmax(0, 1fr) 13.5rem / minmax(0, 1fr); }
   aside { order: 1; gap: 0.6rem; padding: 0.75rem 1rem; }
   aside header { display: flex; justify-content: space-between; gap: 1rem; }
@@ -92,7 +98,5 @@ canvas.cursor-closed { cursor: grabbing; }
   .clock { flex: none; text-align: right; }
   .clock time { margin: 0; font-size: 1.3rem; }
   .headline strong { font-size: 1.5rem; }
-  .toolbar span { display: none; }
-  .hint { font-size: 0.75rem; }
   #tally dl { grid-template-columns: 1fr 1fr; column-gap: 1.5rem; }
 }
