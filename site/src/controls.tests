@@ -175,3 +175,19 @@ test "in a small window of any shape, the map has most of it and the controls fi
     expect help.x + help.width <= toolbar.x + toolbar.width <= map.x + map.width
   }
 }
+
+test "the keyboard alone paints a street, and erases it" {
+  set_time_limit(480s)
+  tab = looking.open_undrawn()
+
+  // The crosshair starts in the middle of the map, and the main street is one step south.
+  tab.press("shift+down")
+  tab.press("x")
+  wait(300ms)
+  expect not tab.is_disabled("Erase all")
+  expect not tab.is_visible("Paint the streets that matter, or drag a cloud away.")
+  tab.press("e")
+  tab.press("x")
+  wait(300ms)
+  expect tab.is_disabled("Erase all")
+}
