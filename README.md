@@ -3,7 +3,8 @@ A town in a storm that won't stop, drawn in the browser by WebGPU. You're the ni
 
 - **Paint streets** to give them priority, by dragging along them or tapping. Go easy, since the rest of the town waits for them.
 - **Drag a cloud** to make it snow somewhere else, until the wind brings it back.
-- Scroll or pinch to zoom, and pause or fast forward. `?` lists the keys. Painting and dragging need a pointer.
+- Scroll or pinch to zoom, and pause or fast forward. `?` lists the keys.
+- Without a pointer, Shift and the arrows move a crosshair, and `T` taps the street that it's on, or lifts or drops a cloud.
 
 Left alone, the town gets roughly 165 people to work.
 

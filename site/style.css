@@ -75,6 +75,8 @@ canvas.cursor-closed { cursor: grabbing; }
 .zoom { position: absolute; right: 0; bottom: 0; width: 9rem; }
 .label { position: absolute; translate: -50% -100%; padding: 0 0.45rem; border-radius: 1rem; background: #111830cc; font-size: 0.68rem; line-height: 1.35; white-space: nowrap; pointer-events: none; }
 .label b { color: #ffd166; }
+.crosshair { position: absolute; display: flex; translate: -50% -50%; border-radius: 50%; background: #11183099; color: white; font-size: 1.25rem; pointer-events: none; }
+dialog h2 { outline: none; }
 .toasts { --toasts-inset: 1rem 1rem auto auto; }
 
 /* In a narrow window the zoom buttons make way for the toolbar. */

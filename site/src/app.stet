@@ -1,5 +1,6 @@
 // The page: a map of the town, with the supervisor's desk beside it.
 import browser
+import icons { Icon }
 import shading { Vec2, vec2 }
 import extra/gestures
 import extra/zoomable/buttons
@@ -35,6 +36,7 @@ view Page() {
         <p class="alert">"This page needs WebGPU."</p>
       } else {
         <Labels/>
+        if session.has_crosshair and session.hand.at is some(at) { <Crosshair at={at}/> }
       }
       if session.has_gpu == true and not session.has_touched {
         <p class="hint">"Paint the streets that matter, or drag a cloud away."</p>
@@ -76,6 +78,14 @@ view Labels() {
     </Label>
   }
   <Label at={places.dump - vec2(0, 30)}>"Snow dump"</Label>
+}
+
+view Crosshair(at: Vec2) {
+  (x, y) = session.lens.on_canvas(at)
+
+  <span class="crosshair" style.left="{x.round()}px" style.top="{y.round()}px">
+    <Icon name={icons.crosshair}/>
+  </span>
 }
 
 view Label(at: Vec2, children: view()) {

@@ -1,18 +1,24 @@
 // The toolbar, its keyboard shortcuts, and the page of help.
 import icons { Icon }
+import shading { vec2 }
 import widgets/dialog
 import widgets/shortcuts
 import ./hand { Tool }
 import ./session
 
-table Order | label: Str               | keys: Str {
-  paint     | "Paint priority streets" | "p"
-  erase     | "Erase priority streets" | "e"
-  pan       | "Move the map"           | "m"
-  clear     | "Erase them all"         | "c"
-  pause     | "Pause or play"          | "k"
-  hurry     | "Fast forward"           | "f"
-  help      | "How it works"           | "?"
+table Order | label: Str                              | keys: Str {
+  paint     | "Paint priority streets"                | "p"
+  erase     | "Erase priority streets"                | "e"
+  pan       | "Move the map"                          | "m"
+  clear     | "Erase them all"                        | "c"
+  north     | "Crosshair up"                          | "shift+up"
+  south     | "Crosshair down"                        | "shift+down"
+  west      | "Crosshair left"                        | "shift+left"
+  east      | "Crosshair right"                       | "shift+right"
+  act       | "Tap a street, or lift or drop a cloud" | "t"
+  pause     | "Pause or play"                         | "k"
+  hurry     | "Fast forward"                          | "f"
+  help      | "How it works"                          | "?"
 }
 
 const commands: List<shortcuts.Command<Order>> =
@@ -31,6 +37,11 @@ fn obey(order: Order) {
     :erase => session.choose(:erase)
     :pan => session.choose(:pan)
     :clear => session.erase_all()
+    :north => session.nudge(vec2(0, -1))
+    :south => session.nudge(vec2(0, 1))
+    :west => session.nudge(vec2(-1, 0))
+    :east => session.nudge(vec2(1, 0))
+    :act => session.act()
     :pause => session.toggle_pause()
     :hurry => session.toggle_hurry()
     :help => @shows_help = true
@@ -85,7 +96,8 @@ view Control(order: Order, name: Str, icon: icons.Drawing, ...button) {
 
 view Help() {
   <dialog.Dialog aria-label="How it works" on.close={@shows_help = false}>
-    <h2>"You have twelve plows"</h2>
+    // Otherwise the button would get the focus, and the help would open at its end.
+    <h2 tabindex="-1" autofocus>"You have twelve plows"</h2>
     <p>"Two hundred people are due at work by nine, and the storm won't stop."</p>
     <ul>
       <li>

@@ -182,12 +182,39 @@ test "the keyboard alone paints a street, and erases it" {
 
   // The crosshair starts in the middle of the map, and the main street is one step south.
   tab.press("shift+down")
-  tab.press("x")
+  tab.press("t")
   wait(300ms)
   expect not tab.is_disabled("Erase all")
   expect not tab.is_visible("Paint the streets that matter, or drag a cloud away.")
   tab.press("e")
-  tab.press("x")
+  tab.press("t")
   wait(300ms)
   expect tab.is_disabled("Erase all")
+}
+
+test "each arrow moves the crosshair its own way, and the map follows it to the edge of town" {
+  set_time_limit(480s)
+  (tab, crosshair) = (looking.open_undrawn(), css(".crosshair"))
+  map = tab.bounding_box(looking.canvas())
+  expect tab.count(crosshair) == 0
+  tab.press("+")
+  for (key, across, down) in [
+    ("left", 0.0, 0.5), ("up", 0.0, 0.0), ("right", 1.0, 0.0), ("down", 1.0, 1.0),
+  ] {
+    for _ in 0..48 { tab.press("shift+{key}") }
+    box = tab.bounding_box(crosshair)
+    (x, y) = (box.x + box.width / 2.0 - map.x, box.y + box.height / 2.0)
+    expect 0.0 < x < map.width and (x - across * map.width).abs() < 90.0
+    expect 0.0 < y < map.height and (y - down * map.height).abs() < 150.0
+  }
+
+  tab.point_at(looking.canvas(), 100.0, 100.0)
+  expect tab.count(crosshair) == 0
+}
+
+test "in a short window, the help opens at its top" {
+  tab = open_tab("/")
+  tab.resize(1000, 500)
+  tab.press("?")
+  expect tab.bounding_box(css("dialog h2")).y > 0.0
 }

@@ -1,10 +1,14 @@
-// What the supervisor's pointer does to the town. Its places are on the ground.
-import shading { Camera2d, Vec2 }
+// What the supervisor's pointer, or the keys' crosshair, does to the town. Its places are on the
+// ground.
+import shading { Camera2d, Vec2, vec2 }
 import ./town/plan { StreetId }
 import ./town/town { Town }
 import ./town/weather { CloudId }
 
 const brush_reach: F32 = 28
+
+// A key moves the hand this far, which is too little to step over a street or a cloud.
+const stride = plan.block_size / 4
 
 pub type Tool = paint | erase | pan
 
@@ -76,6 +80,33 @@ pub fn Hand.tap(self, edit town: Town) {
   if not @is_brushing() { return }
   street = street_near(@at else return) else return
   town.paint(street, @tool == :paint and not town.board.is_priority[street])
+}
+
+// A key moves the hand one stride, with any cloud that it holds. It stays near the town.
+pub fn Hand.nudge(edit self, direction: Vec2, view: Camera2d, edit town: Town) {
+  claim is_only_steered(old town, town) and identical(town.board, old town.board)
+
+  to = @aim(view) + direction.times(stride)
+  @at = to.max(vec2(-40, -42)).min(plan.size + vec2(40, 20))
+  @hold(edit town)
+}
+
+// A key taps a street, picks up a cloud, or puts down the one that's held.
+pub fn Hand.act(edit self, view: Camera2d, edit town: Town) {
+  claim is_only_steered(old town, town) and @grip is :nothing | :cloud(_, _)
+
+  if @grip is not :cloud(_, _) {
+    @press(@aim(view), town)
+    @tap(edit town)
+    if @grip is :cloud(_, _) { return }
+  }
+
+  @grip = :nothing
+}
+
+// Keys work from where the hand is, or from the middle of the view if it's out of sight.
+fn Hand.aim(self, view: Camera2d) -> Vec2 {
+  if @at is some(at) and is_in_view(at, view) { at } else { view.top_left + view.size / 2 }
 }
 
 pub fn wipe_paint(edit town: Town) {

@@ -1,4 +1,5 @@
-import shading { vec2 }
+import shading { sign }
+import ./town/weather
 
 const whole_town = Camera2d { top_left: vec2(-50, -50), size: plan.size + vec2(100, 100) }
 
@@ -80,4 +81,35 @@ test "a stroke from anywhere to anywhere only paints streets that are in view" (
     points = List.filled_by(21, k => plan.streets[id].start.mix(plan.streets[id].end, F32(k) / 20))
     expect points.any(point => (point - point.max(low).min(high)).length() < 32)
   }
+}
+
+// Presses the arrow keys until the hand is as near to a point as they can take it.
+fn steer_to(edit hand: Hand, goal: Vec2, edit town: Town) {
+  for _ in 0..60 {
+    gap = (goal - hand.aim(whole_town)).over(stride)
+    if gap.x.abs() > 0.5 { hand.nudge(vec2(sign(gap.x), 0), whole_town, edit town) }
+    if gap.y.abs() > 0.5 { hand.nudge(vec2(0, sign(gap.y)), whole_town, edit town) }
+  }
+}
+
+test "the keys can paint every street, one at a time" {
+  var town = Town(1), hand = Hand {}
+  for id in 0..weather.cloud_count { town.put_cloud(id, vec2(-40, 0)) }
+  for id, street in plan.streets {
+    steer_to(edit hand, street.point_at(street.length / 2), edit town)
+    hand.act(whole_town, edit town)
+    expect painted(town) == List.filled_by(id + 1, k => k)
+  }
+}
+
+test "the keys pick up a cloud, carry it and put it down, without painting" {
+  var town = Town(1), hand = Hand {}
+  cloud = town.weather.clouds[1]
+  steer_to(edit hand, cloud.middle(), edit town)
+  hand.act(whole_town, edit town)
+  for _ in 0..8 { hand.nudge(vec2(0, 1), whole_town, edit town) }
+  hand.act(whole_town, edit town)
+  hand.nudge(vec2(-1, 0), whole_town, edit town)
+  expect (town.weather.clouds[1].at - cloud.at - vec2(0, 232)).length() < 0.01
+  expect painted(town).is_empty()
 }

@@ -46,6 +46,14 @@ pub fn Lens.zoom_by(edit self, scale: F64) {
   @follow(Motion { x: @width / 2.0, y: @height / 2.0, scale })
 }
 
+// Moves the picture just enough to bring a point of the ground clear of the edges and the toolbar.
+pub fn Lens.bring_into_view(edit self, ground: Vec2) {
+  (x, y) = @on_canvas(ground)
+  margin = min(80.0, min(@width, @height) / 2.0)
+  (to_x, to_y) = (x.clamp(margin, @width - margin), y.clamp(margin, @height - margin))
+  @follow(Motion { x: to_x, y: to_y, dx: to_x - x, dy: to_y - y })
+}
+
 // The whole town would be too small on a phone, so a narrow canvas starts out filled by its middle.
 pub fn Lens.resize(edit self, width: F64, height: F64) {
   is_first_size = @width <= 1.0

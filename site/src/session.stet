@@ -2,6 +2,7 @@
 import browser
 import gpu
 import graphics
+import shading { Vec2 }
 import extra/gestures { Motion, Pointers }
 import widgets/toasts
 import ./hand { Hand, Tool, wipe_paint }
@@ -19,6 +20,7 @@ pub var has_gpu: Bool? = none
 pub var is_paused = false
 pub var is_hurrying = false
 pub var has_touched = false
+pub var has_crosshair = false
 var screen: HTMLCanvasElement? = none
 var pointers = Pointers.new()
 pub var hand = Hand {}
@@ -57,7 +59,7 @@ pub fn steer(event: KeyEvent) {
 
 // A second finger, or any mouse button but the main one, moves the map.
 pub fn press(event: PointerEvent) {
-  @has_touched = true
+  (@has_touched, @has_crosshair) = (true, false)
   @pointers.press(event)
   @hand.press(@lens.ground_at(event.x, event.y), @town)
   if @pointers.count() > 1 or event.button != 0 { @hand.grip = :map }
@@ -65,7 +67,7 @@ pub fn press(event: PointerEvent) {
 
 pub fn move(event: PointerEvent) {
   at = @lens.ground_at(event.x, event.y)
-  if @hand.grip == :nothing { @hand.at = at }
+  if @hand.grip == :nothing { (@hand.at, @has_crosshair) = (at, false) }
   motion = @pointers.move(event) else return
   if @hand.grip == :map { @lens.follow(motion) } else { @hand.drag(at, @lens.camera(), edit @town) }
 }
@@ -87,6 +89,22 @@ fn let_go(event: PointerEvent) {
 
 pub fn leave() {
   if @hand.grip == :nothing { @hand.at = none }
+}
+
+// ## The keys' crosshair
+
+// The pointer and the keys share one hand, so these wait until the pointer has let go.
+pub fn nudge(direction: Vec2) {
+  if @pointers.count() > 0 { return }
+  @has_crosshair = true
+  @hand.nudge(direction, @lens.camera(), edit @town)
+  if @hand.at is some(at) { @lens.bring_into_view(at) }
+}
+
+pub fn act() {
+  if @pointers.count() > 0 { return }
+  (@has_touched, @has_crosshair) = (true, true)
+  @hand.act(@lens.camera(), edit @town)
 }
 
 // ## Frames
