@@ -13,8 +13,10 @@ import ./session
 import ./town/dispatch
 import ./town/places
 import ./town/plows
+import ./town/snow
 import ./town/town
 import ./town/traffic
+import ./town/trucks
 
 // The page keeps its one town, and nothing paints it but the pointer and the controls.
 claim never uses town.Town.new except [session.town]
@@ -26,6 +28,12 @@ claim never uses dispatch.Board.assign except [plows.Plow.step]
 claim never uses traffic.Traffic.free except [plows.Plow.step]
 claim never uses plows.Plow.step except [town.Town.step]
 claim never uses traffic.Traffic.new except [town.Town.new]
+claim never uses traffic.Traffic.step except [town.Town.step]
+
+// A plow only loses its street to a nearer one. Only plows clear snow, and only trucks haul it.
+claim never uses dispatch.Board.release except [plows.hand_over]
+claim never uses snow.Snow.scrape except [plows.Plow.step]
+claim never uses snow.Snow.haul except [trucks.Truck.step]
 
 view Page() {
   <main class="dark" on.keydown={controls.press_key(event)}>

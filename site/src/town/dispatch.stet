@@ -25,6 +25,7 @@ pub type Board { pub readonly is_priority: List<Bool>, pub readonly jobs: List<S
   }
   // Only the supervisor changes the paint.
   claim every method except [paint] { @is_priority == old @is_priority }
+  claim every method except [assign, release] { @jobs == old @jobs }
 
 pub fn Board.new() -> Board {
   claim not result.is_priority.has(true) and result.jobs.all(job => job is none)

@@ -24,6 +24,16 @@ pub type Traffic {
   claim every car in @drivers {
     if car.state is :stuck(place) { driver.is_at_rest(car, place) }
   }
+  // Nothing that drivers do, and no passing of time, moves a stuck car.
+  claim every method { @drivers.size == old @drivers.size }
+  claim every method except [free] {
+    every number, before in old @drivers {
+      if before.state is :stuck(_) { identical(@drivers[number], before) }
+    }
+  }
+  claim every method {
+    every number, before in old @drivers { driver.parks_fairly(before, @drivers[number]) }
+  }
 
 // Drivers are numbered as their homes are, and the jobs are dealt out at random.
 pub fn Traffic.new(seed: Int) -> Traffic {
@@ -48,19 +58,11 @@ pub fn Traffic.new(seed: Int) -> Traffic {
 
 // `obstacles` are the plows and trucks, which cars have to follow.
 pub fn Traffic.step(edit self, seconds: Tick, hour: F64, lying: Snow, obstacles: [Place]) {
-  // Nothing that drivers do, and no passing of time, moves a stuck car.
-  claim @drivers.size == old @drivers.size
-  claim every number, before in old @drivers {
-    if before.state is :stuck(_) { identical(@drivers[number], before) }
-  }
-
   claim every number, before in old @drivers {
     if before.state is :driving(place) and driver.is_just_freed(before, place) {
       driver.has_pulled_away(@drivers[number], place)
     }
   }
-
-  claim every number, before in old @drivers { driver.parks_fairly(before, @drivers[number]) }
 
   @report_age += seconds
   if @report_age >= seconds_per_report {
@@ -124,7 +126,7 @@ pub fn Traffic.gap_ahead_of(self, place: Place) -> F32 { place.gap_to(@scene.veh
 
 pub fn Traffic.free(edit self, number: Size) {
   require number < @drivers.size
-  claim @drivers.size == old @drivers.size and @drivers[number].state is not :stuck(_)
+  claim @drivers[number].state is not :stuck(_)
   claim if (old @drivers)[number].state is :stuck(_) {
     is_freed((old @drivers)[number], @drivers[number])
   }
