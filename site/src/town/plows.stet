@@ -120,6 +120,12 @@ fn Plow.step(
 
   claim @id == old @id and is_only_banked(old lying, lying)
 
+  // It clears no street but the one that it's on.
+  claim every patch in 0..snow.patch_count {
+    patch / snow.patches_per_street == old @place.street
+      or lying.road[patch] == (old lying.road)[patch]
+  }
+
   @dig = @next_dig(cars)
   if @dig is some(dig) {
     @dig_out(dig, seconds, edit lying, edit cars)

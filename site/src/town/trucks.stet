@@ -46,6 +46,13 @@ pub fn Truck.step(
   claim lying.fallen == old lying.fallen and lying.road == old lying.road
   claim keeps_clear(old @place, @place, cars.drivers)
 
+  // It only loads from the bank beside it, and only tips at the dump's gate.
+  claim every patch in 0..snow.patch_count {
+    patch == (old @place).patch() or lying.bank[patch] == (old lying.bank)[patch]
+  }
+
+  claim result == 0 or (@place.street == gate.street and @place.distance_to(gate.along).abs() < 5)
+
   @stopped += seconds
   if @is_at_gate() {
     return if @stopped < seconds_to_tip { 0 } else { replace(edit @load, 0) }
