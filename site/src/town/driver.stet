@@ -65,7 +65,7 @@ pub fn Driver.step(edit self, edit scene: Scene, lying: Snow) {
   }
 
   claim heeds_radio(old @state, @state, old scene.report)
-  claim parks_fairly(old self, self)
+  claim parks_fairly(old self, self) and moves_fairly(old self, self)
 
   match @state {
     :parked(site) => @try_leaving(site, edit scene)
@@ -140,10 +140,10 @@ fn Driver.merge(edit self, place: Place, edit scene: Scene) -> Bool {
 }
 
 fn Driver.drive(edit self, place: Place, edit scene: Scene, lying: Snow) {
-  proved require identical(@state, :driving(place))
+  proved require identical(@state, :driving(place)) and not place.is_at_end()
   claim if @state is :stuck(_) { has_bogged_down(old self, self, lying) }
   claim if is_just_freed(old self, place) { has_pulled_away(self, place) }
-  claim parks_fairly(old self, self)
+  claim parks_fairly(old self, self) and moves_fairly(old self, self)
 
   room = max(place.gap_to(scene.vehicles) - following_gap, 0)
   limit = min(top_speed * radio.grip(lying, place.patch()), room * 3)
@@ -159,6 +159,7 @@ fn Driver.drive(edit self, place: Place, edit scene: Scene, lying: Snow) {
   prove 0 <= limit <= 51
   prove not (@speed > 51)
   prove not (distance > 7)
+  prove not (place.traveled + distance > place.traveled + 7)
   prove if is_just_freed(old self, place) { 0 <= @speed <= 6 }
   prove if is_just_freed(old self, place) { 0 <= distance <= 1 }
   prove if is_just_freed(old self, place) { @run_up > 0 and @held_up <= 1 }
@@ -267,6 +268,27 @@ spec fn heeds_radio(before: State, after: State, report: Report) -> Bool {
   match before {
     :driving(from) if not from.is_at_end() => to.street == from.street
     else => identical(after, before) or report.is_open(to.street)
+  }
+}
+
+// A car never jumps. It pulls out at its own address, and goes at most seven paces along its lane,
+// turns around, or sets out from the junction that it has reached. Its addresses never change.
+pub spec fn moves_fairly(before: Driver, after: Driver) -> Bool {
+  if not identical((after.home, after.work), (before.home, before.work)) { return false }
+  to = match after.state {
+    :driving(place) | :stuck(place) => place
+    :parked(_) => return true
+  }
+
+  match before.state {
+    :parked(site) => {
+      address = if site == :home { before.home } else { before.work }
+      road.is_held_up(
+        Place { street: address.street, is_forward: true, traveled: address.along },
+        to,
+      )
+    }
+    :driving(from) | :stuck(from) => road.moves_within(from, to, 7)
   }
 }
 

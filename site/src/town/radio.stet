@@ -54,6 +54,7 @@ pub fn Report.cost(edit self, from: JunctionId, to: JunctionId) -> Int? {
 
 pub fn Report.next_street(edit self, from: JunctionId, to: JunctionId) -> StreetId? {
   claim @costs == old @costs and if result is some(street) { @is_open(street) }
+  claim if result is some(street) { plan.streets[street].touches(from) }
 
   @routes_to(to).next_street(from)
 }

@@ -68,10 +68,12 @@ pub fn in_lanes(places: [Place]) -> List<Place> { places.filter(place => not pla
 
 // ## The words of the rules, which the code above doesn't use
 
-// In one step, a plow or a truck stays put, turns around, goes at most five paces along its lane,
-// or sets out from the junction that it has reached. So it can't jump over the 24 paces in which a
-// stuck car stops it.
-pub spec fn is_short_move(from: Place, to: Place) -> Bool {
+// A plow or a truck can't jump over the 24 paces in which a stuck car stops it.
+pub spec fn is_short_move(from: Place, to: Place) -> Bool { moves_within(from, to, 5) }
+
+// The vehicle stays put, turns around, goes at most this far along its lane, or sets out from the
+// junction that it has reached.
+pub spec fn moves_within(from: Place, to: Place, paces: F32) -> Bool {
   if is_held_up(from, to) { return true }
   if from.is_at_end() {
     return to.traveled == 0 and to.turned().junction_ahead() == from.junction_ahead()
@@ -79,7 +81,7 @@ pub spec fn is_short_move(from: Place, to: Place) -> Bool {
 
   to.street == from.street
     and to.is_forward == from.is_forward
-    and not (to.traveled > from.traveled + 5)
+    and not (to.traveled > from.traveled + paces)
 }
 
 // The vehicle is where it was, though it may have turned around.

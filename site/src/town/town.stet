@@ -115,7 +115,7 @@ fn Town.step(edit self, seconds: Tick) {
   // Each plow picks by the supervisor's paint.
   claim before Plow.step(_, _, _, board, _, _) { board.is_priority == old @board.is_priority }
 
-  // Nobody gets to work without driving there.
+  // A car only parks from beside its own driveway.
   claim every number, before in old @traffic.drivers {
     driver.parks_fairly(before, @traffic.drivers[number])
   }

@@ -31,8 +31,12 @@ pub type Traffic {
       if before.state is :stuck(_) { identical(@drivers[number], before) }
     }
   }
+  // Nobody gets anywhere without driving there.
   claim every method {
-    every number, before in old @drivers { driver.parks_fairly(before, @drivers[number]) }
+    every number, before in old @drivers {
+      driver.moves_fairly(before, @drivers[number])
+        and driver.parks_fairly(before, @drivers[number])
+    }
   }
 
 // Drivers are numbered as their homes are, and the jobs are dealt out at random.
