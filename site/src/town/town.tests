@@ -42,6 +42,43 @@ fn expect_fair_pick(before: Town, after: Town, plow: Plow) {
   }
 }
 
+// The paces from each junction to the nearer end of a street, by streets that have no stuck car.
+fn paces_to(town: Town, goal: plan.Street) -> List<F32> {
+  var paces =
+    List.filled_by(plan.junction_count, id => F32(if goal.touches(id) { 0 } else { 99_999 }))
+  open = List.filled_by(plan.street_count, id => not is_blocked(town, id))
+  loop {
+    before = copy paces
+    for id, street in plan.streets {
+      if not open[id] { continue }
+      paces[street.from] = min(paces[street.from], paces[street.to] + street.length)
+      paces[street.to] = min(paces[street.to], paces[street.from] + street.length)
+    }
+
+    if paces == before { return paces }
+  }
+}
+
+// A plow that has just picked a street turns into it, or else takes a shortest way there.
+fn expect_heading_for_pick(before: Town, after: Town, plow: Plow) {
+  job = after.board.jobs[plow.id] else return
+  now = after.plows[plow.id].place
+  if not plow.place.is_at_end() or now.is_at_end() { return }
+
+  // If another plow freed a car in this step, there's no telling which of them went first.
+  for k, car in before.traffic.drivers {
+    if car.state is :stuck(_) and after.traffic.drivers[k].state is not :stuck(_) { return }
+  }
+
+  (junction, paces) = (plow.place.junction_ahead(), paces_to(before, plan.streets[job]))
+  if paces[junction] == 0 {
+    expect now.street == job
+  } else {
+    // Plows round each street down to whole paces, and no way has as many as twenty streets.
+    expect now.length() + paces[now.junction_ahead()] < paces[junction] + 20
+  }
+}
+
 fn has_passed(car: Place, was: Place, now: Place) -> Bool {
   was.street == car.street
     and now.shares_lane(was)
@@ -97,7 +134,11 @@ fn watch(edit town: Town, steps: Size) {
   for _ in 0..steps {
     before = copy town
     town.step(longest_step)
-    for plow in before.plows { expect_fair_pick(before, town, plow) }
+    for plow in before.plows {
+      expect_fair_pick(before, town, plow)
+      expect_heading_for_pick(before, town, plow)
+    }
+
     expect_nothing_passed_a_stuck_car(before, town)
     expect_no_overtaking(before, town)
     expect town.snow.hauled == town.dumped + town.trucks.sum(truck => truck.load)
