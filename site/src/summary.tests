@@ -1,8 +1,13 @@
+import ./picture/pins
+import ./picture/poses { Poses }
+import ./session
 import ./town/dispatch { Call }
+import ./town/driver { Driver, commuter, snow_on }
 import ./town/plan
 import ./town/plows { Dig }
 import ./town/road { Place }
 import ./town/snow { Snow }
+import ./town/town { run_in, town_of_one }
 
 test "a plow's chip says what it's doing" {
   var board = Board(), calls = List.filled(plan.street_count, Call {})
@@ -16,4 +21,69 @@ test "a plow's chip says what it's doing" {
   board.paint(20, true)
   expect duty_of(driving, board) == :priority
   expect duty_of(Plow { ..driving, dig: Dig { car: 7 } }, board) == :digging
+}
+
+fn violet_pins(town: Town) -> Size { pins.all(town, Poses(town)).count(pin => not pin.is_stuck) }
+
+// The town's one driver is under this label, and the headline, the school's label and the pins
+// agree.
+fn expect_listed_as(town: Town, label: Str) {
+  desk = Summary(town)
+  expect desk.by_status.filter(row => row.1 > 0).map(row => "{row.0.label}") == [label]
+  at_work = if label == "At work" { 1 } else { 0 }
+  expect desk.at_work() == at_work and desk.by_workplace.map(row => row.1) == [0, at_work, 0, 0, 0]
+  expect violet_pins(town) == (if label == "Snowed in" { 1 } else { 0 })
+}
+
+test "a driver who's snowed in at work overnight doesn't count until they drive in again" {
+  var town = town_of_one(Driver { ..commuter(), leaves: 7.3 })
+  (clear, no_way_home) = (Snow(), snow_on(commuter().home.street, 1600))
+  run_in(edit town, clear, 8.0)
+  expect_listed_as(town, "At work")
+  run_in(edit town, clear, 16.9)
+  expect town.mornings == [1]
+
+  for hours in [19.0, 24.0 + 2.0] {
+    run_in(edit town, no_way_home, hours)
+    expect_listed_as(town, "Snowed in")
+  }
+
+  run_in(edit town, no_way_home, 24.0 + 9.0)
+  expect_listed_as(town, "Slept at work")
+  expect Summary(town).verdict() == "Nine o'clock: 0 of 1 made it to work."
+
+  run_in(edit town, clear, 24.0 + 20.0)
+  expect_listed_as(town, "At home")
+  run_in(edit town, clear, 48.0 + 9.0)
+  expect_listed_as(town, "At work")
+  expect town.mornings == [1, 0, 1]
+}
+
+test "with the west bank painted, each count is of the cars that pulled in since midnight" {
+  set_time_limit(240s)
+  var town = session.opening_town()
+  for id, street in plan.streets {
+    if max(street.from % plan.columns, street.to % plan.columns) <= 6 { town.paint(id, true) }
+  }
+
+  expect Summary(town).priority_streets == 82
+  var pulled_in: List<Size> = [
+    town.traffic.drivers.count(each => each.state == :parked(:work)),
+    0,
+    0,
+  ]
+  while town.mornings.size < 3 {
+    before = town.traffic.drivers.map(each => each.state)
+    counted = town.mornings.size
+    town.run(0.1)
+    for k, each in town.traffic.drivers {
+      has_pulled_in = each.state == :parked(:work) and before[k] != :parked(:work)
+      if has_pulled_in and town.day.hours >= F64(counted) * 24.0 { pulled_in[counted] += 1 }
+    }
+
+    desk = Summary(town)
+    expect desk.mornings == pulled_in[..desk.mornings.size]
+    expect desk.by_status.sum(row => row.1) == 200
+    expect desk.by_status.has((:cut_off, violet_pins(town)))
+  }
 }

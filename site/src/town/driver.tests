@@ -1,7 +1,7 @@
 import ./dispatch { Call }
 
 // This driver lives in the northwest, and works across the river.
-fn commuter() -> Driver {
+pub fn commuter() -> Driver {
   Driver {
     home: places.homes[0].address,
     work: Workplace.school.stall(0),
@@ -18,6 +18,12 @@ fn scene_at(hour: F64, lying: Snow) -> Scene {
 
 fn bury(edit lying: Snow, street: StreetId, depth: Size) {
   for k in 0..snow.patches_per_street { lying.fall(snow.first_patch(street) + k, depth) }
+}
+
+pub fn snow_on(street: StreetId, depth: Size) -> Snow {
+  var lying = Snow()
+  bury(edit lying, street, depth)
+  lying
 }
 
 // Returns the streets that the car was on.

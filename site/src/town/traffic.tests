@@ -15,6 +15,8 @@ pub fn strand(edit cars: Traffic, number: Size, place: Place) {
   cars.drivers[number].state = :stuck(place)
 }
 
+pub fn with_only(lone: Driver) -> Traffic { Traffic { ..Traffic(1), drivers: [lone] } }
+
 test "on clear streets everyone reaches work, even if they all leave at once" {
   var traffic = Traffic(1)
   drive(edit traffic, 120, 8.5, Snow())
