@@ -148,9 +148,9 @@ test "stuck cars have red pins, snowed-in drivers violet ones, and blades throw 
   set_time_limit(480s)
   (tab, town) = (open_town(), session.opening_town())
   (poses, drivers) = (Poses(town), town.traffic.drivers)
-  expect tally.count(drivers, :stuck) > 0 and tally.count(drivers, :cut_off) > 0
+  expect tally.count(drivers, :stuck, 1) > 0 and tally.count(drivers, :cut_off, 1) > 0
   for k, each in drivers {
-    status = tally.status_of(each)
+    status = tally.status_of(each, 1)
     if status is not :stuck | :cut_off { continue }
     above = List.filled_by(8, step => color_of(tab, poses.cars[k].at - vec2(0, 7 + F32(step))))
     expect above.any(color => if status == :stuck { is_red(color) } else { is_violet(color) })

@@ -1,6 +1,7 @@
 // The figures that the page shows, as they stood at one moment.
 import ./town/day
 import ./town/dispatch { Board }
+import ./town/driver
 import ./town/places { Workplace }
 import ./town/plows { Plow }
 import ./town/tally { Status }
@@ -41,21 +42,26 @@ pub fn Summary.new(town: Town) -> Summary {
     }
   }
 
-  // The tally has everyone once, and its headline only has the cars that are parked at work.
+  // The tally has everyone once, and its headline only has those who drove in today.
   spec everyone = town.traffic.drivers
   claim result.people == everyone.size and result.by_status.sum(row => row.1) == everyone.size
-  claim result.at_work() == everyone.count(each => each.state is :parked(:work))
-  claim every row in result.by_status { row.1 == tally.count(everyone, row.0) }
-  claim every row in result.by_workplace { row.1 == tally.arrivals(everyone, row.0) }
+  claim result.at_work() == everyone.count(each => driver.is_at_work(each, town.day.number()))
+  claim result.by_status.has((:cut_off, everyone.count(each => driver.is_snowed_in(each))))
+  claim every row in result.by_status { row.1 == tally.count(everyone, row.0, town.day.number()) }
+  claim every row in result.by_workplace {
+    row.1 == tally.arrivals(everyone, row.0, town.day.number())
+  }
 
-  drivers = town.traffic.drivers
-  proof tally.adds_up(drivers)
+  (drivers, today) = (town.traffic.drivers, town.day.number())
+  proof tally.adds_up(drivers, today)
   Summary {
     clock: town.day.label(),
     caption: "Day {town.day.number()} · {part_of_day(town.day.hour())}",
     people: drivers.size,
-    by_status: Status.all.map(status => (status, tally.count(drivers, status))),
-    by_workplace: Workplace.all.map(workplace => (workplace, tally.arrivals(drivers, workplace))),
+    by_status: Status.all.map(status => (status, tally.count(drivers, status, today))),
+    by_workplace: Workplace.all.map(
+      workplace => (workplace, tally.arrivals(drivers, workplace, today))
+    ),
     duties: town.plows.map(plow => duty_of(plow, town.board)),
     mornings: town.mornings,
     snow: [

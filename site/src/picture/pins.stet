@@ -3,6 +3,7 @@ import gpu
 import graphics { RenderPass }
 import math { tau }
 import shading { Quad, Rgba, Vec2, sin, srgb, vec2, white }
+import /site/src/town/driver
 import /site/src/town/plows
 import /site/src/town/town { Town }
 import ./light { Sky }
@@ -21,6 +22,7 @@ pub fn all(town: Town, poses: Poses) -> List<Pin> {
   // Each driver who's stuck or has no route gets a pin of that kind, and nobody else does.
   spec drivers = town.traffic.drivers
   claim result.size == drivers.count(each => each.state is :stuck(_) or each.is_cut_off)
+  claim result.count(pin => not pin.is_stuck) == drivers.count(each => driver.is_snowed_in(each))
   claim every k, each in drivers {
     if k < poses.cars.size and (each.state is :stuck(_) or each.is_cut_off) {
       result.any(

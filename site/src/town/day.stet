@@ -38,6 +38,7 @@ pub fn Day.label(self) -> Text {
 expect [0.0, 4.5, 12.25, 23.999, 33.0].map(hours => Day { hours }.label())
   == ["12:00 am", "4:30 am", "12:15 pm", "11:59 pm", "9:00 am"]
 
+expect [4.0, 23.999, 24.0, 47.999, 48.0].map(hours => Day { hours }.number()) == [1, 1, 2, 2, 3]
 expect [4.0, 8.99, 9.0, 32.9, 33.0].map(hours => Day { hours }.mornings_over()) == [0, 0, 1, 1, 2]
 
 test "a morning takes three minutes" {

@@ -25,7 +25,8 @@ pub type Site = home | work
 pub type State = parked(Site) | driving(Place) | stuck(Place)
 
 // `leaves` and `returns` are hours of the day. A driver who `is_cut_off` has somewhere to be and no
-// way to get there. A car that has been dug out can't bog down again for `run_up` seconds.
+// way to get there. `drove_in_on` is the number of the day when the car last pulled in at work. A
+// car that has been dug out can't bog down again for `run_up` seconds.
 pub data Driver {
   home: Address,
   work: Address,
@@ -34,13 +35,21 @@ pub data Driver {
   returns: F64,
   state: State = :parked(:home),
   is_cut_off: Bool = false,
+  drove_in_on: Int? = none,
   speed: F32 = 0,
   held_up: F32 = 0,
   run_up: F32 = 0,
 }
 
 // What drivers share during one step. `vehicles` is everything that one of them could run into.
-pub data Scene { seconds: Tick, hour: F64, report: Report, vehicles: List<Place>, luck: Rng }
+pub data Scene {
+  seconds: Tick,
+  today: Int,
+  hour: F64,
+  report: Report,
+  vehicles: List<Place>,
+  luck: Rng,
+}
 
 pub fn Site.other(self) -> Site {
   if self == :home { :work } else { :home }
@@ -66,6 +75,7 @@ pub fn Driver.step(edit self, edit scene: Scene, lying: Snow) {
 
   claim heeds_radio(old @state, @state, old scene.report)
   claim parks_fairly(old self, self) and moves_fairly(old self, self)
+  claim clocks_in_fairly(old self, self, old scene.today) and scene.today == old scene.today
 
   match @state {
     :parked(site) => @try_leaving(site, edit scene)
@@ -144,6 +154,7 @@ fn Driver.drive(edit self, place: Place, edit scene: Scene, lying: Snow) {
   claim if @state is :stuck(_) { has_bogged_down(old self, self, lying) }
   claim if is_just_freed(old self, place) { has_pulled_away(self, place) }
   claim parks_fairly(old self, self) and moves_fairly(old self, self)
+  claim clocks_in_fairly(old self, self, old scene.today) and scene.today == old scene.today
 
   room = max(place.gap_to(scene.vehicles) - following_gap, 0)
   limit = min(top_speed * radio.grip(lying, place.patch()), room * 3)
@@ -169,6 +180,7 @@ fn Driver.drive(edit self, place: Place, edit scene: Scene, lying: Snow) {
 
   if address.street == place.street and 0 <= place.distance_to(address.along) <= distance {
     (@state, @speed) = (:parked(goal), 0)
+    if goal == :work { @drove_in_on = scene.today }
   } else if scene.luck.chance(F64(@risk_of_bogging(place, lying) * scene.seconds)) {
     (@state, @speed) = (:stuck(place), 0)
   } else if @held_up > patience {
@@ -301,4 +313,21 @@ pub spec fn parks_fairly(before: Driver, after: Driver) -> Bool {
     :driving(from) | :stuck(from) =>
       from.street == address.street and 0 <= from.distance_to(address.along) <= 7
   }
+}
+
+// A driver is put down for a day by pulling in at work on that day, and in no other way.
+pub spec fn clocks_in_fairly(before: Driver, after: Driver, today: Int) -> Bool {
+  if before.state is not :parked(_) and after.state is :parked(:work) {
+    after.drove_in_on == today
+  } else {
+    after.drove_in_on == before.drove_in_on
+  }
+}
+
+// These are the drivers who have violet pins.
+pub spec fn is_snowed_in(car: Driver) -> Bool { car.is_cut_off and car.state is not :stuck(_) }
+
+// The car is parked at work, pulled in there since the last midnight, and isn't snowed in.
+pub spec fn is_at_work(car: Driver, today: Int) -> Bool {
+  car.state is :parked(:work) and car.drove_in_on == today and not is_snowed_in(car)
 }

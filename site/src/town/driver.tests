@@ -13,7 +13,7 @@ pub fn commuter() -> Driver {
 
 fn scene_at(hour: F64, lying: Snow) -> Scene {
   report = Report(lying, List.filled(plan.street_count, Call {}))
-  Scene { seconds: 0.1, hour, report, vehicles: [], luck: random.new(1) }
+  Scene { seconds: 0.1, today: 1, hour, report, vehicles: [], luck: random.new(1) }
 }
 
 fn bury(edit lying: Snow, street: StreetId, depth: Size) {

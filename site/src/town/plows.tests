@@ -16,7 +16,10 @@ test "a plow moves all of a street's snow into its banks, and then claims anothe
 
 test "a stuck car stops a plow until the crew has dug it out" {
   var board = Board(), lying = buried(), cars = Traffic(1)
-  while not cars.drivers.any(each => each.state is :stuck(_)) { cars.step(0.1, 6.0, lying, []) }
+  while not cars.drivers.any(each => each.state is :stuck(_)) {
+    cars.step(0.1, day.Day { hours: 6.0 }, lying, [])
+  }
+
   number = cars.drivers.find_where(each => each.state is :stuck(_)) else panic("one is stuck")
   car = cars.drivers[number].in_lane() else panic("it's on the road")
 
@@ -151,7 +154,7 @@ test "in a buried town, a plow first clears a street that people are waiting for
   _ = board.assign(0, junction, lying, cars.calls())
   unprompted = board.jobs[0] else panic("every street needs clearing")
 
-  cars.step(0.1, 8.5, lying, [])
+  cars.step(0.1, day.Day { hours: 8.5 }, lying, [])
   var plow = Plow { id: 0, place: eastward.moved(999) }
   plow.step(0.1, [], edit board, edit lying, edit cars)
   expect board.jobs[0] is some(job) and cars.calls()[job].trips > cars.calls()[unprompted].trips

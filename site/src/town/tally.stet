@@ -1,5 +1,5 @@
 // Who has reached work, and what has become of everyone else.
-import ./driver { Driver }
+import ./driver { Driver, is_at_work, is_snowed_in }
 import ./places { Workplace }
 
 pub table Status | label: Str {
@@ -10,8 +10,9 @@ pub table Status | label: Str {
   at_home        | "At home"
 }
 
-pub fn status_of(each: Driver) -> Status {
-  claim (result == :at_work) == (each.state is :parked(:work))
+pub fn status_of(each: Driver, today: Int) -> Status {
+  claim (result == :at_work) == is_at_work(each, today)
+  claim (result == :cut_off) == is_snowed_in(each)
   claim (result == :stuck) == (each.state is :stuck(_))
   claim (result == :on_the_road) == (each.state is :driving(_) and not each.is_cut_off)
   claim (result == :at_home) == (each.state is :parked(:home) and not each.is_cut_off)
@@ -25,29 +26,27 @@ pub fn status_of(each: Driver) -> Status {
   }
 }
 
-pub fn count(drivers: [Driver], status: Status) -> Size {
-  claim if status == :at_work {
-    result == drivers.count(each => each.state is :parked(:work))
-  }
+pub fn count(drivers: [Driver], status: Status, today: Int) -> Size {
+  claim if status == :at_work { result == drivers.count(each => is_at_work(each, today)) }
+  claim if status == :cut_off { result == drivers.count(each => is_snowed_in(each)) }
 
-  drivers.count(each => status_of(each) == status)
+  drivers.count(each => status_of(each, today) == status)
 }
 
-pub fn arrivals(drivers: [Driver], workplace: Workplace) -> Size {
-  claim result
-    == drivers.count(each => each.workplace == workplace and each.state is :parked(:work))
+pub fn arrivals(drivers: [Driver], workplace: Workplace, today: Int) -> Size {
+  claim result == drivers.count(each => each.workplace == workplace and is_at_work(each, today))
 
-  drivers.count(each => each.workplace == workplace and status_of(each) == :at_work)
+  drivers.count(each => each.workplace == workplace and status_of(each, today) == :at_work)
 }
 
 // The tally counts each driver exactly once.
-pub proof fn adds_up(drivers: [Driver]) {
+pub proof fn adds_up(drivers: [Driver], today: Int) {
   claim drivers.size
-    == count(drivers, :at_work)
-      + count(drivers, :on_the_road)
-      + count(drivers, :stuck)
-      + count(drivers, :cut_off)
-      + count(drivers, :at_home)
+    == count(drivers, :at_work, today)
+      + count(drivers, :on_the_road, today)
+      + count(drivers, :stuck, today)
+      + count(drivers, :cut_off, today)
+      + count(drivers, :at_home, today)
 
-  if not drivers.is_empty() { adds_up(drivers[1..]) }
+  if not drivers.is_empty() { adds_up(drivers[1..], today) }
 }

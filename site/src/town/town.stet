@@ -115,14 +115,16 @@ fn Town.step(edit self, seconds: Tick) {
   // Each plow picks by the supervisor's paint.
   claim before Plow.step(_, _, _, board, _, _) { board.is_priority == old @board.is_priority }
 
-  // A car only parks from beside its own driveway.
+  // A car only parks from beside its own driveway, and only that puts it down as having driven in.
   claim every number, before in old @traffic.drivers {
     driver.parks_fairly(before, @traffic.drivers[number])
+      and driver.clocks_in_fairly(before, @traffic.drivers[number], @day.number())
   }
 
-  // Each morning is counted once, in the step that passes nine, and only cars parked at work count.
+  // Each morning is counted once, in the step that passes nine, and only that day's arrivals count.
   claim if old @mornings.size < @day.mornings_over() {
-    @mornings == old @mornings + [@traffic.drivers.count(each => each.state is :parked(:work))]
+    @mornings
+      == old @mornings + [@traffic.drivers.count(each => driver.is_at_work(each, @day.number()))]
   } else {
     @mornings == old @mornings
   }
@@ -133,13 +135,13 @@ fn Town.step(edit self, seconds: Tick) {
   plowing = road.in_lanes(@plows.map(plow => plow.place))
   hauling = road.in_lanes(@trucks.map(truck => truck.place))
   plows.step_all(edit @plows, seconds, plowing, edit @board, edit @snow, edit @traffic)
-  @traffic.step(seconds, @day.hour(), @snow, plowing + hauling)
+  @traffic.step(seconds, @day, @snow, plowing + hauling)
   for id in 0..@trucks.size {
     others = road.in_lanes(@trucks.map(truck => truck.place))
     @dumped += @trucks[id].step(seconds, others, edit @snow, @traffic)
   }
 
   if @mornings.size < @day.mornings_over() {
-    @mornings.push(tally.count(@traffic.drivers, :at_work))
+    @mornings.push(tally.count(@traffic.drivers, :at_work, @day.number()))
   }
 }

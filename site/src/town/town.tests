@@ -306,7 +306,9 @@ test "plows or trucks that leave any junction together keep their distance" {
   }
 }
 
-pub fn town_of_one(lone: driver.Driver) -> Town { Town { ..Town(1), traffic: traffic.with_only(lone) } }
+pub fn town_of_one(lone: driver.Driver) -> Town {
+  Town { ..Town(1), traffic: traffic.with_only(lone) }
+}
 
 // Runs until this many hours after the first midnight, and puts the same snow back at every step.
 pub fn run_in(edit town: Town, lying: Snow, until: F64) {

@@ -1,6 +1,6 @@
 // All the town's drivers. Other modules can't change one, except to free a car that's stuck.
 import random { Rng }
-import ./day { Tick }
+import ./day { Day, Tick }
 import ./dispatch { Call, Calls }
 import ./driver { Driver, Scene, is_at_blade, is_freed }
 import ./places { Workplace }
@@ -41,6 +41,8 @@ pub type Traffic {
 
 // Drivers are numbered as their homes are, and the jobs are dealt out at random.
 pub fn Traffic.new(seed: Int) -> Traffic {
+  claim result.drivers.all(each => each.state is :parked(:home) and each.drove_in_on is none)
+
   var luck = random.new(seed), jobs = List.filled_by(places.homes.size, job => job)
   luck.shuffle(edit jobs)
   var drivers = List<Driver>()
@@ -56,26 +58,30 @@ pub fn Traffic.new(seed: Int) -> Traffic {
   }
 
   report = Report(Snow(), List.filled(plan.street_count, Call {}))
-  scene = Scene { seconds: 0, hour: 0.0, report, vehicles: [], luck }
+  scene = Scene { seconds: 0, today: 1, hour: 0.0, report, vehicles: [], luck }
   Traffic { drivers, trips: List.filled(plan.street_count, 0), scene }
 }
 
 // `obstacles` are the plows and trucks, which cars have to follow.
-pub fn Traffic.step(edit self, seconds: Tick, hour: F64, lying: Snow, obstacles: [Place]) {
+pub fn Traffic.step(edit self, seconds: Tick, now: Day, lying: Snow, obstacles: [Place]) {
   claim every number, before in old @drivers {
     if before.state is :driving(place) and driver.is_just_freed(before, place) {
       driver.has_pulled_away(@drivers[number], place)
     }
   }
 
+  claim every number, before in old @drivers {
+    driver.clocks_in_fairly(before, @drivers[number], now.number())
+  }
+
   @report_age += seconds
   if @report_age >= seconds_per_report {
     @scene.report = Report(lying, @calls())
-    @trips = count_trips(@drivers, hour, @scene.report.with_nothing_closed())
+    @trips = count_trips(@drivers, now.hour(), @scene.report.with_nothing_closed())
     @report_age = 0
   }
 
-  (@scene.seconds, @scene.hour) = (seconds, hour)
+  (@scene.seconds, @scene.today, @scene.hour) = (seconds, now.number(), now.hour())
   @scene.vehicles = @drivers.filter_map(each => each.in_lane()) + obstacles
   for edit each in @drivers { each.step(edit @scene, lying) }
 }

@@ -1,7 +1,7 @@
 import ./tally
 
 fn drive(edit traffic: Traffic, seconds: u8, hour: F64, lying: Snow) {
-  for _ in 0..Int(seconds) * 10 { traffic.step(0.1, hour, lying, []) }
+  for _ in 0..Int(seconds) * 10 { traffic.step(0.1, Day { hours: hour }, lying, []) }
 }
 
 fn snow_everywhere(depth: Size) -> Snow {
@@ -20,14 +20,15 @@ pub fn with_only(lone: Driver) -> Traffic { Traffic { ..Traffic(1), drivers: [lo
 test "on clear streets everyone reaches work, even if they all leave at once" {
   var traffic = Traffic(1)
   drive(edit traffic, 120, 8.5, Snow())
-  expect Workplace.all.map(place => tally.arrivals(traffic.drivers, place)) == [40, 40, 40, 40, 40]
+  expect Workplace.all.map(place => tally.arrivals(traffic.drivers, place, 1))
+    == [40, 40, 40, 40, 40]
   expect traffic.calls().all(call => call == Call {})
 }
 
 test "a buried town stays home, and its trips call for the bridges" {
   var traffic = Traffic(1)
   drive(edit traffic, 2, 8.5, snow_everywhere(2000))
-  expect tally.count(traffic.drivers, :cut_off) == 200
+  expect tally.count(traffic.drivers, :cut_off, 1) == 200
 
   river = plan.size.x * 0.59
   crossing = traffic.drivers.count(each => (each.home.spot.x < river) != (each.work.spot.x < river))
@@ -39,7 +40,7 @@ test "a stuck car blocks its street, and is still there when the snow has gone" 
   var traffic = Traffic(1)
   drive(edit traffic, 20, 6.0, snow_everywhere(1450))
   stuck = traffic.drivers.filter(each => each.state is :stuck(_))
-  expect stuck.size > 10 and tally.count(traffic.drivers, :stuck) == stuck.size
+  expect stuck.size > 10 and tally.count(traffic.drivers, :stuck, 1) == stuck.size
 
   drive(edit traffic, 20, 18.0, Snow())
   expect traffic.drivers.filter(each => each.state is :stuck(_)) == stuck
@@ -52,7 +53,7 @@ test "nobody bogs down in seven centimeters, and some do in eight" {
   var shallow = Traffic(1), deeper = Traffic(1)
   drive(edit shallow, 30, 8.5, snow_everywhere(700))
   drive(edit deeper, 30, 8.5, snow_everywhere(800))
-  expect tally.count(shallow.drivers, :stuck) == 0 and tally.count(deeper.drivers, :stuck) > 0
+  expect tally.count(shallow.drivers, :stuck, 1) == 0 and tally.count(deeper.drivers, :stuck, 1) > 0
 }
 
 test "within a second, the radio closes streets that are over fifteen centimeters deep" {
@@ -72,22 +73,22 @@ fn with_cleared(street: StreetId, lying: Snow) -> Snow {
 test "cars that crowd onto the one cleared street don't lock it solid" {
   var traffic = Traffic(1)
   drive(edit traffic, 200, 8.5, with_cleared(each(82, 84, 87, 89), snow_everywhere(700)))
-  expect tally.count(traffic.drivers, :at_work) == 200
+  expect tally.count(traffic.drivers, :at_work, 1) == 200
 }
 
 // How many cars drive along each street, when everyone leaves for work at once.
 fn cars_by_street(lying: Snow) -> List<Size> {
   var traffic = Traffic(1), seen = Set<(Size, StreetId)>()
   for _ in 0..200 {
-    for _ in 0..5 { traffic.step(0.1, 8.5, lying, []) }
+    for _ in 0..5 { traffic.step(0.1, Day { hours: 8.5 }, lying, []) }
     for number, each in traffic.drivers {
       if each.in_lane() is some(place) { seen.add((number, place.street)) }
     }
 
-    if tally.count(traffic.drivers, :at_work) == 200 { break }
+    if tally.count(traffic.drivers, :at_work, 1) == 200 { break }
   }
 
-  expect tally.count(traffic.drivers, :at_work) == 200
+  expect tally.count(traffic.drivers, :at_work, 1) == 200
   var cars: List<Size> = List.filled(plan.street_count, 0)
   for (_, street) in seen { cars[street] += 1 }
   cars
