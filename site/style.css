@@ -26,6 +26,7 @@ main {
 
 /* These match the colors on the map. */
 .is-at_work { --tone: #ffd166; }
+.is-slept_at_work { --tone: #b07d52; }
 .is-on_the_road { --tone: #6cb6ff; }
 .is-stuck, .is-digging { --tone: #f0304a; }
 .is-cut_off { --tone: #9d75f5; }

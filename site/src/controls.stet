@@ -113,7 +113,11 @@ view Help() {
         <b>"A red pin"</b>
         " is a stuck car, which blocks its street until a plow's crew digs it out."
       </li>
-      <li><b>"A violet pin"</b>" is a driver with no passable route."</li>
+      <li><b>"A violet pin"</b>" is a driver who's snowed in, with no passable route."</li>
+      <li>
+        <b>"Slept at work"</b>
+        " is anyone else who's been parked at work since before midnight. They don't count at nine, since they didn't drive in that day."
+      </li>
       <li><b>"Blue trucks"</b>" haul the banks to the dump, since tall banks slow the traffic."</li>
     </ul>
     <p>"Scroll or pinch to zoom. The arrow keys move the map."</p>

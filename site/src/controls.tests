@@ -12,6 +12,7 @@ test "the keys choose tools and open the help" {
     == ["false", "true", "false"]
   tab.press("?")
   expect tab.is_visible("You have twelve plows")
+  expect tab.has_text(css("dialog li", showing: "Slept at work"), "They don't count at nine")
   tab.click("Back to the storm")
   expect not tab.is_visible("You have twelve plows")
 }

@@ -4,12 +4,14 @@ import ./places { Workplace }
 
 pub table Status | label: Str {
   at_work        | "At work"
+  slept_at_work  | "Slept at work"
   on_the_road    | "On the road"
   stuck          | "Stuck"
   cut_off        | "Snowed in"
   at_home        | "At home"
 }
 
+// `today` is the day's number, which changes at midnight.
 pub fn status_of(each: Driver, today: Int) -> Status {
   claim (result == :at_work) == is_at_work(each, today)
   claim (result == :cut_off) == is_snowed_in(each)
@@ -18,9 +20,9 @@ pub fn status_of(each: Driver, today: Int) -> Status {
   claim (result == :at_home) == (each.state is :parked(:home) and not each.is_cut_off)
 
   match each.state {
-    :parked(:work) => :at_work
     :stuck(_) => :stuck
     _ if each.is_cut_off => :cut_off
+    :parked(:work) => if each.drove_in_on == today { :at_work } else { :slept_at_work }
     :driving(_) => :on_the_road
     :parked(:home) => :at_home
   }
@@ -43,6 +45,7 @@ pub fn arrivals(drivers: [Driver], workplace: Workplace, today: Int) -> Size {
 pub proof fn adds_up(drivers: [Driver], today: Int) {
   claim drivers.size
     == count(drivers, :at_work, today)
+      + count(drivers, :slept_at_work, today)
       + count(drivers, :on_the_road, today)
       + count(drivers, :stuck, today)
       + count(drivers, :cut_off, today)

@@ -168,6 +168,13 @@ test "left alone for three days, the town neither seizes up nor beats the storm"
   expect town.snow.bank.sum() < town.snow.hauled
 }
 
+test "left alone for twenty nights, the town averages at least 160 at work" {
+  set_time_limit(480s)
+  var town = Town(1)
+  while town.mornings.size < 20 { town.run(10) }
+  expect town.mornings.sum() >= 160 * 20
+}
+
 test "dragging the clouds out of town gets more people to work" {
   set_time_limit(120s)
   var left_alone = Town(1), tended = Town(1)
@@ -193,17 +200,22 @@ test "a buried street in a far corner is cleared sooner for being painted" {
   expect painted.snow.depth(corner) < 900 <= plain.snow.depth(corner)
 }
 
-test "each day's count is taken at nine, of the cars that are parked at work" {
+test "each day's count is taken at nine, of the cars that have parked at work that day" {
   set_time_limit(120s)
   var town = Town(2), counts = List<Size>()
   for nine in [9.0, 33.0] {
+    var been_away = Set<Size>()
     while town.day.hours < nine {
       expect town.mornings == counts
       town.step(longest_step)
+      if town.day.hours < nine - 9.0 { continue }
+      for k, each in town.traffic.drivers {
+        if each.state != :parked(:work) { been_away.add(k) }
+      }
     }
 
     drivers = town.traffic.drivers
-    counts.push(drivers.count(each => each.state == :parked(:work)))
+    counts.push(been_away.count(k => drivers[k].state == :parked(:work)))
     expect town.mornings == counts
 
     // Some are still on their way, so a count that took them in would be different.
