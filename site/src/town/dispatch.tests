@@ -1,9 +1,15 @@
 const corner = plan.junction(1, 2)
 
-fn street_east_of(column: Int, row: Int) -> StreetId {
+pub fn street_east_of(column: Int, row: Int) -> StreetId {
   from = plan.junction(column, row)
   plan.streets.find_where(street => street.from == from and street.to == from + 1)
     else panic("there's no such street")
+}
+
+pub fn with_claim(plow: PlowId, street: StreetId) -> Board {
+  var board = Board()
+  board.jobs[plow] = street
+  board
 }
 
 fn quiet() -> Calls { List.filled(plan.street_count, Call {}) }

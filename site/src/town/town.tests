@@ -1,5 +1,6 @@
 import random
 import shading { vec2 }
+import ./dispatch { street_east_of }
 import ./plows { Dig }
 import ./road { Place }
 
@@ -328,4 +329,75 @@ pub fn run_in(edit town: Town, lying: Snow, until: F64) {
     town.snow = lying
     town.step(longest_step)
   }
+}
+
+// The end of the street that leads from one junction to the next.
+fn arriving(from: (Int, Int), to: (Int, Int)) -> Place {
+  (start, end) = (plan.junction(from.0, from.1), plan.junction(to.0, to.1))
+  street = plan.streets.find_where(each => each.touches(start) and each.touches(end))
+    else panic("there's no such street")
+  Place.entering(street, start).moved(999)
+}
+
+fn drive_to(town: Town, street: StreetId, from: Place) -> F32? {
+  onward = paces_to(town, plan.streets[street])[from.junction_ahead()]
+  if onward < 99_999 { from.length() - from.traveled + onward } else { none }
+}
+
+// The place in the same lane from which the drive to a street is this long.
+fn backed_up(town: Town, place: Place, street: StreetId, paces: F32) -> Place {
+  backed = place.moved((drive_to(town, street, place) else panic("there's no way")) - paces)
+  expect 0 < backed.traveled < backed.length()
+  backed
+}
+
+fn keeps_claim(take town: Town, street: StreetId, holder: Place, chooser: Place) -> Bool {
+  (town.plows[0].place, town.plows[1].place) = (chooser, holder)
+  town.board = dispatch.with_claim(1, street)
+  town.step(longest_step)
+  town.board.jobs[1] == street
+}
+
+fn with_cars_stuck_on(streets: [StreetId]) -> Town {
+  var town = Town(1)
+  for number, street in streets {
+    traffic.strand(edit town.traffic, number, Place { street, is_forward: true, traveled: 50 })
+  }
+
+  town
+}
+
+fn as_crow_flies(street: StreetId, from: Place) -> F32 {
+  plan.streets[street].distance_to(from.point())
+}
+
+const bridges = [1, 4, 6].map(row => street_east_of(6, row))
+
+test "a plow keeps its claim against one that's just across the river, but far off by road" {
+  (town, street) = (with_cars_stuck_on(bridges[..1]), street_east_of(7, 1))
+  (holder, chooser) =
+    (backed_up(town, arriving((7, 5), (7, 4)), street, 400), arriving((5, 2), (6, 2)))
+  expect as_crow_flies(street, chooser) + 60 < as_crow_flies(street, holder)
+  expect drive_to(town, street, chooser) is some(paces) and 685 < paces < 700
+  expect keeps_claim(town, street, holder, chooser)
+}
+
+test "a plow hands over to one whose drive is over 60 paces shorter, even if that one looks farther" {
+  (town, street, chooser) = (Town(1), street_east_of(7, 1), arriving((11, 2), (11, 1)))
+  shorter = drive_to(town, street, chooser) else panic("no car is stuck")
+  for (lead, keeps) in [(F32(59.95), true), (F32(60.05), false), (F32(61), false)] {
+    holder = backed_up(town, arriving((10, 3), (9, 3)), street, shorter + lead)
+    expect as_crow_flies(street, holder) < as_crow_flies(street, chooser)
+    expect keeps_claim(town, street, holder, chooser) == keeps
+  }
+}
+
+test "with a car stuck on each bridge, a claim stays on its own side of the river, or goes there" {
+  (town, street) = (with_cars_stuck_on(bridges), street_east_of(7, 0))
+  (opposite, far_east) = (arriving((5, 0), (6, 0)), arriving((9, 7), (10, 7)))
+  expect keeps_claim(town, street, far_east.moved(-50), opposite)
+  expect not keeps_claim(town, street, opposite.moved(-5), far_east)
+
+  // Neither of these has a way there.
+  expect keeps_claim(town, street, arriving((2, 7), (1, 7)).moved(-50), opposite)
 }
