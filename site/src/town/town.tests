@@ -60,23 +60,49 @@ fn paces_to(town: Town, goal: plan.Street) -> List<F32> {
   }
 }
 
+fn drive_to(town: Town, street: StreetId, from: Place) -> F32? {
+  onward = paces_to(town, plan.streets[street])[from.junction_ahead()]
+  if onward < 99_999 { from.length() - from.traveled + onward } else { none }
+}
+
+// If a plow freed a car in this step, there's no telling whether another went before it or after.
+fn has_freed_a_car(before: Town, after: Town) -> Bool {
+  for k, car in before.traffic.drivers {
+    if car.state is :stuck(_) and after.traffic.drivers[k].state is not :stuck(_) { return true }
+  }
+
+  false
+}
+
 // A plow that has just picked a street turns into it, or else takes a shortest way there.
 fn expect_heading_for_pick(before: Town, after: Town, plow: Plow) {
   job = after.board.jobs[plow.id] else return
   now = after.plows[plow.id].place
-  if not plow.place.is_at_end() or now.is_at_end() { return }
-
-  // If another plow freed a car in this step, there's no telling which of them went first.
-  for k, car in before.traffic.drivers {
-    if car.state is :stuck(_) and after.traffic.drivers[k].state is not :stuck(_) { return }
-  }
-
+  if not plow.place.is_at_end() or now.is_at_end() or has_freed_a_car(before, after) { return }
   (junction, paces) = (plow.place.junction_ahead(), paces_to(before, plan.streets[job]))
   if paces[junction] == 0 {
     expect now.street == job
   } else {
     // Plows round each street down to whole paces, and no way has as many as twenty streets.
     expect now.length() + paces[now.junction_ahead()] < paces[junction] + 20
+  }
+}
+
+// Between junctions, a plow loses its claim just when one that picks has over 60 paces less to
+// drive.
+fn expect_fair_hand_over(before: Town, after: Town, holder: Plow) {
+  street = before.board.jobs[holder.id] else return
+  if holder.place.is_at_end() or has_freed_a_car(before, after) { return }
+  has_kept = after.board.jobs[holder.id] == street
+  choosers = before.plows.filter(plow => plow.place.is_at_end())
+  rival = choosers.filter_map(plow => drive_to(before, street, plow.place)).min()
+  if holder.place.street != street and rival is some(paces) {
+    lead = (drive_to(before, street, holder.place) else 99_999) - paces
+
+    // Within a fiftieth of a pace, it's down to rounding.
+    expect if has_kept { lead < 60.02 } else { lead > 59.98 }
+  } else {
+    expect has_kept
   }
 }
 
@@ -138,6 +164,7 @@ fn watch(edit town: Town, steps: Size) {
     for plow in before.plows {
       expect_fair_pick(before, town, plow)
       expect_heading_for_pick(before, town, plow)
+      expect_fair_hand_over(before, town, plow)
     }
 
     expect_nothing_passed_a_stuck_car(before, town)
@@ -339,11 +366,6 @@ fn arriving(from: (Int, Int), to: (Int, Int)) -> Place {
   Place.entering(street, start).moved(999)
 }
 
-fn drive_to(town: Town, street: StreetId, from: Place) -> F32? {
-  onward = paces_to(town, plan.streets[street])[from.junction_ahead()]
-  if onward < 99_999 { from.length() - from.traveled + onward } else { none }
-}
-
 // The place in the same lane from which the drive to a street is this long.
 fn backed_up(town: Town, place: Place, street: StreetId, paces: F32) -> Place {
   backed = place.moved((drive_to(town, street, place) else panic("there's no way")) - paces)
@@ -400,4 +422,23 @@ test "with a car stuck on each bridge, a claim stays on its own side of the rive
 
   // Neither of these has a way there.
   expect keeps_claim(town, street, arriving((2, 7), (1, 7)).moved(-50), opposite)
+}
+
+test "wherever the plows and the stuck cars are, claims are handed over by the drive" (seed: u32) {
+  var luck = random.new(seed)
+  blocked = bridges.filter(_ => luck.chance(0.7))
+    + List.filled_by(luck.below(40), _ => luck.below(plan.street_count))
+  var town = with_cars_stuck_on(blocked)
+  street = luck.below(plan.street_count)
+  town.board = dispatch.with_claim(1, street)
+  for id in 0..3 {
+    town.plows[id].place = Place {
+      street: if luck.chance(0.15) { street } else { luck.below(plan.street_count) },
+      is_forward: luck.chance(0.5),
+    }.moved(if id == 1 { F32(luck.below(100)) } else { 999 })
+  }
+
+  before = copy town
+  town.step(longest_step)
+  expect_fair_hand_over(before, town, before.plows[1])
 }
