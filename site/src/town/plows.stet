@@ -1,8 +1,9 @@
 // The twelve plows. A blade is always down, so a plow also clears the streets on its way.
-import shading { Vec2, mix, saturate }
+import shading { mix, saturate }
 import ./day { Tick }
-import ./dispatch { Board, PlowId }
+import ./dispatch { Board, Calls, PlowId }
 import ./driver { Driver, is_at_blade, is_freed }
+import ./drives { Drives }
 import ./plan
 import ./road { Place }
 import ./snow { Snow }
@@ -54,7 +55,7 @@ pub fn step_all(
   claim every id, before in old plows { plows[id].id == before.id }
 
   for id in 0..plows.size {
-    if plows[id].place.is_at_end() { hand_over(plows, plows[id].place.point(), edit board) }
+    if plows[id].place.is_at_end() { hand_over(plows, plows[id].place, cars.calls(), edit board) }
 
     // Of two plows that were level, the second has to see that the first has moved off.
     in_lane = road.in_lanes(
@@ -64,15 +65,22 @@ pub fn step_all(
   }
 }
 
-// A plow gives up its claim when another, which is about to choose, is much nearer to the street.
-// Otherwise they'd drive past each other's work all night.
-fn hand_over(plows: [Plow], chooser: Vec2, edit board: Board) {
+// A plow gives up its claim when another, which is about to choose, has a much shorter drive to the
+// street. Otherwise they'd drive past each other's work all night.
+fn hand_over(plows: [Plow], chooser: Place, calls: Calls, edit board: Board) {
+  rival = Drives(chooser, calls)
   for plow in plows {
-    street = plan.streets[board.jobs[plow.id] else continue]
-    if street.distance_to(chooser) + 60 < street.distance_to(plow.place.point()) {
+    street = board.jobs[plow.id] else continue
+    if plow.place.street == street { continue }
+    if is_much_shorter(rival.to(street), Drives(plow.place, calls).to(street)) {
       board.release(plow.id)
     }
   }
+}
+
+fn is_much_shorter(drive: Int?, other: Int?) -> Bool {
+  length = drive else return false
+  length + 60 * drives.pace < (other else return true)
 }
 
 fn Plow.step(

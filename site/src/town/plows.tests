@@ -134,17 +134,28 @@ test "a plow drives straight to the street that it picked, however far away that
   expect board.jobs[0] is none and plow.place.is_at_end() and plow.speed == 0
 }
 
+test is_much_shorter {
+  690_000, 400_000 => false
+  340_000, 400_000 => false
+  339_000, 400_000 => true
+  690_000, none    => true
+  none, 400_000    => false
+  none, none       => false
+}
+
 test "a plow keeps its claim against one that's only a little nearer" {
-  var board = Board(), lying = Snow()
-  lying.fall(snow.first_patch(20), 900)
-  street = plan.streets[20]
-  _ = board.assign(0, street.from, lying, Traffic(1).calls())
-  holder = Plow { id: 0, place: Place { street: 130, is_forward: true } }
-  distance = street.distance_to(holder.place.point())
-  hand_over([holder], street.end + street.direction() * (distance - 55), edit board)
+  var board = dispatch.with_claim(0, 20)
+  (chooser, calls) = (Place { street: 130, is_forward: true }.moved(999), Traffic(1).calls())
+  hand_over([Plow { id: 0, place: chooser.moved(-60) }], chooser, calls, edit board)
   expect board.jobs[0] == 20
-  hand_over([holder], street.end + street.direction() * (distance - 65), edit board)
+  hand_over([Plow { id: 0, place: chooser.moved(-61) }], chooser, calls, edit board)
   expect board.jobs[0] is none
+}
+
+test "a plow that's on its street keeps it, even against one that's at the far end" {
+  var board = dispatch.with_claim(0, eastward.street)
+  hand_over([Plow { id: 0, place: eastward }], eastward.moved(999), Traffic(1).calls(), edit board)
+  expect board.jobs[0] == eastward.street
 }
 
 test "in a buried town, a plow first clears a street that people are waiting for" {

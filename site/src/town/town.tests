@@ -94,16 +94,18 @@ fn expect_fair_hand_over(before: Town, after: Town, holder: Plow) {
   street = before.board.jobs[holder.id] else return
   if holder.place.is_at_end() or has_freed_a_car(before, after) { return }
   has_kept = after.board.jobs[holder.id] == street
-  choosers = before.plows.filter(plow => plow.place.is_at_end())
-  rival = choosers.filter_map(plow => drive_to(before, street, plow.place)).min()
-  if holder.place.street != street and rival is some(paces) {
-    lead = (drive_to(before, street, holder.place) else 99_999) - paces
+  var lead: F32 = 0
+  for chooser in before.plows {
+    if not chooser.place.is_at_end() or holder.place.street == street { continue }
+    rival = drive_to(before, street, chooser.place) else continue
 
-    // Within a fiftieth of a pace, it's down to rounding.
-    expect if has_kept { lead < 60.02 } else { lead > 59.98 }
-  } else {
-    expect has_kept
+    // Plows take turns, so the holder may have moved by the time that this one picks.
+    place = if holder.id < chooser.id { after.plows[holder.id].place } else { holder.place }
+    lead = max(lead, (drive_to(before, street, place) else 99_999) - rival)
   }
+
+  // Within a fiftieth of a pace, it's down to rounding.
+  expect if has_kept { lead < 60.02 } else { lead > 59.98 }
 }
 
 fn has_passed(car: Place, was: Place, now: Place) -> Bool {
