@@ -1,9 +1,9 @@
-// How far a plow has to drive to a street: on to the junction ahead, and then by the shortest way to
-// either end, using no street that has a stuck car.
+// How far a plow has to drive to a street: on to the junction ahead, and then by the shortest way
+// to either end, using no street that has a stuck car.
 import ./dispatch { Calls }
 import ./plan { StreetId }
 import ./road { Place }
-import ./routes { Costs, Routes }
+import ./routes { Costs, Routes, Trip }
 
 // Drives are in thousandths of a pace. In whole paces, the rounding would add up along the way.
 pub const pace = 1000
@@ -19,9 +19,15 @@ pub fn Drives.new(from: Place, calls: Calls) -> Drives {
 }
 
 // It's none if there's no way there.
-pub fn Drives.to(self, street: StreetId) -> Int? { @to_junction + try @onward.cost_to_street(street) }
+pub fn Drives.to(self, street: StreetId) -> Int? {
+  @to_junction + try @onward.cost_to_street(street)
+}
 
 fn open_lengths(calls: Calls) -> Costs {
+  claim every street in 0..plan.street_count {
+    (result[street] is none) == calls[street].is_blocked
+  }
+
   List.filled_by(plan.street_count, street => if calls[street].is_blocked {
     none
   } else {
@@ -30,3 +36,29 @@ fn open_lengths(calls: Calls) -> Costs {
 }
 
 fn thousandths(paces: F32) -> Int { (paces * pace).round().to_int_clamped() }
+
+// ## The words of the rule, which the code above doesn't use
+
+// The drive to a street is the shortest that there is, and it's only none if there isn't any.
+pub proof fn finds_shortest(from: Place, street: StreetId, calls: Calls) {
+  spec found = Drives(from, calls).to(street)
+  claim found is none or any way: Trip { length_by(way, from, street, calls) == found }
+  claim every way: Trip {
+    if length_by(way, from, street, calls) is some(other) {
+      found is some(length) and length <= other
+    }
+  }
+
+  (ahead, lengths) = (from.junction_ahead(), open_lengths(calls))
+  routes.finds_least(Drives(from, calls).onward, plan.streets[street].from, ahead, lengths)
+  routes.finds_least(Drives(from, calls).onward, plan.streets[street].to, ahead, lengths)
+}
+
+// How long the drive is by these streets, if they lead from either end of the goal to the junction
+// ahead.
+spec fn length_by(way: Trip, from: Place, goal: StreetId, calls: Calls) -> Int? {
+  (ahead, lengths) = (from.junction_ahead(), open_lengths(calls))
+  onward = routes.cost_of(way.streets, plan.streets[goal].from, ahead, lengths)
+    else try routes.cost_of(way.streets, plan.streets[goal].to, ahead, lengths)
+  thousandths(from.length() - from.traveled) + onward
+}

@@ -68,6 +68,25 @@ pub fn step_all(
 // A plow gives up its claim when another, which is about to choose, has a much shorter drive to the
 // street. Otherwise they'd drive past each other's work all night.
 fn hand_over(plows: [Plow], chooser: Place, calls: Calls, edit board: Board) {
+  claim every id, job in old board.jobs {
+    if job is some(street)
+        and plows.any(plow => plow.id == id and is_outdone(plow.place, chooser, street, calls)) {
+      board.jobs[id] is none
+    } else {
+      board.jobs[id] == job
+    }
+  }
+
+  // No claim is given up for a plow that has farther to drive, or has no way there.
+  claim every id, job in old board.jobs {
+    if job is some(street) and board.jobs[id] != job {
+      Drives(chooser, calls).to(street) is some(drive)
+        and plows.any(
+          plow => plow.id == id and drive <= (Drives(plow.place, calls).to(street) else drive)
+        )
+    }
+  }
+
   rival = Drives(chooser, calls)
   for plow in plows {
     street = board.jobs[plow.id] else continue
@@ -205,6 +224,17 @@ pub fn Plow.snow_at_blade(self, lying: Snow) -> Int { lying.road[@place.moved(10
 pub spec fn keeps_clear(from: Place, to: Place, cars: [Driver]) -> Bool {
   road.is_short_move(from, to)
     and (identical(to, from) or not cars.any(car => is_at_blade(car, from)))
+}
+
+// The holder isn't on the street yet. The chooser has a way there, and the holder has none or has
+// over 60 paces more to drive.
+spec fn is_outdone(holder: Place, chooser: Place, street: plan.StreetId, calls: Calls) -> Bool {
+  holder.street != street
+    and match (Drives(holder, calls).to(street), Drives(chooser, calls).to(street)) {
+      (some(own), some(rival)) => own - rival > 60 * drives.pace
+      (none, some(_)) => true
+      (_, none) => false
+    }
 }
 
 spec fn time_spent_on(plow: Plow, number: Int) -> F32 {

@@ -64,6 +64,7 @@ pub fn toward(goal: JunctionId, costs: Costs) -> Routes {
   claim result.reaches(goal)
   claim every id in 0..plan.street_count { is_settled(result, id, costs) }
   claim is_drivable(result, costs) and ends_at(result, goal)
+  claim is_search(result, goal, costs)
 
   var routes = Routes { ways: List.filled(plan.junction_count, none) }
   routes.ways[goal] = Way { cost: 0, first_street: none }
@@ -119,4 +120,99 @@ pub spec fn ends_at(routes: Routes, goal: JunctionId) -> Bool {
   every junction in 0..plan.junction_count {
     if routes.reaches(junction) and routes.next_street(junction) is none { junction == goal }
   }
+}
+
+// The goal costs nothing, and no way costs less than its first street and the rest of it together.
+spec fn is_priced(routes: Routes, goal: JunctionId, costs: Costs) -> Bool {
+  routes.cost_from(goal) == 0 and every junction in 0..plan.junction_count {
+    if routes.cost_from(junction) is some(total) {
+      total >= 0
+        and if routes.next_street(junction) is some(id) {
+          costs[id] is some(first)
+            and routes.cost_from(plan.streets[id].other_end(junction)) is some(rest)
+            and total >= first + rest
+        } else {
+          true
+        }
+    }
+  }
+}
+
+// This is all that's known of a finished search.
+pub spec fn is_search(routes: Routes, goal: JunctionId, costs: Costs) -> Bool {
+  is_priced(routes, goal, costs)
+    and is_drivable(routes, costs)
+    and ends_at(routes, goal)
+    and every id in 0..plan.street_count { is_settled(routes, id, costs) }
+}
+
+// What it costs to drive these streets in turn, or none if one is closed or they don't lead there.
+pub spec fn cost_of(drive: [StreetId], start: JunctionId, goal: JunctionId, costs: Costs) -> Int? {
+  claim result is none or result == drive.sum(id => costs[id] else 0)
+
+  first = drive.first() else return if start == goal { 0 } else { none }
+  if not plan.streets[first].touches(start) { return none }
+  (try costs[first]) + try cost_of(drive[1..], plan.streets[first].other_end(start), goal, costs)
+}
+
+// Any streets at all, however many.
+pub spec data Trip { streets: [StreetId] }
+
+// Some drive costs this much and none costs less, or else there's no drive at all.
+pub spec fn is_least(cost: Int?, start: JunctionId, goal: JunctionId, costs: Costs) -> Bool {
+  (cost is none or any trip: Trip { cost_of(trip.streets, start, goal, costs) == cost })
+    and every trip: Trip { is_at_most(cost, cost_of(trip.streets, start, goal, costs)) }
+}
+
+// Having no way is worse than any cost.
+spec fn is_at_most(cost: Int?, other: Int?) -> Bool {
+  limit = other else return true
+  cost is some(known) and known <= limit
+}
+
+// A search finds the cheapest of all drives.
+pub proof fn finds_least(routes: Routes, start: JunctionId, goal: JunctionId, costs: Costs) {
+  require is_search(routes, goal, costs)
+  claim is_least(routes.cost_from(start), start, goal, costs)
+
+  prove every trip: Trip {
+    is_at_most(routes.cost_from(start), cost_of(trip.streets, start, goal, costs))
+  } by {
+    misses_nothing(routes, trip.streets, start, goal, costs)
+  }
+
+  if routes.reaches(start) {
+    found = Trip { streets: drive_from(routes, start, goal, costs) }
+    prove cost_of(found.streets, start, goal, costs) == routes.cost_from(start)
+  }
+}
+
+proof fn misses_nothing(
+  routes: Routes,
+  drive: [StreetId],
+  start: JunctionId,
+  goal: JunctionId,
+  costs: Costs,
+) {
+  require is_search(routes, goal, costs)
+  claim is_at_most(routes.cost_from(start), cost_of(drive, start, goal, costs))
+
+  if drive.first() is some(first) {
+    misses_nothing(routes, drive[1..], plan.streets[first].other_end(start), goal, costs)
+  }
+}
+
+// The streets of a way cost just what the search says.
+spec fn drive_from(
+  routes: Routes,
+  start: JunctionId,
+  goal: JunctionId,
+  costs: Costs,
+) -> [StreetId] {
+  require is_search(routes, goal, costs) and routes.reaches(start)
+  claim cost_of(result, start, goal, costs) == routes.cost_from(start)
+  decreases routes.cost_from(start) else 0
+
+  first = routes.next_street(start) else return []
+  [first] + drive_from(routes, plan.streets[first].other_end(start), goal, costs)
 }
