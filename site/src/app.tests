@@ -131,6 +131,33 @@ test "a drag paints the streets that it follows, and another carries a cloud awa
   expect brightness(color_of(tab, woods - vec2(0, 16))) > 160
 }
 
+// Which of the first four streets along the top of the town are painted.
+fn top_streets(tab: BrowserTab) -> List<Bool> {
+  looking.draw(tab)
+  List.filled_by(4, k => is_green(color_of(tab, curb(F32(k + 1), 0))))
+}
+
+test "Z brings back the paint a minute after C, and turns nothing else back" {
+  set_time_limit(480s)
+  tab = looking.open_undrawn()
+  looking.drag(tab, plan.bend(1, 0), plan.bend(4, 0))
+  for _ in 0..2 { tab.press("c") }
+  expect top_streets(tab) == [false, false, false, false]
+  tab.click("Play")
+  wait(1m)
+  tab.click("Pause")
+  wait(300ms)
+
+  figures = css("time, #tally dd, #ledger dd")
+  before = tab.texts(figures)
+  for _ in 0..2 {
+    tab.press("z")
+    wait(300ms)
+    expect top_streets(tab) == [true, true, true, false]
+    expect tab.texts(figures) == before and before[0] == "7:13 am"
+  }
+}
+
 test "zooming in enlarges the town hall's clock" {
   set_time_limit(480s)
   tab = open_town()
