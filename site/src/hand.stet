@@ -112,6 +112,11 @@ fn Hand.aim(self, view: Camera2d) -> Vec2 {
 pub fn wipe_paint(edit town: Town) {
   claim is_only_steered(old town, town) and not town.board.is_priority.has(true)
 
+  // No paint is lost, however often this is done.
+  spec before = (old town).board
+  claim town.board.erased
+    == (if before.is_priority.has(true) { some(before.is_priority) } else { before.erased })
+
   for street in 0..plan.street_count { town.paint(street, false) }
 }
 

@@ -15,8 +15,17 @@ pub type PlowId = Int where 0 <= it < plow_count
 pub data Call { is_blocked: Bool = false, trips: Size = 0 }
 pub type Calls = List<Call> where it.size == plan.street_count
 
-pub type Board { pub readonly is_priority: List<Bool>, pub readonly jobs: List<StreetId?> }
-  where is_priority.size == plan.street_count and jobs.size == plow_count
+// Whether each street has priority.
+pub type Paint = List<Bool> where it.size == plan.street_count
+
+// `erased` is the paint that Erase all took off, for as long as that can be undone.
+pub type Board {
+  pub readonly is_priority: Paint,
+  pub readonly erased: Paint? = none,
+  pub readonly jobs: List<StreetId?>,
+} where jobs.size == plow_count
+  // An undo always has paint to bring back, and never covers any that's newer.
+  claim if @erased is some(paint) { paint.has(true) and not @is_priority.has(true) }
   // No two plows are ever sent to the same street.
   claim every plow in 0..plow_count {
     every other in 0..plow_count {
