@@ -62,7 +62,7 @@ aside li > span { color: var(--faint); }
 aside li b { text-align: right; }
 
 /* The map */
-.map { position: relative; overflow: hidden; user-select: none; -webkit-user-select: none; }
+.map { container-type: inline-size; position: relative; overflow: hidden; user-select: none; -webkit-user-select: none; }
 canvas { position: absolute; inset: 0; width: 100%; height: 100%; touch-action: none; }
 .map > .alert { position: absolute; top: 40%; left: 50%; translate: -50%; }
 canvas.cursor-brush { cursor: crosshair; }
@@ -89,6 +89,16 @@ dialog h2 { outline: none; }
 @media (max-width: 720px) {
   .toolbar span { display: none; }
   .hint { font-size: 0.75rem; }
+}
+
+/* They do so too where the desk leaves the map narrow, and on the narrowest they close up. */
+@container (max-width: 540px) {
+  .toolbar span { display: none; }
+}
+
+@container (max-width: 389px) {
+  .toolbar { gap: 0; }
+  .toolbar button { width: 10.8cqw; min-width: 0; padding-inline: 0; }
 }
 
 /* Unless it's held sideways, the desk goes under the map. */

@@ -21,6 +21,8 @@ import ./town/trucks
 // The page keeps its one town, and nothing paints it but the pointer and the controls.
 claim never uses town.Town.new except [session.town]
 claim never uses town.Town.paint except [session.move, session.lift, controls.obey]
+claim never uses town.Town.erase_all except [controls.obey]
+claim never uses town.Town.undo except [controls.obey]
 
 // Nothing gets around the claims of the town's step. Only a plow's own turn picks a street or frees
 // a car, and the town keeps the cars that it started with.

@@ -158,6 +158,18 @@ test "Z brings back the paint a minute after C, and turns nothing else back" {
   }
 }
 
+test "once another street is painted, Undo is no longer on offer" {
+  set_time_limit(480s)
+  tab = looking.open_undrawn()
+  looking.drag(tab, plan.bend(1, 0), plan.bend(4, 0))
+  tab.press("c")
+  expect tab.is_enabled("Undo")
+  looking.drag(tab, plan.bend(4, 0), plan.bend(5, 0))
+  expect tab.is_disabled("Undo")
+  tab.press("z")
+  expect top_streets(tab) == [false, false, false, true]
+}
+
 test "zooming in enlarges the town hall's clock" {
   set_time_limit(480s)
   tab = open_town()

@@ -11,6 +11,7 @@ table Order | label: Str                              | keys: Str {
   erase     | "Erase priority streets"                | "e"
   pan       | "Move the map"                          | "m"
   clear     | "Erase them all"                        | "c"
+  undo      | "Undo Erase all"                        | "z"
   north     | "Crosshair up"                          | "shift+up"
   south     | "Crosshair down"                        | "shift+down"
   west      | "Crosshair left"                        | "shift+left"
@@ -37,6 +38,7 @@ fn obey(order: Order) {
     :erase => session.choose(:erase)
     :pan => session.choose(:pan)
     :clear => session.erase_all()
+    :undo => session.undo()
     :north => session.nudge(vec2(0, -1))
     :south => session.nudge(vec2(0, 1))
     :west => session.nudge(vec2(-1, 0))
@@ -63,6 +65,13 @@ pub view Toolbar() {
       icon={icons.trash_2}
       class="ghost icon"
       disabled={session.summary.priority_streets == 0}
+    />
+    <Control
+      order={:undo}
+      name="Undo"
+      icon={icons.undo_2}
+      class="ghost icon"
+      disabled={not session.can_undo}
     />
     <Control
       order={:pause}

@@ -1,4 +1,4 @@
-import test_tabs { css, open_blank_tab, open_tab, wait }
+import test_tabs { BrowserTab, css, open_blank_tab, open_tab, wait }
 import ./lens { Lens }
 import ./looking { open_town }
 import ./town/plan
@@ -13,6 +13,7 @@ test "the keys choose tools and open the help" {
   tab.press("?")
   expect tab.is_visible("You have twelve plows")
   expect tab.has_text(css("dialog li", showing: "Slept at work"), "They don't count at nine")
+  expect tab.has_text(css("dialog dl"), "Undo Erase all") and tab.texts(css("dialog kbd")).has("Z")
   tab.click("Back to the storm")
   expect not tab.is_visible("You have twelve plows")
 }
@@ -50,8 +51,7 @@ test "Erase all takes the paint off, and the Move tool puts none on" {
   expect tab.is_disabled("Erase all")
 }
 
-test "on a phone the controls fit, and a pinch zooms without painting" {
-  set_time_limit(480s)
+fn open_phone() -> BrowserTab {
   tab = open_blank_tab()
   tab.add_gpu()
   tab.add_touch_screen()
@@ -60,6 +60,40 @@ test "on a phone the controls fit, and a pinch zooms without painting" {
   tab.visit("/")
   tab.set_gpu_drawing(false)
   wait(300ms)
+  tab
+}
+
+test "on a phone, upright or sideways, the buttons erase all the paint and bring it back" {
+  set_time_limit(480s)
+  tab = open_phone()
+  for key in ["k", "shift+down", "t"] { tab.press(key) }
+  for (width, height) in [(390, 800), (320, 568), (844, 390), (740, 360), (640, 360), (568, 320)] {
+    tab.resize(width, height)
+    wait(300ms)
+    (toolbar, map) = (tab.bounding_box(css(".toolbar")), tab.bounding_box(looking.canvas()))
+    for box in tab.bounding_boxes(css(".toolbar button")) {
+      expect map.x <= box.x and box.x + box.width <= toolbar.x + toolbar.width <= map.x + map.width
+      expect box.y + box.height <= map.height and min(box.width, box.height) >= 30.0
+    }
+
+    for (button, other) in [("Erase all", "Undo"), ("Undo", "Erase all")] {
+      tab.tap(button)
+      wait(300ms)
+      expect tab.is_disabled(button) and tab.is_enabled(other)
+    }
+  }
+
+  // A button that has just been disabled doesn't swallow the keys.
+  tab.click("Erase all")
+  wait(300ms)
+  tab.press("z")
+  wait(300ms)
+  expect tab.is_enabled("Erase all")
+}
+
+test "on a phone the controls fit, and a pinch zooms without painting" {
+  set_time_limit(480s)
+  tab = open_phone()
   (toolbar, zoom) = (tab.bounding_box(css(".toolbar")), tab.bounding_box("Zoom in"))
   expect toolbar.x >= 0.0
     and toolbar.x + toolbar.width <= 390.0

@@ -109,17 +109,6 @@ fn Hand.aim(self, view: Camera2d) -> Vec2 {
   if @at is some(at) and is_in_view(at, view) { at } else { view.top_left + view.size / 2 }
 }
 
-pub fn wipe_paint(edit town: Town) {
-  claim is_only_steered(old town, town) and not town.board.is_priority.has(true)
-
-  // No paint is lost, however often this is done.
-  spec before = (old town).board
-  claim town.board.erased
-    == (if before.is_priority.has(true) { some(before.is_priority) } else { before.erased })
-
-  for street in 0..plan.street_count { town.paint(street, false) }
-}
-
 fn is_in_view(point: Vec2, view: Camera2d) -> Bool {
   offset = point - view.top_left
   0 <= offset.x <= view.size.x and 0 <= offset.y <= view.size.y

@@ -113,3 +113,38 @@ test "the keys pick up a cloud, carry it and put it down, without painting" {
   expect (town.weather.clouds[1].at - cloud.at - vec2(0, 232)).length() < 0.01
   expect painted(town).is_empty()
 }
+
+type Street = Int where 0 <= it < 4
+type Edit = paint(Street) | rub_out(Street) | erase_all | undo | wait
+
+test "an undo brings back what was erased, until the paint next changes" (edits: List<Edit>) {
+  var town = Town(1), model = List<Int>(), offer: List<Int>? = none
+  for change in edits {
+    before = copy model
+    match change {
+      :paint(street) => {
+        town.paint(street, true)
+        if not model.has(street) { model = (model + [street]).sorted() }
+      }
+      :rub_out(street) => {
+        town.paint(street, false)
+        model.retain(other => other != street)
+      }
+      :erase_all => {
+        town.erase_all()
+        model.clear()
+      }
+      :undo => {
+        town.undo()
+        if offer is some(erased) { model = erased }
+      }
+      :wait => town.run(0.3)
+    }
+
+    if model != before {
+      offer = if change == :erase_all { some(before) } else { none }
+    }
+
+    expect painted(town) == model and (town.board.erased is none) == (offer is none)
+  }
+}

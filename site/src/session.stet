@@ -5,7 +5,7 @@ import graphics
 import shading { Vec2 }
 import extra/gestures { Motion, Pointers }
 import widgets/toasts
-import ./hand { Hand, Tool, wipe_paint }
+import ./hand { Hand, Tool }
 import ./lens { Lens }
 import ./picture/scene { Scene }
 import ./summary { Summary }
@@ -28,6 +28,7 @@ pub var lens = Lens {}
 var town = opening_town()
 pub var summary = Summary(@town)
 pub live cursor = @hand.cursor(@town)
+pub live can_undo = @town.board.erased is not none
 
 pub fn opening_town() -> Town {
   var opening = Town(1)
@@ -39,7 +40,9 @@ pub fn toggle_pause() { @is_paused = not @is_paused }
 
 pub fn toggle_hurry() { @is_hurrying = not @is_hurrying }
 
-pub fn erase_all() { wipe_paint(edit @town) }
+pub fn erase_all() { @town.erase_all() }
+
+pub fn undo() { @town.undo() }
 
 pub fn show_on(canvas: HTMLCanvasElement) { @screen = canvas }
 

@@ -33,7 +33,7 @@ pub type Board {
     }
   }
   // Only the supervisor changes the paint.
-  claim every method except [paint] { @is_priority == old @is_priority }
+  claim every method except [paint, erase_all, undo] { has_same_paint(old self, self) }
   claim every method except [assign, release] { @jobs == old @jobs }
 
 pub fn Board.new() -> Board {
@@ -45,7 +45,22 @@ pub fn Board.new() -> Board {
 pub fn Board.paint(edit self, street: StreetId, is_priority: Bool) {
   claim is_painted(old self, self, street, is_priority)
 
+  if @is_priority[street] != is_priority { @erased = none }
   @is_priority[street] = is_priority
+}
+
+pub fn Board.erase_all(edit self) {
+  claim is_erased(old self, self)
+
+  if @is_priority.has(true) {
+    @erased = replace(edit @is_priority, List.filled(plan.street_count, false))
+  }
+}
+
+pub fn Board.undo(edit self) {
+  claim is_undone(old self, self)
+
+  if @erased.take() is some(paint) { @is_priority = paint }
 }
 
 pub fn Board.release(edit self, plow: PlowId) {
@@ -140,11 +155,33 @@ pub fn open_costs(calls: Calls) -> Costs {
 
 // ## The words of the rule, which the code above doesn't use
 
-// The board is as it was, except that this street has priority or doesn't.
+// The board is as it was, except that this street has priority or doesn't. If that's a change, it
+// ends the offer of an undo.
 pub spec fn is_painted(before: Board, after: Board, street: StreetId, is_priority: Bool) -> Bool {
-  after.jobs == before.jobs and every id in 0..plan.street_count {
-    after.is_priority[id] == (if id == street { is_priority } else { before.is_priority[id] })
-  }
+  is_change = before.is_priority[street] != is_priority
+  after.jobs == before.jobs
+    and after.erased == (if is_change { none } else { before.erased })
+    and every id in 0..plan.street_count {
+      after.is_priority[id] == (if id == street { is_priority } else { before.is_priority[id] })
+    }
+}
+
+// No paint is left, and what there was is kept. If there was none, nothing has changed.
+pub spec fn is_erased(before: Board, after: Board) -> Bool {
+  if not before.is_priority.has(true) { return identical(after, before) }
+  not after.is_priority.has(true)
+    and after.erased == before.is_priority
+    and after.jobs == before.jobs
+}
+
+// Just the erased paint is back, and the offer is over. If there was no offer, nothing has changed.
+pub spec fn is_undone(before: Board, after: Board) -> Bool {
+  paint = before.erased else return identical(after, before)
+  after.is_priority == paint and after.erased is none and after.jobs == before.jobs
+}
+
+pub spec fn has_same_paint(before: Board, after: Board) -> Bool {
+  after.is_priority == before.is_priority and after.erased == before.erased
 }
 
 // If any drive at all leads to an unclaimed street that needs clearing, the plow picks a street. If

@@ -51,7 +51,7 @@ pub fn step_all(
   claim every id, before in old plows { keeps_time(before, plows[id], old cars.drivers, seconds) }
   claim every id, before in old plows { keeps_clear(before.place, plows[id].place, cars.drivers) }
   claim is_only_banked(old lying, lying)
-  claim board.is_priority == old board.is_priority
+  claim dispatch.has_same_paint(old board, board)
   claim every id, before in old plows { plows[id].id == before.id }
 
   for id in 0..plows.size {

@@ -40,8 +40,8 @@ pub type Town {
   }
   // There are twelve plows, and each has its own line on the board.
   claim @plows.size == 12 and every id, plow in @plows { plow.id == id }
-  // The supervisor's paint stays until the supervisor changes it.
-  claim every method except [paint] { @board.is_priority == old @board.is_priority }
+  // The supervisor's paint, and any offer to bring it back, stays until the supervisor changes it.
+  claim every method except [paint, erase_all, undo] { dispatch.has_same_paint(old @board, @board) }
   // A morning's count is never changed afterward.
   claim every method {
     @mornings.size >= old @mornings.size and @mornings[..old @mornings.size] == old @mornings
@@ -67,6 +67,20 @@ pub fn Town.paint(edit self, street: StreetId, is_priority: Bool) {
   claim identical(self, Town { ..old self, board: @board })
 
   @board.paint(street, is_priority)
+}
+
+pub fn Town.erase_all(edit self) {
+  claim dispatch.is_erased(old @board, @board)
+  claim identical(self, Town { ..old self, board: @board })
+
+  @board.erase_all()
+}
+
+pub fn Town.undo(edit self) {
+  claim dispatch.is_undone(old @board, @board)
+  claim identical(self, Town { ..old self, board: @board })
+
+  @board.undo()
 }
 
 pub fn Town.put_cloud(edit self, id: CloudId, at: Vec2) {
