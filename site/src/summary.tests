@@ -59,6 +59,30 @@ test "a driver who's snowed in at work overnight doesn't count until they drive 
   expect town.mornings == [1, 0, 1]
 }
 
+test "a driver at a junction is snowed in for just as long as the street they need is buried" {
+  // The second is the same on the way home.
+  (start, site, label) =
+    each((6.0, driver.Site.work, "At work"), (17.0, driver.Site.home, "At home"))
+  var town = town_of_one(commuter())
+  run_in(edit town, Snow(), start + 0.05)
+  expect_listed_as(town, "On the road")
+
+  buried = snow_on(commuter().address(site).street, 1600)
+  run_in(edit town, buried, start + 0.3)
+  waiting = town.traffic.drivers[0].state
+  expect waiting is :driving(place) and place.is_at_end()
+  expect_listed_as(town, "Snowed in")
+  run_in(edit town, buried, start + 1.0)
+  expect town.traffic.drivers[0].state == waiting
+  expect_listed_as(town, "Snowed in")
+
+  run_in(edit town, Snow(), start + 1.06)
+  expect town.traffic.drivers[0].state != waiting
+  expect_listed_as(town, "On the road")
+  run_in(edit town, Snow(), start + 2.9)
+  expect_listed_as(town, label)
+}
+
 test "with the west bank painted, each count is of the cars that pulled in since midnight" {
   set_time_limit(240s)
   var town = session.opening_town()

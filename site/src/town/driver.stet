@@ -74,6 +74,7 @@ pub fn Driver.step(edit self, edit scene: Scene, lying: Snow) {
   }
 
   claim heeds_radio(old @state, @state, old scene.report)
+  claim is_marked_fairly(old self, self, old scene.hour, old scene.report)
   claim parks_fairly(old self, self) and moves_fairly(old self, self)
   claim clocks_in_fairly(old self, self, old scene.today) and scene.today == old scene.today
 
@@ -281,6 +282,35 @@ spec fn heeds_radio(before: State, after: State, report: Report) -> Bool {
     :driving(from) if not from.is_at_end() => to.street == from.street
     else => identical(after, before) or report.is_open(to.street)
   }
+}
+
+// A driver who's due to set out, or has reached a junction, is cut off just when the radio gives no
+// passable route, and then stays put. Nobody else becomes cut off.
+spec fn is_marked_fairly(before: Driver, after: Driver, hour: F64, report: Report) -> Bool {
+  is_due_at_work = before.leaves <= hour < before.returns
+  to = if is_due_at_work { before.work } else { before.home }
+  has_no_route = match before.state {
+    :parked(:home) => is_due_at_work and not can_set_out(before.home, to, report)
+    :parked(:work) => not is_due_at_work and not can_set_out(before.work, to, report)
+    :driving(place) if place.is_at_end() => not has_route(place.junction_ahead(), to, report)
+    else => return after.is_cut_off == before.is_cut_off
+  }
+
+  after.is_cut_off == has_no_route and (not has_no_route or identical(after.state, before.state))
+}
+
+spec fn has_route(from: JunctionId, to: Address, report: Report) -> Bool {
+  report.is_open(to.street)
+    and (plan.streets[to.street].touches(from) or report.has_way(from, entrance(to)))
+}
+
+// An open street joins its two ends, so if one of them has a way, both do.
+spec fn can_set_out(from: Address, to: Address, report: Report) -> Bool {
+  street = plan.streets[from.street]
+  has_way = report.has_way(street.from, entrance(to)) and report.has_way(street.to, entrance(to))
+  report.is_open(from.street)
+    and report.is_open(to.street)
+    and (from.street == to.street or has_way)
 }
 
 // A car never jumps. It pulls out at its own address, and goes at most seven paces along its lane,

@@ -2,7 +2,7 @@
 import shading { mix, saturate }
 import ./dispatch { Calls }
 import ./plan { JunctionId, StreetId }
-import ./routes { Cost, Costs, Routes }
+import ./routes { Cost, Costs, Routes, Trip }
 import ./snow { Snow }
 
 // Nobody drives into more than 15 centimeters on purpose.
@@ -10,7 +10,7 @@ pub const impassable = 1500
 
 // Many drivers share a goal, so each search is kept until the next report.
 pub type Report { costs: Costs, searches: Map<JunctionId, Routes> = Map() }
-  claim every _, search in @searches { routes.is_drivable(search, @costs) }
+  claim every goal, search in @searches { routes.is_search(search, goal, @costs) }
 
 pub fn Report.new(lying: Snow, calls: Calls) -> Report {
   claim every street in 0..plan.street_count {
@@ -49,14 +49,21 @@ pub fn grip(lying: Snow, patch: snow.PatchId) -> F32 {
 pub fn Report.is_open(self, street: StreetId) -> Bool { @costs[street] is not none }
 
 pub fn Report.cost(edit self, from: JunctionId, to: JunctionId) -> Int? {
-  @routes_to(to).cost_from(from)
+  claim @costs == old @costs and (result is not none) == @has_way(from, to)
+
+  search = @routes_to(to)
+  proof routes.finds_least(search, from, to, old @costs)
+  search.cost_from(from)
 }
 
 pub fn Report.next_street(edit self, from: JunctionId, to: JunctionId) -> StreetId? {
   claim @costs == old @costs and if result is some(street) { @is_open(street) }
   claim if result is some(street) { plan.streets[street].touches(from) }
+  claim from == to or (result is not none) == @has_way(from, to)
 
-  @routes_to(to).next_street(from)
+  search = @routes_to(to)
+  proof routes.finds_least(search, from, to, old @costs)
+  search.next_street(from)
 }
 
 pub fn Report.path(edit self, from: JunctionId, to: JunctionId) -> List<StreetId> {
@@ -67,4 +74,9 @@ pub fn Report.path(edit self, from: JunctionId, to: JunctionId) -> List<StreetId
 fn Report.routes_to(edit self, goal: JunctionId) -> edit Routes {
   if not @searches.has(goal) { @searches[goal] = routes.toward(goal, @costs) }
   @searches.get(goal) else panic("it was just added")
+}
+
+// Some drive leads from one junction to the other by open streets alone.
+pub spec fn Report.has_way(self, from: JunctionId, to: JunctionId) -> Bool {
+  any trip: Trip { routes.cost_of(trip.streets, from, to, @costs) is not none }
 }
