@@ -47,19 +47,27 @@ view Fleet(duties: [Duty]) {
   </section>
 }
 
+// The number of each of the last few days, with its count.
+fn latest(mornings: [Size]) -> List<(Int, Size)> {
+  first = max(mornings.size - mornings_shown, 0)
+  List.filled_by(mornings.size - first, k => (first + k + 1, mornings[first + k]))
+}
+
+expect latest([170, 164, 166, 168, 178, 176]) == [(2, 164), (3, 166), (4, 168), (5, 178), (6, 176)]
+
 view Mornings(mornings: [Size], people: Size) {
   <section id="mornings">
     <h2>"At work by nine"</h2>
     if mornings.is_empty() { <p class="muted">"The first count is at 9:00 am."</p> }
     <ol>
-      for index in max(mornings.size - mornings_shown, 0)..mornings.size {
+      for (day, count) in latest(mornings) key day {
         <li>
-          <span>"Day {index + 1}"</span>
+          <span>"Day {day}"</span>
           <div class="bar">
-            <span class="is-at_work" style.flex-grow="{mornings[index]}"></span>
-            <span class="is-at_home" style.flex-grow="{people - mornings[index]}"></span>
+            <span class="is-at_work" style.flex-grow="{count}"></span>
+            <span class="is-at_home" style.flex-grow="{people - count}"></span>
           </div>
-          <b>"{mornings[index]}"</b>
+          <b>"{count}"</b>
         </li>
       }
     </ol>

@@ -1,5 +1,7 @@
-import test_tabs { css, open_tab }
+import test_tabs { BrowserTab, css, open_tab, wait }
+import ./looking
 import ./session
+import ./town/tally { Status }
 
 with test_tabs
 
@@ -26,4 +28,75 @@ test "the desk shows the opening town's clock, tally and snow" {
   expect tab.texts(css("#ledger dd"))
     == [lying.road.sum(), lying.bank.sum(), lying.hauled, lying.fallen].map(n => n.with_commas())
   expect tab.is_visible("The first count is at 9:00 am.")
+}
+
+// The parts of the bars in a section have these colors and shares.
+fn expect_bars(tab: BrowserTab, section: Str, parts: [(Text, Int)]) {
+  expect tab.count(css("{section} .bar span")) == parts.size
+  for (name, share) in parts {
+    style = tab.attribute(css("{section} .bar .is-{name}"), "style") else panic("it has no style")
+    shown =
+      style.replace("flex-grow: ", "").replace(";", "").to_float() else panic("it isn't a number")
+
+    // The browser gives it back to six digits.
+    expect (shown - F64(share)).abs() <= F64(share) * 5e-6
+  }
+}
+
+fn expect_mornings(tab: BrowserTab, counts: [Size]) {
+  days = List.filled_by(counts.size, k => k + 1).filter(day => day > counts.size - 5)
+  expect tab.texts(css("#mornings li > span")) == days.map(day => "Day {day}")
+  expect tab.texts(css("#mornings li > b")) == days.map(day => "{counts[day - 1]}")
+  for row, day in days {
+    count = Int(counts[day - 1])
+    expect_bars(tab, "#mornings li:nth-child({row + 1})", [
+      ("at_work", count),
+      ("at_home", 200 - count),
+    ])
+  }
+}
+
+test "each figure, bar, chip and label shows its own part of the summary" {
+  set_time_limit(480s)
+  (tab, desk) = (looking.open_undrawn(), Summary(session.opening_town()))
+  expect tab.texts(css(".clock > *")) == [desk.clock, desk.caption]
+  expect tab.texts(css(".headline")) == ["{desk.at_work()} of 200 at work"]
+  expect tab.texts(css("#tally dt, #tally dd"))
+    == desk.by_status[1..].flat_map(row => ["{row.0.label}", "{row.1}"])
+  expect_bars(tab, "#tally", desk.by_status.map(row => ("{row.0.name}", Int(row.1))))
+  expect tab.texts(css(".label"))[..5] == desk.by_workplace.map(row => "{row.0.title} {row.1}/40")
+  expect tab.texts(css("#ledger dd"))[..3] == desk.snow.map(row => row.1.with_commas())
+  expect_bars(tab, "#ledger", desk.snow.map(row => ("{row.0.name}", row.1)))
+  for k, duty in desk.duties {
+    expect tab.attribute(css(".chips span:nth-child({k + 1})"), "class") == "is-{duty.name}"
+  }
+}
+
+fn numbers(tab: BrowserTab, selector: Str) -> List<Int> {
+  tab.texts(css(selector)).map(text => text.cut('/').0.to_int() else panic("it isn't a number"))
+}
+
+test "for six mornings, the desk lists each count that was announced, and its tally adds up" {
+  set_time_limit(900s)
+  tab = looking.open_undrawn()
+  tab.set_frame_rate(4)
+  tab.click("Fast forward")
+  tab.click("Play")
+
+  var counts = List<Size>(), sleepers = 0
+  for _ in 0..6 {
+    wait(20s)
+    while tab.count(css(".toast")) == 0 { wait(2s) }
+    words = tab.texts(css(".toast"))[0].split(' ').list()
+    counts.push(words.filter_map(word => word.to_int())[0])
+    expect_mornings(tab, counts)
+
+    tally = numbers(tab, ".headline strong, #tally dd")
+    expect tally.sum() == 200 and numbers(tab, ".label b").sum() == tally[0]
+    expect_bars(tab, "#tally", Status.all.map(status => ("{status.name}", tally[Int(status)])))
+    sleepers += tally[Int(Status.slept_at_work)]
+  }
+
+  // If the counts were all alike, a list that repeated one would pass.
+  expect Set.of(counts).size >= 4 and sleepers > 0
 }
