@@ -2,23 +2,16 @@
 A town in a storm that won't stop, drawn in the browser by WebGPU. You're the night supervisor, with twelve plows, and two hundred people are due at work by nine. Each plow picks its next street by its depth, the trips it would free and how far away it is. Drivers take whatever is passable, so traffic pours onto each dark ribbon as it opens, and some bog down ahead of a blade. Blue trucks haul the banks to the dump. After the count at nine, the day hurries on to the drive home and then to the next morning, about five minutes in all.
 
 - **Paint streets** to give them priority, by dragging along them or tapping. Go easy, since the rest of the town waits for them.
+- **Erase all** (`C`) takes all the paint off, and **Undo** (`Z`) brings it back.
 - **Drag a cloud** to make it snow somewhere else, until the wind brings it back.
 - Scroll or pinch to zoom, and pause or fast forward. `?` lists the keys.
 - Without a pointer, Shift and the arrows move a crosshair, and `T` taps the street that it's on, or lifts or drops a cloud.
 
-Left alone, the town gets roughly 165 people to work.
+Left alone, the town gets roughly 165 people to work. It must average at least 160, which is tested over twenty nights.
 
     stet run      # serves it at http://127.0.0.1:8080
     stet prove    # proves the claims
     stet test     # runs the tests, some in Chromium
-
-## Questions for the owner
-The brief doesn't settle these.
-1. **Has someone who never got home "reached work"?** Today a car that's snowed in at work overnight counts at nine, and the desk lists it under At work and not Snowed in. Left alone that's a few people a morning, but with a third of the streets painted it has been 84 of 118. The count could take only those who drove in that day.
-2. **Should a stuck car ever outrank the paint?** Today it never does, so with a third of the streets painted, a car on an ordinary street has waited eight days. Nor does a plow go first to a stuck car that cuts off a priority street. A stuck car could give its street priority.
-3. **Should the paint be kept?** A reload starts a new town with no paint and no past mornings, and Erase all, or its key `C`, can't be undone. The browser could store the paint, and Erase all could offer an undo.
-4. **Is "much nearer" as the crow flies?** Today it is, so a claim can pass to a plow across the river that has farther to drive. A lone painted street has waited 46 seconds that way, where a typical street's longest wait is 16. It could go by the road.
-5. **Must every cleared street gain traffic?** Today none loses any and most gain, but a street that's on nobody's way gains nothing. Drivers would have to go out of their way for it.
 
 ## The rules, and what's proved
 The town moves in steps of a tenth of a second or less. The proofs are about any one step, from any state. That no step is over an eighth of a second is checked at run time, and no proof rules out a panic. The claims share the map and a few of road.stet's sums with the code, such as which junction or patch a place is at, and those are only tested.
@@ -32,21 +25,36 @@ How much snow falls where, and that the storm never stops, are only tested. Only
 
 **A plow never picks an ordinary street over a reachable, unclaimed priority street that needs clearing.** A street *needs clearing* if any of it is 5 cm deep or a car is stuck on it. It's *reachable* if any drive at all leads to one of its ends without using a street that has a stuck car, so the proof covers the route search too. It's proved that:
 - The rule holds in each plow's turn, for the junction where the plow is, and the snow and the stuck cars that it's given. Nothing else in the page picks a street.
-- Each turn goes by the supervisor's paint. Painting changes just the street that's painted, Erase all leaves none, and nothing else that the town does changes any.
+- Each turn goes by the supervisor's paint. Painting changes just the street that's painted, Erase all leaves none, Undo brings back what that took, and nothing else that the town does changes any.
 - Only the Paint tool puts paint on, a drag only takes it off with Erase, and Move changes none.
 - A plow at a junction picks something whenever such a street of either kind is waiting, what it picks needs clearing, and no two plows claim one street.
 
-That each turn is given the town's current snow and cars is only tested. So are which street the pointer or the crosshair paints, how a plow ranks streets of the same kind, when it hands one over, and that it drives to the one that it picked.
+That each turn is given the town's current snow and cars is only tested. So are which street the pointer or the crosshair paints, how a plow ranks streets of the same kind, and that it drives to the one that it picked.
 
 **Stuck cars stay until they're freed.** It's proved that:
 - A step leaves a stuck car exactly as it was, unless a crew finishes three and a half seconds of digging on that car. A crew's time only runs while the car is on its plow's street, in either lane, and no more than 24 paces ahead.
 - In its turn, a plow with a car there digs, keeps to one car, and frees it when the time is up. The car ends that step no more than a pace from where it stood, or parked, if its driveway was that near.
 - A plow doesn't move while a car is stuck within those 24 paces, and a truck in mid-street can only wait or turn around. Neither goes forward more than five paces in a step, so neither can jump over a car.
-- Each stuck car is given a red pin, and each other driver who's marked as having no route a violet one. The marking and the drawing are only tested.
+- Each stuck car is given a red pin, and each other driver who's marked as having no route a violet one. The drawing is only tested.
 
 That a plow comes for each stuck car, and that cars don't drive through one in their own lane, are only tested.
 
-**The tally shows who reached work.** It's proved that it counts each driver exactly once, that the count at nine is of just the cars parked at work, and that it never changes afterward. A car pulls out at its own address, goes forward no more than seven paces in a step, and only changes streets at the junction that it has reached. It can only park from its own address's street, within seven paces of the driveway. That the clock calls for the count at nine, and that the panel prints the figures that it's handed, are only tested.
+**Nobody counts at nine without having driven to work that day, and the tally has each of the 200 exactly once.** *Snowed in* is exactly the drivers who have violet pins, wherever they are. Of the rest, a driver is *At work* if their car is parked at work and pulled in there since the last midnight, and anyone else who's parked there *Slept at work*. It's proved that:
+- The tally counts each driver exactly once, and its Snowed in is the number of violet pins.
+- The headline, the workplaces' labels and the count at nine are of just those At work, and a count never changes afterward.
+- A driver is only put down as having driven in on a day by pulling in at work on that day.
+- A car pulls out at its own address, goes forward no more than seven paces in a step, and only changes streets at the junction that it has reached. It can only park from its own address's street, within seven paces of the driveway.
+- In their turn, a driver who's at a junction or due to set out is marked as snowed in just when no drive by the radio's open streets gets them there, and then stays put. Nobody else gets the mark.
+
+That the clock turns the day at midnight and calls for the count at nine, that each driver's turn is given the current hour and report, the message at nine, and that the desk prints the figures that it's handed, with the last five mornings, are only tested. The desk is brought up to date four times a second, so it can trail the pins by that much.
+
+**A claim is never given up for the sake of a plow that has farther to drive.** A plow's *drive* goes on to the junction ahead, and then by the shortest way to either end of the street, using no street that has a stuck car. The stretch to the junction always counts, since a crew digs out any car that it meets there. It's proved that:
+- A plow hands over its claim just when it isn't on that street, and the plow that's about to pick has a drive that's more than 60 paces shorter, or has a way there while it has none.
+- The drives that are compared are the shortest of all, with each street measured to a thousandth of a pace.
+
+That this happens before each pick, with the town's current plows and stuck cars, and the lengths themselves, are only tested. Handing over leaves the street unclaimed. If the nearer plow then finds another more urgent, any plow may pick it later.
+
+**Erase all can be undone, until the paint next changes.** It's proved that Undo brings back exactly the paint that was erased and changes nothing else, that the offer ends just when the paint changes, and that without an offer Undo does nothing. Erase all on an unpainted town changes nothing, so the offer stands. The buttons and keys are only tested.
 
 **Drivers take whatever is passable.** It's proved that a driver only sets out on a street that the radio says is open, that a fresh report closes just the streets that are over 15 cm deep or have a stuck car, and that a car only bogs down in more than 7 cm. That the radio reports every second, that cars do bog down past 7 cm, and that a cleared street pulls traffic toward it are only tested. The last is tried for each of the 141 streets.
 
@@ -55,9 +63,12 @@ The compiler also checks that the page never starts a second town, and that only
 The rest is only tested: the clouds, drivers' routes and queues, the trucks' rounds, the controls, and three unattended days without gridlock. Tests with a software GPU look in the picture for cleared and buried streets, banks, the river, buildings, trees, lamps, each kind of vehicle, clouds, flakes, spray, pins, paint, claims and the dump's heap. Nothing has been tried on a real GPU.
 
 ## What the brief left open
-- A plow picks again at every junction, and gives up its claim to a plow that's much nearer. Its blade is always down, so it clears ordinary streets on its way to a priority one.
+- A plow picks again at every junction, and gives up its claim to a plow with a much shorter drive. Its blade is always down, so it clears ordinary streets on its way to a priority one.
 - Plows give way to each other at junctions, and plows or trucks that leave one together go one at a time. A plow doesn't queue behind moving cars or trucks, which pull over for it. Cars only queue in their own lane, so they can overlap as they cross a junction. A driver who has waited ten seconds to get into a full street takes another.
 - Drivers won't set out on a street that the radio says is over 15 cm deep, and can bog down in anything over 7 cm. Only a plow's crew frees a car. It digs out one at a time, and a second crew makes that no quicker.
+- A stuck car never outranks the paint, even when it cuts off a priority street. The supervisor can paint its street.
+- A cleared street that's on nobody's way needn't gain traffic.
+- A reload starts a new town, with no paint and no past mornings.
 - A stroke only paints where it's in view.
 
 ## The code
