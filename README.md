@@ -2,12 +2,13 @@
 A town in a storm that won't stop, drawn in the browser by WebGPU. You're the night supervisor, with twelve plows, and two hundred people are due at work by nine. Each plow picks its next street by its depth, the trips it would free and how far away it is. Drivers take whatever is passable, so traffic pours onto each dark ribbon as it opens, and some bog down ahead of a blade. Blue trucks haul the banks to the dump. After the count at nine, the day hurries on to the drive home and then to the next morning, about five minutes in all.
 
 - **Paint streets** to give them priority, by dragging along them or tapping. Go easy, since the rest of the town waits for them.
+- **Once** (`O`) paints priority for one pass of a plow. Use it on the closed streets of an ambulance's route, since plows don't hear of the calls.
 - **Erase all** (`C`) takes all the paint off, and **Undo** (`Z`) brings it back.
-- **Drag a cloud** to make it snow somewhere else, until the wind brings it back.
+- **Drag a cloud** to make it snow somewhere else, until the wind brings it back. A tap goes through it to the street.
 - Scroll or pinch to zoom, and pause or fast forward. `?` lists the keys.
 - Without a pointer, Shift and the arrows move a crosshair, and `T` taps the street that it's on, or lifts or drops a cloud.
 
-Left alone, the town gets roughly 165 people to work. It must average at least 160, which is tested over twenty nights.
+Left alone, the town gets roughly 165 people to work. It must average at least 160, which is tested over twenty nights. Over forty mornings, painting the routes' closed streets with Once every five seconds must get at least ten more calls in time, and cost under ten commuters a morning.
 
     stet run      # serves it at http://127.0.0.1:8080
     stet prove    # proves the claims
@@ -53,6 +54,12 @@ That the clock turns the day at midnight and calls for the count at nine, that e
 - The drives that are compared are the shortest of all, with each street measured to a thousandth of a pace.
 
 That this happens before each pick, with the town's current plows and stuck cars, and the lengths themselves, are only tested. Handing over leaves the street unclaimed. If the nearer plow then finds another more urgent, any plow may pick it later.
+
+**No call is lost or answered twice, and none is in time unless an ambulance drove to that home by its deadline.** Calls come at 5:40, 6:40 and 7:40, each from a random home that has no unanswered call. While three are unanswered, a new one goes to the next town, and is late. An ambulance that's parked at the hospital takes the oldest call that has none, keeps it until it pulls in at that home, and then drives back. A call is *in time* if that's within 75 minutes, and otherwise it's *late* from then on, and still waits.
+
+**An ambulance is a car that doesn't wait for its whole trip to open.** It never sets out on a closed street, drives along its route as far as it can, and waits there in nobody's way. Once it's stuck, it's a stuck car under every rule. Plows don't count its trips, and it's never in the tally or given a violet pin.
+
+**Paint changes only by the supervisor's hand, or by a plow finishing a Once street.** Plows rank the two kinds alike. Once comes off just when a plow arrives at the end of that street with no car stuck on it. Once leaves lasting paint as it is, and Paint makes a Once street lasting. A tap with either takes off its own kind. Erase and Erase all take both, and Undo brings each back as it was.
 
 **Erase all can be undone, until the paint next changes.** It's proved that Undo brings back exactly the paint that was erased and changes nothing else, that the offer ends just when the paint changes, and that without an offer Undo does nothing. Erase all on an unpainted town changes nothing, so the offer stands. The buttons and keys are only tested.
 
