@@ -32,6 +32,10 @@ claim never uses plows.Plow.step except [town.Town.step]
 claim never uses traffic.Traffic.new except [town.Town.new]
 claim never uses traffic.Traffic.step except [town.Town.step]
 
+// Once only comes off in the town's step, which says when.
+claim never uses dispatch.Board.finish_pass except [plows.finish_passes]
+claim never uses plows.finish_passes except [town.Town.step]
+
 // A plow only loses its street to a nearer one. Only plows clear snow, and only trucks haul it.
 claim never uses dispatch.Board.release except [plows.hand_over]
 claim never uses snow.Snow.scrape except [plows.Plow.step]

@@ -1,6 +1,7 @@
 // What the supervisor's pointer, or the keys' crosshair, does to the town. Its places are on the
 // ground.
 import shading { Camera2d, Vec2, vec2 }
+import ./town/dispatch { Coat }
 import ./town/plan { StreetId }
 import ./town/town { Town }
 import ./town/weather { CloudId }
@@ -11,6 +12,12 @@ const brush_reach: F32 = 28
 const stride = plan.block_size / 4
 
 pub type Tool = paint | erase | pan
+
+table Tool.coat(self) -> Coat? {
+  :paint => :lasting
+  :erase => :bare
+  :pan   => none
+}
 
 // A cloud is held by the point where it was picked up, which is `offset` from the cloud's place.
 pub type Grip = nothing | brush | map | cloud(id: CloudId, offset: Vec2)
@@ -32,18 +39,19 @@ pub fn Hand.drag(edit self, to: Vec2, view: Camera2d, edit town: Town) {
   claim is_only_steered(old town, town)
 
   // A drag only puts paint on with Paint, and only takes it off with Erase.
-  claim every street, is_priority in town.board.is_priority {
-    is_priority == (old town).board.is_priority[street]
-      or (@grip == :brush and @tool == (if is_priority { Tool.paint } else { Tool.erase }))
+  claim every street, coat in town.board.coats {
+    coat == (old town).board.coats[street] or (@grip == :brush and @tool.coat() == coat)
   }
 
-  if @is_brushing() { @stroke(@at else to, to, view, edit town) }
+  if @brush() is some(coat) { stroke(coat, @at else to, to, view, edit town) }
   @at = to
   @hold(edit town)
 }
 
 // A key can switch to Move while the brush is down.
-fn Hand.is_brushing(self) -> Bool { @grip == :brush and @tool != :pan }
+fn Hand.brush(self) -> Coat? {
+  if @grip == :brush { @tool.coat() } else { none }
+}
 
 // Keeps the wind from taking a cloud out of a hand that isn't moving.
 pub fn Hand.hold(self, edit town: Town) {
@@ -53,14 +61,14 @@ pub fn Hand.hold(self, edit town: Town) {
 }
 
 // A stroke only takes a street by passing its middle half, so it leaves the side streets alone.
-fn Hand.stroke(self, from: Vec2, to: Vec2, view: Camera2d, edit town: Town) {
+fn stroke(coat: Coat, from: Vec2, to: Vec2, view: Camera2d, edit town: Town) {
   dabs = ((to - from).length() / 8).to_int_clamped(0, 1000) + 1
   for k in 0..=dabs {
     point = from.mix(to, F32(k) / F32(dabs))
     if not is_in_view(point, view) { continue }
     id = street_near(point) else continue
     street = plan.streets[id]
-    if 0.25 < street.along(point) / street.length < 0.75 { town.paint(id, @tool == :paint) }
+    if 0.25 < street.along(point) / street.length < 0.75 { town.paint(id, coat) }
   }
 }
 
@@ -69,17 +77,17 @@ pub fn Hand.tap(self, edit town: Town) {
   claim is_only_steered(old town, town)
 
   // It changes no street but the one at the pointer. Move changes none, and Erase paints none.
-  claim every street, is_priority in town.board.is_priority {
-    is_priority == (old town).board.is_priority[street]
+  claim every street, coat in town.board.coats {
+    coat == (old town).board.coats[street]
       or (@grip == :brush
-        and (@tool == :paint or (@tool == :erase and not is_priority))
+        and (@tool == :paint or (@tool == :erase and coat == :bare))
         and @at is some(at)
         and street_near(at) == street)
   }
 
-  if not @is_brushing() { return }
+  coat = @brush() else return
   street = street_near(@at else return) else return
-  town.paint(street, @tool == :paint and not town.board.is_priority[street])
+  town.paint(street, if town.board.coats[street] == coat { :bare } else { coat })
 }
 
 // A key moves the hand one stride, with any cloud that it holds. It stays near the town.

@@ -4,7 +4,7 @@ import ./town/weather
 const whole_town = Camera2d { top_left: vec2(-50, -50), size: plan.size + vec2(100, 100) }
 
 fn painted(town: Town) -> List<Int> {
-  List.filled_by(plan.street_count, id => id).filter(id => town.board.is_priority[id])
+  List.filled_by(plan.street_count, id => id).filter(id => town.board.is_priority(id))
 }
 
 fn street_at(column: F32, row: F32) -> Int { plan.nearest_street(plan.bend(column, row)) }
@@ -33,7 +33,7 @@ test "a tap switches a street on and off, and misses in a garden" {
 
 test "a tap with the eraser takes paint off, and never puts any on" {
   var town = Town(1), hand = Hand { tool: :erase }
-  town.paint(street_at(1.5, 6), true)
+  town.paint(street_at(1.5, 6), :lasting)
   hand.press(plan.bend(1.5, 6), town)
   for _ in 0..2 {
     hand.tap(edit town)
@@ -57,7 +57,7 @@ test "a cloud follows the hand without painting, and stays for as long as it's h
 
 test "switching to Move with the button down leaves the paint alone" {
   var town = Town(1), hand = Hand {}
-  town.paint(street_at(1.5, 6), true)
+  town.paint(street_at(1.5, 6), :lasting)
   hand.press(plan.bend(1.5, 6), town)
   hand.tool = :pan
   if each(true, false) {
@@ -115,36 +115,53 @@ test "the keys pick up a cloud, carry it and put it down, without painting" {
 }
 
 type Street = Int where 0 <= it < 4
-type Edit = paint(Street) | rub_out(Street) | erase_all | undo | wait
+type Edit = paint(Street) | once(Street) | rub_out(Street) | erase_all | undo | wait
 
 test "an undo brings back what was erased, until the paint next changes" (edits: List<Edit>) {
-  var town = Town(1), model = List<Int>(), offer: List<Int>? = none
+  var town = Town(1), model = List.filled(4, Coat.bare), offer: List<Coat>? = none
   for change in edits {
     before = copy model
     match change {
       :paint(street) => {
-        town.paint(street, true)
-        if not model.has(street) { model = (model + [street]).sorted() }
+        town.paint(street, :lasting)
+        model[street] = :lasting
+      }
+      :once(street) => {
+        town.paint(street, :once)
+        if model[street] == :bare { model[street] = :once }
       }
       :rub_out(street) => {
-        town.paint(street, false)
-        model.retain(other => other != street)
+        town.paint(street, :bare)
+        model[street] = :bare
       }
       :erase_all => {
         town.erase_all()
-        model.clear()
+        model.fill(:bare)
       }
       :undo => {
         town.undo()
-        if offer is some(erased) { model = erased }
+        if offer is some(erased) { model = copy erased }
       }
-      :wait => town.run(0.3)
+      :wait => for _ in 0..3 {
+        crews = copy town.plows
+        town.run(0.1)
+        for plow in town.plows {
+          street = plow.place.street
+          if street >= 4 or crews[plow.id].place.is_at_end() or not plow.place.is_at_end() {
+            continue
+          }
+
+          is_blocked = town.traffic.drivers.any(car => car.is_stuck_on(street))
+          if model[street] == :once and not is_blocked { model[street] = :bare }
+        }
+      }
     }
 
     if model != before {
       offer = if change == :erase_all { some(before) } else { none }
     }
 
-    expect painted(town) == model and (town.board.erased is none) == (offer is none)
+    expect town.board.coats[..4] == model and painted(town).all(street => street < 4)
+    expect (town.board.erased is none) == (offer is none)
   }
 }

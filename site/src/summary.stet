@@ -70,7 +70,7 @@ pub fn Summary.new(town: Town) -> Summary {
       (:hauled, town.snow.hauled),
     ],
     fallen: town.snow.fallen,
-    priority_streets: town.board.is_priority.count(is_priority => is_priority),
+    priority_streets: town.board.coats.count(coat => coat != :bare),
   }
 }
 
@@ -78,7 +78,7 @@ pub fn Summary.new(town: Town) -> Summary {
 fn duty_of(plow: Plow, board: Board) -> Duty {
   if plow.dig is not none { return :digging }
   match board.jobs[plow.id] {
-    some(street) if board.is_priority[street] => :priority
+    some(street) if board.is_priority(street) => :priority
     none if plow.place.is_at_end() => :waiting
     else => :ordinary
   }

@@ -18,7 +18,7 @@ test "a plow's chip says what it's doing" {
   calls[20].is_blocked = true
   _ = board.assign(0, plan.streets[20].from, Snow(), calls)
   expect duty_of(driving, board) == :ordinary
-  board.paint(20, true)
+  board.paint(20, :lasting)
   expect duty_of(driving, board) == :priority
   expect duty_of(Plow { ..driving, dig: Dig { car: 7 } }, board) == :digging
 }
@@ -87,7 +87,7 @@ test "with the west bank painted, each count is of the cars that pulled in since
   set_time_limit(240s)
   var town = session.opening_town()
   for id, street in plan.streets {
-    if max(street.from % plan.columns, street.to % plan.columns) <= 6 { town.paint(id, true) }
+    if max(street.from % plan.columns, street.to % plan.columns) <= 6 { town.paint(id, :lasting) }
   }
 
   expect Summary(town).priority_streets == 82

@@ -16,7 +16,7 @@ data Marking { street: Street, is_priority: Bool, is_claimed: Bool, is_pointed_a
 pub fn mark_streets(edit pass: RenderPass, board: Board, pointed_at: StreetId?, sky: Sky) {
   markings = List.filled_by(plan.street_count, id => Marking {
     street: plan.streets[id],
-    is_priority: board.is_priority[id],
+    is_priority: board.is_priority(id),
     is_claimed: board.jobs.has(id),
     is_pointed_at: pointed_at == id,
   })

@@ -15,52 +15,69 @@ pub type PlowId = Int where 0 <= it < plow_count
 pub data Call { is_blocked: Bool = false, trips: Size = 0 }
 pub type Calls = List<Call> where it.size == plan.street_count
 
-// Whether each street has priority.
-pub type Paint = List<Bool> where it.size == plan.street_count
+// The paint on one street. Either kind gives it priority, but Once is only good for one pass.
+pub type Coat = bare | once | lasting
+pub type Paint = List<Coat> where it.size == plan.street_count
 
 // `erased` is the paint that Erase all took off, for as long as that can be undone.
 pub type Board {
-  pub readonly is_priority: Paint,
+  pub readonly coats: Paint,
   pub readonly erased: Paint? = none,
   pub readonly jobs: List<StreetId?>,
 } where jobs.size == plow_count
   // An undo always has paint to bring back, and never covers any that's newer.
-  claim if @erased is some(paint) { paint.has(true) and not @is_priority.has(true) }
+  claim if @erased is some(paint) { has_any(paint) and not has_any(@coats) }
   // No two plows are ever sent to the same street.
   claim every plow in 0..plow_count {
     every other in 0..plow_count {
       plow == other or @jobs[plow] is none or @jobs[plow] != @jobs[other]
     }
   }
-  // Only the supervisor changes the paint.
-  claim every method except [paint, erase_all, undo] { has_same_paint(old self, self) }
+  // The paint only changes by the supervisor's hand, or when a pass is finished.
+  claim every method except [paint, erase_all, undo, finish_pass] { has_same_paint(old self, self) }
   claim every method except [assign, release] { @jobs == old @jobs }
 
 pub fn Board.new() -> Board {
-  claim not result.is_priority.has(true) and result.jobs.all(job => job is none)
+  claim not has_any(result.coats) and result.jobs.all(job => job is none)
 
-  Board { is_priority: List.filled(plan.street_count, false), jobs: List.filled(plow_count, none) }
+  Board { coats: List.filled(plan.street_count, :bare), jobs: List.filled(plow_count, none) }
 }
 
-pub fn Board.paint(edit self, street: StreetId, is_priority: Bool) {
-  claim is_painted(old self, self, street, is_priority)
+pub fn Board.is_priority(self, street: StreetId) -> Bool {
+  claim result == (@coats[street] is :once | :lasting)
 
-  if @is_priority[street] != is_priority { @erased = none }
-  @is_priority[street] = is_priority
+  @coats[street] != :bare
+}
+
+pub fn Board.paint(edit self, street: StreetId, coat: Coat) {
+  claim is_painted(old self, self, street, coat)
+
+  if @coats[street] == coat or (@coats[street] == :lasting and coat == :once) { return }
+  @coats[street] = coat
+  @erased = none
+}
+
+// A plow has been all the way along this street.
+pub fn Board.finish_pass(edit self, street: StreetId) {
+  claim @erased == old @erased and every id, coat in old @coats {
+    @coats[id] == (if id == street and coat == :once { Coat.bare } else { coat })
+  }
+
+  if @coats[street] == :once { @coats[street] = :bare }
 }
 
 pub fn Board.erase_all(edit self) {
   claim is_erased(old self, self)
 
-  if @is_priority.has(true) {
-    @erased = replace(edit @is_priority, List.filled(plan.street_count, false))
+  if @coats.any(coat => coat != :bare) {
+    @erased = replace(edit @coats, List.filled(plan.street_count, :bare))
   }
 }
 
 pub fn Board.undo(edit self) {
   claim is_undone(old self, self)
 
-  if @erased.take() is some(paint) { @is_priority = paint }
+  if @erased.take() is some(paint) { @coats = paint }
 }
 
 pub fn Board.release(edit self, plow: PlowId) {
@@ -126,7 +143,7 @@ fn Board.most_urgent(self, nearby: Routes, snow: Snow, calls: Calls) -> StreetId
 }
 
 fn Board.outranks(self, street: StreetId, rival: StreetId, is_worth_more: Bool) -> Bool {
-  if @is_priority[street] == @is_priority[rival] { is_worth_more } else { @is_priority[street] }
+  if @is_priority(street) == @is_priority(rival) { is_worth_more } else { @is_priority(street) }
 }
 
 fn needs_clearing(street: StreetId, snow: Snow, calls: Calls) -> Bool {
@@ -155,33 +172,41 @@ pub fn open_costs(calls: Calls) -> Costs {
 
 // ## The words of the rule, which the code above doesn't use
 
-// The board is as it was, except that this street has priority or doesn't. If that's a change, it
-// ends the offer of an undo.
-pub spec fn is_painted(before: Board, after: Board, street: StreetId, is_priority: Bool) -> Bool {
-  is_change = before.is_priority[street] != is_priority
+spec fn has_any(paint: [Coat]) -> Bool { paint.any(coat => coat is :once | :lasting) }
+
+// The board is as it was, except that this street has this coat. Once leaves lasting paint as it
+// is. If there's a change, it ends the offer of an undo.
+pub spec fn is_painted(before: Board, after: Board, street: StreetId, coat: Coat) -> Bool {
+  wanted = if coat == :once and before.coats[street] == :lasting { Coat.lasting } else { coat }
+  is_change = before.coats[street] != wanted
   after.jobs == before.jobs
     and after.erased == (if is_change { none } else { before.erased })
     and every id in 0..plan.street_count {
-      after.is_priority[id] == (if id == street { is_priority } else { before.is_priority[id] })
+      after.coats[id] == (if id == street { wanted } else { before.coats[id] })
     }
 }
 
 // No paint is left, and what there was is kept. If there was none, nothing has changed.
 pub spec fn is_erased(before: Board, after: Board) -> Bool {
-  if not before.is_priority.has(true) { return identical(after, before) }
-  not after.is_priority.has(true)
-    and after.erased == before.is_priority
-    and after.jobs == before.jobs
+  if not has_any(before.coats) { return identical(after, before) }
+  not has_any(after.coats) and after.erased == before.coats and after.jobs == before.jobs
 }
 
 // Just the erased paint is back, and the offer is over. If there was no offer, nothing has changed.
 pub spec fn is_undone(before: Board, after: Board) -> Bool {
   paint = before.erased else return identical(after, before)
-  after.is_priority == paint and after.erased is none and after.jobs == before.jobs
+  after.coats == paint and after.erased is none and after.jobs == before.jobs
 }
 
 pub spec fn has_same_paint(before: Board, after: Board) -> Bool {
-  after.is_priority == before.is_priority and after.erased == before.erased
+  after.coats == before.coats and after.erased == before.erased
+}
+
+// The paint is the same, except that some Once streets may be bare.
+pub spec fn is_only_worn(before: Board, after: Board) -> Bool {
+  after.erased == before.erased and every id in 0..plan.street_count {
+    after.coats[id] == before.coats[id] or (before.coats[id] == :once and after.coats[id] == :bare)
+  }
 }
 
 // If any drive at all leads to an unclaimed street that needs clearing, the plow picks a street. If
@@ -199,7 +224,7 @@ pub spec fn is_fair_pick(
   misses_nothing = every drive: List<StreetId> {
     every street in 0..plan.street_count {
       if leads_to(drive, at, street, calls) and is_waiting(before, plow, street, snow, calls) {
-        pick is some(job) and (before.is_priority[job] or not before.is_priority[street])
+        pick is some(job) and (before.is_priority(job) or not before.is_priority(street))
       }
     }
   }
@@ -243,7 +268,7 @@ spec fn is_no_worse(
   if is_within(nearby, street)
       and not board.jobs.has(street)
       and needs_clearing(street, snow, calls) {
-    pick is some(job) and (board.is_priority[job] or not board.is_priority[street])
+    pick is some(job) and (board.is_priority(job) or not board.is_priority(street))
   } else {
     true
   }

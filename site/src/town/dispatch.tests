@@ -54,22 +54,31 @@ test "a street with a stuck car goes before one that's only deep" {
 test "a far, shallow priority street goes before a near, deep and busy one" {
   var board = Board(), calls = quiet()
   calls[west] = Call { is_blocked: true, trips: 200 }
-  board.paint(far, true)
+  board.paint(far, each(Coat.lasting, Coat.once))
   first = board.assign(0, corner, snow_on([(west, 9000), (far, 500)]), calls)
   expect board.jobs[0] == far
   expect first is some(street) and street != west and plan.streets[street].touches(corner)
 }
 
+test "plows rank the two kinds of paint alike" {
+  (nearer, farther) = each((Coat.once, Coat.lasting), (Coat.lasting, Coat.once))
+  var board = Board()
+  board.paint(east, nearer)
+  board.paint(far, farther)
+  _ = board.assign(0, corner, snow_on([(east, 900), (far, 900)]), quiet())
+  expect board.jobs[0] == east
+}
+
 test "a priority street with only a dusting can wait" {
   var board = Board()
-  board.paint(east, true)
+  board.paint(east, :lasting)
   expect board.assign(0, corner, snow_on([(west, 500), (east, 499)]), quiet()) == west
 }
 
 test "with stuck cars on every bridge, a plow clears a bridge and not the priority street beyond" {
   var board = Board(), calls = quiet()
   for row in [1, 4, 6] { calls[street_east_of(6, row)].is_blocked = true }
-  board.paint(far, true)
+  board.paint(far, :lasting)
   _ = board.assign(0, corner, snow_on([(far, 2000)]), calls)
   expect board.jobs[0] == street_east_of(6, 1)
 }

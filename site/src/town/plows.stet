@@ -1,10 +1,10 @@
 // The twelve plows. A blade is always down, so a plow also clears the streets on its way.
 import shading { mix, saturate }
 import ./day { Tick }
-import ./dispatch { Board, Calls, PlowId }
+import ./dispatch { Board, Calls, Coat, PlowId }
 import ./driver { Driver, is_at_blade, is_freed }
 import ./drives { Drives }
-import ./plan
+import ./plan { StreetId }
 import ./road { Place }
 import ./snow { Snow }
 import ./traffic { Traffic }
@@ -62,6 +62,18 @@ pub fn step_all(
       plows.map(plow => plow.place).filter(place => place.shares_lane(plows[id].place))
     )
     plows[id].step(seconds, others + in_lane, edit board, edit lying, edit cars)
+  }
+}
+
+// Takes Once off the streets that plows have finished, in a step from `before` to `after`.
+pub fn finish_passes(before: [Plow], after: [Plow], cars: [Driver], edit board: Board) {
+  require before.size == after.size
+  claim wears_fairly(old board, board, before, after, cars) and board.jobs == old board.jobs
+
+  for id, plow in after {
+    if before[id].place.is_at_end() or not plow.place.is_at_end() { continue }
+    street = plow.place.street
+    if not cars.any(car => car.is_stuck_on(street)) { board.finish_pass(street) }
   }
 }
 
@@ -226,9 +238,30 @@ pub spec fn keeps_clear(from: Place, to: Place, cars: [Driver]) -> Bool {
     and (identical(to, from) or not cars.any(car => is_at_blade(car, from)))
 }
 
+// The paint is as it was, except that each Once street that a plow has just finished is bare.
+pub spec fn wears_fairly(
+  was: Board,
+  now: Board,
+  before: [Plow],
+  after: [Plow],
+  cars: [Driver],
+) -> Bool {
+  now.erased == was.erased and every street in 0..plan.street_count {
+    is_finished = (any id, plow in before { id < after.size and arrives(plow, after[id], street) })
+      and not cars.any(car => car.state is :stuck(place) and place.street == street)
+    now.coats[street]
+      == (if was.coats[street] == :once and is_finished { Coat.bare } else { was.coats[street] })
+  }
+}
+
+// The plow was on its way along a street, and is now at the end of this one.
+spec fn arrives(before: Plow, after: Plow, street: StreetId) -> Bool {
+  not before.place.is_at_end() and after.place.is_at_end() and after.place.street == street
+}
+
 // The holder isn't on the street yet. The chooser has a way there, and the holder has none or has
 // over 60 paces more to drive.
-spec fn is_outdone(holder: Place, chooser: Place, street: plan.StreetId, calls: Calls) -> Bool {
+spec fn is_outdone(holder: Place, chooser: Place, street: StreetId, calls: Calls) -> Bool {
   holder.street != street
     and match (Drives(holder, calls).to(street), Drives(chooser, calls).to(street)) {
       (some(own), some(rival)) => own - rival > 60 * drives.pace

@@ -1,7 +1,7 @@
 // The whole town, and the order in which its parts move.
 import shading { Vec2 }
 import ./day { Day, Tick }
-import ./dispatch { Board }
+import ./dispatch { Board, Coat }
 import ./driver
 import ./plan { StreetId }
 import ./plows { Plow }
@@ -40,8 +40,9 @@ pub type Town {
   }
   // There are twelve plows, and each has its own line on the board.
   claim @plows.size == 12 and every id, plow in @plows { plow.id == id }
-  // The supervisor's paint, and any offer to bring it back, stays until the supervisor changes it.
-  claim every method except [paint, erase_all, undo] { dispatch.has_same_paint(old @board, @board) }
+  // The supervisor's paint, and any offer to bring it back, stays until the supervisor changes it,
+  // except that Once can come off. The step says just when it does.
+  claim every method except [paint, erase_all, undo] { dispatch.is_only_worn(old @board, @board) }
   // A morning's count is never changed afterward.
   claim every method {
     @mornings.size >= old @mornings.size and @mornings[..old @mornings.size] == old @mornings
@@ -62,11 +63,11 @@ pub fn Town.new(seed: Int) -> Town {
   }
 }
 
-pub fn Town.paint(edit self, street: StreetId, is_priority: Bool) {
-  claim dispatch.is_painted(old @board, @board, street, is_priority)
+pub fn Town.paint(edit self, street: StreetId, coat: Coat) {
+  claim dispatch.is_painted(old @board, @board, street, coat)
   claim identical(self, Town { ..old self, board: @board })
 
-  @board.paint(street, is_priority)
+  @board.paint(street, coat)
 }
 
 pub fn Town.erase_all(edit self) {
@@ -127,7 +128,10 @@ fn Town.step(edit self, seconds: Tick) {
   }
 
   // Each plow picks by the supervisor's paint.
-  claim before Plow.step(_, _, _, board, _, _) { board.is_priority == old @board.is_priority }
+  claim before Plow.step(_, _, _, board, _, _) { board.coats == old @board.coats }
+
+  // Once comes off just when a plow arrives at the end of its street, with no car stuck on it.
+  claim plows.wears_fairly(old @board, @board, old @plows, @plows, @traffic.drivers)
 
   // A car only parks from beside its own driveway, and only that puts it down as having driven in.
   claim every number, before in old @traffic.drivers {
@@ -146,10 +150,12 @@ fn Town.step(edit self, seconds: Tick) {
   @day.step(seconds)
   @weather.step(seconds, edit @snow)
 
+  crews = copy @plows
   plowing = road.in_lanes(@plows.map(plow => plow.place))
   hauling = road.in_lanes(@trucks.map(truck => truck.place))
   plows.step_all(edit @plows, seconds, plowing, edit @board, edit @snow, edit @traffic)
   @traffic.step(seconds, @day, @snow, plowing + hauling)
+  plows.finish_passes(crews, @plows, @traffic.drivers, edit @board)
   for id in 0..@trucks.size {
     others = road.in_lanes(@trucks.map(truck => truck.place))
     @dumped += @trucks[id].step(seconds, others, edit @snow, @traffic)

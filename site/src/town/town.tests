@@ -28,11 +28,12 @@ fn is_blocked(town: Town, street: StreetId) -> Bool {
 // pick one after another in a step, so this only blames a street that waited all through it.
 fn expect_fair_pick(before: Town, after: Town, plow: Plow) {
   job = after.board.jobs[plow.id] else return
-  if after.board.is_priority[job] or not plow.place.is_at_end() { return }
+  if before.board.is_priority(job) or not plow.place.is_at_end() { return }
   if after.plows[plow.id].place.is_at_end() { return }
   reached = within_reach(before, plow.place.junction_ahead())
   for id, street in plan.streets {
-    if not after.board.is_priority[id] or not (reached.has(street.from) or reached.has(street.to)) {
+    if not before.board.is_priority(id)
+        or not (reached.has(street.from) or reached.has(street.to)) {
       continue
     }
 
@@ -159,6 +160,19 @@ fn expect_no_overtaking(before: Town, after: Town) {
   expect_still_behind(beds + blades, beds_now + blades_now, blades, blades_now)
 }
 
+fn expect_only_finished_paint_gone(before: Town, after: Town) {
+  var coats = copy before.board.coats
+  for plow in before.plows {
+    (street, now) = (plow.place.street, after.plows[plow.id].place)
+    has_arrived = plow.place.traveled < now.traveled and now.traveled == plan.streets[street].length
+    if has_arrived and coats[street] == :once and not is_blocked(after, street) {
+      coats[street] = :bare
+    }
+  }
+
+  expect after.board.coats == coats
+}
+
 fn watch(edit town: Town, steps: Size) {
   for _ in 0..steps {
     before = copy town
@@ -171,6 +185,7 @@ fn watch(edit town: Town, steps: Size) {
 
     expect_nothing_passed_a_stuck_car(before, town)
     expect_no_overtaking(before, town)
+    expect_only_finished_paint_gone(before, town)
     expect town.snow.hauled == town.dumped + town.trucks.sum(truck => truck.load)
   }
 }
@@ -180,7 +195,7 @@ test "the rules hold all morning, while the supervisor paints and drags at rando
   seed = each(1, 2, 3)
   var town = Town(seed), luck = random.new(seed)
   for _ in 0..90 {
-    town.paint(luck.below(plan.street_count), luck.chance(0.6))
+    town.paint(luck.below(plan.street_count), Coat.all[luck.below(3)])
     (x, y) = luck.float32_pair()
     if luck.chance(0.2) { town.put_cloud(luck.below(4), vec2(x, y).times(plan.size)) }
     watch(edit town, 20)
@@ -220,7 +235,7 @@ test "dragging the clouds out of town gets more people to work" {
 test "a buried street in a far corner is cleared sooner for being painted" {
   corner = plan.nearest_street(plan.bend(9.5, 7))
   var painted = Town(1), plain = Town(1)
-  painted.paint(corner, true)
+  painted.paint(corner, :lasting)
   for _ in 0..600 {
     if painted.snow.depth(corner) < 900 { break }
     painted.run(0.1)
@@ -443,4 +458,33 @@ test "wherever the plows and the stuck cars are, claims are handed over by the d
   before = copy town
   town.step(longest_step)
   expect_fair_hand_over(before, town, before.plows[1])
+}
+
+test "Once comes off as a plow arrives at the end, unless a car is stuck behind it" {
+  (coat, has_stuck_car, left) = each(
+    (Coat.lasting, false, Coat.lasting),
+    (Coat.once, false, Coat.bare),
+    (Coat.once, true, Coat.once),
+  )
+
+  // The plow hasn't claimed this street, and is only on its way.
+  var town = Town(1)
+  start = Place { street: 20, is_forward: each(true, false) }
+  town.plows[0].place = start.moved(70)
+  if has_stuck_car { traffic.strand(edit town.traffic, 0, start.moved(30)) }
+  town.paint(20, coat)
+  while not town.plows[0].place.is_at_end() {
+    expect town.board.coats[20] == coat
+    town.step(longest_step)
+  }
+
+  expect town.board.coats[20] == left
+}
+
+test "Once stays on a street whose end a plow was already waiting at" {
+  var town = Town(1)
+  town.plows[0].place = Place { street: 20, is_forward: true }.moved(999)
+  town.paint(20, :once)
+  run_in(edit town, Snow(), 4.01)
+  expect town.plows[0].place.street == 20 and town.board.coats[20] == :once
 }
