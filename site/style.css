@@ -72,6 +72,7 @@ canvas.cursor-closed { cursor: grabbing; }
 .hint { top: 0.75rem; margin: 0; padding: 0.35rem 1rem; border-radius: 2rem; font-size: 0.875rem; pointer-events: none; }
 .toolbar { bottom: 0.6rem; display: flex; align-items: center; gap: 0.2rem; padding: 0.3rem; border-radius: 0.8rem; }
 .toolbar button[aria-pressed="true"] { background: #12e6a8; color: #06281f; }
+.toolbar button[aria-label="Once"][aria-pressed="true"] { background: #c4f01e; }
 .toolbar .icon span { display: none; }
 .zoom { position: absolute; right: 0; bottom: 0; width: 9rem; }
 .label { position: absolute; translate: -50% -100%; padding: 0 0.45rem; border-radius: 1rem; background: #111830cc; font-size: 0.68rem; line-height: 1.35; white-space: nowrap; pointer-events: none; }
@@ -92,13 +93,13 @@ dialog h2 { outline: none; }
 }
 
 /* They do so too where the desk leaves the map narrow, and on the narrowest they close up. */
-@container (max-width: 540px) {
+@container (max-width: 630px) {
   .toolbar span { display: none; }
 }
 
-@container (max-width: 389px) {
-  .toolbar { gap: 0; }
-  .toolbar button { width: 10.8cqw; min-width: 0; padding-inline: 0; }
+@container (max-width: 449px) {
+  .toolbar { gap: 0; max-width: none; padding-inline: 0.15rem; }
+  .toolbar button { width: 10.2cqw; min-width: 0; padding-inline: 0; }
 }
 
 /* Unless it's held sideways, the desk goes under the map. */

@@ -158,6 +158,24 @@ test "Z brings back the paint a minute after C, and turns nothing else back" {
   }
 }
 
+fn is_lime(color: TestColor) -> Bool { color.r > 150 and color.g > 200 and color.b < 110 }
+
+test "Once is a broken lime line beside lasting paint's green one, before C and after Z" {
+  set_time_limit(480s)
+  tab = looking.open_undrawn()
+  looking.drag(tab, plan.bend(1, 0), plan.bend(2, 0))
+  tab.press("o")
+  looking.drag(tab, plan.bend(1, 0), plan.bend(4, 0))
+  for keys in [List<Text>(), ["c", "z"]] {
+    for key in keys { tab.press(key) }
+    expect top_streets(tab) == [true, false, false, false]
+    for column in [F32(2), 3] {
+      expect is_lime(color_of(tab, curb(column, 0)))
+      expect not is_lime(color_of(tab, curb(column, 0) + vec2(9, 0)))
+    }
+  }
+}
+
 test "once another street is painted, Undo is no longer on offer" {
   set_time_limit(480s)
   tab = looking.open_undrawn()

@@ -8,6 +8,7 @@ import ./session
 
 table Order | label: Str                              | keys: Str {
   paint     | "Paint priority streets"                | "p"
+  once      | "Paint for one pass"                    | "o"
   erase     | "Erase priority streets"                | "e"
   pan       | "Move the map"                          | "m"
   clear     | "Erase them all"                        | "c"
@@ -35,6 +36,7 @@ pub fn press_key(event: KeyEvent) {
 fn obey(order: Order) {
   match order {
     :paint => session.choose(:paint)
+    :once => session.choose(:once)
     :erase => session.choose(:erase)
     :pan => session.choose(:pan)
     :clear => session.erase_all()
@@ -56,6 +58,7 @@ pub view Toolbar() {
   <div class="toolbar">
     <div class="segmented" role="group" aria-label="Tool">
       <Control order={:paint} name="Paint" icon={icons.paintbrush} aria-pressed={tool == :paint}/>
+      <Control order={:once} name="Once" icon={icons.highlighter} aria-pressed={tool == :once}/>
       <Control order={:erase} name="Erase" icon={icons.eraser} aria-pressed={tool == :erase}/>
       <Control order={:pan} name="Move" icon={icons.hand} aria-pressed={tool == :pan}/>
     </div>

@@ -7,9 +7,13 @@ with test_tabs
 
 test "the keys choose tools and open the help" {
   tab = open_tab("/")
-  tab.press("e")
-  expect ["Paint", "Erase", "Move"].map(name => tab.attribute(name, "aria-pressed"))
-    == ["false", "true", "false"]
+  tools = ["Paint", "Once", "Erase", "Move"]
+  for (key, tool) in [("o", "Once"), ("e", "Erase")] {
+    tab.press(key)
+    expect tools.map(name => tab.attribute(name, "aria-pressed"))
+      == tools.map(name => some("{name == tool}"))
+  }
+
   tab.press("?")
   expect tab.is_visible("You have twelve plows")
   expect tab.has_text(css("dialog li", showing: "Slept at work"), "They don't count at nine")
@@ -74,6 +78,11 @@ test "on a phone, upright or sideways, the buttons erase all the paint and bring
     for box in tab.bounding_boxes(css(".toolbar button")) {
       expect map.x <= box.x and box.x + box.width <= toolbar.x + toolbar.width <= map.x + map.width
       expect box.y + box.height <= map.height and min(box.width, box.height) >= 30.0
+    }
+
+    for tool in ["Once", "Paint"] {
+      tab.tap(tool)
+      expect tab.attribute(tool, "aria-pressed") == "true"
     }
 
     for (button, other) in [("Erase all", "Undo"), ("Undo", "Erase all")] {
@@ -147,7 +156,8 @@ test "the keys that move and zoom the map work whichever button has the focus" {
   (tab, label) = (looking.open_undrawn(), css(".label", text: "Snow dump"))
   tab.press("+")
   buttons = [
-    "Paint", "Erase", "Move", "Play", "Fast forward", "Help", "Zoom in", "Zoom out", "Show all",
+    "Paint", "Once", "Erase", "Move", "Play", "Fast forward", "Help", "Zoom in", "Zoom out",
+    "Show all",
   ]
   for button in buttons {
     tab.focus(button)

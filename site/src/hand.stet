@@ -11,10 +11,11 @@ const brush_reach: F32 = 28
 // A key moves the hand this far, which is too little to step over a street or a cloud.
 const stride = plan.block_size / 4
 
-pub type Tool = paint | erase | pan
+pub type Tool = paint | once | erase | pan
 
 table Tool.coat(self) -> Coat? {
   :paint => :lasting
+  :once  => :once
   :erase => :bare
   :pan   => none
 }
@@ -38,7 +39,7 @@ pub fn Hand.press(edit self, at: Vec2, town: Town) {
 pub fn Hand.drag(edit self, to: Vec2, view: Camera2d, edit town: Town) {
   claim is_only_steered(old town, town)
 
-  // A drag only puts paint on with Paint, and only takes it off with Erase.
+  // A drag only leaves its tool's own coat, so only Erase takes paint off.
   claim every street, coat in town.board.coats {
     coat == (old town).board.coats[street] or (@grip == :brush and @tool.coat() == coat)
   }
@@ -72,15 +73,17 @@ fn stroke(coat: Coat, from: Vec2, to: Vec2, view: Camera2d, edit town: Town) {
   }
 }
 
-// Tapping with the paint switches a street on or off.
+// A tap with either kind of paint takes that kind off, if the street already has it.
 pub fn Hand.tap(self, edit town: Town) {
   claim is_only_steered(old town, town)
 
-  // It changes no street but the one at the pointer. Move changes none, and Erase paints none.
+  // It changes no street but the one at the pointer. Move changes none, Erase paints none, and the
+  // others only put on or take off their own kind.
   claim every street, coat in town.board.coats {
     coat == (old town).board.coats[street]
       or (@grip == :brush
-        and (@tool == :paint or (@tool == :erase and coat == :bare))
+        and (@tool.coat() == coat
+          or (coat == :bare and @tool.coat() == (old town).board.coats[street]))
         and @at is some(at)
         and street_near(at) == street)
   }

@@ -41,6 +41,42 @@ test "a tap with the eraser takes paint off, and never puts any on" {
   }
 }
 
+test "Once goes around lasting paint, and both kinds come back after Erase all" {
+  var town = Town(1), hand = Hand {}
+  streets = [1.5, 2.5, 3.5].map(column => street_at(F32(column), 6))
+  hand.press(plan.bend(1.5, 6), town)
+  hand.tap(edit town)
+  hand.tool = :once
+  hand.press(plan.bend(1, 6), town)
+  hand.drag(plan.bend(4, 6), whole_town, edit town)
+  expect streets.map(id => town.board.coats[id]) == [:lasting, :once, :once]
+  town.erase_all()
+  expect painted(town).is_empty()
+  town.undo()
+  expect streets.map(id => town.board.coats[id]) == [:lasting, :once, :once]
+}
+
+test "what each tool's tap and drag do to each kind of paint" {
+  (tool, before, tapped, dragged): (Tool, Coat, Coat, Coat) = each(
+    (:paint, :bare, :lasting, :lasting),
+    (:paint, :once, :lasting, :lasting),
+    (:paint, :lasting, :bare, :lasting),
+    (:once, :bare, :once, :once),
+    (:once, :once, :bare, :once),
+    (:once, :lasting, :lasting, :lasting),
+    (:erase, :once, :bare, :bare),
+    (:erase, :lasting, :bare, :bare),
+    (:pan, :once, :once, :once),
+  )
+
+  var town = Town(1), hand = Hand { tool }
+  (street, is_tap) = (street_at(1.5, 6), each(true, false))
+  town.paint(street, before)
+  hand.press(plan.bend(1.4, 6), town)
+  if is_tap { hand.tap(edit town) } else { hand.drag(plan.bend(1.6, 6), whole_town, edit town) }
+  expect town.board.coats[street] == (if is_tap { tapped } else { dragged })
+}
+
 test "a cloud follows the hand without painting, and stays for as long as it's held" {
   var town = Town(1), hand = Hand {}
   cloud = town.weather.clouds[1]

@@ -3,27 +3,28 @@
 import gpu
 import graphics { RenderPass }
 import shading { Quad, Rgba, Vec2, fract, rgb, sin, smoothstep, srgb, transparent, vec2 }
-import /site/src/town/dispatch { Board }
+import /site/src/town/dispatch { Board, Coat }
 import /site/src/town/plan { Street, StreetId }
 import /site/src/town/weather { Cloud }
 import ./light { Sky }
 import ./streets { half_width }
 
 pub const priority_green = srgb(0x12e6a8)
+const once_lime = srgb(0xc4f01e)
 
-data Marking { street: Street, is_priority: Bool, is_claimed: Bool, is_pointed_at: Bool }
+data Marking { street: Street, coat: Coat, is_claimed: Bool, is_pointed_at: Bool }
 
 pub fn mark_streets(edit pass: RenderPass, board: Board, pointed_at: StreetId?, sky: Sky) {
   markings = List.filled_by(plan.street_count, id => Marking {
     street: plan.streets[id],
-    is_priority: board.is_priority(id),
+    coat: board.coats[id],
     is_claimed: board.jobs.has(id),
     is_pointed_at: pointed_at == id,
   })
 
   pass.draw_quads(
     gpu.Buffer.of(
-      markings.filter(each => each.is_priority or each.is_claimed or each.is_pointed_at)
+      markings.filter(each => each.coat != :bare or each.is_claimed or each.is_pointed_at)
     ),
     :premultiplied,
     each => Quad.stroke(each.street.start, each.street.end, 20),
@@ -31,7 +32,8 @@ pub fn mark_streets(edit pass: RenderPass, board: Board, pointed_at: StreetId?, 
   )
 }
 
-// Priority is a glowing line along each curb, and a plow's claim is a row of orange dots.
+// Priority is a glowing line along each curb, which is broken for Once. A plow's claim is a row of
+// orange dots.
 fn Marking.color_at(self, at: Vec2, sky: Sky) -> Rgba {
   (along, distance) = (@street.along(at), @street.distance_to(at))
   mid_block = smoothstep(7, 12, min(along, @street.length - along))
@@ -44,7 +46,12 @@ fn Marking.color_at(self, at: Vec2, sky: Sky) -> Rgba {
     color = priority_green.opaque() * (sky.cover(distance - half_width) * 0.25)
   }
 
-  if @is_priority { color = color.mix(priority_green.opaque(), line) }
+  if @coat == :lasting { color = color.mix(priority_green.opaque(), line) }
+  if @coat == :once {
+    dash = sky.cover((fract((along - @street.length / 2) / 18 + 0.5) - 0.5).abs() * 18 - 5.5)
+    color = color.mix(once_lime.opaque(), line * dash)
+  }
+
   if @is_claimed {
     dot = vec2((fract(along / 9) - 0.5) * 9, distance).length() - 1.5
     color = color.mix(
