@@ -50,7 +50,7 @@ view Page() {
         <p class="alert">"This page needs WebGPU."</p>
       } else {
         <Labels/>
-        if session.has_crosshair and session.hand.at is some(at) { <Crosshair at={at}/> }
+        if session.hand.is_crosshair and session.hand.at is some(at) { <Crosshair at={at}/> }
       }
       if session.has_gpu == true and not session.has_touched {
         <p class="hint">"Paint the streets that matter, or drag a cloud away."</p>

@@ -20,18 +20,30 @@ table Tool.coat(self) -> Coat? {
   :pan   => none
 }
 
-// A cloud is held by the point where it was picked up, which is `offset` from the cloud's place.
-pub type Grip = nothing | brush | map | cloud(id: CloudId, offset: Vec2)
+// A press on a cloud may still be a tap, so it's only `touching` the cloud until it moves. Then the
+// cloud is held by the point where it was picked up, which is `offset` from the cloud's place.
+pub type Grip = nothing | brush | map | touching(CloudId) | cloud(id: CloudId, offset: Vec2)
 
 // `at` is none while the pointer is off the canvas.
-pub data Hand { tool: Tool = :paint, grip: Grip = :nothing, at: Vec2? = none }
+pub data Hand {
+  tool: Tool = :paint,
+  grip: Grip = :nothing,
+  at: Vec2? = none,
+  is_crosshair: Bool = false,
+}
 
 // Any tool can pick up a cloud.
 pub fn Hand.press(edit self, at: Vec2, town: Town) {
   @at = at
   @grip = match town.weather.cloud_at(at) {
-    some(cloud) => :cloud(cloud.id, cloud.at - at)
+    some(cloud) => :touching(cloud.id)
     none => if @tool == :pan { :map } else { :brush }
+  }
+}
+
+fn Hand.lift_cloud(edit self, town: Town) {
+  if @grip is :touching(id) and @at is some(at) {
+    @grip = :cloud(id, town.weather.clouds[id].at - at)
   }
 }
 
@@ -44,19 +56,21 @@ pub fn Hand.drag(edit self, to: Vec2, view: Camera2d, edit town: Town) {
     coat == (old town).board.coats[street] or (@grip == :brush and @tool.coat() == coat)
   }
 
-  if @brush() is some(coat) { stroke(coat, @at else to, to, view, edit town) }
+  @lift_cloud(town)
+
+  // A key can switch to Move while the brush is down.
+  if @grip == :brush and @tool.coat() is some(coat) {
+    stroke(coat, @at else to, to, view, edit town)
+  }
+
   @at = to
   @hold(edit town)
-}
-
-// A key can switch to Move while the brush is down.
-fn Hand.brush(self) -> Coat? {
-  if @grip == :brush { @tool.coat() } else { none }
 }
 
 // Keeps the wind from taking a cloud out of a hand that isn't moving.
 pub fn Hand.hold(self, edit town: Town) {
   claim is_only_steered(old town, town) and identical(town.board, old town.board)
+  claim @grip is :cloud(_, _) or identical(town.weather, old town.weather)
 
   if @grip is :cloud(id, offset) and @at is some(at) { town.put_cloud(id, at + offset) }
 }
@@ -73,22 +87,24 @@ fn stroke(coat: Coat, from: Vec2, to: Vec2, view: Camera2d, edit town: Town) {
   }
 }
 
-// A tap with either kind of paint takes that kind off, if the street already has it.
+// A tap with either kind of paint takes that kind off, if the street already has it. It goes
+// straight through a cloud.
 pub fn Hand.tap(self, edit town: Town) {
-  claim is_only_steered(old town, town)
+  claim is_only_steered(old town, town) and identical(town.weather, old town.weather)
 
   // It changes no street but the one at the pointer. Move changes none, Erase paints none, and the
   // others only put on or take off their own kind.
   claim every street, coat in town.board.coats {
     coat == (old town).board.coats[street]
-      or (@grip == :brush
+      or (@grip is :brush | :touching(_)
         and (@tool.coat() == coat
           or (coat == :bare and @tool.coat() == (old town).board.coats[street]))
         and @at is some(at)
         and street_near(at) == street)
   }
 
-  coat = @brush() else return
+  if @grip is not :brush | :touching(_) { return }
+  coat = @tool.coat() else return
   street = street_near(@at else return) else return
   town.paint(street, if town.board.coats[street] == coat { :bare } else { coat })
 }
@@ -108,6 +124,7 @@ pub fn Hand.act(edit self, view: Camera2d, edit town: Town) {
 
   if @grip is not :cloud(_, _) {
     @press(@aim(view), town)
+    @lift_cloud(town)
     @tap(edit town)
     if @grip is :cloud(_, _) { return }
   }
@@ -133,15 +150,16 @@ fn street_near(point: Vec2) -> StreetId? {
 // The cloud that it holds, or that a press would pick up.
 pub fn Hand.cloud(self, town: Town) -> CloudId? {
   match @grip {
-    :cloud(id, _) => id
+    :touching(id) | :cloud(id, _) => id
     :nothing => town.weather.cloud_at(try @at)?.id
     else => none
   }
 }
 
-// The street that a tap would change.
+// The street that a tap would change. The crosshair's would lift a cloud that's in the way.
 pub fn Hand.street(self, town: Town) -> StreetId? {
-  if @tool == :pan or @grip == :map or @cloud(town) is not none { return none }
+  if @tool == :pan or @grip is :map | :cloud(_, _) { return none }
+  if @is_crosshair and @cloud(town) is not none { return none }
   street_near(try @at)
 }
 

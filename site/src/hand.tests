@@ -91,6 +91,47 @@ test "a cloud follows the hand without painting, and stays for as long as it's h
   expect painted(town).is_empty() and hand.cloud(town) == 1
 }
 
+// The middle of a street that's behind a cloud.
+pub fn under_a_cloud(town: Town) -> Vec2 {
+  middles = plan.streets.map(street => street.point_at(street.length / 2))
+  middles.min_by(at => (at - town.weather.clouds[0].middle()).length().to_int_clamped())
+    else panic("there are streets")
+}
+
+test "a tap goes through a cloud and leaves it drifting, but a drag takes it" {
+  var town = Town(1), untouched = Town(1)
+  at = under_a_cloud(town)
+  street = plan.nearest_street(at)
+  taps: [(Tool, Coat); _] = [
+    (:once, :once), (:once, :bare), (:once, :once), (:paint, :lasting), (:pan, :lasting),
+  ]
+  for (tool, coat) in taps {
+    var hand = Hand { tool }
+    hand.press(at, town)
+    expect hand.cloud(town) == 0 and (hand.street(town) == street) == (tool != :pan)
+    hand.hold(edit town)
+    hand.tap(edit town)
+    town.run(0.1)
+    untouched.run(0.1)
+    expect town.board.coats[street] == coat and town.weather == untouched.weather
+  }
+
+  var dragging = Hand { tool: :once }
+  dragging.press(at, town)
+  dragging.drag(at + vec2(-224, 0), whole_town, edit town)
+  expect (town.weather.clouds[0].at - untouched.weather.clouds[0].at - vec2(-224, 0)).length()
+    < 0.01
+  expect painted(town) == [street]
+}
+
+test "the crosshair still lifts a cloud that's over a street" {
+  var town = Town(1)
+  var hand = Hand { at: under_a_cloud(town), is_crosshair: true }
+  expect hand.street(town) is none
+  hand.act(whole_town, edit town)
+  expect hand.grip is :cloud(0, _) and painted(town).is_empty()
+}
+
 test "switching to Move with the button down leaves the paint alone" {
   var town = Town(1), hand = Hand {}
   town.paint(street_at(1.5, 6), :lasting)

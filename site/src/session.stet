@@ -20,7 +20,6 @@ pub var has_gpu: Bool? = none
 pub var is_paused = false
 pub var is_hurrying = false
 pub var has_touched = false
-pub var has_crosshair = false
 var screen: HTMLCanvasElement? = none
 var pointers = Pointers.new()
 pub var hand = Hand {}
@@ -62,7 +61,7 @@ pub fn steer(event: KeyEvent) {
 
 // A second finger, or any mouse button but the main one, moves the map.
 pub fn press(event: PointerEvent) {
-  (@has_touched, @has_crosshair) = (true, false)
+  (@has_touched, @hand.is_crosshair) = (true, false)
   @pointers.press(event)
   @hand.press(@lens.ground_at(event.x, event.y), @town)
   if @pointers.count() > 1 or event.button != 0 { @hand.grip = :map }
@@ -70,7 +69,7 @@ pub fn press(event: PointerEvent) {
 
 pub fn move(event: PointerEvent) {
   at = @lens.ground_at(event.x, event.y)
-  if @hand.grip == :nothing { (@hand.at, @has_crosshair) = (at, false) }
+  if @hand.grip == :nothing { (@hand.at, @hand.is_crosshair) = (at, false) }
   motion = @pointers.move(event) else return
   if @hand.grip == :map { @lens.follow(motion) } else { @hand.drag(at, @lens.camera(), edit @town) }
 }
@@ -99,14 +98,14 @@ pub fn leave() {
 // The pointer and the keys share one hand, so these wait until the pointer has let go.
 pub fn nudge(direction: Vec2) {
   if @pointers.count() > 0 { return }
-  @has_crosshair = true
+  @hand.is_crosshair = true
   @hand.nudge(direction, @lens.camera(), edit @town)
   if @hand.at is some(at) { @lens.bring_into_view(at) }
 }
 
 pub fn act() {
   if @pointers.count() > 0 { return }
-  (@has_touched, @has_crosshair) = (true, true)
+  (@has_touched, @hand.is_crosshair) = (true, true)
   @hand.act(@lens.camera(), edit @town)
 }
 
