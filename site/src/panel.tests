@@ -9,7 +9,7 @@ test "the desk shows the opening town's clock, tally and snow" {
   (tab, town) = (open_tab("/"), session.opening_town())
   expect tab.texts(css(".clock > *")) == ["5:33 am", "Day 1 · work starts at nine"]
 
-  drivers = town.traffic.drivers
+  drivers = town.traffic.drivers[..200]
   at_work = drivers.count(each => each.state == :parked(:work))
   expect at_work > 0 and tab.texts(css(".headline")) == ["{at_work} of 200 at work"]
   expect tab.texts(css("#tally dt"))

@@ -42,9 +42,10 @@ pub fn Summary.new(town: Town) -> Summary {
     }
   }
 
-  // The tally has everyone once, and its headline only has those who drove in today.
+  // The tally has each commuter once, and its headline only has those who drove in today.
   spec everyone = town.traffic.drivers
-  claim result.people == everyone.size and result.by_status.sum(row => row.1) == everyone.size
+  claim result.people == everyone.count(each => each.role is :commuter(_, _))
+  claim result.by_status.sum(row => row.1) == result.people
   claim result.at_work() == everyone.count(each => driver.is_at_work(each, town.day.number()))
   claim result.by_status.has((:cut_off, everyone.count(each => driver.is_snowed_in(each))))
   claim every row in result.by_status { row.1 == tally.count(everyone, row.0, town.day.number()) }
@@ -57,7 +58,7 @@ pub fn Summary.new(town: Town) -> Summary {
   Summary {
     clock: town.day.label(),
     caption: "Day {town.day.number()} · {part_of_day(town.day.hour())}",
-    people: drivers.size,
+    people: drivers.count(each => not each.is_ambulance()),
     by_status: Status.all.map(status => (status, tally.count(drivers, status, today))),
     by_workplace: Workplace.all.map(
       workplace => (workplace, tally.arrivals(drivers, workplace, today))

@@ -36,7 +36,7 @@ fn expect_listed_as(town: Town, label: Str) {
 }
 
 test "a driver who's snowed in at work overnight doesn't count until they drive in again" {
-  var town = town_of_one(Driver { ..commuter(), leaves: 7.3 })
+  var town = town_of_one(Driver { ..commuter(), role: :commuter(7.3, 17.0) })
   (clear, no_way_home) = (Snow(), snow_on(commuter().home.street, 1600))
   run_in(edit town, clear, 8.0)
   expect_listed_as(town, "At work")
@@ -92,7 +92,7 @@ test "with the west bank painted, each count is of the cars that pulled in since
 
   expect Summary(town).priority_streets == 82
   var pulled_in: List<Size> = [
-    town.traffic.drivers.count(each => each.state == :parked(:work)),
+    town.traffic.drivers[..200].count(each => each.state == :parked(:work)),
     0,
     0,
   ]
@@ -100,7 +100,7 @@ test "with the west bank painted, each count is of the cars that pulled in since
     before = town.traffic.drivers.map(each => each.state)
     counted = town.mornings.size
     town.run(0.1)
-    for k, each in town.traffic.drivers {
+    for k, each in town.traffic.drivers[..200] {
       has_pulled_in = each.state == :parked(:work) and before[k] != :parked(:work)
       if has_pulled_in and town.day.hours >= F64(counted) * 24.0 { pulled_in[counted] += 1 }
     }

@@ -19,12 +19,12 @@ pub data Pin { car: Vec2, is_stuck: Bool, dug: F32 = 0 }
 
 // A stuck car's pin comes last, so that it's on top.
 pub fn all(town: Town, poses: Poses) -> List<Pin> {
-  // Each driver who's stuck or has no route gets a pin of that kind, and nobody else does.
+  // Each driver who's stuck or snowed in gets a pin of that kind, and nobody else does.
   spec drivers = town.traffic.drivers
-  claim result.size == drivers.count(each => each.state is :stuck(_) or each.is_cut_off)
+  claim result.size == drivers.count(each => each.state is :stuck(_) or driver.is_snowed_in(each))
   claim result.count(pin => not pin.is_stuck) == drivers.count(each => driver.is_snowed_in(each))
   claim every k, each in drivers {
-    if k < poses.cars.size and (each.state is :stuck(_) or each.is_cut_off) {
+    if k < poses.cars.size and (each.state is :stuck(_) or driver.is_snowed_in(each)) {
       result.any(
         pin => identical(pin.car, poses.cars[k].at) and pin.is_stuck == (each.state is :stuck(_))
       )
@@ -37,7 +37,7 @@ pub fn all(town: Town, poses: Poses) -> List<Pin> {
     if each.state is :stuck(_) {
       dug = digs.filter(dig => dig.car == k).max_by(dig => dig.seconds)?.seconds else 0
       pins.push(Pin { car: poses.cars[k].at, is_stuck: true, dug: dug / plows.seconds_to_dig })
-    } else if each.is_cut_off {
+    } else if each.is_cut_off and not each.is_ambulance() {
       pins.insert(0, Pin { car: poses.cars[k].at, is_stuck: false })
     }
   }

@@ -11,12 +11,14 @@ test "a pin fills up only while a crew is digging out its own car" {
 
 test "a driver who's snowed in at work has a violet pin" {
   var town = Town(1)
-  while not town.traffic.drivers.any(each => each.is_cut_off and each.state == :parked(:work)) {
+  while not town.traffic.drivers[..200].any(
+    each => each.is_cut_off and each.state == :parked(:work)
+  ) {
     town.run(1)
   }
 
   poses = Poses(town)
-  for k, each in town.traffic.drivers {
+  for k, each in town.traffic.drivers[..200] {
     if each.is_cut_off {
       expect all(town, poses).has(Pin { car: poses.cars[k].at, is_stuck: false })
     }

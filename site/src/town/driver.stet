@@ -1,4 +1,5 @@
-// One commuter, who drives to work in the morning and home at night, if the snow allows.
+// One driver: a commuter, who drives to work in the morning and home at night if the snow allows,
+// or an ambulance.
 import random { Rng }
 import shading { smoothstep }
 import ./day { Tick }
@@ -24,15 +25,18 @@ const patience_at_junction: F32 = 10
 pub type Site = home | work
 pub type State = parked(Site) | driving(Place) | stuck(Place)
 
-// `leaves` and `returns` are hours of the day. A driver who `is_cut_off` has somewhere to be and no
-// way to get there. `drove_in_on` is the number of the day when the car last pulled in at work. A
-// car that has been dug out can't bog down again for `run_up` seconds.
+// `leaves` and `returns` are hours of the day. An ambulance works at the hospital, and the only
+// home that it drives to is its caller's.
+pub type Role = commuter(leaves: F64, returns: F64) | ambulance(goal: Site)
+
+// A driver who `is_cut_off` has somewhere to be, and is waiting for the way to open. `drove_in_on`
+// is the number of the day when the car last pulled in at work. A car that has been dug out can't
+// bog down again for `run_up` seconds.
 pub data Driver {
   home: Address,
   work: Address,
   workplace: Workplace,
-  leaves: F64,
-  returns: F64,
+  role: Role,
   state: State = :parked(:home),
   is_cut_off: Bool = false,
   drove_in_on: Int? = none,
@@ -42,11 +46,13 @@ pub data Driver {
 }
 
 // What drivers share during one step. `vehicles` is everything that one of them could run into.
+// `hopeful` is the report with nothing closed.
 pub data Scene {
   seconds: Tick,
   today: Int,
   hour: F64,
   report: Report,
+  hopeful: Report,
   vehicles: List<Place>,
   luck: Rng,
 }
@@ -56,8 +62,13 @@ pub fn Site.other(self) -> Site {
 }
 
 pub fn Driver.goal(self, hour: F64) -> Site {
-  if @leaves <= hour < @returns { :work } else { :home }
+  match @role {
+    :commuter(leaves, returns) => if leaves <= hour < returns { :work } else { :home }
+    :ambulance(goal) => goal
+  }
 }
+
+pub fn Driver.is_ambulance(self) -> Bool { @role is :ambulance(_) }
 
 pub fn Driver.address(self, site: Site) -> Address {
   if site == :home { @home } else { @work }
@@ -89,12 +100,32 @@ pub fn Driver.step(edit self, edit scene: Scene, lying: Snow) {
 fn Driver.try_leaving(edit self, site: Site, edit scene: Scene) {
   @is_cut_off = false
   if site == @goal(scene.hour) { return }
-  start = way_out(@address(site), @address(@goal(scene.hour)), edit scene.report) else {
+  if @first_lane(site, edit scene) is some(start) and scene.report.is_open(start.street) {
+    _ = @merge(start, edit scene)
+  } else {
     @is_cut_off = true
-    return
   }
+}
 
-  _ = @merge(start, edit scene)
+// Where a commuter would have no route, an ambulance takes one that has closed streets.
+fn Driver.first_lane(self, site: Site, edit scene: Scene) -> Place? {
+  (from, to) = (@address(site), @address(@goal(scene.hour)))
+  passable = way_out(from, to, edit scene.report)
+  if passable is none and @is_ambulance() {
+    way_out(from, to, edit scene.hopeful)
+  } else {
+    passable
+  }
+}
+
+fn Driver.turn_at(self, junction: JunctionId, edit scene: Scene) -> StreetId? {
+  to = @address(@goal(scene.hour))
+  passable = next_street(junction, to, edit scene.report)
+  if passable is none and @is_ambulance() {
+    next_street(junction, to, edit scene.hopeful)
+  } else {
+    passable
+  }
 }
 
 // The lane to pull out into, if the whole trip is passable.
@@ -119,7 +150,12 @@ pub fn entrance(address: Address) -> JunctionId {
 // Drivers choose again at every junction. One who's cut off waits there, by the curb.
 fn Driver.cross_junction(edit self, place: Place, edit scene: Scene) {
   junction = place.junction_ahead()
-  next = next_street(junction, @address(@goal(scene.hour)), edit scene.report)
+  next = if @turn_at(junction, edit scene) is some(id) and scene.report.is_open(id) {
+    some(id)
+  } else {
+    none
+  }
+
   @is_cut_off = next is none
   if next is some(street) and @merge(Place.entering(street, junction), edit scene) { return }
   @speed = 0
@@ -182,6 +218,7 @@ fn Driver.drive(edit self, place: Place, edit scene: Scene, lying: Snow) {
   if address.street == place.street and 0 <= place.distance_to(address.along) <= distance {
     (@state, @speed) = (:parked(goal), 0)
     if goal == :work { @drove_in_on = scene.today }
+    if @is_ambulance() { @role = :ambulance(:work) }
   } else if scene.luck.chance(F64(@risk_of_bogging(place, lying) * scene.seconds)) {
     (@state, @speed) = (:stuck(place), 0)
   } else if @held_up > patience {
@@ -200,6 +237,13 @@ fn Driver.risk_of_bogging(self, place: Place, lying: Snow) -> F32 {
 
   if @run_up > 0 or not (18 < place.traveled < place.length() - 18) { return 0 }
   0.4 * smoothstep(700, 2000, F32(lying.road[place.patch()]))
+}
+
+// Whether it's an ambulance that's parked at the hospital, and has no call.
+pub fn Driver.is_idle(self) -> Bool {
+  claim result == is_on_standby(self)
+
+  @role == :ambulance(:work) and @state is :parked(:work)
 }
 
 pub fn Driver.free(edit self) {
@@ -284,10 +328,15 @@ spec fn heeds_radio(before: State, after: State, report: Report) -> Bool {
   }
 }
 
-// A driver who's due to set out, or has reached a junction, is cut off just when the radio gives no
-// passable route, and then stays put. Nobody else becomes cut off.
+// A commuter who's due to set out, or has reached a junction, is cut off just when the radio gives
+// no passable route, and then stays put. An ambulance is only ever cut off then too, but may drive
+// on. Nobody else becomes cut off.
 spec fn is_marked_fairly(before: Driver, after: Driver, hour: F64, report: Report) -> Bool {
-  is_due_at_work = before.leaves <= hour < before.returns
+  is_due_at_work = match before.role {
+    :commuter(from, until) => from <= hour < until
+    :ambulance(goal) => goal == :work
+  }
+
   to = if is_due_at_work { before.work } else { before.home }
   has_no_route = match before.state {
     :parked(:home) => is_due_at_work and not can_set_out(before.home, to, report)
@@ -296,7 +345,8 @@ spec fn is_marked_fairly(before: Driver, after: Driver, hour: F64, report: Repor
     else => return after.is_cut_off == before.is_cut_off
   }
 
-  after.is_cut_off == has_no_route and (not has_no_route or identical(after.state, before.state))
+  if after.is_cut_off { return has_no_route and identical(after.state, before.state) }
+  not has_no_route or before.role is :ambulance(_)
 }
 
 spec fn has_route(from: JunctionId, to: Address, report: Report) -> Bool {
@@ -314,9 +364,17 @@ spec fn can_set_out(from: Address, to: Address, report: Report) -> Bool {
 }
 
 // A car never jumps. It pulls out at its own address, and goes at most seven paces along its lane,
-// turns around, or sets out from the junction that it has reached. Its addresses never change.
+// turns around, or sets out from the junction that it has reached. Its addresses never change,
+// except that an ambulance gets a new caller while it's parked at the hospital.
 pub spec fn moves_fairly(before: Driver, after: Driver) -> Bool {
-  if not identical((after.home, after.work), (before.home, before.work)) { return false }
+  if not identical(after.work, before.work) or after.is_ambulance() != before.is_ambulance() {
+    return false
+  }
+
+  if not identical(after.home, before.home) {
+    return is_on_standby(before) and after.state is :parked(:work)
+  }
+
   to = match after.state {
     :driving(place) | :stuck(place) => place
     :parked(_) => return true
@@ -355,9 +413,18 @@ pub spec fn clocks_in_fairly(before: Driver, after: Driver, today: Int) -> Bool 
 }
 
 // These are the drivers who have violet pins.
-pub spec fn is_snowed_in(car: Driver) -> Bool { car.is_cut_off and car.state is not :stuck(_) }
+pub spec fn is_snowed_in(car: Driver) -> Bool {
+  car.role is :commuter(_, _) and car.is_cut_off and car.state is not :stuck(_)
+}
 
-// The car is parked at work, pulled in there since the last midnight, and isn't snowed in.
+pub spec fn is_on_standby(car: Driver) -> Bool {
+  car.role is :ambulance(:work) and car.state is :parked(:work)
+}
+
+// A commuter's car is parked at work, pulled in there since the last midnight, and isn't snowed in.
 pub spec fn is_at_work(car: Driver, today: Int) -> Bool {
-  car.state is :parked(:work) and car.drove_in_on == today and not is_snowed_in(car)
+  car.role is :commuter(_, _)
+    and car.state is :parked(:work)
+    and car.drove_in_on == today
+    and not is_snowed_in(car)
 }

@@ -6,14 +6,21 @@ pub fn commuter() -> Driver {
     home: places.homes[0].address,
     work: Workplace.school.stall(0),
     workplace: :school,
-    leaves: 6.0,
-    returns: 17.0,
+    role: :commuter(6.0, 17.0),
   }
 }
 
 fn scene_at(hour: F64, lying: Snow) -> Scene {
   report = Report(lying, List.filled(plan.street_count, Call {}))
-  Scene { seconds: 0.1, today: 1, hour, report, vehicles: [], luck: random.new(1) }
+  Scene {
+    seconds: 0.1,
+    today: 1,
+    hour,
+    report,
+    hopeful: report.with_nothing_closed(),
+    vehicles: [],
+    luck: random.new(1),
+  }
 }
 
 fn bury(edit lying: Snow, street: StreetId, depth: Size) {
@@ -115,4 +122,50 @@ test "a stuck car is in a blade's way from 24 paces off, whichever way each of t
   expect [F32(-24.1), -23.9, -0.1, 0.1].map(paces => driver.blocks(level.moved(paces)))
     == [false, true, true, false]
   expect not driver.blocks(Place { ..level.moved(-10), street: south_bridge })
+}
+
+// It's at the hospital, and has just been called to this home.
+fn called_to(home: Address) -> Driver {
+  Driver {
+    home,
+    work: places.ambulance_bay(0),
+    workplace: :hospital,
+    role: :ambulance(:home),
+    state: :parked(:work),
+  }
+}
+
+test "an ambulance pulls in at any home, and then drives back to the hospital and stays" {
+  for home in places.homes {
+    var ambulance = called_to(home.address), scene = scene_at(2.0, Snow()), stops = List<Site>()
+    for _ in 0..1200 {
+      was_driving = ambulance.state is :driving(_)
+      scene.vehicles.clear()
+      ambulance.step(edit scene, Snow())
+      if was_driving and ambulance.state is :parked(site) { stops.push(site) }
+    }
+
+    expect stops == [:home, :work] and ambulance.is_idle()
+  }
+}
+
+test "an ambulance drives up to a closed street and waits in nobody's way, but goes around if it can" {
+  var ambulance = called_to(commuter().work), lying = Snow()
+  for bridge in [north_bridge, middle_bridge, south_bridge] { bury(edit lying, bridge, 1501) }
+  expect not commute(edit ambulance, scene_at(7.0, lying), lying).has(north_bridge)
+  expect ambulance.state is :driving(place)
+    and place.is_at_end()
+    and place.junction_ahead() == plan.streets[north_bridge].from
+  expect ambulance.is_cut_off and ambulance.in_lane() is none
+
+  for k in 0..snow.patches_per_street { lying.scrape(snow.first_patch(south_bridge) + k) }
+  used = commute(edit ambulance, scene_at(7.0, lying), lying)
+  expect used.has(south_bridge) and not used.has(north_bridge)
+  expect ambulance.role == :ambulance(:work)
+}
+
+test "an ambulance doesn't pull out while its own street is closed" {
+  var ambulance = called_to(commuter().work)
+  lying = snow_on(ambulance.work.street, 1501)
+  expect commute(edit ambulance, scene_at(7.0, lying), lying).size == 0 and ambulance.is_cut_off
 }

@@ -68,6 +68,14 @@ pub fn Workplace.site(self) -> Vec2 { middle_of(@letter) }
 // The parking lot is on the next block east, and opens onto the street to its south.
 pub fn Workplace.lot(self) -> Vec2 { middle_of(@letter, east: 1) - vec2(6, 0) }
 
+pub const ambulance_count = 2
+
+// The ambulances park side by side at the east end of the hospital, and share its lot's street.
+pub fn ambulance_bay(number: Int) -> Address {
+  spot = Workplace.hospital.lot() + vec2(F32(number) * 12 + 20, 34)
+  Address { ..Workplace.hospital.stall(0), spot }
+}
+
 pub const stall_size = vec2(8.4, 18)
 
 pub fn Workplace.stall(self, number: Int) -> Address {

@@ -11,14 +11,17 @@ pub table Status | label: Str {
   at_home        | "At home"
 }
 
-// `today` is the day's number, which changes at midnight.
-pub fn status_of(each: Driver, today: Int) -> Status {
+// `today` is the day's number, which changes at midnight. An ambulance isn't in the tally.
+pub fn status_of(each: Driver, today: Int) -> Status? {
+  spec is_commuter = each.role is :commuter(_, _)
+  claim (result is not none) == is_commuter
   claim (result == :at_work) == is_at_work(each, today)
   claim (result == :cut_off) == is_snowed_in(each)
-  claim (result == :stuck) == (each.state is :stuck(_))
-  claim (result == :on_the_road) == (each.state is :driving(_) and not each.is_cut_off)
-  claim (result == :at_home) == (each.state is :parked(:home) and not each.is_cut_off)
+  claim (result == :stuck) == (is_commuter and each.state is :stuck(_))
+  claim (result == :on_the_road) == (is_commuter and each.state is :driving(_) and not each.is_cut_off)
+  claim (result == :at_home) == (is_commuter and each.state is :parked(:home) and not each.is_cut_off)
 
+  if each.is_ambulance() { return none }
   match each.state {
     :stuck(_) => :stuck
     _ if each.is_cut_off => :cut_off
@@ -41,9 +44,9 @@ pub fn arrivals(drivers: [Driver], workplace: Workplace, today: Int) -> Size {
   drivers.count(each => each.workplace == workplace and status_of(each, today) == :at_work)
 }
 
-// The tally counts each driver exactly once.
+// The tally counts each commuter exactly once.
 pub proof fn adds_up(drivers: [Driver], today: Int) {
-  claim drivers.size
+  claim drivers.count(each => not each.is_ambulance())
     == count(drivers, :at_work, today)
       + count(drivers, :slept_at_work, today)
       + count(drivers, :on_the_road, today)

@@ -254,7 +254,7 @@ test "each day's count is taken at nine, of the cars that have parked at work th
       expect town.mornings == counts
       town.step(longest_step)
       if town.day.hours < nine - 9.0 { continue }
-      for k, each in town.traffic.drivers {
+      for k, each in town.traffic.drivers[..200] {
         if each.state != :parked(:work) { been_away.add(k) }
       }
     }
@@ -270,7 +270,7 @@ test "each day's count is taken at nine, of the cars that have parked at work th
 
 test "left alone for two days, no car is freed before a crew has spent its time on that car" {
   set_time_limit(120s)
-  var town = Town(each(5, 13)), steps_at_blade = List.filled(200, 0), freed = 0
+  var town = Town(each(5, 13)), steps_at_blade = List.filled(202, 0), freed = 0
   for _ in 0..5000 {
     before = copy town
     town.step(longest_step)

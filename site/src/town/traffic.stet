@@ -1,9 +1,10 @@
-// All the town's drivers. Other modules can't change one, except to free a car that's stuck.
+// All the town's drivers. Other modules can't change one, except to free a car that's stuck or
+// to send an ambulance.
 import random { Rng }
 import ./day { Day, Tick }
 import ./dispatch { Call, Calls }
 import ./driver { Driver, Scene, is_at_blade, is_freed }
-import ./places { Workplace }
+import ./places { Address, Workplace }
 import ./plan { JunctionId, StreetId }
 import ./radio { Report }
 import ./road { Place }
@@ -39,9 +40,17 @@ pub type Traffic {
     }
   }
 
-// Drivers are numbered as their homes are, and the jobs are dealt out at random.
+// Commuters are numbered as their homes are, and the jobs are dealt out at random. The ambulances
+// come last.
 pub fn Traffic.new(seed: Int) -> Traffic {
-  claim result.drivers.all(each => each.state is :parked(:home) and each.drove_in_on is none)
+  claim every each in result.drivers {
+    each.drove_in_on is none
+      and if each.is_ambulance() {
+        driver.is_on_standby(each)
+      } else {
+        each.state is :parked(:home)
+      }
+  }
 
   var luck = random.new(seed), jobs = List.filled_by(places.homes.size, job => job)
   luck.shuffle(edit jobs)
@@ -52,13 +61,27 @@ pub fn Traffic.new(seed: Int) -> Traffic {
       home: home.address,
       work: workplace.stall(jobs[number] % places.staff_size),
       workplace,
-      leaves: workplace.first_leaves + luck.float() * 2.7,
-      returns: day.work_ends + luck.float() * 2.2,
+      role: :commuter(
+        workplace.first_leaves + luck.float() * 2.7,
+        day.work_ends + luck.float() * 2.2,
+      ),
+    })
+  }
+
+  for number in 0..places.ambulance_count {
+    bay = places.ambulance_bay(number)
+    drivers.push(Driver {
+      home: bay,
+      work: bay,
+      workplace: :hospital,
+      role: :ambulance(:work),
+      state: :parked(:work),
     })
   }
 
   report = Report(Snow(), List.filled(plan.street_count, Call {}))
-  scene = Scene { seconds: 0, today: 1, hour: 0.0, report, vehicles: [], luck }
+  hopeful = report.with_nothing_closed()
+  scene = Scene { seconds: 0, today: 1, hour: 0.0, report, hopeful, vehicles: [], luck }
   Traffic { drivers, trips: List.filled(plan.street_count, 0), scene }
 }
 
@@ -77,7 +100,8 @@ pub fn Traffic.step(edit self, seconds: Tick, now: Day, lying: Snow, obstacles: 
   @report_age += seconds
   if @report_age >= seconds_per_report {
     @scene.report = Report(lying, @calls())
-    @trips = count_trips(@drivers, now.hour(), @scene.report.with_nothing_closed())
+    @scene.hopeful = @scene.report.with_nothing_closed()
+    @trips = count_trips(@drivers, now.hour(), @scene.hopeful)
     @report_age = 0
   }
 
@@ -86,11 +110,13 @@ pub fn Traffic.step(edit self, seconds: Tick, now: Day, lying: Snow, obstacles: 
   for edit each in @drivers { each.step(edit @scene, lying) }
 }
 
+// Plows don't hear of the ambulances' trips.
 fn count_trips(drivers: [Driver], hour: F64, take hopeful: Report) -> List<Size> {
   claim result.size == plan.street_count
 
   var trips: List<Size> = List.filled(plan.street_count, 0)
   for each in drivers {
+    if each.is_ambulance() { continue }
     for street in streets_wanted(each, hour, edit hopeful) { trips[street] += 1 }
   }
 
@@ -133,6 +159,18 @@ pub fn Traffic.stuck_ahead_of(self, place: Place) -> Size? {
 }
 
 pub fn Traffic.gap_ahead_of(self, place: Place) -> F32 { place.gap_to(@scene.vehicles) }
+
+pub fn Traffic.send(edit self, number: Size, home: Address) {
+  require number < @drivers.size and @drivers[number].is_idle()
+  claim every other, before in old @drivers {
+    identical(
+      @drivers[other],
+      if other == number { Driver { ..before, home, role: :ambulance(:home) } } else { before },
+    )
+  }
+
+  (@drivers[number].home, @drivers[number].role) = (home, :ambulance(:home))
+}
 
 pub fn Traffic.free(edit self, number: Size) {
   require number < @drivers.size

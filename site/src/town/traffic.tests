@@ -118,7 +118,22 @@ test "the radio closes a street that has a stuck car, until the car is freed" {
 test "a trip calls for its streets from three quarters of an hour before it starts" {
   early = Traffic(1).drivers[0]
   report = Report(Snow(), List.filled(plan.street_count, Call {}))
-  expect count_trips([early], early.leaves - 0.8, report).sum() == 0
-  trips = count_trips([early], early.leaves - 0.7, report)
+  :commuter(leaves, _) = early.role else panic("the commuters come first")
+  expect count_trips([early], leaves - 0.8, report).sum() == 0
+  trips = count_trips([early], leaves - 0.7, report)
   expect trips[early.home.street] == 1 and trips[early.work.street] == 1
+}
+
+test "an ambulance is in no row of the tally, and its trip calls for no street" {
+  var traffic = Traffic(1)
+  traffic.send(200, places.homes[199].address)
+  for lying in [snow_everywhere(2000), Snow()] {
+    drive(edit traffic, 3, 2.0, lying)
+    expect traffic.drivers[200].is_cut_off == (lying.fallen > 0)
+    expect tally.Status.all.map(status => tally.count(traffic.drivers, status, 1))
+      == [0, 0, 0, 0, 0, 200]
+    expect traffic.calls().all(call => call == Call {})
+  }
+
+  expect traffic.drivers[200].state is :driving(_)
 }
