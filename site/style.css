@@ -60,6 +60,7 @@ aside .total { padding-top: 0.3rem; border-top: 1px dashed var(--rule); }
 aside li { display: grid; grid-template-columns: 3.4rem 1fr 2.2rem; align-items: center; margin: 0.25rem 0 0; }
 aside li > span { color: var(--faint); }
 aside li b { text-align: right; }
+#mornings small { grid-column: 2 / -1; color: var(--faint); }
 
 /* The map */
 .map { container-type: inline-size; position: relative; overflow: hidden; user-select: none; -webkit-user-select: none; }

@@ -173,7 +173,15 @@ pub fn Hand.cursor(self, town: Town) -> Cursor {
 // Nothing has changed but the paint and the clouds.
 spec fn is_only_steered(before: Town, after: Town) -> Bool {
   identical(
-    (after.day, after.snow, after.traffic, after.plows, after.trucks, after.mornings),
-    (before.day, before.snow, before.traffic, before.plows, before.trucks, before.mornings),
+    (after.day, after.snow, after.traffic, after.plows, after.trucks, after.log, after.mornings),
+    (
+      before.day,
+      before.snow,
+      before.traffic,
+      before.plows,
+      before.trucks,
+      before.log,
+      before.mornings,
+    ),
   ) and after.board.jobs == before.board.jobs
 }

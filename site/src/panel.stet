@@ -1,5 +1,7 @@
 // The supervisor's desk: the clock, the tally, the plows and the ledger of snow.
 import ./summary { Duty, Summary }
+import ./town/callouts
+import ./town/town { Morning }
 
 const mornings_shown = 5
 
@@ -48,19 +50,20 @@ view Fleet(duties: [Duty]) {
 }
 
 // The number of each of the last few days, with its count.
-fn latest(mornings: [Size]) -> List<(Int, Size)> {
+fn latest<T: Copy>(mornings: [T]) -> List<(Int, T)> {
   first = max(mornings.size - mornings_shown, 0)
   List.filled_by(mornings.size - first, k => (first + k + 1, mornings[first + k]))
 }
 
 expect latest([170, 164, 166, 168, 178, 176]) == [(2, 164), (3, 166), (4, 168), (5, 178), (6, 176)]
 
-view Mornings(mornings: [Size], people: Size) {
+view Mornings(mornings: [Morning], people: Size) {
   <section id="mornings">
     <h2>"At work by nine"</h2>
     if mornings.is_empty() { <p class="muted">"The first count is at 9:00 am."</p> }
     <ol>
-      for (day, count) in latest(mornings) key day {
+      for (day, morning) in latest(mornings) key day {
+        count = morning.at_work
         <li>
           <span>"Day {day}"</span>
           <div class="bar">
@@ -68,6 +71,7 @@ view Mornings(mornings: [Size], people: Size) {
             <span class="is-at_home" style.flex-grow="{people - count}"></span>
           </div>
           <b>"{count}"</b>
+          <small>"{morning.in_time} of {callouts.per_morning} calls in time"</small>
         </li>
       }
     </ol>

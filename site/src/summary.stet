@@ -1,11 +1,12 @@
 // The figures that the page shows, as they stood at one moment.
+import ./town/callouts
 import ./town/day
 import ./town/dispatch { Board }
 import ./town/driver
 import ./town/places { Workplace }
 import ./town/plows { Plow }
 import ./town/tally { Status }
-import ./town/town { Town }
+import ./town/town { Morning, Town }
 
 pub table Store | label: Str {
   road          | "On the roads"
@@ -22,7 +23,7 @@ pub data Summary {
   by_status: List<(Status, Size)>,
   by_workplace: List<(Workplace, Size)>,
   duties: List<Duty>,
-  mornings: List<Size>,
+  mornings: List<Morning>,
   snow: List<(Store, Int)>,
   fallen: Int,
   priority_streets: Size,
@@ -95,7 +96,11 @@ fn part_of_day(hour: F64) -> Str {
 pub fn Summary.at_work(self) -> Size { @by_status[Int(Status.at_work)].1 }
 
 // What the supervisor is told at nine.
-pub fn Summary.verdict(self) -> Text { verdict_on(@mornings, @people) }
+pub fn Summary.verdict(self) -> Text {
+  latest = @mornings.last() else return ""
+  verdict_on(@mornings.map(morning => morning.at_work), @people)
+    + " {latest.in_time} of {callouts.per_morning} calls were in time."
+}
 
 fn verdict_on(mornings: [Size], people: Size) -> Text {
   latest = mornings.last() else return ""

@@ -7,7 +7,7 @@ import ./town/plan
 import ./town/plows { Dig }
 import ./town/road { Place }
 import ./town/snow { Snow }
-import ./town/town { run_in, town_of_one }
+import ./town/town { at_work, run_in, town_of_one }
 
 test "a plow's chip says what it's doing" {
   var board = Board(), calls = List.filled(plan.street_count, Call {})
@@ -30,8 +30,8 @@ fn violet_pins(town: Town) -> Size { pins.all(town, Poses(town)).count(pin => no
 fn expect_listed_as(town: Town, label: Str) {
   desk = Summary(town)
   expect desk.by_status.filter(row => row.1 > 0).map(row => "{row.0.label}") == [label]
-  at_work = if label == "At work" { 1 } else { 0 }
-  expect desk.at_work() == at_work and desk.by_workplace.map(row => row.1) == [0, at_work, 0, 0, 0]
+  count = if label == "At work" { 1 } else { 0 }
+  expect desk.at_work() == count and desk.by_workplace.map(row => row.1) == [0, count, 0, 0, 0]
   expect violet_pins(town) == (if label == "Snowed in" { 1 } else { 0 })
 }
 
@@ -41,7 +41,7 @@ test "a driver who's snowed in at work overnight doesn't count until they drive 
   run_in(edit town, clear, 8.0)
   expect_listed_as(town, "At work")
   run_in(edit town, clear, 16.9)
-  expect town.mornings == [1]
+  expect at_work(town) == [1]
 
   for hours in [19.0, 24.0 + 2.0] {
     run_in(edit town, no_way_home, hours)
@@ -50,13 +50,14 @@ test "a driver who's snowed in at work overnight doesn't count until they drive 
 
   run_in(edit town, no_way_home, 24.0 + 9.0)
   expect_listed_as(town, "Slept at work")
-  expect Summary(town).verdict() == "Nine o'clock: 0 of 1 made it to work."
+  expect Summary(town).verdict()
+    == "Nine o'clock: 0 of 1 made it to work. 0 of 3 calls were in time."
 
   run_in(edit town, clear, 24.0 + 20.0)
   expect_listed_as(town, "At home")
   run_in(edit town, clear, 48.0 + 9.0)
   expect_listed_as(town, "At work")
-  expect town.mornings == [1, 0, 1]
+  expect at_work(town) == [1, 0, 1]
 }
 
 test "a driver at a junction is snowed in for just as long as the street they need is buried" {
@@ -106,7 +107,7 @@ test "with the west bank painted, each count is of the cars that pulled in since
     }
 
     desk = Summary(town)
-    expect desk.mornings == pulled_in[..desk.mornings.size]
+    expect desk.mornings.map(morning => morning.at_work) == pulled_in[..desk.mornings.size]
     expect desk.by_status.sum(row => row.1) == 200
     expect desk.by_status.has((:cut_off, violet_pins(town)))
   }

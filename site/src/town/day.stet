@@ -4,6 +4,7 @@ pub const shift_starts: F64 = 4.0
 pub const work_starts: F64 = 9.0
 pub const work_ends: F64 = 16.0
 pub const evening_ends: F64 = 20.0
+pub const minutes_per_day = 24 * 60
 
 // The seconds that one step takes. The rules about vehicles count on a step's being short.
 pub type Tick = F32 where 0 <= it <= 0.125
@@ -29,8 +30,13 @@ fn seconds_per_hour(hour: F64) -> F64 {
   4.0
 }
 
-pub fn Day.label(self) -> Text {
-  minutes = (@hour() * 60.0).to_int_clamped(0, 24 * 60 - 1)
+// The whole minutes since the first midnight.
+pub fn Day.minute(self) -> Int { (@hours * 60.0).to_int_clamped() }
+
+pub fn Day.label(self) -> Text { label_of(@minute()) }
+
+pub fn label_of(minute: Int) -> Text {
+  minutes = minute % minutes_per_day
   half = if minutes < 12 * 60 { "am" } else { "pm" }
   "{(minutes / 60 + 11) % 12 + 1}:{(minutes % 60).zero_pad(2)} {half}"
 }

@@ -19,6 +19,8 @@ pub data Address { spot: Vec2, street: StreetId, along: F32 }
 pub data Home { at: Vec2, is_row_house: Bool, address: Address }
 
 pub const homes: List<Home> = find_homes()
+pub type HomeId = Int where 0 <= it < homes.size
+
 pub const garage = middle_of('G')
 pub const dump = middle_of('x')
 

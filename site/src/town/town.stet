@@ -1,5 +1,6 @@
 // The whole town, and the order in which its parts move.
 import shading { Vec2 }
+import ./callouts { Log }
 import ./day { Day, Tick }
 import ./dispatch { Board, Coat }
 import ./driver
@@ -18,8 +19,10 @@ pub const longest_step: F32 = 0.1
 // This much lies on every patch before the clouds arrive.
 const evening_depth = 900
 
-// `dumped` is how much the trucks have tipped. `mornings` has how many people were at work by nine
-// on each day so far.
+// How many people were at work by nine, and how many of that morning's calls were in time.
+pub data Morning { at_work: Size, in_time: Size }
+
+// `dumped` is how much the trucks have tipped.
 pub type Town {
   pub readonly day: Day = Day {},
   pub readonly weather: Weather,
@@ -28,8 +31,9 @@ pub type Town {
   pub readonly traffic: Traffic,
   pub readonly plows: List<Plow>,
   pub readonly trucks: List<Truck>,
+  pub readonly log: Log,
   pub readonly dumped: Amount = 0,
-  pub readonly mornings: List<Size> = [],
+  pub readonly mornings: List<Morning> = [],
 }
   // The ledger agrees with the storm about what has fallen, and with the trucks about what's gone.
   claim @snow.fallen == evening_depth * snow.patch_count + @weather.dropped
@@ -60,6 +64,7 @@ pub fn Town.new(seed: Int) -> Town {
     traffic: Traffic(seed),
     plows: plows.fleet(),
     trucks: trucks.fleet(),
+    log: Log(seed),
   }
 }
 
@@ -142,7 +147,12 @@ fn Town.step(edit self, seconds: Tick) {
   // Each morning is counted once, in the step that passes nine, and only that day's arrivals count.
   claim if old @mornings.size < @day.mornings_over() {
     @mornings
-      == old @mornings + [@traffic.drivers.count(each => driver.is_at_work(each, @day.number()))]
+      == old @mornings + [
+        Morning {
+          at_work: @traffic.drivers.count(each => driver.is_at_work(each, @day.number())),
+          in_time: @log.calls.count(call => call.day() == @day.number() and call.is_in_time()),
+        },
+      ]
   } else {
     @mornings == old @mornings
   }
@@ -155,6 +165,7 @@ fn Town.step(edit self, seconds: Tick) {
   hauling = road.in_lanes(@trucks.map(truck => truck.place))
   plows.step_all(edit @plows, seconds, plowing, edit @board, edit @snow, edit @traffic)
   @traffic.step(seconds, @day, @snow, plowing + hauling)
+  @log.step(@day.minute(), edit @traffic)
   plows.finish_passes(crews, @plows, @traffic.drivers, edit @board)
   for id in 0..@trucks.size {
     others = road.in_lanes(@trucks.map(truck => truck.place))
@@ -162,6 +173,10 @@ fn Town.step(edit self, seconds: Tick) {
   }
 
   if @mornings.size < @day.mornings_over() {
-    @mornings.push(tally.count(@traffic.drivers, :at_work, @day.number()))
+    today = @day.number()
+    @mornings.push(Morning {
+      at_work: tally.count(@traffic.drivers, :at_work, today),
+      in_time: @log.in_time_on(today),
+    })
   }
 }

@@ -1,6 +1,8 @@
 import random
 import shading { vec2 }
 import ./dispatch { street_east_of }
+import ./driver { snow_on }
+import ./places
 import ./plows { Dig }
 import ./road { Place }
 
@@ -173,6 +175,20 @@ fn expect_only_finished_paint_gone(before: Town, after: Town) {
   expect after.board.coats == coats
 }
 
+// A call is answered just when its ambulance goes from the street by that home into the driveway.
+fn expect_calls_answered_in_person(before: Town, after: Town) {
+  for k, call in before.log.calls {
+    :taken(number) = call.progress else continue
+    (was, now) = (before.traffic.drivers[number].state, after.traffic.drivers[number].state)
+    if now is :parked(_) and was is :driving(place) | :stuck(place) {
+      expect (place.point() - places.homes[call.home].at).length() < 55
+      expect after.log.calls[k].progress == :answered(after.day.minute())
+    } else {
+      expect after.log.calls[k] == call
+    }
+  }
+}
+
 fn watch(edit town: Town, steps: Size) {
   for _ in 0..steps {
     before = copy town
@@ -186,6 +202,7 @@ fn watch(edit town: Town, steps: Size) {
     expect_nothing_passed_a_stuck_car(before, town)
     expect_no_overtaking(before, town)
     expect_only_finished_paint_gone(before, town)
+    expect_calls_answered_in_person(before, town)
     expect town.snow.hauled == town.dumped + town.trucks.sum(truck => truck.load)
   }
 }
@@ -202,14 +219,16 @@ test "the rules hold all morning, while the supervisor paints and drags at rando
   }
 
   expect town.snow.fallen == town.snow.road.sum() + town.snow.bank.sum() + town.snow.hauled
-  expect town.dumped > 0
+  expect town.dumped > 0 and town.log.calls.size == 3
 }
+
+pub fn at_work(town: Town) -> List<Size> { town.mornings.map(morning => morning.at_work) }
 
 test "left alone for three days, the town neither seizes up nor beats the storm" {
   set_time_limit(120s)
   var town = Town(3)
   town.run(900)
-  expect town.mornings.size == 3 and town.mornings.all(arrived => 120 < arrived < 200)
+  expect town.mornings.size == 3 and at_work(town).all(arrived => 120 < arrived < 200)
   expect town.snow.bank.sum() < town.snow.hauled
 }
 
@@ -217,7 +236,7 @@ test "left alone for twenty nights, the town averages at least 160 at work" {
   set_time_limit(480s)
   var town = Town(1)
   while town.mornings.size < 20 { town.run(10) }
-  expect town.mornings.sum() >= 160 * 20
+  expect at_work(town).sum() >= 160 * 20
 }
 
 test "dragging the clouds out of town gets more people to work" {
@@ -229,7 +248,7 @@ test "dragging the clouds out of town gets more people to work" {
     tended.run(10)
   }
 
-  expect tended.mornings == [200] and left_alone.mornings[0] < 195
+  expect at_work(tended) == [200] and at_work(left_alone)[0] < 195
 }
 
 test "a buried street in a far corner is cleared sooner for being painted" {
@@ -251,7 +270,7 @@ test "each day's count is taken at nine, of the cars that have parked at work th
   for nine in [9.0, 33.0] {
     var been_away = Set<Size>()
     while town.day.hours < nine {
-      expect town.mornings == counts
+      expect at_work(town) == counts
       town.step(longest_step)
       if town.day.hours < nine - 9.0 { continue }
       for k, each in town.traffic.drivers[..200] {
@@ -261,7 +280,7 @@ test "each day's count is taken at nine, of the cars that have parked at work th
 
     drivers = town.traffic.drivers
     counts.push(been_away.count(k => drivers[k].state == :parked(:work)))
-    expect town.mornings == counts
+    expect at_work(town) == counts
 
     // Some are still on their way, so a count that took them in would be different.
     expect drivers.any(each => each.state is :driving(_))
@@ -487,4 +506,37 @@ test "Once stays on a street whose end a plow was already waiting at" {
   town.paint(20, :once)
   run_in(edit town, Snow(), 4.01)
   expect town.plows[0].place.street == 20 and town.board.coats[20] == :once
+}
+
+// The hospital's street has been closed until just after nine on the second day.
+pub fn with_hospital_cut_off() -> Town {
+  var town = Town(1)
+  run_in(edit town, snow_on(places.ambulance_bay(0).street, 1600), 33.05)
+  town
+}
+
+test "calls wait overnight for a hospital that's cut off, and the next day's go to the next town" {
+  set_time_limit(120s)
+  var town = with_hospital_cut_off()
+  expect town.log.calls.map(call => call.progress)
+    == [:taken(200), :taken(201), :waiting, :next_town, :next_town, :next_town]
+  expect town.traffic.drivers[200..].all(each => each.state == :parked(:work) and each.is_cut_off)
+
+  // The first one back takes the third call.
+  while town.log.calls[2].progress == :waiting {
+    expect not town.traffic.drivers.any(each => each.is_idle())
+    run_in(edit town, Snow(), town.day.hours + 0.001)
+  }
+
+  expect town.log.calls[2].progress is :taken(number)
+    and town.log.calls[number - 200].progress is :answered(_)
+  run_in(edit town, Snow(), 48.0)
+  expect town.log.calls[..3].all(call => call.progress is :answered(_) and not call.is_in_time())
+  expect town.mornings.map(morning => morning.in_time) == [0, 0]
+}
+
+test "on clear streets, all three of a morning's calls are in time" {
+  var town = Town(1)
+  run_in(edit town, Snow(), 9.0)
+  expect town.mornings.map(morning => morning.in_time) == [3]
 }
