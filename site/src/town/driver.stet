@@ -22,6 +22,9 @@ const patience: F32 = 4
 // One who has waited this long to get into a full street takes another.
 const patience_at_junction: F32 = 10
 
+// An ambulance would drive this many paces of clear road sooner than wait at a closed street.
+pub const longest_detour = 1000
+
 pub type Site = home | work
 pub type State = parked(Site) | driving(Place) | stuck(Place)
 
@@ -45,8 +48,11 @@ pub data Driver {
   run_up: F32 = 0,
 }
 
+// A stretch of one street that's on an ambulance's route.
+pub data Leg { from: Place, paces: F32, is_closed: Bool }
+
 // What drivers share during one step. `vehicles` is everything that one of them could run into.
-// `hopeful` is the report with nothing closed.
+// `hopeful` is the report that ambulances plan by, in which nothing is closed.
 pub data Scene {
   seconds: Tick,
   today: Int,
@@ -100,32 +106,34 @@ pub fn Driver.step(edit self, edit scene: Scene, lying: Snow) {
 fn Driver.try_leaving(edit self, site: Site, edit scene: Scene) {
   @is_cut_off = false
   if site == @goal(scene.hour) { return }
-  if @first_lane(site, edit scene) is some(start) and scene.report.is_open(start.street) {
-    _ = @merge(start, edit scene)
-  } else {
+  start = @first_lane(site, edit scene) else {
     @is_cut_off = true
+    return
   }
+
+  _ = @merge(start, edit scene)
 }
 
-// Where a commuter would have no route, an ambulance takes one that has closed streets.
+// A commuter needs the whole trip to be open, and an ambulance only the next street.
 fn Driver.first_lane(self, site: Site, edit scene: Scene) -> Place? {
   (from, to) = (@address(site), @address(@goal(scene.hour)))
-  passable = way_out(from, to, edit scene.report)
-  if passable is none and @is_ambulance() {
-    way_out(from, to, edit scene.hopeful)
-  } else {
-    passable
-  }
+  if not @is_ambulance() { return way_out(from, to, edit scene.report) }
+  if scene.report.is_open(from.street) { hopeful_lane(from, to, edit scene.hopeful) } else { none }
 }
 
 fn Driver.turn_at(self, junction: JunctionId, edit scene: Scene) -> StreetId? {
   to = @address(@goal(scene.hour))
-  passable = next_street(junction, to, edit scene.report)
-  if passable is none and @is_ambulance() {
-    next_street(junction, to, edit scene.hopeful)
-  } else {
-    passable
-  }
+  if not @is_ambulance() { return next_street(junction, to, edit scene.report) }
+  next = hopeful_turn(junction, to, edit scene.hopeful)
+  if scene.report.is_open(next) { next } else { none }
+}
+
+fn hopeful_lane(from: Address, to: Address, edit hopeful: Report) -> Place {
+  way_out(from, to, edit hopeful) else panic("with nothing closed, there's always a way")
+}
+
+fn hopeful_turn(junction: JunctionId, to: Address, edit hopeful: Report) -> StreetId {
+  next_street(junction, to, edit hopeful) else panic("with nothing closed, there's always a way")
 }
 
 // The lane to pull out into, if the whole trip is passable.
@@ -150,12 +158,7 @@ pub fn entrance(address: Address) -> JunctionId {
 // Drivers choose again at every junction. One who's cut off waits there, by the curb.
 fn Driver.cross_junction(edit self, place: Place, edit scene: Scene) {
   junction = place.junction_ahead()
-  next = if @turn_at(junction, edit scene) is some(id) and scene.report.is_open(id) {
-    some(id)
-  } else {
-    none
-  }
-
+  next = @turn_at(junction, edit scene)
   @is_cut_off = next is none
   if next is some(street) and @merge(Place.entering(street, junction), edit scene) { return }
   @speed = 0
@@ -237,6 +240,30 @@ fn Driver.risk_of_bogging(self, place: Place, lying: Snow) -> F32 {
 
   if @run_up > 0 or not (18 < place.traveled < place.length() - 18) { return 0 }
   0.4 * smoothstep(700, 2000, F32(lying.road[place.patch()]))
+}
+
+// The rest of an ambulance's trip, by the turns that it would take now. A commuter's isn't shown.
+pub fn Driver.route(self, report: Report, edit hopeful: Report) -> List<Leg> {
+  :ambulance(goal) = @role else return []
+  to = @address(goal)
+  var legs = List<Leg>()
+  var lane = match @state {
+    :parked(_) if @is_idle() => return []
+    :parked(site) => hopeful_lane(@address(site), to, edit hopeful)
+    :driving(place) | :stuck(place) => place
+  }
+
+  loop {
+    if not lane.is_at_end() {
+      is_last = lane.street == to.street and lane.distance_to(to.along) >= 0
+      paces = if is_last { lane.distance_to(to.along) } else { lane.length() - lane.traveled }
+      legs.push(Leg { from: lane, paces, is_closed: not report.is_open(lane.street) })
+      if is_last { return legs }
+    }
+
+    junction = lane.junction_ahead()
+    lane = Place.entering(hopeful_turn(junction, to, edit hopeful), junction)
+  }
 }
 
 // Whether it's an ambulance that's parked at the hospital, and has no call.
@@ -329,14 +356,10 @@ spec fn heeds_radio(before: State, after: State, report: Report) -> Bool {
 }
 
 // A commuter who's due to set out, or has reached a junction, is cut off just when the radio gives
-// no passable route, and then stays put. An ambulance is only ever cut off then too, but may drive
-// on. Nobody else becomes cut off.
+// no passable route, and then stays put. No other commuter becomes cut off.
 spec fn is_marked_fairly(before: Driver, after: Driver, hour: F64, report: Report) -> Bool {
-  is_due_at_work = match before.role {
-    :commuter(from, until) => from <= hour < until
-    :ambulance(goal) => goal == :work
-  }
-
+  :commuter(from, until) = before.role else return is_held_fairly(before, after, report)
+  is_due_at_work = from <= hour < until
   to = if is_due_at_work { before.work } else { before.home }
   has_no_route = match before.state {
     :parked(:home) => is_due_at_work and not can_set_out(before.home, to, report)
@@ -345,8 +368,22 @@ spec fn is_marked_fairly(before: Driver, after: Driver, hour: F64, report: Repor
     else => return after.is_cut_off == before.is_cut_off
   }
 
-  if after.is_cut_off { return has_no_route and identical(after.state, before.state) }
-  not has_no_route or before.role is :ambulance(_)
+  after.is_cut_off == has_no_route and (not has_no_route or identical(after.state, before.state))
+}
+
+// An ambulance is only held by a closed street that's right in front of it, and then stays put. One
+// that's due to pull out is held just when its own street is closed.
+spec fn is_held_fairly(before: Driver, after: Driver, report: Report) -> Bool {
+  is_fair = match before.state {
+    :parked(site) => after.is_cut_off
+      == (before.role != :ambulance(site) and not report.is_open(before.address(site).street))
+    :driving(place) if place.is_at_end() => not after.is_cut_off or any id, street in plan.streets {
+      street.touches(place.junction_ahead()) and not report.is_open(id)
+    }
+    else => return after.is_cut_off == before.is_cut_off
+  }
+
+  is_fair and (not after.is_cut_off or identical(after.state, before.state))
 }
 
 spec fn has_route(from: JunctionId, to: Address, report: Report) -> Bool {

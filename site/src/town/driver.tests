@@ -17,7 +17,7 @@ fn scene_at(hour: F64, lying: Snow) -> Scene {
     today: 1,
     hour,
     report,
-    hopeful: report.with_nothing_closed(),
+    hopeful: report.with_nothing_closed(longest_detour),
     vehicles: [],
     luck: random.new(1),
   }
@@ -135,21 +135,34 @@ fn called_to(home: Address) -> Driver {
   }
 }
 
-test "an ambulance pulls in at any home, and then drives back to the hospital and stays" {
+fn route_of(ambulance: Driver, scene: Scene) -> List<Leg> {
+  var hopeful = copy scene.hopeful
+  ambulance.route(scene.report, edit hopeful)
+}
+
+test "an ambulance drives to any home and back by the routes that are shown, and then stays" {
+  clear = Snow()
   for home in places.homes {
-    var ambulance = called_to(home.address), scene = scene_at(2.0, Snow()), stops = List<Site>()
-    for _ in 0..1200 {
-      was_driving = ambulance.state is :driving(_)
-      scene.vehicles.clear()
-      ambulance.step(edit scene, Snow())
-      if was_driving and ambulance.state is :parked(site) { stops.push(site) }
+    var ambulance = called_to(home.address), scene = scene_at(2.0, Snow())
+    for site in [Site.home, :work] {
+      legs = route_of(ambulance, scene)
+      var driven = Set<StreetId>()
+      while ambulance.state != :parked(site) {
+        scene.vehicles.clear()
+        ambulance.step(edit scene, clear)
+        if ambulance.in_lane() is some(place) { driven.add(place.street) }
+      }
+
+      expect driven == Set.of(legs.map(leg => leg.from.street)) and driven.size == legs.size
+      (last, address) = (legs[legs.size - 1], ambulance.address(site))
+      expect (last.from.moved(last.paces).along() - address.along).abs() < 0.01
     }
 
-    expect stops == [:home, :work] and ambulance.is_idle()
+    expect ambulance.is_idle() and route_of(ambulance, scene).is_empty()
   }
 }
 
-test "an ambulance drives up to a closed street and waits in nobody's way, but goes around if it can" {
+test "an ambulance drives up to a closed street and waits in nobody's way, unless a detour is near" {
   var ambulance = called_to(commuter().work), lying = Snow()
   for bridge in [north_bridge, middle_bridge, south_bridge] { bury(edit lying, bridge, 1501) }
   expect not commute(edit ambulance, scene_at(7.0, lying), lying).has(north_bridge)
@@ -158,10 +171,24 @@ test "an ambulance drives up to a closed street and waits in nobody's way, but g
     and place.junction_ahead() == plan.streets[north_bridge].from
   expect ambulance.is_cut_off and ambulance.in_lane() is none
 
+  // The south bridge is over a thousand paces out of its way.
   for k in 0..snow.patches_per_street { lying.scrape(snow.first_patch(south_bridge) + k) }
+  expect commute(edit ambulance, scene_at(7.0, lying), lying).size == 0
+
+  for k in 0..snow.patches_per_street { lying.scrape(snow.first_patch(middle_bridge) + k) }
   used = commute(edit ambulance, scene_at(7.0, lying), lying)
-  expect used.has(south_bridge) and not used.has(north_bridge)
+  expect used.has(middle_bridge) and not used.has(north_bridge)
   expect ambulance.role == :ambulance(:work)
+}
+
+test "on clear roads, an ambulance goes around any one closed street" {
+  for closed in 0..plan.street_count {
+    ambulance = called_to(commuter().work)
+    is_needed = closed == ambulance.home.street or closed == ambulance.work.street
+    legs = route_of(ambulance, scene_at(7.0, snow_on(closed, 1501)))
+    expect legs.filter(leg => leg.is_closed).map(leg => leg.from.street)
+      == (if is_needed { [closed].list() } else { [] })
+  }
 }
 
 test "an ambulance doesn't pull out while its own street is closed" {

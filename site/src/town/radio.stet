@@ -27,8 +27,8 @@ pub fn Report.new(lying: Snow, calls: Calls) -> Report {
 
 // The town as it could be with a little plowing, where a closed street is only a costly one. Its
 // routes show which streets are holding people up.
-pub fn Report.with_nothing_closed(self) -> Report {
-  Report { costs: @costs.map(cost => some(cost else 700)) }
+pub fn Report.with_nothing_closed(self, closed_cost: Cost = 700) -> Report {
+  Report { costs: @costs.map(cost => some(cost else closed_cost)) }
 }
 
 // Drivers fear deep snow more than it slows them, so a cleared street is worth a long detour.

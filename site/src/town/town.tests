@@ -540,3 +540,24 @@ test "on clear streets, all three of a morning's calls are in time" {
   run_in(edit town, Snow(), 9.0)
   expect town.mornings.map(morning => morning.in_time) == [3]
 }
+
+// The totals of forty mornings. An attentive supervisor paints the routes' closed streets with
+// Once.
+fn forty_mornings(is_attentive: Bool) -> Morning {
+  var town = Town(1)
+  while town.mornings.size < 40 {
+    town.run(5)
+    for leg in town.traffic.routes() {
+      if is_attentive and leg.is_closed { town.paint(leg.from.street, :once) }
+    }
+  }
+
+  Morning { at_work: at_work(town).sum(), in_time: town.mornings.sum(morning => morning.in_time) }
+}
+
+test "over forty mornings, Once on the routes' closed streets gets ten more calls in time" {
+  set_time_limit(900s)
+  (alone, tended) = (forty_mornings(false), forty_mornings(true))
+  expect tended.in_time >= alone.in_time + 10
+  expect tended.at_work > alone.at_work - 10 * 40 and alone.at_work >= 160 * 40
+}

@@ -3,7 +3,7 @@
 import random { Rng }
 import ./day { Day, Tick }
 import ./dispatch { Call, Calls }
-import ./driver { Driver, Scene, is_at_blade, is_freed }
+import ./driver { Driver, Leg, Scene, is_at_blade, is_freed }
 import ./places { Address, Workplace }
 import ./plan { JunctionId, StreetId }
 import ./radio { Report }
@@ -80,7 +80,7 @@ pub fn Traffic.new(seed: Int) -> Traffic {
   }
 
   report = Report(Snow(), List.filled(plan.street_count, Call {}))
-  hopeful = report.with_nothing_closed()
+  hopeful = report.with_nothing_closed(driver.longest_detour)
   scene = Scene { seconds: 0, today: 1, hour: 0.0, report, hopeful, vehicles: [], luck }
   Traffic { drivers, trips: List.filled(plan.street_count, 0), scene }
 }
@@ -100,8 +100,8 @@ pub fn Traffic.step(edit self, seconds: Tick, now: Day, lying: Snow, obstacles: 
   @report_age += seconds
   if @report_age >= seconds_per_report {
     @scene.report = Report(lying, @calls())
-    @scene.hopeful = @scene.report.with_nothing_closed()
-    @trips = count_trips(@drivers, now.hour(), @scene.hopeful)
+    @scene.hopeful = @scene.report.with_nothing_closed(driver.longest_detour)
+    @trips = count_trips(@drivers, now.hour(), @scene.report.with_nothing_closed())
     @report_age = 0
   }
 
@@ -145,6 +145,13 @@ pub fn Traffic.calls(self) -> Calls {
     is_blocked: @drivers.any(each => each.is_stuck_on(street)),
     trips: @trips[street],
   })
+}
+
+// What's left of the routes of all the ambulances that are out.
+pub fn Traffic.routes(self) -> List<Leg> {
+  var legs = List<Leg>(), hopeful = copy @scene.hopeful
+  for each in @drivers { legs += each.route(@scene.report, edit hopeful) }
+  legs
 }
 
 // The number of a driver who's stuck just ahead of a vehicle, in either lane.
