@@ -33,6 +33,9 @@ main {
 .is-at_home, .is-waiting { --tone: #39446e; }
 .is-priority { --tone: #12e6a8; }
 .is-ordinary { --tone: #ff8a12; }
+.is-running { --tone: #7fd8ff; }
+.is-in_time { --tone: #12e6a8; }
+.is-late { --tone: #ff8fa0; }
 .is-road { --tone: #f2f6ff; }
 .is-bank { --tone: #9db4e6; }
 .is-hauled { --tone: #2f8fe8; }
@@ -60,6 +63,12 @@ aside .total { padding-top: 0.3rem; border-top: 1px dashed var(--rule); }
 aside li { display: grid; grid-template-columns: 3.4rem 1fr 2.2rem; align-items: center; margin: 0.25rem 0 0; }
 aside li > span { color: var(--faint); }
 aside li b { text-align: right; }
+#deadline { margin-top: 0.35rem; }
+#deadline b, #calls b { color: var(--tone); }
+#calls li { grid-template-columns: 1fr auto; margin-top: 0.4rem; }
+#calls li > span { color: inherit; }
+#calls small { grid-column: 1 / -1; color: var(--faint); }
+#calls .needs-plow { color: #ff7ad1; font-weight: 600; }
 #mornings small { grid-column: 2 / -1; color: var(--faint); }
 
 /* The map */
@@ -78,6 +87,9 @@ canvas.cursor-closed { cursor: grabbing; }
 .zoom { position: absolute; right: 0; bottom: 0; width: 9rem; }
 .label { position: absolute; translate: -50% -100%; padding: 0 0.45rem; border-radius: 1rem; background: #111830cc; font-size: 0.68rem; line-height: 1.35; white-space: nowrap; pointer-events: none; }
 .label b { color: #ffd166; }
+.caller { position: absolute; display: flex; translate: -50% -50%; padding: 0.15rem; border: 2px solid white; border-radius: 50%; background: #1463f3; box-shadow: 0 0 0 4px #1463f366; color: white; font-size: 0.85rem; pointer-events: none; }
+.caller svg { fill: white; }
+.caller small { position: absolute; left: calc(100% + 0.3rem); top: 50%; translate: 0 -50%; padding: 0 0.35rem; border-radius: 1rem; background: #111830e6; color: var(--tone); font-size: 0.68rem; line-height: 1.35; white-space: nowrap; }
 .crosshair { position: absolute; display: flex; translate: -50% -50%; border-radius: 50%; background: #11183099; color: white; font-size: 1.25rem; pointer-events: none; }
 dialog h2 { outline: none; }
 .toasts { --toasts-inset: 1rem 1rem auto auto; }
@@ -107,11 +119,12 @@ dialog h2 { outline: none; }
 @media (max-width: 720px) and (min-height: 451px) {
   main { grid-template: minmax(0, 1fr) 13.5rem / minmax(0, 1fr); }
   aside { order: 1; gap: 0.6rem; padding: 0.75rem 1rem; }
-  aside header { display: flex; justify-content: space-between; gap: 1rem; }
+  aside header { display: grid; grid-template-columns: 1fr auto; align-items: end; column-gap: 0.5rem; }
   aside h1 { font-size: 1.05rem; }
   aside section { padding-top: 0.7rem; }
-  .clock { flex: none; text-align: right; }
+  .clock { grid-area: 1 / 2 / 3; text-align: right; }
   .clock time { margin: 0; font-size: 1.3rem; }
+  #deadline { margin: 0; }
   .headline strong { font-size: 1.5rem; }
   #tally dl { grid-template-columns: 1fr 1fr; column-gap: 1.5rem; }
 }

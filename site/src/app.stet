@@ -50,6 +50,7 @@ view Page() {
         <p class="alert">"This page needs WebGPU."</p>
       } else {
         <Labels/>
+        <Callers/>
         if session.hand.is_crosshair and session.hand.at is some(at) { <Crosshair at={at}/> }
       }
       if session.has_gpu == true and not session.has_touched {
@@ -92,6 +93,20 @@ view Labels() {
     </Label>
   }
   <Label at={places.dump - vec2(0, 30)}>"Snow dump"</Label>
+}
+
+view Callers() {
+  for row in session.summary.calls key row.call.minute {
+    if not row.call.is_unanswered() { continue }
+    (x, y) = session.lens.on_canvas(places.homes[row.call.home].at)
+    <span
+      class="caller is-{row.outlook().name}"
+      style.left="{x.round()}px"
+      style.top="{y.round()}px"
+    >
+      <Icon name={icons.cross}/><small>{row.time()}</small>
+    </span>
+  }
 }
 
 view Crosshair(at: Vec2) {

@@ -238,7 +238,10 @@ test "by nine it's light, the dump has a heap, and the morning's count is announ
 
   arrived = tab.texts(css("#mornings b"))[0].to_int() else panic("it isn't a number")
   expect 120 < arrived < 200
-  expect tab.has_text(css(".toast"), "Nine o'clock: {arrived} of 200 made it to work.")
+  expect tab.has_text(
+    css(".toast", showing: "Nine"),
+    "Nine o'clock: {arrived} of 200 made it to work.",
+  )
   labels = tab.texts(css(".label b")).filter_map(label => label.cut('/').0.to_int())
   expect labels.size == 5 and tab.texts(css(".headline strong")) == ["{labels.sum()}"]
 

@@ -35,6 +35,14 @@ pub fn draw(tab: BrowserTab) {
   tab.set_gpu_drawing(false)
 }
 
+// Leaves the town paused at 5:40.
+pub fn play_to_first_call(tab: BrowserTab) {
+  tab.click("Play")
+  wait(4300ms)
+  tab.click("Pause")
+  wait(300ms)
+}
+
 // Where a point of the ground is on the canvas, before any zooming.
 pub fn on_canvas(tab: BrowserTab, ground: Vec2) -> (F64, F64) {
   box = tab.bounding_box(canvas())

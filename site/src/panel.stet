@@ -1,5 +1,5 @@
 // The supervisor's desk: the clock, the tally, the plows and the ledger of snow.
-import ./summary { Duty, Summary }
+import ./summary { Duty, Listing, Summary }
 import ./town/callouts
 import ./town/town { Morning }
 
@@ -11,12 +11,41 @@ pub view Panel(summary: Summary) {
     <header>
       <h1>"Plows Before Breakfast"</h1>
       <p class="clock"><time>{summary.clock}</time><small>{summary.caption}</small></p>
+      <Deadline row={summary.most_urgent()}/>
     </header>
     <Tally summary={summary}/>
+    <Calls rows={summary.calls}/>
     <Fleet duties={summary.duties}/>
     <Mornings mornings={summary.mornings} people={summary.people}/>
     <Ledger summary={summary}/>
   </aside>
+}
+
+// This is in the header so that a phone shows it without scrolling.
+view Deadline(row: Listing?) {
+  if row is some(urgent) {
+    <p id="deadline" class="is-{urgent.outlook().name}">
+      "{urgent.time()} call: " <b>{urgent.standing()}</b>
+    </p>
+  } else {
+    <p id="deadline" class="muted">"No call is waiting."</p>
+  }
+}
+
+view Calls(rows: [Listing]) {
+  <section id="calls">
+    <h2>"Ambulance calls"</h2>
+    if rows.is_empty() { <p class="muted">"The first call is at 5:40 am."</p> }
+    <ol>
+      for row in rows key row.call.minute {
+        <li class="is-{row.outlook().name}">
+          <span>{row.time()}</span>
+          <b>{row.standing()}</b>
+          <small class.needs-plow={row.ambulance is some(:held | :stuck)}>{row.detail()}</small>
+        </li>
+      }
+    </ol>
+  </section>
 }
 
 view Tally(summary: Summary) {

@@ -1,6 +1,7 @@
 import test_tabs { BrowserTab, css, open_tab, wait }
 import ./looking
 import ./session
+import ./town/places
 import ./town/tally { Status }
 
 with test_tabs
@@ -83,13 +84,22 @@ test "for six mornings, the desk lists each count that was announced, and its ta
   tab.click("Fast forward")
   tab.click("Play")
 
-  var counts = List<Size>(), sleepers = 0
+  var counts = List<Size>(), in_time = List<Int>(), sleepers = 0
   for _ in 0..6 {
     wait(20s)
-    while tab.count(css(".toast")) == 0 { wait(2s) }
-    words = tab.texts(css(".toast"))[0].split(' ').list()
-    counts.push(words.filter_map(word => word.to_int())[0])
+    verdict = css(".toast", showing: "Nine o'clock")
+    while tab.count(verdict) == 0 { wait(2s) }
+    figures = tab.texts(verdict)[0].split(' ').list().filter_map(word => word.to_int())
+    counts.push(figures[0])
     expect_mornings(tab, counts)
+
+    // The message and the rows agree with the calls that the desk lists.
+    in_time.push(
+      tab.texts(css("#calls .is-in_time > span")).count(time => not time.starts_with("Day"))
+    )
+    expect figures[figures.size - 2..] == [in_time[in_time.size - 1], 3]
+    expect tab.texts(css("#mornings small"))
+      == in_time[max(in_time.size - 5, 0)..].map(count => "{count} of 3 calls in time")
 
     tally = numbers(tab, ".headline strong, #tally dd")
     expect tally.sum() == 200 and numbers(tab, ".label b").sum() == tally[0]
@@ -98,5 +108,35 @@ test "for six mornings, the desk lists each count that was announced, and its ta
   }
 
   // If the counts were all alike, a list that repeated one would pass.
-  expect Set.of(counts).size >= 4 and sleepers > 0
+  expect Set.of(counts).size >= 4 and Set.of(in_time).size >= 2 and sleepers > 0
+}
+
+test "at 5:40 a call is announced, marked and listed, and any phone shows its deadline" {
+  set_time_limit(480s)
+  tab = looking.open_undrawn()
+  expect tab.is_visible("No call is waiting.") and tab.is_visible("The first call is at 5:40 am.")
+  expect tab.count(css(".caller, .toast, #calls li")) == 0
+  looking.play_to_first_call(tab)
+  expect tab.texts(css("time")) == ["5:40 am"]
+  expect tab.has_text(
+    css(".toast"),
+    "Ambulance call at 5:40 am. It has to be answered before 6:55 am.",
+  )
+  expect tab.texts(css("#calls li > *")) == ["5:40 am", "75 min left", "Ambulance driving"]
+  expect numbers(tab, ".headline strong, #tally dd").sum() == 200
+
+  var town = session.opening_town()
+  town.run(5)
+  (x, y) = looking.on_canvas(tab, places.homes[town.log.calls[0].home].at)
+  (marker, map) = (tab.bounding_box(css(".caller")), tab.bounding_box(looking.canvas()))
+  expect (marker.x + marker.width / 2.0 - map.x - x).abs() < 1.0
+  expect (marker.y + marker.height / 2.0 - map.y - y).abs() < 1.0
+
+  for (width, height) in [(390, 800), (320, 568), (844, 390), (568, 320)] {
+    tab.resize(width, height)
+    (line, desk) = (tab.bounding_box(css("#deadline")), tab.bounding_box(css("aside")))
+    expect tab.texts(css("#deadline")) == ["5:40 am call: 75 min left"]
+    expect desk.y <= line.y and line.y + line.height <= F64(height)
+    expect not tab.overflows_horizontally(css("aside"))
+  }
 }

@@ -153,7 +153,12 @@ task keep_count {
   loop {
     await sleep(250ms)
     mornings_before = @summary.mornings.size
+    last_call = @summary.calls.last()?.call.minute else 0
     @summary = Summary(@town)
+    for row in @summary.calls {
+      if row.call.minute > last_call { toasts.show(row.announcement(), kind: :warning) }
+    }
+
     if @summary.mornings.size > mornings_before { toasts.show(@summary.verdict(), duration: 10s) }
   }
 }

@@ -1,8 +1,8 @@
 // The figures that the page shows, as they stood at one moment.
-import ./town/callouts
-import ./town/day
+import ./town/callouts { Callout }
+import ./town/day { Day }
 import ./town/dispatch { Board }
-import ./town/driver
+import ./town/driver { Driver }
 import ./town/places { Workplace }
 import ./town/plows { Plow }
 import ./town/tally { Status }
@@ -16,6 +16,17 @@ pub table Store | label: Str {
 
 pub type Duty = priority | ordinary | digging | waiting
 
+// How the ambulance for an unanswered call is getting on.
+pub table Ambulance | label: Str {
+  driving           | "Ambulance driving"
+  held              | "Ambulance held by a closed street"
+  stuck             | "Ambulance stuck"
+  not_free          | "No ambulance is free yet"
+}
+
+// A call as the desk lists it. It only has `minutes_left` while it could still be answered in time.
+pub data Listing { call: Callout, is_today: Bool, minutes_left: Int?, ambulance: Ambulance? }
+
 pub data Summary {
   clock: Text,
   caption: Text,
@@ -23,6 +34,7 @@ pub data Summary {
   by_status: List<(Status, Size)>,
   by_workplace: List<(Workplace, Size)>,
   duties: List<Duty>,
+  calls: List<Listing>,
   mornings: List<Morning>,
   snow: List<(Store, Int)>,
   fallen: Int,
@@ -54,6 +66,10 @@ pub fn Summary.new(town: Town) -> Summary {
     row.1 == tally.arrivals(everyone, row.0, town.day.number())
   }
 
+  // The desk lists today's calls and any older ones that are unanswered, oldest first.
+  claim result.calls.map(row => row.call)
+    == town.log.calls.filter(call => call.day() == town.day.number() or call.is_unanswered())
+
   (drivers, today) = (town.traffic.drivers, town.day.number())
   proof tally.adds_up(drivers, today)
   Summary {
@@ -65,6 +81,9 @@ pub fn Summary.new(town: Town) -> Summary {
       workplace => (workplace, tally.arrivals(drivers, workplace, today))
     ),
     duties: town.plows.map(plow => duty_of(plow, town.board)),
+    calls: town.log.calls
+      .filter(call => call.day() == today or call.is_unanswered())
+      .map(call => Listing(call, town.day, drivers)),
     mornings: town.mornings,
     snow: [
       (:road, town.snow.road.sum()),
@@ -84,6 +103,60 @@ fn duty_of(plow: Plow, board: Board) -> Duty {
     none if plow.place.is_at_end() => :waiting
     else => :ordinary
   }
+}
+
+fn Listing.new(call: Callout, now: Day, drivers: [Driver]) -> Listing {
+  left = call.deadline() - now.minute()
+  Listing {
+    call,
+    is_today: call.day() == now.number(),
+    minutes_left: if call.is_unanswered() and left > 0 { left } else { none },
+    ambulance: match call.progress {
+      :waiting => :not_free
+      :taken(number) if drivers[number].state is :stuck(_) => :stuck
+      :taken(number) => if drivers[number].is_cut_off { :held } else { :driving }
+      :answered(_) | :next_town => none
+    },
+  }
+}
+
+pub fn Listing.time(self) -> Text {
+  (if @is_today { "" } else { "Day {@call.day()}, " }) + day.label_of(@call.minute)
+}
+
+pub type Outlook = running | in_time | late
+
+pub fn Listing.outlook(self) -> Outlook {
+  if @minutes_left is not none { :running } else if @call.is_in_time() { :in_time } else { :late }
+}
+
+pub fn Listing.standing(self) -> Text {
+  if @minutes_left is some(left) { return "{left} min left" }
+  if @call.is_in_time() { "In time" } else { "Late" }
+}
+
+pub fn Listing.detail(self) -> Text {
+  if @ambulance is some(ambulance) { return ambulance.label }
+  if @call.progress is :answered(minute) {
+    "Answered at {day.label_of(minute)}"
+  } else {
+    "Went to the next town"
+  }
+}
+
+// What the supervisor is told as the call comes.
+pub fn Listing.announcement(self) -> Text {
+  if @call.progress == :next_town {
+    return "The {@time()} call went to the next town, since three are unanswered. It counts as late."
+  }
+
+  "Ambulance call at {@time()}. It has to be answered before {day.label_of(@call.deadline())}."
+}
+
+// The call whose deadline comes next, or else the oldest that's late and still waiting.
+pub fn Summary.most_urgent(self) -> Listing? {
+  @calls.first_where(row => row.minutes_left is not none)
+    else try @calls.first_where(row => row.call.is_unanswered())
 }
 
 fn part_of_day(hour: F64) -> Str {

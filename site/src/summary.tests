@@ -1,13 +1,15 @@
 import ./picture/pins
 import ./picture/poses { Poses }
 import ./session
+import ./town/callouts { at }
 import ./town/dispatch { Call }
 import ./town/driver { Driver, commuter, snow_on }
+import ./town/places
 import ./town/plan
 import ./town/plows { Dig }
 import ./town/road { Place }
 import ./town/snow { Snow }
-import ./town/town { at_work, run_in, town_of_one }
+import ./town/town { at_work, run_in, town_of_one, with_hospital_cut_off, with_stuck_ambulance }
 
 test "a plow's chip says what it's doing" {
   var board = Board(), calls = List.filled(plan.street_count, Call {})
@@ -111,4 +113,76 @@ test "with the west bank painted, each count is of the cars that pulled in since
     expect desk.by_status.sum(row => row.1) == 200
     expect desk.by_status.has((:cut_off, violet_pins(town)))
   }
+}
+
+fn words_of(row: Listing) -> Text { "{row.time()} | {row.standing()} | {row.detail()}" }
+
+fn calls_listed(town: Town) -> List<Text> { Summary(town).calls.map(row => words_of(row)) }
+
+test "a call is listed with its minutes left, and then with its result" {
+  (progress, now, words): (callouts.Progress, Int, Text) = each(
+    (:waiting, at(6, 40), "75 min left | No ambulance is free yet"),
+    (:taken(0), at(7, 54), "1 min left | Ambulance driving"),
+    (:taken(0), at(7, 55), "Late | Ambulance driving"),
+    (:answered(at(7, 54)), at(8, 30), "In time | Answered at 7:54 am"),
+    (:answered(at(8, 10)), at(8, 30), "Late | Answered at 8:10 am"),
+    (:next_town, at(6, 40), "Late | Went to the next town"),
+  )
+
+  call = Callout { minute: at(6, 40), home: 0, progress }
+  row = Listing(call, Day { hours: (F64(now) + 0.5) / 60.0 }, [commuter()])
+  expect words_of(row) == "6:40 am | {words}"
+}
+
+test "an ambulance waits at the end of its caller's closed street, and drives on once it's cleared" {
+  set_time_limit(120s)
+  var town = Town(1)
+  run_in(edit town, Snow(), 5.67)
+  street = places.homes[town.log.calls[0].home].address.street
+  run_in(edit town, snow_on(street, 1600), 6.6)
+  ambulance = town.traffic.drivers[200]
+  expect ambulance.state is :driving(place)
+    and place.is_at_end()
+    and plan.streets[street].touches(place.junction_ahead())
+  expect ambulance.in_lane() is none
+  expect violet_pins(town) == town.traffic.drivers[..200].count(each => each.is_cut_off)
+  expect town.traffic.routes().map(leg => (leg.from.street, leg.is_closed)) == [(street, true)]
+  expect calls_listed(town) == ["5:40 am | 19 min left | Ambulance held by a closed street"]
+
+  run_in(edit town, Snow(), 6.8)
+  expect Summary(town).calls[0].standing() == "In time"
+  expect Summary(town).most_urgent()?.time() == "6:40 am"
+}
+
+test "a stuck ambulance has a red pin and is on the desk, but isn't in the tally" {
+  town = with_stuck_ambulance(Place { street: 20, is_forward: true, traveled: 50 })
+  expect pins.all(town, Poses(town)).map(pin => pin.is_stuck) == [true]
+  expect calls_listed(town) == ["5:40 am | 75 min left | Ambulance stuck"]
+  expect Summary(town).by_status.all(row => row.1 == 0)
+}
+
+test "yesterday's calls are listed until they're answered" {
+  set_time_limit(120s)
+  var town = with_hospital_cut_off()
+  passed_on = ["5:40", "6:40", "7:40"].map(time => "{time} am | Late | Went to the next town")
+  overnight: List<Text> = [
+    "Day 1, 5:40 am | Late | Ambulance held by a closed street",
+    "Day 1, 6:40 am | Late | Ambulance held by a closed street",
+    "Day 1, 7:40 am | Late | No ambulance is free yet",
+  ]
+  expect calls_listed(town) == overnight + passed_on
+  desk = Summary(town)
+  expect desk.most_urgent()?.time() == "Day 1, 5:40 am"
+  expect desk.calls[3].announcement().starts_with("The 5:40 am call went to the next town")
+  expect desk.verdict().ends_with(" 0 of 3 calls were in time.")
+
+  run_in(edit town, Snow(), 23.9 + 24.0)
+  expect calls_listed(town) == passed_on and Summary(town).most_urgent() is none
+}
+
+test "a deadline that can still be met is more urgent than one that has passed" {
+  var town = Town(1)
+  run_in(edit town, snow_on(places.ambulance_bay(0).street, 1600), 7.7)
+  expect Summary(town).calls.map(row => row.standing()) == ["Late", "13 min left", "73 min left"]
+  expect Summary(town).most_urgent()?.time() == "6:40 am"
 }

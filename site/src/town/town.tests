@@ -1,7 +1,7 @@
 import random
 import shading { vec2 }
 import ./dispatch { street_east_of }
-import ./driver { snow_on }
+import ./driver { Leg, snow_on }
 import ./places
 import ./plows { Dig }
 import ./road { Place }
@@ -382,6 +382,14 @@ test "plows or trucks that leave any junction together keep their distance" {
   }
 }
 
+// The town's ambulance has bogged down here, on its way to the first call.
+pub fn with_stuck_ambulance(place: Place) -> Town {
+  var town = Town { ..Town(1), day: Day { hours: 5.66 }, traffic: traffic.with_only_ambulances() }
+  run_in(edit town, Snow(), 5.67)
+  traffic.strand(edit town.traffic, 0, place)
+  town
+}
+
 pub fn town_of_one(lone: driver.Driver) -> Town {
   Town { ..Town(1), traffic: traffic.with_only(lone) }
 }
@@ -560,4 +568,28 @@ test "over forty mornings, Once on the routes' closed streets gets ten more call
   (alone, tended) = (forty_mornings(false), forty_mornings(true))
   expect tended.in_time >= alone.in_time + 10
   expect tended.at_work > alone.at_work - 10 * 40 and alone.at_work >= 160 * 40
+}
+
+test "a stuck ambulance waits behind the paint, and keeps its place and its call until it's dug out" {
+  (drift, painted) =
+    (Place { street: street_east_of(3, 2), is_forward: true, traveled: 50 }, street_east_of(9, 6))
+  var town = with_stuck_ambulance(drift)
+  town.plows[0].place = arriving((2, 2), (3, 2))
+  (town.board, town.snow) = (Board(), snow_on(painted, 600))
+  town.paint(painted, :once)
+  town.step(longest_step)
+  expect town.board.jobs[0] == painted
+
+  var steps_dug = 0
+  while town.traffic.drivers[0].state == :stuck(drift) {
+    town.step(longest_step)
+    expect town.log.calls[0].progress == :taken(0)
+    if town.plows.any(plow => plow.dig is not none) {
+      steps_dug += 1
+      expect town.traffic.routes()[0] is Leg { is_closed: true, .. }
+    }
+  }
+
+  // In the last step, the dig is over.
+  expect 35 <= steps_dug + 1 <= 36
 }

@@ -19,6 +19,10 @@ pub fn send_back(edit cars: Traffic, ambulance: Size, state: driver.State) {
   (cars.drivers[ambulance].role, cars.drivers[ambulance].state) = (:ambulance(:work), state)
 }
 
+pub fn with_only_ambulances() -> Traffic {
+  Traffic { ..Traffic(1), drivers: Traffic(1).drivers[200..] }
+}
+
 pub fn with_only(lone: Driver) -> Traffic { Traffic { ..Traffic(1), drivers: [lone] } }
 
 test "on clear streets everyone reaches work, even if they all leave at once" {
