@@ -22,8 +22,9 @@ const patience: F32 = 4
 // One who has waited this long to get into a full street takes another.
 const patience_at_junction: F32 = 10
 
-// An ambulance would drive this many paces of clear road sooner than wait at a closed street.
-pub const longest_detour = 1000
+// To an ambulance, a closed street is as bad as this many paces of clear road. So it will go around
+// a clear block, but waits for a plow sooner than take a long or a deep detour.
+pub const closed_street_cost = 400
 
 pub type Site = home | work
 pub type State = parked(Site) | driving(Place) | stuck(Place)

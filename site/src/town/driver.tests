@@ -17,7 +17,7 @@ fn scene_at(hour: F64, lying: Snow) -> Scene {
     today: 1,
     hour,
     report,
-    hopeful: report.with_nothing_closed(longest_detour),
+    hopeful: report.with_nothing_closed(closed_street_cost),
     vehicles: [],
     luck: random.new(1),
   }
@@ -162,7 +162,7 @@ test "an ambulance drives to any home and back by the routes that are shown, and
   }
 }
 
-test "an ambulance drives up to a closed street and waits in nobody's way, unless a detour is near" {
+test "an ambulance drives up to a closed bridge, and waits in nobody's way until it opens" {
   var ambulance = called_to(commuter().work), lying = Snow()
   for bridge in [north_bridge, middle_bridge, south_bridge] { bury(edit lying, bridge, 1501) }
   expect not commute(edit ambulance, scene_at(7.0, lying), lying).has(north_bridge)
@@ -171,20 +171,18 @@ test "an ambulance drives up to a closed street and waits in nobody's way, unles
     and place.junction_ahead() == plan.streets[north_bridge].from
   expect ambulance.is_cut_off and ambulance.in_lane() is none
 
-  // The south bridge is over a thousand paces out of its way.
+  // The south bridge is too far out of its way.
   for k in 0..snow.patches_per_street { lying.scrape(snow.first_patch(south_bridge) + k) }
   expect commute(edit ambulance, scene_at(7.0, lying), lying).size == 0
 
-  for k in 0..snow.patches_per_street { lying.scrape(snow.first_patch(middle_bridge) + k) }
-  used = commute(edit ambulance, scene_at(7.0, lying), lying)
-  expect used.has(middle_bridge) and not used.has(north_bridge)
+  expect commute(edit ambulance, scene_at(7.0, Snow()), Snow()).has(north_bridge)
   expect ambulance.role == :ambulance(:work)
 }
 
-test "on clear roads, an ambulance goes around any one closed street" {
+test "on clear roads, an ambulance for the school goes around any one closed street but its own two" {
+  ambulance = called_to(commuter().work)
   for closed in 0..plan.street_count {
-    ambulance = called_to(commuter().work)
-    is_needed = closed == ambulance.home.street or closed == ambulance.work.street
+    is_needed = [ambulance.home.street, ambulance.work.street].has(closed)
     legs = route_of(ambulance, scene_at(7.0, snow_on(closed, 1501)))
     expect legs.filter(leg => leg.is_closed).map(leg => leg.from.street)
       == (if is_needed { [closed].list() } else { [] })

@@ -72,10 +72,11 @@ pub fn Workplace.lot(self) -> Vec2 { middle_of(@letter, east: 1) - vec2(6, 0) }
 
 pub const ambulance_count = 2
 
-// The ambulances park side by side at the east end of the hospital, and share its lot's street.
+// The ambulances park one behind the other, between the hospital and its lot, and use the lot's
+// street.
 pub fn ambulance_bay(number: Int) -> Address {
-  spot = Workplace.hospital.lot() + vec2(F32(number) * 12 + 20, 34)
-  Address { ..Workplace.hospital.stall(0), spot }
+  lot = Workplace.hospital.lot()
+  address_of(lot + vec2(-51, 10 - F32(number) * 26), lot + vec2(-44, plan.block_size.y / 2))
 }
 
 pub const stall_size = vec2(8.4, 18)

@@ -80,7 +80,7 @@ pub fn Traffic.new(seed: Int) -> Traffic {
   }
 
   report = Report(Snow(), List.filled(plan.street_count, Call {}))
-  hopeful = report.with_nothing_closed(driver.longest_detour)
+  hopeful = report.with_nothing_closed(driver.closed_street_cost)
   scene = Scene { seconds: 0, today: 1, hour: 0.0, report, hopeful, vehicles: [], luck }
   Traffic { drivers, trips: List.filled(plan.street_count, 0), scene }
 }
@@ -100,7 +100,7 @@ pub fn Traffic.step(edit self, seconds: Tick, now: Day, lying: Snow, obstacles: 
   @report_age += seconds
   if @report_age >= seconds_per_report {
     @scene.report = Report(lying, @calls())
-    @scene.hopeful = @scene.report.with_nothing_closed(driver.longest_detour)
+    @scene.hopeful = @scene.report.with_nothing_closed(driver.closed_street_cost)
     @trips = count_trips(@drivers, now.hour(), @scene.report.with_nothing_closed())
     @report_age = 0
   }
