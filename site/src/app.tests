@@ -10,6 +10,7 @@ import ./town/places { Workplace }
 import ./town/plan
 import ./town/snow
 import ./town/tally
+import ./town/town { Town }
 
 with test_tabs
 
@@ -186,6 +187,91 @@ test "once another street is painted, Undo is no longer on offer" {
   expect tab.is_disabled("Undo")
   tab.press("z")
   expect top_streets(tab) == [false, false, false, true]
+}
+
+fn is_blue(color: TestColor) -> Bool { color.b > 230 and color.r < 90 }
+
+fn is_pink(color: TestColor) -> Bool { color.r > 230 and color.g < 100 and color.b > 130 }
+
+// Whether the middle of a street has this color, between any stripes, cars and flakes.
+fn shows(tab: BrowserTab, id: plan.StreetId, is_color: fn(TestColor) -> Bool) -> Bool {
+  street = plan.streets[id]
+  for k in 0..4 {
+    if is_color(color_of(tab, street.point_at(street.length / 2 + F32(k) * 5))) { return true }
+  }
+
+  false
+}
+
+// Moves the town on as the page does, at ten frames a second.
+fn play(edit town: Town, edit poses: Poses, frames: Size) {
+  for _ in 0..frames {
+    town.run(0.1)
+    poses.follow(town, 0.1)
+  }
+}
+
+// The colors across one side of the first ambulance's ring.
+fn ring_colors(tab: BrowserTab, poses: Poses, side: F32) -> List<TestColor> {
+  List.filled_by(
+    5,
+    k => color_of(tab, poses.cars[200].to_ground(vec2(0, side * (15 + F32(k) * 2)))),
+  )
+}
+
+test "both ambulances start at the hospital, and at 5:40 one flashes and has a route" {
+  set_time_limit(480s)
+  tab = open_town()
+  var town = session.opening_town()
+  var poses = Poses(town)
+  for bay in poses.cars[200..] {
+    expect (bay.at - Workplace.hospital.site()).length() < 65
+    cross = color_of(tab, bay.to_ground(vec2(-4.4, 0)))
+    expect Int(cross.r) > Int(cross.b) + 40
+      and brightness(color_of(tab, bay.to_ground(vec2(2, 0)))) > 120
+  }
+
+  play(edit town, edit poses, 43)
+  route = town.traffic.routes()[1..].map(leg => leg.from.street)
+  in_view =
+    route[..route.size - 1].filter(id => not is_in_storm(town, plan.streets[id].point_at(60)))
+  expect in_view.size >= 3 and not in_view.any(id => shows(tab, id, is_blue))
+  looking.play_to_first_call(tab)
+  looking.draw(tab)
+  expect in_view.all(id => shows(tab, id, is_blue))
+
+  // Half a second later, the ring's two sides have traded colors.
+  for red_side in [F32(-1), 1] {
+    (red, blue) = (ring_colors(tab, poses, red_side), ring_colors(tab, poses, -red_side))
+    expect red.any(is_red) and blue.any(is_blue) and not blue.any(is_red)
+    tab.click("Play")
+    wait(500ms)
+    tab.click("Pause")
+    looking.draw(tab)
+    play(edit town, edit poses, 5)
+  }
+}
+
+test "a closed street that holds an ambulance stands out, with or without paint" {
+  set_time_limit(480s)
+  tab = looking.open_undrawn()
+  tab.click("Play")
+  expect becomes_true(120s, () => tab.is_visible("Ambulance held by a closed street"))
+  tab.click("Pause")
+  looking.draw(tab)
+  closed = List.filled_by(plan.street_count, id => id).first_where(id => shows(tab, id, is_pink))
+    else panic("no street stands out")
+
+  (street, middle) =
+    (plan.streets[closed], plan.streets[closed].point_at(plan.streets[closed].length / 2))
+  tab.press("o")
+  looking.tap(tab, middle)
+  looking.point_to(tab, Vec2.zero())
+  looking.draw(tab)
+  expect shows(tab, closed, is_pink)
+  expect [F32(-10.1), 10.1].any(
+    side => is_lime(color_of(tab, middle + street.direction().perpendicular() * side))
+  )
 }
 
 test "zooming in enlarges the town hall's clock" {

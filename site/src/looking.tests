@@ -81,6 +81,13 @@ pub fn drag(tab: BrowserTab, from: Vec2, to: Vec2) {
   tab.pointer_up()
 }
 
+pub fn tap(tab: BrowserTab, ground: Vec2) {
+  point_to(tab, ground)
+  tab.pointer_down()
+  wait(200ms)
+  tab.pointer_up()
+}
+
 pub fn point_to(tab: BrowserTab, ground: Vec2) {
   (x, y) = on_canvas(tab, ground)
   tab.point_at(canvas(), x, y)

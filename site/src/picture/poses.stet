@@ -49,6 +49,11 @@ fn Pose.approach(edit self, goal: Pose, seconds: F32) {
 
 fn car_pose(number: Int, each: Driver, blades: [Place]) -> Pose {
   match each.state {
+    // The caller's own car may be in the driveway.
+    :parked(:home) if each.is_ambulance() => {
+      car = parked_at(each.home)
+      Pose { ..car, at: car.to_ground(vec2(16, 0)) }
+    }
     :parked(site) => parked_at(each.address(site))
     :stuck(place) => {
       skid = shading.direction(if number % 2 == 0 { 0.5 } else { -0.45 })

@@ -4,6 +4,7 @@ import gpu
 import graphics { Frame, RenderPass, Texture }
 import shading { Camera2d, Quad, black, rgba, transparent }
 import /site/src/hand { Hand }
+import /site/src/town/driver { Leg }
 import /site/src/town/places
 import /site/src/town/town { Town }
 import ./architecture
@@ -31,7 +32,7 @@ pub type Scene {
 }
 
 // What's worked out afresh for each frame.
-data Cast { sky: Sky, skyline: List<Building>, fleet: List<Vehicle> }
+data Cast { sky: Sky, skyline: List<Building>, fleet: List<Vehicle>, routes: List<Leg> }
 
 pub fn Scene.new(town: Town) -> Scene {
   paved = yards.all()
@@ -55,6 +56,7 @@ pub fn Scene.draw(self, canvas: HTMLCanvasElement, town: Town, hand: Hand, view:
     sky: Sky(F32(town.day.hour()), F32(@time), view, view.size.y / F32(frame.height)),
     skyline: architecture.skyline(town.traffic.drivers, town.day.hour()),
     fleet: vehicles.all(town, @poses),
+    routes: town.traffic.routes(),
   }
 
   marks = frame.render_to_texture(frame.width, frame.height, transparent, (edit pass) => {
@@ -77,6 +79,7 @@ pub fn Scene.draw(self, canvas: HTMLCanvasElement, town: Town, hand: Hand, view:
   frame.render_to_screen(black, (edit pass) => {
     pass.camera = view
     pass.fill(pixel => ground.color_at(pixel.position_2d(), marks, light))
+    signs.mark_routes(edit pass, cast.routes, cast.sky)
     signs.mark_streets(edit pass, town.board, hand.street(town), cast.sky)
 
     // Bare asphalt reflects almost nothing, so the beams also show in the air above it.
@@ -86,6 +89,7 @@ pub fn Scene.draw(self, canvas: HTMLCanvasElement, town: Town, hand: Hand, view:
     lamps.shine(edit pass, lamps.bulbs(cast.sky))
     if hand.cloud(town) is some(id) { signs.ring(edit pass, town.weather.clouds[id], cast.sky) }
     @storm.draw(edit pass, town.weather.clouds, light)
+    vehicles.draw_halos(edit pass, cast.fleet, cast.sky)
     pins.draw(edit pass, pins.all(town, @poses), cast.sky)
   })
 }

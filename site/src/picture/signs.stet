@@ -1,16 +1,20 @@
-// The supervisor's own marks on the town: priority streets, the plows' claims, and what the pointer
-// is over.
+// The supervisor's own marks on the town: priority streets, the plows' claims, the ambulances'
+// routes, and what the pointer is over.
 import gpu
 import graphics { RenderPass }
-import shading { Quad, Rgba, Vec2, fract, rgb, sin, smoothstep, srgb, transparent, vec2 }
+import shading { Quad, Rgba, Vec2, fract, rgb, sin, smoothstep, srgb, transparent, vec2, white }
 import /site/src/town/dispatch { Board, Coat }
+import /site/src/town/driver { Leg }
 import /site/src/town/plan { Street, StreetId }
+import /site/src/town/road { Place }
 import /site/src/town/weather { Cloud }
 import ./light { Sky }
 import ./streets { half_width }
 
 pub const priority_green = srgb(0x12e6a8)
 const once_lime = srgb(0xc4f01e)
+const route_blue = srgb(0x2a7dff)
+const closed_pink = srgb(0xff1fa8)
 
 data Marking { street: Street, coat: Coat, is_claimed: Bool, is_pointed_at: Bool }
 
@@ -61,6 +65,40 @@ fn Marking.color_at(self, at: Vec2, sky: Sky) -> Rgba {
   }
 
   color
+}
+
+data Stretch { start: Vec2, heading: Vec2, paces: F32, is_closed: Bool }
+
+// All of a closed street is marked, however little of it the route uses.
+fn Stretch.new(leg: Leg) -> Stretch {
+  from = if leg.is_closed { Place { ..leg.from, traveled: 0 } } else { leg.from }
+  paces = if leg.is_closed { from.length() } else { leg.paces }
+  Stretch { start: from.point(), heading: from.heading(), paces, is_closed: leg.is_closed }
+}
+
+pub fn mark_routes(edit pass: RenderPass, legs: [Leg], sky: Sky) {
+  stretches = legs.map(leg => Stretch(leg)).sorted_by(each => each.is_closed)
+  pass.draw_quads(
+    gpu.Buffer.of(stretches),
+    :alpha,
+    each => Quad.stroke(each.start - each.heading, each.start + each.heading * each.paces, 12),
+    (pixel, each) => each.color_at(pixel.position_2d(), sky),
+  )
+}
+
+// A route is a blue line with white arrowheads. Where it's closed, it's a wide, striped barrier.
+fn Stretch.color_at(self, at: Vec2, sky: Sky) -> Rgba {
+  offset = at - @start
+  (along, across) = (offset.dot(@heading), offset.cross(@heading))
+  distance = (offset - @heading * along.clamp(0, @paces)).length()
+  if @is_closed {
+    stripe = sky.cover((fract((at.dot(@heading) + across) / 12) - 0.5).abs() * 12 - 1.8)
+    return closed_pink.mix(white, stripe).with_alpha(sky.cover(distance - 6.5))
+  }
+
+  arrow =
+    sky.cover((fract((at.dot(@heading) + across.abs()) / 22 - sky.time) - 0.5).abs() * 22 - 1.2)
+  route_blue.mix(white, arrow).with_alpha(sky.cover(distance - max(3, sky.pixel * 1.2)))
 }
 
 // A dashed ring shows how far a cloud's snow reaches.

@@ -16,6 +16,8 @@ pub fn all() -> List<Yard> {
     yards.push(driveway(workplace.stall(35), 7, 0.3))
   }
 
+  last_bay = places.ambulance_bay(places.ambulance_count - 1)
+  yards.push(driveway(Address { ..last_bay, spot: last_bay.spot - vec2(0, 14) }, 7, 0.6))
   yards.push(Yard { middle: places.garage + vec2(0, 30), half_size: vec2(33, 20), bareness: 0.3 })
   yards.push(driveway(Address { ..trucks.gate, spot: places.dump + vec2(0, 20) }, 11, 0.3))
   yards
