@@ -91,9 +91,19 @@ test "plows, trucks and cars are drawn where the town has them" {
 test "each cloud is drawn above its patch of town, with flakes falling under it" {
   set_time_limit(480s)
   (tab, town) = (open_town(), session.opening_town())
+  fleet = vehicles.all(town, Poses(town))
   for cloud in town.weather.clouds {
+    // Vehicles show through it.
     crown = List.filled_by(5, k => cloud.middle() + vec2(F32(k) * 8 - 16, -16))
-    expect crown.all(point => is_behind_pin(town, point) or brightness(color_of(tab, point)) > 160)
+    solid = crown.filter(
+      point => fleet.all(
+        each => (each.pose.at - point).length()
+          > each.half_length() * (if each.is_running { 1.7 } else { 1.1 })
+      )
+    )
+    wider = List.filled_by(9, k => cloud.middle() + vec2(F32(k) * 8 - 32, -16))
+    expect wider.count(point => brightness(color_of(tab, point)) > 160) >= 2
+    expect solid.all(point => is_behind_pin(town, point) or brightness(color_of(tab, point)) > 160)
   }
 
   // A flake is the only bright thing that's in one frame and gone from the next.
@@ -272,6 +282,38 @@ test "a closed street that holds an ambulance stands out, with or without paint"
   expect [F32(-10.1), 10.1].any(
     side => is_lime(color_of(tab, middle + street.direction().perpendicular() * side))
   )
+}
+
+test "a tap paints through a cloud, and the paint, a plow and a route all show through one" {
+  set_time_limit(480s)
+  tab = looking.open_undrawn()
+  var town = session.opening_town()
+  var poses = Poses(town)
+  cloud = town.weather.clouds[0].middle()
+  tab.press("o")
+
+  // The drag takes the cloud to the top street, and paints nothing.
+  looking.drag(tab, cloud, curb(2, 0))
+  town.put_cloud(0, town.weather.clouds[0].at + curb(2, 0) - cloud)
+  wait(300ms)
+  expect tab.is_disabled("Erase all")
+  looking.tap(tab, curb(2, 0))
+  looking.point_to(tab, Vec2.zero())
+  looking.draw(tab)
+  expect brightness(color_of(tab, curb(2, 0) - vec2(0, 22))) > 160
+  (street, edge) = (color_of(tab, curb(2, 0) + vec2(0, 14)), color_of(tab, curb(2, 0)))
+  expect brightness(street) < 110 and edge.g > 200 and Int(edge.g) > Int(edge.b) + 80
+
+  looking.play_to_first_call(tab)
+  play(edit town, edit poses, 43)
+  leg = town.traffic.routes()[1].from
+  (on_route, plow) = (leg.moved(leg.length() / 2).point(), poses.plows[0])
+  looking.drag(tab, curb(2, 0), on_route)
+  looking.drag(tab, town.weather.clouds[1].middle(), plow.at)
+  looking.draw(tab)
+  expect shows(tab, leg.street, color => color.b > 220 and color.r < 130)
+  cab = [vec2(3, 2.5), vec2(3, -2.5), vec2(0, 3), vec2(0, -3)]
+  expect cab.count(point => is_warm(color_of(tab, plow.to_ground(point)))) >= 2
 }
 
 test "zooming in enlarges the town hall's clock" {

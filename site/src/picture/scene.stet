@@ -2,10 +2,11 @@
 import browser
 import gpu
 import graphics { Frame, RenderPass, Texture }
-import shading { Camera2d, Quad, black, rgba, transparent }
+import shading { Camera2d, Quad, black, rgba, transparent, vec2 }
 import /site/src/hand { Hand }
 import /site/src/town/driver { Leg }
 import /site/src/town/places
+import /site/src/town/plan
 import /site/src/town/town { Town }
 import ./architecture
 import ./buildings { Building }
@@ -16,7 +17,7 @@ import ./pins
 import ./plumes
 import ./poses { Poses }
 import ./signs
-import ./storm { Storm }
+import ./storm { Gap, Storm }
 import ./streets
 import ./trees { Tree }
 import ./vehicles { Vehicle }
@@ -75,6 +76,11 @@ pub fn Scene.draw(self, canvas: HTMLCanvasElement, town: Town, hand: Hand, view:
     draw_beams(edit pass, cast, 1.1)
   })
 
+  gaps = frame.render_to_texture(width, height, transparent, (edit pass) => {
+    pass.camera = view
+    storm.stamp_gaps(edit pass, gaps_for(town, cast))
+  })
+
   light = Light { sky: cast.sky, lamps: lamplight }
   frame.render_to_screen(black, (edit pass) => {
     pass.camera = view
@@ -88,7 +94,7 @@ pub fn Scene.draw(self, canvas: HTMLCanvasElement, town: Town, hand: Hand, view:
     plumes.draw(edit pass, plumes.all(town, @poses, cast.skyline, cast.sky.time), light)
     lamps.shine(edit pass, lamps.bulbs(cast.sky))
     if hand.cloud(town) is some(id) { signs.ring(edit pass, town.weather.clouds[id], cast.sky) }
-    @storm.draw(edit pass, town.weather.clouds, light)
+    @storm.draw(edit pass, town.weather.clouds, gaps, light)
     vehicles.draw_halos(edit pass, cast.fleet, cast.sky)
     pins.draw(edit pass, pins.all(town, @poses), cast.sky)
   })
@@ -114,6 +120,23 @@ fn Scene.stamp_scenery(self, edit pass: RenderPass, cast: Cast) {
     tree => tree.shadow_quad(sky),
     (pixel, _) => rgba(0, 0, 0, trees.shadow_at(pixel.uv)),
   )
+}
+
+// Routes, paint and vehicles show through the clouds.
+fn gaps_for(town: Town, cast: Cast) -> List<Gap> {
+  var gaps = cast.fleet.map(each => Gap {
+    start: each.pose.to_ground(vec2(-each.half_length() / 2, 0)),
+    end: each.pose.to_ground(vec2(each.half_length() / 2, 0)),
+    radius: each.half_length() * (if each.is_running { 0.7 } else { 0.35 }),
+  })
+
+  for id, street in plan.streets {
+    if town.board.is_priority(id) or cast.routes.any(leg => leg.from.street == id) {
+      gaps.push(Gap { start: street.start, end: street.end, radius: streets.half_width + 2 })
+    }
+  }
+
+  gaps
 }
 
 fn stamp_heap(edit pass: RenderPass, dumped: Int) {

@@ -1,14 +1,15 @@
 // The clouds and the falling snow. A flake has no state, since the time alone says where it is.
 import gpu
-import graphics { RenderPass }
+import graphics { RenderPass, Texture }
 import math { tau }
 import shading {
-  Quad, Rgba, Vec2, direction, exp, floor, fract, ln, mix, noise, random, rgb, sin, smoothstep,
-  vec2,
+  Quad, Rgba, Vec2, direction, exp, floor, fract, ln, mix, noise, random, rgb, rgba, sin,
+  smoothstep, vec2,
 }
 import /site/src/town/weather { Cloud, cloud_lift }
 import ./lamps { Glow }
 import ./light { Light, Sky, soften }
+import ./shapes
 
 const flakes_per_cloud = 1500
 const flurry_flakes = 1600
@@ -30,7 +31,22 @@ pub fn Storm.new() -> Storm {
   Storm { heavy: flakes(flakes_per_cloud), flurry: flakes(flurry_flakes) }
 }
 
-pub fn Storm.draw(self, edit pass: RenderPass, clouds: [Cloud], light: Light) {
+// The clouds thin out within `radius` of this line, so that what's there shows through.
+pub data Gap { start: Vec2, end: Vec2, radius: F32 }
+
+pub fn stamp_gaps(edit pass: RenderPass, gaps: [Gap]) {
+  pass.draw_quads(
+    gpu.Buffer.of(gaps),
+    :max,
+    gap => Quad.stroke(gap.start, gap.end, gap.radius * 1.6),
+    (pixel, gap) => {
+      distance = shapes.stroke(pixel.position_2d() - gap.start, gap.end - gap.start, 0)
+      rgba(smoothstep(gap.radius * 1.6, gap.radius, distance), 0, 0, 0)
+    },
+  )
+}
+
+pub fn Storm.draw(self, edit pass: RenderPass, clouds: [Cloud], gaps: Texture, light: Light) {
   sky = light.sky
   pass.draw_quads(
     @flurry,
@@ -51,7 +67,7 @@ pub fn Storm.draw(self, edit pass: RenderPass, clouds: [Cloud], light: Light) {
     gpu.Buffer.of(clouds),
     :alpha,
     cloud => Quad.rectangle(cloud.middle(), cloud.half_size().times(vec2(2.7, 3.2)), 0),
-    (pixel, cloud) => cloud_color(cloud, pixel.position_2d(), sky),
+    (pixel, cloud) => cloud_color(cloud, pixel.position_2d(), gaps, sky),
   )
 }
 
@@ -84,7 +100,7 @@ pub fn shadow(cloud: Cloud, sky: Sky) -> Glow {
   Glow { at: cloud.at, radius: cloud.radius * 1.7, color: (sky.ambient + sky.sun * 0.3) * -0.55 }
 }
 
-fn cloud_color(cloud: Cloud, at: Vec2, sky: Sky) -> Rgba? {
+fn cloud_color(cloud: Cloud, at: Vec2, gaps: Texture, sky: Sky) -> Rgba? {
   here = (at - cloud.middle()) / cloud.half_size().x
   (seed, churn) = (F32(cloud.id) * 5.3, sky.time * 0.25)
   outside = billows(here, seed, churn)
@@ -98,7 +114,7 @@ fn cloud_color(cloud: Cloud, at: Vec2, sky: Sky) -> Rgba? {
 
   // From close up it thins, so that the streets under it can be watched.
   opacity = mix(0.35, 0.92, smoothstep(450, 1000, sky.view.size.length()))
-  color.with_alpha(smoothstep(0.05, -0.05, outside) * opacity)
+  color.with_alpha(smoothstep(0.05, -0.05, outside) * mix(opacity, 0.14, gaps.sample(sky.uv(at)).r))
 }
 
 // The distance to a heap of round puffs that melt together, in half widths of the cloud.

@@ -1,8 +1,7 @@
 // How cars, ambulances, plows and trucks look from above, and the light that they cast.
 import gpu
 import graphics { RenderPass }
-import math { tau }
-import shading { Quad, Rgb, Rgba, Vec2, mix, noise, rgb, sin, smoothstep, srgb, vec2 }
+import shading { Quad, Rgb, Rgba, Vec2, fract, mix, noise, rgb, sin, smoothstep, srgb, vec2 }
 import /site/src/town/driver { Driver }
 import /site/src/town/town { Town }
 import /site/src/town/trucks
@@ -18,7 +17,8 @@ const glass = rgb(0.015, 0.025, 0.05)
 const headlight = rgb(1, 0.92, 0.68)
 const ambulance_white = rgb(1, 1, 1)
 const ambulance_red = rgb(0.9, 0.02, 0.03)
-pub const halo_radius: F32 = 19
+const ambulance_blue = rgb(0.01, 0.08, 1)
+const halo_radius: F32 = 19
 
 const paints: [Rgb; _] = [
   srgb(0xe23c3c), srgb(0x3d7bea), srgb(0xf2d04b), srgb(0x3fb573),
@@ -67,8 +67,13 @@ fn car(each: Driver, pose: Pose, color: Rgb) -> Vehicle {
   Vehicle { kind: :car, pose, color, snow, is_running: each.state is not :parked(_), is_stuck }
 }
 
+// This leaves room for its shadow.
+pub fn Vehicle.half_length(self) -> F32 {
+  if @kind == :car { 9.5 } else { 17 }
+}
+
 pub fn Vehicle.quad(self) -> Quad {
-  half_size = if @kind == :car { vec2(9.5, 6.5) } else { vec2(17, 13) }
+  half_size = vec2(@half_length(), if @kind == :car { 6.5 } else { 13 })
   Quad {
     center: @pose.at,
     across: @pose.heading * half_size.x,
@@ -164,8 +169,7 @@ fn Vehicle.flash(self, sky: Sky) -> F32 {
 
 // The two ends of an ambulance's light bar trade red and blue, twice a second.
 fn siren(sky: Sky, is_right: Bool) -> Rgb {
-  phase = sin(sky.time * tau) * (if is_right { 1 } else { -1 })
-  ambulance_red.mix(rgb(0.01, 0.08, 1), smoothstep(-0.3, 0.3, phase))
+  if (fract(sky.time) < 0.5) == is_right { ambulance_blue } else { ambulance_red }
 }
 
 pub fn Vehicle.glow(self, sky: Sky) -> Glow? {
@@ -194,8 +198,7 @@ pub fn draw_halos(edit pass: RenderPass, fleet: [Vehicle], sky: Sky) {
     (pixel, each) => {
       local = each.pose.to_local(pixel.position_2d())
       off_line = circle(local, halo_radius).abs() - max(1.6, sky.pixel)
-      ambulance_white
-        .mix(siren(sky, local.y > 0), sky.cover(off_line))
+      ambulance_white.mix(siren(sky, local.y > 0), sky.cover(off_line))
         .with_alpha(sky.cover(off_line - 1))
     },
   )
