@@ -316,7 +316,7 @@ test "a tap paints through a cloud, and the paint, a plow and a route all show t
   expect cab.count(point => is_warm(color_of(tab, plow.to_ground(point)))) >= 2
 }
 
-test "zooming in enlarges the town hall's clock" {
+test "zooming in enlarges the town hall's clock, which tells the time" {
   set_time_limit(480s)
   tab = open_town()
   box = tab.bounding_box(looking.canvas())
@@ -327,6 +327,15 @@ test "zooming in enlarges the town hall's clock" {
   for _ in 0..2 { tab.click("Zoom in") }
   looking.draw(tab)
   expect brightness(tab.color_at(looking.canvas(), x, y)) > 220
+
+  // At 5:33 both hands point down, and at nine they wouldn't.
+  dial = Workplace.town_hall.site() + vec2(6, -16)
+  is_dark = [vec2(0.55, 2.2), vec2(-1.05, 3.1), vec2(0, -3), vec2(-2.2, 0)].map(offset => {
+    (across, down) = closer.on_canvas(dial + offset)
+    brightness(tab.color_at(looking.canvas(), across, down)) < 150
+  })
+
+  expect is_dark == [true, true, false, false]
 }
 
 test "stuck cars have red pins, snowed-in drivers violet ones, and blades throw snow" {

@@ -1,6 +1,7 @@
 // How a building looks. It's seen from the south and above, so it shows a front wall and a roof.
+import math { tau }
 import shading {
-  Quad, Rgb, Rgba, Vec2, floor, fract, mix, noise, rgb, saturate, sin, smoothstep, vec2,
+  Quad, Rgb, Rgba, Vec2, cos, floor, fract, mix, noise, rgb, saturate, sin, smoothstep, vec2,
 }
 import ./ground { snow_white }
 import ./light { Light, Sky }
@@ -95,12 +96,17 @@ fn Building.decorate(self, color: Rgb, here: Vec2, sky: Sky) -> Rgb {
   }
 }
 
-// The hands stand at nine, which is when everyone is due.
 fn Building.with_clock(self, color: Rgb, here: Vec2, sky: Sky) -> Rgb {
   dial = here - vec2(0, @wall - 4)
-  hands = min(shapes.stroke(dial, vec2(0, 3.8), 0.5), shapes.stroke(dial, vec2(-2.7, 0), 0.5))
+  hands = min(
+    shapes.stroke(dial, clock_hand(sky.hour) * 3.8, 0.5),
+    shapes.stroke(dial, clock_hand(sky.hour / 12) * 2.7, 0.5),
+  )
   color.mix(rgb(1, 0.88, 0.6) * (1 - sky.cover(hands) * 0.97), sky.cover(shapes.circle(dial, 5)))
 }
+
+// Where a hand points after this many turns from twelve. On a wall, y runs up.
+fn clock_hand(turns: F32) -> Vec2 { vec2(sin(turns * tau), cos(turns * tau)) }
 
 fn Building.roof_color(self, x: F32, up_roof: F32, at: Vec2, light: Light) -> Rgb {
   sky = light.sky

@@ -11,6 +11,7 @@ pub data Sky {
   view: Camera2d,
   pixel: F32,
   time: F32,
+  hour: F32,
   night: F32,
   ambient: Rgb,
   sun: Rgb,
@@ -27,6 +28,7 @@ pub fn Sky.new(hour: F32, time: F32, view: Camera2d, pixel: F32) -> Sky {
     view,
     pixel,
     time,
+    hour,
     night: 1 - smoothstep(0.25, 0.95, daylight),
     ambient: ambient + rgb(0.03, -0.03, -0.02) * twilight,
     sun: sun.mix(rgb(0.68, 0.3, 0.14), twilight * 0.85),
