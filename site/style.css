@@ -79,12 +79,14 @@ canvas.cursor-brush { cursor: crosshair; }
 canvas.cursor-open { cursor: grab; }
 canvas.cursor-closed { cursor: grabbing; }
 .hint, .toolbar { position: absolute; left: 50%; translate: -50%; width: max-content; max-width: calc(100% - 1rem); background: #111830e6; box-shadow: 0 2px 14px #0006; }
-.hint { top: 0.75rem; margin: 0; padding: 0.35rem 1rem; border-radius: 2rem; font-size: 0.875rem; pointer-events: none; }
+.hint { top: 0.75rem; margin: 0; padding: 0.35rem 1rem; border-radius: 1.1rem; text-align: center; font-size: 0.875rem; pointer-events: none; }
+.hint svg { display: inline; margin-right: 0.2em; vertical-align: -0.15em; color: #c4f01e; }
 .toolbar { bottom: 0.6rem; display: flex; align-items: center; gap: 0.2rem; padding: 0.3rem; border-radius: 0.8rem; }
 .toolbar button[aria-pressed="true"] { background: #12e6a8; color: #06281f; }
 .toolbar button[aria-label="Once"][aria-pressed="true"] { background: #c4f01e; }
 .toolbar .icon span { display: none; }
 .zoom { position: absolute; right: 0; bottom: 0; width: 9rem; }
+.zoom button:disabled { opacity: 1; background: #111830e6; color: #6b789c; }
 .label { position: absolute; translate: -50% -100%; padding: 0 0.45rem; border-radius: 1rem; background: #111830cc; font-size: 0.68rem; line-height: 1.35; white-space: nowrap; pointer-events: none; }
 .label b { color: #ffd166; }
 .caller { position: absolute; display: flex; translate: -50% -50%; padding: 0.15rem; border: 2px solid white; border-radius: 50%; background: #1463f3; box-shadow: 0 0 0 4px #1463f366; color: white; font-size: 0.85rem; pointer-events: none; }
@@ -93,6 +95,11 @@ canvas.cursor-closed { cursor: grabbing; }
 .crosshair { position: absolute; display: flex; translate: -50% -50%; border-radius: 50%; background: #11183099; color: white; font-size: 1.25rem; pointer-events: none; }
 dialog h2 { outline: none; }
 .toasts { --toasts-inset: 1rem 1rem auto auto; }
+
+/* A call's message keeps clear of the hint, and lets the streets under it be painted. */
+main:has(.hint) .toasts { --toasts-inset: 5.5rem 1rem auto auto; }
+.toasts, .toast { pointer-events: none; }
+.toast button { pointer-events: auto; }
 
 /* In a narrow window the zoom buttons make way for the toolbar. */
 @media (max-width: 1000px) {

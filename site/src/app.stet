@@ -54,7 +54,10 @@ view Page() {
         if session.hand.is_crosshair and session.hand.at is some(at) { <Crosshair at={at}/> }
       }
       if session.has_gpu == true and not session.has_touched {
-        <p class="hint">"Paint the streets that matter, or drag a cloud away."</p>
+        <p class="hint">
+          "When an ambulance is called, paint the pink streets on its route with "
+          <Icon name={icons.highlighter}/>"Once, for one pass of a plow."
+        </p>
       }
       <controls.Toolbar/>
       <div class="zoom">

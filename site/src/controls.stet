@@ -116,7 +116,18 @@ view Help() {
         <b>"Paint streets"</b>
         " green to have them cleared before any others. Go easy, because the rest of the town waits for them."
       </li>
-      <li><b>"Drag a cloud"</b>" to make it snow somewhere else. The wind soon brings it back."</li>
+      <li>
+        <b>"Ambulance calls"</b>
+        " come at 5:40, 6:40 and 7:40, and are in time if an ambulance pulls in within 75 minutes. Plows don't hear of them, so it's up to you to clear the pink, striped streets on each blue route."
+      </li>
+      <li>
+        <b>"Once"</b>
+        " paints priority for one pass, as a broken line. It comes off when a plow reaches the end of the street with no car stuck on it."
+      </li>
+      <li>
+        <b>"Drag a cloud"</b>
+        " to make it snow somewhere else. The wind soon brings it back. A tap goes through it to the street."
+      </li>
       <li>
         <b>"Orange dots"</b>
         " mark the street that a plow has picked, for its depth and the trips it would free."

@@ -5,6 +5,8 @@ import ./town/plan
 
 with test_tabs
 
+const hint = "When an ambulance is called, paint the pink streets on its route with Once, for one pass of a plow."
+
 test "the keys choose tools and open the help" {
   tab = open_tab("/")
   tools = ["Paint", "Once", "Erase", "Move"]
@@ -17,6 +19,10 @@ test "the keys choose tools and open the help" {
   tab.press("?")
   expect tab.is_visible("You have twelve plows")
   expect tab.has_text(css("dialog li", showing: "Slept at work"), "They don't count at nine")
+  expect tab.has_text(css("dialog li", showing: "Ambulance calls"), "within 75 minutes")
+  expect tab.has_text(css("dialog li", showing: "Once paints"), "comes off")
+  expect tab.has_text(css("dialog dl"), "Paint for one pass")
+    and tab.texts(css("dialog kbd")).has("O")
   expect tab.has_text(css("dialog dl"), "Undo Erase all") and tab.texts(css("dialog kbd")).has("Z")
   tab.click("Back to the storm")
   expect not tab.is_visible("You have twelve plows")
@@ -42,11 +48,11 @@ test "the clock stops while it's paused, and runs three times as fast when it's 
 test "Erase all takes the paint off, and the Move tool puts none on" {
   set_time_limit(480s)
   tab = open_town()
-  expect tab.is_visible("Paint the streets that matter, or drag a cloud away.")
+  expect tab.is_visible(hint)
   looking.drag(tab, plan.bend(1, 0), plan.bend(3, 0))
   wait(300ms)
   expect not tab.is_disabled("Erase all")
-  expect not tab.is_visible("Paint the streets that matter, or drag a cloud away.")
+  expect not tab.is_visible(hint)
 
   tab.click("Erase all")
   tab.click("Move")
@@ -230,7 +236,7 @@ test "the keyboard alone paints a street, and erases it" {
   tab.press("t")
   wait(300ms)
   expect not tab.is_disabled("Erase all")
-  expect not tab.is_visible("Paint the streets that matter, or drag a cloud away.")
+  expect not tab.is_visible(hint)
   tab.press("e")
   tab.press("t")
   wait(300ms)
