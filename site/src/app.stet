@@ -10,6 +10,7 @@ import ./controls
 import ./lens
 import ./panel { Panel }
 import ./session
+import ./town/callouts
 import ./town/dispatch
 import ./town/places
 import ./town/plows
@@ -31,6 +32,11 @@ claim never uses traffic.Traffic.free except [plows.Plow.step]
 claim never uses plows.Plow.step except [town.Town.step]
 claim never uses traffic.Traffic.new except [town.Town.new]
 claim never uses traffic.Traffic.step except [town.Town.step]
+
+// The town keeps its one log of calls, and only that sends an ambulance.
+claim never uses callouts.Log.new except [town.Town.new]
+claim never uses callouts.Log.step except [town.Town.step]
+claim never uses traffic.Traffic.send except [callouts.Log.step]
 
 // Once only comes off in the town's step, which says when.
 claim never uses dispatch.Board.finish_pass except [plows.finish_passes]

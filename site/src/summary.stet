@@ -106,6 +106,8 @@ fn duty_of(plow: Plow, board: Board) -> Duty {
 }
 
 fn Listing.new(call: Callout, now: Day, drivers: [Driver]) -> Listing {
+  claim result.call == call
+
   left = call.deadline() - now.minute()
   Listing {
     call,

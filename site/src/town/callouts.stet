@@ -2,7 +2,7 @@
 // midnight.
 import random { Rng }
 import ./day { minutes_per_day }
-import ./driver { Driver }
+import ./driver { Driver, is_on_standby }
 import ./places { HomeId }
 import ./traffic { Traffic }
 
@@ -33,12 +33,16 @@ pub fn Callout.is_in_time(self) -> Bool {
 pub type Log { pub readonly calls: List<Callout> = [], luck: Rng }
   // They come at 5:40, 6:40 and 7:40, and none is skipped.
   claim every k, call in @calls { call.minute == k / 3 * 1440 + 340 + k % 3 * 60 }
-  // No home has two unanswered calls, and no ambulance has two either.
+  // No home has two unanswered calls.
   claim every k, call in @calls {
     every j, other in @calls {
-      if j != k and call.is_unanswered() and other.is_unanswered() {
-        call.home != other.home and (call.progress == :waiting or call.progress != other.progress)
-      }
+      j == k or call.home != other.home or not (call.is_unanswered() and other.is_unanswered())
+    }
+  }
+  // No call gets an ambulance while an older one has none.
+  claim every k, call in @calls {
+    every j in 0..k {
+      @calls[j].progress != :waiting or call.progress is :waiting | :next_town
     }
   }
 
@@ -58,12 +62,23 @@ pub fn Log.in_time_on(self, day: Int) -> Size {
 }
 
 pub fn Log.step(edit self, now: Int, edit cars: Traffic) {
+  proved require is_paired(@calls, cars.drivers)
+  claim is_matched(@calls, cars.drivers) and is_kept_up(old @calls, @calls, old cars.drivers, now)
+  claim leaves_none_idle(@calls, cars.drivers) and is_only_sent(old cars.drivers, cars.drivers)
+
   @note_answers(now, cars.drivers)
   while time_of(@calls.size) <= now { @ring() }
   @hand_out(edit cars)
 }
 
 fn Log.note_answers(edit self, now: Int, drivers: [Driver]) {
+  claim @calls.size == old @calls.size and every k, call in old @calls {
+    has_arrived = call.progress is :taken(number)
+      and number < drivers.size
+      and drivers[number].state is :parked(:home)
+    @calls[k] == (if has_arrived { Callout { ..call, progress: :answered(now) } } else { call })
+  }
+
   for edit call in @calls {
     if call.progress is :taken(number) and drivers[number].state is :parked(:home) {
       call.progress = :answered(now)
@@ -101,10 +116,89 @@ fn Log.draw_home(edit self) -> HomeId {
 }
 
 fn Log.hand_out(edit self, edit cars: Traffic) {
+  proved require is_matched(@calls, cars.drivers)
+  claim is_matched(@calls, cars.drivers) and leaves_none_idle(@calls, cars.drivers)
+  claim is_only_sent(old cars.drivers, cars.drivers)
+  claim @calls.size == old @calls.size
+    and every k, call in old @calls { is_same_or_taken(call, @calls[k]) }
+
   for edit call in @calls {
     if call.progress != :waiting { continue }
     number = cars.drivers.find_where(each => each.is_idle()) else return
     cars.send(number, places.homes[call.home].address)
     call.progress = :taken(number)
   }
+}
+
+// ## The words of the rules, which the code above doesn't use
+
+// A call that has been taken has an ambulance to itself, which is still on its way to that home.
+pub spec fn is_matched(calls: [Callout], cars: [Driver]) -> Bool {
+  is_paired(calls, cars) and every call in calls {
+    if call.progress is :taken(number) { cars[number].state is not :parked(:home) }
+  }
+}
+
+// The same, except that the ambulance may have just pulled in there.
+spec fn is_paired(calls: [Callout], cars: [Driver]) -> Bool {
+  every k, call in calls {
+    if call.progress is :taken(number) {
+      number < cars.size
+        and identical(cars[number].home, places.homes[call.home].address)
+        and (cars[number].state is :parked(:home) or cars[number].role == :ambulance(:home))
+        and every j, other in calls { j == k or other.progress != call.progress }
+    }
+  }
+}
+
+// No call is lost, and those that are due by now have come, and no others. A call keeps its
+// ambulance, and is answered just when that's parked at a home. After that it never changes.
+pub spec fn is_kept_up(before: [Callout], after: [Callout], cars: [Driver], now: Int) -> Bool {
+  next = after.size / 3 * 1440 + 340 + after.size % 3 * 60
+  after.size >= before.size and now < next and every k, call in after {
+    if k >= before.size {
+      call.minute <= now and call.progress is not :answered(_)
+    } else if before[k].progress is :taken(number)
+        and number < cars.size
+        and cars[number].state is :parked(:home) {
+      call == Callout { ..before[k], progress: :answered(now) }
+    } else {
+      is_same_or_taken(before[k], call)
+    }
+  }
+}
+
+spec fn is_same_or_taken(before: Callout, after: Callout) -> Bool {
+  after == before
+    or (before.progress == :waiting
+      and after.progress is :taken(_)
+      and after == Callout { ..before, progress: after.progress })
+}
+
+// No ambulance stands idle at the hospital while a call has none.
+pub spec fn leaves_none_idle(calls: [Callout], cars: [Driver]) -> Bool {
+  calls.all(call => call.progress != :waiting) or not cars.any(car => is_on_standby(car))
+}
+
+// The cars are as they were, except that an ambulance that was idle may have a caller.
+spec fn is_only_sent(before: [Driver], after: [Driver]) -> Bool {
+  after.size == before.size and every number, car in before {
+    identical(after[number], car)
+      or (is_on_standby(car) and identical(after[number], Driver {
+        ..car,
+        home: after[number].home,
+        role: :ambulance(:home),
+      }))
+  }
+}
+
+// An ambulance was driving on the caller's street, within seven paces of the driveway, and has
+// pulled in.
+pub spec fn has_pulled_in(call: Callout, before: Driver, after: Driver) -> Bool {
+  address = places.homes[call.home].address
+  before.role is :ambulance(_)
+    and after.state is :parked(:home)
+    and before.state is :driving(from) | :stuck(from)
+    and from.street == address.street
+    and 0 <= from.distance_to(address.along) <= 7
 }

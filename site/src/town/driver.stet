@@ -94,6 +94,7 @@ pub fn Driver.step(edit self, edit scene: Scene, lying: Snow) {
   claim heeds_radio(old @state, @state, old scene.report)
   claim is_marked_fairly(old self, self, old scene.hour, old scene.report)
   claim parks_fairly(old self, self) and moves_fairly(old self, self)
+  claim keeps_errand(old self, self)
   claim clocks_in_fairly(old self, self, old scene.today) and scene.today == old scene.today
 
   match @state {
@@ -195,6 +196,7 @@ fn Driver.drive(edit self, place: Place, edit scene: Scene, lying: Snow) {
   claim if @state is :stuck(_) { has_bogged_down(old self, self, lying) }
   claim if is_just_freed(old self, place) { has_pulled_away(self, place) }
   claim parks_fairly(old self, self) and moves_fairly(old self, self)
+  claim keeps_errand(old self, self)
   claim clocks_in_fairly(old self, self, old scene.today) and scene.today == old scene.today
 
   room = max(place.gap_to(scene.vehicles) - following_gap, 0)
@@ -438,6 +440,17 @@ pub spec fn parks_fairly(before: Driver, after: Driver) -> Bool {
     :parked(was) => was == site
     :driving(from) | :stuck(from) =>
       from.street == address.street and 0 <= from.distance_to(address.along) <= 7
+  }
+}
+
+// An ambulance keeps its goal until it pulls in there, and is then bound for the hospital.
+pub spec fn keeps_errand(before: Driver, after: Driver) -> Bool {
+  if before.role is :ambulance(goal)
+      and before.state is not :parked(_)
+      and after.state is :parked(site) {
+    site == goal and after.role == :ambulance(:work)
+  } else {
+    identical(after.role, before.role)
   }
 }
 

@@ -47,6 +47,8 @@ pub type Town {
   // The supervisor's paint, and any offer to bring it back, stays until the supervisor changes it,
   // except that Once can come off. The step says just when it does.
   claim every method except [paint, erase_all, undo] { dispatch.is_only_worn(old @board, @board) }
+  // No call is lost: each one that has been taken has its own ambulance, bound for that home.
+  claim callouts.is_matched(@log.calls, @traffic.drivers)
   // A morning's count is never changed afterward.
   claim every method {
     @mornings.size >= old @mornings.size and @mornings[..old @mornings.size] == old @mornings
@@ -142,6 +144,19 @@ fn Town.step(edit self, seconds: Tick) {
   claim every number, before in old @traffic.drivers {
     driver.parks_fairly(before, @traffic.drivers[number])
       and driver.clocks_in_fairly(before, @traffic.drivers[number], @day.number())
+  }
+
+  // Calls come when they're due, and are taken as soon as an ambulance is at the hospital.
+  claim callouts.is_kept_up(old @log.calls, @log.calls, @traffic.drivers, @day.minute())
+  claim callouts.leaves_none_idle(@log.calls, @traffic.drivers)
+
+  // A call is only answered in the step in which its own ambulance drives into that driveway.
+  claim every k, call in old @log.calls {
+    if @log.calls[k].progress is :answered(minute) and @log.calls[k] != call {
+      minute == @day.minute()
+        and call.progress is :taken(number)
+        and callouts.has_pulled_in(call, (old @traffic.drivers)[number], @traffic.drivers[number])
+    }
   }
 
   // Each morning is counted once, in the step that passes nine, and only that day's arrivals count.

@@ -95,6 +95,7 @@ pub fn Traffic.step(edit self, seconds: Tick, now: Day, lying: Snow, obstacles: 
 
   claim every number, before in old @drivers {
     driver.clocks_in_fairly(before, @drivers[number], now.number())
+      and driver.keeps_errand(before, @drivers[number])
   }
 
   @report_age += seconds
