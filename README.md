@@ -1,14 +1,14 @@
 # Plows Before Breakfast
-A town in a storm that won't stop, drawn in the browser by WebGPU. You're the night supervisor, with twelve plows, and two hundred people are due at work by nine. Each plow picks its next street by its depth, the trips it would free and how far away it is. Drivers take whatever is passable, so traffic pours onto each dark ribbon as it opens, and some bog down ahead of a blade. Blue trucks haul the banks to the dump. After the count at nine, the day hurries on to the drive home and then to the next morning, about five minutes in all.
+A town in a storm that won't stop, drawn in the browser by WebGPU. You're the night supervisor, with twelve plows, and two hundred people are due at work by nine. Each plow picks its next street by its depth, the trips it would free and how far away it is. Drivers take whatever is passable, so traffic pours onto each dark ribbon as it opens, and some bog down ahead of a blade. Blue trucks haul the banks to the dump. Three ambulance calls come each morning, and clearing their way is up to you. After the count at nine, the day hurries on to the drive home and then to the next morning, about five minutes in all.
 
 - **Paint streets** to give them priority, by dragging along them or tapping. Go easy, since the rest of the town waits for them.
-- **Once** (`O`) paints priority for one pass of a plow. Use it on the closed streets of an ambulance's route, since plows don't hear of the calls.
+- **Once** (`O`) paints priority for one pass of a plow. Use it on the pink, closed streets of an ambulance's blue route, since plows don't hear of the calls.
 - **Erase all** (`C`) takes all the paint off, and **Undo** (`Z`) brings it back.
 - **Drag a cloud** to make it snow somewhere else, until the wind brings it back. A tap goes through it to the street.
 - Scroll or pinch to zoom, and pause or fast forward. `?` lists the keys.
 - Without a pointer, Shift and the arrows move a crosshair, and `T` taps the street that it's on, or lifts or drops a cloud.
 
-Left alone, the town gets roughly 165 people to work. It must average at least 160, which is tested over twenty nights. Over forty mornings, painting the routes' closed streets with Once every five seconds must get at least ten more calls in time, and cost under ten commuters a morning.
+Left alone, the town gets roughly 165 people to work. It must average at least 160, which is tested over twenty nights. Over forty mornings, painting the routes' closed streets with Once every five seconds must get at least ten more calls in time, and cost under ten commuters a morning. That's tested on one run. In forty others it averaged 22 more calls, up from about 59 of the 120, and cost four commuters. The worst of them gained ten.
 
     stet run      # serves it at http://127.0.0.1:8080
     stet prove    # proves the claims
@@ -26,26 +26,25 @@ How much snow falls where, and that the storm never stops, are only tested. Only
 
 **A plow never picks an ordinary street over a reachable, unclaimed priority street that needs clearing.** A street *needs clearing* if any of it is 5 cm deep or a car is stuck on it. It's *reachable* if any drive at all leads to one of its ends without using a street that has a stuck car, so the proof covers the route search too. It's proved that:
 - The rule holds in each plow's turn, for the junction where the plow is, and the snow and the stuck cars that it's given. Nothing else in the page picks a street.
-- Each turn goes by the supervisor's paint. Painting changes just the street that's painted, Erase all leaves none, Undo brings back what that took, and nothing else that the town does changes any.
-- Only the Paint tool puts paint on, a drag only takes it off with Erase, and Move changes none.
+- Each turn goes by the paint as it was when the step began, and both kinds give priority.
 - A plow at a junction picks something whenever such a street of either kind is waiting, what it picks needs clearing, and no two plows claim one street.
 
-That each turn is given the town's current snow and cars is only tested. So are which street the pointer or the crosshair paints, how a plow ranks streets of the same kind, and that it drives to the one that it picked.
+That each turn is given the town's current snow and cars is only tested. So are how a plow ranks two priority streets or two ordinary ones, and that it drives to the one that it picked.
 
 **Stuck cars stay until they're freed.** It's proved that:
 - A step leaves a stuck car exactly as it was, unless a crew finishes three and a half seconds of digging on that car. A crew's time only runs while the car is on its plow's street, in either lane, and no more than 24 paces ahead.
 - In its turn, a plow with a car there digs, keeps to one car, and frees it when the time is up. The car ends that step no more than a pace from where it stood, or parked, if its driveway was that near.
 - A plow doesn't move while a car is stuck within those 24 paces, and a truck in mid-street can only wait or turn around. Neither goes forward more than five paces in a step, so neither can jump over a car.
-- Each stuck car is given a red pin, and each other driver who's marked as having no route a violet one. The drawing is only tested.
+- Each stuck car is given a red pin, and each other commuter who's marked as having no route a violet one. The drawing is only tested.
 
 That a plow comes for each stuck car, and that cars don't drive through one in their own lane, are only tested.
 
-**Nobody counts at nine without having driven to work that day, and the tally has each of the 200 exactly once.** *Snowed in* is exactly the drivers who have violet pins, wherever they are. Of the rest, a driver is *At work* if their car is parked at work and pulled in there since the last midnight, and anyone else who's parked there *Slept at work*. It's proved that:
-- The tally counts each driver exactly once, and its Snowed in is the number of violet pins.
+**Nobody counts at nine without having driven to work that day, and the tally has each of the 200 exactly once.** *Snowed in* is exactly the commuters who have violet pins, wherever they are. Of the rest, a driver is *At work* if their car is parked at work and pulled in there since the last midnight, and anyone else who's parked there *Slept at work*. It's proved that:
+- The tally counts each commuter exactly once, and its Snowed in is the number of violet pins.
 - The headline, the workplaces' labels and the count at nine are of just those At work, and a count never changes afterward.
 - A driver is only put down as having driven in on a day by pulling in at work on that day.
 - A car pulls out at its own address, goes forward no more than seven paces in a step, and only changes streets at the junction that it has reached. It can only park from its own address's street, within seven paces of the driveway.
-- In their turn, a driver who's at a junction or due to set out is marked as snowed in just when no drive by the radio's open streets gets them there, and then stays put. Nobody else gets the mark.
+- In their turn, a commuter who's at a junction or due to set out is marked as snowed in just when no drive by the radio's open streets gets them there, and then stays put. No other commuter gets the mark.
 
 That the clock turns the day at midnight and calls for the count at nine, that each driver's turn is given the current hour and report, the message at nine, and that the desk prints the figures that it's handed, with the last five mornings, are only tested. The desk is brought up to date four times a second, so it can trail the pins by that much.
 
@@ -55,11 +54,23 @@ That the clock turns the day at midnight and calls for the count at nine, that e
 
 That this happens before each pick, with the town's current plows and stuck cars, and the lengths themselves, are only tested. Handing over leaves the street unclaimed. If the nearer plow then finds another more urgent, any plow may pick it later.
 
-**No call is lost or answered twice, and none is in time unless an ambulance drove to that home by its deadline.** Calls come at 5:40, 6:40 and 7:40, each from a random home that has no unanswered call. While three are unanswered, a new one goes to the next town, and is late. An ambulance that's parked at the hospital takes the oldest call that has none, keeps it until it pulls in at that home, and then drives back. A call is *in time* if that's within 75 minutes, and otherwise it's *late* from then on, and still waits.
+**No call is lost or answered twice, and none is in time unless an ambulance drove to that home by its deadline.** A call is *in time* if it's answered within 75 minutes by the town's clock. Otherwise it's *late* from then on, and still waits for its ambulance. It's proved that:
+- Calls come at 5:40, 6:40 and 7:40, in the step when they're due, and none is skipped or dropped. Each is from a home that has no unanswered call, and goes to the next town just when three are unanswered.
+- No ambulance ends a step idle at the hospital while a call has none, and no call gets one before an older call. Only an ambulance that's parked there takes a call, and it has just that one until it's answered.
+- A call is answered just when its own ambulance pulls in at that home, from within seven paces of the driveway, and is given that step's time. After that it never changes, and the ambulance is bound for the hospital.
+- The count at nine is of that day's calls that were answered in time, and never changes afterward.
+- The desk is handed today's calls and any older unanswered ones, oldest first.
 
-**An ambulance is a car that doesn't wait for its whole trip to open.** It never sets out on a closed street, drives along its route as far as it can, and waits there in nobody's way. Once it's stuck, it's a stuck car under every rule. Plows don't count its trips, and it's never in the tally or given a violet pin.
+That homes are drawn at random, that an ambulance gets there in the end, the clock's minutes, and the messages, markers and words on the desk are only tested.
 
-**Paint changes only by the supervisor's hand, or by a plow finishing a Once street.** Plows rank the two kinds alike. Once comes off just when a plow arrives at the end of that street with no car stuck on it. Once leaves lasting paint as it is, and Paint makes a Once street lasting. A tap with either takes off its own kind. Erase and Erase all take both, and Undo brings each back as it was.
+**An ambulance is a car that doesn't wait for its whole trip to open.** It's one of the town's drivers, so what's proved about how cars move, bog down, heed the radio and stay stuck covers it too. It's also proved that it's only held when its own street is closed as it pulls out, or at a junction that has a closed street, and that it's never in the tally or given a violet pin. That it follows the route that's shown, as far as that's open, that it waits in nobody's way, and that plows don't count its trips are only tested.
+
+**Paint changes only by the supervisor's hand, or by a plow finishing a Once street.** It's proved that:
+- A step takes Once off just those streets whose end a plow has arrived at in that step, with no car stuck on them, and changes no other paint.
+- Painting changes just the street that's painted, and Once leaves lasting paint as it is. Erase all leaves neither kind, and Undo brings each back as it was.
+- A drag only leaves its tool's own kind of paint, or none with Erase. A tap does that too, or takes its own kind off, and never moves a cloud. Move changes no paint.
+
+That a tap or a drag does paint, even through a cloud, and which street it lands on, are only tested.
 
 **Erase all can be undone, until the paint next changes.** It's proved that Undo brings back exactly the paint that was erased and changes nothing else, that the offer ends just when the paint changes, and that without an offer Undo does nothing. Erase all on an unpainted town changes nothing, so the offer stands. The buttons and keys are only tested.
 
@@ -67,7 +78,7 @@ That this happens before each pick, with the town's current plows and stuck cars
 
 The compiler also checks that the page never starts a second town, and that only the pointer and the controls can paint.
 
-The rest is only tested: the clouds, drivers' routes and queues, the trucks' rounds, the controls, and three unattended days without gridlock. Tests with a software GPU look in the picture for cleared and buried streets, banks, the river, buildings, trees, lamps, each kind of vehicle, clouds, flakes, spray, pins, paint, claims and the dump's heap. Nothing has been tried on a real GPU.
+The rest is only tested: the clouds, drivers' routes and queues, the trucks' rounds, the controls, and three unattended days without gridlock. Tests with a software GPU look in the picture for cleared and buried streets, banks, the river, buildings, trees, lamps, each kind of vehicle, clouds, flakes, spray, pins, both kinds of paint, claims, routes, an ambulance's lights, what shows through a cloud, the town hall's clock and the dump's heap. Nothing has been tried on a real GPU.
 
 ## What the brief left open
 - A plow picks again at every junction, and gives up its claim to a plow with a much shorter drive. Its blade is always down, so it clears ordinary streets on its way to a priority one.
@@ -75,7 +86,12 @@ The rest is only tested: the clouds, drivers' routes and queues, the trucks' rou
 - Drivers won't set out on a street that the radio says is over 15 cm deep, and can bog down in anything over 7 cm. Only a plow's crew frees a car. It digs out one at a time, and a second crew makes that no quicker.
 - A stuck car never outranks the paint, even when it cuts off a priority street. The supervisor can paint its street.
 - A cleared street that's on nobody's way needn't gain traffic.
-- A reload starts a new town, with no paint and no past mornings.
+- An ambulance plans as a car does, except that a closed street counts as 400 paces of clear road. So it goes around a clear block, but may wait for a plow while a long or a deep detour is open. It plans again at each junction, so its route can change.
+- A call is late from the moment that the clock shows its 75th minute, which is 6:55 for the first. An ambulance turns back as soon as it has pulled in, and uses the street of the hospital's parking lot.
+- The most urgent deadline is the next one that can still be met, or else that of the oldest unanswered call.
+- A plow that's already partway along a street when it's painted with Once still takes it off. One that's waiting at its end doesn't.
+- A press only takes hold of a cloud once it moves. `T` still lifts a cloud, and doesn't tap through it.
+- A reload starts a new town, with no paint and no past mornings, and with the same callers.
 - A stroke only paints where it's in view.
 
 ## The code
@@ -83,4 +99,4 @@ The rest is only tested: the clouds, drivers' routes and queues, the trucks' rou
 - site/src/picture draws the town, and never changes it. Start with scene.stet. There are no images, since each shape is cut out of a quad by its shader.
 - site/src has the page. session.stet runs the loop, hand.stet paints and drags, and panel.stet and controls.stet are the views.
 
-The page uses Stet's look, icons, dialog, toasts, tooltips, shortcuts and gestures, and extra/zoomable's rules and buttons. It leaves out the `Zoomable` view, because a drag here has to paint, and the canvas has to be redrawn at each zoom to stay sharp. The tallies are a few labeled figures with nothing to sort, so they're lists and not tables.
+The page uses Stet's look, icons, dialog, toasts, tooltips, shortcuts and gestures, and extra/zoomable's rules and buttons. It leaves out the `Zoomable` view, because a drag here has to paint, and the canvas has to be redrawn at each zoom to stay sharp. The tallies are a few labeled figures with nothing to sort, so they're lists and not tables, and so are the few calls.
