@@ -86,7 +86,7 @@ canvas.cursor-closed { cursor: grabbing; }
 .toolbar button[aria-label="Once"][aria-pressed="true"] { background: #c4f01e; }
 .toolbar .icon span { display: none; }
 .zoom { position: absolute; right: 0; bottom: 0; width: 9rem; }
-.zoom button:disabled { opacity: 1; background: #111830e6; color: #6b789c; }
+.zoom button:is(:disabled, [aria-disabled="true"]) { opacity: 1; background: #111830e6; color: #7f8cb0; }
 .label { position: absolute; translate: -50% -100%; padding: 0 0.45rem; border-radius: 1rem; background: #111830cc; font-size: 0.68rem; line-height: 1.35; white-space: nowrap; pointer-events: none; }
 .label b { color: #ffd166; }
 .caller { position: absolute; display: flex; translate: -50% -50%; padding: 0.15rem; border: 2px solid white; border-radius: 50%; background: #1463f3; box-shadow: 0 0 0 4px #1463f366; color: white; font-size: 0.85rem; pointer-events: none; }
