@@ -122,12 +122,14 @@ fn Scene.stamp_scenery(self, edit pass: RenderPass, cast: Cast) {
   )
 }
 
-// Routes, paint and vehicles show through the clouds.
+// Routes, paint and vehicles show through the clouds. Parked cars do so faintly, or a cloud would
+// vanish over a full lot.
 fn gaps_for(town: Town, cast: Cast) -> List<Gap> {
   var gaps = cast.fleet.map(each => Gap {
     start: each.pose.to_ground(vec2(-each.half_length() / 2, 0)),
     end: each.pose.to_ground(vec2(each.half_length() / 2, 0)),
     radius: each.half_length() * (if each.is_running { 0.7 } else { 0.35 }),
+    strength: if each.is_running { 1 } else { 0.45 },
   })
 
   for id, street in plan.streets {

@@ -32,7 +32,8 @@ pub fn Storm.new() -> Storm {
 }
 
 // The clouds thin out within `radius` of this line, so that what's there shows through.
-pub data Gap { start: Vec2, end: Vec2, radius: F32 }
+// `strength` runs from 0 to 1.
+pub data Gap { start: Vec2, end: Vec2, radius: F32, strength: F32 = 1 }
 
 pub fn stamp_gaps(edit pass: RenderPass, gaps: [Gap]) {
   pass.draw_quads(
@@ -41,7 +42,7 @@ pub fn stamp_gaps(edit pass: RenderPass, gaps: [Gap]) {
     gap => Quad.stroke(gap.start, gap.end, gap.radius * 1.6),
     (pixel, gap) => {
       distance = shapes.stroke(pixel.position_2d() - gap.start, gap.end - gap.start, 0)
-      rgba(smoothstep(gap.radius * 1.6, gap.radius, distance), 0, 0, 0)
+      rgba(smoothstep(gap.radius * 1.6, gap.radius, distance) * gap.strength, 0, 0, 0)
     },
   )
 }
