@@ -1,5 +1,5 @@
 # Plows Before Breakfast
-A town in a storm that won't stop, drawn in the browser by WebGPU. You're the night supervisor, with twelve plows, and two hundred people are due at work by nine. Each plow picks its next street by its depth, the trips it would free and how far away it is. Drivers take whatever is passable, so traffic pours onto each dark ribbon as it opens, and some bog down ahead of a blade. Blue trucks haul the banks to the dump. Three ambulance calls come each morning, and clearing their way is up to you. After the count at nine, the day hurries on to the drive home and then to the next morning, about five minutes in all.
+A town in a storm that won't stop, drawn in the browser by WebGPU. You're the night supervisor, with twelve plows, and two hundred people are due at work by nine. Each plow picks its next street by its depth, the trips it would free and how far away it is. Drivers take whatever is passable, so traffic pours onto each dark ribbon as it opens, and some bog down ahead of a blade. A car that's been stuck for an hour is *overdue*: its pin stands out, the desk counts it, and plows go for it ahead of anything but your paint. Blue trucks haul the banks to the dump. Three ambulance calls come each morning, and clearing their way is up to you. After the count at nine, the day hurries on to the drive home and then to the next morning, about five minutes in all.
 
 - **Paint streets** to give them priority, by dragging along them or tapping. Go easy, since the rest of the town waits for them.
 - **Once** (`O`) paints priority for one pass of a plow. Use it on the pink, closed streets of an ambulance's blue route, since plows don't hear of the calls.
@@ -7,6 +7,8 @@ A town in a storm that won't stop, drawn in the browser by WebGPU. You're the ni
 - **Drag a cloud** to make it snow somewhere else, until the wind brings it back. A tap goes through it to the street.
 - Scroll or pinch to zoom, and pause or fast forward. `?` lists the keys.
 - Without a pointer, Shift and the arrows move a crosshair, and `T` taps the street that it's on, or lifts or drops a cloud.
+
+Left alone for forty mornings, fewer than one stuck car in a hundred may wait over 72 seconds.
 
 Left alone, the town gets roughly 165 people to work. It must average at least 160, which is tested over twenty nights. Over forty mornings, painting the routes' closed streets with Once every five seconds must get at least ten more calls in time, and cost under ten commuters a morning. That's tested on one run. In forty others it averaged 22 more calls, up from about 59 of the 120, and cost four commuters. The worst of them gained ten.
 
@@ -84,7 +86,8 @@ The rest is only tested: the clouds, drivers' routes and queues, the trucks' rou
 - A plow picks again at every junction, and gives up its claim to a plow with a much shorter drive. Its blade is always down, so it clears ordinary streets on its way to a priority one.
 - Plows give way to each other at junctions, and plows or trucks that leave one together go one at a time. A plow doesn't queue behind moving cars or trucks, which pull over for it. Cars only queue in their own lane, so they can overlap as they cross a junction. A driver who has waited ten seconds to get into a full street takes another.
 - Drivers won't set out on a street that the radio says is over 15 cm deep, and can bog down in anything over 7 cm. Only a plow's crew frees a car. It digs out one at a time, and a second crew makes that no quicker.
-- A stuck car never outranks the paint, even when it cuts off a priority street. The supervisor can paint its street.
+- A stuck car never outranks the paint, even when it's overdue or cuts off a priority street. The supervisor can paint its street. So a plow takes painted streets with an overdue car first, then other painted ones, then unpainted ones with an overdue car. Of several overdue cars that rank alike, it takes the shortest drive.
+- The hour goes by the minutes that the clock shows, so a car that bogs down at any time in 5:50 is overdue as the clock turns 6:50. It's still overdue while a crew digs. An ambulance can be overdue, though it isn't in the tally's Stuck.
 - A cleared street that's on nobody's way needn't gain traffic.
 - An ambulance plans as a car does, except that a closed street counts as 400 paces of clear road. So it goes around a clear block, but may wait for a plow while a long or a deep detour is open. It plans again at each junction, so its route can change.
 - A call is late from the moment that the clock shows its 75th minute, which is 6:55 for the first. An ambulance turns back as soon as it has pulled in, and uses the street of the hospital's parking lot.
@@ -93,6 +96,7 @@ The rest is only tested: the clouds, drivers' routes and queues, the trucks' rou
 - A press only takes hold of a cloud once it moves. `T` still lifts a cloud, and doesn't tap through it.
 - A reload starts a new town, with no paint and no past mornings, and with the same callers.
 - A stroke only paints where it's in view.
+- On a phone, messages go over the foot of the desk, so that they hide no marker. A phone's map opens with the town's sides cut off, so a caller who's out of view there has their marker at the map's edge, with an arrow toward the home. The map doesn't move by itself.
 
 ## The code
 - site/src/town has the rules, and knows nothing of the page. Start with town.stet. The map is drawn in text at the top of plan.stet.
