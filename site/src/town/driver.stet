@@ -26,6 +26,8 @@ const patience_at_junction: F32 = 10
 // a clear block, but waits for a plow sooner than take a long or a deep detour.
 pub const closed_street_cost = 400
 
+const minutes_until_overdue = 60
+
 pub type Site = home | work
 pub type State = parked(Site) | driving(Place) | stuck(Place)
 
@@ -34,8 +36,9 @@ pub type State = parked(Site) | driving(Place) | stuck(Place)
 pub type Role = commuter(leaves: F64, returns: F64) | ambulance(goal: Site)
 
 // A driver who `is_cut_off` has somewhere to be, and is waiting for the way to open. `drove_in_on`
-// is the number of the day when the car last pulled in at work. A car that has been dug out can't
-// bog down again for `run_up` seconds.
+// is the number of the day when the car last pulled in at work, and `bogged_down_at` is the clock's
+// minute when it last got stuck. A car that has been dug out can't bog down again for `run_up`
+// seconds.
 pub data Driver {
   home: Address,
   work: Address,
@@ -44,6 +47,7 @@ pub data Driver {
   state: State = :parked(:home),
   is_cut_off: Bool = false,
   drove_in_on: Int? = none,
+  bogged_down_at: Int = 0,
   speed: F32 = 0,
   held_up: F32 = 0,
   run_up: F32 = 0,
@@ -58,6 +62,7 @@ pub data Scene {
   seconds: Tick,
   today: Int,
   hour: F64,
+  minute: Int,
   report: Report,
   hopeful: Report,
   vehicles: List<Place>,
@@ -96,6 +101,7 @@ pub fn Driver.step(edit self, edit scene: Scene, lying: Snow) {
   claim parks_fairly(old self, self) and moves_fairly(old self, self)
   claim keeps_errand(old self, self)
   claim clocks_in_fairly(old self, self, old scene.today) and scene.today == old scene.today
+  claim is_timed_fairly(old self, self, old scene.minute) and scene.minute == old scene.minute
 
   match @state {
     :parked(site) => @try_leaving(site, edit scene)
@@ -198,6 +204,7 @@ fn Driver.drive(edit self, place: Place, edit scene: Scene, lying: Snow) {
   claim parks_fairly(old self, self) and moves_fairly(old self, self)
   claim keeps_errand(old self, self)
   claim clocks_in_fairly(old self, self, old scene.today) and scene.today == old scene.today
+  claim is_timed_fairly(old self, self, old scene.minute) and scene.minute == old scene.minute
 
   room = max(place.gap_to(scene.vehicles) - following_gap, 0)
   limit = min(top_speed * radio.grip(lying, place.patch()), room * 3)
@@ -226,7 +233,7 @@ fn Driver.drive(edit self, place: Place, edit scene: Scene, lying: Snow) {
     if goal == :work { @drove_in_on = scene.today }
     if @is_ambulance() { @role = :ambulance(:work) }
   } else if scene.luck.chance(F64(@risk_of_bogging(place, lying) * scene.seconds)) {
-    (@state, @speed) = (:stuck(place), 0)
+    (@state, @speed, @bogged_down_at) = (:stuck(place), 0, scene.minute)
   } else if @held_up > patience {
     _ = @merge(place.turned(), edit scene)
   } else {
@@ -295,6 +302,12 @@ pub fn Driver.is_stuck_on(self, street: StreetId) -> Bool {
   @state is :stuck(place) and place.street == street
 }
 
+pub fn Driver.is_overdue(self, minute: Int) -> Bool {
+  claim result == is_stuck_an_hour(self, minute)
+
+  @state is :stuck(_) and minute >= @bogged_down_at + minutes_until_overdue
+}
+
 // Whether the car is stuck right in front of a plow or a truck, which needs the street's full
 // width.
 pub fn Driver.blocks(self, vehicle: Place) -> Bool {
@@ -331,6 +344,20 @@ pub spec fn has_bogged_down(before: Driver, after: Driver, lying: Snow) -> Bool 
     and identical(before.state, :driving(place))
     and lying.road[place.patch()] > 700
     and is_at_rest(after, place)
+}
+
+// A car's wait is timed from the minute when it bogs down, and nothing else starts it afresh.
+pub spec fn is_timed_fairly(before: Driver, after: Driver, minute: Int) -> Bool {
+  if before.state is not :stuck(_) and after.state is :stuck(_) {
+    after.bogged_down_at == minute
+  } else {
+    after.bogged_down_at == before.bogged_down_at
+  }
+}
+
+// The car is stuck, and the clock shows at least 60 minutes since it bogged down.
+pub spec fn is_stuck_an_hour(car: Driver, minute: Int) -> Bool {
+  car.state is :stuck(_) and minute - car.bogged_down_at >= 60
 }
 
 pub spec fn is_just_freed(car: Driver, place: Place) -> Bool {

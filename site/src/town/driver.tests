@@ -16,6 +16,7 @@ fn scene_at(hour: F64, lying: Snow) -> Scene {
     seconds: 0.1,
     today: 1,
     hour,
+    minute: day.Day { hours: hour }.minute(),
     report,
     hopeful: report.with_nothing_closed(closed_street_cost),
     vehicles: [],

@@ -113,6 +113,11 @@ fn Town.step(edit self, seconds: Tick) {
     }
   }
 
+  // A car's hour starts when it bogs down, and at no other time.
+  claim every number, before in old @traffic.drivers {
+    driver.is_timed_fairly(before, @traffic.drivers[number], @day.minute())
+  }
+
   claim @plows.size == old @plows.size
   claim every id, before in old @plows {
     plows.keeps_time(before, @plows[id], old @traffic.drivers, seconds)

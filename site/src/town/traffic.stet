@@ -81,7 +81,17 @@ pub fn Traffic.new(seed: Int) -> Traffic {
 
   report = Report(Snow(), List.filled(plan.street_count, Call {}))
   hopeful = report.with_nothing_closed(driver.closed_street_cost)
-  scene = Scene { seconds: 0, today: 1, hour: 0.0, report, hopeful, vehicles: [], luck }
+  scene = Scene {
+    seconds: 0,
+    today: 1,
+    hour: 0.0,
+    minute: Day {}.minute(),
+    report,
+    hopeful,
+    vehicles: [],
+    luck,
+  }
+
   Traffic { drivers, trips: List.filled(plan.street_count, 0), scene }
 }
 
@@ -96,6 +106,7 @@ pub fn Traffic.step(edit self, seconds: Tick, now: Day, lying: Snow, obstacles: 
   claim every number, before in old @drivers {
     driver.clocks_in_fairly(before, @drivers[number], now.number())
       and driver.keeps_errand(before, @drivers[number])
+      and driver.is_timed_fairly(before, @drivers[number], now.minute())
   }
 
   @report_age += seconds
@@ -107,6 +118,7 @@ pub fn Traffic.step(edit self, seconds: Tick, now: Day, lying: Snow, obstacles: 
   }
 
   (@scene.seconds, @scene.today, @scene.hour) = (seconds, now.number(), now.hour())
+  @scene.minute = now.minute()
   @scene.vehicles = @drivers.filter_map(each => each.in_lane()) + obstacles
   for edit each in @drivers { each.step(edit @scene, lying) }
 }

@@ -1,3 +1,4 @@
+import ./callouts { at }
 import ./tally
 
 fn drive(edit traffic: Traffic, seconds: u8, hour: F64, lying: Snow) {
@@ -12,7 +13,8 @@ fn snow_everywhere(depth: Size) -> Snow {
 
 // Puts a car straight into a drift, for the tests of plows and trucks.
 pub fn strand(edit cars: Traffic, number: Size, place: Place) {
-  cars.drivers[number].state = :stuck(place)
+  (cars.drivers[number].state, cars.drivers[number].bogged_down_at) =
+    (:stuck(place), cars.scene.minute)
 }
 
 pub fn send_back(edit cars: Traffic, ambulance: Size, state: driver.State) {
@@ -144,4 +146,44 @@ test "an ambulance is in no row of the tally, and its trip calls for no street" 
   }
 
   expect traffic.drivers[200].state is :driving(_)
+}
+
+// Halfway through this minute.
+pub fn clock_at(minute: Int) -> Day { Day { hours: (F64(minute) + 0.5) / 60.0 } }
+
+// The first driver goes on, in snow that the radio doesn't hear of, until the car bogs down.
+pub fn bog_down(edit cars: Traffic, minute: Int) {
+  deep = snow_everywhere(2500)
+  cars.step(0.1, clock_at(minute), Snow(), [])
+  for _ in 0..600 {
+    if cars.drivers[0].state is :stuck(_) { return }
+    cars.report_age = 0
+    cars.step(0.1, clock_at(minute), deep, [])
+  }
+
+  panic("it never bogged down")
+}
+
+fn overdue_at(cars: Traffic, minutes: [Int]) -> List<Bool> {
+  minutes.map(minute => cars.drivers[0].is_overdue(minute))
+}
+
+test "a car is overdue after an hour, until it's freed, and starts afresh if it bogs down again" {
+  var cars = with_only(Driver { ..driver.commuter(), role: :commuter(5.0, 17.0) })
+  expect overdue_at(cars, [at(5, 50)]) == [false]
+  bog_down(edit cars, at(5, 50))
+  drive(edit cars, 2, 6.5, Snow())
+  expect overdue_at(cars, [at(5, 50), at(6, 49), at(6, 50), at(7, 0)]) == [false, false, true, true]
+
+  cars.free(0)
+  expect overdue_at(cars, [at(7, 0)]) == [false]
+  bog_down(edit cars, at(7, 20))
+  expect overdue_at(cars, [at(7, 20), at(8, 19), at(8, 20)]) == [false, false, true]
+}
+
+test "a car that bogs down at 11:30 pm is overdue at 12:30 am" {
+  var cars = with_only(Driver { ..driver.commuter(), state: :parked(:work) })
+  bog_down(edit cars, at(23, 30))
+  expect overdue_at(cars, [at(23, 59), at(24, 0), at(24, 29), at(24, 30), at(47, 45)])
+    == [false, false, false, true, true]
 }
