@@ -1,4 +1,5 @@
 // The supervisor's board: which streets have priority, and which street each plow has claimed.
+import ./drives { Drives }
 import ./plan { JunctionId, StreetId }
 import ./routes { Costs, Routes }
 import ./snow { Snow }
@@ -10,9 +11,9 @@ pub const worth_clearing = 500
 
 pub type PlowId = Int where 0 <= it < plow_count
 
-// What the traffic reports of a street: whether a car is stuck on it, and how many unfinished trips
-// would use it if it were clear.
-pub data Call { is_blocked: Bool = false, trips: Size = 0 }
+// What the traffic reports of a street: whether a car is stuck on it, whether such a car is
+// overdue, and how many unfinished trips would use it if it were clear.
+pub data Call { is_blocked: Bool = false, has_overdue: Bool = false, trips: Size = 0 }
 pub type Calls = List<Call> where it.size == plan.street_count
 
 // The paint on one street. Either kind gives it priority, but Once is only good for one pass.
@@ -116,12 +117,12 @@ pub fn Board.assign(
     search_finds(drive, at, street, calls, nearby)
   }
 
-  job = try @most_urgent(nearby, snow, calls)
+  job = try @most_urgent(nearby, Drives.from_junction(at, calls), snow, calls)
   @jobs[plow] = job
   nearby.first_street_to(job)
 }
 
-fn Board.most_urgent(self, nearby: Routes, snow: Snow, calls: Calls) -> StreetId? {
+fn Board.most_urgent(self, nearby: Routes, exact: Drives, snow: Snow, calls: Calls) -> StreetId? {
   claim if result is some(job) {
     is_within(nearby, job) and not @jobs.has(job) and needs_clearing(job, snow, calls)
   }
@@ -130,21 +131,29 @@ fn Board.most_urgent(self, nearby: Routes, snow: Snow, calls: Calls) -> StreetId
     is_no_worse(self, result, street, nearby, snow, calls)
   }
 
-  var best: StreetId? = none, best_worth = 0
+  var best: StreetId? = none, best_rank = Rank { is_priority: false, has_overdue: false, worth: 0 }
   for street in 0..plan.street_count {
     distance = nearby.cost_to_street(street) else continue
     if @jobs.has(street) or not needs_clearing(street, snow, calls) { continue }
-    worth = worth_of(snow.depth(street), calls[street], distance)
-    if best is some(rival) and not @outranks(street, rival, worth > best_worth) { continue }
-    (best, best_worth) = (street, worth)
+    has_overdue = calls[street].has_overdue
+    worth = if has_overdue {
+      -(exact.to(street) else panic("both searches use the same streets"))
+    } else {
+      worth_of(snow.depth(street), calls[street], distance)
+    }
+
+    rank = Rank { is_priority: @is_priority(street), has_overdue, worth }
+    if best is none or rank > best_rank { (best, best_rank) = (street, rank) }
   }
 
   best
 }
 
-fn Board.outranks(self, street: StreetId, rival: StreetId, is_worth_more: Bool) -> Bool {
-  if @is_priority(street) == @is_priority(rival) { is_worth_more } else { @is_priority(street) }
-}
+// Ranks compare field by field: the paint comes first, and then an overdue car. Among overdue cars,
+// only the drive counts, and the shorter is worth more.
+data Rank { is_priority: Bool, has_overdue: Bool, worth: Int }
+
+Rank is Ordered
 
 fn needs_clearing(street: StreetId, snow: Snow, calls: Calls) -> Bool {
   calls[street].is_blocked or snow.depth(street) >= worth_clearing

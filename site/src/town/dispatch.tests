@@ -82,3 +82,36 @@ test "with stuck cars on every bridge, a plow clears a bridge and not the priori
   _ = board.assign(0, corner, snow_on([(far, 2000)]), calls)
   expect board.jobs[0] == street_east_of(6, 1)
 }
+
+const overdue = Call { is_blocked: true, has_overdue: true }
+
+test "a far overdue car goes before a near, deep and busy street that has a stuck car" {
+  var board = Board(), calls = quiet()
+  (calls[west], calls[far]) = (Call { is_blocked: true, trips: 200 }, overdue)
+  for plow in 0..2 {
+    _ = board.assign(plow, corner, snow_on([(west, 9000)]), calls)
+  }
+
+  expect board.jobs[..2] == [far, west]
+}
+
+test "the paint goes before an overdue car, and an overdue car on the paint before both" {
+  var board = Board(), calls = quiet()
+  (calls[west], calls[far]) = (overdue, overdue)
+  calls[east].trips = 200
+  coat = each(Coat.lasting, Coat.once)
+  for street in [east, far] { board.paint(street, coat) }
+  for plow in 0..3 {
+    _ = board.assign(plow, corner, snow_on([(east, 9000)]), calls)
+  }
+
+  expect board.jobs[..3] == [far, east, west]
+}
+
+test "an overdue car that no drive leads to is passed over" {
+  var board = Board(), calls = quiet()
+  for row in [1, 4, 6] { calls[street_east_of(6, row)].is_blocked = true }
+  calls[far] = overdue
+  _ = board.assign(0, corner, Snow(), calls)
+  expect board.jobs[0] == street_east_of(6, 1)
+}

@@ -1,7 +1,7 @@
 // How far a plow has to drive to a street: on to the junction ahead, and then by the shortest way
 // to either end, using no street that has a stuck car.
 import ./dispatch { Calls }
-import ./plan { StreetId }
+import ./plan { JunctionId, StreetId }
 import ./road { Place }
 import ./routes { Costs, Routes, Trip }
 
@@ -16,6 +16,10 @@ pub fn Drives.new(from: Place, calls: Calls) -> Drives {
     to_junction: thousandths(from.length() - from.traveled),
     onward: routes.toward(from.junction_ahead(), open_lengths(calls)),
   }
+}
+
+pub fn Drives.from_junction(at: JunctionId, calls: Calls) -> Drives {
+  Drives { to_junction: 0, onward: routes.toward(at, open_lengths(calls)) }
 }
 
 // It's none if there's no way there.

@@ -1,5 +1,6 @@
 import random
 import shading { vec2 }
+import ./callouts { at }
 import ./dispatch { street_east_of }
 import ./driver { Leg, snow_on }
 import ./places
@@ -75,6 +76,48 @@ fn has_freed_a_car(before: Town, after: Town) -> Bool {
   }
 
   false
+}
+
+// Whether a car on this street has been stuck for an hour. `since` is the test's own record.
+fn has_overdue(town: Town, since: Map<Size, Int>, street: StreetId) -> Bool {
+  since.any(
+    (number, minute) => town.traffic.drivers[number].is_stuck_on(street)
+      and town.day.minute() - minute >= 60
+  )
+}
+
+// Keeps the minute since which each stuck car has been stuck.
+fn note_stuck(town: Town, edit since: Map<Size, Int>) {
+  for number, car in town.traffic.drivers {
+    if car.state is :stuck(_) {
+      _ = since.get_or_insert(number, town.day.minute())
+    } else {
+      _ = since.swap_remove(number)
+    }
+
+    expect car.is_overdue(town.day.minute())
+      == (since.get(number) is some(minute) and town.day.minute() - minute >= 60)
+  }
+}
+
+// If an overdue car was left waiting for a plow that has just picked, then the plow took better
+// paint, or a nearer overdue car.
+fn expect_overdue_first(before: Town, after: Town, plow: Plow, since: Map<Size, Int>) {
+  if not plow.place.is_at_end() or has_freed_a_car(before, after) { return }
+  if after.plows[plow.id].dig is not none { return }
+  for street in 0..plan.street_count {
+    is_claimed = after.board.jobs.has(street)
+      or (before.board.jobs.has(street) and before.board.jobs[plow.id] != street)
+    if is_claimed or not has_overdue(before, since, street) { continue }
+    drive = drive_to(before, street, plow.place) else continue
+
+    // A later plow may have taken the claim off this one.
+    expect not after.plows[plow.id].place.is_at_end()
+    job = after.board.jobs[plow.id] else continue
+    if before.board.is_priority(job) and not before.board.is_priority(street) { continue }
+    expect has_overdue(before, since, job)
+    expect drive_to(before, job, plow.place) is some(paces) and paces < drive + 0.02
+  }
 }
 
 // A plow that has just picked a street turns into it, or else takes a shortest way there.
@@ -189,16 +232,18 @@ fn expect_calls_answered_in_person(before: Town, after: Town) {
   }
 }
 
-fn watch(edit town: Town, steps: Size) {
+fn watch(edit town: Town, edit since: Map<Size, Int>, steps: Size) {
   for _ in 0..steps {
     before = copy town
     town.step(longest_step)
     for plow in before.plows {
       expect_fair_pick(before, town, plow)
+      expect_overdue_first(before, town, plow, since)
       expect_heading_for_pick(before, town, plow)
       expect_fair_hand_over(before, town, plow)
     }
 
+    note_stuck(town, edit since)
     expect_nothing_passed_a_stuck_car(before, town)
     expect_no_overtaking(before, town)
     expect_only_finished_paint_gone(before, town)
@@ -210,12 +255,12 @@ fn watch(edit town: Town, steps: Size) {
 test "the rules hold all morning, while the supervisor paints and drags at random" {
   set_time_limit(120s)
   seed = each(1, 2, 3)
-  var town = Town(seed), luck = random.new(seed)
+  var town = Town(seed), luck = random.new(seed), since = Map<Size, Int>()
   for _ in 0..90 {
     town.paint(luck.below(plan.street_count), Coat.all[luck.below(3)])
     (x, y) = luck.float32_pair()
     if luck.chance(0.2) { town.put_cloud(luck.below(4), vec2(x, y).times(plan.size)) }
-    watch(edit town, 20)
+    watch(edit town, edit since, 20)
   }
 
   expect town.snow.fallen == town.snow.road.sum() + town.snow.bank.sum() + town.snow.hauled
@@ -592,4 +637,99 @@ test "a stuck ambulance waits behind the paint, and keeps its place and its call
 
   // In the last step, the dig is over.
   expect 35 <= steps_dug + 1 <= 36
+}
+
+// Runs a town on clear streets, with no plows out, until its clock first shows this minute.
+pub fn run_unplowed(edit town: Town, until: Int) {
+  fleet = replace(edit town.plows, [])
+  while town.day.minute() < until {
+    town.snow = Snow()
+    town.step(longest_step)
+  }
+
+  town.plows = fleet
+}
+
+// Each of these cars bogs down on its street at its minute, and no other car is out.
+pub fn with_cars_left(strandings: [(Int, StreetId)], until: Int) -> Town {
+  sleeper = driver.Driver { ..driver.commuter(), role: :commuter(23.0, 23.5) }
+  var town = Town { ..Town(1), traffic: traffic.with_all(List.filled(strandings.size, sleeper)) }
+  for number, (minute, street) in strandings {
+    run_unplowed(edit town, minute)
+    traffic.strand(edit town.traffic, number, Place { street, is_forward: true, traveled: 50 })
+  }
+
+  run_unplowed(edit town, until)
+  town
+}
+
+// What each plow picks, if these are the only ones out and they're all about to.
+fn picks(take town: Town, choosers: [Place]) -> List<StreetId?> {
+  town.plows = List.filled_by(choosers.size, id => Plow { id, place: choosers[id] })
+  town.step(longest_step)
+  town.board.jobs[..choosers.size]
+}
+
+test "a plow leaves a deep, busy street for a car eight blocks off, once the car is overdue" {
+  (deep, quiet) = (street_east_of(1, 1), street_east_of(9, 1))
+  for (minute, pick) in [(at(6, 49), deep), (at(6, 50), quiet)] {
+    var town = with_cars_left([(at(5, 50), quiet)], minute)
+    town.snow = snow_on(deep, 3000)
+    traffic.set_trips(edit town.traffic, deep, 40)
+    expect picks(town, [arriving((0, 1), (1, 1))]) == [pick]
+  }
+}
+
+test "of two overdue cars, the nearer goes first, and the next plow takes the older" {
+  (near, far) = (street_east_of(3, 1), street_east_of(7, 1))
+  var town = with_cars_left([(at(5, 0), far), (at(6, 50), near)], at(8, 0))
+  town.snow = snow_on(far, 3000)
+  traffic.set_trips(edit town.traffic, far, 40)
+  second = each(arriving((1, 0), (1, 1)), arriving((1, 1), (0, 1)))
+  expect picks(town, [arriving((0, 1), (1, 1)), second]) == [near, far]
+}
+
+test "of two overdue cars, a plow takes the one with the shorter drive, however close it is" {
+  set_time_limit(120s)
+  chooser = arriving((4, 4), (5, 4))
+  opening = Town(1)
+
+  // Streets that are next to each other in this order are often within a pace of a tie.
+  by_drive = List
+    .filled_by(plan.street_count, id => id)
+    .sorted_by(id => drive_to(opening, id, chooser) else 0)
+  for k in 1..by_drive.size {
+    pair = [by_drive[k - 1], by_drive[k]]
+    town = with_cars_left(pair.map(street => (at(4, 1), street)), at(5, 1))
+    shortest =
+      pair.filter_map(street => drive_to(town, street, chooser)).min() else panic("one is in reach")
+    expect picks(town, [chooser])[0] is some(job)
+      and drive_to(town, job, chooser) is some(paces)
+      and paces < shortest + 0.02
+  }
+}
+
+// For how many seconds each car was stuck, with those that still are at the end.
+fn waits_over(edit town: Town, mornings: Size) -> List<F32> {
+  var waits = List<F32>(), steps = List.filled(town.traffic.drivers.size, 0)
+  while town.mornings.size < mornings {
+    town.step(longest_step)
+    for number, car in town.traffic.drivers {
+      if car.state is :stuck(_) {
+        steps[number] += 1
+      } else if steps[number] > 0 {
+        waits.push(F32(replace(edit steps[number], 0)) * longest_step)
+      }
+    }
+  }
+
+  waits + steps.filter(count => count > 0).map(count => F32(count) * longest_step)
+}
+
+test "left alone for forty mornings, under one stuck car in a hundred waits over 72 seconds" {
+  set_time_limit(600s)
+  var town = Town(1)
+  waits = waits_over(edit town, 40)
+  expect waits.count(seconds => seconds > 72) * 100 < waits.size
+  expect at_work(town).sum() >= 160 * 40
 }

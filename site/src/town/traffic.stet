@@ -148,14 +148,19 @@ fn streets_wanted(each: Driver, hour: F64, edit hopeful: Report) -> Set<StreetId
   Set.of(hopeful.path(junction, driver.entrance(address)) + [street, address.street])
 }
 
+// What the town's clock has shown since the last step.
+pub fn Traffic.minute(self) -> Int { @scene.minute }
+
 pub fn Traffic.calls(self) -> Calls {
   claim every street in 0..plan.street_count {
     result[street].is_blocked
       == @drivers.any(each => each.state is :stuck(place) and place.street == street)
   }
 
+  overdue = @drivers.filter(each => each.is_overdue(@minute()))
   List.filled_by(plan.street_count, street => Call {
     is_blocked: @drivers.any(each => each.is_stuck_on(street)),
+    has_overdue: overdue.any(each => each.is_stuck_on(street)),
     trips: @trips[street],
   })
 }

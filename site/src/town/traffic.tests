@@ -17,6 +17,9 @@ pub fn strand(edit cars: Traffic, number: Size, place: Place) {
     (:stuck(place), cars.scene.minute)
 }
 
+// It lasts until the next report.
+pub fn set_trips(edit cars: Traffic, street: StreetId, trips: Size) { cars.trips[street] = trips }
+
 pub fn send_back(edit cars: Traffic, ambulance: Size, state: driver.State) {
   (cars.drivers[ambulance].role, cars.drivers[ambulance].state) = (:ambulance(:work), state)
 }
@@ -25,7 +28,9 @@ pub fn with_only_ambulances() -> Traffic {
   Traffic { ..Traffic(1), drivers: Traffic(1).drivers[200..] }
 }
 
-pub fn with_only(lone: Driver) -> Traffic { Traffic { ..Traffic(1), drivers: [lone] } }
+pub fn with_only(lone: Driver) -> Traffic { with_all([lone]) }
+
+pub fn with_all(drivers: [Driver]) -> Traffic { Traffic { ..Traffic(1), drivers } }
 
 test "on clear streets everyone reaches work, even if they all leave at once" {
   var traffic = Traffic(1)
