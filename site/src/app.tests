@@ -362,6 +362,37 @@ test "stuck cars have red pins, snowed-in drivers violet ones, and blades throw 
   }
 }
 
+test "an overdue car's red pin is over twenty pixels tall, on a phone too, and no other is" {
+  set_time_limit(480s)
+  (width, height, pixel_ratio) = each((1280, 800, 1.0), (700, 360, 2.0))
+  tab = looking.open_undrawn(width: width, height: height, pixel_ratio: pixel_ratio)
+  var town = session.opening_town()
+  var poses = Poses(town)
+
+  // By 6:28, both kinds of pin are in a phone's view.
+  tab.click("Play")
+  wait(33s)
+  tab.click("Pause")
+  play(edit town, edit poses, 330)
+  looking.draw(tab)
+
+  var seen = Set<Bool>()
+  for k, each in town.traffic.drivers {
+    (x, y) = looking.on_canvas(tab, poses.cars[k].at)
+    if each.state is not :stuck(_)
+        or not (0.0 < x < tab.bounding_box(looking.canvas()).width and y > 26.0) {
+      continue
+    }
+
+    // As a crew digs, the left of a pin is the last part to turn orange.
+    above = List.filled_by(6, step => tab.color_at(looking.canvas(), x - 2.0, y - 20.5 - F64(step)))
+    expect above.any(is_red) == each.is_overdue(town.day.minute())
+    seen.add(above.any(is_red))
+  }
+
+  expect seen.size == 2
+}
+
 test "by nine it's light, the dump has a heap, and the morning's count is announced and listed" {
   set_time_limit(480s)
   tab = open_town()

@@ -17,10 +17,10 @@ pub fn open_town() -> BrowserTab {
 }
 
 // The same, for a test that never looks at the picture.
-pub fn open_undrawn() -> BrowserTab {
+pub fn open_undrawn(width: Int = 1280, height: Int = 800, pixel_ratio: F64 = 1.0) -> BrowserTab {
   tab = open_blank_tab()
   tab.add_gpu()
-  tab.resize(1280, 800)
+  tab.resize(width, height, pixel_ratio: pixel_ratio)
   tab.set_frame_rate(10)
   tab.visit("/")
   tab.click("Pause")
@@ -43,10 +43,12 @@ pub fn play_to_first_call(tab: BrowserTab) {
   wait(300ms)
 }
 
-// Where a point of the ground is on the canvas, before any zooming.
+// Where a point of the ground is on the canvas, as the page opens at this size.
 pub fn on_canvas(tab: BrowserTab, ground: Vec2) -> (F64, F64) {
   box = tab.bounding_box(canvas())
-  Lens { width: box.width, height: box.height }.on_canvas(ground)
+  var opening = Lens {}
+  opening.resize(box.width, box.height)
+  opening.on_canvas(ground)
 }
 
 pub fn color_of(tab: BrowserTab, ground: Vec2) -> TestColor {

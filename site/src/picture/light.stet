@@ -5,11 +5,12 @@ import shading { Camera2d, Rgb, Vec2, black, direction, rgb, sin, smoothstep, wh
 import /site/src/town/plan
 import ./shapes
 
-// The conditions of one frame. `pixel` is a pixel's width on the ground, and `night` runs from 0 to
-// 1. After dark, `sun` and `toward_sun` describe the moon behind the clouds.
+// The conditions of one frame. `pixel` is a pixel's width on the ground, and `css_pixel` is that of
+// one of the page's, which on a phone is several. `night` runs from 0 to 1. After dark, `sun` and `toward_sun` describe the moon behind the clouds.
 pub data Sky {
   view: Camera2d,
   pixel: F32,
+  css_pixel: F32,
   time: F32,
   hour: F32,
   night: F32,
@@ -18,7 +19,7 @@ pub data Sky {
   toward_sun: Vec2,
 }
 
-pub fn Sky.new(hour: F32, time: F32, view: Camera2d, pixel: F32) -> Sky {
+pub fn Sky.new(hour: F32, time: F32, view: Camera2d, pixel: F32, css_pixel: F32) -> Sky {
   daylight = smoothstep(6.3, 8.8, hour) * smoothstep(18.6, 15.8, hour)
   twilight =
     max(smoothstep(1.5, 0.1, (hour - 7.4).abs()), smoothstep(1.5, 0.1, (hour - 17.3).abs()))
@@ -27,6 +28,7 @@ pub fn Sky.new(hour: F32, time: F32, view: Camera2d, pixel: F32) -> Sky {
   Sky {
     view,
     pixel,
+    css_pixel,
     time,
     hour,
     night: 1 - smoothstep(0.25, 0.95, daylight),

@@ -1,4 +1,5 @@
-import /site/src/town/town { with_two_crews }
+import /site/src/town/callouts { at }
+import /site/src/town/town { with_cars_left, with_two_crews }
 
 test "a pin fills up only while a crew is digging out its own car" {
   var town = Town(1)
@@ -29,4 +30,13 @@ test "with two crews on one car, its pin shows the one that's further along" {
   (first, second) = each((F32(0.875), F32(2.625)), (F32(2.625), F32(0.875)))
   crowded = with_two_crews(first, second)
   expect all(crowded, Poses(crowded)).map(pin => pin.dug) == [0.75]
+}
+
+test "a pin stands out from the minute when its own car has been stuck for an hour" {
+  (now, overdue) =
+    each((at(6, 49), [false, false]), (at(6, 50), [true, false]), (at(6, 51), [true, true]))
+  left = with_cars_left([(at(5, 50), 20), (at(5, 51), 40)], now)
+  poses = Poses(left)
+  expect all(left, poses)
+    == List.filled_by(2, k => Pin { car: poses.cars[k].at, is_stuck: true, is_overdue: overdue[k] })
 }
