@@ -69,6 +69,7 @@ aside li b { text-align: right; }
 #calls li > span { color: inherit; }
 #calls small { grid-column: 1 / -1; color: var(--faint); }
 #calls .needs-plow { color: #ff7ad1; font-weight: 600; }
+#fleet b { color: #ff8fa0; white-space: nowrap; }
 #mornings small { grid-column: 2 / -1; color: var(--faint); }
 
 /* The map */

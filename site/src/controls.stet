@@ -136,6 +136,10 @@ view Help() {
         <b>"A red pin"</b>
         " is a stuck car, which blocks its street until a plow's crew digs it out."
       </li>
+      <li>
+        <b>"A large red pin with a clock"</b>
+        " is an overdue car, which has been stuck for an hour. Plows go for it before any street but those that you've painted."
+      </li>
       <li><b>"A violet pin"</b>" is a driver who's snowed in, with no passable route."</li>
       <li>
         <b>"Slept at work"</b>

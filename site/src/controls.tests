@@ -21,6 +21,7 @@ test "the keys choose tools and open the help" {
   expect tab.has_text(css("dialog li", showing: "Slept at work"), "They don't count at nine")
   expect tab.has_text(css("dialog li", showing: "Ambulance calls"), "within 75 minutes")
   expect tab.has_text(css("dialog li", showing: "Once paints"), "comes off")
+  expect tab.has_text(css("dialog li", showing: "pin with a clock"), "stuck for an hour")
   expect tab.has_text(css("dialog dl"), "Paint for one pass")
     and tab.texts(css("dialog kbd")).has("O")
   expect tab.has_text(css("dialog dl"), "Undo Erase all") and tab.texts(css("dialog kbd")).has("Z")
@@ -135,7 +136,8 @@ test "the desk shows plows turning to the streets that are painted" {
   (on_priority, digging) =
     (tab.count(css(".chips .is-priority")), tab.count(css(".chips .is-digging")))
   expect on_priority >= 2
-  expect tab.texts(css("#fleet p")) == ["{on_priority} on priority streets, {digging} digging"]
+  expect tab.texts(css("#fleet p"))
+    == ["{on_priority} on priority streets, {digging} digging, 1 car overdue"]
 }
 
 test "the wheel zooms in, and Show all goes back" {

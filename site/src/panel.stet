@@ -15,7 +15,7 @@ pub view Panel(summary: Summary) {
     </header>
     <Tally summary={summary}/>
     <Calls rows={summary.calls}/>
-    <Fleet duties={summary.duties}/>
+    <Fleet duties={summary.duties} overdue={summary.overdue}/>
     <Mornings mornings={summary.mornings} people={summary.people}/>
     <Ledger summary={summary}/>
   </aside>
@@ -65,7 +65,7 @@ view Tally(summary: Summary) {
   </section>
 }
 
-view Fleet(duties: [Duty]) {
+view Fleet(duties: [Duty], overdue: Size) {
   on_priority = duties.count(duty => duty == :priority)
   digging = duties.count(duty => duty == :digging)
 
@@ -74,7 +74,10 @@ view Fleet(duties: [Duty]) {
     <div class="chips">
       for number, duty in duties key number { <span class="is-{duty.name}"></span> }
     </div>
-    <p class="muted">"{on_priority} on priority streets, {digging} digging"</p>
+    <p class="muted">
+      "{on_priority} on priority streets, {digging} digging"
+      if overdue > 0 { ", " <b>"{overdue.with_noun("car", "cars")} overdue"</b> }
+    </p>
   </section>
 }
 

@@ -140,3 +140,21 @@ test "at 5:40 a call is announced, marked and listed, and any phone shows its de
     expect not tab.overflows_horizontally(css("aside"))
   }
 }
+
+test "the line about the plows adds the overdue cars, only while there are any" {
+  set_time_limit(480s)
+  tab = looking.open_undrawn()
+  var town = session.opening_town()
+  for (seconds, overdue, ending) in [
+    (0, 0, ""), (10, 1, ", 1 car overdue"), (23, 3, ", 3 cars overdue"), (20, 0, ""),
+  ] {
+    tab.click("Play")
+    wait(1s * seconds)
+    tab.click("Pause")
+    wait(300ms)
+    for _ in 0..seconds * 10 { town.run(0.1) }
+    expect Summary(town).overdue == overdue
+    digging = town.plows.count(plow => plow.dig is not none)
+    expect tab.texts(css("#fleet p")) == ["0 on priority streets, {digging} digging{ending}"]
+  }
+}

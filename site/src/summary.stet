@@ -34,6 +34,7 @@ pub data Summary {
   by_status: List<(Status, Size)>,
   by_workplace: List<(Workplace, Size)>,
   duties: List<Duty>,
+  overdue: Size,
   calls: List<Listing>,
   mornings: List<Morning>,
   snow: List<(Store, Int)>,
@@ -66,6 +67,9 @@ pub fn Summary.new(town: Town) -> Summary {
     row.1 == tally.arrivals(everyone, row.0, town.day.number())
   }
 
+  // The overdue cars include any ambulance.
+  claim result.overdue == everyone.count(each => driver.is_stuck_an_hour(each, town.day.minute()))
+
   // The desk lists today's calls and any older ones that are unanswered, oldest first.
   claim result.calls.map(row => row.call)
     == town.log.calls.filter(call => call.day() == town.day.number() or call.is_unanswered())
@@ -81,6 +85,7 @@ pub fn Summary.new(town: Town) -> Summary {
       workplace => (workplace, tally.arrivals(drivers, workplace, today))
     ),
     duties: town.plows.map(plow => duty_of(plow, town.board)),
+    overdue: drivers.count(each => each.is_overdue(town.day.minute())),
     calls: town.log.calls
       .filter(call => call.day() == today or call.is_unanswered())
       .map(call => Listing(call, town.day, drivers)),

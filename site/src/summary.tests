@@ -9,7 +9,10 @@ import ./town/plan
 import ./town/plows { Dig }
 import ./town/road { Place }
 import ./town/snow { Snow }
-import ./town/town { at_work, run_in, town_of_one, with_hospital_cut_off, with_stuck_ambulance }
+import ./town/town {
+  at_work, run_in, run_unplowed, town_of_one, with_cars_left, with_hospital_cut_off,
+  with_stuck_ambulance,
+}
 
 test "a plow's chip says what it's doing" {
   var board = Board(), calls = List.filled(plan.street_count, Call {})
@@ -159,6 +162,30 @@ test "a stuck ambulance has a red pin and is on the desk, but isn't in the tally
   expect pins.all(town, Poses(town)).map(pin => pin.is_stuck) == [true]
   expect calls_listed(town) == ["5:40 am | 75 min left | Ambulance stuck"]
   expect Summary(town).by_status.all(row => row.1 == 0)
+}
+
+// Which pins stand out, how many cars the desk calls overdue, and the tally's Stuck.
+fn overdue_shown(town: Town) -> (List<Bool>, Size, Size) {
+  desk = Summary(town)
+  red = pins.all(town, Poses(town)).filter(pin => pin.is_stuck)
+  (red.map(pin => pin.is_overdue), desk.overdue, desk.by_status[Int(Status.stuck)].1)
+}
+
+test "a commuter who bogs down at 5:50 is overdue at 6:50, and is in Stuck either way" {
+  var town = with_cars_left([(at(5, 50), 20)], at(6, 49))
+  expect Summary(town).clock == "6:49 am" and overdue_shown(town) == ([false], 0, 1)
+  run_unplowed(edit town, at(6, 50))
+  expect Summary(town).clock == "6:50 am" and overdue_shown(town) == ([true], 1, 1)
+}
+
+test "an ambulance that's been stuck for an hour is overdue, keeps its call, and isn't in Stuck" {
+  var town = with_stuck_ambulance(Place { street: 20, is_forward: true, traveled: 50 })
+  run_unplowed(edit town, at(6, 39))
+  expect overdue_shown(town) == ([false], 0, 0)
+  run_unplowed(edit town, at(6, 40))
+  expect overdue_shown(town) == ([true], 1, 0)
+  expect town.log.calls[0].progress == :taken(0) and town.traffic.calls()[20].has_overdue
+  expect calls_listed(town)[0] == "5:40 am | 15 min left | Ambulance stuck"
 }
 
 test "yesterday's calls are listed until they're answered" {
