@@ -93,6 +93,10 @@ canvas.cursor-closed { cursor: grabbing; }
 .caller { position: absolute; display: flex; translate: -50% -50%; padding: 0.15rem; border: 2px solid white; border-radius: 50%; background: #1463f3; box-shadow: 0 0 0 4px #1463f366; color: white; font-size: 0.85rem; pointer-events: none; }
 .caller svg { fill: white; }
 .caller small { position: absolute; left: calc(100% + 0.3rem); top: 50%; translate: 0 -50%; padding: 0 0.35rem; border-radius: 1rem; background: #111830e6; color: var(--tone); font-size: 0.68rem; line-height: 1.35; white-space: nowrap; }
+.caller.time-below small { inset: calc(100% + 0.4rem) -2px auto auto; translate: none; }
+.caller.time-left small { left: auto; right: calc(100% + 0.3rem); }
+.caller .arrow { position: absolute; inset: -0.7rem; filter: drop-shadow(0 0 1px white) drop-shadow(0 0 1px white); }
+.caller .arrow::after { content: ""; position: absolute; inset: 30% 0 30% auto; width: 0.55rem; background: #1463f3; clip-path: polygon(0 0, 100% 50%, 0 100%); }
 .crosshair { position: absolute; display: flex; translate: -50% -50%; border-radius: 50%; background: #11183099; color: white; font-size: 1.25rem; pointer-events: none; }
 dialog h2 { outline: none; }
 .toasts { --toasts-inset: 1rem 1rem auto auto; }
@@ -101,6 +105,15 @@ dialog h2 { outline: none; }
 main:has(.hint) .toasts { --toasts-inset: 5.5rem 1rem auto auto; }
 .toasts, .toast { pointer-events: none; }
 .toast button { pointer-events: auto; }
+
+/* On a phone it goes over the foot of the desk, since anywhere on the map it could hide a caller. */
+@media (max-width: 720px) {
+  .toasts, main:has(.hint) .toasts { --toasts-inset: auto 1rem 0.5rem auto; }
+}
+
+@media (max-height: 450px) {
+  .toasts, main:has(.hint) .toasts { --toasts-inset: auto auto 0.5rem 0.5rem; width: 16rem; }
+}
 
 /* In a narrow window the zoom buttons make way for the toolbar. */
 @media (max-width: 1000px) {

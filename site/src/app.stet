@@ -107,12 +107,13 @@ view Labels() {
 view Callers() {
   for row in session.summary.calls key row.call.minute {
     if not row.call.is_unanswered() { continue }
-    (x, y) = session.lens.on_canvas(places.homes[row.call.home].at)
+    marker = session.lens.marker_for(places.homes[row.call.home].at, F64(row.time().size) * 8.0)
     <span
-      class="caller is-{row.outlook().name}"
-      style.left="{x.round()}px"
-      style.top="{y.round()}px"
+      class="caller is-{row.outlook().name} time-{marker.time_side.name}"
+      style.left="{marker.x.round()}px"
+      style.top="{marker.y.round()}px"
     >
+      if marker.bearing is some(turns) { <span class="arrow" style.rotate="{turns}turn"></span> }
       <Icon name={icons.cross}/><small>{row.time()}</small>
     </span>
   }

@@ -1,4 +1,4 @@
-import test_tabs { BrowserTab, css, open_tab, wait }
+import test_tabs { BoundingBox, BrowserTab, becomes_true, css, open_blank_tab, open_tab, wait }
 import ./looking
 import ./session
 import ./town/places
@@ -157,4 +157,46 @@ test "the line about the plows adds the overdue cars, only while there are any" 
     digging = town.plows.count(plow => plow.dig is not none)
     expect tab.texts(css("#fleet p")) == ["0 on priority streets, {digging} digging{ending}"]
   }
+}
+
+fn is_inside(box: BoundingBox, frame: BoundingBox) -> Bool {
+  frame.x <= box.x
+    and box.x + box.width <= frame.x + frame.width
+    and frame.y <= box.y
+    and box.y + box.height <= frame.y + frame.height
+}
+
+// The message is in the window, and each marker and its time are on the map, with nothing over
+// them.
+fn expect_call_in_sight(tab: BrowserTab, width: Int, height: Int) {
+  (message, map) = (tab.bounding_box(css(".toast")), tab.bounding_box(looking.canvas()))
+  expect is_inside(message, BoundingBox { x: 0.0, y: 0.0, width: F64(width), height: F64(height) })
+  expect not message.overlaps(map) and not message.overlaps(tab.bounding_box(css("#deadline")))
+  covers = tab.bounding_boxes(css(".hint, .toolbar, .zoom button"))
+  for box in tab.bounding_boxes(css(".caller, .caller small")) {
+    expect is_inside(box, map) and not covers.any(cover => cover.overlaps(box))
+  }
+}
+
+test "on an untouched phone, a call's message, its marker and all of its time are in sight" {
+  set_time_limit(480s)
+  (width, height, arrows) = each((700, 360, 0), (360, 700, 1), (844, 390, 0), (390, 800, 1))
+  tab = open_blank_tab()
+  tab.add_gpu()
+  tab.add_touch_screen()
+  tab.resize(width, height)
+  tab.set_frame_rate(10)
+  tab.visit("/")
+  tab.set_gpu_drawing(false)
+  expect becomes_true(5s, () => tab.count(css(".toast")) == 1)
+  wait(300ms)
+  expect tab.texts(css(".caller small")) == ["5:40 am"]
+    and tab.count(css(".caller .arrow")) == arrows
+  expect_call_in_sight(tab, width, height)
+
+  // The second caller lives on the bottom street, by the toolbar.
+  expect becomes_true(40s, () => tab.count(css(".toast", showing: "6:40 am")) == 1)
+  wait(300ms)
+  expect tab.texts(css(".caller small")) == ["5:40 am", "6:40 am"]
+  expect_call_in_sight(tab, width, height)
 }

@@ -6,7 +6,8 @@ import /site/src/town/plan
 import ./shapes
 
 // The conditions of one frame. `pixel` is a pixel's width on the ground, and `css_pixel` is that of
-// one of the page's, which on a phone is several. `night` runs from 0 to 1. After dark, `sun` and `toward_sun` describe the moon behind the clouds.
+// one of the page's, which on a phone is several. `night` runs from 0 to 1. After dark, `sun` and
+// `toward_sun` describe the moon behind the clouds.
 pub data Sky {
   view: Camera2d,
   pixel: F32,

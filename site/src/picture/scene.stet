@@ -54,7 +54,13 @@ pub fn Scene.follow(edit self, town: Town, seconds: F32) {
 pub fn Scene.draw(self, canvas: HTMLCanvasElement, town: Town, hand: Hand, view: Camera2d) {
   var frame = Frame.new(canvas)
   cast = Cast {
-    sky: Sky(F32(town.day.hour()), F32(@time), view, view.size.y / F32(frame.height), view.size.y / F32(max(canvas.client_height, 1))),
+    sky: Sky(
+      F32(town.day.hour()),
+      F32(@time),
+      view,
+      view.size.y / F32(frame.height),
+      view.size.y / F32(max(canvas.client_height, 1)),
+    ),
     skyline: architecture.skyline(town.traffic.drivers, town.day.hour()),
     fleet: vehicles.all(town, @poses),
     routes: town.traffic.routes(),
