@@ -11,6 +11,7 @@ import ./town/plan
 import ./town/snow
 import ./town/tally
 import ./town/town { Town }
+import ./town/traffic { route_of }
 
 with test_tabs
 
@@ -282,6 +283,25 @@ test "a closed street that holds an ambulance stands out, with or without paint"
   expect [F32(-10.1), 10.1].any(
     side => is_lime(color_of(tab, middle + street.direction().perpendicular() * side))
   )
+}
+
+test "a closed street stands out on an ambulance's way back to the hospital too" {
+  set_time_limit(480s)
+  tab = looking.open_undrawn()
+  var town = session.opening_town()
+  var poses = Poses(town)
+  tab.click("Play")
+  wait(75s)
+  tab.click("Pause")
+  play(edit town, edit poses, 750)
+  looking.draw(tab)
+
+  // The first ambulance has answered its call, and the second's route doesn't use these streets.
+  expect town.traffic.drivers[200].role == :ambulance(:work)
+  outbound = route_of(town.traffic, 201).map(leg => leg.from.street)
+  closed =
+    route_of(town.traffic, 200).filter(leg => leg.is_closed and not outbound.has(leg.from.street))
+  expect not closed.is_empty() and closed.all(leg => shows(tab, leg.from.street, is_pink))
 }
 
 test "a tap paints through a cloud, and the paint, a plow and a route all show through one" {

@@ -24,6 +24,11 @@ pub fn send_back(edit cars: Traffic, ambulance: Size, state: driver.State) {
   (cars.drivers[ambulance].role, cars.drivers[ambulance].state) = (:ambulance(:work), state)
 }
 
+pub fn route_of(cars: Traffic, ambulance: Size) -> List<Leg> {
+  var hopeful = copy cars.scene.hopeful
+  cars.drivers[ambulance].route(cars.scene.report, edit hopeful)
+}
+
 pub fn with_only_ambulances() -> Traffic {
   Traffic { ..Traffic(1), drivers: Traffic(1).drivers[200..] }
 }
