@@ -100,6 +100,7 @@ pub fn Board.assign(
   calls: Calls,
 ) -> StreetId? {
   claim is_fair_pick(old self, self, plow, at, snow, calls)
+  claim puts_overdue_first(old self, self, plow, at, snow, calls)
 
   // The street to drive starts here, and has no stuck car unless it's the one that was picked.
   claim (result is none) == (@jobs[plow] is none)
@@ -128,11 +129,21 @@ fn Board.most_urgent(self, nearby: Routes, exact: Drives, snow: Snow, calls: Cal
   }
 
   claim every street in 0..plan.street_count {
-    is_no_worse(self, result, street, nearby, snow, calls)
+    is_no_worse(self, result, street, nearby, exact, snow, calls)
   }
 
   var best: StreetId? = none, best_rank = Rank { is_priority: false, has_overdue: false, worth: 0 }
   for street in 0..plan.street_count {
+    invariant if best is some(job) {
+      best_rank.is_priority == @is_priority(job)
+        and best_rank.has_overdue == calls[job].has_overdue
+        and (not best_rank.has_overdue or exact.to(job) == -best_rank.worth)
+    }
+
+    invariant every earlier in 0..street {
+      is_no_worse(self, best, earlier, nearby, exact, snow, calls)
+    }
+
     distance = nearby.cost_to_street(street) else continue
     if @jobs.has(street) or not needs_clearing(street, snow, calls) { continue }
     has_overdue = calls[street].has_overdue
@@ -243,6 +254,44 @@ pub spec fn is_fair_pick(
     and every other in 0..plow_count { other == plow or after.jobs[other] == before.jobs[other] }
 }
 
+// If any drive at all leads to an unclaimed street that has an overdue car, the plow picks one
+// that's at least as pressing.
+pub spec fn puts_overdue_first(
+  before: Board,
+  after: Board,
+  plow: PlowId,
+  at: JunctionId,
+  snow: Snow,
+  calls: Calls,
+) -> Bool {
+  every drive: List<StreetId> {
+    every street in 0..plan.street_count {
+      if leads_to(drive, at, street, calls)
+          and is_waiting(before, plow, street, snow, calls)
+          and calls[street].has_overdue {
+        after.jobs[plow] is some(job)
+          and may_go_before(job, street, before, Drives.from_junction(at, calls), calls)
+      }
+    }
+  }
+}
+
+// An unpainted overdue car waits for the paint. Otherwise one only waits for another overdue car,
+// whose drive is no longer.
+spec fn may_go_before(
+  job: StreetId,
+  overdue: StreetId,
+  board: Board,
+  exact: Drives,
+  calls: Calls,
+) -> Bool {
+  if board.is_priority(job) != board.is_priority(overdue) { return board.is_priority(job) }
+  calls[job].has_overdue
+    and exact.to(job) is some(own)
+    and exact.to(overdue) is some(other)
+    and own <= other
+}
+
 // A car is stuck on the street or some of it is five centimeters deep, and no other plow has
 // claimed it.
 spec fn is_waiting(board: Board, plow: PlowId, street: StreetId, snow: Snow, calls: Calls) -> Bool {
@@ -265,19 +314,23 @@ spec fn is_within(nearby: Routes, street: StreetId) -> Bool {
   nearby.reaches(plan.streets[street].from) or nearby.reaches(plan.streets[street].to)
 }
 
-// If `street` could have been picked, then something was, whose priority is as high.
+// If `street` could have been picked, then something was, whose priority is as high, and which may
+// go before any overdue car there.
 spec fn is_no_worse(
   board: Board,
   pick: StreetId?,
   street: StreetId,
   nearby: Routes,
+  exact: Drives,
   snow: Snow,
   calls: Calls,
 ) -> Bool {
   if is_within(nearby, street)
       and not board.jobs.has(street)
       and needs_clearing(street, snow, calls) {
-    pick is some(job) and (board.is_priority(job) or not board.is_priority(street))
+    pick is some(job)
+      and (board.is_priority(job) or not board.is_priority(street))
+      and (not calls[street].has_overdue or may_go_before(job, street, board, exact, calls))
   } else {
     true
   }

@@ -58,6 +58,15 @@ pub proof fn finds_shortest(from: Place, street: StreetId, calls: Calls) {
   routes.finds_least(Drives(from, calls).onward, plan.streets[street].to, ahead, lengths)
 }
 
+// The drives from a junction are those of a plow that's coming to it, less the stretch to get
+// there. So they're the shortest too.
+pub proof fn agrees_at_junction(from: Place, street: StreetId, calls: Calls) {
+  claim Drives(from, calls).to(street)
+    == Drives.from_junction(from.junction_ahead(), calls)
+      .to(street)
+      .map(onward => thousandths(from.length() - from.traveled) + onward)
+}
+
 // How long the drive is by these streets, if they lead from either end of the goal to the junction
 // ahead.
 spec fn length_by(way: Trip, from: Place, goal: StreetId, calls: Calls) -> Int? {

@@ -153,6 +153,14 @@ fn Plow.step(
   // It picks at every junction, by the snow and the stuck cars as they are at that moment.
   claim if (old @place).is_at_end() and not is_blocked {
     dispatch.is_fair_pick(old board, board, @id, (old @place).junction_ahead(), lying, cars.calls())
+      and dispatch.puts_overdue_first(
+        old board,
+        board,
+        @id,
+        (old @place).junction_ahead(),
+        lying,
+        cars.calls(),
+      )
   } else {
     identical(board, old board)
   }

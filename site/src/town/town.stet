@@ -49,6 +49,8 @@ pub type Town {
   claim every method except [paint, erase_all, undo] { dispatch.is_only_worn(old @board, @board) }
   // No call is lost: each one that has been taken has its own ambulance, bound for that home.
   claim callouts.is_matched(@log.calls, @traffic.drivers)
+  // The plows hear of overdue cars by the same clock as the pins and the desk.
+  claim @traffic.minute() == @day.minute()
   // A morning's count is never changed afterward.
   claim every method {
     @mornings.size >= old @mornings.size and @mornings[..old @mornings.size] == old @mornings
@@ -139,8 +141,9 @@ fn Town.step(edit self, seconds: Tick) {
     trucks.keeps_clear(before.place, @trucks[id].place, @traffic.drivers)
   }
 
-  // Each plow picks by the supervisor's paint.
+  // Each plow picks by the supervisor's paint, and by the clock as the step began.
   claim before Plow.step(_, _, _, board, _, _) { board.coats == old @board.coats }
+  claim before Plow.step(_, _, _, _, _, cars) { cars.minute() == old @day.minute() }
 
   // Once comes off just when a plow arrives at the end of its street, with no car stuck on it.
   claim plows.wears_fairly(old @board, @board, old @plows, @plows, @traffic.drivers)

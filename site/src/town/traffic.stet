@@ -32,6 +32,8 @@ pub type Traffic {
       if before.state is :stuck(_) { identical(@drivers[number], before) }
     }
   }
+  // Only a step moves its clock.
+  claim every method except [step] { @minute() == old @minute() }
   // Nobody gets anywhere without driving there.
   claim every method {
     every number, before in old @drivers {
@@ -51,6 +53,8 @@ pub fn Traffic.new(seed: Int) -> Traffic {
         each.state is :parked(:home)
       }
   }
+
+  claim result.minute() == Day {}.minute()
 
   var luck = random.new(seed), jobs = List.filled_by(places.homes.size, job => job)
   luck.shuffle(edit jobs)
@@ -109,6 +113,8 @@ pub fn Traffic.step(edit self, seconds: Tick, now: Day, lying: Snow, obstacles: 
       and driver.is_timed_fairly(before, @drivers[number], now.minute())
   }
 
+  claim @minute() == now.minute()
+
   @report_age += seconds
   if @report_age >= seconds_per_report {
     @scene.report = Report(lying, @calls())
@@ -155,6 +161,14 @@ pub fn Traffic.calls(self) -> Calls {
   claim every street in 0..plan.street_count {
     result[street].is_blocked
       == @drivers.any(each => each.state is :stuck(place) and place.street == street)
+  }
+
+  claim every street in 0..plan.street_count {
+    result[street].has_overdue == @drivers.any(
+      each => each.state is :stuck(place)
+        and place.street == street
+        and driver.is_stuck_an_hour(each, @minute())
+    )
   }
 
   overdue = @drivers.filter(each => each.is_overdue(@minute()))
