@@ -140,6 +140,7 @@ fn Board.most_urgent(self, nearby: Routes, exact: Drives, snow: Snow, calls: Cal
         and (not best_rank.has_overdue or exact.to(job) == -best_rank.worth)
     }
 
+    // No street that has been looked at should go before the best so far.
     invariant every earlier in 0..street {
       is_no_worse(self, best, earlier, nearby, exact, snow, calls)
     }
