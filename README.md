@@ -8,9 +8,9 @@ A town in a storm that won't stop, drawn in the browser by WebGPU. You're the ni
 - Scroll or pinch to zoom, and pause or fast forward. `?` lists the keys.
 - Without a pointer, Shift and the arrows move a crosshair, and `T` taps the street that it's on, or lifts or drops a cloud.
 
-Left alone for forty mornings, fewer than one stuck car in a hundred may wait over 72 seconds.
+Left alone for forty mornings, fewer than one stuck car in a hundred may wait over 72 seconds. That's tested on one run. In forty others it was about one in 400, and one in 200 at worst.
 
-Left alone, the town gets roughly 165 people to work. It must average at least 160, which is tested over twenty nights. Over forty mornings, painting the routes' closed streets with Once every five seconds must get at least ten more calls in time, and cost under ten commuters a morning. That's tested on one run. In forty others it averaged 22 more calls, up from about 59 of the 120, and cost four commuters. The worst of them gained ten.
+Left alone, the town gets roughly 165 people to work. It must average at least 160, which is tested over twenty nights. Over forty mornings, painting the routes' closed streets with Once every five seconds must get at least ten more calls in time, and cost under ten commuters a morning. That's tested on one run. In forty others it averaged 24 more calls, up from about 62 of the 120, and cost six commuters. The worst of them gained eleven, and four of them cost ten commuters or more, up to twelve.
 
     stet run      # serves it at http://127.0.0.1:8080
     stet prove    # proves the claims
@@ -31,7 +31,7 @@ How much snow falls where, and that the storm never stops, are only tested. Only
 - Each turn goes by the paint as it was when the step began, and both kinds give priority.
 - A plow at a junction picks something whenever such a street of either kind is waiting, what it picks needs clearing, and no two plows claim one street.
 
-That each turn is given the town's current snow and cars is only tested. So are how a plow ranks two priority streets or two ordinary ones, and that it drives to the one that it picked.
+That each turn is given the town's current snow and cars is only tested. So are how a plow ranks two priority streets or two ordinary ones when neither has an overdue car, and that it drives to the one that it picked.
 
 **Stuck cars stay until they're freed.** It's proved that:
 - A step leaves a stuck car exactly as it was, unless a crew finishes three and a half seconds of digging on that car. A crew's time only runs while the car is on its plow's street, in either lane, and no more than 24 paces ahead.
@@ -40,6 +40,14 @@ That each turn is given the town's current snow and cars is only tested. So are 
 - Each stuck car is given a red pin, and each other commuter who's marked as having no route a violet one. The drawing is only tested.
 
 That a plow comes for each stuck car, and that cars don't drive through one in their own lane, are only tested.
+
+**A car is overdue, and has that pin, just when it has been stuck for an hour without a break.** The hour is 60 of the minutes that the town's clock shows, and ambulances count too. It's proved that:
+- A car's wait is timed from the step in which it bogs down, and nothing else starts it afresh.
+- Each stuck car's pin is marked as overdue just when that was at least 60 minutes ago, no other pin is, and the desk is handed the number of such cars.
+- If a plow is about to pick, and an overdue car's street is reachable and unclaimed, the plow picks that street, or another overdue car's whose drive is no longer. The exception is that a painted street goes before an unpainted one, whichever has the car. The drives are the shortest of all, to a thousandth of a pace for each street.
+- Plows go by the clock as it was when the step began, which is what the pins showed.
+
+How the pin looks, the words on the desk, the clock's minutes and how long cars really wait are only tested.
 
 **Nobody counts at nine without having driven to work that day, and the tally has each of the 200 exactly once.** *Snowed in* is exactly the commuters who have violet pins, wherever they are. Of the rest, a driver is *At work* if their car is parked at work and pulled in there since the last midnight, and anyone else who's parked there *Slept at work*. It's proved that:
 - The tally counts each commuter exactly once, and its Snowed in is the number of violet pins.
@@ -80,7 +88,7 @@ That a tap or a drag does paint, even through a cloud, and which street it lands
 
 The compiler also checks that the page never starts a second town, and that only the pointer and the controls can paint.
 
-The rest is only tested: the clouds, drivers' routes and queues, the trucks' rounds, the controls, and three unattended days without gridlock. Tests with a software GPU look in the picture for cleared and buried streets, banks, the river, buildings, trees, lamps, each kind of vehicle, clouds, flakes, spray, pins, both kinds of paint, claims, routes, an ambulance's lights, what shows through a cloud, the town hall's clock and the dump's heap. Nothing has been tried on a real GPU.
+The rest is only tested: the clouds, drivers' routes and queues, the trucks' rounds, the controls, the layout on a phone, and three unattended days without gridlock. Tests with a software GPU look in the picture for cleared and buried streets, banks, the river, buildings, trees, lamps, each kind of vehicle, clouds, flakes, spray, pins, an overdue pin's size on a phone, both kinds of paint, claims, routes, an ambulance's lights, what shows through a cloud, the town hall's clock and the dump's heap. Nothing has been tried on a real GPU.
 
 ## What the brief left open
 - A plow picks again at every junction, and gives up its claim to a plow with a much shorter drive. Its blade is always down, so it clears ordinary streets on its way to a priority one.
@@ -96,7 +104,7 @@ The rest is only tested: the clouds, drivers' routes and queues, the trucks' rou
 - A press only takes hold of a cloud once it moves. `T` still lifts a cloud, and doesn't tap through it.
 - A reload starts a new town, with no paint and no past mornings, and with the same callers.
 - A stroke only paints where it's in view.
-- On a phone, messages go over the foot of the desk, so that they hide no marker. A phone's map opens with the town's sides cut off, so a caller who's out of view there has their marker at the map's edge, with an arrow toward the home. The map doesn't move by itself.
+- On a phone, messages go over the foot of the desk, so that they hide no marker. A phone's map opens with the town's sides cut off, so a caller who's out of view there, or behind the buttons, has their marker at the map's edge, with an arrow toward the home. The map doesn't move by itself.
 
 ## The code
 - site/src/town has the rules, and knows nothing of the page. Start with town.stet. The map is drawn in text at the top of plan.stet.
