@@ -17,37 +17,41 @@ Left alone, the town gets roughly 165 people to work. It must average at least 1
     stet test     # runs the tests, some in Chromium
 
 ## The rules, and what's proved
-The town moves in steps of a tenth of a second or less. The proofs are about any one step, from any state. That no step is over an eighth of a second is checked at run time, and no proof rules out a panic. The claims share the map and a few of road.stet's sums with the code, such as which junction or patch a place is at, and those are only tested.
+The town moves in *steps* of a tenth of a second or less, and in each step every plow, truck and driver takes a *turn*. A street is about 115 *paces* long, and its snow is kept in sixteen *patches*. A plow *claims* the street that it picks, and drivers hear which streets are open on the *radio*.
+
+The proofs are about any one step or turn, from any state. They don't rule out a panic, and that no step is over an eighth of a second is checked at run time. All the rules below rest on these things, which are only tested:
+- **The turns:** that everyone gets one, and is given the current snow, stuck cars, hour and radio report.
+- **The map:** which junction or patch a place is at, and the streets' lengths, which plows add up to find the shortest drive.
+- **The clock:** its minutes, that the day turns at midnight, that the count is at nine, and which day a call belongs to.
+- **What you see:** the proofs end at the figures and pins that are handed to the desk and the picture. They don't cover the drawing, the words, the messages or the callers' markers. The desk is brought up to date four times a second, so it can trail the pins by that much.
 
 **Every unit of fallen snow lies on a road, sits in a bank or has been hauled away.** It's proved that:
-- The ledger in snow.stet, which no other module can write, always balances, and the figures that are handed to the panel are its own.
+- The ledger in snow.stet, which no other module can write, always balances, and the desk is handed its figures.
 - What it says has fallen is the evening's snow plus all that the storm has dropped, and what it says is hauled away is in the trucks or at the dump. Neither figure ever goes down.
 - The storm only adds to the roads. A plow only moves snow from a patch of its own street to that patch's bank. A truck only takes from the bank beside it, and only tips at the dump's gate. Nothing else in the page clears or hauls any.
 
 How much snow falls where, and that the storm never stops, are only tested. Only snow that lands on a street is counted. Roofs, gardens and parking lots are scenery.
 
 **A plow never picks an ordinary street over a reachable, unclaimed priority street that needs clearing.** A street *needs clearing* if any of it is 5 cm deep or a car is stuck on it. It's *reachable* if any drive at all leads to one of its ends without using a street that has a stuck car, so the proof covers the route search too. It's proved that:
-- The rule holds in each plow's turn, for the junction where the plow is, and the snow and the stuck cars that it's given. Nothing else in the page picks a street.
-- Each turn goes by the paint as it was when the step began, and both kinds give priority.
-- A plow at a junction picks something whenever such a street of either kind is waiting, what it picks needs clearing, and no two plows claim one street.
+- The rule holds each time that a plow picks, and nothing else in the page picks a street.
+- Plows go by the paint as it was when the step began. Lasting paint and Once both give priority.
+- A plow at a junction always picks something if any reachable, unclaimed street needs clearing. What it picks needs clearing, and no two plows claim one street.
 
-That each turn is given the town's current snow and cars is only tested. So are how a plow ranks two priority streets or two ordinary ones when neither has an overdue car, and that it drives to the one that it picked.
+That a plow drives to the street that it picked is only tested. So is how it ranks two priority streets, or two ordinary ones, when neither has an overdue car.
 
 **Stuck cars stay until they're freed.** It's proved that:
 - A step leaves a stuck car exactly as it was, unless a crew finishes three and a half seconds of digging on that car. A crew's time only runs while the car is on its plow's street, in either lane, and no more than 24 paces ahead.
 - In its turn, a plow with a car there digs, keeps to one car, and frees it when the time is up. The car ends that step no more than a pace from where it stood, or parked, if its driveway was that near.
 - A plow doesn't move while a car is stuck within those 24 paces, and a truck in mid-street can only wait or turn around. Neither goes forward more than five paces in a step, so neither can jump over a car.
-- Each stuck car is given a red pin, and each other commuter who's marked as having no route a violet one. The drawing is only tested.
+- Each stuck car is given a red pin. Any other commuter who's marked as having no route is given a violet one.
 
-That a plow comes for each stuck car, and that cars don't drive through one in their own lane, are only tested.
+That cars don't drive through a stuck one in their own lane is only tested. So is how soon a plow comes, in a town that's left alone. With enough lasting paint elsewhere, a car can wait for days.
 
 **A car is overdue, and has that pin, just when it has been stuck for an hour without a break.** The hour is 60 of the minutes that the town's clock shows, and ambulances count too. It's proved that:
 - A car's wait is timed from the step in which it bogs down, and nothing else starts it afresh.
 - Each stuck car's pin is marked as overdue just when that was at least 60 minutes ago, no other pin is, and the desk is handed the number of such cars.
-- If a plow is about to pick, and an overdue car's street is reachable and unclaimed, the plow picks that street, or another overdue car's whose drive is no longer. The exception is that a painted street goes before an unpainted one, whichever has the car. The drives are the shortest of all, to a thousandth of a pace for each street.
+- If a reachable, unclaimed street has an overdue car, a plow picks it before any other. Of several, it takes the one with the shortest drive. The one exception is that a painted street always goes before an unpainted one.
 - Plows go by the clock as it was when the step began, which is what the pins showed.
-
-How the pin looks, the words on the desk, the clock's minutes and how long cars really wait are only tested.
 
 **Nobody counts at nine without having driven to work that day, and the tally has each of the 200 exactly once.** *Snowed in* is exactly the commuters who have violet pins, wherever they are. Of the rest, a driver is *At work* if their car is parked at work and pulled in there since the last midnight, and anyone else who's parked there *Slept at work*. It's proved that:
 - The tally counts each commuter exactly once, and its Snowed in is the number of violet pins.
@@ -56,13 +60,13 @@ How the pin looks, the words on the desk, the clock's minutes and how long cars 
 - A car pulls out at its own address, goes forward no more than seven paces in a step, and only changes streets at the junction that it has reached. It can only park from its own address's street, within seven paces of the driveway.
 - In their turn, a commuter who's at a junction or due to set out is marked as snowed in just when no drive by the radio's open streets gets them there, and then stays put. No other commuter gets the mark.
 
-That the clock turns the day at midnight and calls for the count at nine, that each driver's turn is given the current hour and report, the message at nine, and that the desk prints the figures that it's handed, with the last five mornings, are only tested. The desk is brought up to date four times a second, so it can trail the pins by that much.
+That there are 200 commuters to begin with is only tested.
 
 **A claim is never given up for the sake of a plow that has farther to drive.** A plow's *drive* goes on to the junction ahead, and then by the shortest way to either end of the street, using no street that has a stuck car. The stretch to the junction always counts, since a crew digs out any car that it meets there. It's proved that:
 - A plow hands over its claim just when it isn't on that street, and the plow that's about to pick has a drive that's more than 60 paces shorter, or has a way there while it has none.
-- The drives that are compared are the shortest of all, with each street measured to a thousandth of a pace.
+- The drives that are compared are the shortest of all.
 
-That this happens before each pick, with the town's current plows and stuck cars, and the lengths themselves, are only tested. Handing over leaves the street unclaimed. If the nearer plow then finds another more urgent, any plow may pick it later.
+That this happens before each pick is only tested. Handing over leaves the street unclaimed. If the nearer plow then finds another more urgent, any plow may pick it later.
 
 **No call is lost or answered twice, and none is in time unless an ambulance drove to that home by its deadline.** A call is *in time* if it's answered within 75 minutes by the town's clock. Otherwise it's *late* from then on, and still waits for its ambulance. It's proved that:
 - Calls come at 5:40, 6:40 and 7:40, in the step when they're due, and none is skipped or dropped. Each is from a home that has no unanswered call, and goes to the next town just when three are unanswered.
@@ -71,16 +75,16 @@ That this happens before each pick, with the town's current plows and stuck cars
 - The count at nine is of that day's calls that were answered in time, and never changes afterward.
 - The desk is handed today's calls and any older unanswered ones, oldest first.
 
-That homes are drawn at random, that an ambulance gets there in the end, the clock's minutes, and the messages, markers and words on the desk are only tested.
+That homes are drawn at random, and that an ambulance gets there in the end, are only tested.
 
 **An ambulance is a car that doesn't wait for its whole trip to open.** It's one of the town's drivers, so what's proved about how cars move, bog down, heed the radio and stay stuck covers it too. It's also proved that it's only held when its own street is closed as it pulls out, or at a junction that has a closed street, and that it's never in the tally or given a violet pin. That it follows the route that's shown, as far as that's open, that it waits in nobody's way, and that plows don't count its trips are only tested.
 
 **Paint changes only by the supervisor's hand, or by a plow finishing a Once street.** It's proved that:
 - A step takes Once off just those streets whose end a plow has arrived at in that step, with no car stuck on them, and changes no other paint.
 - Painting changes just the street that's painted, and Once leaves lasting paint as it is. Erase all leaves neither kind, and Undo brings each back as it was.
-- A drag only leaves its tool's own kind of paint, or none with Erase. A tap does that too, or takes its own kind off, and never moves a cloud. Move changes no paint.
+- A drag only puts on its tool's own kind of paint. A tap puts that kind on one street or takes it off, and never moves a cloud.
 
-That a tap or a drag does paint, even through a cloud, and which street it lands on, are only tested.
+These are only tested: which kind of paint each tool has, that Erase takes paint off, that Move leaves it alone, which streets a tap or a drag paints, that a tap goes through a cloud, and what `T` does to the paint.
 
 **Erase all can be undone, until the paint next changes.** It's proved that Undo brings back exactly the paint that was erased and changes nothing else, that the offer ends just when the paint changes, and that without an offer Undo does nothing. Erase all on an unpainted town changes nothing, so the offer stands. The buttons and keys are only tested.
 
