@@ -1,4 +1,4 @@
-import test_tabs { BrowserTab, css, open_blank_tab, open_tab, wait }
+import test_tabs { BrowserTab, css, open_tab, wait }
 import ./lens { Lens }
 import ./looking { open_town }
 import ./town/plan
@@ -63,13 +63,7 @@ test "Erase all takes the paint off, and the Move tool puts none on" {
 }
 
 fn open_phone() -> BrowserTab {
-  tab = open_blank_tab()
-  tab.add_gpu()
-  tab.add_touch_screen()
-  tab.resize(390, 800)
-  tab.set_frame_rate(10)
-  tab.visit("/")
-  tab.set_gpu_drawing(false)
+  tab = looking.open_playing(390, 800)
   wait(300ms)
   tab
 }

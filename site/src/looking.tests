@@ -1,6 +1,6 @@
 // Helpers for tests that look at the picture.
 import shading { Vec2, vec2 }
-import test_tabs { BrowserTab, TestColor, css, open_blank_tab, wait }
+import test_tabs { BoundingBox, BrowserTab, TestColor, css, open_blank_tab, wait }
 import ./lens { Lens }
 import ./picture/pins
 import ./picture/poses { Poses }
@@ -29,6 +29,18 @@ pub fn open_undrawn(width: Int = 1280, height: Int = 800, pixel_ratio: F64 = 1.0
   tab
 }
 
+// The page as a visitor opens it, with the town running and nothing touched.
+pub fn open_playing(width: Int, height: Int, has_touch: Bool = true) -> BrowserTab {
+  tab = open_blank_tab()
+  tab.add_gpu()
+  if has_touch { tab.add_touch_screen() }
+  tab.resize(width, height)
+  tab.set_frame_rate(10)
+  tab.visit("/")
+  tab.set_gpu_drawing(false)
+  tab
+}
+
 pub fn draw(tab: BrowserTab) {
   tab.set_gpu_drawing(true)
   wait(200ms)
@@ -49,6 +61,13 @@ pub fn on_canvas(tab: BrowserTab, ground: Vec2) -> (F64, F64) {
   var opening = Lens {}
   opening.resize(box.width, box.height)
   opening.on_canvas(ground)
+}
+
+pub fn is_inside(box: BoundingBox, frame: BoundingBox) -> Bool {
+  frame.x <= box.x
+    and box.x + box.width <= frame.x + frame.width
+    and frame.y <= box.y
+    and box.y + box.height <= frame.y + frame.height
 }
 
 pub fn color_of(tab: BrowserTab, ground: Vec2) -> TestColor {

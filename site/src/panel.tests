@@ -1,5 +1,5 @@
-import test_tabs { BoundingBox, BrowserTab, becomes_true, css, open_blank_tab, open_tab, wait }
-import ./looking
+import test_tabs { BoundingBox, BrowserTab, becomes_true, css, open_tab, wait }
+import ./looking { is_inside }
 import ./session
 import ./town/places
 import ./town/tally { Status }
@@ -159,13 +159,6 @@ test "the line about the plows adds the overdue cars, only while there are any" 
   }
 }
 
-fn is_inside(box: BoundingBox, frame: BoundingBox) -> Bool {
-  frame.x <= box.x
-    and box.x + box.width <= frame.x + frame.width
-    and frame.y <= box.y
-    and box.y + box.height <= frame.y + frame.height
-}
-
 // The message is in the window, and each marker and its time are on the map, with nothing over
 // them.
 fn expect_call_in_sight(tab: BrowserTab, width: Int, height: Int) {
@@ -181,13 +174,7 @@ fn expect_call_in_sight(tab: BrowserTab, width: Int, height: Int) {
 test "on an untouched phone, a call's message, its marker and all of its time are in sight" {
   set_time_limit(480s)
   (width, height, arrows) = each((700, 360, 0), (360, 700, 1), (844, 390, 0), (390, 800, 1))
-  tab = open_blank_tab()
-  tab.add_gpu()
-  tab.add_touch_screen()
-  tab.resize(width, height)
-  tab.set_frame_rate(10)
-  tab.visit("/")
-  tab.set_gpu_drawing(false)
+  tab = looking.open_playing(width, height)
   expect becomes_true(5s, () => tab.count(css(".toast")) == 1)
   wait(300ms)
   expect tab.texts(css(".caller small")) == ["5:40 am"]

@@ -1,0 +1,102 @@
+// The rule for callers' markers, read back from the page as a browser lays it out.
+import math { tau }
+import shading { Vec2, direction, vec2 }
+import test_tabs { BoundingBox, BrowserTab, becomes_true, css, wait }
+import ./looking { is_inside, open_playing }
+import ./town/callouts { Log }
+import ./town/day
+import ./town/places { Workplace }
+import ./town/traffic { Traffic }
+
+with test_tabs
+
+// Plays until the clock has reached this minute of the day, and pauses.
+fn pause_at(tab: BrowserTab, hour: Int, minute: Int) {
+  times = List.filled_by(2, late => day.label_of(hour * 60 + minute + late))
+  expect becomes_true(300s, () => times.has(tab.texts(css("time"))[0]))
+  tab.press("k")
+  wait(300ms)
+}
+
+fn middle(box: BoundingBox) -> Vec2 {
+  vec2(F32(box.x + box.width / 2.0), F32(box.y + box.height / 2.0))
+}
+
+// Where a point of the ground is in the window, going by two of the map's labels.
+fn in_window(tab: BrowserTab, ground: Vec2) -> Vec2 {
+  sites = [Workplace.bakery, :school].map(workplace => workplace.site() + vec2(6, 45))
+  labels = ["Bakery", "School"].map(name => {
+    box = tab.bounding_box(css(".label", showing: name))
+    middle(box) + vec2(0, F32(box.height / 2.0))
+  })
+
+  scale = (labels[1] - labels[0]).length() / (sites[1] - sites[0]).length()
+  labels[0].mix(labels[1], 0.5) + (ground - sites[0].mix(sites[1], 0.5)) * scale
+}
+
+// The homes of the first morning's callers.
+fn first_homes() -> List<Vec2> {
+  var log = Log(1), cars = Traffic(1)
+  log.step(8 * 60, edit cars)
+  log.calls.map(call => places.homes[call.home].at)
+}
+
+// The way that a marker's arrow points, if it has one.
+fn arrow_of(tab: BrowserTab, marker: Str) -> Vec2? {
+  if tab.count(css("{marker} .arrow")) == 0 { return none }
+  style = tab.attribute(css("{marker} .arrow"), "style") else panic("it has no style")
+  turns = style.replace("rotate: ", "").replace("turn;", "").to_float() else panic("it's no angle")
+  direction(F32(turns * tau))
+}
+
+// Each of these homes has a marker and a time that are on the map with nothing over them, and the
+// marker is on the home or points to it.
+fn expect_in_sight(tab: BrowserTab, homes: [Vec2]) {
+  map = tab.bounding_box(looking.canvas())
+  covers = tab.bounding_boxes(css(".toolbar, .zoom button"))
+  expect tab.count(css(".caller")) == homes.size
+  for k, home in homes {
+    marker = ":nth-child({k + 1} of .caller)"
+    parts = tab.bounding_boxes(css("{marker}, {marker} small"))
+    for part in parts {
+      expect is_inside(part, map) and not covers.any(cover => cover.overlaps(part))
+    }
+
+    // The labels are placed to the nearest pixel, so the home is only known to about two.
+    gap = in_window(tab, home) - middle(parts[0])
+    expect (gap - (arrow_of(tab, marker) else Vec2.zero()) * gap.length()).length() < 3
+  }
+}
+
+test "a large phone that's held sideways shows both callers at 6:42" {
+  set_time_limit(480s)
+  (width, height) = each((915, 412), (874, 402), (932, 430), (915, 360))
+  tab = open_playing(width, height)
+  pause_at(tab, 6, 42)
+  expect tab.texts(css(".caller small")) == ["5:40 am", "6:40 am"]
+  expect_in_sight(tab, first_homes()[..2])
+}
+
+test "both callers stay in sight when a phone is turned, and turned back" {
+  set_time_limit(480s)
+  tab = open_playing(412, 915)
+  pause_at(tab, 6, 41)
+  for (width, height) in [(915, 412), (412, 915)] {
+    tab.resize(width, height)
+    wait(100ms)
+    expect_in_sight(tab, first_homes()[..2])
+  }
+}
+
+test "in a large window a marker is on its home, and waits at the edge once that's out of view" {
+  set_time_limit(480s)
+  tab = open_playing(1280, 800, has_touch: false)
+  pause_at(tab, 5, 41)
+  expect_in_sight(tab, first_homes()[..1])
+  expect tab.count(css(".arrow")) == 0
+
+  for key in ["+", "+", "left", "left"] { tab.press(key) }
+  expect in_window(tab, first_homes()[0]).x > 1280
+  expect_in_sight(tab, first_homes()[..1])
+  expect tab.count(css(".arrow")) == 1 and middle(tab.bounding_box(css(".caller"))).x > 1250
+}
