@@ -1,5 +1,6 @@
 // The rule for callers' markers, read back from the page as a browser lays it out.
 import math { tau }
+import random { Rng }
 import shading { Vec2, direction, vec2 }
 import test_tabs { BoundingBox, BrowserTab, becomes_true, css, wait }
 import ./looking { is_inside, open_playing }
@@ -99,4 +100,48 @@ test "in a large window a marker is on its home, and waits at the edge once that
   expect in_window(tab, first_homes()[0]).x > 1280
   expect_in_sight(tab, first_homes()[..1])
   expect tab.count(css(".arrow")) == 1 and middle(tab.bounding_box(css(".caller"))).x > 1250
+}
+
+// The homes of the first morning's calls that the desk lists as unanswered.
+fn waiting_homes(tab: BrowserTab) -> List<Vec2> {
+  var homes = List<Vec2>()
+  for k, detail in tab.texts(css("#calls small")) {
+    if not detail.starts_with("Answered") { homes.push(first_homes()[k]) }
+  }
+
+  homes
+}
+
+// A window that the rule covers. Small ones are the likeliest, since they're the most crowded.
+fn draw_window(edit luck: Rng) -> (Int, Int) {
+  (long, short) = (640 + luck.below(1 + luck.below(1400)), 360 + luck.below(1 + luck.below(800)))
+  if luck.chance(0.6) { (long, short) } else { (short, long) }
+}
+
+// Resizes the window, or zooms or moves the map, in ways that leave the hint up.
+fn wander(tab: BrowserTab, edit luck: Rng) {
+  if luck.chance(0.4) {
+    (width, height) = draw_window(edit luck)
+    tab.resize(width, height)
+    wait(100ms)
+    return
+  }
+
+  key = luck.choice(["+", "+", "-", "0", "up", "down", "left", "right"])
+    else panic("there are keys")
+  for _ in 0..=luck.below(4) { tab.press(key) }
+}
+
+test "every caller is in sight in any window, at any zoom, wherever the map is moved" {
+  set_time_limit(480s)
+  has_touch = each(true, false)
+  tab = open_playing(844, 390, has_touch: has_touch)
+  pause_at(tab, 7, 41)
+  homes = waiting_homes(tab)
+  expect homes.size >= 2
+  var luck = random.new(if has_touch { 1 } else { 2 })
+  for _ in 0..150 {
+    wander(tab, edit luck)
+    expect_in_sight(tab, homes)
+  }
 }
