@@ -108,7 +108,8 @@ The rest is only tested: the clouds, drivers' routes and queues, the trucks' rou
 - A press only takes hold of a cloud once it moves. `T` still lifts a cloud, and doesn't tap through it.
 - A reload starts a new town, with no paint and no past mornings, and with the same callers.
 - A stroke only paints where it's in view.
-- On a phone, messages go over the foot of the desk, so that they hide no marker. A phone's map opens with the town's sides cut off, so a caller who's out of view there, or behind the buttons, has their marker at the map's edge, with an arrow toward the home. The map doesn't move by itself.
+- On a phone, messages go over the foot of the desk, so that they hide no marker.
+- A caller who's out of view, or behind the buttons, has their marker as near to the home as it fits, with an arrow toward it. The map doesn't move by itself.
 
 ## The code
 - site/src/town has the rules, and knows nothing of the page. Start with town.stet. The map is drawn in text at the top of plan.stet.

@@ -90,13 +90,14 @@ canvas.cursor-closed { cursor: grabbing; }
 .zoom button:is(:disabled, [aria-disabled="true"]) { opacity: 1; background: #111830e6; color: #7f8cb0; }
 .label { position: absolute; translate: -50% -100%; padding: 0 0.45rem; border-radius: 1rem; background: #111830cc; font-size: 0.68rem; line-height: 1.35; white-space: nowrap; pointer-events: none; }
 .label b { color: #ffd166; }
-.caller { position: absolute; display: flex; translate: -50% -50%; padding: 0.15rem; border: 2px solid white; border-radius: 50%; background: #1463f3; box-shadow: 0 0 0 4px #1463f366; color: white; font-size: 0.85rem; pointer-events: none; }
-.caller svg { fill: white; }
-.caller small { position: absolute; left: calc(100% + 0.3rem); top: 50%; translate: 0 -50%; padding: 0 0.35rem; border-radius: 1rem; background: #111830e6; color: var(--tone); font-size: 0.68rem; line-height: 1.35; white-space: nowrap; }
-.caller.time-below small { inset: calc(100% + 0.4rem) -2px auto auto; translate: none; }
-.caller.time-left small { left: auto; right: calc(100% + 0.3rem); }
-.caller .arrow { position: absolute; inset: -0.7rem; filter: drop-shadow(0 0 1px white) drop-shadow(0 0 1px white); }
-.caller .arrow::after { content: ""; position: absolute; inset: 30% 0 30% auto; width: 0.55rem; background: #1463f3; clip-path: polygon(0 0, 100% 50%, 0 100%); }
+
+/* markers.stet leaves room for a marker and its arrow at these sizes. */
+.caller { position: absolute; display: flex; translate: -50% -50%; padding: 3px; border: 2px solid white; border-radius: 50%; background: #1463f3; box-shadow: 0 0 0 4px #1463f366; color: white; font-size: 14px; pointer-events: none; }
+.caller svg { width: 14px; height: 14px; fill: white; }
+.caller small { position: absolute; left: 50%; top: 50%; padding: 0 0.35rem; border-radius: 1rem; background: #111830e6; color: var(--tone); font-size: 0.68rem; line-height: 1.35; white-space: nowrap; }
+.caller .arrow { position: absolute; inset: 2px 6px; transform: translateX(17px); filter: drop-shadow(0 0 1px white) drop-shadow(0 0 1px white); }
+.caller .arrow::after { content: ""; position: absolute; inset: 0; background: #1463f3; clip-path: polygon(0 0, 100% 50%, 0 100%); }
+
 .crosshair { position: absolute; display: flex; translate: -50% -50%; border-radius: 50%; background: #11183099; color: white; font-size: 1.25rem; pointer-events: none; }
 dialog h2 { outline: none; }
 .toasts { --toasts-inset: 1rem 1rem auto auto; }

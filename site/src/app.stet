@@ -6,6 +6,7 @@ import extra/gestures
 import extra/zoomable/buttons
 import widgets/toasts
 import widgets/tooltips
+import ./callers { Callers }
 import ./controls
 import ./lens
 import ./panel { Panel }
@@ -102,21 +103,6 @@ view Labels() {
     </Label>
   }
   <Label at={places.dump - vec2(0, 30)}>"Snow dump"</Label>
-}
-
-view Callers() {
-  for row in session.summary.calls key row.call.minute {
-    if not row.call.is_unanswered() { continue }
-    marker = session.lens.marker_for(places.homes[row.call.home].at, F64(row.time().size) * 8.0)
-    <span
-      class="caller is-{row.outlook().name} time-{marker.time_side.name}"
-      style.left="{marker.x.round()}px"
-      style.top="{marker.y.round()}px"
-    >
-      if marker.bearing is some(turns) { <span class="arrow" style.rotate="{turns}turn"></span> }
-      <Icon name={icons.cross}/><small>{row.time()}</small>
-    </span>
-  }
 }
 
 view Crosshair(at: Vec2) {

@@ -13,8 +13,8 @@ with test_tabs
 
 // Plays until the clock has reached this minute of the day, and pauses.
 fn pause_at(tab: BrowserTab, hour: Int, minute: Int) {
-  times = List.filled_by(2, late => day.label_of(hour * 60 + minute + late))
-  expect becomes_true(300s, () => times.has(tab.texts(css("time"))[0]))
+  readings = List.filled_by(2, late => day.label_of(hour * 60 + minute + late))
+  expect becomes_true(300s, () => readings.has(tab.texts(css("time"))[0]))
   tab.press("k")
   wait(300ms)
 }
@@ -53,14 +53,14 @@ fn arrow_of(tab: BrowserTab, marker: Str) -> Vec2? {
 // Each of these homes has a marker and a time that are on the map with nothing over them, and the
 // marker is on the home or points to it.
 fn expect_in_sight(tab: BrowserTab, homes: [Vec2]) {
-  map = tab.bounding_box(looking.canvas())
-  covers = tab.bounding_boxes(css(".toolbar, .zoom button"))
+  canvas = tab.bounding_box(looking.canvas())
+  over_it = tab.bounding_boxes(css(".toolbar, .zoom button"))
   expect tab.count(css(".caller")) == homes.size
   for k, home in homes {
     marker = ":nth-child({k + 1} of .caller)"
     parts = tab.bounding_boxes(css("{marker}, {marker} small"))
     for part in parts {
-      expect is_inside(part, map) and not covers.any(cover => cover.overlaps(part))
+      expect is_inside(part, canvas) and not over_it.any(cover => cover.overlaps(part))
     }
 
     // The labels are placed to the nearest pixel, so the home is only known to about two.

@@ -1,5 +1,4 @@
 // Which part of the town the canvas shows. Places on the canvas are in CSS pixels.
-import math { tau }
 import shading { Camera2d, Vec2, vec2 }
 import extra/gestures { Motion }
 import extra/zoomable/zoom { Extent, Zoom }
@@ -39,47 +38,6 @@ pub fn Lens.camera(self) -> Camera2d {
 pub fn Lens.on_canvas(self, ground: Vec2) -> (F64, F64) {
   share = (ground - @camera().top_left).over(@camera().size)
   (F64(share.x) * @width, F64(share.y) * @height)
-}
-
-pub type Side = right | below | left
-
-// Where a caller's marker is, and which side of it has the time. If it isn't on the home, then
-// `bearing` is the way there, in turns clockwise from east.
-pub data Marker { x: F64, y: F64, time_side: Side, bearing: F64? }
-
-// A narrow canvas cuts the town's sides off, so there a marker that would be out of sight waits at
-// the edge. `time_width` is the room that its time needs.
-pub fn Lens.marker_for(self, home: Vec2, time_width: F64) -> Marker {
-  (home_x, home_y) = @on_canvas(home)
-
-  // The toolbar runs along the bottom, and the zoom buttons are above its right end.
-  bottom = @height - (if home_x > @width - 200.0 { 102.0 } else { 64.0 })
-  (radius, with_arrow) = (13.0, 24.0)
-  is_on_home = @width >= narrow
-    or (radius <= home_x <= @width - radius and radius <= home_y <= bottom - radius)
-  (x, y) = if is_on_home {
-    (home_x, home_y)
-  } else {
-    (
-      max(min(home_x, @width - with_arrow), with_arrow),
-      max(min(home_y, bottom - with_arrow), with_arrow),
-    )
-  }
-
-  time_side: Side = if x + radius + time_width <= @width {
-    :right
-  } else if y + 3.0 * radius <= bottom {
-    :below
-  } else {
-    :left
-  }
-
-  Marker {
-    x,
-    y,
-    time_side,
-    bearing: if is_on_home { none } else { (home_y - y).atan2(home_x - x) / tau },
-  }
 }
 
 pub fn Lens.follow(edit self, motion: Motion) {
