@@ -1,6 +1,9 @@
 // What fingers do to the paint.
+import math { tau }
+import random
 import test_tabs { BrowserTab, css, wait }
 import ./looking { canvas }
+import ./town/dispatch { Coat }
 import ./town/plan
 
 with test_tabs
@@ -90,4 +93,94 @@ test "a short stroke paints, and a long one keeps its paint when a second finger
   slide(tab, (x, y), 100.0)
   spread(tab, (x + 100.0, y))
   expect_painted(tab, [(4, 1), (4, 4), (5, 4)])
+}
+
+// How a touch goes on once its first finger has wandered. Either finger of two may miss the map.
+type Ending = lift | cancel | second_on_map | second_on_toolbar | second_on_desk | first_on_desk
+
+fn touch(tab: BrowserTab, path: [(F64, F64)], ending: Ending) {
+  if ending == :first_on_desk { tab.finger_down(css("aside"), 5.0, 5.0, finger: 2) }
+  tab.finger_down(canvas(), path[0].0, path[0].1)
+  for (x, y) in path[1..] { tab.finger_move(canvas(), x, y) }
+  match ending {
+    :lift => tab.finger_up()
+    :cancel => tab.cancel_touch()
+    :second_on_map => {
+      tab.finger_down(canvas(), 200.0, 60.0, finger: 2)
+      tab.finger_move(canvas(), 200.0, 400.0)
+    }
+    :second_on_toolbar => tab.finger_down(css(".toolbar"), 20.0, 2.0, finger: 2)
+    :second_on_desk => tab.finger_down(css("aside"), 5.0, 5.0, finger: 2)
+    :first_on_desk => {}
+  }
+
+  if ending is not :lift | :cancel {
+    for finger in [2, 1] { tab.finger_up(finger: finger) }
+  }
+}
+
+fn middle_of(street: plan.StreetId, view: Lens) -> (F64, F64) {
+  view.on_canvas(plan.streets[street].point_at(plan.streets[street].length / 2))
+}
+
+// Taps a street on the page and in the model, with the tool for this kind of paint.
+fn switch(tab: BrowserTab, edit model: Town, street: plan.StreetId, coat: Coat) {
+  tab.press(if coat == :once { "o" } else { "p" })
+  tap_at(tab, middle_of(street, show_all(tab)))
+  model.paint(street, if model.board.coats[street] == coat { :bare } else { coat })
+}
+
+test "a pinch leaves the paint and Undo alone, and any other touch paints as a mouse would" {
+  set_time_limit(480s)
+  (tab, (tool, key)) = (
+    open_paused_phone(),
+    each((Tool.paint, "p"), (Tool.once, "o"), (Tool.erase, "e"), (Tool.pan, "m")),
+  )
+  var model = opening_town(), luck = random.new(Int(tool))
+  for round in 0..54 {
+    // It lands on a street that's clear of the clouds, with room on both sides.
+    (view, street) = (show_all(tab), luck.below(plan.street_count))
+    (x, y) = middle_of(street, view)
+    if model.weather.cloud_at(view.ground_at(x, y)) is not none or not 70.0 < x < 320.0 { continue }
+
+    // There's paint under the finger, or else an offer of Undo.
+    switch(tab, edit model, street, :lasting)
+    if luck.chance(0.5) {
+      tab.press("c")
+      model.erase_all()
+    }
+
+    // It goes too far for a tap, perhaps just short of 30 pixels or just past, and may come back.
+    reach = luck.choice([12.0, 20.0, 29.5, 30.5, 70.0]) else panic("there are five")
+    path = [0.0, reach, reach * luck.float()].map(distance => {
+      angle = luck.float() * tau
+      (x + distance * angle.cos(), y + distance * angle.sin())
+    })
+
+    ending = Ending.all[round % Ending.all.size]
+    tab.press(key)
+    touch(tab, path, ending)
+    is_pinch = ending == :first_on_desk or (ending is not :lift | :cancel and reach < 30.0)
+    if not is_pinch {
+      var mouse = Hand { tool }
+      mouse.press(view.ground_at(x, y), model)
+      for leg in 1..path.size {
+        (from, to) = (path[leg - 1], path[leg])
+        for eighth in 1..=8 {
+          share = F32(eighth) / 8
+          at = view.ground_at(from.0, from.1).mix(view.ground_at(to.0, to.1), share)
+          mouse.drag(at, view.camera(), edit model)
+        }
+      }
+    }
+
+    // Tapping the model's paint off leaves none on the page only if the two had the same.
+    expect tab.is_enabled("Undo") == (model.board.erased is not none)
+    for id, coat in copy model.board.coats {
+      if coat != :bare { switch(tab, edit model, id, coat) }
+    }
+
+    wait(300ms)
+    expect tab.is_disabled("Erase all")
+  }
 }
