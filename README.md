@@ -86,6 +86,13 @@ That homes are drawn at random, and that an ambulance gets there in the end, are
 
 These are only tested: which kind of paint each tool has, that Erase takes paint off, that Move leaves it alone, which streets a tap or a drag paints, that a tap goes through a cloud, and what `T` does to the paint.
 
+**A pinch never changes the paint, or ends an offer of Undo.** A touch is a *pinch* if a second finger lands before the first has gone 30 pixels from where it landed, even if one of them misses the map. So a finger's paint is held back until it has gone that far, or the touch ends. Any other stroke paints the streets that a mouse's would, and keeps them if a second finger lands later. It's proved that:
+- While a finger's paint is held back, dragging changes neither the paint nor the offer, and a move that leaves it under 30 pixels from where it landed puts nothing on.
+- Taking a touch for a pinch drops what was held back, and after that no drag or tap changes the paint or the offer.
+- What goes on afterward is only what was held back, and a drag only holds back its tool's own kind of paint.
+
+Telling a finger from a mouse, noticing the second finger, and that any other stroke gets all of its paint are only tested, on drawn touches with each tool.
+
 **Erase all can be undone, until the paint next changes.** It's proved that Undo brings back exactly the paint that was erased and changes nothing else, that the offer ends just when the paint changes, and that without an offer Undo does nothing. Erase all on an unpainted town changes nothing, so the offer stands. The buttons and keys are only tested.
 
 **Drivers take whatever is passable.** It's proved that a driver only sets out on a street that the radio says is open, that a fresh report closes just the streets that are over 15 cm deep or have a stuck car, and that a car only bogs down in more than 7 cm. That the radio reports every second, that cars do bog down past 7 cm, and that a cleared street pulls traffic toward it are only tested. The last is tried for each of the 141 streets.

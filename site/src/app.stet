@@ -22,7 +22,7 @@ import ./town/trucks
 
 // The page keeps its one town, and nothing paints it but the pointer and the controls.
 claim never uses town.Town.new except [session.town]
-claim never uses town.Town.paint except [session.move, session.lift, controls.obey]
+claim never uses town.Town.paint except [session.move, session.lift, session.cancel, controls.obey]
 claim never uses town.Town.erase_all except [controls.obey]
 claim never uses town.Town.undo except [controls.obey]
 
@@ -49,7 +49,11 @@ claim never uses snow.Snow.scrape except [plows.Plow.step]
 claim never uses snow.Snow.haul except [trucks.Truck.step]
 
 view Page() {
-  <main class="dark" on.keydown={controls.press_key(event)}>
+  <main
+    class="dark"
+    on.keydown={controls.press_key(event)}
+    on.pointerdown={session.notice_pinch(event)}
+  >
     <Panel summary={session.summary}/>
     <div class="map">
       <TownCanvas/>

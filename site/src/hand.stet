@@ -8,6 +8,9 @@ import ./town/weather { CloudId }
 
 const brush_reach: F32 = 28
 
+// Until a finger has gone this many pixels from where it landed, it may be the first of a pinch.
+const pinch_slack: F32 = 30
+
 // A key moves the hand this far, which is too little to step over a street or a cloud.
 const stride = plan.block_size / 4
 
@@ -24,12 +27,19 @@ table Tool.coat(self) -> Coat? {
 // cloud is held by the point where it was picked up, which is `offset` from the cloud's place.
 pub type Grip = nothing | brush | map | touching(CloudId) | cloud(id: CloudId, offset: Vec2)
 
+pub data Dab { street: StreetId, coat: Coat }
+
+// The paint that a finger holds back while it may be the first of a pinch. `landed` is in the
+// canvas's pixels.
+pub data Draft { landed: Vec2, dabs: List<Dab> = [] }
+
 // `at` is none while the pointer is off the canvas.
 pub data Hand {
   tool: Tool = :paint,
   grip: Grip = :nothing,
   at: Vec2? = none,
   is_crosshair: Bool = false,
+  draft: Draft? = none,
 }
 
 // Any tool can pick up a cloud.
@@ -39,6 +49,34 @@ pub fn Hand.press(edit self, at: Vec2, town: Town) {
     some(cloud) => :touching(cloud.id)
     none => if @tool == :pan { :map } else { :brush }
   }
+}
+
+// The touch is a pinch, or the press is meant to move the map.
+pub fn Hand.take_map(edit self) {
+  claim @grip == :map and @draft is none
+
+  (@grip, @draft) = (:map, none)
+}
+
+// The finger is now at this pixel of the canvas.
+pub fn Hand.follow_finger(edit self, pixel: Vec2, edit town: Town) {
+  claim is_only_steered(old town, town) and paints_only(old @draft, old town, town)
+  claim if old @draft is some(draft) and (pixel - draft.landed).length() < 30 {
+    identical(self, old self) and identical(town, old town)
+  }
+
+  if @draft is some(draft) and (pixel - draft.landed).length() >= pinch_slack { @settle(edit town) }
+}
+
+// The touch is no pinch, so the paint that it held back goes on.
+pub fn Hand.settle(edit self, edit town: Town) {
+  claim is_only_steered(old town, town) and paints_only(old @draft, old town, town)
+
+  if @draft.take() is some(draft) { put_on(draft.dabs, edit town) }
+}
+
+fn put_on(dabs: [Dab], edit town: Town) {
+  for dab in dabs { town.paint(dab.street, dab.coat) }
 }
 
 fn Hand.lift_cloud(edit self, town: Town) {
@@ -56,11 +94,21 @@ pub fn Hand.drag(edit self, to: Vec2, view: Camera2d, edit town: Town) {
     coat == (old town).board.coats[street] or (@grip == :brush and @tool.coat() == coat)
   }
 
+  // A pinch leaves the paint and any offer of Undo as they are, and so does what may become one.
+  claim if old @grip == :map { @grip == :map and identical(town, old town) }
+  claim if old @draft is some(before) {
+    identical(town.board, old town.board)
+      and @draft is some(draft)
+      and identical(draft.landed, before.landed)
+      and every dab in draft.dabs { before.dabs.has(dab) or @tool.coat() == dab.coat }
+  }
+
   @lift_cloud(town)
 
   // A key can switch to Move while the brush is down.
   if @grip == :brush and @tool.coat() is some(coat) {
-    stroke(coat, @at else to, to, view, edit town)
+    dabs = streets_passed(@at else to, to, view).map(street => Dab { street, coat })
+    if edit @draft is some(draft) { draft.dabs.append(dabs) } else { put_on(dabs, edit town) }
   }
 
   @at = to
@@ -76,21 +124,27 @@ pub fn Hand.hold(self, edit town: Town) {
 }
 
 // A stroke only takes a street by passing its middle half, so it leaves the side streets alone.
-fn stroke(coat: Coat, from: Vec2, to: Vec2, view: Camera2d, edit town: Town) {
-  dabs = ((to - from).length() / 8).to_int_clamped(0, 1000) + 1
-  for k in 0..=dabs {
-    point = from.mix(to, F32(k) / F32(dabs))
+fn streets_passed(from: Vec2, to: Vec2, view: Camera2d) -> List<StreetId> {
+  var passed = List<StreetId>()
+  steps = ((to - from).length() / 8).to_int_clamped(0, 1000) + 1
+  for k in 0..=steps {
+    point = from.mix(to, F32(k) / F32(steps))
     if not is_in_view(point, view) { continue }
     id = street_near(point) else continue
     street = plan.streets[id]
-    if 0.25 < street.along(point) / street.length < 0.75 { town.paint(id, coat) }
+    if 0.25 < street.along(point) / street.length < 0.75 { passed.push(id) }
   }
+
+  passed
 }
 
 // A tap with either kind of paint takes that kind off, if the street already has it. It goes
 // straight through a cloud.
 pub fn Hand.tap(self, edit town: Town) {
   claim is_only_steered(old town, town) and identical(town.weather, old town.weather)
+
+  // The end of a pinch is no tap.
+  claim if @grip == :map { identical(town, old town) }
 
   // It changes no street but the one at the pointer. Move changes none, Erase paints none, and the
   // others only put on or take off their own kind.
@@ -184,4 +238,13 @@ spec fn is_only_steered(before: Town, after: Town) -> Bool {
       before.mornings,
     ),
   ) and after.board.jobs == before.board.jobs
+}
+
+// Only a draft's own dabs have gone on. Without a draft, an offer of Undo stands too.
+spec fn paints_only(held: Draft?, before: Town, after: Town) -> Bool {
+  draft = held else return identical(after, before)
+  every street, coat in after.board.coats {
+    coat == before.board.coats[street]
+      or any dab in draft.dabs { dab.street == street and dab.coat == coat }
+  }
 }

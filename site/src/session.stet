@@ -2,10 +2,10 @@
 import browser
 import gpu
 import graphics
-import shading { Vec2 }
+import shading { Vec2, vec2 }
 import extra/gestures { Motion, Pointers }
 import widgets/toasts
-import ./hand { Hand, Tool }
+import ./hand { Draft, Hand, Tool }
 import ./lens { Lens }
 import ./picture/scene { Scene }
 import ./summary { Summary }
@@ -64,14 +64,31 @@ pub fn press(event: PointerEvent) {
   (@has_touched, @hand.is_crosshair) = (true, false)
   @pointers.press(event)
   @hand.press(@lens.ground_at(event.x, event.y), @town)
-  if @pointers.count() > 1 or event.button != 0 { @hand.grip = :map }
+  if @pointers.count() > 1 or event.button != 0 {
+    @hand.take_map()
+  } else if event.touch {
+    @hand.draft = Draft { landed: pixel_of(event) }
+  }
 }
+
+// Either finger of a pinch may miss the canvas, so this hears of presses all over the page.
+pub fn notice_pinch(event: PointerEvent) {
+  pointer = browser.event_of(event.handle)?.as<browser.PointerEvent>() else return
+  if not pointer.is_primary and @hand.draft is not none { @hand.take_map() }
+}
+
+fn pixel_of(event: PointerEvent) -> Vec2 { vec2(F32(event.x), F32(event.y)) }
 
 pub fn move(event: PointerEvent) {
   at = @lens.ground_at(event.x, event.y)
   if @hand.grip == :nothing { (@hand.at, @hand.is_crosshair) = (at, false) }
   motion = @pointers.move(event) else return
-  if @hand.grip == :map { @lens.follow(motion) } else { @hand.drag(at, @lens.camera(), edit @town) }
+  if @hand.grip == :map {
+    @lens.follow(motion)
+  } else {
+    @hand.follow_finger(pixel_of(event), edit @town)
+    @hand.drag(at, @lens.camera(), edit @town)
+  }
 }
 
 pub fn lift(event: PointerEvent) {
@@ -85,7 +102,11 @@ pub fn cancel(event: PointerEvent) {
 }
 
 fn let_go(event: PointerEvent) {
-  if @pointers.count() == 0 { @hand.grip = :nothing }
+  if @pointers.count() == 0 {
+    @hand.settle(edit @town)
+    @hand.grip = :nothing
+  }
+
   if event.touch { @hand.at = none }
 }
 
