@@ -145,3 +145,14 @@ test "every caller is in sight in any window, at any zoom, wherever the map is m
     expect_in_sight(tab, homes)
   }
 }
+
+test "in a short window, the first call's message hides neither its marker nor its time" {
+  set_time_limit(480s)
+  (width, height, has_touch) = each((854, 480, true), (1280, 560, false))
+  tab = open_playing(width, height, has_touch: has_touch)
+  pause_at(tab, 5, 41)
+  message = tab.bounding_box(css(".toast", showing: "Ambulance call at 5:40 am"))
+  expect is_inside(message, tab.bounding_box(css("main")))
+  expect not tab.bounding_boxes(css(".caller, .caller small")).any(part => part.overlaps(message))
+  expect_in_sight(tab, first_homes()[..1])
+}
