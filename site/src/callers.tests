@@ -54,7 +54,7 @@ fn arrow_of(tab: BrowserTab, marker: Str) -> Vec2? {
 // marker is on the home or points to it.
 fn expect_in_sight(tab: BrowserTab, homes: [Vec2]) {
   canvas = tab.bounding_box(looking.canvas())
-  over_it = tab.bounding_boxes(css(".toolbar, .zoom button"))
+  over_it = tab.bounding_boxes(css(".toolbar, .zoom button, .toasts"))
   expect tab.count(css(".caller")) == homes.size
   for k, home in homes {
     marker = ":nth-child({k + 1} of .caller)"
@@ -132,17 +132,50 @@ fn wander(tab: BrowserTab, edit luck: Rng) {
   for _ in 0..=luck.below(4) { tab.press(key) }
 }
 
+// No message goes away while one has the focus.
+fn keep_messages_up(tab: BrowserTab) {
+  expect becomes_true(5s, () => tab.count(css(".toast")) == 1)
+  tab.focus("Dismiss")
+}
+
 test "every caller is in sight in any window, at any zoom, wherever the map is moved" {
   set_time_limit(480s)
   has_touch = each(true, false)
   tab = open_playing(844, 390, has_touch: has_touch)
-  pause_at(tab, 7, 41)
-  homes = waiting_homes(tab)
-  expect homes.size >= 2
+  keep_messages_up(tab)
   var luck = random.new(if has_touch { 1 } else { 2 })
-  for _ in 0..150 {
-    wander(tab, edit luck)
-    expect_in_sight(tab, homes)
+
+  // The first caller lives in the north of town, and the other two in the south.
+  for hour in [6, 7] {
+    pause_at(tab, hour, 41)
+    homes = waiting_homes(tab)
+    expect homes.size >= 2
+    for _ in 0..80 {
+      wander(tab, edit luck)
+      expect_in_sight(tab, homes)
+    }
+
+    tab.press("k")
+  }
+
+  expect tab.count(css(".toast")) == 3
+}
+
+test "however many messages pile up, they stay off the map, and the newest shows in full" {
+  set_time_limit(480s)
+  tab = open_playing(360, 640)
+  tab.set_frame_rate(4)
+  keep_messages_up(tab)
+  tab.press("f")
+  expect becomes_true(120s, () => tab.count(css(".toast")) == 5)
+  var luck = random.new(3)
+  for (width, height) in [(360, 640), (640, 360)]
+      + List.filled_by(20, _ => draw_window(edit luck)) {
+    tab.resize(width, height)
+    pile = tab.bounding_box(css(".toasts"))
+    expect not pile.overlaps(tab.bounding_box(looking.canvas()))
+    expect is_inside(tab.bounding_boxes(css(".toast"))[0], pile)
+    expect is_inside(pile, tab.bounding_box(css("main")))
   }
 }
 
