@@ -100,21 +100,11 @@ canvas.cursor-closed { cursor: grabbing; }
 
 .crosshair { position: absolute; display: flex; translate: -50% -50%; border-radius: 50%; background: #11183099; color: white; font-size: 1.25rem; pointer-events: none; }
 dialog h2 { outline: none; }
-.toasts { --toasts-inset: 1rem 1rem auto auto; }
 
-/* A call's message keeps clear of the hint, and lets the streets under it be painted. */
-main:has(.hint) .toasts { --toasts-inset: 5.5rem 1rem auto auto; }
+/* Messages go over the foot of the desk, since anywhere on the map they could hide a caller. */
+.toasts { --toasts-inset: auto auto 0.5rem 0.5rem; width: 16rem; }
 .toasts, .toast { pointer-events: none; }
 .toast button { pointer-events: auto; }
-
-/* On a phone it goes over the foot of the desk, since anywhere on the map it could hide a caller. */
-@media (max-width: 720px) {
-  .toasts, main:has(.hint) .toasts { --toasts-inset: auto 1rem 0.5rem auto; }
-}
-
-@media (max-height: 450px) {
-  .toasts, main:has(.hint) .toasts { --toasts-inset: auto auto 0.5rem 0.5rem; width: 16rem; }
-}
 
 /* In a narrow window the zoom buttons make way for the toolbar. */
 @media (max-width: 1000px) {
@@ -149,4 +139,7 @@ main:has(.hint) .toasts { --toasts-inset: 5.5rem 1rem auto auto; }
   #deadline { margin: 0; }
   .headline strong { font-size: 1.5rem; }
   #tally dl { grid-template-columns: 1fr 1fr; column-gap: 1.5rem; }
+
+  /* A pile of messages is no taller than the desk, whatever height the widget allows it. */
+  .toasts { width: min(22rem, 100% - 1rem); max-height: 13rem !important; overflow: hidden; }
 }
