@@ -35,10 +35,10 @@ fn in_window(tab: BrowserTab, ground: Vec2) -> Vec2 {
   labels[0].mix(labels[1], 0.5) + (ground - sites[0].mix(sites[1], 0.5)) * scale
 }
 
-// The homes of the first morning's callers.
+// The homes of the first four callers.
 fn first_homes() -> List<Vec2> {
   var log = Log(1), cars = Traffic(1)
-  log.step(8 * 60, edit cars)
+  log.step(day.minutes_per_day + 6 * 60, edit cars)
   log.calls.map(call => places.homes[call.home].at)
 }
 
@@ -188,4 +188,19 @@ test "in a short window, the first call's message hides neither its marker nor i
   expect is_inside(message, tab.bounding_box(css("main")))
   expect not tab.bounding_boxes(css(".caller, .caller small")).any(part => part.overlaps(message))
   expect_in_sight(tab, first_homes()[..1])
+}
+
+test "the hint doesn't hide the second morning's first caller" {
+  set_time_limit(480s)
+  (width, height) = each((700, 360), (360, 700))
+  tab = open_playing(width, height)
+  tab.set_frame_rate(4)
+  wait(290s)
+  pause_at(tab, 5, 42)
+
+  // One of yesterday's calls is still waiting, so a long time is tried too.
+  expect tab.texts(css(".caller small")) == ["Day 1, 7:40 am", "5:40 am"]
+  hint = tab.bounding_box(css(".hint"))
+  expect not tab.bounding_boxes(css(".caller, .caller small")).any(part => part.overlaps(hint))
+  expect_in_sight(tab, first_homes()[2..])
 }
