@@ -54,7 +54,10 @@ fn arrow_of(tab: BrowserTab, marker: Str) -> Vec2? {
 // marker is on the home or points to it.
 fn expect_in_sight(tab: BrowserTab, homes: [Vec2]) {
   canvas = tab.bounding_box(looking.canvas())
-  over_it = tab.bounding_boxes(css(".toolbar, .zoom button, .toasts"))
+
+  // Whatever comes after the markers on the page is drawn over them. `.zoom` only holds its
+  // buttons.
+  over_it = tab.bounding_boxes(css(".caller ~ :not(.caller, .zoom), .zoom button, .map ~ .toasts"))
   expect tab.count(css(".caller")) == homes.size
   for k, home in homes {
     marker = ":nth-child({k + 1} of .caller)"
@@ -158,7 +161,22 @@ test "every caller is in sight in any window, at any zoom, wherever the map is m
     tab.press("k")
   }
 
-  expect tab.count(css(".toast")) == 3
+  expect tab.count(css(".toast")) == 3 and tab.count(css(".hint")) == 1
+}
+
+test "the keys' crosshair hides no part of a marker or its time" {
+  set_time_limit(480s)
+  tab = open_playing(1280, 800, has_touch: false)
+  pause_at(tab, 5, 41)
+  tab.press("shift+up")
+  for _ in 0..40 {
+    gap = middle(tab.bounding_box(css(".caller"))) - middle(tab.bounding_box(css(".crosshair")))
+    if gap.length() < 20 { break }
+    tab.press(if gap.x > 12 { "shift+right" } else { "shift+up" })
+  }
+
+  expect tab.bounding_box(css(".crosshair")).overlaps(tab.bounding_box(css(".caller")))
+  expect_in_sight(tab, first_homes()[..1])
 }
 
 test "however many messages pile up, they stay off the map, and the newest shows in full" {
