@@ -116,7 +116,7 @@ The rest is only tested: the clouds, drivers' routes and queues, the trucks' rou
 - A reload starts a new town, with no paint and no past mornings, and with the same callers.
 - A stroke only paints where it's in view.
 - Messages go over the foot of the desk in every window, so that they hide no marker. If more are kept up than fit there, the oldest are cut off.
-- A caller who's out of view, or behind the buttons, has their marker as near to the home as it fits, with an arrow toward it. The map doesn't move by itself.
+- A caller who's out of view, or behind the buttons or the hint, has their marker as near to the home as it fits, with an arrow toward it. The map doesn't move by itself.
 
 ## The code
 - site/src/town has the rules, and knows nothing of the page. Start with town.stet. The map is drawn in text at the top of plan.stet.

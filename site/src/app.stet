@@ -61,8 +61,8 @@ view Page() {
         <p class="alert">"This page needs WebGPU."</p>
       } else {
         <Labels/>
-        <Callers/>
         if session.hand.is_crosshair and session.hand.at is some(at) { <Crosshair at={at}/> }
+        <Callers/>
       }
       if session.has_gpu == true and not session.has_touched {
         <p class="hint">

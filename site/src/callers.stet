@@ -7,7 +7,9 @@ import ./session
 import ./summary { Listing }
 import ./town/places
 
-const cover_selectors: [Str; _] = [".toolbar", ".zoom > *"]
+// What lies over the markers. Messages keep off the map, and the help and tooltips may cover
+// anything.
+const cover_selectors: [Str; _] = [".hint", ".toolbar", ".zoom > *"]
 
 var map = Area { left: 0, top: 0, right: 0, bottom: 0 }
 var covers: List<Area> = []
