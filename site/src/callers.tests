@@ -222,3 +222,22 @@ test "the hint doesn't hide the second morning's first caller" {
   expect not tab.bounding_boxes(css(".caller, .caller small")).any(part => part.overlaps(hint))
   expect_in_sight(tab, first_homes()[2..])
 }
+
+test "two callers who are out of view both show, from each corner of a zoomed map" {
+  set_time_limit(480s)
+  tab = open_playing(390, 800)
+  pause_at(tab, 7, 41)
+  for _ in 0..2 { tab.tap("Zoom in") }
+  for keys in [["up", "left"], ["up", "right"], ["down", "right"], ["down", "left"]] {
+    for k in 0..140 { tab.press(keys[k % 2]) }
+    expect tab.texts(css(".caller small")) == ["6:40 am", "7:40 am"]
+    parts = ["1", "2"].map(k => {
+      marker = ":nth-child({k} of .caller)"
+      tab.bounding_boxes(css("{marker}, {marker} small, {marker} .arrow"))
+    })
+
+    expect parts[0].size == 3 and parts[1].size == 3
+    expect not parts[0].any(part => parts[1].any(other => other.overlaps(part)))
+    expect_in_sight(tab, first_homes()[1..3])
+  }
+}
