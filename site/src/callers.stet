@@ -20,7 +20,7 @@ var time_sizes = Map<Text, (Int, Int)>()
 live waiting = session.summary.calls.filter(row => row.call.is_unanswered())
 live times = @waiting.map(row => row.time())
 live callers = @waiting.map(row => caller_of(row))
-live placed = @callers.map(caller => markers.nearest(caller, @map, @covers))
+live placed = markers.arrange(@callers, @map, @covers)
 
 // A new time is drawn once before it's measured, but the browser never shows that.
 fn caller_of(row: Listing) -> Caller {

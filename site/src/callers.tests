@@ -55,16 +55,20 @@ fn arrow_of(tab: BrowserTab, marker: Str) -> Vec2? {
 fn expect_in_sight(tab: BrowserTab, homes: [Vec2]) {
   canvas = tab.bounding_box(looking.canvas())
 
-  // Whatever comes after the markers on the page is drawn over them. `.zoom` only holds its
-  // buttons.
-  over_it = tab.bounding_boxes(css(".caller ~ :not(.caller, .zoom), .zoom button, .map ~ .toasts"))
+  // Whatever comes after the markers is drawn over them. `.zoom` only holds its buttons.
+  var taken =
+    tab.bounding_boxes(css(".caller ~ :not(.caller, .zoom), .zoom button, .map ~ .toasts"))
   expect tab.count(css(".caller")) == homes.size
   for k, home in homes {
     marker = ":nth-child({k + 1} of .caller)"
-    parts = tab.bounding_boxes(css("{marker}, {marker} small"))
+    parts = tab.bounding_boxes(css("{marker}, {marker} .arrow, {marker} small"))
     for part in parts {
-      expect is_inside(part, canvas) and not over_it.any(cover => cover.overlaps(part))
+      expect is_inside(part, canvas) and not taken.any(cover => cover.overlaps(part))
     }
+
+    time = parts[parts.size - 1]
+    expect parts.count(part => part.overlaps(time)) == 1
+    taken.extend(parts)
 
     // The labels are placed to the nearest pixel, so the home is only known to about two.
     gap = in_window(tab, home) - middle(parts[0])
@@ -231,13 +235,7 @@ test "two callers who are out of view both show, from each corner of a zoomed ma
   for keys in [["up", "left"], ["up", "right"], ["down", "right"], ["down", "left"]] {
     for k in 0..140 { tab.press(keys[k % 2]) }
     expect tab.texts(css(".caller small")) == ["6:40 am", "7:40 am"]
-    parts = ["1", "2"].map(k => {
-      marker = ":nth-child({k} of .caller)"
-      tab.bounding_boxes(css("{marker}, {marker} small, {marker} .arrow"))
-    })
-
-    expect parts[0].size == 3 and parts[1].size == 3
-    expect not parts[0].any(part => parts[1].any(other => other.overlaps(part)))
+    expect tab.count(css(".arrow")) == 2
     expect_in_sight(tab, first_homes()[1..3])
   }
 }

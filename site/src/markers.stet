@@ -80,9 +80,19 @@ fn Marker.distance_squared(self) -> Int {
   (@at.x - @caller.home.x).pow(2) + (@at.y - @caller.home.y).pow(2)
 }
 
-// The marker that fits nearest to the home, if there's room for one. `covers` are the things that
-// lie over the map.
-pub fn nearest(caller: Caller, map: Area, covers: [Area]) -> Marker? {
+// A marker for each caller that there's room for. `covers` are the things that lie over the map.
+pub fn arrange(callers: [Caller], map: Area, covers: [Area]) -> List<Marker?> {
+  claim result.size == callers.size and every k, placed in result {
+    if placed is some(marker) { marker.caller == callers[k] and is_in_sight(marker, map, covers) }
+  }
+
+  claim are_all_apart(result)
+
+  callers.map(caller => nearest(caller, map, covers))
+}
+
+// The marker that fits nearest to the home, if there's room for one.
+fn nearest(caller: Caller, map: Area, covers: [Area]) -> Marker? {
   claim if result is some(marker) { marker.caller == caller and is_in_sight(marker, map, covers) }
 
   var best: Marker? = none
@@ -126,6 +136,17 @@ spec fn is_in_sight(marker: Marker, map: Area, covers: [Area]) -> Bool {
       and map.top <= part.top
       and part.bottom <= map.bottom
       and every cover in covers { are_apart(part, cover) }
+  }
+}
+
+// No marker, arrow or time lies on another caller's.
+spec fn are_all_apart(markers: [Marker?]) -> Bool {
+  every k in 0..markers.size {
+    every j in 0..markers.size {
+      if j != k and markers[j] is some(one) and markers[k] is some(other) {
+        every a in one.parts() { every b in other.parts() { are_apart(a, b) } }
+      }
+    }
   }
 }
 
