@@ -141,5 +141,5 @@ dialog h2 { outline: none; }
   #tally dl { grid-template-columns: 1fr 1fr; column-gap: 1.5rem; }
 
   /* A pile of messages is no taller than the desk, whatever height the widget allows it. */
-  .toasts { width: min(22rem, 100% - 1rem); max-height: 13rem !important; overflow: hidden; }
+  .toasts { width: calc(100% - 1rem); max-height: 13rem !important; overflow: hidden; }
 }
