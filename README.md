@@ -23,7 +23,7 @@ The proofs are about any one step or turn, from any state. They don't rule out a
 - **The turns:** that everyone gets one, and is given the current snow, stuck cars, hour and radio report.
 - **The map:** which junction or patch a place is at, and the streets' lengths, which plows add up to find the shortest drive.
 - **The clock:** its minutes, that the day turns at midnight, that the count is at nine, and which day a call belongs to.
-- **What you see:** the proofs end at the figures and pins that are handed to the desk and the picture. They don't cover the drawing, the words, the messages or the callers' markers. The desk is brought up to date four times a second, so it can trail the pins by that much.
+- **What you see:** the proofs end at the figures and pins that are handed to the desk and the picture. They don't cover the drawing, the words or the messages, and of the callers' markers they only cover the places that are chosen. The desk is brought up to date four times a second, so it can trail the pins by that much.
 
 **Every unit of fallen snow lies on a road, sits in a bank or has been hauled away.** It's proved that:
 - The ledger in snow.stet, which no other module can write, always balances, and the desk is handed its figures.
@@ -77,6 +77,12 @@ That this happens before each pick is only tested. Handing over leaves the stree
 
 That homes are drawn at random, and that an ambulance gets there in the end, are only tested.
 
+**Every unanswered call has a marker and a time that can be seen in full, on its home or pointing to it.** That's in any window of at least 640 by 360, or 360 by 640, at any zoom, and after the window changes size. A marker sits on its home if it and its time fit there, clear of the toolbar, the zoom buttons, the hint and the other callers. Otherwise it's as near as it fits, with an arrow toward the home. Messages keep off the map, the map doesn't move by itself, and the help and tooltips may cover anything. It's proved that:
+- Each marker that's given a place is wholly on the map, with its time, and clear of everything that was measured as lying over the map.
+- No marker that's given a place, nor its arrow or its time, lies on another caller's.
+
+These are only tested: that there's always room, that a marker is as near as it can be, which way its arrow points, the measuring, that it's drawn within the room that it was given, and that messages keep off the map. The page is read back in drawn windows and at drawn zooms.
+
 **An ambulance is a car that doesn't wait for its whole trip to open.** It's one of the town's drivers, so what's proved about how cars move, bog down, heed the radio and stay stuck covers it too. It's also proved that it's only held when its own street is closed as it pulls out, or at a junction that has a closed street, and that it's never in the tally or given a violet pin. That it follows the route that's shown, as far as that's open, that it waits in nobody's way, and that plows don't count its trips are only tested.
 
 **Paint changes only by the supervisor's hand, or by a plow finishing a Once street.** It's proved that:
@@ -116,11 +122,11 @@ The rest is only tested: the clouds, drivers' routes and queues, the trucks' rou
 - A reload starts a new town, with no paint and no past mornings, and with the same callers.
 - A stroke only paints where it's in view.
 - Messages go over the foot of the desk in every window, so that they hide no marker. If more are kept up than fit there, the oldest are cut off.
-- A caller who's out of view, or behind the buttons or the hint, has their marker as near to the home as it fits, with an arrow toward it. The map doesn't move by itself.
+- A marker that's on its home has no arrow, even in a corner of a zoomed map. Of two callers whose markers can't both be on their homes, the earlier keeps its place. A time changes sides to make room, and the keys' crosshair passes under a marker. In a window that's too small for the rule, a marker that fits nowhere is drawn on its home.
 
 ## The code
 - site/src/town has the rules, and knows nothing of the page. Start with town.stet. The map is drawn in text at the top of plan.stet.
 - site/src/picture draws the town, and never changes it. Start with scene.stet. There are no images, since each shape is cut out of a quad by its shader.
-- site/src has the page. session.stet runs the loop, hand.stet paints and drags, and panel.stet and controls.stet are the views.
+- site/src has the page. session.stet runs the loop, hand.stet paints and drags, markers.stet places the callers' markers, and panel.stet, controls.stet and callers.stet are the views.
 
 The page uses Stet's look, icons, dialog, toasts, tooltips, shortcuts and gestures, and extra/zoomable's rules and buttons. It leaves out the `Zoomable` view, because a drag here has to paint, and the canvas has to be redrawn at each zoom to stay sharp. The tallies are a few labeled figures with nothing to sort, so they're lists and not tables, and so are the few calls.

@@ -2,6 +2,7 @@
 import math { tau }
 import random { Rng }
 import shading { Vec2, direction, vec2 }
+import sim { always }
 import test_tabs { BoundingBox, BrowserTab, becomes_true, css, wait }
 import ./looking { is_inside, open_playing }
 import ./town/callouts { Log }
@@ -232,10 +233,20 @@ test "two callers who are out of view both show, from each corner of a zoomed ma
   tab = open_playing(390, 800)
   pause_at(tab, 7, 41)
   for _ in 0..2 { tab.tap("Zoom in") }
-  for keys in [["up", "left"], ["up", "right"], ["down", "right"], ["down", "left"]] {
-    for k in 0..140 { tab.press(keys[k % 2]) }
+  for _ in 0..60 { tab.press("left") }
+
+  // It goes clockwise from the northwest. From the southeast, the 7:40 caller's home is in view.
+  for (key, arrows) in [("up", 2), ("right", 2), ("down", 1), ("left", 2)] {
+    for _ in 0..60 { tab.press(key) }
     expect tab.texts(css(".caller small")) == ["6:40 am", "7:40 am"]
-    expect tab.count(css(".arrow")) == 2
+    expect tab.count(css(".arrow")) == arrows
     expect_in_sight(tab, first_homes()[1..3])
   }
+}
+
+test "a caller who's out of view has an arrow from the moment that their marker appears" {
+  set_time_limit(480s)
+  tab = open_playing(390, 800)
+  always(() => tab.count(css(".caller")) == tab.count(css(".caller .arrow")), () => wait(5s))
+  expect_in_sight(tab, first_homes()[..1])
 }

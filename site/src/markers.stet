@@ -81,14 +81,59 @@ fn Marker.distance_squared(self) -> Int {
 }
 
 // A marker for each caller that there's room for. `covers` are the things that lie over the map.
+// Those that fit on their homes go first, and otherwise the earlier caller has the better place.
 pub fn arrange(callers: [Caller], map: Area, covers: [Area]) -> List<Marker?> {
   claim result.size == callers.size and every k, placed in result {
-    if placed is some(marker) { marker.caller == callers[k] and is_in_sight(marker, map, covers) }
+    if placed is some(marker) {
+      marker.caller == callers[k] and is_in_sight(marker, map, covers)
+    }
   }
 
   claim are_all_apart(result)
 
-  callers.map(caller => nearest(caller, map, covers))
+  var placed: List<Marker?> = List.filled(callers.size, none)
+  for k, caller in callers {
+    invariant are_all_apart(placed)
+
+    placed[k] = on_home(caller, callers[k + 1..], map, covers + room_of(placed))
+  }
+
+  for k, caller in callers {
+    invariant are_all_apart(placed)
+
+    if placed[k] is none { placed[k] = nearest(caller, map, covers + room_of(placed)) }
+  }
+
+  placed
+}
+
+fn room_of(placed: [Marker?]) -> List<Area> {
+  claim every each in placed {
+    if each is some(marker) {
+      every part in marker.parts() { result.has(part) }
+    }
+  }
+
+  placed.filter_map(marker => marker).flat_map(marker => marker.parts())
+}
+
+// Its time goes on the side that leaves the most homes free for the later callers.
+fn on_home(caller: Caller, later: [Caller], map: Area, covers: [Area]) -> Marker? {
+  claim if result is some(marker) { marker.caller == caller and is_in_sight(marker, map, covers) }
+
+  Side.all
+    .map(side => Marker { caller, at: caller.home, side })
+    .filter(marker => marker.fits(map, covers))
+    .min_by(marker => left_off(later, map, covers + marker.parts()))
+}
+
+// How many of these callers won't fit on their homes.
+fn left_off(callers: [Caller], map: Area, covers: [Area]) -> Int {
+  [caller, ..] = callers else return 0
+  match on_home(caller, callers[1..], map, covers) {
+    some(marker) => left_off(callers[1..], map, covers + marker.parts())
+    none => 1 + left_off(callers[1..], map, covers)
+  }
 }
 
 // The marker that fits nearest to the home, if there's room for one.
@@ -144,7 +189,9 @@ spec fn are_all_apart(markers: [Marker?]) -> Bool {
   every k in 0..markers.size {
     every j in 0..markers.size {
       if j != k and markers[j] is some(one) and markers[k] is some(other) {
-        every a in one.parts() { every b in other.parts() { are_apart(a, b) } }
+        every a in one.parts() {
+          every b in other.parts() { are_apart(a, b) }
+        }
       }
     }
   }

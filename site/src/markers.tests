@@ -1,3 +1,4 @@
+import random
 import shading { direction, vec2 }
 import ./lens { Lens }
 import ./town/places
@@ -73,4 +74,54 @@ test "on a map of any size, each home in town gets a marker above the toolbar" {
       expect (marker.side == :right) == (marker.at.x + 66 <= width)
     }
   }
+}
+
+test "a time changes sides so that a neighbor can stay on their home too" {
+  callers = [caller_at(75, 50), caller_at(115, 50)]
+  placed = arrange(callers, small_map, []).filter_map(marker => marker)
+  expect placed.map(marker => marker.at) == callers.map(caller => caller.home)
+}
+
+test "an earlier caller who's out of view leaves a later one's home free" {
+  callers = [caller_at(-30, 50), caller_at(24, 50)]
+  placed = arrange(callers, small_map, []).filter_map(marker => marker)
+  expect placed.size == 2 and placed[0].bearing() is not none and placed[1].at == callers[1].home
+}
+
+test "no marker could be nearer its home, with the others where they are" (
+  homes: [(Place, Place); 3],
+  drawn: Covers,
+) {
+  covers = drawn.map(cover => cover.area())
+  placed = arrange(homes.map(home => caller_at(home.0, home.1)), small_map, covers)
+  for k, home in homes {
+    others = room_of(placed[..k] + placed[k + 1..])
+    expect placed[k].map(marker => marker.distance_squared())
+      == least_distance(caller_at(home.0, home.1), covers + others)
+  }
+}
+
+// These are the smallest maps of the rule's windows, with more cut off for the hint and the buttons
+// than they take, and the times of a call from the hundredth day.
+test "three callers with long times all get markers on the smallest maps" (seed: u32) {
+  var luck = random.new(seed)
+  (width, height, hint) = each((368, 360, 80), (360, 424, 80), (640, 235, 60))
+  map = Area { left: 0, top: 0, right: width, bottom: height }
+  covers = [
+    Area { ..map, bottom: hint },
+    Area { ..map, top: height - 66 },
+    Area { ..map, left: width - 115, top: height - 105 },
+  ]
+
+  reach = 1 + luck.below(400)
+  callers = List.filled_by(3, _ => Caller {
+    home: Point {
+      x: width / 2 + luck.between(-reach, reach),
+      y: height / 2 + luck.between(-reach, reach),
+    },
+    time_width: 110,
+    time_height: 15,
+  })
+
+  expect arrange(callers, map, covers).all(marker => marker is not none)
 }
