@@ -10,7 +10,7 @@ A town in a storm that won't stop, drawn in the browser by WebGPU. You're the ni
 
 Left alone for forty mornings, fewer than one stuck car in a hundred may wait over 72 seconds. That's tested on one run. In forty others it was about one in 400, and one in 200 at worst.
 
-Left alone, the town gets roughly 165 people to work. It must average at least 160, which is tested over twenty nights. Over forty mornings, painting the routes' closed streets with Once every five seconds must get at least ten more calls in time, and cost under ten commuters a morning. That's tested on one run. In forty others it averaged 24 more calls, up from about 62 of the 120, and cost six commuters. The worst of them gained eleven, and four of them cost ten commuters or more, up to twelve.
+Left alone, the town gets roughly 165 people to work. It must average at least 160, which is tested over twenty nights. Over forty mornings of the page's own night, painting the routes' closed streets with Once every five seconds must get at least ten more calls in time, and cost under ten commuters a morning on average. That's tested on one run. In forty others it averaged 24 more calls, up from about 62 of the 120, and cost six commuters. The worst of them gained eleven, and four of them cost ten commuters or more, up to twelve. The first morning may cost more than the average: in forty runs of it, it cost about 26.
 
     stet run      # serves it at http://127.0.0.1:8080
     stet prove    # proves the claims
