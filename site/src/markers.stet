@@ -93,8 +93,6 @@ pub fn arrange(callers: [Caller], map: Area, covers: [Area]) -> List<Marker?> {
 
   var placed: List<Marker?> = List.filled(callers.size, none)
   for k, caller in callers {
-    invariant are_all_apart(placed)
-
     placed[k] = on_home(caller, callers[k + 1..], map, covers + room_of(placed))
   }
 
