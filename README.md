@@ -121,6 +121,10 @@ The rest is only tested: the clouds, drivers' routes and queues, the trucks' rou
 - A press only takes hold of a cloud once it moves. `T` still lifts a cloud, and doesn't tap through it.
 - A reload starts a new town, with no paint and no past mornings, and with the same callers.
 - A stroke only paints where it's in view.
+- A held key repeats, so a long press of `T` or `K` can end with nothing done.
+- The town runs on behind the help.
+- A mouse that rests on the messages keeps them up.
+- The buttons may cover a car's pin, which doesn't move into view as a caller's marker does.
 - Messages go over the foot of the desk in every window, so that they hide no marker. If more are kept up than fit there, the oldest are cut off.
 - A marker that's on its home has no arrow, even in a corner of a zoomed map. Of two callers whose markers can't both be on their homes, the earlier keeps its place. A time changes sides to make room, and the keys' crosshair passes under a marker. In a window that's too small for the rule, a marker that fits nowhere is drawn on its home.
 
