@@ -110,6 +110,28 @@ test "in a large window a marker is on its home, and waits at the edge once that
   expect tab.count(css(".arrow")) == 1 and middle(tab.bounding_box(css(".caller"))).x > 1250
 }
 
+test "a marker's time turns late at its deadline, and the marker goes once the call is answered" {
+  set_time_limit(480s)
+  tab = open_playing(1280, 800, has_touch: false)
+  for (minute, late, deadline) in [
+    (54, 0, "5:40 am call: 1 min left"),
+    (55, 1, "6:40 am call: 60 min left"),
+  ] {
+    pause_at(tab, 6, minute)
+    expect tab.texts(css("time")) == ["6:{minute} am"] and tab.texts(css("#deadline")) == [deadline]
+
+    // A time gets its color from its marker's class.
+    both: List<Text> = ["5:40 am", "6:40 am"]
+    expect tab.texts(css(".caller.is-late small")) == both[..late]
+    expect tab.texts(css(".caller.is-running small")) == both[late..]
+    tab.press("k")
+  }
+
+  expect becomes_true(60s, () => tab.texts(css("#calls small"))[0].starts_with("Answered"))
+  expect tab.texts(css(".caller small")) == ["6:40 am"]
+  expect tab.texts(css("#calls li > *"))[..2] == ["5:40 am", "Late"]
+}
+
 // The homes of the first morning's calls that the desk lists as unanswered.
 fn waiting_homes(tab: BrowserTab) -> List<Vec2> {
   var homes = List<Vec2>()

@@ -46,6 +46,18 @@ test "the clock stops while it's paused, and runs three times as fast when it's 
   expect tab.texts(css("time")) == ["6:13 am"]
 }
 
+test "a frame moves the town on by a quarter of a second at most" {
+  set_time_limit(480s)
+  tab = looking.open_undrawn()
+  expect tab.texts(css("time")) == ["5:33 am"]
+  tab.set_frame_rate(1)
+  tab.click("Play")
+  wait(24s)
+  tab.click("Pause")
+  wait(300ms)
+  expect tab.texts(css("time")) == ["5:43 am"]
+}
+
 test "Erase all takes the paint off, and the Move tool puts none on" {
   set_time_limit(480s)
   tab = open_town()
@@ -237,6 +249,21 @@ test "the keyboard alone paints a street, and erases it" {
   tab.press("t")
   wait(300ms)
   expect tab.is_disabled("Erase all")
+}
+
+test "T goes by the tool that's chosen" {
+  set_time_limit(480s)
+  tab = looking.open_undrawn()
+  looking.point_to(tab, plan.bend(2.5, 0))
+  for (tool, is_painted) in [
+    ("Once", true), ("Once", false), ("Paint", true), ("Once", true), ("Move", true),
+    ("Erase", false), ("Move", false),
+  ] {
+    for key in [tool[..1].lower_ascii(), "t"] { tab.press(key) }
+    wait(300ms)
+    expect tab.attribute(tool, "aria-pressed") == "true"
+      and tab.is_enabled("Erase all") == is_painted
+  }
 }
 
 test "each arrow moves the crosshair its own way, and the map follows it to the edge of town" {

@@ -179,6 +179,20 @@ test "the keys can paint every street, one at a time" {
   }
 }
 
+test "T does to the crosshair's street what a tap with each tool would, and changes no other" {
+  var town = Town(1), hand = Hand { at: plan.bend(1.5, 6) }
+  street = street_at(1.5, 6)
+  presses: [(Tool, Coat); _] = [
+    (:once, :once), (:once, :bare), (:paint, :lasting), (:once, :lasting), (:pan, :lasting),
+    (:erase, :bare), (:pan, :bare),
+  ]
+  for (tool, coat) in presses {
+    hand.tool = tool
+    hand.act(whole_town, edit town)
+    expect town.board.coats[street] == coat and painted(town).all(id => id == street)
+  }
+}
+
 test "the keys pick up a cloud, carry it and put it down, without painting" {
   var town = Town(1), hand = Hand {}
   cloud = town.weather.clouds[1]

@@ -95,6 +95,49 @@ test "a short stroke paints, and a long one keeps its paint when a second finger
   expect_painted(tab, [(4, 1), (4, 4), (5, 4)])
 }
 
+test "a finger's paint goes on once it has gone 30 pixels, and a mouse's sooner" {
+  set_time_limit(480s)
+  tab = open_paused_phone()
+  (x, y) = mid_street(tab, 4, 4)
+  slide(tab, (x, y), 14.0)
+  wait(300ms)
+  expect tab.is_disabled("Erase all")
+  tab.finger_move(canvas(), x + 31.0, y)
+  wait(300ms)
+  expect tab.is_enabled("Erase all")
+  tab.finger_up()
+
+  tab.press("c")
+  wait(300ms)
+  tab.point_at(canvas(), x, y)
+  tab.pointer_down()
+  expect tab.is_disabled("Erase all")
+  tab.point_at(canvas(), x + 14.0, y)
+  wait(300ms)
+  expect tab.is_enabled("Erase all")
+  tab.pointer_up()
+  expect_painted(tab, [(4, 4)])
+}
+
+test "the crosshair's keys wait until the mouse has let go" {
+  set_time_limit(480s)
+  (tab, crosshair) = (looking.open_undrawn(), css(".crosshair"))
+  looking.point_to(tab, plan.bend(2.5, 0))
+  tab.pointer_down()
+  for key in ["shift+down", "t"] { tab.press(key) }
+  wait(300ms)
+  expect tab.count(crosshair) == 0 and tab.is_disabled("Erase all")
+
+  tab.pointer_up()
+  wait(300ms)
+  expect tab.is_enabled("Erase all")
+  tab.press("shift+down")
+  expect tab.count(crosshair) == 1
+  looking.tap(tab, plan.bend(2.5, 0))
+  wait(300ms)
+  expect tab.is_disabled("Erase all")
+}
+
 // How a touch goes on once its first finger has wandered. Either finger of two may miss the map.
 type Ending = lift | cancel | second_on_map | second_on_toolbar | second_on_desk | first_on_desk
 

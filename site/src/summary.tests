@@ -213,3 +213,27 @@ test "a deadline that can still be met is more urgent than one that has passed" 
   expect Summary(town).calls.map(row => row.standing()) == ["Late", "13 min left", "73 min left"]
   expect Summary(town).most_urgent()?.time() == "6:40 am"
 }
+
+test "the desk turns to day 3 at midnight, lists its first call at 5:40, and counts at nine" {
+  set_time_limit(120s)
+  var town = Town(1)
+  for (minute, clock, caption, calls, counts) in [
+    (at(47, 59), "11:59 pm", "Day 2 · overnight", 3, 2),
+    (at(48, 0), "12:00 am", "Day 3 · overnight", 0, 2),
+    (at(53, 39), "5:39 am", "Day 3 · work starts at nine", 0, 2),
+    (at(53, 40), "5:40 am", "Day 3 · work starts at nine", 1, 2),
+    (at(56, 59), "8:59 am", "Day 3 · work starts at nine", 3, 2),
+    (at(57, 0), "9:00 am", "Day 3 · the working day", 3, 3),
+  ] {
+    // At night, a tenth of a second is more than a minute.
+    run_in(edit town, Snow(), F64(minute - 2) / 60.0)
+    while town.day.minute() < minute { town.run(0.01) }
+
+    desk = Summary(town)
+    expect desk.clock == clock and desk.caption == caption
+    expect desk.calls.size == calls and desk.mornings.size == counts
+    if calls == 1 {
+      expect calls_listed(town) == ["5:40 am | 75 min left | Ambulance driving"]
+    }
+  }
+}
