@@ -2,7 +2,7 @@ import ./picture/pins
 import ./picture/poses { Poses }
 import ./session
 import ./town/callouts { at }
-import ./town/dispatch { Call }
+import ./town/condition
 import ./town/driver { Driver, commuter, snow_on }
 import ./town/places
 import ./town/plan
@@ -15,13 +15,13 @@ import ./town/town {
 }
 
 test "a plow's chip says what it's doing" {
-  var board = Board(), calls = List.filled(plan.street_count, Call {})
+  var board = Board(), conditions = condition.all_quiet()
   driving = Plow { id: 0, place: Place { street: 20, is_forward: true } }
   waiting = Plow { ..driving, place: driving.place.moved(999) }
   expect [driving, waiting].map(plow => duty_of(plow, board)) == [:ordinary, :waiting]
 
-  calls[20].is_blocked = true
-  _ = board.assign(0, plan.streets[20].from, Snow(), calls)
+  conditions[20].is_blocked = true
+  _ = board.assign(0, plan.streets[20].from, Snow(), conditions)
   expect duty_of(driving, board) == :ordinary
   board.paint(20, :lasting)
   expect duty_of(driving, board) == :priority
@@ -184,7 +184,7 @@ test "an ambulance that's been stuck for an hour is overdue, keeps its call, and
   expect overdue_shown(town) == ([false], 0, 0)
   run_unplowed(edit town, at(6, 40))
   expect overdue_shown(town) == ([true], 1, 0)
-  expect town.log.calls[0].progress == :taken(0) and town.traffic.calls()[20].has_overdue
+  expect town.log.calls[0].progress == :taken(0) and town.traffic.conditions()[20].has_overdue
   expect calls_listed(town)[0] == "5:40 am | 15 min left | Ambulance stuck"
 }
 

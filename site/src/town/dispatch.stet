@@ -1,4 +1,5 @@
 // The supervisor's board: which streets have priority, and which street each plow has claimed.
+import ./condition { Condition, Conditions }
 import ./drives { Drives }
 import ./plan { JunctionId, StreetId }
 import ./routes { Costs, Routes }
@@ -10,11 +11,6 @@ pub const plow_count = 12
 pub const worth_clearing = 500
 
 pub type PlowId = Int where 0 <= it < plow_count
-
-// What the traffic reports of a street: whether a car is stuck on it, whether such a car is
-// overdue, and how many unfinished trips would use it if it were clear.
-pub data Call { is_blocked: Bool = false, has_overdue: Bool = false, trips: Size = 0 }
-pub type Calls = List<Call> where it.size == plan.street_count
 
 // The paint on one street. Either kind gives it priority, but Once is only good for one pass.
 pub type Coat = bare | once | lasting
@@ -97,61 +93,67 @@ pub fn Board.assign(
   plow: PlowId,
   at: JunctionId,
   snow: Snow,
-  calls: Calls,
+  conditions: Conditions,
 ) -> StreetId? {
-  claim is_fair_pick(old self, self, plow, at, snow, calls)
-  claim puts_overdue_first(old self, self, plow, at, snow, calls)
+  claim is_fair_pick(old self, self, plow, at, snow, conditions)
+  claim puts_overdue_first(old self, self, plow, at, snow, conditions)
 
   // The street to drive starts here, and has no stuck car unless it's the one that was picked.
   claim (result is none) == (@jobs[plow] is none)
   claim if result is some(next) {
-    plan.streets[next].touches(at) and (@jobs[plow] == next or not calls[next].is_blocked)
+    plan.streets[next].touches(at) and (@jobs[plow] == next or not conditions[next].is_blocked)
   }
 
   @jobs[plow] = none
-  nearby = routes.toward(at, open_costs(calls))
+  nearby = routes.toward(at, open_costs(conditions))
   prove every drive: List<StreetId> {
     every street in 0..plan.street_count {
-      if leads_to(drive, at, street, calls) { is_within(nearby, street) }
+      if leads_to(drive, at, street, conditions) { is_within(nearby, street) }
     }
   } by {
-    search_finds(drive, at, street, calls, nearby)
+    search_finds(drive, at, street, conditions, nearby)
   }
 
-  job = try @most_urgent(nearby, Drives.from_junction(at, calls), snow, calls)
+  job = try @most_urgent(nearby, Drives.from_junction(at, conditions), snow, conditions)
   @jobs[plow] = job
   nearby.first_street_to(job)
 }
 
-fn Board.most_urgent(self, nearby: Routes, exact: Drives, snow: Snow, calls: Calls) -> StreetId? {
+fn Board.most_urgent(
+  self,
+  nearby: Routes,
+  exact: Drives,
+  snow: Snow,
+  conditions: Conditions,
+) -> StreetId? {
   claim if result is some(job) {
-    is_within(nearby, job) and not @jobs.has(job) and needs_clearing(job, snow, calls)
+    is_within(nearby, job) and not @jobs.has(job) and needs_clearing(job, snow, conditions)
   }
 
   claim every street in 0..plan.street_count {
-    is_no_worse(self, result, street, nearby, exact, snow, calls)
+    is_no_worse(self, result, street, nearby, exact, snow, conditions)
   }
 
   var best: StreetId? = none, best_rank = Rank { is_priority: false, has_overdue: false, worth: 0 }
   for street in 0..plan.street_count {
     invariant if best is some(job) {
       best_rank.is_priority == @is_priority(job)
-        and best_rank.has_overdue == calls[job].has_overdue
+        and best_rank.has_overdue == conditions[job].has_overdue
         and (not best_rank.has_overdue or exact.to(job) == -best_rank.worth)
     }
 
     // No street that has been looked at should go before the best so far.
     invariant every earlier in 0..street {
-      is_no_worse(self, best, earlier, nearby, exact, snow, calls)
+      is_no_worse(self, best, earlier, nearby, exact, snow, conditions)
     }
 
     distance = nearby.cost_to_street(street) else continue
-    if @jobs.has(street) or not needs_clearing(street, snow, calls) { continue }
-    has_overdue = calls[street].has_overdue
+    if @jobs.has(street) or not needs_clearing(street, snow, conditions) { continue }
+    has_overdue = conditions[street].has_overdue
     worth = if has_overdue {
       -(exact.to(street) else panic("both searches use the same streets"))
     } else {
-      worth_of(snow.depth(street), calls[street], distance)
+      worth_of(snow.depth(street), conditions[street], distance)
     }
 
     rank = Rank { is_priority: @is_priority(street), has_overdue, worth }
@@ -167,24 +169,24 @@ data Rank { is_priority: Bool, has_overdue: Bool, worth: Int }
 
 Rank is Ordered
 
-fn needs_clearing(street: StreetId, snow: Snow, calls: Calls) -> Bool {
-  calls[street].is_blocked or snow.depth(street) >= worth_clearing
+fn needs_clearing(street: StreetId, snow: Snow, conditions: Conditions) -> Bool {
+  conditions[street].is_blocked or snow.depth(street) >= worth_clearing
 }
 
 // A street is worth more the deeper it is and the more trips it would free, and less the farther
 // away it is. Past 30 centimeters, more snow makes it no harder to drive.
-fn worth_of(depth: Int, call: Call, distance: Int) -> Int {
-  need = min(depth, 3000) + (if call.is_blocked { 2500 } else { 0 })
-  need * (4 + call.trips) * 100 / (max(distance, 0) + 70)
+fn worth_of(depth: Int, condition: Condition, distance: Int) -> Int {
+  need = min(depth, 3000) + (if condition.is_blocked { 2500 } else { 0 })
+  need * (4 + condition.trips) * 100 / (max(distance, 0) + 70)
 }
 
 // A street that a stuck car blocks is no way to get anywhere else.
-pub fn open_costs(calls: Calls) -> Costs {
+pub fn open_costs(conditions: Conditions) -> Costs {
   claim every street in 0..plan.street_count {
-    (result[street] is none) == calls[street].is_blocked
+    (result[street] is none) == conditions[street].is_blocked
   }
 
-  List.filled_by(plan.street_count, street => if calls[street].is_blocked {
+  List.filled_by(plan.street_count, street => if conditions[street].is_blocked {
     none
   } else {
     some(plan.streets[street].length.to_int_clamped(1, 1000))
@@ -239,19 +241,20 @@ pub spec fn is_fair_pick(
   plow: PlowId,
   at: JunctionId,
   snow: Snow,
-  calls: Calls,
+  conditions: Conditions,
 ) -> Bool {
   pick = after.jobs[plow]
   misses_nothing = every drive: List<StreetId> {
     every street in 0..plan.street_count {
-      if leads_to(drive, at, street, calls) and is_waiting(before, plow, street, snow, calls) {
+      if leads_to(drive, at, street, conditions)
+          and is_waiting(before, plow, street, snow, conditions) {
         pick is some(job) and (before.is_priority(job) or not before.is_priority(street))
       }
     }
   }
 
   misses_nothing
-    and (if pick is some(job) { is_waiting(before, plow, job, snow, calls) } else { true })
+    and (if pick is some(job) { is_waiting(before, plow, job, snow, conditions) } else { true })
     and every other in 0..plow_count { other == plow or after.jobs[other] == before.jobs[other] }
 }
 
@@ -263,15 +266,15 @@ pub spec fn puts_overdue_first(
   plow: PlowId,
   at: JunctionId,
   snow: Snow,
-  calls: Calls,
+  conditions: Conditions,
 ) -> Bool {
   every drive: List<StreetId> {
     every street in 0..plan.street_count {
-      if leads_to(drive, at, street, calls)
-          and is_waiting(before, plow, street, snow, calls)
-          and calls[street].has_overdue {
+      if leads_to(drive, at, street, conditions)
+          and is_waiting(before, plow, street, snow, conditions)
+          and conditions[street].has_overdue {
         after.jobs[plow] is some(job)
-          and may_go_before(job, street, before, Drives.from_junction(at, calls), calls)
+          and may_go_before(job, street, before, Drives.from_junction(at, conditions), conditions)
       }
     }
   }
@@ -284,10 +287,10 @@ spec fn may_go_before(
   overdue: StreetId,
   board: Board,
   exact: Drives,
-  calls: Calls,
+  conditions: Conditions,
 ) -> Bool {
   if board.is_priority(job) != board.is_priority(overdue) { return board.is_priority(job) }
-  calls[job].has_overdue
+  conditions[job].has_overdue
     and exact.to(job) is some(own)
     and exact.to(overdue) is some(other)
     and own <= other
@@ -295,18 +298,29 @@ spec fn may_go_before(
 
 // A car is stuck on the street or some of it is five centimeters deep, and no other plow has
 // claimed it.
-spec fn is_waiting(board: Board, plow: PlowId, street: StreetId, snow: Snow, calls: Calls) -> Bool {
-  (calls[street].is_blocked or snow.depth(street) >= 500)
+spec fn is_waiting(
+  board: Board,
+  plow: PlowId,
+  street: StreetId,
+  snow: Snow,
+  conditions: Conditions,
+) -> Bool {
+  (conditions[street].is_blocked or snow.depth(street) >= 500)
     and every other in 0..plow_count { other == plow or board.jobs[other] != street }
 }
 
 // Driving these streets in turn gets from `at` to an end of `goal`, and passes no stuck car.
-spec fn leads_to(drive: [StreetId], at: JunctionId, goal: StreetId, calls: Calls) -> Bool {
+spec fn leads_to(
+  drive: [StreetId],
+  at: JunctionId,
+  goal: StreetId,
+  conditions: Conditions,
+) -> Bool {
   first = drive.first() else return plan.streets[goal].from == at or plan.streets[goal].to == at
   (from, to) = (plan.streets[first].from, plan.streets[first].to)
   (from == at or to == at)
-    and not calls[first].is_blocked
-    and leads_to(drive[1..], if from == at { to } else { from }, goal, calls)
+    and not conditions[first].is_blocked
+    and leads_to(drive[1..], if from == at { to } else { from }, goal, conditions)
 }
 
 // ## Steps of the proof
@@ -324,14 +338,15 @@ spec fn is_no_worse(
   nearby: Routes,
   exact: Drives,
   snow: Snow,
-  calls: Calls,
+  conditions: Conditions,
 ) -> Bool {
   if is_within(nearby, street)
       and not board.jobs.has(street)
-      and needs_clearing(street, snow, calls) {
+      and needs_clearing(street, snow, conditions) {
     pick is some(job)
       and (board.is_priority(job) or not board.is_priority(street))
-      and (not calls[street].has_overdue or may_go_before(job, street, board, exact, calls))
+      and (not conditions[street].has_overdue
+        or may_go_before(job, street, board, exact, conditions))
   } else {
     true
   }
@@ -342,13 +357,13 @@ proof fn search_finds(
   drive: [StreetId],
   at: JunctionId,
   goal: StreetId,
-  calls: Calls,
+  conditions: Conditions,
   nearby: Routes,
 ) {
-  require every id in 0..plan.street_count { routes.is_settled(nearby, id, open_costs(calls)) }
-  claim if nearby.reaches(at) and leads_to(drive, at, goal, calls) { is_within(nearby, goal) }
+  require every id in 0..plan.street_count { routes.is_settled(nearby, id, open_costs(conditions)) }
+  claim if nearby.reaches(at) and leads_to(drive, at, goal, conditions) { is_within(nearby, goal) }
 
   if drive.first() is some(first) {
-    search_finds(drive[1..], plan.streets[first].other_end(at), goal, calls, nearby)
+    search_finds(drive[1..], plan.streets[first].other_end(at), goal, conditions, nearby)
   }
 }

@@ -1,4 +1,4 @@
-import ./dispatch { Call }
+import ./condition
 
 // This driver lives in the northwest, and works across the river.
 pub fn commuter() -> Driver {
@@ -11,7 +11,7 @@ pub fn commuter() -> Driver {
 }
 
 fn scene_at(hour: F64, lying: Snow) -> Scene {
-  report = Report(lying, List.filled(plan.street_count, Call {}))
+  report = Report(lying, condition.all_quiet())
   Scene {
     seconds: 0.1,
     today: 1,
@@ -103,11 +103,11 @@ test "the risk of bogging down begins just past seven centimeters, and grows wit
 test "a driver stops behind a stuck car, and then turns back and goes around it" {
   eastward = Place { street: north_bridge, is_forward: true }
   var driver = Driver { ..commuter(), state: :driving(eastward) }
-  var calls = List.filled(plan.street_count, Call {})
-  calls[north_bridge].is_blocked = true
+  var conditions = condition.all_quiet()
+  conditions[north_bridge].is_blocked = true
   scene = Scene {
     ..scene_at(7.0, Snow()),
-    report: Report(Snow(), calls),
+    report: Report(Snow(), conditions),
     vehicles: [eastward.moved(60)],
   }
 

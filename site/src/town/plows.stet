@@ -1,7 +1,8 @@
 // The twelve plows. A blade is always down, so a plow also clears the streets on its way.
 import shading { mix, saturate }
+import ./condition { Conditions }
 import ./day { Tick }
-import ./dispatch { Board, Calls, Coat, PlowId }
+import ./dispatch { Board, Coat, PlowId }
 import ./driver { Driver, is_at_blade, is_freed }
 import ./drives { Drives }
 import ./plan { StreetId }
@@ -55,7 +56,9 @@ pub fn step_all(
   claim every id, before in old plows { plows[id].id == before.id }
 
   for id in 0..plows.size {
-    if plows[id].place.is_at_end() { hand_over(plows, plows[id].place, cars.calls(), edit board) }
+    if plows[id].place.is_at_end() {
+      hand_over(plows, plows[id].place, cars.conditions(), edit board)
+    }
 
     // Of two plows that were level, the second has to see that the first has moved off.
     in_lane = road.in_lanes(
@@ -79,10 +82,12 @@ pub fn finish_passes(before: [Plow], after: [Plow], cars: [Driver], edit board: 
 
 // A plow gives up its claim when another, which is about to choose, has a much shorter drive to the
 // street. Otherwise they'd drive past each other's work all night.
-fn hand_over(plows: [Plow], chooser: Place, calls: Calls, edit board: Board) {
+fn hand_over(plows: [Plow], chooser: Place, conditions: Conditions, edit board: Board) {
   claim every id, job in old board.jobs {
     if job is some(street)
-        and plows.any(plow => plow.id == id and is_outdone(plow.place, chooser, street, calls)) {
+        and plows.any(
+          plow => plow.id == id and is_outdone(plow.place, chooser, street, conditions)
+        ) {
       board.jobs[id] is none
     } else {
       board.jobs[id] == job
@@ -92,18 +97,18 @@ fn hand_over(plows: [Plow], chooser: Place, calls: Calls, edit board: Board) {
   // No claim is given up for a plow that has farther to drive, or has no way there.
   claim every id, job in old board.jobs {
     if job is some(street) and board.jobs[id] != job {
-      Drives(chooser, calls).to(street) is some(drive)
+      Drives(chooser, conditions).to(street) is some(drive)
         and plows.any(
-          plow => plow.id == id and drive <= (Drives(plow.place, calls).to(street) else drive)
+          plow => plow.id == id and drive <= (Drives(plow.place, conditions).to(street) else drive)
         )
     }
   }
 
-  rival = Drives(chooser, calls)
+  rival = Drives(chooser, conditions)
   for plow in plows {
     street = board.jobs[plow.id] else continue
     if plow.place.street == street { continue }
-    if is_much_shorter(rival.to(street), Drives(plow.place, calls).to(street)) {
+    if is_much_shorter(rival.to(street), Drives(plow.place, conditions).to(street)) {
       board.release(plow.id)
     }
   }
@@ -152,14 +157,21 @@ fn Plow.step(
 
   // It picks at every junction, by the snow and the stuck cars as they are at that moment.
   claim if (old @place).is_at_end() and not is_blocked {
-    dispatch.is_fair_pick(old board, board, @id, (old @place).junction_ahead(), lying, cars.calls())
+    dispatch.is_fair_pick(
+      old board,
+      board,
+      @id,
+      (old @place).junction_ahead(),
+      lying,
+      cars.conditions(),
+    )
       and dispatch.puts_overdue_first(
         old board,
         board,
         @id,
         (old @place).junction_ahead(),
         lying,
-        cars.calls(),
+        cars.conditions(),
       )
   } else {
     identical(board, old board)
@@ -203,7 +215,7 @@ fn Plow.dig_out(edit self, dig: Dig, seconds: F32, edit lying: Snow, edit cars: 
 // With nothing to clear, the plow waits at the junction.
 fn Plow.choose_street(edit self, edit board: Board, lying: Snow, cars: Traffic) {
   junction = @place.junction_ahead()
-  match board.assign(@id, junction, lying, cars.calls()) {
+  match board.assign(@id, junction, lying, cars.conditions()) {
     some(street) => @place = Place.entering(street, junction)
     none => @speed = 0
   }
@@ -269,9 +281,14 @@ spec fn arrives(before: Plow, after: Plow, street: StreetId) -> Bool {
 
 // The holder isn't on the street yet. The chooser has a way there, and the holder has none or has
 // over 60 paces more to drive.
-spec fn is_outdone(holder: Place, chooser: Place, street: StreetId, calls: Calls) -> Bool {
+spec fn is_outdone(
+  holder: Place,
+  chooser: Place,
+  street: StreetId,
+  conditions: Conditions,
+) -> Bool {
   holder.street != street
-    and match (Drives(holder, calls).to(street), Drives(chooser, calls).to(street)) {
+    and match (Drives(holder, conditions).to(street), Drives(chooser, conditions).to(street)) {
       (some(own), some(rival)) => own - rival > 60 * drives.pace
       (none, some(_)) => true
       (_, none) => false

@@ -119,7 +119,7 @@ test "a plow drives straight to the street that it picked, however far away that
   var lying = Snow()
   var cars = Traffic(1)
   lying.fall(snow.first_patch(target) + 8, 900)
-  costs = dispatch.open_costs(cars.calls())
+  costs = dispatch.open_costs(cars.conditions())
   shortest = routes.toward(eastward.junction_ahead(), costs).cost_to_street(target)
   var driven = 0
   for _ in 0..1000 {
@@ -145,16 +145,22 @@ test is_much_shorter {
 
 test "a plow keeps its claim against one that's only a little nearer" {
   var board = dispatch.with_claim(0, 20)
-  (chooser, calls) = (Place { street: 130, is_forward: true }.moved(999), Traffic(1).calls())
-  hand_over([Plow { id: 0, place: chooser.moved(-60) }], chooser, calls, edit board)
+  (chooser, conditions) =
+    (Place { street: 130, is_forward: true }.moved(999), Traffic(1).conditions())
+  hand_over([Plow { id: 0, place: chooser.moved(-60) }], chooser, conditions, edit board)
   expect board.jobs[0] == 20
-  hand_over([Plow { id: 0, place: chooser.moved(-61) }], chooser, calls, edit board)
+  hand_over([Plow { id: 0, place: chooser.moved(-61) }], chooser, conditions, edit board)
   expect board.jobs[0] is none
 }
 
 test "a plow that's on its street keeps it, even against one that's at the far end" {
   var board = dispatch.with_claim(0, eastward.street)
-  hand_over([Plow { id: 0, place: eastward }], eastward.moved(999), Traffic(1).calls(), edit board)
+  hand_over(
+    [Plow { id: 0, place: eastward }],
+    eastward.moved(999),
+    Traffic(1).conditions(),
+    edit board,
+  )
   expect board.jobs[0] == eastward.street
 }
 
@@ -162,11 +168,12 @@ test "in a buried town, a plow first clears a street that people are waiting for
   var board = Board(), lying = Snow(), cars = Traffic(1)
   for patch in 0..snow.patch_count { lying.fall(patch, 2000) }
   junction = eastward.junction_ahead()
-  _ = board.assign(0, junction, lying, cars.calls())
+  _ = board.assign(0, junction, lying, cars.conditions())
   unprompted = board.jobs[0] else panic("every street needs clearing")
 
   cars.step(0.1, day.Day { hours: 8.5 }, lying, [])
   var plow = Plow { id: 0, place: eastward.moved(999) }
   plow.step(0.1, [], edit board, edit lying, edit cars)
-  expect board.jobs[0] is some(job) and cars.calls()[job].trips > cars.calls()[unprompted].trips
+  expect board.jobs[0] is some(job)
+    and cars.conditions()[job].trips > cars.conditions()[unprompted].trips
 }

@@ -1,6 +1,6 @@
 // What drivers hear on the radio: which streets are passable, and how slow each one is.
 import shading { mix, saturate }
-import ./dispatch { Calls }
+import ./condition { Conditions }
 import ./plan { JunctionId, StreetId }
 import ./routes { Cost, Costs, Routes, Trip }
 import ./snow { Snow }
@@ -12,14 +12,14 @@ pub const impassable = 1500
 pub type Report { costs: Costs, searches: Map<JunctionId, Routes> = Map() }
   claim every goal, search in @searches { routes.is_search(search, goal, @costs) }
 
-pub fn Report.new(lying: Snow, calls: Calls) -> Report {
+pub fn Report.new(lying: Snow, conditions: Conditions) -> Report {
   claim every street in 0..plan.street_count {
-    result.is_open(street) == (not calls[street].is_blocked and lying.depth(street) <= 1500)
+    result.is_open(street) == (not conditions[street].is_blocked and lying.depth(street) <= 1500)
   }
 
   Report {
     costs: List.filled_by(plan.street_count, street => {
-      is_closed = calls[street].is_blocked or lying.depth(street) > impassable
+      is_closed = conditions[street].is_blocked or lying.depth(street) > impassable
       if is_closed { none } else { some(cost_of(street, lying)) }
     }),
   }

@@ -1,8 +1,8 @@
 // All the town's drivers. Other modules can't change one, except to free a car that's stuck or
 // to send an ambulance.
 import random { Rng }
+import ./condition { Condition, Conditions }
 import ./day { Day, Tick }
-import ./dispatch { Call, Calls }
 import ./driver { Driver, Leg, Scene, is_at_blade, is_freed }
 import ./places { Address, Workplace }
 import ./plan { JunctionId, StreetId }
@@ -83,7 +83,7 @@ pub fn Traffic.new(seed: Int) -> Traffic {
     })
   }
 
-  report = Report(Snow(), List.filled(plan.street_count, Call {}))
+  report = Report(Snow(), condition.all_quiet())
   hopeful = report.with_nothing_closed(driver.closed_street_cost)
   scene = Scene {
     seconds: 0,
@@ -117,7 +117,7 @@ pub fn Traffic.step(edit self, seconds: Tick, now: Day, lying: Snow, obstacles: 
 
   @report_age += seconds
   if @report_age >= seconds_per_report {
-    @scene.report = Report(lying, @calls())
+    @scene.report = Report(lying, @conditions())
     @scene.hopeful = @scene.report.with_nothing_closed(driver.closed_street_cost)
     @trips = count_trips(@drivers, now.hour(), @scene.report.with_nothing_closed())
     @report_age = 0
@@ -157,7 +157,7 @@ fn streets_wanted(each: Driver, hour: F64, edit hopeful: Report) -> Set<StreetId
 // What the town's clock has shown since the last step.
 pub fn Traffic.minute(self) -> Int { @scene.minute }
 
-pub fn Traffic.calls(self) -> Calls {
+pub fn Traffic.conditions(self) -> Conditions {
   claim every street in 0..plan.street_count {
     result[street].is_blocked
       == @drivers.any(each => each.state is :stuck(place) and place.street == street)
@@ -172,7 +172,7 @@ pub fn Traffic.calls(self) -> Calls {
   }
 
   overdue = @drivers.filter(each => each.is_overdue(@minute()))
-  List.filled_by(plan.street_count, street => Call {
+  List.filled_by(plan.street_count, street => Condition {
     is_blocked: @drivers.any(each => each.is_stuck_on(street)),
     has_overdue: overdue.any(each => each.is_stuck_on(street)),
     trips: @trips[street],

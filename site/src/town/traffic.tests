@@ -42,10 +42,10 @@ test "on clear streets everyone reaches work, even if they all leave at once" {
   drive(edit traffic, 120, 8.5, Snow())
   expect Workplace.all.map(place => tally.arrivals(traffic.drivers, place, 1))
     == [40, 40, 40, 40, 40]
-  expect traffic.calls().all(call => call == Call {})
+  expect traffic.conditions() == condition.all_quiet()
 }
 
-test "a buried town stays home, and its trips call for the bridges" {
+test "a buried town stays home, and its trips want the bridges" {
   var traffic = Traffic(1)
   drive(edit traffic, 2, 8.5, snow_everywhere(2000))
   expect tally.count(traffic.drivers, :cut_off, 1) == 200
@@ -53,7 +53,7 @@ test "a buried town stays home, and its trips call for the bridges" {
   river = plan.size.x * 0.59
   crossing = traffic.drivers.count(each => (each.home.spot.x < river) != (each.work.spot.x < river))
   bridges = [1, 4, 6].map(row => plan.nearest_street(plan.bend(6.5, F32(row))))
-  expect bridges.sum(bridge => traffic.calls()[bridge].trips) == crossing
+  expect bridges.sum(bridge => traffic.conditions()[bridge].trips) == crossing
 }
 
 test "a stuck car blocks its street, and is still there when the snow has gone" {
@@ -65,7 +65,7 @@ test "a stuck car blocks its street, and is still there when the snow has gone" 
   drive(edit traffic, 20, 18.0, Snow())
   expect traffic.drivers.filter(each => each.state is :stuck(_)) == stuck
   for each in stuck {
-    expect each.in_lane() is some(place) and traffic.calls()[place.street].is_blocked
+    expect each.in_lane() is some(place) and traffic.conditions()[place.street].is_blocked
   }
 }
 
@@ -135,16 +135,16 @@ test "the radio closes a street that has a stuck car, until the car is freed" {
   expect traffic.scene.report.is_open(20)
 }
 
-test "a trip calls for its streets from three quarters of an hour before it starts" {
+test "a trip wants its streets from three quarters of an hour before it starts" {
   early = Traffic(1).drivers[0]
-  report = Report(Snow(), List.filled(plan.street_count, Call {}))
+  report = Report(Snow(), condition.all_quiet())
   :commuter(leaves, _) = early.role else panic("the commuters come first")
   expect count_trips([early], leaves - 0.8, report).sum() == 0
   trips = count_trips([early], leaves - 0.7, report)
   expect trips[early.home.street] == 1 and trips[early.work.street] == 1
 }
 
-test "an ambulance is in no row of the tally, and its trip calls for no street" {
+test "an ambulance is in no row of the tally, and its trip wants no street" {
   var traffic = Traffic(1)
   traffic.send(200, places.homes[199].address)
   for lying in [snow_everywhere(2000), Snow()] {
@@ -152,7 +152,7 @@ test "an ambulance is in no row of the tally, and its trip calls for no street" 
     expect traffic.drivers[200].is_cut_off == (lying.fallen > 0)
     expect tally.Status.all.map(status => tally.count(traffic.drivers, status, 1))
       == [0, 0, 0, 0, 0, 200]
-    expect traffic.calls().all(call => call == Call {})
+    expect traffic.conditions() == condition.all_quiet()
   }
 
   expect traffic.drivers[200].state is :driving(_)

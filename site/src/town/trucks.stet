@@ -91,7 +91,7 @@ fn Truck.drive(edit self, seconds: Tick, edit lying: Snow) {
 fn Truck.next_street(self, junction: JunctionId, lying: Snow, cars: Traffic) -> StreetId? {
   claim if result is some(next) { plan.streets[next].touches(junction) }
 
-  costs = dispatch.open_costs(cars.calls())
+  costs = dispatch.open_costs(cars.conditions())
   nearby = routes.toward(junction, costs)
   var best: StreetId? = none, best_worth = -1
   for street in 0..plan.street_count {
