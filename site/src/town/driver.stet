@@ -1,13 +1,12 @@
 // One driver: a commuter, who drives to work in the morning and home at night if the snow allows,
 // or an ambulance.
-import random { Rng }
 import shading { smoothstep }
-import ./day { Tick }
 import ./places { Address, Workplace }
 import ./plan { JunctionId, StreetId }
 import ./radio { Report }
 import ./road { Place }
 import ./snow { Snow }
+import ./surroundings { Surroundings }
 
 const top_speed: F32 = 50
 const acceleration: F32 = 45
@@ -24,7 +23,7 @@ const patience_at_junction: F32 = 10
 
 // To an ambulance, a closed street is as bad as this many paces of clear road. So it will go around
 // a clear block, but waits for a plow sooner than take a long or a deep detour.
-pub const closed_street_cost = 400
+const closed_street_cost = 400
 
 const minutes_until_overdue = 60
 
@@ -56,19 +55,6 @@ pub data Driver {
 // A stretch of one street that's on an ambulance's route.
 pub data Leg { from: Place, paces: F32, is_closed: Bool }
 
-// What drivers share during one step. `vehicles` is everything that one of them could run into.
-// `hopeful` is the report that ambulances plan by, in which nothing is closed.
-pub data Scene {
-  seconds: Tick,
-  today: Int,
-  hour: F64,
-  minute: Int,
-  report: Report,
-  hopeful: Report,
-  vehicles: List<Place>,
-  luck: Rng,
-}
-
 pub fn Site.other(self) -> Site {
   if self == :home { :work } else { :home }
 }
@@ -86,7 +72,7 @@ pub fn Driver.address(self, site: Site) -> Address {
   if site == :home { @home } else { @work }
 }
 
-pub fn Driver.step(edit self, edit scene: Scene, lying: Snow) {
+pub fn Driver.step(edit self, edit around: Surroundings, lying: Snow) {
   claim if (old @state) is :stuck(_) { identical(self, old self) }
   claim if @state is :stuck(_) and (old @state) is not :stuck(_) {
     has_bogged_down(old self, self, lying)
@@ -96,52 +82,60 @@ pub fn Driver.step(edit self, edit scene: Scene, lying: Snow) {
     has_pulled_away(self, place)
   }
 
-  claim heeds_radio(old @state, @state, old scene.report)
-  claim is_marked_fairly(old self, self, old scene.hour, old scene.report)
+  claim heeds_radio(old @state, @state, old around.report)
+  claim is_marked_fairly(old self, self, old around.hour, old around.report)
   claim parks_fairly(old self, self) and moves_fairly(old self, self)
   claim keeps_errand(old self, self)
-  claim clocks_in_fairly(old self, self, old scene.today) and scene.today == old scene.today
-  claim is_timed_fairly(old self, self, old scene.minute) and scene.minute == old scene.minute
+  claim clocks_in_fairly(old self, self, old around.today) and around.today == old around.today
+  claim is_timed_fairly(old self, self, old around.minute) and around.minute == old around.minute
 
   match @state {
-    :parked(site) => @try_leaving(site, edit scene)
-    :driving(place) if place.is_at_end() => @cross_junction(place, edit scene)
-    :driving(place) => @drive(place, edit scene, lying)
+    :parked(site) => @try_leaving(site, edit around)
+    :driving(place) if place.is_at_end() => @cross_junction(place, edit around)
+    :driving(place) => @drive(place, edit around, lying)
     :stuck(_) => return
   }
 }
 
-fn Driver.try_leaving(edit self, site: Site, edit scene: Scene) {
+fn Driver.try_leaving(edit self, site: Site, edit around: Surroundings) {
   @is_cut_off = false
-  if site == @goal(scene.hour) { return }
-  start = @first_lane(site, edit scene) else {
+  if site == @goal(around.hour) { return }
+  start = @first_lane(site, edit around) else {
     @is_cut_off = true
     return
   }
 
-  _ = @merge(start, edit scene)
+  _ = @merge(start, edit around)
 }
 
 // A commuter needs the whole trip to be open, and an ambulance only the next street.
-fn Driver.first_lane(self, site: Site, edit scene: Scene) -> Place? {
-  (from, to) = (@address(site), @address(@goal(scene.hour)))
-  if not @is_ambulance() { return way_out(from, to, edit scene.report) }
-  if scene.report.is_open(from.street) { hopeful_lane(from, to, edit scene.hopeful) } else { none }
+fn Driver.first_lane(self, site: Site, edit around: Surroundings) -> Place? {
+  (from, to) = (@address(site), @address(@goal(around.hour)))
+  if not @is_ambulance() { return way_out(from, to, edit around.report) }
+  if around.report.is_open(from.street) {
+    ambulance_lane(from, to, edit around.ambulance_report)
+  } else {
+    none
+  }
 }
 
-fn Driver.turn_at(self, junction: JunctionId, edit scene: Scene) -> StreetId? {
-  to = @address(@goal(scene.hour))
-  if not @is_ambulance() { return next_street(junction, to, edit scene.report) }
-  next = hopeful_turn(junction, to, edit scene.hopeful)
-  if scene.report.is_open(next) { next } else { none }
+fn Driver.turn_at(self, junction: JunctionId, edit around: Surroundings) -> StreetId? {
+  to = @address(@goal(around.hour))
+  if not @is_ambulance() { return next_street(junction, to, edit around.report) }
+  next = ambulance_turn(junction, to, edit around.ambulance_report)
+  if around.report.is_open(next) { next } else { none }
 }
 
-fn hopeful_lane(from: Address, to: Address, edit hopeful: Report) -> Place {
-  way_out(from, to, edit hopeful) else panic("with nothing closed, there's always a way")
+// The report that ambulances plan by.
+pub fn for_ambulances(report: Report) -> Report { report.with_nothing_closed(closed_street_cost) }
+
+fn ambulance_lane(from: Address, to: Address, edit ambulance_report: Report) -> Place {
+  way_out(from, to, edit ambulance_report) else panic("with nothing closed, there's always a way")
 }
 
-fn hopeful_turn(junction: JunctionId, to: Address, edit hopeful: Report) -> StreetId {
-  next_street(junction, to, edit hopeful) else panic("with nothing closed, there's always a way")
+fn ambulance_turn(junction: JunctionId, to: Address, edit ambulance_report: Report) -> StreetId {
+  next_street(junction, to, edit ambulance_report)
+    else panic("with nothing closed, there's always a way")
 }
 
 // The lane to pull out into, if the whole trip is passable.
@@ -164,22 +158,22 @@ pub fn entrance(address: Address) -> JunctionId {
 }
 
 // Drivers choose again at every junction. One who's cut off waits there, by the curb.
-fn Driver.cross_junction(edit self, place: Place, edit scene: Scene) {
+fn Driver.cross_junction(edit self, place: Place, edit around: Surroundings) {
   junction = place.junction_ahead()
-  next = @turn_at(junction, edit scene)
+  next = @turn_at(junction, edit around)
   @is_cut_off = next is none
-  if next is some(street) and @merge(Place.entering(street, junction), edit scene) { return }
+  if next is some(street) and @merge(Place.entering(street, junction), edit around) { return }
   @speed = 0
-  @held_up = if @is_cut_off { 0 } else { @held_up + scene.seconds }
-  if @held_up > patience_at_junction { @take_any_street(junction, edit scene) }
+  @held_up = if @is_cut_off { 0 } else { @held_up + around.seconds }
+  if @held_up > patience_at_junction { @take_any_street(junction, edit around) }
 }
 
 // Otherwise two full lanes could wait forever, with the car at the head of each turning into the
 // other.
-fn Driver.take_any_street(edit self, junction: JunctionId, edit scene: Scene) {
+fn Driver.take_any_street(edit self, junction: JunctionId, edit around: Surroundings) {
   for id, street in plan.streets {
-    if not street.touches(junction) or not scene.report.is_open(id) { continue }
-    if @merge(Place.entering(id, junction), edit scene) { return }
+    if not street.touches(junction) or not around.report.is_open(id) { continue }
+    if @merge(Place.entering(id, junction), edit around) { return }
   }
 }
 
@@ -190,30 +184,30 @@ fn next_street(junction: JunctionId, to: Address, edit report: Report) -> Street
 }
 
 // Moves into a lane, unless another vehicle is right there.
-fn Driver.merge(edit self, place: Place, edit scene: Scene) -> Bool {
-  if place.moved(-following_gap / 2).gap_to(scene.vehicles) < following_gap * 1.5 { return false }
+fn Driver.merge(edit self, place: Place, edit around: Surroundings) -> Bool {
+  if place.moved(-following_gap / 2).gap_to(around.vehicles) < following_gap * 1.5 { return false }
   (@state, @held_up) = (:driving(place), 0)
-  scene.vehicles.push(place)
+  around.vehicles.push(place)
   true
 }
 
-fn Driver.drive(edit self, place: Place, edit scene: Scene, lying: Snow) {
+fn Driver.drive(edit self, place: Place, edit around: Surroundings, lying: Snow) {
   proved require identical(@state, :driving(place)) and not place.is_at_end()
   claim if @state is :stuck(_) { has_bogged_down(old self, self, lying) }
   claim if is_just_freed(old self, place) { has_pulled_away(self, place) }
   claim parks_fairly(old self, self) and moves_fairly(old self, self)
   claim keeps_errand(old self, self)
-  claim clocks_in_fairly(old self, self, old scene.today) and scene.today == old scene.today
-  claim is_timed_fairly(old self, self, old scene.minute) and scene.minute == old scene.minute
+  claim clocks_in_fairly(old self, self, old around.today) and around.today == old around.today
+  claim is_timed_fairly(old self, self, old around.minute) and around.minute == old around.minute
 
-  room = max(place.gap_to(scene.vehicles) - following_gap, 0)
+  room = max(place.gap_to(around.vehicles) - following_gap, 0)
   limit = min(top_speed * radio.grip(lying, place.patch()), room * 3)
-  @speed = min(@speed + acceleration * scene.seconds, limit)
-  @held_up = if @speed < 2 { @held_up + scene.seconds } else { 0 }
-  @run_up = max(@run_up - scene.seconds, 0)
+  @speed = min(@speed + acceleration * around.seconds, limit)
+  @held_up = if @speed < 2 { @held_up + around.seconds } else { 0 }
+  @run_up = max(@run_up - around.seconds, 0)
 
-  goal = @goal(scene.hour)
-  (address, distance) = (@address(goal), min(@speed * scene.seconds, room))
+  goal = @goal(around.hour)
+  (address, distance) = (@address(goal), min(@speed * around.seconds, room))
 
   // These steps bound how far a car goes: seven paces at full speed, and one from a standstill.
   prove 0 <= room <= 1000
@@ -230,12 +224,12 @@ fn Driver.drive(edit self, place: Place, edit scene: Scene, lying: Snow) {
 
   if address.street == place.street and 0 <= place.distance_to(address.along) <= distance {
     (@state, @speed) = (:parked(goal), 0)
-    if goal == :work { @drove_in_on = scene.today }
+    if goal == :work { @drove_in_on = around.today }
     if @is_ambulance() { @role = :ambulance(:work) }
-  } else if scene.luck.chance(F64(@risk_of_bogging(place, lying) * scene.seconds)) {
-    (@state, @speed, @bogged_down_at) = (:stuck(place), 0, scene.minute)
+  } else if around.luck.chance(F64(@risk_of_bogging(place, lying) * around.seconds)) {
+    (@state, @speed, @bogged_down_at) = (:stuck(place), 0, around.minute)
   } else if @held_up > patience {
-    _ = @merge(place.turned(), edit scene)
+    _ = @merge(place.turned(), edit around)
   } else {
     @state = :driving(place.moved(distance))
   }
@@ -253,13 +247,13 @@ fn Driver.risk_of_bogging(self, place: Place, lying: Snow) -> F32 {
 }
 
 // The rest of an ambulance's trip, by the turns that it would take now. A commuter's isn't shown.
-pub fn Driver.route(self, report: Report, edit hopeful: Report) -> List<Leg> {
+pub fn Driver.route(self, report: Report, edit ambulance_report: Report) -> List<Leg> {
   :ambulance(goal) = @role else return []
   to = @address(goal)
   var legs = List<Leg>()
   var lane = match @state {
     :parked(_) if @is_idle() => return []
-    :parked(site) => hopeful_lane(@address(site), to, edit hopeful)
+    :parked(site) => ambulance_lane(@address(site), to, edit ambulance_report)
     :driving(place) | :stuck(place) => place
   }
 
@@ -272,7 +266,7 @@ pub fn Driver.route(self, report: Report, edit hopeful: Report) -> List<Leg> {
     }
 
     junction = lane.junction_ahead()
-    lane = Place.entering(hopeful_turn(junction, to, edit hopeful), junction)
+    lane = Place.entering(ambulance_turn(junction, to, edit ambulance_report), junction)
   }
 }
 

@@ -1,4 +1,6 @@
+import random
 import ./condition
+import ./day
 
 // This driver lives in the northwest, and works across the river.
 pub fn commuter() -> Driver {
@@ -10,15 +12,15 @@ pub fn commuter() -> Driver {
   }
 }
 
-fn scene_at(hour: F64, lying: Snow) -> Scene {
+fn surroundings_at(hour: F64, lying: Snow) -> Surroundings {
   report = Report(lying, condition.all_quiet())
-  Scene {
+  Surroundings {
     seconds: 0.1,
     today: 1,
     hour,
     minute: day.Day { hours: hour }.minute(),
     report,
-    hopeful: report.with_nothing_closed(closed_street_cost),
+    ambulance_report: for_ambulances(report),
     vehicles: [],
     luck: random.new(1),
   }
@@ -35,10 +37,10 @@ pub fn snow_on(street: StreetId, depth: Size) -> Snow {
 }
 
 // Returns the streets that the car was on.
-fn commute(edit driver: Driver, scene: Scene, lying: Snow) -> Set<StreetId> {
-  var used = Set<StreetId>(), shared = copy scene
+fn commute(edit driver: Driver, around: Surroundings, lying: Snow) -> Set<StreetId> {
+  var used = Set<StreetId>(), shared = copy around
   for _ in 0..900 {
-    shared.vehicles = scene.vehicles
+    shared.vehicles = around.vehicles
     driver.step(edit shared, lying)
     if driver.in_lane() is some(place) { used.add(place.street) }
   }
@@ -52,40 +54,40 @@ const south_bridge = plan.nearest_street(plan.bend(6.5, 6))
 
 test "a driver sleeps, goes to work by the nearest bridge, and comes home" {
   var driver = commuter()
-  expect commute(edit driver, scene_at(5.9, Snow()), Snow()).size == 0
-  expect commute(edit driver, scene_at(6.0, Snow()), Snow()).has(north_bridge)
+  expect commute(edit driver, surroundings_at(5.9, Snow()), Snow()).size == 0
+  expect commute(edit driver, surroundings_at(6.0, Snow()), Snow()).has(north_bridge)
   expect driver.state == :parked(:work)
-  _ = commute(edit driver, scene_at(17.0, Snow()), Snow())
+  _ = commute(edit driver, surroundings_at(17.0, Snow()), Snow())
   expect driver.state == :parked(:home)
 }
 
 test "a driver pulls out of the driveway toward work" {
-  var driver = commuter(), scene = scene_at(6.0, Snow())
-  driver.step(edit scene, Snow())
+  var driver = commuter(), around = surroundings_at(6.0, Snow())
+  driver.step(edit around, Snow())
   expect driver.in_lane() is some(place) and place.heading().x > 0
 }
 
 test "a driver waits at home while the bridges are buried, and takes the first that's cleared" {
   var driver = commuter(), lying = Snow()
   for bridge in [north_bridge, middle_bridge, south_bridge] { bury(edit lying, bridge, 1501) }
-  _ = commute(edit driver, scene_at(7.0, lying), lying)
+  _ = commute(edit driver, surroundings_at(7.0, lying), lying)
   expect driver.state == :parked(:home) and driver.is_cut_off
 
   for k in 0..snow.patches_per_street { lying.scrape(snow.first_patch(south_bridge) + k) }
-  expect commute(edit driver, scene_at(7.0, lying), lying).has(south_bridge)
+  expect commute(edit driver, surroundings_at(7.0, lying), lying).has(south_bridge)
   expect driver.state == :parked(:work) and not driver.is_cut_off
 }
 
 test "a driver bogs down in snow that the radio hadn't heard of, and drives on when freed" {
   var driver = commuter(), lying = Snow()
   for street in 0..plan.street_count { bury(edit lying, street, 2500) }
-  _ = commute(edit driver, scene_at(7.0, Snow()), lying)
+  _ = commute(edit driver, surroundings_at(7.0, Snow()), lying)
   expect driver.state is :stuck(_)
 
-  _ = commute(edit driver, scene_at(7.0, Snow()), Snow())
+  _ = commute(edit driver, surroundings_at(7.0, Snow()), Snow())
   expect driver.state is :stuck(_)
   driver.free()
-  _ = commute(edit driver, scene_at(7.0, Snow()), Snow())
+  _ = commute(edit driver, surroundings_at(7.0, Snow()), Snow())
   expect driver.state == :parked(:work)
 }
 
@@ -105,13 +107,13 @@ test "a driver stops behind a stuck car, and then turns back and goes around it"
   var driver = Driver { ..commuter(), state: :driving(eastward) }
   var conditions = condition.all_quiet()
   conditions[north_bridge].is_blocked = true
-  scene = Scene {
-    ..scene_at(7.0, Snow()),
+  around = Surroundings {
+    ..surroundings_at(7.0, Snow()),
     report: Report(Snow(), conditions),
     vehicles: [eastward.moved(60)],
   }
 
-  expect commute(edit driver, scene, Snow()).has(middle_bridge)
+  expect commute(edit driver, around, Snow()).has(middle_bridge)
   expect driver.state == :parked(:work)
 }
 
@@ -136,21 +138,21 @@ fn called_to(home: Address) -> Driver {
   }
 }
 
-fn route_of(ambulance: Driver, scene: Scene) -> List<Leg> {
-  var hopeful = copy scene.hopeful
-  ambulance.route(scene.report, edit hopeful)
+fn route_of(ambulance: Driver, around: Surroundings) -> List<Leg> {
+  var ambulance_report = copy around.ambulance_report
+  ambulance.route(around.report, edit ambulance_report)
 }
 
 test "an ambulance drives to any home and back by the routes that are shown, and then stays" {
   clear = Snow()
   for home in places.homes {
-    var ambulance = called_to(home.address), scene = scene_at(2.0, Snow())
+    var ambulance = called_to(home.address), around = surroundings_at(2.0, Snow())
     for site in [Site.home, :work] {
-      legs = route_of(ambulance, scene)
+      legs = route_of(ambulance, around)
       var driven = Set<StreetId>()
       while ambulance.state != :parked(site) {
-        scene.vehicles.clear()
-        ambulance.step(edit scene, clear)
+        around.vehicles.clear()
+        ambulance.step(edit around, clear)
         if ambulance.in_lane() is some(place) { driven.add(place.street) }
       }
 
@@ -159,14 +161,14 @@ test "an ambulance drives to any home and back by the routes that are shown, and
       expect (last.from.moved(last.paces).along() - address.along).abs() < 0.01
     }
 
-    expect ambulance.is_idle() and route_of(ambulance, scene).is_empty()
+    expect ambulance.is_idle() and route_of(ambulance, around).is_empty()
   }
 }
 
 test "an ambulance drives up to a closed bridge, and waits in nobody's way until it opens" {
   var ambulance = called_to(commuter().work), lying = Snow()
   for bridge in [north_bridge, middle_bridge, south_bridge] { bury(edit lying, bridge, 1501) }
-  expect not commute(edit ambulance, scene_at(7.0, lying), lying).has(north_bridge)
+  expect not commute(edit ambulance, surroundings_at(7.0, lying), lying).has(north_bridge)
   expect ambulance.state is :driving(place)
     and place.is_at_end()
     and place.junction_ahead() == plan.streets[north_bridge].from
@@ -174,9 +176,9 @@ test "an ambulance drives up to a closed bridge, and waits in nobody's way until
 
   // The south bridge is too far out of its way.
   for k in 0..snow.patches_per_street { lying.scrape(snow.first_patch(south_bridge) + k) }
-  expect commute(edit ambulance, scene_at(7.0, lying), lying).size == 0
+  expect commute(edit ambulance, surroundings_at(7.0, lying), lying).size == 0
 
-  expect commute(edit ambulance, scene_at(7.0, Snow()), Snow()).has(north_bridge)
+  expect commute(edit ambulance, surroundings_at(7.0, Snow()), Snow()).has(north_bridge)
   expect ambulance.role == :ambulance(:work)
 }
 
@@ -184,7 +186,7 @@ test "on clear roads, an ambulance for the school goes around any one closed str
   ambulance = called_to(commuter().work)
   for closed in 0..plan.street_count {
     is_needed = [ambulance.home.street, ambulance.work.street].has(closed)
-    legs = route_of(ambulance, scene_at(7.0, snow_on(closed, 1501)))
+    legs = route_of(ambulance, surroundings_at(7.0, snow_on(closed, 1501)))
     expect legs.filter(leg => leg.is_closed).map(leg => leg.from.street)
       == (if is_needed { [closed].list() } else { [] })
   }
@@ -193,5 +195,6 @@ test "on clear roads, an ambulance for the school goes around any one closed str
 test "an ambulance doesn't pull out while its own street is closed" {
   var ambulance = called_to(commuter().work)
   lying = snow_on(ambulance.work.street, 1501)
-  expect commute(edit ambulance, scene_at(7.0, lying), lying).size == 0 and ambulance.is_cut_off
+  expect commute(edit ambulance, surroundings_at(7.0, lying), lying).size == 0
+    and ambulance.is_cut_off
 }

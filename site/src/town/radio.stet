@@ -25,9 +25,8 @@ pub fn Report.new(lying: Snow, conditions: Conditions) -> Report {
   }
 }
 
-// The town as it could be with a little plowing, where a closed street is only a costly one. Its
-// routes show which streets are holding people up.
-pub fn Report.with_nothing_closed(self, closed_cost: Cost = 700) -> Report {
+// The town as it could be with a little plowing, where a closed street is only a costly one.
+pub fn Report.with_nothing_closed(self, closed_cost: Cost) -> Report {
   Report { costs: @costs.map(cost => some(cost else closed_cost)) }
 }
 

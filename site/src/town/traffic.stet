@@ -3,23 +3,29 @@
 import random { Rng }
 import ./condition { Condition, Conditions }
 import ./day { Day, Tick }
-import ./driver { Driver, Leg, Scene, is_at_blade, is_freed }
+import ./driver { Driver, Leg, is_at_blade, is_freed }
 import ./places { Address, Workplace }
 import ./plan { JunctionId, StreetId }
 import ./radio { Report }
 import ./road { Place }
 import ./snow { Snow }
+import ./surroundings { Surroundings }
 
 const seconds_per_report: F32 = 1
 
 // Plows count the trips that will start within this many hours.
 const foresight = 0.75
 
+// Trips are counted along the routes that they'd take with a little plowing. For that, a closed
+// street costs this much, which is somewhat more than the 500 of a block that's barely passable. So
+// a trip keeps to open streets where those will do, and shows which closed ones are holding it up.
+const closed_cost_for_counting = 700
+
 // `trips` is how many unfinished trips want each street.
 pub type Traffic {
   pub readonly drivers: List<Driver>,
   trips: List<Size>,
-  scene: Scene,
+  around: Surroundings,
   report_age: F32 = seconds_per_report,
 } where trips.size == plan.street_count
   claim every car in @drivers {
@@ -84,19 +90,19 @@ pub fn Traffic.new(seed: Int) -> Traffic {
   }
 
   report = Report(Snow(), condition.all_quiet())
-  hopeful = report.with_nothing_closed(driver.closed_street_cost)
-  scene = Scene {
+  ambulance_report = driver.for_ambulances(report)
+  around = Surroundings {
     seconds: 0,
     today: 1,
     hour: 0.0,
     minute: Day {}.minute(),
     report,
-    hopeful,
+    ambulance_report,
     vehicles: [],
     luck,
   }
 
-  Traffic { drivers, trips: List.filled(plan.street_count, 0), scene }
+  Traffic { drivers, trips: List.filled(plan.street_count, 0), around }
 }
 
 // `obstacles` are the plows and trucks, which cars have to follow.
@@ -117,33 +123,34 @@ pub fn Traffic.step(edit self, seconds: Tick, now: Day, lying: Snow, obstacles: 
 
   @report_age += seconds
   if @report_age >= seconds_per_report {
-    @scene.report = Report(lying, @conditions())
-    @scene.hopeful = @scene.report.with_nothing_closed(driver.closed_street_cost)
-    @trips = count_trips(@drivers, now.hour(), @scene.report.with_nothing_closed())
+    @around.report = Report(lying, @conditions())
+    @around.ambulance_report = driver.for_ambulances(@around.report)
+    @trips = count_trips(@drivers, now.hour(), @around.report)
     @report_age = 0
   }
 
-  (@scene.seconds, @scene.today, @scene.hour) = (seconds, now.number(), now.hour())
-  @scene.minute = now.minute()
-  @scene.vehicles = @drivers.filter_map(each => each.in_lane()) + obstacles
-  for edit each in @drivers { each.step(edit @scene, lying) }
+  (@around.seconds, @around.today, @around.hour) = (seconds, now.number(), now.hour())
+  @around.minute = now.minute()
+  @around.vehicles = @drivers.filter_map(each => each.in_lane()) + obstacles
+  for edit each in @drivers { each.step(edit @around, lying) }
 }
 
 // Plows don't hear of the ambulances' trips.
-fn count_trips(drivers: [Driver], hour: F64, take hopeful: Report) -> List<Size> {
+fn count_trips(drivers: [Driver], hour: F64, report: Report) -> List<Size> {
   claim result.size == plan.street_count
 
   var trips: List<Size> = List.filled(plan.street_count, 0)
+  var if_plowed = report.with_nothing_closed(closed_cost_for_counting)
   for each in drivers {
     if each.is_ambulance() { continue }
-    for street in streets_wanted(each, hour, edit hopeful) { trips[street] += 1 }
+    for street in streets_wanted(each, hour, edit if_plowed) { trips[street] += 1 }
   }
 
   trips
 }
 
 // The rest of the trip that a driver is on, or is about to start.
-fn streets_wanted(each: Driver, hour: F64, edit hopeful: Report) -> Set<StreetId> {
+fn streets_wanted(each: Driver, hour: F64, edit if_plowed: Report) -> Set<StreetId> {
   (goal, street, junction) = match each.state {
     :parked(site) if each.goal(hour) == site and each.goal(hour + foresight) == site => return Set()
     :parked(site) => (site.other(), each.address(site).street, driver.entrance(each.address(site)))
@@ -151,11 +158,11 @@ fn streets_wanted(each: Driver, hour: F64, edit hopeful: Report) -> Set<StreetId
   }
 
   address = each.address(goal)
-  Set.of(hopeful.path(junction, driver.entrance(address)) + [street, address.street])
+  Set.of(if_plowed.path(junction, driver.entrance(address)) + [street, address.street])
 }
 
 // What the town's clock has shown since the last step.
-pub fn Traffic.minute(self) -> Int { @scene.minute }
+pub fn Traffic.minute(self) -> Int { @around.minute }
 
 pub fn Traffic.conditions(self) -> Conditions {
   claim every street in 0..plan.street_count {
@@ -181,8 +188,8 @@ pub fn Traffic.conditions(self) -> Conditions {
 
 // What's left of the routes of all the ambulances that are out.
 pub fn Traffic.routes(self) -> List<Leg> {
-  var legs = List<Leg>(), hopeful = copy @scene.hopeful
-  for each in @drivers { legs += each.route(@scene.report, edit hopeful) }
+  var legs = List<Leg>(), ambulance_report = copy @around.ambulance_report
+  for each in @drivers { legs += each.route(@around.report, edit ambulance_report) }
   legs
 }
 
@@ -197,7 +204,7 @@ pub fn Traffic.stuck_ahead_of(self, place: Place) -> Size? {
   @drivers.find_where(each => each.blocks(place))
 }
 
-pub fn Traffic.gap_ahead_of(self, place: Place) -> F32 { place.gap_to(@scene.vehicles) }
+pub fn Traffic.gap_ahead_of(self, place: Place) -> F32 { place.gap_to(@around.vehicles) }
 
 pub fn Traffic.send(edit self, number: Size, home: Address) {
   require number < @drivers.size and @drivers[number].is_idle()

@@ -14,7 +14,7 @@ fn snow_everywhere(depth: Size) -> Snow {
 // Puts a car straight into a drift, for the tests of plows and trucks.
 pub fn strand(edit cars: Traffic, number: Size, place: Place) {
   (cars.drivers[number].state, cars.drivers[number].bogged_down_at) =
-    (:stuck(place), cars.scene.minute)
+    (:stuck(place), cars.around.minute)
 }
 
 // It lasts until the next report.
@@ -25,8 +25,8 @@ pub fn send_back(edit cars: Traffic, ambulance: Size, state: driver.State) {
 }
 
 pub fn route_of(cars: Traffic, ambulance: Size) -> List<Leg> {
-  var hopeful = copy cars.scene.hopeful
-  cars.drivers[ambulance].route(cars.scene.report, edit hopeful)
+  var ambulance_report = copy cars.around.ambulance_report
+  cars.drivers[ambulance].route(cars.around.report, edit ambulance_report)
 }
 
 pub fn with_only_ambulances() -> Traffic {
@@ -80,7 +80,7 @@ test "within a second, the radio closes streets that are over fifteen centimeter
   var traffic = Traffic(1)
   for (depth, is_open) in [(1500, true), (1501, false), (0, true)] {
     drive(edit traffic, 1, 2.0, snow_everywhere(depth))
-    for street in 0..plan.street_count { expect traffic.scene.report.is_open(street) == is_open }
+    for street in 0..plan.street_count { expect traffic.around.report.is_open(street) == is_open }
   }
 }
 
@@ -129,10 +129,10 @@ test "the radio closes a street that has a stuck car, until the car is freed" {
   var traffic = Traffic(1)
   strand(edit traffic, 0, Place { street: 20, is_forward: true, traveled: 50 })
   drive(edit traffic, 1, 2.0, Snow())
-  expect not traffic.scene.report.is_open(20) and traffic.scene.report.is_open(21)
+  expect not traffic.around.report.is_open(20) and traffic.around.report.is_open(21)
   traffic.free(0)
   drive(edit traffic, 1, 2.0, Snow())
-  expect traffic.scene.report.is_open(20)
+  expect traffic.around.report.is_open(20)
 }
 
 test "a trip wants its streets from three quarters of an hour before it starts" {
