@@ -1,8 +1,7 @@
 // The supervisor's board: which streets have priority, and which street each plow has claimed.
 import ./condition { Condition, Conditions }
-import ./drives { Drives }
+import ./drives { Distance, Drives, Survey, leads_to }
 import ./plan { JunctionId, StreetId }
-import ./routes { Costs, Routes }
 import ./snow { Snow }
 
 pub const plow_count = 12
@@ -105,69 +104,64 @@ pub fn Board.assign(
   }
 
   @jobs[plow] = none
-  nearby = routes.toward(at, open_costs(conditions))
-  prove every drive: List<StreetId> {
-    every street in 0..plan.street_count {
-      if leads_to(drive, at, street, conditions) { is_within(nearby, street) }
-    }
-  } by {
-    search_finds(drive, at, street, conditions, nearby)
-  }
-
-  job = try @most_urgent(nearby, Drives.from_junction(at, conditions), snow, conditions)
+  survey = Survey(at, conditions)
+  job = try @most_urgent(survey, snow, conditions)
   @jobs[plow] = job
-  nearby.first_street_to(job)
+  survey.first_street_to(job)
 }
 
-fn Board.most_urgent(
-  self,
-  nearby: Routes,
-  exact: Drives,
-  snow: Snow,
-  conditions: Conditions,
-) -> StreetId? {
+// Of streets that rank alike, it's the first.
+fn Board.most_urgent(self, survey: Survey, snow: Snow, conditions: Conditions) -> StreetId? {
   claim if result is some(job) {
-    is_within(nearby, job) and not @jobs.has(job) and needs_clearing(job, snow, conditions)
+    survey.distance_to(job) is not none
+      and not @jobs.has(job)
+      and needs_clearing(job, snow, conditions)
   }
 
   claim every street in 0..plan.street_count {
-    is_no_worse(self, result, street, nearby, exact, snow, conditions)
+    is_no_worse(self, result, street, survey, snow, conditions)
   }
 
-  var best: StreetId? = none, best_rank = Rank { is_priority: false, has_overdue: false, worth: 0 }
+  var best: Candidate? = none
   for street in 0..plan.street_count {
-    invariant if best is some(job) {
-      best_rank.is_priority == @is_priority(job)
-        and best_rank.has_overdue == conditions[job].has_overdue
-        and (not best_rank.has_overdue or exact.to(job) == -best_rank.worth)
-    }
+    invariant if best is some(leader) { is_described(leader, self, survey, conditions) }
 
     // No street that has been looked at should go before the best so far.
     invariant every earlier in 0..street {
-      is_no_worse(self, best, earlier, nearby, exact, snow, conditions)
+      is_no_worse(self, best?.street, earlier, survey, snow, conditions)
     }
 
-    distance = nearby.cost_to_street(street) else continue
+    distance = survey.distance_to(street) else continue
     if @jobs.has(street) or not needs_clearing(street, snow, conditions) { continue }
-    has_overdue = conditions[street].has_overdue
-    worth = if has_overdue {
-      -(exact.to(street) else panic("both searches use the same streets"))
-    } else {
-      worth_of(snow.depth(street), conditions[street], distance)
+    candidate = Candidate {
+      street,
+      is_priority: @is_priority(street),
+      urgency: urgency_of(snow.depth(street), conditions[street], distance),
     }
 
-    rank = Rank { is_priority: @is_priority(street), has_overdue, worth }
-    if best is none or rank > best_rank { (best, best_rank) = (street, rank) }
+    if best is some(leader) and not candidate.outranks(leader) { continue }
+    best = candidate
   }
 
-  best
+  best?.street
 }
 
-// Ranks compare field by field: the paint comes first, and then an overdue car. Among overdue cars,
-// only the drive counts, and the shorter is worth more.
-data Rank { is_priority: Bool, has_overdue: Bool, worth: Int }
+// A street that a plow could pick.
+data Candidate { street: StreetId, is_priority: Bool, urgency: Urgency }
 
-Rank is Ordered
+// A street with an overdue car goes by the drive to it alone, and any other by its worth.
+type Urgency = overdue(drive: Int) | routine(worth: Int)
+
+// The paint comes first, and then an overdue car.
+fn Candidate.outranks(self, other: Candidate) -> Bool {
+  if @is_priority != other.is_priority { return @is_priority }
+  match (@urgency, other.urgency) {
+    (:overdue(drive), :overdue(other_drive)) => drive < other_drive
+    (:overdue(_), :routine(_)) => true
+    (:routine(_), :overdue(_)) => false
+    (:routine(worth), :routine(other_worth)) => worth > other_worth
+  }
+}
 
 fn needs_clearing(street: StreetId, snow: Snow, conditions: Conditions) -> Bool {
   conditions[street].is_blocked or snow.depth(street) >= worth_clearing
@@ -175,22 +169,10 @@ fn needs_clearing(street: StreetId, snow: Snow, conditions: Conditions) -> Bool 
 
 // A street is worth more the deeper it is and the more trips it would free, and less the farther
 // away it is. Past 30 centimeters, more snow makes it no harder to drive.
-fn worth_of(depth: Int, condition: Condition, distance: Int) -> Int {
+fn urgency_of(depth: Int, condition: Condition, distance: Distance) -> Urgency {
+  if condition.has_overdue { return :overdue(distance.thousandths) }
   need = min(depth, 3000) + (if condition.is_blocked { 2500 } else { 0 })
-  need * (4 + condition.trips) * 100 / (max(distance, 0) + 70)
-}
-
-// A street that a stuck car blocks is no way to get anywhere else.
-pub fn open_costs(conditions: Conditions) -> Costs {
-  claim every street in 0..plan.street_count {
-    (result[street] is none) == conditions[street].is_blocked
-  }
-
-  List.filled_by(plan.street_count, street => if conditions[street].is_blocked {
-    none
-  } else {
-    some(plan.streets[street].length.to_int_clamped(1, 1000))
-  })
+  :routine(need * (4 + condition.trips) * 100 / (max(distance.whole_paces, 0) + 70))
 }
 
 // ## The words of the rule, which the code above doesn't use
@@ -309,24 +291,20 @@ spec fn is_waiting(
     and every other in 0..plow_count { other == plow or board.jobs[other] != street }
 }
 
-// Driving these streets in turn gets from `at` to an end of `goal`, and passes no stuck car.
-spec fn leads_to(
-  drive: [StreetId],
-  at: JunctionId,
-  goal: StreetId,
-  conditions: Conditions,
-) -> Bool {
-  first = drive.first() else return plan.streets[goal].from == at or plan.streets[goal].to == at
-  (from, to) = (plan.streets[first].from, plan.streets[first].to)
-  (from == at or to == at)
-    and not conditions[first].is_blocked
-    and leads_to(drive[1..], if from == at { to } else { from }, goal, conditions)
-}
-
 // ## Steps of the proof
 
-spec fn is_within(nearby: Routes, street: StreetId) -> Bool {
-  nearby.reaches(plan.streets[street].from) or nearby.reaches(plan.streets[street].to)
+// A candidate has its own street's priority, and its own drive just when that has an overdue car.
+spec fn is_described(
+  candidate: Candidate,
+  board: Board,
+  survey: Survey,
+  conditions: Conditions,
+) -> Bool {
+  street = candidate.street
+  candidate.is_priority == board.is_priority(street) and match candidate.urgency {
+    :overdue(drive) => conditions[street].has_overdue and survey.exact.to(street) == drive
+    :routine(_) => not conditions[street].has_overdue
+  }
 }
 
 // If `street` could have been picked, then something was, whose priority is as high, and which may
@@ -335,35 +313,18 @@ spec fn is_no_worse(
   board: Board,
   pick: StreetId?,
   street: StreetId,
-  nearby: Routes,
-  exact: Drives,
+  survey: Survey,
   snow: Snow,
   conditions: Conditions,
 ) -> Bool {
-  if is_within(nearby, street)
+  if survey.distance_to(street) is not none
       and not board.jobs.has(street)
       and needs_clearing(street, snow, conditions) {
     pick is some(job)
       and (board.is_priority(job) or not board.is_priority(street))
       and (not conditions[street].has_overdue
-        or may_go_before(job, street, board, exact, conditions))
+        or may_go_before(job, street, board, survey.exact, conditions))
   } else {
     true
-  }
-}
-
-// The search misses no street that a plow could drive to.
-proof fn search_finds(
-  drive: [StreetId],
-  at: JunctionId,
-  goal: StreetId,
-  conditions: Conditions,
-  nearby: Routes,
-) {
-  require every id in 0..plan.street_count { routes.is_settled(nearby, id, open_costs(conditions)) }
-  claim if nearby.reaches(at) and leads_to(drive, at, goal, conditions) { is_within(nearby, goal) }
-
-  if drive.first() is some(first) {
-    search_finds(drive[1..], plan.streets[first].other_end(at), goal, conditions, nearby)
   }
 }

@@ -119,7 +119,7 @@ test "a plow drives straight to the street that it picked, however far away that
   var lying = Snow()
   var cars = Traffic(1)
   lying.fall(snow.first_patch(target) + 8, 900)
-  costs = dispatch.open_costs(cars.conditions())
+  costs = drives.open_lengths(cars.conditions(), drives.in_whole_paces)
   shortest = routes.toward(eastward.junction_ahead(), costs).cost_to_street(target)
   var driven = 0
   for _ in 0..1000 {

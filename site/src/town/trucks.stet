@@ -1,8 +1,8 @@
 // The trucks that blow the banks into their beds, and haul them to the dump.
 import shading { vec2 }
 import ./day { Tick }
-import ./dispatch
 import ./driver { Driver, is_at_blade }
+import ./drives
 import ./places
 import ./plan { JunctionId, StreetId }
 import ./road { Place }
@@ -91,7 +91,7 @@ fn Truck.drive(edit self, seconds: Tick, edit lying: Snow) {
 fn Truck.next_street(self, junction: JunctionId, lying: Snow, cars: Traffic) -> StreetId? {
   claim if result is some(next) { plan.streets[next].touches(junction) }
 
-  costs = dispatch.open_costs(cars.conditions())
+  costs = drives.open_lengths(cars.conditions(), drives.in_whole_paces)
   nearby = routes.toward(junction, costs)
   var best: StreetId? = none, best_worth = -1
   for street in 0..plan.street_count {
