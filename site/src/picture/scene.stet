@@ -4,7 +4,7 @@ import gpu
 import graphics { Frame, RenderPass, Texture }
 import shading { Camera2d, Quad, black, rgba, transparent, vec2 }
 import /site/src/hand { Hand }
-import /site/src/town/driver { Leg }
+import /site/src/town/legs { Leg }
 import /site/src/town/places
 import /site/src/town/plan
 import /site/src/town/town { Town }

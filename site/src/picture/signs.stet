@@ -4,7 +4,7 @@ import gpu
 import graphics { RenderPass }
 import shading { Quad, Rgba, Vec2, fract, rgb, sin, smoothstep, srgb, transparent, vec2, white }
 import /site/src/town/dispatch { Board, Coat }
-import /site/src/town/driver { Leg }
+import /site/src/town/legs { Leg }
 import /site/src/town/plan { Street, StreetId }
 import /site/src/town/road { Place }
 import /site/src/town/weather { Cloud }

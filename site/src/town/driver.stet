@@ -1,6 +1,7 @@
 // One driver: a commuter, who drives to work in the morning and home at night if the snow allows,
 // or an ambulance.
 import shading { smoothstep }
+import ./directions { can_set_out, has_route, next_street, way_out }
 import ./places { Address, Workplace }
 import ./plan { JunctionId, StreetId }
 import ./radio { Report }
@@ -51,9 +52,6 @@ pub data Driver {
   held_up: F32 = 0,
   run_up: F32 = 0,
 }
-
-// A stretch of one street that's on an ambulance's route.
-pub data Leg { from: Place, paces: F32, is_closed: Bool }
 
 pub fn Site.other(self) -> Site {
   if self == :home { :work } else { :home }
@@ -129,32 +127,17 @@ fn Driver.turn_at(self, junction: JunctionId, edit around: Surroundings) -> Stre
 // The report that ambulances plan by.
 pub fn for_ambulances(report: Report) -> Report { report.with_nothing_closed(closed_street_cost) }
 
-fn ambulance_lane(from: Address, to: Address, edit ambulance_report: Report) -> Place {
+pub fn ambulance_lane(from: Address, to: Address, edit ambulance_report: Report) -> Place {
   way_out(from, to, edit ambulance_report) else panic("with nothing closed, there's always a way")
 }
 
-fn ambulance_turn(junction: JunctionId, to: Address, edit ambulance_report: Report) -> StreetId {
+pub fn ambulance_turn(
+  junction: JunctionId,
+  to: Address,
+  edit ambulance_report: Report,
+) -> StreetId {
   next_street(junction, to, edit ambulance_report)
     else panic("with nothing closed, there's always a way")
-}
-
-// The lane to pull out into, if the whole trip is passable.
-fn way_out(from: Address, to: Address, edit report: Report) -> Place? {
-  if not report.is_open(from.street) or not report.is_open(to.street) { return none }
-  forward = Place { street: from.street, is_forward: true, traveled: from.along }
-  if from.street == to.street {
-    return if from.along < to.along { forward } else { forward.turned() }
-  }
-
-  ahead = try report.cost(forward.junction_ahead(), entrance(to))
-  behind = try report.cost(forward.turned().junction_ahead(), entrance(to))
-  if ahead <= behind { forward } else { forward.turned() }
-}
-
-// The junction that's nearest to an address.
-pub fn entrance(address: Address) -> JunctionId {
-  street = plan.streets[address.street]
-  if address.along < street.length / 2 { street.from } else { street.to }
 }
 
 // Drivers choose again at every junction. One who's cut off waits there, by the curb.
@@ -175,12 +158,6 @@ fn Driver.take_any_street(edit self, junction: JunctionId, edit around: Surround
     if not street.touches(junction) or not around.report.is_open(id) { continue }
     if @merge(Place.entering(id, junction), edit around) { return }
   }
-}
-
-fn next_street(junction: JunctionId, to: Address, edit report: Report) -> StreetId? {
-  if not report.is_open(to.street) { return none }
-  if plan.streets[to.street].touches(junction) { return to.street }
-  report.next_street(junction, entrance(to))
 }
 
 // Moves into a lane, unless another vehicle is right there.
@@ -244,30 +221,6 @@ fn Driver.risk_of_bogging(self, place: Place, lying: Snow) -> F32 {
 
   if @run_up > 0 or not (18 < place.traveled < place.length() - 18) { return 0 }
   0.4 * smoothstep(700, 2000, F32(lying.road[place.patch()]))
-}
-
-// The rest of an ambulance's trip, by the turns that it would take now. A commuter's isn't shown.
-pub fn Driver.route(self, report: Report, edit ambulance_report: Report) -> List<Leg> {
-  :ambulance(goal) = @role else return []
-  to = @address(goal)
-  var legs = List<Leg>()
-  var lane = match @state {
-    :parked(_) if @is_idle() => return []
-    :parked(site) => ambulance_lane(@address(site), to, edit ambulance_report)
-    :driving(place) | :stuck(place) => place
-  }
-
-  loop {
-    if not lane.is_at_end() {
-      is_last = lane.street == to.street and lane.distance_to(to.along) >= 0
-      paces = if is_last { lane.distance_to(to.along) } else { lane.length() - lane.traveled }
-      legs.push(Leg { from: lane, paces, is_closed: not report.is_open(lane.street) })
-      if is_last { return legs }
-    }
-
-    junction = lane.junction_ahead()
-    lane = Place.entering(ambulance_turn(junction, to, edit ambulance_report), junction)
-  }
 }
 
 // Whether it's an ambulance that's parked at the hospital, and has no call.
@@ -408,20 +361,6 @@ spec fn is_held_fairly(before: Driver, after: Driver, report: Report) -> Bool {
   }
 
   is_fair and (not after.is_cut_off or identical(after.state, before.state))
-}
-
-spec fn has_route(from: JunctionId, to: Address, report: Report) -> Bool {
-  report.is_open(to.street)
-    and (plan.streets[to.street].touches(from) or report.has_way(from, entrance(to)))
-}
-
-// An open street joins its two ends, so if one of them has a way, both do.
-spec fn can_set_out(from: Address, to: Address, report: Report) -> Bool {
-  street = plan.streets[from.street]
-  has_way = report.has_way(street.from, entrance(to)) and report.has_way(street.to, entrance(to))
-  report.is_open(from.street)
-    and report.is_open(to.street)
-    and (from.street == to.street or has_way)
 }
 
 // A car never jumps. It pulls out at its own address, and goes at most seven paces along its lane,

@@ -1,6 +1,7 @@
 import random
 import ./condition
 import ./day
+import ./legs { Leg }
 
 // This driver lives in the northwest, and works across the river.
 pub fn commuter() -> Driver {
@@ -140,7 +141,7 @@ fn called_to(home: Address) -> Driver {
 
 fn route_of(ambulance: Driver, around: Surroundings) -> List<Leg> {
   var ambulance_report = copy around.ambulance_report
-  ambulance.route(around.report, edit ambulance_report)
+  legs.ahead_of(ambulance, around.report, edit ambulance_report)
 }
 
 test "an ambulance drives to any home and back by the routes that are shown, and then stays" {

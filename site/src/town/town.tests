@@ -2,7 +2,8 @@ import random
 import shading { vec2 }
 import ./callouts { at }
 import ./dispatch { street_east_of }
-import ./driver { Leg, snow_on }
+import ./driver { snow_on }
+import ./legs { Leg }
 import ./places
 import ./plows { Dig }
 import ./road { Place }

@@ -3,7 +3,9 @@
 import random { Rng }
 import ./condition { Condition, Conditions }
 import ./day { Day, Tick }
-import ./driver { Driver, Leg, is_at_blade, is_freed }
+import ./directions
+import ./driver { Driver, is_at_blade, is_freed }
+import ./legs { Leg }
 import ./places { Address, Workplace }
 import ./plan { JunctionId, StreetId }
 import ./radio { Report }
@@ -153,12 +155,13 @@ fn count_trips(drivers: [Driver], hour: F64, report: Report) -> List<Size> {
 fn streets_wanted(each: Driver, hour: F64, edit if_plowed: Report) -> Set<StreetId> {
   (goal, street, junction) = match each.state {
     :parked(site) if each.goal(hour) == site and each.goal(hour + foresight) == site => return Set()
-    :parked(site) => (site.other(), each.address(site).street, driver.entrance(each.address(site)))
+    :parked(site) =>
+      (site.other(), each.address(site).street, directions.entrance(each.address(site)))
     :driving(place) | :stuck(place) => (each.goal(hour), place.street, place.junction_ahead())
   }
 
   address = each.address(goal)
-  Set.of(if_plowed.path(junction, driver.entrance(address)) + [street, address.street])
+  Set.of(if_plowed.path(junction, directions.entrance(address)) + [street, address.street])
 }
 
 // What the town's clock has shown since the last step.
@@ -188,9 +191,12 @@ pub fn Traffic.conditions(self) -> Conditions {
 
 // What's left of the routes of all the ambulances that are out.
 pub fn Traffic.routes(self) -> List<Leg> {
-  var legs = List<Leg>(), ambulance_report = copy @around.ambulance_report
-  for each in @drivers { legs += each.route(@around.report, edit ambulance_report) }
-  legs
+  var all = List<Leg>(), ambulance_report = copy @around.ambulance_report
+  for each in @drivers {
+    all += legs.ahead_of(each, @around.report, edit ambulance_report)
+  }
+
+  all
 }
 
 // The number of a driver who's stuck just ahead of a vehicle, in either lane.

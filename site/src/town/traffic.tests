@@ -26,7 +26,7 @@ pub fn send_back(edit cars: Traffic, ambulance: Size, state: driver.State) {
 
 pub fn route_of(cars: Traffic, ambulance: Size) -> List<Leg> {
   var ambulance_report = copy cars.around.ambulance_report
-  cars.drivers[ambulance].route(cars.around.report, edit ambulance_report)
+  legs.ahead_of(cars.drivers[ambulance], cars.around.report, edit ambulance_report)
 }
 
 pub fn with_only_ambulances() -> Traffic {
