@@ -6,6 +6,7 @@ import ./looking {
 }
 import ./picture/poses { Poses }
 import ./picture/vehicles
+import ./town/helpers { first_ambulance, second_ambulance }
 import ./town/places { Workplace }
 import ./town/plan
 import ./town/snow
@@ -77,7 +78,7 @@ test "plows, trucks and cars are drawn where the town has them" {
 
   // Every eighth car is red.
   var seen = 0
-  for number in 0..200 by 8 {
+  for number in 0..first_ambulance by 8 {
     if town.traffic.drivers[number].state is :parked(:home) { continue }
     if is_behind_cloud(town, poses.cars[number].at) { continue }
     roof =
@@ -226,7 +227,7 @@ fn play(edit town: Town, edit poses: Poses, frames: Size) {
 fn ring_colors(tab: BrowserTab, poses: Poses, side: F32) -> List<TestColor> {
   List.filled_by(
     5,
-    k => color_of(tab, poses.cars[200].to_ground(vec2(0, side * (15 + F32(k) * 2)))),
+    k => color_of(tab, poses.cars[first_ambulance].to_ground(vec2(0, side * (15 + F32(k) * 2)))),
   )
 }
 
@@ -235,7 +236,7 @@ test "both ambulances start at the hospital, and at 5:40 one flashes and has a r
   tab = open_town()
   var town = session.opening_town()
   var poses = Poses(town)
-  for bay in poses.cars[200..] {
+  for bay in poses.cars[first_ambulance..] {
     expect (bay.at - Workplace.hospital.site()).length() < 65
     cross = color_of(tab, bay.to_ground(vec2(-4.4, 0)))
     expect Int(cross.r) > Int(cross.b) + 40
@@ -297,10 +298,10 @@ test "a closed street stands out on an ambulance's way back to the hospital too"
   looking.draw(tab)
 
   // The first ambulance has answered its call, and the second's route doesn't use these streets.
-  expect town.traffic.drivers[200].role == :ambulance(:work)
-  outbound = route_of(town.traffic, 201).map(leg => leg.from.street)
-  closed =
-    route_of(town.traffic, 200).filter(leg => leg.is_closed and not outbound.has(leg.from.street))
+  expect town.traffic.drivers[first_ambulance].role == :ambulance(:work)
+  outbound = route_of(town.traffic, second_ambulance).map(leg => leg.from.street)
+  closed = route_of(town.traffic, first_ambulance)
+    .filter(leg => leg.is_closed and not outbound.has(leg.from.street))
   expect not closed.is_empty() and closed.all(leg => shows(tab, leg.from.street, is_pink))
 }
 

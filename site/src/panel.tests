@@ -1,6 +1,7 @@
 import test_tabs { BoundingBox, BrowserTab, becomes_true, css, open_tab, wait }
 import ./looking { is_inside }
 import ./session
+import ./town/helpers { commuters_of }
 import ./town/places
 import ./town/tally { Status }
 
@@ -10,7 +11,7 @@ test "the desk shows the opening town's clock, tally and snow" {
   (tab, town) = (open_tab("/"), session.opening_town())
   expect tab.texts(css(".clock > *")) == ["5:33 am", "Day 1 · work starts at nine"]
 
-  drivers = town.traffic.drivers[..200]
+  drivers = commuters_of(town.traffic.drivers)
   at_work = drivers.count(each => each.state == :parked(:work))
   expect at_work > 0 and tab.texts(css(".headline")) == ["{at_work} of 200 at work"]
   expect tab.texts(css("#tally dt"))

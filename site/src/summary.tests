@@ -1,9 +1,11 @@
 import ./picture/pins
 import ./picture/poses { Poses }
 import ./session
-import ./town/callouts { at }
 import ./town/condition
-import ./town/driver { Driver, commuter, snow_on }
+import ./town/driver { Driver }
+import ./town/helpers {
+  at, clock_at, commuter, commuters_of, end_of, first_ambulance, partway_along, snow_on,
+}
 import ./town/places
 import ./town/plan
 import ./town/plows { Dig }
@@ -17,7 +19,7 @@ import ./town/town {
 test "a plow's chip says what it's doing" {
   var board = Board(), conditions = condition.all_quiet()
   driving = Plow { id: 0, place: Place { street: 20, is_forward: true } }
-  waiting = Plow { ..driving, place: driving.place.moved(999) }
+  waiting = Plow { ..driving, place: end_of(driving.place) }
   expect [driving, waiting].map(plow => duty_of(plow, board)) == [:ordinary, :waiting]
 
   conditions[20].is_blocked = true
@@ -41,8 +43,8 @@ fn expect_listed_as(town: Town, label: Str) {
 }
 
 test "a driver who's snowed in at work overnight doesn't count until they drive in again" {
-  var town = town_of_one(Driver { ..commuter(), role: :commuter(7.3, 17.0) })
-  (clear, no_way_home) = (Snow(), snow_on(commuter().home.street, 1600))
+  var town = town_of_one(commuter(leaves: 7.3))
+  (clear, no_way_home) = (Snow(), snow_on([commuter().home.street], 1600))
   run_in(edit town, clear, 8.0)
   expect_listed_as(town, "At work")
   run_in(edit town, clear, 16.9)
@@ -73,7 +75,7 @@ test "a driver at a junction is snowed in for just as long as the street they ne
   run_in(edit town, Snow(), start + 0.05)
   expect_listed_as(town, "On the road")
 
-  buried = snow_on(commuter().address(site).street, 1600)
+  buried = snow_on([commuter().address(site).street], 1600)
   run_in(edit town, buried, start + 0.3)
   waiting = town.traffic.drivers[0].state
   expect waiting is :driving(place) and place.is_at_end()
@@ -98,7 +100,7 @@ test "with the west bank painted, each count is of the cars that pulled in since
 
   expect Summary(town).priority_streets == 82
   var pulled_in: List<Size> = [
-    town.traffic.drivers[..200].count(each => each.state == :parked(:work)),
+    commuters_of(town.traffic.drivers).count(each => each.state == :parked(:work)),
     0,
     0,
   ]
@@ -106,7 +108,7 @@ test "with the west bank painted, each count is of the cars that pulled in since
     before = town.traffic.drivers.map(each => each.state)
     counted = town.mornings.size
     town.run(0.1)
-    for k, each in town.traffic.drivers[..200] {
+    for k, each in commuters_of(town.traffic.drivers) {
       has_pulled_in = each.state == :parked(:work) and before[k] != :parked(:work)
       if has_pulled_in and town.day.hours >= F64(counted) * 24.0 { pulled_in[counted] += 1 }
     }
@@ -133,7 +135,7 @@ test "a call is listed with its minutes left, and then with its result" {
   )
 
   call = Callout { minute: at(6, 40), home: 0, progress }
-  row = Listing(call, Day { hours: (F64(now) + 0.5) / 60.0 }, [commuter()])
+  row = Listing(call, clock_at(now), [commuter()])
   expect words_of(row) == "6:40 am | {words}"
 }
 
@@ -142,13 +144,13 @@ test "an ambulance waits at the end of its caller's closed street, and drives on
   var town = Town(1)
   run_in(edit town, Snow(), 5.67)
   street = places.homes[town.log.calls[0].home].address.street
-  run_in(edit town, snow_on(street, 1600), 6.6)
-  ambulance = town.traffic.drivers[200]
+  run_in(edit town, snow_on([street], 1600), 6.6)
+  ambulance = town.traffic.drivers[first_ambulance]
   expect ambulance.state is :driving(place)
     and place.is_at_end()
     and plan.streets[street].touches(place.junction_ahead())
   expect ambulance.in_lane() is none
-  expect violet_pins(town) == town.traffic.drivers[..200].count(each => each.is_cut_off)
+  expect violet_pins(town) == commuters_of(town.traffic.drivers).count(each => each.is_cut_off)
   expect town.traffic.routes().map(leg => (leg.from.street, leg.is_closed)) == [(street, true)]
   expect calls_listed(town) == ["5:40 am | 19 min left | Ambulance held by a closed street"]
 
@@ -158,7 +160,7 @@ test "an ambulance waits at the end of its caller's closed street, and drives on
 }
 
 test "a stuck ambulance has a red pin and is on the desk, but isn't in the tally" {
-  town = with_stuck_ambulance(Place { street: 20, is_forward: true, traveled: 50 })
+  town = with_stuck_ambulance(partway_along(20))
   expect pins.all(town, Poses(town)).map(pin => pin.is_stuck) == [true]
   expect calls_listed(town) == ["5:40 am | 75 min left | Ambulance stuck"]
   expect Summary(town).by_status.all(row => row.1 == 0)
@@ -179,7 +181,7 @@ test "a commuter who bogs down at 5:50 is overdue at 6:50, and is in Stuck eithe
 }
 
 test "an ambulance that's been stuck for an hour is overdue, keeps its call, and isn't in Stuck" {
-  var town = with_stuck_ambulance(Place { street: 20, is_forward: true, traveled: 50 })
+  var town = with_stuck_ambulance(partway_along(20))
   run_unplowed(edit town, at(6, 39))
   expect overdue_shown(town) == ([false], 0, 0)
   run_unplowed(edit town, at(6, 40))
@@ -209,7 +211,7 @@ test "yesterday's calls are listed until they're answered" {
 
 test "a deadline that can still be met is more urgent than one that has passed" {
   var town = Town(1)
-  run_in(edit town, snow_on(places.ambulance_bay(0).street, 1600), 7.7)
+  run_in(edit town, snow_on([places.ambulance_bay(0).street], 1600), 7.7)
   expect Summary(town).calls.map(row => row.standing()) == ["Late", "13 min left", "73 min left"]
   expect Summary(town).most_urgent()?.time() == "6:40 am"
 }

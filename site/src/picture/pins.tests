@@ -1,4 +1,4 @@
-import /site/src/town/callouts { at }
+import /site/src/town/helpers { at, commuters_of }
 import /site/src/town/town { with_cars_left, with_two_crews }
 
 test "a pin fills up only while a crew is digging out its own car" {
@@ -12,14 +12,13 @@ test "a pin fills up only while a crew is digging out its own car" {
 
 test "a driver who's snowed in at work has a violet pin" {
   var town = Town(1)
-  while not town.traffic.drivers[..200].any(
-    each => each.is_cut_off and each.state == :parked(:work)
-  ) {
+  while not commuters_of(town.traffic.drivers)
+      .any(each => each.is_cut_off and each.state == :parked(:work)) {
     town.run(1)
   }
 
   poses = Poses(town)
-  for k, each in town.traffic.drivers[..200] {
+  for k, each in commuters_of(town.traffic.drivers) {
     if each.is_cut_off {
       expect all(town, poses).has(Pin { car: poses.cars[k].at, is_stuck: false })
     }

@@ -1,7 +1,6 @@
 import ./driver { State }
+import ./helpers { at, first_ambulance, second_ambulance }
 import ./road { Place }
-
-pub fn at(hour: Int, minute: Int) -> Int { hour * 60 + minute }
 
 fn progress(log: Log) -> List<Progress> { log.calls.map(call => call.progress) }
 
@@ -16,13 +15,13 @@ test "of calls that are answered at 6:54, 8:10 and 8:50, two are in time" {
   log.step(at(5, 39), edit cars)
   expect log.calls.is_empty()
   log.step(at(6, 40), edit cars)
-  expect progress(log) == [:taken(200), :taken(201)]
-  expect cars.drivers[201].home == places.homes[log.calls[1].home].address
+  expect progress(log) == [:taken(first_ambulance), :taken(second_ambulance)]
+  expect cars.drivers[second_ambulance].home == places.homes[log.calls[1].home].address
 
-  report(edit log, edit cars, at(6, 54), 200, :parked(:home))
-  report(edit log, edit cars, at(7, 40), 200, :parked(:work))
-  report(edit log, edit cars, at(8, 10), 201, :parked(:home))
-  report(edit log, edit cars, at(8, 50), 200, :parked(:home))
+  report(edit log, edit cars, at(6, 54), first_ambulance, :parked(:home))
+  report(edit log, edit cars, at(7, 40), first_ambulance, :parked(:work))
+  report(edit log, edit cars, at(8, 10), second_ambulance, :parked(:home))
+  report(edit log, edit cars, at(8, 50), first_ambulance, :parked(:home))
   expect progress(log) == [:answered(at(6, 54)), :answered(at(8, 10)), :answered(at(8, 50))]
   expect log.calls.map(call => call.is_in_time()) == [true, false, true]
   expect [1, 2].map(day => log.in_time_on(day)) == [2, 0]
@@ -41,14 +40,14 @@ test "a call is late once the clock shows its 75th minute" {
 test "a call waits for an ambulance to park at the hospital, even one that passes its home" {
   var log = Log(1), cars = Traffic(1)
   log.step(at(7, 40), edit cars)
-  report(edit log, edit cars, at(7, 45), 201, :parked(:home))
+  report(edit log, edit cars, at(7, 45), second_ambulance, :parked(:home))
   caller = places.homes[log.calls[2].home].address
   passing = Place { street: caller.street, is_forward: true, traveled: caller.along }
-  report(edit log, edit cars, at(7, 50), 201, :driving(passing))
-  expect progress(log) == [:taken(200), :answered(at(7, 45)), :waiting]
+  report(edit log, edit cars, at(7, 50), second_ambulance, :driving(passing))
+  expect progress(log) == [:taken(first_ambulance), :answered(at(7, 45)), :waiting]
 
-  report(edit log, edit cars, at(8, 0), 201, :parked(:work))
-  expect progress(log) == [:taken(200), :answered(at(7, 45)), :taken(201)]
+  report(edit log, edit cars, at(8, 0), second_ambulance, :parked(:work))
+  expect progress(log) == [:taken(first_ambulance), :answered(at(7, 45)), :taken(second_ambulance)]
   expect log.calls[2].deadline() - at(8, 0) == 55
 }
 
@@ -59,7 +58,8 @@ test "calls come from all over town, but never from a home that's still waiting"
     var log = Log(seed), cars = copy opening
     log.step(at(24 + 5, 40), edit cars)
     expect Set.of(log.calls.map(call => call.home)).size == 4
-    expect progress(log) == [:taken(200), :taken(201), :waiting, :next_town]
+    expect progress(log)
+      == [:taken(first_ambulance), :taken(second_ambulance), :waiting, :next_town]
     for call in log.calls { homes.add(call.home) }
   }
 

@@ -1,23 +1,12 @@
 import ./condition { all_quiet }
+import ./helpers { bridges, drifts_on, north_bridge, street_east_of }
 
 const corner = plan.junction(1, 2)
-
-pub fn street_east_of(column: Int, row: Int) -> StreetId {
-  from = plan.junction(column, row)
-  plan.streets.find_where(street => street.from == from and street.to == from + 1)
-    else panic("there's no such street")
-}
 
 pub fn with_claim(plow: PlowId, street: StreetId) -> Board {
   var board = Board()
   board.jobs[plow] = street
   board
-}
-
-fn snow_on(depths: [(StreetId, Size)]) -> Snow {
-  var lying = Snow()
-  for (street, depth) in depths { lying.fall(snow.first_patch(street) + 7, depth) }
-  lying
 }
 
 const west = street_east_of(0, 2)
@@ -26,7 +15,7 @@ const far = street_east_of(9, 6)
 
 test "the deeper street goes first, and the next plow takes the other" {
   var board = Board()
-  lying = snow_on([(west, 600), (east, 900)])
+  lying = drifts_on([(west, 600), (east, 900)])
   expect [0, 1, 2].map(plow => board.assign(plow, corner, lying, all_quiet())) == [east, west, none]
   expect board.jobs[..3] == [east, west, none]
 }
@@ -34,13 +23,13 @@ test "the deeper street goes first, and the next plow takes the other" {
 test "a shallower street goes first if it would free more trips" {
   var board = Board(), conditions = all_quiet()
   conditions[west].trips = 8
-  expect board.assign(0, corner, snow_on([(west, 600), (east, 900)]), conditions) == west
+  expect board.assign(0, corner, drifts_on([(west, 600), (east, 900)]), conditions) == west
 }
 
 test "of two streets that are as deep and as busy, the nearer goes first" {
   for (start, nearer) in [(corner, west), (plan.junction(9, 5), far)] {
     var board = Board()
-    _ = board.assign(0, start, snow_on([(west, 900), (far, 900)]), all_quiet())
+    _ = board.assign(0, start, drifts_on([(west, 900), (far, 900)]), all_quiet())
     expect board.jobs[0] == nearer
   }
 }
@@ -48,14 +37,14 @@ test "of two streets that are as deep and as busy, the nearer goes first" {
 test "a street with a stuck car goes before one that's only deep" {
   var board = Board(), conditions = all_quiet()
   conditions[east].is_blocked = true
-  expect board.assign(0, corner, snow_on([(west, 2000)]), conditions) == east
+  expect board.assign(0, corner, drifts_on([(west, 2000)]), conditions) == east
 }
 
 test "a far, shallow priority street goes before a near, deep and busy one" {
   var board = Board(), conditions = all_quiet()
   conditions[west] = Condition { is_blocked: true, trips: 200 }
   board.paint(far, each(Coat.lasting, Coat.once))
-  first = board.assign(0, corner, snow_on([(west, 9000), (far, 500)]), conditions)
+  first = board.assign(0, corner, drifts_on([(west, 9000), (far, 500)]), conditions)
   expect board.jobs[0] == far
   expect first is some(street) and street != west and plan.streets[street].touches(corner)
 }
@@ -65,22 +54,22 @@ test "plows rank the two kinds of paint alike" {
   var board = Board()
   board.paint(east, nearer)
   board.paint(far, farther)
-  _ = board.assign(0, corner, snow_on([(east, 900), (far, 900)]), all_quiet())
+  _ = board.assign(0, corner, drifts_on([(east, 900), (far, 900)]), all_quiet())
   expect board.jobs[0] == east
 }
 
 test "a priority street with only a dusting can wait" {
   var board = Board()
   board.paint(east, :lasting)
-  expect board.assign(0, corner, snow_on([(west, 500), (east, 499)]), all_quiet()) == west
+  expect board.assign(0, corner, drifts_on([(west, 500), (east, 499)]), all_quiet()) == west
 }
 
 test "with stuck cars on every bridge, a plow clears a bridge and not the priority street beyond" {
   var board = Board(), conditions = all_quiet()
-  for row in [1, 4, 6] { conditions[street_east_of(6, row)].is_blocked = true }
+  for bridge in bridges { conditions[bridge].is_blocked = true }
   board.paint(far, :lasting)
-  _ = board.assign(0, corner, snow_on([(far, 2000)]), conditions)
-  expect board.jobs[0] == street_east_of(6, 1)
+  _ = board.assign(0, corner, drifts_on([(far, 2000)]), conditions)
+  expect board.jobs[0] == north_bridge
 }
 
 const overdue = Condition { is_blocked: true, has_overdue: true }
@@ -89,7 +78,7 @@ test "a far overdue car goes before a near, deep and busy street that has a stuc
   var board = Board(), conditions = all_quiet()
   (conditions[west], conditions[far]) = (Condition { is_blocked: true, trips: 200 }, overdue)
   for plow in 0..2 {
-    _ = board.assign(plow, corner, snow_on([(west, 9000)]), conditions)
+    _ = board.assign(plow, corner, drifts_on([(west, 9000)]), conditions)
   }
 
   expect board.jobs[..2] == [far, west]
@@ -102,7 +91,7 @@ test "the paint goes before an overdue car, and an overdue car on the paint befo
   coat = each(Coat.lasting, Coat.once)
   for street in [east, far] { board.paint(street, coat) }
   for plow in 0..3 {
-    _ = board.assign(plow, corner, snow_on([(east, 9000)]), conditions)
+    _ = board.assign(plow, corner, drifts_on([(east, 9000)]), conditions)
   }
 
   expect board.jobs[..3] == [far, east, west]
@@ -110,8 +99,8 @@ test "the paint goes before an overdue car, and an overdue car on the paint befo
 
 test "an overdue car that no drive leads to is passed over" {
   var board = Board(), conditions = all_quiet()
-  for row in [1, 4, 6] { conditions[street_east_of(6, row)].is_blocked = true }
+  for bridge in bridges { conditions[bridge].is_blocked = true }
   conditions[far] = overdue
   _ = board.assign(0, corner, Snow(), conditions)
-  expect board.jobs[0] == street_east_of(6, 1)
+  expect board.jobs[0] == north_bridge
 }

@@ -1,17 +1,11 @@
 import random
 import ./condition
 import ./day
-import ./legs { Leg }
-
-// This driver lives in the northwest, and works across the river.
-pub fn commuter() -> Driver {
-  Driver {
-    home: places.homes[0].address,
-    work: Workplace.school.stall(0),
-    workplace: :school,
-    role: :commuter(6.0, 17.0),
-  }
+import ./helpers {
+  bridges, commuter, middle_bridge, north_bridge, partway_along, snow_everywhere, snow_on,
+  south_bridge, with_cleared,
 }
+import ./legs { ahead_of }
 
 fn surroundings_at(hour: F64, lying: Snow) -> Surroundings {
   report = Report(lying, condition.all_quiet())
@@ -27,16 +21,6 @@ fn surroundings_at(hour: F64, lying: Snow) -> Surroundings {
   }
 }
 
-fn bury(edit lying: Snow, street: StreetId, depth: Size) {
-  for k in 0..snow.patches_per_street { lying.fall(snow.first_patch(street) + k, depth) }
-}
-
-pub fn snow_on(street: StreetId, depth: Size) -> Snow {
-  var lying = Snow()
-  bury(edit lying, street, depth)
-  lying
-}
-
 // Returns the streets that the car was on.
 fn commute(edit driver: Driver, around: Surroundings, lying: Snow) -> Set<StreetId> {
   var used = Set<StreetId>(), shared = copy around
@@ -48,10 +32,6 @@ fn commute(edit driver: Driver, around: Surroundings, lying: Snow) -> Set<Street
 
   used
 }
-
-const north_bridge = plan.nearest_street(plan.bend(6.5, 1))
-const middle_bridge = plan.nearest_street(plan.bend(6.5, 4))
-const south_bridge = plan.nearest_street(plan.bend(6.5, 6))
 
 test "a driver sleeps, goes to work by the nearest bridge, and comes home" {
   var driver = commuter()
@@ -69,19 +49,18 @@ test "a driver pulls out of the driveway toward work" {
 }
 
 test "a driver waits at home while the bridges are buried, and takes the first that's cleared" {
-  var driver = commuter(), lying = Snow()
-  for bridge in [north_bridge, middle_bridge, south_bridge] { bury(edit lying, bridge, 1501) }
+  var driver = commuter(), lying = snow_on(bridges, 1501)
   _ = commute(edit driver, surroundings_at(7.0, lying), lying)
   expect driver.state == :parked(:home) and driver.is_cut_off
 
-  for k in 0..snow.patches_per_street { lying.scrape(snow.first_patch(south_bridge) + k) }
+  lying = with_cleared(south_bridge, lying)
   expect commute(edit driver, surroundings_at(7.0, lying), lying).has(south_bridge)
   expect driver.state == :parked(:work) and not driver.is_cut_off
 }
 
 test "a driver bogs down in snow that the radio hadn't heard of, and drives on when freed" {
-  var driver = commuter(), lying = Snow()
-  for street in 0..plan.street_count { bury(edit lying, street, 2500) }
+  var driver = commuter()
+  lying = snow_everywhere(2500)
   _ = commute(edit driver, surroundings_at(7.0, Snow()), lying)
   expect driver.state is :stuck(_)
 
@@ -93,12 +72,9 @@ test "a driver bogs down in snow that the radio hadn't heard of, and drives on w
 }
 
 test "the risk of bogging down begins just past seven centimeters, and grows with the depth" {
-  place = Place { street: north_bridge, is_forward: true, traveled: 50 }
-  risks = [700, 701, 1000, 1500].map(depth => {
-    var lying = Snow()
-    bury(edit lying, north_bridge, depth)
-    commuter().risk_of_bogging(place, lying)
-  })
+  risks = [700, 701, 1000, 1500].map(
+    depth => commuter().risk_of_bogging(partway_along(north_bridge), snow_on([north_bridge], depth))
+  )
 
   expect 0 == risks[0] < risks[1] < risks[2] < risks[3]
 }
@@ -139,17 +115,12 @@ fn called_to(home: Address) -> Driver {
   }
 }
 
-fn route_of(ambulance: Driver, around: Surroundings) -> List<Leg> {
-  var ambulance_report = copy around.ambulance_report
-  legs.ahead_of(ambulance, around.report, edit ambulance_report)
-}
-
 test "an ambulance drives to any home and back by the routes that are shown, and then stays" {
   clear = Snow()
   for home in places.homes {
     var ambulance = called_to(home.address), around = surroundings_at(2.0, Snow())
     for site in [Site.home, :work] {
-      legs = route_of(ambulance, around)
+      legs = ahead_of([ambulance], around)
       var driven = Set<StreetId>()
       while ambulance.state != :parked(site) {
         around.vehicles.clear()
@@ -162,13 +133,12 @@ test "an ambulance drives to any home and back by the routes that are shown, and
       expect (last.from.moved(last.paces).along() - address.along).abs() < 0.01
     }
 
-    expect ambulance.is_idle() and route_of(ambulance, around).is_empty()
+    expect ambulance.is_idle() and ahead_of([ambulance], around).is_empty()
   }
 }
 
 test "an ambulance drives up to a closed bridge, and waits in nobody's way until it opens" {
-  var ambulance = called_to(commuter().work), lying = Snow()
-  for bridge in [north_bridge, middle_bridge, south_bridge] { bury(edit lying, bridge, 1501) }
+  var ambulance = called_to(commuter().work), lying = snow_on(bridges, 1501)
   expect not commute(edit ambulance, surroundings_at(7.0, lying), lying).has(north_bridge)
   expect ambulance.state is :driving(place)
     and place.is_at_end()
@@ -176,7 +146,7 @@ test "an ambulance drives up to a closed bridge, and waits in nobody's way until
   expect ambulance.is_cut_off and ambulance.in_lane() is none
 
   // The south bridge is too far out of its way.
-  for k in 0..snow.patches_per_street { lying.scrape(snow.first_patch(south_bridge) + k) }
+  lying = with_cleared(south_bridge, lying)
   expect commute(edit ambulance, surroundings_at(7.0, lying), lying).size == 0
 
   expect commute(edit ambulance, surroundings_at(7.0, Snow()), Snow()).has(north_bridge)
@@ -187,7 +157,7 @@ test "on clear roads, an ambulance for the school goes around any one closed str
   ambulance = called_to(commuter().work)
   for closed in 0..plan.street_count {
     is_needed = [ambulance.home.street, ambulance.work.street].has(closed)
-    legs = route_of(ambulance, surroundings_at(7.0, snow_on(closed, 1501)))
+    legs = ahead_of([ambulance], surroundings_at(7.0, snow_on([closed], 1501)))
     expect legs.filter(leg => leg.is_closed).map(leg => leg.from.street)
       == (if is_needed { [closed].list() } else { [] })
   }
@@ -195,7 +165,7 @@ test "on clear roads, an ambulance for the school goes around any one closed str
 
 test "an ambulance doesn't pull out while its own street is closed" {
   var ambulance = called_to(commuter().work)
-  lying = snow_on(ambulance.work.street, 1501)
+  lying = snow_on([ambulance.work.street], 1501)
   expect commute(edit ambulance, surroundings_at(7.0, lying), lying).size == 0
     and ambulance.is_cut_off
 }

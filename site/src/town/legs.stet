@@ -2,12 +2,22 @@
 import ./driver { Driver }
 import ./radio { Report }
 import ./road { Place }
+import ./surroundings { Surroundings }
 
 // A stretch of one street that's on an ambulance's route.
 pub data Leg { from: Place, paces: F32, is_closed: Bool }
 
-// The rest of an ambulance's trip, by the turns that it would take now. A commuter's isn't shown.
-pub fn ahead_of(each: Driver, report: Report, edit ambulance_report: Report) -> List<Leg> {
+// The rest of each ambulance's trip, by the turns that it would take now. A commuter's isn't shown.
+pub fn ahead_of(drivers: [Driver], around: Surroundings) -> List<Leg> {
+  var legs = List<Leg>(), ambulance_report = copy around.ambulance_report
+  for each in drivers {
+    legs += rest_of_trip(each, around.report, edit ambulance_report)
+  }
+
+  legs
+}
+
+fn rest_of_trip(each: Driver, report: Report, edit ambulance_report: Report) -> List<Leg> {
   :ambulance(goal) = each.role else return []
   to = each.address(goal)
   var legs = List<Leg>()

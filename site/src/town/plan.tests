@@ -1,3 +1,5 @@
+import ./helpers { bridges }
+
 test "no street is a dead end, so a plow never has to reverse" {
   for street in streets {
     expect streets.count(other => other.touches(street.from)) >= 2
@@ -6,7 +8,11 @@ test "no street is a dead end, so a plow never has to reverse" {
 }
 
 test "three bridges cross the river" {
-  expect streets.count(street => street.from % columns == 6 and street.to % columns == 7) == 3
+  for id, street in streets {
+    expect bridges.has(id) == (street.from % columns == 6 and street.to % columns == 7)
+  }
+
+  expect Set.of(bridges).size == 3
 }
 
 test "a point beside a street is nearest to that street" {

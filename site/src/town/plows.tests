@@ -1,21 +1,16 @@
+import ./helpers { end_of, snow_everywhere }
 import ./routes
-
-fn buried() -> Snow {
-  var lying = Snow()
-  for patch in 0..snow.patch_count { lying.fall(patch, 1450) }
-  lying
-}
 
 test "a plow moves all of a street's snow into its banks, and then claims another" {
   var plow = Plow { id: 3, place: Place { street: 20, is_forward: false } }
-  var board = Board(), lying = buried(), cars = Traffic(1)
+  var board = Board(), lying = snow_everywhere(1450), cars = Traffic(1)
   while plow.place.street == 20 { plow.step(0.1, [], edit board, edit lying, edit cars) }
   expect lying.depth(20) == 0 and lying.banked(20) == 1450 * 16 and lying.bank.sum() == 1450 * 16
   expect board.jobs[3] == plow.place.street
 }
 
 test "a stuck car stops a plow until the crew has dug it out" {
-  var board = Board(), lying = buried(), cars = Traffic(1)
+  var board = Board(), lying = snow_everywhere(1450), cars = Traffic(1)
   while not cars.drivers.any(each => each.state is :stuck(_)) {
     cars.step(0.1, day.Day { hours: 6.0 }, lying, [])
   }
@@ -35,7 +30,7 @@ test "a stuck car stops a plow until the crew has dug it out" {
 
 // Runs the plows for ten seconds, and returns when each of the first two cars was freed.
 fn freeing_times(take crews: List<Plow>, edit cars: Traffic, start: F32 = 0) -> [F32?; 2] {
-  var board = Board(), lying = buried(), times: [F32?; 2] = [none, none]
+  var board = Board(), lying = snow_everywhere(1450), times: [F32?; 2] = [none, none]
   for step in 1..=80 {
     step_all(edit crews, 0.125, [], edit board, edit lying, edit cars)
     for number in 0..2 {
@@ -57,7 +52,10 @@ test "a car takes three and a half seconds to dig out, in either lane" {
 }
 
 test "a car that bogs down beside a crew at work waits its turn, and takes just as long" {
-  var plow = Plow { id: 0, place: eastward }, board = Board(), lying = buried(), cars = Traffic(1)
+  var plow = Plow { id: 0, place: eastward }
+  var board = Board()
+  var lying = snow_everywhere(1450)
+  var cars = Traffic(1)
   traffic.strand(edit cars, 1, eastward.moved(20))
   for _ in 0..24 { plow.step(0.125, [], edit board, edit lying, edit cars) }
   traffic.strand(edit cars, 0, eastward.moved(10).turned())
@@ -86,17 +84,17 @@ test "a plow takes over the street in front of it from one that's across town" {
   var board = Board(), lying = Snow(), cars = Traffic(1)
   lying.fall(snow.first_patch(20), 900)
   junction = plan.streets[20].from
-  arriving = plan.streets.find_where(street => street.to == junction) else panic("no way in")
+  way_in = plan.streets.find_where(street => street.to == junction) else panic("no way in")
   var pair = [
-    Plow { id: 0, place: Place { street: 130, is_forward: true }.moved(999) },
-    Plow { id: 1, place: Place { street: arriving, is_forward: true }.moved(999) },
+    Plow { id: 0, place: end_of(Place { street: 130, is_forward: true }) },
+    Plow { id: 1, place: end_of(Place { street: way_in, is_forward: true }) },
   ].list()
   step_all(edit pair, 0.1, [], edit board, edit lying, edit cars)
   expect board.jobs[..2] == [none, 20] and pair[1].place.street == 20
 }
 
 test "two plows that come to a junction together cross it one at a time" {
-  var board = Board(), lying = buried(), cars = Traffic(1)
+  var board = Board(), lying = snow_everywhere(1450), cars = Traffic(1)
   (from_west, from_north) =
     (plan.nearest_street(plan.bend(3.5, 2)), plan.nearest_street(plan.bend(4, 1.5)))
   var pair: List<Plow> = [
@@ -114,7 +112,7 @@ test "two plows that come to a junction together cross it one at a time" {
 
 test "a plow drives straight to the street that it picked, however far away that is" {
   target = each(0, 37, 75, 140)
-  var plow = Plow { id: 0, place: eastward.moved(999) }
+  var plow = Plow { id: 0, place: end_of(eastward) }
   var board = Board()
   var lying = Snow()
   var cars = Traffic(1)
@@ -145,8 +143,7 @@ test is_much_shorter {
 
 test "a plow keeps its claim against one that's only a little nearer" {
   var board = dispatch.with_claim(0, 20)
-  (chooser, conditions) =
-    (Place { street: 130, is_forward: true }.moved(999), Traffic(1).conditions())
+  (chooser, conditions) = (end_of(Place { street: 130, is_forward: true }), Traffic(1).conditions())
   hand_over([Plow { id: 0, place: chooser.moved(-60) }], chooser, conditions, edit board)
   expect board.jobs[0] == 20
   hand_over([Plow { id: 0, place: chooser.moved(-61) }], chooser, conditions, edit board)
@@ -157,7 +154,7 @@ test "a plow that's on its street keeps it, even against one that's at the far e
   var board = dispatch.with_claim(0, eastward.street)
   hand_over(
     [Plow { id: 0, place: eastward }],
-    eastward.moved(999),
+    end_of(eastward),
     Traffic(1).conditions(),
     edit board,
   )
@@ -165,14 +162,13 @@ test "a plow that's on its street keeps it, even against one that's at the far e
 }
 
 test "in a buried town, a plow first clears a street that people are waiting for" {
-  var board = Board(), lying = Snow(), cars = Traffic(1)
-  for patch in 0..snow.patch_count { lying.fall(patch, 2000) }
+  var board = Board(), lying = snow_everywhere(2000), cars = Traffic(1)
   junction = eastward.junction_ahead()
   _ = board.assign(0, junction, lying, cars.conditions())
   unprompted = board.jobs[0] else panic("every street needs clearing")
 
   cars.step(0.1, day.Day { hours: 8.5 }, lying, [])
-  var plow = Plow { id: 0, place: eastward.moved(999) }
+  var plow = Plow { id: 0, place: end_of(eastward) }
   plow.step(0.1, [], edit board, edit lying, edit cars)
   expect board.jobs[0] is some(job)
     and cars.conditions()[job].trips > cars.conditions()[unprompted].trips

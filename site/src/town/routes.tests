@@ -1,8 +1,6 @@
-fn even_costs() -> Costs { List.filled(plan.street_count, some(10)) }
+import ./helpers { bridges, north_bridge }
 
-fn is_bridge(street: plan.Street) -> Bool {
-  street.from % plan.columns == 6 and street.to % plan.columns == 7
-}
+fn even_costs() -> Costs { List.filled(plan.street_count, some(10)) }
 
 const west = plan.junction(5, 1)
 const east = plan.junction(8, 1)
@@ -16,12 +14,14 @@ test "every street can be reached when they're all open" {
 
 test "a closed bridge means a detour by the next one" {
   var costs = even_costs()
-  costs[plan.streets.find_where(is_bridge) else panic("no bridge")] = none
+  costs[north_bridge] = none
   expect toward(west, costs).cost_from(east) == 90
 }
 
 test "with every bridge closed, the far side is cut off" {
-  routes = toward(west, plan.streets.map(street => if is_bridge(street) { none } else { some(10) }))
+  var costs = even_costs()
+  for bridge in bridges { costs[bridge] = none }
+  routes = toward(west, costs)
   expect not routes.reaches(east) and routes.next_street(east) is none
 }
 

@@ -1,8 +1,9 @@
 import random
 import shading { vec2 }
-import ./callouts { at }
-import ./dispatch { street_east_of }
-import ./driver { snow_on }
+import ./helpers {
+  ambulances_of, arriving, at, bridges, commuter, commuters_of, end_of, first_ambulance,
+  north_bridge, partway_along, second_ambulance, snow_on, street_east_of,
+}
 import ./legs { Leg }
 import ./places
 import ./plows { Dig }
@@ -319,7 +320,7 @@ test "each day's count is taken at nine, of the cars that have parked at work th
       expect at_work(town) == counts
       town.step(longest_step)
       if town.day.hours < nine - 9.0 { continue }
-      for k, each in town.traffic.drivers[..200] {
+      for k, each in commuters_of(town.traffic.drivers) {
         if each.state != :parked(:work) { been_away.add(k) }
       }
     }
@@ -335,7 +336,7 @@ test "each day's count is taken at nine, of the cars that have parked at work th
 
 test "left alone for two days, no car is freed before a crew has spent its time on that car" {
   set_time_limit(120s)
-  var town = Town(each(5, 13)), steps_at_blade = List.filled(202, 0), freed = 0
+  var town = Town(each(5, 13)), steps_at_blade = List.filled(second_ambulance + 1, 0), freed = 0
   for _ in 0..5000 {
     before = copy town
     town.step(longest_step)
@@ -370,7 +371,7 @@ test "a plow waits behind another whose crew is digging" {
 // Two crews face each other across a stuck car, and have been digging for this many seconds.
 pub fn with_two_crews(first: F32, second: F32) -> Town {
   var town = Town(1)
-  car = Place { street: 20, is_forward: true, traveled: 50 }
+  car = partway_along(20)
   traffic.strand(edit town.traffic, 0, car)
   town.plows[0] = Plow { id: 0, place: car.moved(-20), dig: Dig { car: 0, seconds: first } }
   town.plows[1] = Plow {
@@ -385,7 +386,7 @@ pub fn with_two_crews(first: F32, second: F32) -> Town {
 test "two trucks that leave a junction together go one behind the other" {
   var town = Town(1)
   for id in 0..2 {
-    town.trucks[id].place = Place { street: 20, is_forward: true }.moved(999)
+    town.trucks[id].place = end_of(Place { street: 20, is_forward: true })
   }
 
   town.run(2)
@@ -410,7 +411,7 @@ test "plows or trucks that leave any junction together keep their distance" {
   opening = Town(1)
   for street in 0..plan.street_count by 5 {
     var town = copy opening
-    waiting = Place { street, is_forward: true }.moved(999)
+    waiting = end_of(Place { street, is_forward: true })
     for id in 0..5 {
       if are_plows { town.plows[id].place = waiting } else { town.trucks[id].place = waiting }
     }
@@ -448,14 +449,6 @@ pub fn run_in(edit town: Town, lying: Snow, until: F64) {
   }
 }
 
-// The end of the street that leads from one junction to the next.
-fn arriving(from: (Int, Int), to: (Int, Int)) -> Place {
-  (start, end) = (plan.junction(from.0, from.1), plan.junction(to.0, to.1))
-  street = plan.streets.find_where(each => each.touches(start) and each.touches(end))
-    else panic("there's no such street")
-  Place.entering(street, start).moved(999)
-}
-
 // The place in the same lane from which the drive to a street is this long.
 fn backed_up(town: Town, place: Place, street: StreetId, paces: F32) -> Place {
   backed = place.moved((drive_to(town, street, place) else panic("there's no way")) - paces)
@@ -473,7 +466,7 @@ fn keeps_claim(take town: Town, street: StreetId, holder: Place, chooser: Place)
 fn with_cars_stuck_on(streets: [StreetId]) -> Town {
   var town = Town(1)
   for number, street in streets {
-    traffic.strand(edit town.traffic, number, Place { street, is_forward: true, traveled: 50 })
+    traffic.strand(edit town.traffic, number, partway_along(street))
   }
 
   town
@@ -483,10 +476,8 @@ fn as_crow_flies(street: StreetId, from: Place) -> F32 {
   plan.streets[street].distance_to(from.point())
 }
 
-const bridges = [1, 4, 6].map(row => street_east_of(6, row))
-
 test "a plow keeps its claim against one that's just across the river, but far off by road" {
-  (town, street) = (with_cars_stuck_on(bridges[..1]), street_east_of(7, 1))
+  (town, street) = (with_cars_stuck_on([north_bridge]), street_east_of(7, 1))
   (holder, chooser) =
     (backed_up(town, arriving((7, 5), (7, 4)), street, 400), arriving((5, 2), (6, 2)))
   expect as_crow_flies(street, chooser) + 60 < as_crow_flies(street, holder)
@@ -522,10 +513,12 @@ test "wherever the plows and the stuck cars are, claims are handed over by the d
   street = luck.below(plan.street_count)
   town.board = dispatch.with_claim(1, street)
   for id in 0..3 {
-    town.plows[id].place = Place {
+    lane = Place {
       street: if luck.chance(0.15) { street } else { luck.below(plan.street_count) },
       is_forward: luck.chance(0.5),
-    }.moved(if id == 1 { F32(luck.below(100)) } else { 999 })
+    }
+
+    town.plows[id].place = if id == 1 { lane.moved(F32(luck.below(100))) } else { end_of(lane) }
   }
 
   before = copy town
@@ -556,7 +549,7 @@ test "Once comes off as a plow arrives at the end, unless a car is stuck behind 
 
 test "Once stays on a street whose end a plow was already waiting at" {
   var town = Town(1)
-  town.plows[0].place = Place { street: 20, is_forward: true }.moved(999)
+  town.plows[0].place = end_of(Place { street: 20, is_forward: true })
   town.paint(20, :once)
   run_in(edit town, Snow(), 4.01)
   expect town.plows[0].place.street == 20 and town.board.coats[20] == :once
@@ -565,16 +558,23 @@ test "Once stays on a street whose end a plow was already waiting at" {
 // The hospital's street has been closed until just after nine on the second day.
 pub fn with_hospital_cut_off() -> Town {
   var town = Town(1)
-  run_in(edit town, snow_on(places.ambulance_bay(0).street, 1600), 33.05)
+  run_in(edit town, snow_on([places.ambulance_bay(0).street], 1600), 33.05)
   town
 }
 
 test "calls wait overnight for a hospital that's cut off, and the next day's go to the next town" {
   set_time_limit(120s)
   var town = with_hospital_cut_off()
-  expect town.log.calls.map(call => call.progress)
-    == [:taken(200), :taken(201), :waiting, :next_town, :next_town, :next_town]
-  expect town.traffic.drivers[200..].all(each => each.state == :parked(:work) and each.is_cut_off)
+  expect town.log.calls.map(call => call.progress) == [
+    :taken(first_ambulance),
+    :taken(second_ambulance),
+    :waiting,
+    :next_town,
+    :next_town,
+    :next_town,
+  ]
+  expect ambulances_of(town.traffic.drivers)
+    .all(each => each.state == :parked(:work) and each.is_cut_off)
 
   // The first one back takes the third call.
   while town.log.calls[2].progress == :waiting {
@@ -583,7 +583,7 @@ test "calls wait overnight for a hospital that's cut off, and the next day's go 
   }
 
   expect town.log.calls[2].progress is :taken(number)
-    and town.log.calls[number - 200].progress is :answered(_)
+    and town.log.calls[number - first_ambulance].progress is :answered(_)
   run_in(edit town, Snow(), 48.0)
   expect town.log.calls[..3].all(call => call.progress is :answered(_) and not call.is_in_time())
   expect town.mornings.map(morning => morning.in_time) == [0, 0]
@@ -617,11 +617,10 @@ test "over forty mornings, Once on the routes' closed streets gets ten more call
 }
 
 test "a stuck ambulance waits behind the paint, and keeps its place and its call until it's dug out" {
-  (drift, painted) =
-    (Place { street: street_east_of(3, 2), is_forward: true, traveled: 50 }, street_east_of(9, 6))
+  (drift, painted) = (partway_along(street_east_of(3, 2)), street_east_of(9, 6))
   var town = with_stuck_ambulance(drift)
   town.plows[0].place = arriving((2, 2), (3, 2))
-  (town.board, town.snow) = (Board(), snow_on(painted, 600))
+  (town.board, town.snow) = (Board(), snow_on([painted], 600))
   town.paint(painted, :once)
   town.step(longest_step)
   expect town.board.jobs[0] == painted
@@ -653,11 +652,11 @@ pub fn run_unplowed(edit town: Town, until: Int) {
 
 // Each of these cars bogs down on its street at its minute, and no other car is out.
 pub fn with_cars_left(strandings: [(Int, StreetId)], until: Int) -> Town {
-  sleeper = driver.Driver { ..driver.commuter(), role: :commuter(23.0, 23.5) }
+  sleeper = commuter(leaves: 23.0, returns: 23.5)
   var town = Town { ..Town(1), traffic: traffic.with_all(List.filled(strandings.size, sleeper)) }
   for number, (minute, street) in strandings {
     run_unplowed(edit town, minute)
-    traffic.strand(edit town.traffic, number, Place { street, is_forward: true, traveled: 50 })
+    traffic.strand(edit town.traffic, number, partway_along(street))
   }
 
   run_unplowed(edit town, until)
@@ -675,7 +674,7 @@ test "a plow leaves a deep, busy street for a car eight blocks off, once the car
   (deep, quiet) = (street_east_of(1, 1), street_east_of(9, 1))
   for (minute, pick) in [(at(6, 49), deep), (at(6, 50), quiet)] {
     var town = with_cars_left([(at(5, 50), quiet)], minute)
-    town.snow = snow_on(deep, 3000)
+    town.snow = snow_on([deep], 3000)
     traffic.set_trips(edit town.traffic, deep, 40)
     expect picks(town, [arriving((0, 1), (1, 1))]) == [pick]
   }
@@ -684,7 +683,7 @@ test "a plow leaves a deep, busy street for a car eight blocks off, once the car
 test "of two overdue cars, the nearer goes first, and the next plow takes the older" {
   (near, far) = (street_east_of(3, 1), street_east_of(7, 1))
   var town = with_cars_left([(at(5, 0), far), (at(6, 50), near)], at(8, 0))
-  town.snow = snow_on(far, 3000)
+  town.snow = snow_on([far], 3000)
   traffic.set_trips(edit town.traffic, far, 40)
   second = each(arriving((1, 0), (1, 1)), arriving((1, 1), (0, 1)))
   expect picks(town, [arriving((0, 1), (1, 1)), second]) == [near, far]

@@ -190,14 +190,7 @@ pub fn Traffic.conditions(self) -> Conditions {
 }
 
 // What's left of the routes of all the ambulances that are out.
-pub fn Traffic.routes(self) -> List<Leg> {
-  var all = List<Leg>(), ambulance_report = copy @around.ambulance_report
-  for each in @drivers {
-    all += legs.ahead_of(each, @around.report, edit ambulance_report)
-  }
-
-  all
-}
+pub fn Traffic.routes(self) -> List<Leg> { legs.ahead_of(@drivers, @around) }
 
 // The number of a driver who's stuck just ahead of a vehicle, in either lane.
 pub fn Traffic.stuck_ahead_of(self, place: Place) -> Size? {

@@ -1,14 +1,11 @@
-import ./callouts { at }
+import ./helpers {
+  ambulances_of, at, bridges, clock_at, commuter, first_ambulance, partway_along, snow_everywhere,
+  with_cleared,
+}
 import ./tally
 
 fn drive(edit traffic: Traffic, seconds: u8, hour: F64, lying: Snow) {
   for _ in 0..Int(seconds) * 10 { traffic.step(0.1, Day { hours: hour }, lying, []) }
-}
-
-fn snow_everywhere(depth: Size) -> Snow {
-  var lying = Snow()
-  for patch in 0..snow.patch_count { lying.fall(patch, depth) }
-  lying
 }
 
 // Puts a car straight into a drift, for the tests of plows and trucks.
@@ -25,12 +22,11 @@ pub fn send_back(edit cars: Traffic, ambulance: Size, state: driver.State) {
 }
 
 pub fn route_of(cars: Traffic, ambulance: Size) -> List<Leg> {
-  var ambulance_report = copy cars.around.ambulance_report
-  legs.ahead_of(cars.drivers[ambulance], cars.around.report, edit ambulance_report)
+  legs.ahead_of([cars.drivers[ambulance]], cars.around)
 }
 
 pub fn with_only_ambulances() -> Traffic {
-  Traffic { ..Traffic(1), drivers: Traffic(1).drivers[200..] }
+  Traffic { ..Traffic(1), drivers: ambulances_of(Traffic(1).drivers) }
 }
 
 pub fn with_only(lone: Driver) -> Traffic { with_all([lone]) }
@@ -52,7 +48,6 @@ test "a buried town stays home, and its trips want the bridges" {
 
   river = plan.size.x * 0.59
   crossing = traffic.drivers.count(each => (each.home.spot.x < river) != (each.work.spot.x < river))
-  bridges = [1, 4, 6].map(row => plan.nearest_street(plan.bend(6.5, F32(row))))
   expect bridges.sum(bridge => traffic.conditions()[bridge].trips) == crossing
 }
 
@@ -82,12 +77,6 @@ test "within a second, the radio closes streets that are over fifteen centimeter
     drive(edit traffic, 1, 2.0, snow_everywhere(depth))
     for street in 0..plan.street_count { expect traffic.around.report.is_open(street) == is_open }
   }
-}
-
-fn with_cleared(street: StreetId, lying: Snow) -> Snow {
-  var cleared = copy lying
-  for k in 0..snow.patches_per_street { cleared.scrape(snow.first_patch(street) + k) }
-  cleared
 }
 
 test "cars that crowd onto the one cleared street don't lock it solid" {
@@ -127,7 +116,7 @@ test "clearing a street never costs it traffic, and draws more to most streets" 
 
 test "the radio closes a street that has a stuck car, until the car is freed" {
   var traffic = Traffic(1)
-  strand(edit traffic, 0, Place { street: 20, is_forward: true, traveled: 50 })
+  strand(edit traffic, 0, partway_along(20))
   drive(edit traffic, 1, 2.0, Snow())
   expect not traffic.around.report.is_open(20) and traffic.around.report.is_open(21)
   traffic.free(0)
@@ -146,20 +135,17 @@ test "a trip wants its streets from three quarters of an hour before it starts" 
 
 test "an ambulance is in no row of the tally, and its trip wants no street" {
   var traffic = Traffic(1)
-  traffic.send(200, places.homes[199].address)
+  traffic.send(first_ambulance, places.homes[199].address)
   for lying in [snow_everywhere(2000), Snow()] {
     drive(edit traffic, 3, 2.0, lying)
-    expect traffic.drivers[200].is_cut_off == (lying.fallen > 0)
+    expect traffic.drivers[first_ambulance].is_cut_off == (lying.fallen > 0)
     expect tally.Status.all.map(status => tally.count(traffic.drivers, status, 1))
       == [0, 0, 0, 0, 0, 200]
     expect traffic.conditions() == condition.all_quiet()
   }
 
-  expect traffic.drivers[200].state is :driving(_)
+  expect traffic.drivers[first_ambulance].state is :driving(_)
 }
-
-// Halfway through this minute.
-pub fn clock_at(minute: Int) -> Day { Day { hours: (F64(minute) + 0.5) / 60.0 } }
 
 // The first driver goes on, in snow that the radio doesn't hear of, until the car bogs down.
 pub fn bog_down(edit cars: Traffic, minute: Int) {
@@ -179,7 +165,7 @@ fn overdue_at(cars: Traffic, minutes: [Int]) -> List<Bool> {
 }
 
 test "a car is overdue after an hour, until it's freed, and starts afresh if it bogs down again" {
-  var cars = with_only(Driver { ..driver.commuter(), role: :commuter(5.0, 17.0) })
+  var cars = with_only(commuter(leaves: 5.0))
   expect overdue_at(cars, [at(5, 50)]) == [false]
   bog_down(edit cars, at(5, 50))
   drive(edit cars, 2, 6.5, Snow())
@@ -192,7 +178,7 @@ test "a car is overdue after an hour, until it's freed, and starts afresh if it 
 }
 
 test "a car that bogs down at 11:30 pm is overdue at 12:30 am" {
-  var cars = with_only(Driver { ..driver.commuter(), state: :parked(:work) })
+  var cars = with_only(Driver { ..commuter(), state: :parked(:work) })
   bog_down(edit cars, at(23, 30))
   expect overdue_at(cars, [at(23, 59), at(24, 0), at(24, 29), at(24, 30), at(47, 45)])
     == [false, false, false, true, true]
