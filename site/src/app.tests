@@ -79,7 +79,7 @@ test "plows, trucks and cars are drawn where the town has them" {
   // Every eighth car is red.
   var seen = 0
   for number in 0..first_ambulance by 8 {
-    if town.traffic.drivers[number].state is :parked(:home) { continue }
+    if town.traffic.drivers[number].car.state is :parked(:home) { continue }
     if is_behind_cloud(town, poses.cars[number].at) { continue }
     roof =
       List.filled_by(6, k => color_of(tab, poses.cars[number].to_ground(vec2(F32(k) * 2 - 2, 0))))
@@ -400,14 +400,14 @@ test "an overdue car's red pin is over twenty pixels tall, on a phone too, and n
   var seen = Set<Bool>()
   for k, each in town.traffic.drivers {
     (x, y) = looking.on_canvas(tab, poses.cars[k].at)
-    if each.state is not :stuck(_)
+    if each.car.state is not :stuck(_)
         or not (0.0 < x < tab.bounding_box(looking.canvas()).width and y > 26.0) {
       continue
     }
 
     // As a crew digs, the left of a pin is the last part to turn orange.
     above = List.filled_by(6, step => tab.color_at(looking.canvas(), x - 2.0, y - 20.5 - F64(step)))
-    expect above.any(is_red) == each.is_overdue(town.day.minute())
+    expect above.any(is_red) == each.car.is_overdue(town.day.minute())
     seen.add(above.any(is_red))
   }
 

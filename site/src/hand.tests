@@ -242,7 +242,7 @@ test "an undo brings back what was erased, until the paint next changes" (edits:
             continue
           }
 
-          is_blocked = town.traffic.drivers.any(car => car.is_stuck_on(street))
+          is_blocked = town.traffic.drivers.any(each => each.car.is_stuck_on(street))
           if model[street] == :once and not is_blocked { model[street] = :bare }
         }
       }

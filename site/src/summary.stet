@@ -1,5 +1,6 @@
 // The figures that the page shows, as they stood at one moment.
 import ./town/callouts { Callout }
+import ./town/car
 import ./town/day { Day }
 import ./town/dispatch { Board }
 import ./town/driver { Driver }
@@ -68,7 +69,7 @@ pub fn Summary.new(town: Town) -> Summary {
   }
 
   // The overdue cars include any ambulance.
-  claim result.overdue == everyone.count(each => driver.is_stuck_an_hour(each, town.day.minute()))
+  claim result.overdue == everyone.count(each => car.is_stuck_an_hour(each.car, town.day.minute()))
 
   // The desk lists today's calls and any older ones that are unanswered, oldest first.
   claim result.calls.map(row => row.call)
@@ -85,7 +86,7 @@ pub fn Summary.new(town: Town) -> Summary {
       workplace => (workplace, tally.arrivals(drivers, workplace, today))
     ),
     duties: town.plows.map(plow => duty_of(plow, town.board)),
-    overdue: drivers.count(each => each.is_overdue(town.day.minute())),
+    overdue: drivers.count(each => each.car.is_overdue(town.day.minute())),
     calls: town.log.calls
       .filter(call => call.day() == today or call.is_unanswered())
       .map(call => Listing(call, town.day, drivers)),
@@ -120,7 +121,7 @@ fn Listing.new(call: Callout, now: Day, drivers: [Driver]) -> Listing {
     minutes_left: if call.is_unanswered() and left > 0 { left } else { none },
     ambulance: match call.progress {
       :waiting => :not_free
-      :taken(number) if drivers[number].state is :stuck(_) => :stuck
+      :taken(number) if drivers[number].car.state is :stuck(_) => :stuck
       :taken(number) => if drivers[number].is_cut_off { :held } else { :driving }
       :answered(_) | :next_town => none
     },

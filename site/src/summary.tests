@@ -77,15 +77,15 @@ test "a driver at a junction is snowed in for just as long as the street they ne
 
   buried = snow_on([commuter().address(site).street], 1600)
   run_in(edit town, buried, start + 0.3)
-  waiting = town.traffic.drivers[0].state
+  waiting = town.traffic.drivers[0].car.state
   expect waiting is :driving(place) and place.is_at_end()
   expect_listed_as(town, "Snowed in")
   run_in(edit town, buried, start + 1.0)
-  expect town.traffic.drivers[0].state == waiting
+  expect town.traffic.drivers[0].car.state == waiting
   expect_listed_as(town, "Snowed in")
 
   run_in(edit town, Snow(), start + 1.06)
-  expect town.traffic.drivers[0].state != waiting
+  expect town.traffic.drivers[0].car.state != waiting
   expect_listed_as(town, "On the road")
   run_in(edit town, Snow(), start + 2.9)
   expect_listed_as(town, label)
@@ -100,16 +100,16 @@ test "with the west bank painted, each count is of the cars that pulled in since
 
   expect Summary(town).priority_streets == 82
   var pulled_in: List<Size> = [
-    commuters_of(town.traffic.drivers).count(each => each.state == :parked(:work)),
+    commuters_of(town.traffic.drivers).count(each => each.car.state == :parked(:work)),
     0,
     0,
   ]
   while town.mornings.size < 3 {
-    before = town.traffic.drivers.map(each => each.state)
+    before = town.traffic.drivers.map(each => each.car.state)
     counted = town.mornings.size
     town.run(0.1)
     for k, each in commuters_of(town.traffic.drivers) {
-      has_pulled_in = each.state == :parked(:work) and before[k] != :parked(:work)
+      has_pulled_in = each.car.state == :parked(:work) and before[k] != :parked(:work)
       if has_pulled_in and town.day.hours >= F64(counted) * 24.0 { pulled_in[counted] += 1 }
     }
 
@@ -146,7 +146,7 @@ test "an ambulance waits at the end of its caller's closed street, and drives on
   street = places.homes[town.log.calls[0].home].address.street
   run_in(edit town, snow_on([street], 1600), 6.6)
   ambulance = town.traffic.drivers[first_ambulance]
-  expect ambulance.state is :driving(place)
+  expect ambulance.car.state is :driving(place)
     and place.is_at_end()
     and plan.streets[street].touches(place.junction_ahead())
   expect ambulance.in_lane() is none

@@ -3,6 +3,7 @@ import gpu
 import graphics { RenderPass }
 import math { tau }
 import shading { Quad, Rgba, Vec2, fract, sin, srgb, vec2, white }
+import /site/src/town/car
 import /site/src/town/driver
 import /site/src/town/plows
 import /site/src/town/town { Town }
@@ -21,16 +22,17 @@ pub data Pin { car: Vec2, is_stuck: Bool, is_overdue: Bool = false, dug: F32 = 0
 pub fn all(town: Town, poses: Poses) -> List<Pin> {
   // Each driver who's stuck or snowed in gets a pin of that kind, and nobody else does.
   spec drivers = town.traffic.drivers
-  claim result.size == drivers.count(each => each.state is :stuck(_) or driver.is_snowed_in(each))
+  claim result.size
+    == drivers.count(each => each.car.state is :stuck(_) or driver.is_snowed_in(each))
   claim result.count(pin => not pin.is_stuck) == drivers.count(each => driver.is_snowed_in(each))
   claim result.count(pin => pin.is_overdue)
-    == drivers.count(each => driver.is_stuck_an_hour(each, town.day.minute()))
+    == drivers.count(each => car.is_stuck_an_hour(each.car, town.day.minute()))
   claim every k, each in drivers {
-    if k < poses.cars.size and (each.state is :stuck(_) or driver.is_snowed_in(each)) {
+    if k < poses.cars.size and (each.car.state is :stuck(_) or driver.is_snowed_in(each)) {
       result.any(
         pin => identical(pin.car, poses.cars[k].at)
-          and pin.is_stuck == (each.state is :stuck(_))
-          and pin.is_overdue == driver.is_stuck_an_hour(each, town.day.minute())
+          and pin.is_stuck == (each.car.state is :stuck(_))
+          and pin.is_overdue == car.is_stuck_an_hour(each.car, town.day.minute())
       )
     }
   }
@@ -38,12 +40,12 @@ pub fn all(town: Town, poses: Poses) -> List<Pin> {
   var pins = List<Pin>()
   digs = town.plows.filter_map(plow => plow.dig)
   for k, each in town.traffic.drivers {
-    if each.state is :stuck(_) {
+    if each.car.state is :stuck(_) {
       dug = digs.filter(dig => dig.car == k).max_by(dig => dig.seconds)?.seconds else 0
       pins.push(Pin {
         car: poses.cars[k].at,
         is_stuck: true,
-        is_overdue: each.is_overdue(town.day.minute()),
+        is_overdue: each.car.is_overdue(town.day.minute()),
         dug: dug / plows.seconds_to_dig,
       })
     } else if each.is_cut_off and not each.is_ambulance() {

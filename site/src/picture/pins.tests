@@ -13,7 +13,7 @@ test "a pin fills up only while a crew is digging out its own car" {
 test "a driver who's snowed in at work has a violet pin" {
   var town = Town(1)
   while not commuters_of(town.traffic.drivers)
-      .any(each => each.is_cut_off and each.state == :parked(:work)) {
+      .any(each => each.is_cut_off and each.car.state == :parked(:work)) {
     town.run(1)
   }
 

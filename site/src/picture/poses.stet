@@ -48,7 +48,7 @@ fn Pose.approach(edit self, goal: Pose, seconds: F32) {
 }
 
 fn car_pose(number: Int, each: Driver, blades: [Place]) -> Pose {
-  match each.state {
+  match each.car.state {
     // The caller's own car may be in the driveway.
     :parked(:home) if each.is_ambulance() => {
       car = parked_at(each.home)

@@ -52,7 +52,7 @@ pub fn all(town: Town, poses: Poses) -> List<Vehicle> {
 }
 
 fn car(each: Driver, pose: Pose, color: Rgb) -> Vehicle {
-  is_stuck = each.state is :stuck(_)
+  is_stuck = each.car.state is :stuck(_)
   if each.is_ambulance() {
     return Vehicle {
       kind: :ambulance,
@@ -63,8 +63,8 @@ fn car(each: Driver, pose: Pose, color: Rgb) -> Vehicle {
     }
   }
 
-  snow: F32 = if each.state is :parked(:home) { 0.62 } else if is_stuck { 0.4 } else { 0 }
-  Vehicle { kind: :car, pose, color, snow, is_running: each.state is not :parked(_), is_stuck }
+  snow: F32 = if each.car.state is :parked(:home) { 0.62 } else if is_stuck { 0.4 } else { 0 }
+  Vehicle { kind: :car, pose, color, snow, is_running: each.car.state is not :parked(_), is_stuck }
 }
 
 // This leaves room for its shadow.

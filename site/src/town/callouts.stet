@@ -75,12 +75,12 @@ fn Log.note_answers(edit self, now: Int, drivers: [Driver]) {
   claim @calls.size == old @calls.size and every k, call in old @calls {
     has_arrived = call.progress is :taken(number)
       and number < drivers.size
-      and drivers[number].state is :parked(:home)
+      and drivers[number].car.state is :parked(:home)
     @calls[k] == (if has_arrived { Callout { ..call, progress: :answered(now) } } else { call })
   }
 
   for edit call in @calls {
-    if call.progress is :taken(number) and drivers[number].state is :parked(:home) {
+    if call.progress is :taken(number) and drivers[number].car.state is :parked(:home) {
       call.progress = :answered(now)
     }
   }
@@ -135,7 +135,7 @@ fn Log.hand_out(edit self, edit cars: Traffic) {
 // A call that has been taken has an ambulance to itself, which is still on its way to that home.
 pub spec fn is_matched(calls: [Callout], cars: [Driver]) -> Bool {
   is_paired(calls, cars) and every call in calls {
-    if call.progress is :taken(number) { cars[number].state is not :parked(:home) }
+    if call.progress is :taken(number) { cars[number].car.state is not :parked(:home) }
   }
 }
 
@@ -145,7 +145,7 @@ spec fn is_paired(calls: [Callout], cars: [Driver]) -> Bool {
     if call.progress is :taken(number) {
       number < cars.size
         and identical(cars[number].home, places.homes[call.home].address)
-        and (cars[number].state is :parked(:home) or cars[number].role == :ambulance(:home))
+        and (cars[number].car.state is :parked(:home) or cars[number].role == :ambulance(:home))
         and every j, other in calls { j == k or other.progress != call.progress }
     }
   }
@@ -160,7 +160,7 @@ pub spec fn is_kept_up(before: [Callout], after: [Callout], cars: [Driver], now:
       call.minute <= now and call.progress is not :answered(_)
     } else if before[k].progress is :taken(number)
         and number < cars.size
-        and cars[number].state is :parked(:home) {
+        and cars[number].car.state is :parked(:home) {
       call == Callout { ..before[k], progress: :answered(now) }
     } else {
       is_same_or_taken(before[k], call)
@@ -177,15 +177,15 @@ spec fn is_same_or_taken(before: Callout, after: Callout) -> Bool {
 
 // No ambulance stands idle at the hospital while a call has none.
 pub spec fn leaves_none_idle(calls: [Callout], cars: [Driver]) -> Bool {
-  calls.all(call => call.progress != :waiting) or not cars.any(car => is_on_standby(car))
+  calls.all(call => call.progress != :waiting) or not cars.any(each => is_on_standby(each))
 }
 
 // The cars are as they were, except that an ambulance that was idle may have a caller.
 spec fn is_only_sent(before: [Driver], after: [Driver]) -> Bool {
-  after.size == before.size and every number, car in before {
-    identical(after[number], car)
-      or (is_on_standby(car) and identical(after[number], Driver {
-        ..car,
+  after.size == before.size and every number, each in before {
+    identical(after[number], each)
+      or (is_on_standby(each) and identical(after[number], Driver {
+        ..each,
         home: after[number].home,
         role: :ambulance(:home),
       }))
@@ -197,8 +197,8 @@ spec fn is_only_sent(before: [Driver], after: [Driver]) -> Bool {
 pub spec fn has_pulled_in(call: Callout, before: Driver, after: Driver) -> Bool {
   address = places.homes[call.home].address
   before.role is :ambulance(_)
-    and after.state is :parked(:home)
-    and before.state is :driving(from) | :stuck(from)
+    and after.car.state is :parked(:home)
+    and before.car.state is :driving(from) | :stuck(from)
     and from.street == address.street
     and 0 <= from.distance_to(address.along) <= 7
 }

@@ -1,4 +1,4 @@
-import ./driver { State }
+import ./car { State }
 import ./helpers { at, first_ambulance, second_ambulance }
 import ./road { Place }
 

@@ -2,8 +2,8 @@ import random
 import ./condition
 import ./day
 import ./helpers {
-  bridges, commuter, middle_bridge, north_bridge, partway_along, snow_everywhere, snow_on,
-  south_bridge, with_cleared,
+  bridges, commuter, middle_bridge, north_bridge, snow_everywhere, snow_on, south_bridge,
+  with_cleared,
 }
 import ./legs { ahead_of }
 
@@ -37,9 +37,9 @@ test "a driver sleeps, goes to work by the nearest bridge, and comes home" {
   var driver = commuter()
   expect commute(edit driver, surroundings_at(5.9, Snow()), Snow()).size == 0
   expect commute(edit driver, surroundings_at(6.0, Snow()), Snow()).has(north_bridge)
-  expect driver.state == :parked(:work)
+  expect driver.car.state == :parked(:work)
   _ = commute(edit driver, surroundings_at(17.0, Snow()), Snow())
-  expect driver.state == :parked(:home)
+  expect driver.car.state == :parked(:home)
 }
 
 test "a driver pulls out of the driveway toward work" {
@@ -51,37 +51,29 @@ test "a driver pulls out of the driveway toward work" {
 test "a driver waits at home while the bridges are buried, and takes the first that's cleared" {
   var driver = commuter(), lying = snow_on(bridges, 1501)
   _ = commute(edit driver, surroundings_at(7.0, lying), lying)
-  expect driver.state == :parked(:home) and driver.is_cut_off
+  expect driver.car.state == :parked(:home) and driver.is_cut_off
 
   lying = with_cleared(south_bridge, lying)
   expect commute(edit driver, surroundings_at(7.0, lying), lying).has(south_bridge)
-  expect driver.state == :parked(:work) and not driver.is_cut_off
+  expect driver.car.state == :parked(:work) and not driver.is_cut_off
 }
 
 test "a driver bogs down in snow that the radio hadn't heard of, and drives on when freed" {
   var driver = commuter()
   lying = snow_everywhere(2500)
   _ = commute(edit driver, surroundings_at(7.0, Snow()), lying)
-  expect driver.state is :stuck(_)
+  expect driver.car.state is :stuck(_)
 
   _ = commute(edit driver, surroundings_at(7.0, Snow()), Snow())
-  expect driver.state is :stuck(_)
-  driver.free()
+  expect driver.car.state is :stuck(_)
+  driver.car.free()
   _ = commute(edit driver, surroundings_at(7.0, Snow()), Snow())
-  expect driver.state == :parked(:work)
-}
-
-test "the risk of bogging down begins just past seven centimeters, and grows with the depth" {
-  risks = [700, 701, 1000, 1500].map(
-    depth => commuter().risk_of_bogging(partway_along(north_bridge), snow_on([north_bridge], depth))
-  )
-
-  expect 0 == risks[0] < risks[1] < risks[2] < risks[3]
+  expect driver.car.state == :parked(:work)
 }
 
 test "a driver stops behind a stuck car, and then turns back and goes around it" {
   eastward = Place { street: north_bridge, is_forward: true }
-  var driver = Driver { ..commuter(), state: :driving(eastward) }
+  var driver = Driver { ..commuter(), car: Car { state: :driving(eastward) } }
   var conditions = condition.all_quiet()
   conditions[north_bridge].is_blocked = true
   around = Surroundings {
@@ -91,17 +83,7 @@ test "a driver stops behind a stuck car, and then turns back and goes around it"
   }
 
   expect commute(edit driver, around, Snow()).has(middle_bridge)
-  expect driver.state == :parked(:work)
-}
-
-test "a stuck car is in a blade's way from 24 paces off, whichever way each of them faces" {
-  (car_is_forward, blade_is_forward) = (each(true, false), each(true, false))
-  car = Place { street: north_bridge, is_forward: car_is_forward, traveled: 40 }
-  driver = Driver { ..commuter(), state: :stuck(car) }
-  level = if blade_is_forward == car_is_forward { car } else { car.turned() }
-  expect [F32(-24.1), -23.9, -0.1, 0.1].map(paces => driver.blocks(level.moved(paces)))
-    == [false, true, true, false]
-  expect not driver.blocks(Place { ..level.moved(-10), street: south_bridge })
+  expect driver.car.state == :parked(:work)
 }
 
 // It's at the hospital, and has just been called to this home.
@@ -111,7 +93,7 @@ fn called_to(home: Address) -> Driver {
     work: places.ambulance_bay(0),
     workplace: :hospital,
     role: :ambulance(:home),
-    state: :parked(:work),
+    car: Car { state: :parked(:work) },
   }
 }
 
@@ -122,7 +104,7 @@ test "an ambulance drives to any home and back by the routes that are shown, and
     for site in [Site.home, :work] {
       legs = ahead_of([ambulance], around)
       var driven = Set<StreetId>()
-      while ambulance.state != :parked(site) {
+      while ambulance.car.state != :parked(site) {
         around.vehicles.clear()
         ambulance.step(edit around, clear)
         if ambulance.in_lane() is some(place) { driven.add(place.street) }
@@ -140,7 +122,7 @@ test "an ambulance drives to any home and back by the routes that are shown, and
 test "an ambulance drives up to a closed bridge, and waits in nobody's way until it opens" {
   var ambulance = called_to(commuter().work), lying = snow_on(bridges, 1501)
   expect not commute(edit ambulance, surroundings_at(7.0, lying), lying).has(north_bridge)
-  expect ambulance.state is :driving(place)
+  expect ambulance.car.state is :driving(place)
     and place.is_at_end()
     and place.junction_ahead() == plan.streets[north_bridge].from
   expect ambulance.is_cut_off and ambulance.in_lane() is none

@@ -21,7 +21,7 @@ fn rest_of_trip(each: Driver, report: Report, edit ambulance_report: Report) -> 
   :ambulance(goal) = each.role else return []
   to = each.address(goal)
   var legs = List<Leg>()
-  var lane = match each.state {
+  var lane = match each.car.state {
     :parked(_) if each.is_idle() => return []
     :parked(site) => driver.ambulance_lane(each.address(site), to, edit ambulance_report)
     :driving(place) | :stuck(place) => place

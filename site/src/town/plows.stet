@@ -1,9 +1,10 @@
 // The twelve plows. A blade is always down, so a plow also clears the streets on its way.
 import shading { mix, saturate }
+import ./car { Car, is_at_blade }
 import ./condition { Conditions }
 import ./day { Tick }
 import ./dispatch { Board, Coat, PlowId }
-import ./driver { Driver, is_at_blade, is_freed }
+import ./driver { Driver, is_freed }
 import ./drives { Drives }
 import ./plan { StreetId }
 import ./road { Place }
@@ -46,7 +47,8 @@ pub fn step_all(
   claim plows.size == old plows.size and cars.drivers.size == old cars.drivers.size
   claim every number, before in old cars.drivers {
     identical(cars.drivers[number], before)
-      or (is_dug_out(old plows, number, before, seconds) and is_freed(before, cars.drivers[number]))
+      or (is_dug_out(old plows, number, before.car, seconds)
+        and is_freed(before, cars.drivers[number]))
   }
 
   claim every id, before in old plows { keeps_time(before, plows[id], old cars.drivers, seconds) }
@@ -76,7 +78,7 @@ pub fn finish_passes(before: [Plow], after: [Plow], cars: [Driver], edit board: 
   for id, plow in after {
     if before[id].place.is_at_end() or not plow.place.is_at_end() { continue }
     street = plow.place.street
-    if not cars.any(car => car.is_stuck_on(street)) { board.finish_pass(street) }
+    if not cars.any(each => each.car.is_stuck_on(street)) { board.finish_pass(street) }
   }
 }
 
@@ -132,10 +134,11 @@ fn Plow.step(
   claim cars.drivers.size == old cars.drivers.size
   claim every number, before in old cars.drivers {
     identical(cars.drivers[number], before)
-      or (finishes(old self, number, before, seconds) and is_freed(before, cars.drivers[number]))
+      or (finishes(old self, number, before.car, seconds)
+        and is_freed(before, cars.drivers[number]))
   }
 
-  spec is_blocked = (old cars.drivers).any(each => is_at_blade(each, old @place))
+  spec is_blocked = (old cars.drivers).any(each => is_at_blade(each.car, old @place))
   claim if is_blocked { identical(@place, old @place) }
   claim road.is_short_move(old @place, @place)
   claim keeps_time(old self, self, old cars.drivers, seconds)
@@ -147,9 +150,9 @@ fn Plow.step(
 
   claim if (old @dig) is some(dig)
       and dig.car < cars.drivers.size
-      and is_at_blade((old cars.drivers)[dig.car], old @place) {
+      and is_at_blade((old cars.drivers)[dig.car].car, old @place) {
     if dig.seconds + seconds >= 3.5 {
-      cars.drivers[dig.car].state is :driving(_)
+      cars.drivers[dig.car].car.state is :driving(_)
     } else {
       @dig is some(next) and next.car == dig.car
     }
@@ -197,7 +200,7 @@ fn Plow.step(
 
 // A crew keeps to one car until it's free, and the time that it spent counts for no other.
 fn Plow.next_dig(self, cars: Traffic) -> Dig? {
-  if @dig is some(dig) and cars.drivers[dig.car].blocks(@place) { return dig }
+  if @dig is some(dig) and cars.drivers[dig.car].car.blocks(@place) { return dig }
   Dig { car: try cars.stuck_ahead_of(@place) }
 }
 
@@ -255,7 +258,7 @@ pub fn Plow.snow_at_blade(self, lying: Snow) -> Int { lying.road[@place.moved(10
 // A plow doesn't move at all while one of these cars is at its blade.
 pub spec fn keeps_clear(from: Place, to: Place, cars: [Driver]) -> Bool {
   road.is_short_move(from, to)
-    and (identical(to, from) or not cars.any(car => is_at_blade(car, from)))
+    and (identical(to, from) or not cars.any(each => is_at_blade(each.car, from)))
 }
 
 // The paint is as it was, except that each Once street that a plow has just finished is bare.
@@ -268,7 +271,7 @@ pub spec fn wears_fairly(
 ) -> Bool {
   now.erased == was.erased and every street in 0..plan.street_count {
     is_finished = (any id, plow in before { id < after.size and arrives(plow, after[id], street) })
-      and not cars.any(car => car.state is :stuck(place) and place.street == street)
+      and not cars.any(each => each.car.state is :stuck(place) and place.street == street)
     now.coats[street]
       == (if was.coats[street] == :once and is_finished { Coat.bare } else { was.coats[street] })
   }
@@ -303,16 +306,16 @@ spec fn time_spent_on(plow: Plow, number: Int) -> F32 {
 pub spec fn keeps_time(before: Plow, after: Plow, cars: [Driver], seconds: F32) -> Bool {
   dig = after.dig else return true
   dig.car < cars.size
-    and is_at_blade(cars[dig.car], before.place)
+    and is_at_blade(cars[dig.car].car, before.place)
     and identical(dig.seconds, time_spent_on(before, dig.car) + seconds)
 }
 
 // The car is at the plow's blade, and this step brings the crew's time on it to 3.5 seconds.
-spec fn finishes(plow: Plow, number: Int, car: Driver, seconds: F32) -> Bool {
+spec fn finishes(plow: Plow, number: Int, car: Car, seconds: F32) -> Bool {
   is_at_blade(car, plow.place) and time_spent_on(plow, number) + seconds >= 3.5
 }
 
-pub spec fn is_dug_out(plows: [Plow], number: Int, car: Driver, seconds: F32) -> Bool {
+pub spec fn is_dug_out(plows: [Plow], number: Int, car: Car, seconds: F32) -> Bool {
   plows.any(plow => finishes(plow, number, car, seconds))
 }
 

@@ -11,15 +11,15 @@ test "a plow moves all of a street's snow into its banks, and then claims anothe
 
 test "a stuck car stops a plow until the crew has dug it out" {
   var board = Board(), lying = snow_everywhere(1450), cars = Traffic(1)
-  while not cars.drivers.any(each => each.state is :stuck(_)) {
+  while not cars.drivers.any(each => each.car.state is :stuck(_)) {
     cars.step(0.1, day.Day { hours: 6.0 }, lying, [])
   }
 
-  number = cars.drivers.find_where(each => each.state is :stuck(_)) else panic("one is stuck")
+  number = cars.drivers.find_where(each => each.car.state is :stuck(_)) else panic("one is stuck")
   car = cars.drivers[number].in_lane() else panic("it's on the road")
 
   var plow = Plow { id: 0, place: Place { ..car, traveled: 0 } }, steps_stopped = 0
-  while cars.drivers[number].state is :stuck(_) {
+  while cars.drivers[number].car.state is :stuck(_) {
     plow.step(0.125, [], edit board, edit lying, edit cars)
     expect plow.place.street == car.street and plow.place.traveled < car.traveled - 17
     if plow.speed == 0 { steps_stopped += 1 }
@@ -34,7 +34,7 @@ fn freeing_times(take crews: List<Plow>, edit cars: Traffic, start: F32 = 0) -> 
   for step in 1..=80 {
     step_all(edit crews, 0.125, [], edit board, edit lying, edit cars)
     for number in 0..2 {
-      if times[number] is none and cars.drivers[number].state is not :stuck(_) {
+      if times[number] is none and cars.drivers[number].car.state is not :stuck(_) {
         times[number] = start + F32(step) * 0.125
       }
     }

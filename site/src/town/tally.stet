@@ -17,14 +17,14 @@ pub fn status_of(each: Driver, today: Int) -> Status? {
   claim (result is not none) == is_commuter
   claim (result == :at_work) == is_at_work(each, today)
   claim (result == :cut_off) == is_snowed_in(each)
-  claim (result == :stuck) == (is_commuter and each.state is :stuck(_))
+  claim (result == :stuck) == (is_commuter and each.car.state is :stuck(_))
   claim (result == :on_the_road)
-    == (is_commuter and each.state is :driving(_) and not each.is_cut_off)
+    == (is_commuter and each.car.state is :driving(_) and not each.is_cut_off)
   claim (result == :at_home)
-    == (is_commuter and each.state is :parked(:home) and not each.is_cut_off)
+    == (is_commuter and each.car.state is :parked(:home) and not each.is_cut_off)
 
   if each.is_ambulance() { return none }
-  match each.state {
+  match each.car.state {
     :stuck(_) => :stuck
     _ if each.is_cut_off => :cut_off
     :parked(:work) => if each.drove_in_on == today { :at_work } else { :slept_at_work }

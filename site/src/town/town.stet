@@ -1,6 +1,7 @@
 // The whole town, and the order in which its parts move.
 import shading { Vec2 }
 import ./callouts { Log }
+import ./car
 import ./day { Day, Tick }
 import ./dispatch { Board, Coat }
 import ./driver
@@ -109,15 +110,15 @@ fn Town.step(edit self, seconds: Tick) {
   // from where it stood.
   claim @traffic.drivers.size == old @traffic.drivers.size
   claim every number, before in old @traffic.drivers {
-    if before.state is :stuck(place) and not identical(@traffic.drivers[number], before) {
-      plows.is_dug_out(old @plows, number, before, seconds)
+    if before.car.state is :stuck(place) and not identical(@traffic.drivers[number], before) {
+      plows.is_dug_out(old @plows, number, before.car, seconds)
         and driver.has_pulled_away(@traffic.drivers[number], place)
     }
   }
 
   // A car's hour starts when it bogs down, and at no other time.
   claim every number, before in old @traffic.drivers {
-    driver.is_timed_fairly(before, @traffic.drivers[number], @day.minute())
+    car.is_timed_fairly(before.car, @traffic.drivers[number].car, @day.minute())
   }
 
   claim @plows.size == old @plows.size
@@ -129,8 +130,8 @@ fn Town.step(edit self, seconds: Tick) {
   claim every id, before in old @plows { road.is_short_move(before.place, @plows[id].place) }
 
   claim every id, plow in old @plows {
-    every number, car in old @traffic.drivers {
-      if driver.is_at_blade(car, plow.place) and @traffic.drivers[number].state is :stuck(_) {
+    every number, each in old @traffic.drivers {
+      if car.is_at_blade(each.car, plow.place) and @traffic.drivers[number].car.state is :stuck(_) {
         identical(@plows[id].place, plow.place)
       }
     }

@@ -26,7 +26,7 @@ fn within_reach(town: Town, start: plan.JunctionId) -> Set<plan.JunctionId> {
 }
 
 fn is_blocked(town: Town, street: StreetId) -> Bool {
-  town.traffic.drivers.any(each => each.state is :stuck(place) and place.street == street)
+  town.traffic.drivers.any(each => each.car.state is :stuck(place) and place.street == street)
 }
 
 // If a plow has just picked an ordinary street, no priority street was left waiting for it. Plows
@@ -73,8 +73,10 @@ fn drive_to(town: Town, street: StreetId, from: Place) -> F32? {
 
 // If a plow freed a car in this step, there's no telling whether another went before it or after.
 fn has_freed_a_car(before: Town, after: Town) -> Bool {
-  for k, car in before.traffic.drivers {
-    if car.state is :stuck(_) and after.traffic.drivers[k].state is not :stuck(_) { return true }
+  for k, each in before.traffic.drivers {
+    if each.car.state is :stuck(_) and after.traffic.drivers[k].car.state is not :stuck(_) {
+      return true
+    }
   }
 
   false
@@ -83,21 +85,21 @@ fn has_freed_a_car(before: Town, after: Town) -> Bool {
 // Whether a car on this street has been stuck for an hour. `since` is the test's own record.
 fn has_overdue(town: Town, since: Map<Size, Int>, street: StreetId) -> Bool {
   since.any(
-    (number, minute) => town.traffic.drivers[number].is_stuck_on(street)
+    (number, minute) => town.traffic.drivers[number].car.is_stuck_on(street)
       and town.day.minute() - minute >= 60
   )
 }
 
 // Keeps the minute since which each stuck car has been stuck.
 fn note_stuck(town: Town, edit since: Map<Size, Int>) {
-  for number, car in town.traffic.drivers {
-    if car.state is :stuck(_) {
+  for number, each in town.traffic.drivers {
+    if each.car.state is :stuck(_) {
       _ = since.get_or_insert(number, town.day.minute())
     } else {
       _ = since.swap_remove(number)
     }
 
-    expect car.is_overdue(town.day.minute())
+    expect each.car.is_overdue(town.day.minute())
       == (since.get(number) is some(minute) and town.day.minute() - minute >= 60)
   }
 }
@@ -165,14 +167,14 @@ fn has_passed(car: Place, was: Place, now: Place) -> Bool {
 // Only a car in the other lane can get by.
 fn expect_nothing_passed_a_stuck_car(before: Town, after: Town) {
   for each in before.traffic.drivers {
-    :stuck(car) = each.state else continue
+    :stuck(car) = each.car.state else continue
     for k, plow in before.plows { expect not has_passed(car, plow.place, after.plows[k].place) }
     for k, truck in before.trucks {
       expect not has_passed(car, truck.place, after.trucks[k].place)
     }
 
     for k, other in before.traffic.drivers {
-      if other.state is :driving(was) and after.traffic.drivers[k].state is :driving(now) {
+      if other.car.state is :driving(was) and after.traffic.drivers[k].car.state is :driving(now) {
         expect not (was.shares_lane(car) and has_passed(car, was, now))
       }
     }
@@ -197,7 +199,7 @@ fn expect_no_overtaking(before: Town, after: Town) {
     (before.trucks.map(truck => truck.place), after.trucks.map(truck => truck.place))
   var cars = List<Place>(), cars_now = List<Place>()
   for k, each in before.traffic.drivers {
-    if each.state is :driving(was) and after.traffic.drivers[k].state is :driving(now) {
+    if each.car.state is :driving(was) and after.traffic.drivers[k].car.state is :driving(now) {
       cars.push(was)
       cars_now.push(now)
     }
@@ -224,7 +226,7 @@ fn expect_only_finished_paint_gone(before: Town, after: Town) {
 fn expect_calls_answered_in_person(before: Town, after: Town) {
   for k, call in before.log.calls {
     :taken(number) = call.progress else continue
-    (was, now) = (before.traffic.drivers[number].state, after.traffic.drivers[number].state)
+    (was, now) = (before.traffic.drivers[number].car.state, after.traffic.drivers[number].car.state)
     if now is :parked(_) and was is :driving(place) | :stuck(place) {
       expect (place.point() - places.homes[call.home].at).length() < 55
       expect after.log.calls[k].progress == :answered(after.day.minute())
@@ -321,16 +323,16 @@ test "each day's count is taken at nine, of the cars that have parked at work th
       town.step(longest_step)
       if town.day.hours < nine - 9.0 { continue }
       for k, each in commuters_of(town.traffic.drivers) {
-        if each.state != :parked(:work) { been_away.add(k) }
+        if each.car.state != :parked(:work) { been_away.add(k) }
       }
     }
 
     drivers = town.traffic.drivers
-    counts.push(been_away.count(k => drivers[k].state == :parked(:work)))
+    counts.push(been_away.count(k => drivers[k].car.state == :parked(:work)))
     expect at_work(town) == counts
 
     // Some are still on their way, so a count that took them in would be different.
-    expect drivers.any(each => each.state is :driving(_))
+    expect drivers.any(each => each.car.state is :driving(_))
   }
 }
 
@@ -340,9 +342,9 @@ test "left alone for two days, no car is freed before a crew has spent its time 
   for _ in 0..5000 {
     before = copy town
     town.step(longest_step)
-    for number, car in before.traffic.drivers {
-      if before.plows.any(plow => car.blocks(plow.place)) { steps_at_blade[number] += 1 }
-      if car.state is :stuck(_) and town.traffic.drivers[number].state is not :stuck(_) {
+    for number, each in before.traffic.drivers {
+      if before.plows.any(plow => each.car.blocks(plow.place)) { steps_at_blade[number] += 1 }
+      if each.car.state is :stuck(_) and town.traffic.drivers[number].car.state is not :stuck(_) {
         expect steps_at_blade[number] >= 35
         (steps_at_blade[number], freed) = (0, freed + 1)
       }
@@ -574,7 +576,7 @@ test "calls wait overnight for a hospital that's cut off, and the next day's go 
     :next_town,
   ]
   expect ambulances_of(town.traffic.drivers)
-    .all(each => each.state == :parked(:work) and each.is_cut_off)
+    .all(each => each.car.state == :parked(:work) and each.is_cut_off)
 
   // The first one back takes the third call.
   while town.log.calls[2].progress == :waiting {
@@ -626,7 +628,7 @@ test "a stuck ambulance waits behind the paint, and keeps its place and its call
   expect town.board.jobs[0] == painted
 
   var steps_dug = 0
-  while town.traffic.drivers[0].state == :stuck(drift) {
+  while town.traffic.drivers[0].car.state == :stuck(drift) {
     town.step(longest_step)
     expect town.log.calls[0].progress == :taken(0)
     if town.plows.any(plow => plow.dig is not none) {
@@ -714,8 +716,8 @@ fn waits_over(edit town: Town, mornings: Size) -> List<F32> {
   var waits = List<F32>(), steps = List.filled(town.traffic.drivers.size, 0)
   while town.mornings.size < mornings {
     town.step(longest_step)
-    for number, car in town.traffic.drivers {
-      if car.state is :stuck(_) {
+    for number, each in town.traffic.drivers {
+      if each.car.state is :stuck(_) {
         steps[number] += 1
       } else if steps[number] > 0 {
         waits.push(F32(replace(edit steps[number], 0)) * longest_step)

@@ -1,10 +1,11 @@
 // All the town's drivers. Other modules can't change one, except to free a car that's stuck or
 // to send an ambulance.
 import random { Rng }
+import ./car { Car, is_at_blade }
 import ./condition { Condition, Conditions }
 import ./day { Day, Tick }
 import ./directions
-import ./driver { Driver, is_at_blade, is_freed }
+import ./driver { Driver, is_freed }
 import ./legs { Leg }
 import ./places { Address, Workplace }
 import ./plan { JunctionId, StreetId }
@@ -30,14 +31,14 @@ pub type Traffic {
   around: Surroundings,
   report_age: F32 = seconds_per_report,
 } where trips.size == plan.street_count
-  claim every car in @drivers {
-    if car.state is :stuck(place) { driver.is_at_rest(car, place) }
+  claim every each in @drivers {
+    if each.car.state is :stuck(place) { car.is_at_rest(each.car, place) }
   }
   // Nothing that drivers do, and no passing of time, moves a stuck car.
   claim every method { @drivers.size == old @drivers.size }
   claim every method except [free] {
     every number, before in old @drivers {
-      if before.state is :stuck(_) { identical(@drivers[number], before) }
+      if before.car.state is :stuck(_) { identical(@drivers[number], before) }
     }
   }
   // Only a step moves its clock.
@@ -58,7 +59,7 @@ pub fn Traffic.new(seed: Int) -> Traffic {
       and if each.is_ambulance() {
         driver.is_on_standby(each)
       } else {
-        each.state is :parked(:home)
+        each.car.state is :parked(:home)
       }
   }
 
@@ -87,7 +88,7 @@ pub fn Traffic.new(seed: Int) -> Traffic {
       work: bay,
       workplace: :hospital,
       role: :ambulance(:work),
-      state: :parked(:work),
+      car: Car { state: :parked(:work) },
     })
   }
 
@@ -110,7 +111,7 @@ pub fn Traffic.new(seed: Int) -> Traffic {
 // `obstacles` are the plows and trucks, which cars have to follow.
 pub fn Traffic.step(edit self, seconds: Tick, now: Day, lying: Snow, obstacles: [Place]) {
   claim every number, before in old @drivers {
-    if before.state is :driving(place) and driver.is_just_freed(before, place) {
+    if before.car.state is :driving(place) and car.is_just_freed(before.car, place) {
       driver.has_pulled_away(@drivers[number], place)
     }
   }
@@ -118,7 +119,7 @@ pub fn Traffic.step(edit self, seconds: Tick, now: Day, lying: Snow, obstacles: 
   claim every number, before in old @drivers {
     driver.clocks_in_fairly(before, @drivers[number], now.number())
       and driver.keeps_errand(before, @drivers[number])
-      and driver.is_timed_fairly(before, @drivers[number], now.minute())
+      and car.is_timed_fairly(before.car, @drivers[number].car, now.minute())
   }
 
   claim @minute() == now.minute()
@@ -153,7 +154,7 @@ fn count_trips(drivers: [Driver], hour: F64, report: Report) -> List<Size> {
 
 // The rest of the trip that a driver is on, or is about to start.
 fn streets_wanted(each: Driver, hour: F64, edit if_plowed: Report) -> Set<StreetId> {
-  (goal, street, junction) = match each.state {
+  (goal, street, junction) = match each.car.state {
     :parked(site) if each.goal(hour) == site and each.goal(hour + foresight) == site => return Set()
     :parked(site) =>
       (site.other(), each.address(site).street, directions.entrance(each.address(site)))
@@ -170,21 +171,21 @@ pub fn Traffic.minute(self) -> Int { @around.minute }
 pub fn Traffic.conditions(self) -> Conditions {
   claim every street in 0..plan.street_count {
     result[street].is_blocked
-      == @drivers.any(each => each.state is :stuck(place) and place.street == street)
+      == @drivers.any(each => each.car.state is :stuck(place) and place.street == street)
   }
 
   claim every street in 0..plan.street_count {
     result[street].has_overdue == @drivers.any(
-      each => each.state is :stuck(place)
+      each => each.car.state is :stuck(place)
         and place.street == street
-        and driver.is_stuck_an_hour(each, @minute())
+        and car.is_stuck_an_hour(each.car, @minute())
     )
   }
 
-  overdue = @drivers.filter(each => each.is_overdue(@minute()))
+  overdue = @drivers.filter(each => each.car.is_overdue(@minute()))
   List.filled_by(plan.street_count, street => Condition {
-    is_blocked: @drivers.any(each => each.is_stuck_on(street)),
-    has_overdue: overdue.any(each => each.is_stuck_on(street)),
+    is_blocked: @drivers.any(each => each.car.is_stuck_on(street)),
+    has_overdue: overdue.any(each => each.car.is_stuck_on(street)),
     trips: @trips[street],
   })
 }
@@ -195,12 +196,12 @@ pub fn Traffic.routes(self) -> List<Leg> { legs.ahead_of(@drivers, @around) }
 // The number of a driver who's stuck just ahead of a vehicle, in either lane.
 pub fn Traffic.stuck_ahead_of(self, place: Place) -> Size? {
   claim if result is some(number) {
-    number < @drivers.size and is_at_blade(@drivers[number], place)
+    number < @drivers.size and is_at_blade(@drivers[number].car, place)
   }
 
-  claim (result is none) == not @drivers.any(each => is_at_blade(each, place))
+  claim (result is none) == not @drivers.any(each => is_at_blade(each.car, place))
 
-  @drivers.find_where(each => each.blocks(place))
+  @drivers.find_where(each => each.car.blocks(place))
 }
 
 pub fn Traffic.gap_ahead_of(self, place: Place) -> F32 { place.gap_to(@around.vehicles) }
@@ -219,8 +220,8 @@ pub fn Traffic.send(edit self, number: Size, home: Address) {
 
 pub fn Traffic.free(edit self, number: Size) {
   require number < @drivers.size
-  claim @drivers[number].state is not :stuck(_)
-  claim if (old @drivers)[number].state is :stuck(_) {
+  claim @drivers[number].car.state is not :stuck(_)
+  claim if (old @drivers)[number].car.state is :stuck(_) {
     is_freed((old @drivers)[number], @drivers[number])
   }
 
@@ -228,5 +229,5 @@ pub fn Traffic.free(edit self, number: Size) {
     other == number or identical(@drivers[other], before)
   }
 
-  @drivers[number].free()
+  @drivers[number].car.free()
 }

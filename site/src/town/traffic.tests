@@ -10,15 +10,15 @@ fn drive(edit traffic: Traffic, seconds: u8, hour: F64, lying: Snow) {
 
 // Puts a car straight into a drift, for the tests of plows and trucks.
 pub fn strand(edit cars: Traffic, number: Size, place: Place) {
-  (cars.drivers[number].state, cars.drivers[number].bogged_down_at) =
+  (cars.drivers[number].car.state, cars.drivers[number].car.bogged_down_at) =
     (:stuck(place), cars.around.minute)
 }
 
 // It lasts until the next report.
 pub fn set_trips(edit cars: Traffic, street: StreetId, trips: Size) { cars.trips[street] = trips }
 
-pub fn send_back(edit cars: Traffic, ambulance: Size, state: driver.State) {
-  (cars.drivers[ambulance].role, cars.drivers[ambulance].state) = (:ambulance(:work), state)
+pub fn send_back(edit cars: Traffic, ambulance: Size, state: car.State) {
+  (cars.drivers[ambulance].role, cars.drivers[ambulance].car.state) = (:ambulance(:work), state)
 }
 
 pub fn route_of(cars: Traffic, ambulance: Size) -> List<Leg> {
@@ -54,11 +54,11 @@ test "a buried town stays home, and its trips want the bridges" {
 test "a stuck car blocks its street, and is still there when the snow has gone" {
   var traffic = Traffic(1)
   drive(edit traffic, 20, 6.0, snow_everywhere(1450))
-  stuck = traffic.drivers.filter(each => each.state is :stuck(_))
+  stuck = traffic.drivers.filter(each => each.car.state is :stuck(_))
   expect stuck.size > 10 and tally.count(traffic.drivers, :stuck, 1) == stuck.size
 
   drive(edit traffic, 20, 18.0, Snow())
-  expect traffic.drivers.filter(each => each.state is :stuck(_)) == stuck
+  expect traffic.drivers.filter(each => each.car.state is :stuck(_)) == stuck
   for each in stuck {
     expect each.in_lane() is some(place) and traffic.conditions()[place.street].is_blocked
   }
@@ -144,7 +144,7 @@ test "an ambulance is in no row of the tally, and its trip wants no street" {
     expect traffic.conditions() == condition.all_quiet()
   }
 
-  expect traffic.drivers[first_ambulance].state is :driving(_)
+  expect traffic.drivers[first_ambulance].car.state is :driving(_)
 }
 
 // The first driver goes on, in snow that the radio doesn't hear of, until the car bogs down.
@@ -152,7 +152,7 @@ pub fn bog_down(edit cars: Traffic, minute: Int) {
   deep = snow_everywhere(2500)
   cars.step(0.1, clock_at(minute), Snow(), [])
   for _ in 0..600 {
-    if cars.drivers[0].state is :stuck(_) { return }
+    if cars.drivers[0].car.state is :stuck(_) { return }
     cars.report_age = 0
     cars.step(0.1, clock_at(minute), deep, [])
   }
@@ -161,7 +161,7 @@ pub fn bog_down(edit cars: Traffic, minute: Int) {
 }
 
 fn overdue_at(cars: Traffic, minutes: [Int]) -> List<Bool> {
-  minutes.map(minute => cars.drivers[0].is_overdue(minute))
+  minutes.map(minute => cars.drivers[0].car.is_overdue(minute))
 }
 
 test "a car is overdue after an hour, until it's freed, and starts afresh if it bogs down again" {
@@ -178,7 +178,7 @@ test "a car is overdue after an hour, until it's freed, and starts afresh if it 
 }
 
 test "a car that bogs down at 11:30 pm is overdue at 12:30 am" {
-  var cars = with_only(Driver { ..commuter(), state: :parked(:work) })
+  var cars = with_only(Driver { ..commuter(), car: Car { state: :parked(:work) } })
   bog_down(edit cars, at(23, 30))
   expect overdue_at(cars, [at(23, 59), at(24, 0), at(24, 29), at(24, 30), at(47, 45)])
     == [false, false, false, true, true]

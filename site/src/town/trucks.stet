@@ -1,7 +1,8 @@
 // The trucks that blow the banks into their beds, and haul them to the dump.
 import shading { vec2 }
+import ./car { is_at_blade }
 import ./day { Tick }
-import ./driver { Driver, is_at_blade }
+import ./driver { Driver }
 import ./drives
 import ./places
 import ./plan { JunctionId, StreetId }
@@ -111,5 +112,5 @@ pub spec fn keeps_clear(from: Place, to: Place, cars: [Driver]) -> Bool {
   road.is_short_move(from, to)
     and (from.is_at_end()
       or road.is_held_up(from, to)
-      or not cars.any(car => is_at_blade(car, from)))
+      or not cars.any(each => is_at_blade(each.car, from)))
 }
