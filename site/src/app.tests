@@ -6,7 +6,7 @@ import ./looking {
 }
 import ./picture/poses { Poses }
 import ./picture/vehicles
-import ./town/helpers { first_ambulance, second_ambulance }
+import ./town/helpers { errand_of, first_ambulance, second_ambulance }
 import ./town/places { Workplace }
 import ./town/plan
 import ./town/snow
@@ -79,7 +79,7 @@ test "plows, trucks and cars are drawn where the town has them" {
   // Every eighth car is red.
   var seen = 0
   for number in 0..first_ambulance by 8 {
-    if town.traffic.drivers[number].car.state is :parked(:home) { continue }
+    if town.traffic.drivers[number].is_parked_at(:home) { continue }
     if is_behind_cloud(town, poses.cars[number].at) { continue }
     roof =
       List.filled_by(6, k => color_of(tab, poses.cars[number].to_ground(vec2(F32(k) * 2 - 2, 0))))
@@ -298,7 +298,7 @@ test "a closed street stands out on an ambulance's way back to the hospital too"
   looking.draw(tab)
 
   // The first ambulance has answered its call, and the second's route doesn't use these streets.
-  expect town.traffic.drivers[first_ambulance].role == :ambulance(:work)
+  expect errand_of(town.traffic.drivers[first_ambulance]) is :returning(_)
   outbound = route_of(town.traffic, second_ambulance).map(leg => leg.from.street)
   closed = route_of(town.traffic, first_ambulance)
     .filter(leg => leg.is_closed and not outbound.has(leg.from.street))

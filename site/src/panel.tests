@@ -12,17 +12,17 @@ test "the desk shows the opening town's clock, tally and snow" {
   expect tab.texts(css(".clock > *")) == ["5:33 am", "Day 1 · work starts at nine"]
 
   drivers = commuters_of(town.traffic.drivers)
-  at_work = drivers.count(each => each.car.state == :parked(:work))
+  at_work = drivers.count(each => each.is_parked_at(:work))
   expect at_work > 0 and tab.texts(css(".headline")) == ["{at_work} of 200 at work"]
   expect tab.texts(css("#tally dt"))
     == ["Slept at work", "On the road", "Stuck", "Snowed in", "At home"]
   expect tab.texts(css("#tally dd"))
     == [
       0,
-      drivers.count(each => each.car.state is :driving(_) and not each.is_cut_off),
+      drivers.count(each => each.car.state is :driving(_) and not each.is_snowed_in()),
       drivers.count(each => each.car.state is :stuck(_)),
-      drivers.count(each => each.is_cut_off),
-      drivers.count(each => each.car.state == :parked(:home) and not each.is_cut_off),
+      drivers.count(each => each.is_snowed_in()),
+      drivers.count(each => each.is_parked_at(:home) and not each.is_snowed_in()),
     ].map(count => "{count}")
 
   lying = town.snow

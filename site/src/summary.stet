@@ -59,7 +59,7 @@ pub fn Summary.new(town: Town) -> Summary {
 
   // The tally has each commuter once, and its headline only has those who drove in today.
   spec everyone = town.traffic.drivers
-  claim result.people == everyone.count(each => each.role is :commuter(_, _))
+  claim result.people == everyone.count(each => each.role is :commuter(_))
   claim result.by_status.sum(row => row.1) == result.people
   claim result.at_work() == everyone.count(each => driver.is_at_work(each, town.day.number()))
   claim result.by_status.has((:cut_off, everyone.count(each => driver.is_snowed_in(each))))
@@ -122,7 +122,7 @@ fn Listing.new(call: Callout, now: Day, drivers: [Driver]) -> Listing {
     ambulance: match call.progress {
       :waiting => :not_free
       :taken(number) if drivers[number].car.state is :stuck(_) => :stuck
-      :taken(number) => if drivers[number].is_cut_off { :held } else { :driving }
+      :taken(number) => if drivers[number].is_held() { :held } else { :driving }
       :answered(_) | :next_town => none
     },
   }

@@ -2,9 +2,9 @@ import ./picture/pins
 import ./picture/poses { Poses }
 import ./session
 import ./town/condition
-import ./town/driver { Driver }
 import ./town/helpers {
-  at, clock_at, commuter, commuters_of, end_of, first_ambulance, partway_along, snow_on,
+  at, called_to, clock_at, commuter, commuters_of, end_of, first_ambulance, first_bay,
+  northwest_home, partway_along, school, snow_on,
 }
 import ./town/places
 import ./town/plan
@@ -44,7 +44,7 @@ fn expect_listed_as(town: Town, label: Str) {
 
 test "a driver who's snowed in at work overnight doesn't count until they drive in again" {
   var town = town_of_one(commuter(leaves: 7.3))
-  (clear, no_way_home) = (Snow(), snow_on([commuter().home.street], 1600))
+  (clear, no_way_home) = (Snow(), snow_on([northwest_home.street], 1600))
   run_in(edit town, clear, 8.0)
   expect_listed_as(town, "At work")
   run_in(edit town, clear, 16.9)
@@ -69,13 +69,12 @@ test "a driver who's snowed in at work overnight doesn't count until they drive 
 
 test "a driver at a junction is snowed in for just as long as the street they need is buried" {
   // The second is the same on the way home.
-  (start, site, label) =
-    each((6.0, driver.Site.work, "At work"), (17.0, driver.Site.home, "At home"))
+  (start, address, label) = each((6.0, school, "At work"), (17.0, northwest_home, "At home"))
   var town = town_of_one(commuter())
   run_in(edit town, Snow(), start + 0.05)
   expect_listed_as(town, "On the road")
 
-  buried = snow_on([commuter().address(site).street], 1600)
+  buried = snow_on([address.street], 1600)
   run_in(edit town, buried, start + 0.3)
   waiting = town.traffic.drivers[0].car.state
   expect waiting is :driving(place) and place.is_at_end()
@@ -100,16 +99,16 @@ test "with the west bank painted, each count is of the cars that pulled in since
 
   expect Summary(town).priority_streets == 82
   var pulled_in: List<Size> = [
-    commuters_of(town.traffic.drivers).count(each => each.car.state == :parked(:work)),
+    commuters_of(town.traffic.drivers).count(each => each.is_parked_at(:work)),
     0,
     0,
   ]
   while town.mornings.size < 3 {
-    before = town.traffic.drivers.map(each => each.car.state)
+    before = town.traffic.drivers.map(each => each.is_parked_at(:work))
     counted = town.mornings.size
     town.run(0.1)
     for k, each in commuters_of(town.traffic.drivers) {
-      has_pulled_in = each.car.state == :parked(:work) and before[k] != :parked(:work)
+      has_pulled_in = each.is_parked_at(:work) and not before[k]
       if has_pulled_in and town.day.hours >= F64(counted) * 24.0 { pulled_in[counted] += 1 }
     }
 
@@ -135,7 +134,7 @@ test "a call is listed with its minutes left, and then with its result" {
   )
 
   call = Callout { minute: at(6, 40), home: 0, progress }
-  row = Listing(call, clock_at(now), [commuter()])
+  row = Listing(call, clock_at(now), [called_to(northwest_home)])
   expect words_of(row) == "6:40 am | {words}"
 }
 
@@ -150,7 +149,7 @@ test "an ambulance waits at the end of its caller's closed street, and drives on
     and place.is_at_end()
     and plan.streets[street].touches(place.junction_ahead())
   expect ambulance.in_lane() is none
-  expect violet_pins(town) == commuters_of(town.traffic.drivers).count(each => each.is_cut_off)
+  expect violet_pins(town) == commuters_of(town.traffic.drivers).count(each => each.is_snowed_in())
   expect town.traffic.routes().map(leg => (leg.from.street, leg.is_closed)) == [(street, true)]
   expect calls_listed(town) == ["5:40 am | 19 min left | Ambulance held by a closed street"]
 
@@ -211,7 +210,7 @@ test "yesterday's calls are listed until they're answered" {
 
 test "a deadline that can still be met is more urgent than one that has passed" {
   var town = Town(1)
-  run_in(edit town, snow_on([places.ambulance_bay(0).street], 1600), 7.7)
+  run_in(edit town, snow_on([first_bay.street], 1600), 7.7)
   expect Summary(town).calls.map(row => row.standing()) == ["Late", "13 min left", "73 min left"]
   expect Summary(town).most_urgent()?.time() == "6:40 am"
 }

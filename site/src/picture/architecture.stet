@@ -23,8 +23,9 @@ pub fn skyline(drivers: [Driver], hour: F64) -> List<Building> {
 
 // A house lights up when its driver gets up, and stays lit for as long as they're kept waiting.
 fn lights_on(each: Driver, hour: F64) -> F32 {
-  is_awake = each.role is :commuter(leaves, returns) and leaves - 0.9 < hour < returns + 6.0
-  if is_awake and each.car.state is :parked(:home) { 1 } else { 0.22 }
+  is_awake =
+    each.role is :commuter(commuter) and commuter.leaves - 0.9 < hour < commuter.returns + 6.0
+  if is_awake and each.is_parked_at(:home) { 1 } else { 0.22 }
 }
 
 fn house(number: Int, home: Home, lit: F32) -> Building {

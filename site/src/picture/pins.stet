@@ -48,7 +48,7 @@ pub fn all(town: Town, poses: Poses) -> List<Pin> {
         is_overdue: each.car.is_overdue(town.day.minute()),
         dug: dug / plows.seconds_to_dig,
       })
-    } else if each.is_cut_off and not each.is_ambulance() {
+    } else if each.is_snowed_in() {
       pins.insert(0, Pin { car: poses.cars[k].at, is_stuck: false })
     }
   }

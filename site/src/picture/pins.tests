@@ -13,13 +13,13 @@ test "a pin fills up only while a crew is digging out its own car" {
 test "a driver who's snowed in at work has a violet pin" {
   var town = Town(1)
   while not commuters_of(town.traffic.drivers)
-      .any(each => each.is_cut_off and each.car.state == :parked(:work)) {
+      .any(each => each.is_snowed_in() and each.is_parked_at(:work)) {
     town.run(1)
   }
 
   poses = Poses(town)
   for k, each in commuters_of(town.traffic.drivers) {
-    if each.is_cut_off {
+    if each.is_snowed_in() {
       expect all(town, poses).has(Pin { car: poses.cars[k].at, is_stuck: false })
     }
   }

@@ -50,16 +50,16 @@ fn Pose.approach(edit self, goal: Pose, seconds: F32) {
 fn car_pose(number: Int, each: Driver, blades: [Place]) -> Pose {
   match each.car.state {
     // The caller's own car may be in the driveway.
-    :parked(:home) if each.is_ambulance() => {
-      car = parked_at(each.home)
+    :parked if each.is_at_caller() => {
+      car = parked_at(each.parking_place())
       Pose { ..car, at: car.to_ground(vec2(16, 0)) }
     }
-    :parked(site) => parked_at(each.address(site))
+    :parked => parked_at(each.parking_place())
     :stuck(place) => {
       skid = shading.direction(if number % 2 == 0 { 0.5 } else { -0.45 })
       Pose { ..beside(place, lane_offset), heading: place.heading().rotate(skid) }
     }
-    :driving(place) if each.is_cut_off =>
+    :driving(place) if each.is_waiting_for_way() =>
       beside(place.moved(F32(number % 5) * -14 - 18), curb_offset)
     :driving(place) => giving_way(place, blades)
   }

@@ -63,8 +63,8 @@ fn car(each: Driver, pose: Pose, color: Rgb) -> Vehicle {
     }
   }
 
-  snow: F32 = if each.car.state is :parked(:home) { 0.62 } else if is_stuck { 0.4 } else { 0 }
-  Vehicle { kind: :car, pose, color, snow, is_running: each.car.state is not :parked(_), is_stuck }
+  snow: F32 = if each.is_parked_at(:home) { 0.62 } else if is_stuck { 0.4 } else { 0 }
+  Vehicle { kind: :car, pose, color, snow, is_running: each.car.state is not :parked, is_stuck }
 }
 
 // This leaves room for its shadow.

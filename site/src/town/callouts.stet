@@ -1,9 +1,10 @@
 // The calls for an ambulance, and what has become of each. Times are minutes since the first
 // midnight.
 import random { Rng }
+import ./ambulances { Ambulance }
 import ./day { minutes_per_day }
-import ./driver { Driver, is_on_standby }
-import ./places { HomeId }
+import ./driver { Driver, has_reached_caller, is_on_standby }
+import ./places { Address, HomeId }
 import ./traffic { Traffic }
 
 pub const per_morning = 3
@@ -75,12 +76,12 @@ fn Log.note_answers(edit self, now: Int, drivers: [Driver]) {
   claim @calls.size == old @calls.size and every k, call in old @calls {
     has_arrived = call.progress is :taken(number)
       and number < drivers.size
-      and drivers[number].car.state is :parked(:home)
+      and has_reached_caller(drivers[number])
     @calls[k] == (if has_arrived { Callout { ..call, progress: :answered(now) } } else { call })
   }
 
   for edit call in @calls {
-    if call.progress is :taken(number) and drivers[number].car.state is :parked(:home) {
+    if call.progress is :taken(number) and drivers[number].is_at_caller() {
       call.progress = :answered(now)
     }
   }
@@ -135,7 +136,7 @@ fn Log.hand_out(edit self, edit cars: Traffic) {
 // A call that has been taken has an ambulance to itself, which is still on its way to that home.
 pub spec fn is_matched(calls: [Callout], cars: [Driver]) -> Bool {
   is_paired(calls, cars) and every call in calls {
-    if call.progress is :taken(number) { cars[number].car.state is not :parked(:home) }
+    if call.progress is :taken(number) { not has_reached_caller(cars[number]) }
   }
 }
 
@@ -144,10 +145,19 @@ spec fn is_paired(calls: [Callout], cars: [Driver]) -> Bool {
   every k, call in calls {
     if call.progress is :taken(number) {
       number < cars.size
-        and identical(cars[number].home, places.homes[call.home].address)
-        and (cars[number].car.state is :parked(:home) or cars[number].role == :ambulance(:home))
+        and is_on_call(cars[number], places.homes[call.home].address)
         and every j, other in calls { j == k or other.progress != call.progress }
     }
+  }
+}
+
+// The driver is an ambulance that's bound for this home, or is parked there.
+spec fn is_on_call(each: Driver, home: Address) -> Bool {
+  :ambulance(ambulance) = each.role else return false
+  match ambulance.errand {
+    :standby => false
+    :outbound(caller) => identical(caller, home)
+    :returning(caller) => identical(caller, home) and each.car.state is :parked
   }
 }
 
@@ -160,7 +170,7 @@ pub spec fn is_kept_up(before: [Callout], after: [Callout], cars: [Driver], now:
       call.minute <= now and call.progress is not :answered(_)
     } else if before[k].progress is :taken(number)
         and number < cars.size
-        and cars[number].car.state is :parked(:home) {
+        and has_reached_caller(cars[number]) {
       call == Callout { ..before[k], progress: :answered(now) }
     } else {
       is_same_or_taken(before[k], call)
@@ -184,11 +194,9 @@ pub spec fn leaves_none_idle(calls: [Callout], cars: [Driver]) -> Bool {
 spec fn is_only_sent(before: [Driver], after: [Driver]) -> Bool {
   after.size == before.size and every number, each in before {
     identical(after[number], each)
-      or (is_on_standby(each) and identical(after[number], Driver {
-        ..each,
-        home: after[number].home,
-        role: :ambulance(:home),
-      }))
+      or (is_on_standby(each)
+        and after[number].role is :ambulance(Ambulance { errand: :outbound(caller), .. })
+        and driver.is_sent(each, after[number], caller))
   }
 }
 
@@ -197,7 +205,7 @@ spec fn is_only_sent(before: [Driver], after: [Driver]) -> Bool {
 pub spec fn has_pulled_in(call: Callout, before: Driver, after: Driver) -> Bool {
   address = places.homes[call.home].address
   before.role is :ambulance(_)
-    and after.car.state is :parked(:home)
+    and has_reached_caller(after)
     and before.car.state is :driving(from) | :stuck(from)
     and from.street == address.street
     and 0 <= from.distance_to(address.along) <= 7

@@ -1,12 +1,11 @@
-import ./car { State }
-import ./helpers { at, first_ambulance, second_ambulance }
+import ./helpers { at, errand_of, first_ambulance, second_ambulance }
 import ./road { Place }
 
 fn progress(log: Log) -> List<Progress> { log.calls.map(call => call.progress) }
 
-// The ambulance has been to its caller, and is in this state at this time.
-fn report(edit log: Log, edit cars: Traffic, minute: Int, number: Size, state: State) {
-  traffic.send_back(edit cars, number, state)
+// The ambulance has pulled in at its next stop by this time.
+fn report_arrival(edit log: Log, edit cars: Traffic, minute: Int, number: Size) {
+  traffic.arrive(edit cars, number)
   log.step(minute, edit cars)
 }
 
@@ -16,12 +15,13 @@ test "of calls that are answered at 6:54, 8:10 and 8:50, two are in time" {
   expect log.calls.is_empty()
   log.step(at(6, 40), edit cars)
   expect progress(log) == [:taken(first_ambulance), :taken(second_ambulance)]
-  expect cars.drivers[second_ambulance].home == places.homes[log.calls[1].home].address
+  expect errand_of(cars.drivers[second_ambulance])
+    == :outbound(places.homes[log.calls[1].home].address)
 
-  report(edit log, edit cars, at(6, 54), first_ambulance, :parked(:home))
-  report(edit log, edit cars, at(7, 40), first_ambulance, :parked(:work))
-  report(edit log, edit cars, at(8, 10), second_ambulance, :parked(:home))
-  report(edit log, edit cars, at(8, 50), first_ambulance, :parked(:home))
+  report_arrival(edit log, edit cars, at(6, 54), first_ambulance)
+  report_arrival(edit log, edit cars, at(7, 40), first_ambulance)
+  report_arrival(edit log, edit cars, at(8, 10), second_ambulance)
+  report_arrival(edit log, edit cars, at(8, 50), first_ambulance)
   expect progress(log) == [:answered(at(6, 54)), :answered(at(8, 10)), :answered(at(8, 50))]
   expect log.calls.map(call => call.is_in_time()) == [true, false, true]
   expect [1, 2].map(day => log.in_time_on(day)) == [2, 0]
@@ -40,13 +40,14 @@ test "a call is late once the clock shows its 75th minute" {
 test "a call waits for an ambulance to park at the hospital, even one that passes its home" {
   var log = Log(1), cars = Traffic(1)
   log.step(at(7, 40), edit cars)
-  report(edit log, edit cars, at(7, 45), second_ambulance, :parked(:home))
+  report_arrival(edit log, edit cars, at(7, 45), second_ambulance)
   caller = places.homes[log.calls[2].home].address
   passing = Place { street: caller.street, is_forward: true, traveled: caller.along }
-  report(edit log, edit cars, at(7, 50), second_ambulance, :driving(passing))
+  traffic.put_on_road(edit cars, second_ambulance, passing)
+  log.step(at(7, 50), edit cars)
   expect progress(log) == [:taken(first_ambulance), :answered(at(7, 45)), :waiting]
 
-  report(edit log, edit cars, at(8, 0), second_ambulance, :parked(:work))
+  report_arrival(edit log, edit cars, at(8, 0), second_ambulance)
   expect progress(log) == [:taken(first_ambulance), :answered(at(7, 45)), :taken(second_ambulance)]
   expect log.calls[2].deadline() - at(8, 0) == 55
 }

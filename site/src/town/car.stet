@@ -1,6 +1,5 @@
 // How a car moves, bogs down and is freed. Its driver says where it's going.
 import shading { smoothstep }
-import ./driver { Site }
 import ./places { Address }
 import ./plan { JunctionId, StreetId }
 import ./radio { Report }
@@ -23,12 +22,12 @@ const patience_at_junction: F32 = 10
 
 const minutes_until_overdue = 60
 
-pub type State = parked(Site) | driving(Place) | stuck(Place)
+pub type State = parked | driving(Place) | stuck(Place)
 
 // `bogged_down_at` is the clock's minute when it last got stuck. A car that has been dug out can't
 // bog down again for `run_up` seconds.
 pub data Car {
-  state: State = :parked(:home),
+  state: State = :parked,
   bogged_down_at: Int = 0,
   speed: F32 = 0,
   held_up: F32 = 0,
@@ -65,11 +64,10 @@ fn Car.merge(edit self, place: Place, edit around: Surroundings) -> Bool {
   true
 }
 
-// It parks as it comes to the goal's driveway.
+// It parks as it comes to the address's driveway.
 pub fn Car.drive(
   edit self,
   place: Place,
-  goal: Site,
   address: Address,
   edit around: Surroundings,
   lying: Snow,
@@ -92,6 +90,7 @@ pub fn Car.drive(
   prove 0 <= room <= 1000
   prove 0 <= limit <= 51
   prove not (@speed > 51)
+  prove not (@speed * around.seconds > 7)
   prove not (distance > 7)
   prove not (place.traveled + distance > place.traveled + 7)
   prove if is_just_freed(old self, place) { 0 <= @speed <= 6 }
@@ -102,7 +101,7 @@ pub fn Car.drive(
   prove if is_just_freed(old self, place) { place.traveled <= place.length() }
 
   if address.street == place.street and 0 <= place.distance_to(address.along) <= distance {
-    (@state, @speed) = (:parked(goal), 0)
+    (@state, @speed) = (:parked, 0)
   } else if around.luck.chance(F64(@risk_of_bogging(place, lying) * around.seconds)) {
     (@state, @speed, @bogged_down_at) = (:stuck(place), 0, around.minute)
   } else if @held_up > patience {
@@ -209,7 +208,7 @@ pub spec fn heeds_radio(before: State, after: State, report: Report) -> Bool {
 spec fn has_driven(car: Car, from: Place, address: Address) -> Bool {
   match car.state {
     :driving(to) | :stuck(to) => road.moves_within(from, to, 7)
-    :parked(_) => from.street == address.street and 0 <= from.distance_to(address.along) <= 7
+    :parked => from.street == address.street and 0 <= from.distance_to(address.along) <= 7
   }
 }
 
@@ -220,7 +219,7 @@ pub spec fn has_crept(car: Car, from: Place, address: Address) -> Bool {
     :driving(to) => to.street == from.street
       and to.is_forward == from.is_forward
       and from.traveled <= to.traveled <= from.traveled + 1
-    :parked(_) => address.street == from.street and 0 <= from.distance_to(address.along) <= 1
+    :parked => address.street == from.street and 0 <= from.distance_to(address.along) <= 1
     :stuck(_) => false
   }
 }

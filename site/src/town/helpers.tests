@@ -1,10 +1,16 @@
 // The times, places, snow and drivers that tests are built from.
+import random
+import ./ambulances { Ambulance, Errand }
+import ./commuters { Commuter, Site }
+import ./condition
 import ./day { Day }
 import ./driver { Driver }
-import ./places { Workplace }
+import ./places { Address, Workplace }
 import ./plan { StreetId }
+import ./radio { Report }
 import ./road { Place }
 import ./snow { Snow }
+import ./surroundings { Surroundings }
 
 // ## Times
 
@@ -82,12 +88,57 @@ pub fn commuters_of(drivers: [Driver]) -> [Driver] { drivers[..first_ambulance] 
 
 pub fn ambulances_of(drivers: [Driver]) -> [Driver] { drivers[first_ambulance..] }
 
-// This driver lives in the northwest, and works at the school, across the river.
-pub fn commuter(leaves: F64 = 6.0, returns: F64 = 17.0) -> Driver {
+// The addresses of the tests' own commuter, who lives in the northwest and works across the river.
+pub const northwest_home = places.homes[0].address
+pub const school = Workplace.school.stall(0)
+
+pub fn commuter(leaves: F64 = 6.0, returns: F64 = 17.0, parked_at: Site = :home) -> Driver {
   Driver {
-    home: places.homes[0].address,
-    work: Workplace.school.stall(0),
-    workplace: :school,
-    role: :commuter(leaves, returns),
+    role: :commuter(Commuter {
+      home: northwest_home,
+      work: school,
+      workplace: :school,
+      leaves,
+      returns,
+      last_stop: parked_at,
+    }),
   }
+}
+
+// It's in the first bay, and has just been called to this address.
+pub fn called_to(caller: Address) -> Driver {
+  Driver { role: :ambulance(Ambulance { bay: first_bay, errand: :outbound(caller) }) }
+}
+
+pub const first_bay = places.ambulance_bay(0)
+
+pub fn errand_of(each: Driver) -> Errand {
+  :ambulance(ambulance) = each.role else panic("it's a commuter")
+  ambulance.errand
+}
+
+pub fn surroundings_at(hour: F64, lying: Snow) -> Surroundings {
+  report = Report(lying, condition.all_quiet())
+  Surroundings {
+    seconds: 0.1,
+    today: 1,
+    hour,
+    minute: Day { hours: hour }.minute(),
+    report,
+    ambulance_report: ambulances.report_from(report),
+    vehicles: [],
+    luck: random.new(1),
+  }
+}
+
+// Gives a driver ninety seconds, and returns the streets that the car was on.
+pub fn commute(edit driver: Driver, around: Surroundings, lying: Snow) -> Set<plan.StreetId> {
+  var used = Set<plan.StreetId>(), shared = copy around
+  for _ in 0..900 {
+    shared.vehicles = around.vehicles
+    driver.step(edit shared, lying)
+    if driver.in_lane() is some(place) { used.add(place.street) }
+  }
+
+  used
 }

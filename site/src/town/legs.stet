@@ -1,4 +1,6 @@
 // The ambulances' routes, street by street, for the picture to show.
+import ./ambulances { Ambulance }
+import ./car { Car }
 import ./driver { Driver }
 import ./radio { Report }
 import ./road { Place }
@@ -11,19 +13,24 @@ pub data Leg { from: Place, paces: F32, is_closed: Bool }
 pub fn ahead_of(drivers: [Driver], around: Surroundings) -> List<Leg> {
   var legs = List<Leg>(), ambulance_report = copy around.ambulance_report
   for each in drivers {
-    legs += rest_of_trip(each, around.report, edit ambulance_report)
+    if each.role is :ambulance(ambulance) and not each.is_idle() {
+      legs += rest_of_trip(ambulance, each.car, around.report, edit ambulance_report)
+    }
   }
 
   legs
 }
 
-fn rest_of_trip(each: Driver, report: Report, edit ambulance_report: Report) -> List<Leg> {
-  :ambulance(goal) = each.role else return []
-  to = each.address(goal)
+fn rest_of_trip(
+  ambulance: Ambulance,
+  car: Car,
+  report: Report,
+  edit ambulance_report: Report,
+) -> List<Leg> {
+  to = ambulance.goal()
   var legs = List<Leg>()
-  var lane = match each.car.state {
-    :parked(_) if each.is_idle() => return []
-    :parked(site) => driver.ambulance_lane(each.address(site), to, edit ambulance_report)
+  var lane = match car.state {
+    :parked => ambulance.first_lane(edit ambulance_report)
     :driving(place) | :stuck(place) => place
   }
 
@@ -36,6 +43,6 @@ fn rest_of_trip(each: Driver, report: Report, edit ambulance_report: Report) -> 
     }
 
     junction = lane.junction_ahead()
-    lane = Place.entering(driver.ambulance_turn(junction, to, edit ambulance_report), junction)
+    lane = Place.entering(ambulance.turn_at(junction, edit ambulance_report), junction)
   }
 }

@@ -1,4 +1,5 @@
 // Who has reached work, and what has become of everyone else.
+import ./commuters { Commuter }
 import ./driver { Driver, is_at_work, is_snowed_in }
 import ./places { Workplace }
 
@@ -13,23 +14,24 @@ pub table Status | label: Str {
 
 // `today` is the day's number, which changes at midnight. An ambulance isn't in the tally.
 pub fn status_of(each: Driver, today: Int) -> Status? {
-  spec is_commuter = each.role is :commuter(_, _)
+  spec is_commuter = each.role is :commuter(_)
   claim (result is not none) == is_commuter
   claim (result == :at_work) == is_at_work(each, today)
   claim (result == :cut_off) == is_snowed_in(each)
   claim (result == :stuck) == (is_commuter and each.car.state is :stuck(_))
   claim (result == :on_the_road)
-    == (is_commuter and each.car.state is :driving(_) and not each.is_cut_off)
+    == (is_commuter and each.car.state is :driving(_) and not is_snowed_in(each))
   claim (result == :at_home)
-    == (is_commuter and each.car.state is :parked(:home) and not each.is_cut_off)
+    == (each.role is :commuter(Commuter { last_stop: :home, is_snowed_in: false, .. })
+      and each.car.state is :parked)
 
-  if each.is_ambulance() { return none }
+  :commuter(commuter) = each.role else return none
   match each.car.state {
     :stuck(_) => :stuck
-    _ if each.is_cut_off => :cut_off
-    :parked(:work) => if each.drove_in_on == today { :at_work } else { :slept_at_work }
+    _ if commuter.is_snowed_in => :cut_off
     :driving(_) => :on_the_road
-    :parked(:home) => :at_home
+    :parked if commuter.last_stop == :home => :at_home
+    :parked => if commuter.drove_in_on == today { :at_work } else { :slept_at_work }
   }
 }
 
@@ -41,9 +43,17 @@ pub fn count(drivers: [Driver], status: Status, today: Int) -> Size {
 }
 
 pub fn arrivals(drivers: [Driver], workplace: Workplace, today: Int) -> Size {
-  claim result == drivers.count(each => each.workplace == workplace and is_at_work(each, today))
+  claim result == drivers.count(
+    each => each.role is :commuter(commuter)
+      and commuter.workplace == workplace
+      and is_at_work(each, today)
+  )
 
-  drivers.count(each => each.workplace == workplace and status_of(each, today) == :at_work)
+  drivers.count(
+    each => each.role is :commuter(commuter)
+      and commuter.workplace == workplace
+      and status_of(each, today) == :at_work
+  )
 }
 
 // The tally counts each commuter exactly once.

@@ -1,7 +1,7 @@
 import random
 import shading { vec2 }
 import ./helpers {
-  ambulances_of, arriving, at, bridges, commuter, commuters_of, end_of, first_ambulance,
+  ambulances_of, arriving, at, bridges, commuter, commuters_of, end_of, first_ambulance, first_bay,
   north_bridge, partway_along, second_ambulance, snow_on, street_east_of,
 }
 import ./legs { Leg }
@@ -227,7 +227,7 @@ fn expect_calls_answered_in_person(before: Town, after: Town) {
   for k, call in before.log.calls {
     :taken(number) = call.progress else continue
     (was, now) = (before.traffic.drivers[number].car.state, after.traffic.drivers[number].car.state)
-    if now is :parked(_) and was is :driving(place) | :stuck(place) {
+    if now is :parked and was is :driving(place) | :stuck(place) {
       expect (place.point() - places.homes[call.home].at).length() < 55
       expect after.log.calls[k].progress == :answered(after.day.minute())
     } else {
@@ -323,12 +323,12 @@ test "each day's count is taken at nine, of the cars that have parked at work th
       town.step(longest_step)
       if town.day.hours < nine - 9.0 { continue }
       for k, each in commuters_of(town.traffic.drivers) {
-        if each.car.state != :parked(:work) { been_away.add(k) }
+        if not each.is_parked_at(:work) { been_away.add(k) }
       }
     }
 
     drivers = town.traffic.drivers
-    counts.push(been_away.count(k => drivers[k].car.state == :parked(:work)))
+    counts.push(been_away.count(k => drivers[k].is_parked_at(:work)))
     expect at_work(town) == counts
 
     // Some are still on their way, so a count that took them in would be different.
@@ -560,7 +560,7 @@ test "Once stays on a street whose end a plow was already waiting at" {
 // The hospital's street has been closed until just after nine on the second day.
 pub fn with_hospital_cut_off() -> Town {
   var town = Town(1)
-  run_in(edit town, snow_on([places.ambulance_bay(0).street], 1600), 33.05)
+  run_in(edit town, snow_on([first_bay.street], 1600), 33.05)
   town
 }
 
@@ -576,7 +576,7 @@ test "calls wait overnight for a hospital that's cut off, and the next day's go 
     :next_town,
   ]
   expect ambulances_of(town.traffic.drivers)
-    .all(each => each.car.state == :parked(:work) and each.is_cut_off)
+    .all(each => each.car.state == :parked and not each.is_at_caller() and each.is_held())
 
   // The first one back takes the third call.
   while town.log.calls[2].progress == :waiting {

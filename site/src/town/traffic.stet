@@ -1,23 +1,21 @@
 // All the town's drivers. Other modules can't change one, except to free a car that's stuck or
 // to send an ambulance.
 import random { Rng }
-import ./car { Car, is_at_blade }
+import ./ambulances { Ambulance }
+import ./car { is_at_blade }
+import ./commuters { Commuter }
 import ./condition { Condition, Conditions }
 import ./day { Day, Tick }
-import ./directions
 import ./driver { Driver, is_freed }
 import ./legs { Leg }
 import ./places { Address, Workplace }
-import ./plan { JunctionId, StreetId }
+import ./plan
 import ./radio { Report }
 import ./road { Place }
 import ./snow { Snow }
 import ./surroundings { Surroundings }
 
 const seconds_per_report: F32 = 1
-
-// Plows count the trips that will start within this many hours.
-const foresight = 0.75
 
 // Trips are counted along the routes that they'd take with a little plowing. For that, a closed
 // street costs this much, which is somewhat more than the 500 of a block that's barely passable. So
@@ -55,12 +53,11 @@ pub type Traffic {
 // come last.
 pub fn Traffic.new(seed: Int) -> Traffic {
   claim every each in result.drivers {
-    each.drove_in_on is none
-      and if each.is_ambulance() {
-        driver.is_on_standby(each)
-      } else {
-        each.car.state is :parked(:home)
-      }
+    match each.role {
+      :commuter(commuter) =>
+        each.car.state is :parked and commuter.last_stop == :home and commuter.drove_in_on is none
+      :ambulance(_) => driver.is_on_standby(each)
+    }
   }
 
   claim result.minute() == Day {}.minute()
@@ -70,30 +67,23 @@ pub fn Traffic.new(seed: Int) -> Traffic {
   var drivers = List<Driver>()
   for number, home in places.homes {
     workplace = Workplace.all[jobs[number] / places.staff_size]
-    drivers.push(Driver {
+    commuter = Commuter {
       home: home.address,
       work: workplace.stall(jobs[number] % places.staff_size),
       workplace,
-      role: :commuter(
-        workplace.first_leaves + luck.float() * 2.7,
-        day.work_ends + luck.float() * 2.2,
-      ),
-    })
+      leaves: workplace.first_leaves + luck.float() * 2.7,
+      returns: day.work_ends + luck.float() * 2.2,
+    }
+
+    drivers.push(Driver { role: :commuter(commuter) })
   }
 
   for number in 0..places.ambulance_count {
-    bay = places.ambulance_bay(number)
-    drivers.push(Driver {
-      home: bay,
-      work: bay,
-      workplace: :hospital,
-      role: :ambulance(:work),
-      car: Car { state: :parked(:work) },
-    })
+    drivers.push(Driver { role: :ambulance(Ambulance { bay: places.ambulance_bay(number) }) })
   }
 
   report = Report(Snow(), condition.all_quiet())
-  ambulance_report = driver.for_ambulances(report)
+  ambulance_report = ambulances.report_from(report)
   around = Surroundings {
     seconds: 0,
     today: 1,
@@ -127,7 +117,7 @@ pub fn Traffic.step(edit self, seconds: Tick, now: Day, lying: Snow, obstacles: 
   @report_age += seconds
   if @report_age >= seconds_per_report {
     @around.report = Report(lying, @conditions())
-    @around.ambulance_report = driver.for_ambulances(@around.report)
+    @around.ambulance_report = ambulances.report_from(@around.report)
     @trips = count_trips(@drivers, now.hour(), @around.report)
     @report_age = 0
   }
@@ -145,24 +135,11 @@ fn count_trips(drivers: [Driver], hour: F64, report: Report) -> List<Size> {
   var trips: List<Size> = List.filled(plan.street_count, 0)
   var if_plowed = report.with_nothing_closed(closed_cost_for_counting)
   for each in drivers {
-    if each.is_ambulance() { continue }
-    for street in streets_wanted(each, hour, edit if_plowed) { trips[street] += 1 }
+    :commuter(commuter) = each.role else continue
+    for street in commuter.streets_wanted(each.car, hour, edit if_plowed) { trips[street] += 1 }
   }
 
   trips
-}
-
-// The rest of the trip that a driver is on, or is about to start.
-fn streets_wanted(each: Driver, hour: F64, edit if_plowed: Report) -> Set<StreetId> {
-  (goal, street, junction) = match each.car.state {
-    :parked(site) if each.goal(hour) == site and each.goal(hour + foresight) == site => return Set()
-    :parked(site) =>
-      (site.other(), each.address(site).street, directions.entrance(each.address(site)))
-    :driving(place) | :stuck(place) => (each.goal(hour), place.street, place.junction_ahead())
-  }
-
-  address = each.address(goal)
-  Set.of(if_plowed.path(junction, directions.entrance(address)) + [street, address.street])
 }
 
 // What the town's clock has shown since the last step.
@@ -206,16 +183,17 @@ pub fn Traffic.stuck_ahead_of(self, place: Place) -> Size? {
 
 pub fn Traffic.gap_ahead_of(self, place: Place) -> F32 { place.gap_to(@around.vehicles) }
 
-pub fn Traffic.send(edit self, number: Size, home: Address) {
+pub fn Traffic.send(edit self, number: Size, caller: Address) {
   require number < @drivers.size and @drivers[number].is_idle()
   claim every other, before in old @drivers {
-    identical(
-      @drivers[other],
-      if other == number { Driver { ..before, home, role: :ambulance(:home) } } else { before },
-    )
+    if other == number {
+      driver.is_sent(before, @drivers[other], caller)
+    } else {
+      identical(@drivers[other], before)
+    }
   }
 
-  (@drivers[number].home, @drivers[number].role) = (home, :ambulance(:home))
+  if edit @drivers[number].role is :ambulance(ambulance) { ambulance.errand = :outbound(caller) }
 }
 
 pub fn Traffic.free(edit self, number: Size) {

@@ -2,6 +2,7 @@ import ./helpers {
   ambulances_of, at, bridges, clock_at, commuter, first_ambulance, partway_along, snow_everywhere,
   with_cleared,
 }
+import ./plan { StreetId }
 import ./tally
 
 fn drive(edit traffic: Traffic, seconds: u8, hour: F64, lying: Snow) {
@@ -17,8 +18,20 @@ pub fn strand(edit cars: Traffic, number: Size, place: Place) {
 // It lasts until the next report.
 pub fn set_trips(edit cars: Traffic, street: StreetId, trips: Size) { cars.trips[street] = trips }
 
-pub fn send_back(edit cars: Traffic, ambulance: Size, state: car.State) {
-  (cars.drivers[ambulance].role, cars.drivers[ambulance].car.state) = (:ambulance(:work), state)
+pub fn put_on_road(edit cars: Traffic, number: Size, place: Place) {
+  cars.drivers[number].car.state = :driving(place)
+}
+
+// Parks an ambulance at its caller's, or else back at the hospital.
+pub fn arrive(edit cars: Traffic, number: Size) {
+  cars.drivers[number].car.state = :parked
+  if edit cars.drivers[number].role is :ambulance(ambulance) {
+    ambulance.errand = if ambulance.errand is :outbound(caller) {
+      :returning(caller)
+    } else {
+      :standby
+    }
+  }
 }
 
 pub fn route_of(cars: Traffic, ambulance: Size) -> List<Leg> {
@@ -47,7 +60,10 @@ test "a buried town stays home, and its trips want the bridges" {
   expect tally.count(traffic.drivers, :cut_off, 1) == 200
 
   river = plan.size.x * 0.59
-  crossing = traffic.drivers.count(each => (each.home.spot.x < river) != (each.work.spot.x < river))
+  crossing = traffic.drivers.count(
+    each => each.role is :commuter(person)
+      and (person.home.spot.x < river) != (person.work.spot.x < river)
+  )
   expect bridges.sum(bridge => traffic.conditions()[bridge].trips) == crossing
 }
 
@@ -127,10 +143,10 @@ test "the radio closes a street that has a stuck car, until the car is freed" {
 test "a trip wants its streets from three quarters of an hour before it starts" {
   early = Traffic(1).drivers[0]
   report = Report(Snow(), condition.all_quiet())
-  :commuter(leaves, _) = early.role else panic("the commuters come first")
-  expect count_trips([early], leaves - 0.8, report).sum() == 0
-  trips = count_trips([early], leaves - 0.7, report)
-  expect trips[early.home.street] == 1 and trips[early.work.street] == 1
+  :commuter(person) = early.role else panic("the commuters come first")
+  expect count_trips([early], person.leaves - 0.8, report).sum() == 0
+  trips = count_trips([early], person.leaves - 0.7, report)
+  expect trips[person.home.street] == 1 and trips[person.work.street] == 1
 }
 
 test "an ambulance is in no row of the tally, and its trip wants no street" {
@@ -138,7 +154,7 @@ test "an ambulance is in no row of the tally, and its trip wants no street" {
   traffic.send(first_ambulance, places.homes[199].address)
   for lying in [snow_everywhere(2000), Snow()] {
     drive(edit traffic, 3, 2.0, lying)
-    expect traffic.drivers[first_ambulance].is_cut_off == (lying.fallen > 0)
+    expect traffic.drivers[first_ambulance].is_held() == (lying.fallen > 0)
     expect tally.Status.all.map(status => tally.count(traffic.drivers, status, 1))
       == [0, 0, 0, 0, 0, 200]
     expect traffic.conditions() == condition.all_quiet()
@@ -178,7 +194,7 @@ test "a car is overdue after an hour, until it's freed, and starts afresh if it 
 }
 
 test "a car that bogs down at 11:30 pm is overdue at 12:30 am" {
-  var cars = with_only(Driver { ..commuter(), car: Car { state: :parked(:work) } })
+  var cars = with_only(commuter(parked_at: :work))
   bog_down(edit cars, at(23, 30))
   expect overdue_at(cars, [at(23, 59), at(24, 0), at(24, 29), at(24, 30), at(47, 45)])
     == [false, false, false, true, true]
