@@ -52,7 +52,7 @@ view Page() {
   <main
     class="dark"
     on.keydown={controls.press_key(event)}
-    on.pointerdown={session.notice_pinch(event)}
+    on.pointerdown={session.press_anywhere(event)}
   >
     <Panel summary={session.summary}/>
     <div class="map">

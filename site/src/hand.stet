@@ -1,5 +1,10 @@
 // What the supervisor's pointer, or the keys' crosshair, does to the town. Its places are on the
 // ground.
+//
+// A mouse paints as it goes. A finger may turn out to be the first of a pinch, so its paint is held
+// back in a draft, which `press` begins. The draft goes on when `move` finds that the finger has
+// gone 30 pixels, or at `let_go`. It's dropped if `notice_pinch` hears of a second finger before
+// then.
 import shading { Camera2d, Vec2, vec2 }
 import ./town/dispatch { Coat }
 import ./town/plan { StreetId }
@@ -27,23 +32,90 @@ table Tool.coat(self) -> Coat? {
 // cloud is held by the point where it was picked up, which is `offset` from the cloud's place.
 pub type Grip = nothing | brush | map | touching(CloudId) | cloud(id: CloudId, offset: Vec2)
 
-pub data Dab { street: StreetId, coat: Coat }
+data Dab { street: StreetId, coat: Coat }
 
 // The paint that a finger holds back while it may be the first of a pinch. `landed` is in the
 // canvas's pixels.
-pub data Draft { landed: Vec2, dabs: List<Dab> = [] }
+data Draft { landed: Vec2, dabs: List<Dab> = [] }
+
+// What a press is made with. A finger has the pixel of the canvas where it landed.
+pub type Pointer = main_button | other_button | finger(landed: Vec2)
 
 // `at` is none while the pointer is off the canvas.
-pub data Hand {
-  tool: Tool = :paint,
-  grip: Grip = :nothing,
-  at: Vec2? = none,
-  is_crosshair: Bool = false,
+pub type Hand {
+  pub readonly tool: Tool = :paint,
+  pub readonly grip: Grip = :nothing,
+  pub readonly at: Vec2? = none,
+  pub readonly is_crosshair: Bool = false,
   draft: Draft? = none,
 }
 
+pub fn Hand.new() -> Hand { Hand {} }
+
+pub fn Hand.choose(edit self, tool: Tool) { @tool = tool }
+
+// ## A press, from start to end
+
+// Any mouse button but the main one moves the map.
+pub fn Hand.press(edit self, at: Vec2, town: Town, pointer: Pointer = :main_button) {
+  claim if pointer is :finger(landed) {
+    @draft is some(draft) and identical(draft.landed, landed) and draft.dabs.is_empty()
+  }
+
+  @is_crosshair = false
+  @take_hold(at, town)
+  match pointer {
+    :main_button => {}
+    :other_button => @take_map()
+    :finger(landed) => @draft = Draft { landed }
+  }
+}
+
+// This hears of every press on the page, after `press` if it's on the map. `on_map` is how many
+// pointers are down there, and two always move the map. If either finger has missed the map, it's
+// only a pinch while paint is held back.
+pub fn Hand.notice_pinch(edit self, is_second_finger: Bool, on_map: Size) {
+  claim if on_map > 1 or (is_second_finger and old @draft is not none) {
+    @grip == :map and @draft is none
+  } else {
+    identical(self, old self)
+  }
+
+  if on_map > 1 or (is_second_finger and @draft is not none) { @take_map() }
+}
+
+// A pressed pointer has moved to this point of the ground, at this pixel of the canvas.
+pub fn Hand.move(edit self, to: Vec2, pixel: Vec2, view: Camera2d, edit town: Town) {
+  claim is_only_steered(old town, town)
+  claim if old @draft is some(draft) and (pixel - draft.landed).length() < 30 {
+    identical(town.board, old town.board)
+  }
+
+  @follow_finger(pixel, edit town)
+  @drag(to, view, edit town)
+}
+
+// A pointer has lifted, or its press was canceled. `still_down` is how many are left on the map.
+pub fn Hand.let_go(edit self, is_finger: Bool, still_down: Size, edit town: Town) {
+  claim is_only_steered(old town, town) and paints_only(old @draft, old town, town)
+
+  if still_down == 0 {
+    @settle(edit town)
+    @grip = :nothing
+  }
+
+  if is_finger { @at = none }
+}
+
+// The pointer is over this point, or off the canvas. That only moves a hand that holds nothing.
+pub fn Hand.hover(edit self, at: Vec2?) {
+  if @grip != :nothing { return }
+  @at = at
+  if at is not none { @is_crosshair = false }
+}
+
 // Any tool can pick up a cloud.
-pub fn Hand.press(edit self, at: Vec2, town: Town) {
+fn Hand.take_hold(edit self, at: Vec2, town: Town) {
   @at = at
   @grip = match town.weather.cloud_at(at) {
     some(cloud) => :touching(cloud.id)
@@ -52,14 +124,14 @@ pub fn Hand.press(edit self, at: Vec2, town: Town) {
 }
 
 // The touch is a pinch, or the press is meant to move the map.
-pub fn Hand.take_map(edit self) {
+fn Hand.take_map(edit self) {
   claim @grip == :map and @draft is none
 
   (@grip, @draft) = (:map, none)
 }
 
 // The finger is now at this pixel of the canvas.
-pub fn Hand.follow_finger(edit self, pixel: Vec2, edit town: Town) {
+fn Hand.follow_finger(edit self, pixel: Vec2, edit town: Town) {
   claim is_only_steered(old town, town) and paints_only(old @draft, old town, town)
   claim if old @draft is some(draft) and (pixel - draft.landed).length() < 30 {
     identical(self, old self) and identical(town, old town)
@@ -69,11 +141,13 @@ pub fn Hand.follow_finger(edit self, pixel: Vec2, edit town: Town) {
 }
 
 // The touch is no pinch, so the paint that it held back goes on.
-pub fn Hand.settle(edit self, edit town: Town) {
+fn Hand.settle(edit self, edit town: Town) {
   claim is_only_steered(old town, town) and paints_only(old @draft, old town, town)
 
   if @draft.take() is some(draft) { put_on(draft.dabs, edit town) }
 }
+
+// ## Strokes, taps and clouds
 
 fn put_on(dabs: [Dab], edit town: Town) {
   for dab in dabs { town.paint(dab.street, dab.coat) }
@@ -86,7 +160,7 @@ fn Hand.lift_cloud(edit self, town: Town) {
 }
 
 // `view` is the ground that the canvas shows. A drag can go on past its edge.
-pub fn Hand.drag(edit self, to: Vec2, view: Camera2d, edit town: Town) {
+fn Hand.drag(edit self, to: Vec2, view: Camera2d, edit town: Town) {
   claim is_only_steered(old town, town)
 
   // A drag only leaves its tool's own coat, so only Erase takes paint off.
@@ -163,10 +237,13 @@ pub fn Hand.tap(self, edit town: Town) {
   town.paint(street, if town.board.coats[street] == coat { :bare } else { coat })
 }
 
+// ## The keys' crosshair
+
 // A key moves the hand one stride, with any cloud that it holds. It stays near the town.
 pub fn Hand.nudge(edit self, direction: Vec2, view: Camera2d, edit town: Town) {
   claim is_only_steered(old town, town) and identical(town.board, old town.board)
 
+  @is_crosshair = true
   to = @aim(view) + direction.times(stride)
   @at = to.max(vec2(-40, -42)).min(plan.size + vec2(40, 20))
   @hold(edit town)
@@ -176,8 +253,9 @@ pub fn Hand.nudge(edit self, direction: Vec2, view: Camera2d, edit town: Town) {
 pub fn Hand.act(edit self, view: Camera2d, edit town: Town) {
   claim is_only_steered(old town, town) and @grip is :nothing | :cloud(_, _)
 
+  @is_crosshair = true
   if @grip is not :cloud(_, _) {
-    @press(@aim(view), town)
+    @take_hold(@aim(view), town)
     @lift_cloud(town)
     @tap(edit town)
     if @grip is :cloud(_, _) { return }
@@ -201,6 +279,8 @@ fn street_near(point: Vec2) -> StreetId? {
   if plan.streets[id].distance_to(point) < brush_reach { id } else { none }
 }
 
+// ## What the page shows of the hand
+
 // The cloud that it holds, or that a press would pick up.
 pub fn Hand.cloud(self, town: Town) -> CloudId? {
   match @grip {
@@ -223,6 +303,8 @@ pub fn Hand.cursor(self, town: Town) -> Cursor {
   if @grip is :map | :cloud(_, _) { return :closed }
   if @tool == :pan or @cloud(town) is not none { :open } else { :brush }
 }
+
+// ## The words of the rules, which the code above doesn't use
 
 // Nothing has changed but the paint and the clouds.
 spec fn is_only_steered(before: Town, after: Town) -> Bool {

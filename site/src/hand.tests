@@ -132,6 +132,28 @@ test "the crosshair still lifts a cloud that's over a street" {
   expect hand.grip is :cloud(0, _) and painted(town).is_empty()
 }
 
+test "a finger's paint goes on at 30 pixels or as it lifts, unless a second finger lands first" {
+  (pixels, is_second_finger, on_map, is_painted): (F32, Bool, Size, Bool) = each(
+    (29, false, 1, true),
+    (29, true, 1, false),
+    (29, true, 2, false),
+    (30, true, 1, true),
+    (30, true, 2, true),
+  )
+
+  var town = Town(1), hand = Hand {}
+  hand.press(plan.bend(1.4, 6), town, pointer: :finger(vec2(0, 0)))
+  hand.move(plan.bend(1.6, 6), vec2(pixels, 0), whole_town, edit town)
+  expect painted(town).is_empty() == (pixels < 30)
+
+  // After a longer stroke, only a finger on the map ends it.
+  hand.notice_pinch(is_second_finger, on_map)
+  expect (hand.grip == :map) == (on_map == 2 or not is_painted)
+  hand.let_go(true, 0, edit town)
+  expect painted(town) == (if is_painted { [street_at(1.5, 6)].list() } else { [] })
+  expect hand.grip == :nothing and hand.at is none
+}
+
 test "switching to Move with the button down leaves the paint alone" {
   var town = Town(1), hand = Hand {}
   town.paint(street_at(1.5, 6), :lasting)

@@ -5,7 +5,7 @@ import graphics
 import shading { Vec2, vec2 }
 import extra/gestures { Motion, Pointers }
 import widgets/toasts
-import ./hand { Draft, Hand, Tool }
+import ./hand { Hand, Pointer, Tool }
 import ./lens { Lens }
 import ./picture/scene { Scene }
 import ./summary { Summary }
@@ -22,7 +22,7 @@ pub var is_hurrying = false
 pub var has_touched = false
 var screen: HTMLCanvasElement? = none
 var pointers = Pointers.new()
-pub var hand = Hand {}
+pub var hand = Hand()
 pub var lens = Lens {}
 var town = opening_town()
 pub var summary = Summary(@town)
@@ -45,7 +45,7 @@ pub fn undo() { @town.undo() }
 
 pub fn show_on(canvas: HTMLCanvasElement) { @screen = canvas }
 
-pub fn choose(tool: Tool) { @hand.tool = tool }
+pub fn choose(tool: Tool) { @hand.choose(tool) }
 
 pub fn move_view(motion: Motion) { @lens.follow(motion) }
 
@@ -59,74 +59,61 @@ pub fn steer(event: KeyEvent) {
 
 // ## The pointer
 
-// A second finger, or any mouse button but the main one, moves the map.
+// These only tell the hand what has happened. hand.stet decides what a press does.
 pub fn press(event: PointerEvent) {
-  (@has_touched, @hand.is_crosshair) = (true, false)
+  @has_touched = true
   @pointers.press(event)
-  @hand.press(@lens.ground_at(event.x, event.y), @town)
-  if @pointers.count() > 1 or event.button != 0 {
-    @hand.take_map()
-  } else if event.touch {
-    @hand.draft = Draft { landed: pixel_of(event) }
-  }
+  @hand.press(@lens.ground_at(event.x, event.y), @town, pointer: pointer_of(event))
 }
 
-// Either finger of a pinch may miss the canvas, so this hears of presses all over the page.
-pub fn notice_pinch(event: PointerEvent) {
-  pointer = browser.event_of(event.handle)?.as<browser.PointerEvent>() else return
-  if not pointer.is_primary and @hand.draft is not none { @hand.take_map() }
+fn pointer_of(event: PointerEvent) -> Pointer {
+  if event.button != 0 { return :other_button }
+  if event.touch { :finger(pixel_of(event)) } else { :main_button }
 }
 
 fn pixel_of(event: PointerEvent) -> Vec2 { vec2(F32(event.x), F32(event.y)) }
 
+// Either finger of a pinch may miss the canvas, so this hears of presses all over the page.
+pub fn press_anywhere(event: PointerEvent) {
+  is_primary = browser.event_of(event.handle)?.as<browser.PointerEvent>()?.is_primary
+  @hand.notice_pinch(is_primary == false, @pointers.count())
+}
+
 pub fn move(event: PointerEvent) {
   at = @lens.ground_at(event.x, event.y)
-  if @hand.grip == :nothing { (@hand.at, @hand.is_crosshair) = (at, false) }
+  @hand.hover(at)
   motion = @pointers.move(event) else return
   if @hand.grip == :map {
     @lens.follow(motion)
   } else {
-    @hand.follow_finger(pixel_of(event), edit @town)
-    @hand.drag(at, @lens.camera(), edit @town)
+    @hand.move(at, pixel_of(event), @lens.camera(), edit @town)
   }
 }
 
 pub fn lift(event: PointerEvent) {
   if @pointers.lift(event) { @hand.tap(edit @town) }
-  let_go(event)
+  @hand.let_go(event.touch, @pointers.count(), edit @town)
 }
 
 pub fn cancel(event: PointerEvent) {
   @pointers.cancel(event)
-  let_go(event)
+  @hand.let_go(event.touch, @pointers.count(), edit @town)
 }
 
-fn let_go(event: PointerEvent) {
-  if @pointers.count() == 0 {
-    @hand.settle(edit @town)
-    @hand.grip = :nothing
-  }
-
-  if event.touch { @hand.at = none }
-}
-
-pub fn leave() {
-  if @hand.grip == :nothing { @hand.at = none }
-}
+pub fn leave() { @hand.hover(none) }
 
 // ## The keys' crosshair
 
 // The pointer and the keys share one hand, so these wait until the pointer has let go.
 pub fn nudge(direction: Vec2) {
   if @pointers.count() > 0 { return }
-  @hand.is_crosshair = true
   @hand.nudge(direction, @lens.camera(), edit @town)
   if @hand.at is some(at) { @lens.bring_into_view(at) }
 }
 
 pub fn act() {
   if @pointers.count() > 0 { return }
-  (@has_touched, @hand.is_crosshair) = (true, true)
+  @has_touched = true
   @hand.act(@lens.camera(), edit @town)
 }
 

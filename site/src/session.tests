@@ -205,14 +205,16 @@ test "a pinch leaves the paint and Undo alone, and any other touch paints as a m
     touch(tab, path, ending)
     is_pinch = ending == :first_on_desk or (ending is not :lift | :cancel and reach < 30.0)
     if not is_pinch {
-      var mouse = Hand { tool }
+      var mouse = Hand()
+      mouse.choose(tool)
       mouse.press(view.ground_at(x, y), model)
       for leg in 1..path.size {
         (from, to) = (path[leg - 1], path[leg])
         for eighth in 1..=8 {
           share = F32(eighth) / 8
           at = view.ground_at(from.0, from.1).mix(view.ground_at(to.0, to.1), share)
-          mouse.drag(at, view.camera(), edit model)
+          (across, down) = view.on_canvas(at)
+          mouse.move(at, vec2(F32(across), F32(down)), view.camera(), edit model)
         }
       }
     }
