@@ -30,7 +30,9 @@ test "a plow's chip says what it's doing" {
   expect duty_of(Plow { ..driving, dig: Dig { car: 7 } }, board) == :digging
 }
 
-fn violet_pins(town: Town) -> Size { pins.all(town, Poses(town)).count(pin => not pin.is_stuck) }
+fn violet_pins(town: Town) -> Size {
+  pins.all(town, Poses(town)).count(pin => pin.kind == :snowed_in)
+}
 
 // The town's one driver is under this label, and the headline, the school's label and the pins
 // agree.
@@ -160,31 +162,31 @@ test "an ambulance waits at the end of its caller's closed street, and drives on
 
 test "a stuck ambulance has a red pin and is on the desk, but isn't in the tally" {
   town = with_stuck_ambulance(partway_along(20))
-  expect pins.all(town, Poses(town)).map(pin => pin.is_stuck) == [true]
+  expect pins.all(town, Poses(town)).map(pin => pin.kind) == [:stuck]
   expect calls_listed(town) == ["5:40 am | 75 min left | Ambulance stuck"]
   expect Summary(town).by_status.all(row => row.1 == 0)
 }
 
-// Which pins stand out, how many cars the desk calls overdue, and the tally's Stuck.
-fn overdue_shown(town: Town) -> (List<Bool>, Size, Size) {
+// The kind of each pin, how many cars the desk calls overdue, and the tally's Stuck.
+fn overdue_shown(town: Town) -> (List<pins.Kind>, Size, Size) {
   desk = Summary(town)
-  red = pins.all(town, Poses(town)).filter(pin => pin.is_stuck)
-  (red.map(pin => pin.is_overdue), desk.overdue, desk.by_status[Int(Status.stuck)].1)
+  kinds = pins.all(town, Poses(town)).map(pin => pin.kind)
+  (kinds, desk.overdue, desk.by_status[Int(Status.stuck)].1)
 }
 
 test "a commuter who bogs down at 5:50 is overdue at 6:50, and is in Stuck either way" {
   var town = with_cars_left([(at(5, 50), 20)], at(6, 49))
-  expect Summary(town).clock == "6:49 am" and overdue_shown(town) == ([false], 0, 1)
+  expect Summary(town).clock == "6:49 am" and overdue_shown(town) == ([:stuck], 0, 1)
   run_unplowed(edit town, at(6, 50))
-  expect Summary(town).clock == "6:50 am" and overdue_shown(town) == ([true], 1, 1)
+  expect Summary(town).clock == "6:50 am" and overdue_shown(town) == ([:overdue], 1, 1)
 }
 
 test "an ambulance that's been stuck for an hour is overdue, keeps its call, and isn't in Stuck" {
   var town = with_stuck_ambulance(partway_along(20))
   run_unplowed(edit town, at(6, 39))
-  expect overdue_shown(town) == ([false], 0, 0)
+  expect overdue_shown(town) == ([:stuck], 0, 0)
   run_unplowed(edit town, at(6, 40))
-  expect overdue_shown(town) == ([true], 1, 0)
+  expect overdue_shown(town) == ([:overdue], 1, 0)
   expect town.log.calls[0].progress == :taken(0) and town.traffic.conditions()[20].has_overdue
   expect calls_listed(town)[0] == "5:40 am | 15 min left | Ambulance stuck"
 }

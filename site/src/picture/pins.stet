@@ -2,7 +2,7 @@
 import gpu
 import graphics { RenderPass }
 import math { tau }
-import shading { Quad, Rgba, Vec2, fract, sin, srgb, vec2, white }
+import shading { Quad, Rgb, Rgba, Vec2, fract, sin, srgb, vec2, white }
 import /site/src/town/car
 import /site/src/town/driver
 import /site/src/town/plows
@@ -15,8 +15,16 @@ import ./vehicles { plow_orange }
 const stuck_red = srgb(0xf0304a)
 const snowed_in_violet = srgb(0x8a5cf0)
 
+// An overdue car's pin is larger, and doesn't shrink out of sight with a phone's small map: its
+// radius is in paces, but is never under `least_pixels`.
+pub table Kind | radius: F32 | least_pixels: F32 | color: Rgb {
+  snowed_in    | 5.2         | 0                 | snowed_in_violet
+  stuck        | 7.5         | 0                 | stuck_red
+  overdue      | 12          | 8                 | stuck_red
+}
+
 // `dug` runs from 0 to 1 as a crew digs the car out.
-pub data Pin { car: Vec2, is_stuck: Bool, is_overdue: Bool = false, dug: F32 = 0 }
+pub data Pin { car: Vec2, kind: Kind, dug: F32 = 0 }
 
 // A stuck car's pin comes last, so that it's on top.
 pub fn all(town: Town, poses: Poses) -> List<Pin> {
@@ -24,15 +32,16 @@ pub fn all(town: Town, poses: Poses) -> List<Pin> {
   spec drivers = town.traffic.drivers
   claim result.size
     == drivers.count(each => each.car.state is :stuck(_) or driver.is_snowed_in(each))
-  claim result.count(pin => not pin.is_stuck) == drivers.count(each => driver.is_snowed_in(each))
-  claim result.count(pin => pin.is_overdue)
+  claim result.count(pin => pin.kind == :snowed_in)
+    == drivers.count(each => driver.is_snowed_in(each))
+  claim result.count(pin => pin.kind == :overdue)
     == drivers.count(each => car.is_stuck_an_hour(each.car, town.day.minute()))
   claim every k, each in drivers {
     if k < poses.cars.size and (each.car.state is :stuck(_) or driver.is_snowed_in(each)) {
       result.any(
         pin => identical(pin.car, poses.cars[k].at)
-          and pin.is_stuck == (each.car.state is :stuck(_))
-          and pin.is_overdue == car.is_stuck_an_hour(each.car, town.day.minute())
+          and (pin.kind is :stuck | :overdue) == (each.car.state is :stuck(_))
+          and (pin.kind == :overdue) == car.is_stuck_an_hour(each.car, town.day.minute())
       )
     }
   }
@@ -44,12 +53,11 @@ pub fn all(town: Town, poses: Poses) -> List<Pin> {
       dug = digs.filter(dig => dig.car == k).max_by(dig => dig.seconds)?.seconds else 0
       pins.push(Pin {
         car: poses.cars[k].at,
-        is_stuck: true,
-        is_overdue: each.car.is_overdue(town.day.minute()),
+        kind: if each.car.is_overdue(town.day.minute()) { :overdue } else { :stuck },
         dug: dug / plows.seconds_to_dig,
       })
     } else if each.is_snowed_in() {
-      pins.insert(0, Pin { car: poses.cars[k].at, is_stuck: false })
+      pins.insert(0, Pin { car: poses.cars[k].at, kind: :snowed_in })
     }
   }
 
@@ -58,7 +66,7 @@ pub fn all(town: Town, poses: Poses) -> List<Pin> {
 
 pub fn draw(edit pass: RenderPass, pins: [Pin], sky: Sky) {
   pass.draw_quads(
-    gpu.Buffer.of(pins.filter(pin => pin.is_overdue)),
+    gpu.Buffer.of(pins.filter(pin => pin.kind == :overdue)),
     :alpha,
     pin => Quad.square(pin.head(sky), pin.radius(sky) * 2.4),
     (pixel, pin) => pin.ripple_at(pixel.position_2d(), sky),
@@ -71,11 +79,7 @@ pub fn draw(edit pass: RenderPass, pins: [Pin], sky: Sky) {
   )
 }
 
-// An overdue car's pin is larger, and doesn't shrink out of sight with a phone's small map.
-fn Pin.radius(self, sky: Sky) -> F32 {
-  if @is_overdue { return max(12, 8 * sky.css_pixel) }
-  if @is_stuck { 7.5 } else { 5.2 }
-}
+fn Pin.radius(self, sky: Sky) -> F32 { max(@kind.radius, @kind.least_pixels * sky.css_pixel) }
 
 fn Pin.head(self, sky: Sky) -> Vec2 {
   @car - vec2(0, @radius(sky) * 1.6 + 5 + sin(sky.time * 4 + @car.x) * 0.8)
@@ -95,29 +99,23 @@ fn Pin.color_at(self, at: Vec2, sky: Sky) -> Rgba {
 
   // The pin fills with orange, clockwise from the top, as the crew digs.
   turn = (-here.x).atan2(here.y) / tau + 0.5
-  fill = if not @is_stuck {
-    snowed_in_violet
-  } else if turn < @dug {
-    plow_orange
-  } else {
-    stuck_red
-  }
-
-  ink = max(sky.cover(@symbol(here) * radius), sky.cover(-outline - 0.9))
+  fill = if turn < @dug { plow_orange } else { @kind.color }
+  ink = max(sky.cover(@kind.symbol(here) * radius), sky.cover(-outline - 0.9))
   fill.mix(white, ink).with_alpha(sky.cover(outline))
 }
 
-// An exclamation mark is for stuck, a clock for overdue, and a pause sign for waiting.
-fn Pin.symbol(self, here: Vec2) -> F32 {
-  if @is_overdue {
-    hands =
-      min(shapes.stroke(here, vec2(0, -0.36), 0.08), shapes.stroke(here, vec2(0.26, 0.14), 0.08))
-    return min(hands, circle(here, 0.6).abs() - 0.06)
+// These are a pause sign, an exclamation mark and a clock.
+fn Kind.symbol(self, here: Vec2) -> F32 {
+  match self {
+    :snowed_in => shapes.box(vec2(here.x.abs() - 0.23, here.y), vec2(0.11, 0.38))
+    :stuck => min(
+      shapes.stroke(here + vec2(0, 0.48), vec2(0, 0.52), 0.15),
+      circle(here - vec2(0, 0.47), 0.17),
+    )
+    :overdue => {
+      hands =
+        min(shapes.stroke(here, vec2(0, -0.36), 0.08), shapes.stroke(here, vec2(0.26, 0.14), 0.08))
+      min(hands, circle(here, 0.6).abs() - 0.06)
+    }
   }
-
-  if not @is_stuck {
-    return shapes.box(vec2(here.x.abs() - 0.23, here.y), vec2(0.11, 0.38))
-  }
-
-  min(shapes.stroke(here + vec2(0, 0.48), vec2(0, 0.52), 0.15), circle(here - vec2(0, 0.47), 0.17))
 }

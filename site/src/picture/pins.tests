@@ -20,7 +20,7 @@ test "a driver who's snowed in at work has a violet pin" {
   poses = Poses(town)
   for k, each in commuters_of(town.traffic.drivers) {
     if each.is_snowed_in() {
-      expect all(town, poses).has(Pin { car: poses.cars[k].at, is_stuck: false })
+      expect all(town, poses).has(Pin { car: poses.cars[k].at, kind: :snowed_in })
     }
   }
 }
@@ -32,10 +32,13 @@ test "with two crews on one car, its pin shows the one that's further along" {
 }
 
 test "a pin stands out from the minute when its own car has been stuck for an hour" {
-  (now, overdue) =
-    each((at(6, 49), [false, false]), (at(6, 50), [true, false]), (at(6, 51), [true, true]))
+  (now, kinds): (Int, [Kind; 2]) = each(
+    (at(6, 49), [:stuck, :stuck]),
+    (at(6, 50), [:overdue, :stuck]),
+    (at(6, 51), [:overdue, :overdue]),
+  )
+
   left = with_cars_left([(at(5, 50), 20), (at(5, 51), 40)], now)
   poses = Poses(left)
-  expect all(left, poses)
-    == List.filled_by(2, k => Pin { car: poses.cars[k].at, is_stuck: true, is_overdue: overdue[k] })
+  expect all(left, poses) == List.filled_by(2, k => Pin { car: poses.cars[k].at, kind: kinds[k] })
 }
