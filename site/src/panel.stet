@@ -1,4 +1,5 @@
-// The supervisor's desk: the clock, the tally, the plows and the ledger of snow.
+// The supervisor's desk: the clock, the tally, the ambulance calls, the plows, the past mornings
+// and the ledger of snow.
 import ./summary { Duty, Listing, Summary }
 import ./town/callouts
 import ./town/town { Morning }

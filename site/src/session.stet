@@ -12,7 +12,7 @@ import ./summary { Summary }
 import ./town/town { Town }
 
 // The town has been running for this many seconds when the page opens, so there's something to see.
-pub const head_start: F32 = 56
+const head_start: F32 = 56
 
 const hurrying_pace = 3.0
 

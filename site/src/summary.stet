@@ -179,24 +179,17 @@ pub fn Summary.at_work(self) -> Size { @by_status[Int(Status.at_work)].1 }
 // What the supervisor is told at nine.
 pub fn Summary.verdict(self) -> Text {
   latest = @mornings.last() else return ""
-  verdict_on(@mornings.map(morning => morning.at_work), @people)
-    + " {latest.in_time} of {callouts.per_morning} calls were in time."
+  best_before = @mornings[..@mornings.size - 1].map(morning => morning.at_work).max()
+  arrivals = if latest.at_work == @people {
+    "Nine o'clock, and all {@people} made it to work."
+  } else if best_before is some(best) and latest.at_work > best {
+    "Nine o'clock: {latest.at_work} of {@people} made it to work. That's your best morning yet."
+  } else {
+    "Nine o'clock: {latest.at_work} of {@people} made it to work."
+  }
+
+  "{arrivals} {latest.in_time} of {callouts.per_morning} calls were in time."
 }
-
-fn verdict_on(mornings: [Size], people: Size) -> Text {
-  latest = mornings.last() else return ""
-  if latest == people { return "Nine o'clock, and all {people} made it to work." }
-  is_record = mornings[..mornings.size - 1].max() is some(best) and latest > best
-  "Nine o'clock: {latest} of {people} made it to work."
-    + (if is_record { " That's your best morning yet." } else { "" })
-}
-
-expect verdict_on([150, 150], 200) == "Nine o'clock: 150 of 200 made it to work."
-
-expect verdict_on([150, 120, 151], 200)
-  .ends_with("151 of 200 made it to work. That's your best morning yet.")
-
-expect verdict_on([200], 200) == "Nine o'clock, and all 200 made it to work."
 
 expect [3.9, 4.0, 9.0, 16.0, 20.0].map(hour => "{part_of_day(hour)}")
   == ["overnight", "work starts at nine", "the working day", "the drive home", "overnight"]

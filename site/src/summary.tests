@@ -121,6 +121,24 @@ test "with the west bank painted, each count is of the cars that pulled in since
   }
 }
 
+test "the verdict at nine gives the count, any record, and the calls that were in time" {
+  (counts, words): (List<Size>, Text) = each(
+    ([150], "Nine o'clock: 150 of 200 made it to work."),
+    ([150, 150], "Nine o'clock: 150 of 200 made it to work."),
+    ([150, 120, 151], "Nine o'clock: 151 of 200 made it to work. That's your best morning yet."),
+    ([200], "Nine o'clock, and all 200 made it to work."),
+    ([150, 200], "Nine o'clock, and all 200 made it to work."),
+  )
+
+  opening = Summary(Town(1))
+  desk = Summary {
+    ..opening,
+    mornings: counts.map(count => Morning { at_work: count, in_time: 2 }),
+  }
+
+  expect desk.verdict() == "{words} 2 of 3 calls were in time." and opening.verdict() == ""
+}
+
 fn words_of(row: Listing) -> Text { "{row.time()} | {row.standing()} | {row.detail()}" }
 
 fn calls_listed(town: Town) -> List<Text> { Summary(town).calls.map(row => words_of(row)) }

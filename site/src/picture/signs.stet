@@ -11,7 +11,7 @@ import /site/src/town/weather { Cloud }
 import ./light { Sky }
 import ./streets { half_width }
 
-pub const priority_green = srgb(0x12e6a8)
+const priority_green = srgb(0x12e6a8)
 const once_lime = srgb(0xc4f01e)
 const route_blue = srgb(0x2a7dff)
 const closed_pink = srgb(0xff1fa8)

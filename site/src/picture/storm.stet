@@ -91,7 +91,7 @@ fn Flake.under(self, cloud: Cloud, sky: Sky) -> Quad {
   Quad.square(landing + cloud_lift * (1 - progress) + flutter, size)
 }
 
-pub fn flake_color(uv: Vec2, at: Vec2, opacity: F32, light: Light) -> Rgba {
+fn flake_color(uv: Vec2, at: Vec2, opacity: F32, light: Light) -> Rgba {
   color = light.on(rgb(1.5, 1.5, 1.5), at, 1).max(rgb(0.66, 0.74, 0.92))
   color.with_alpha(smoothstep(0.5, 0.2, (uv - vec2(0.5, 0.5)).length()) * opacity)
 }

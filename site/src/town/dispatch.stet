@@ -7,7 +7,7 @@ import ./snow { Snow }
 pub const plow_count = 12
 
 // Five centimeters of snow are worth a plow's visit.
-pub const worth_clearing = 500
+const worth_clearing = 500
 
 pub type PlowId = Int where 0 <= it < plow_count
 

@@ -6,7 +6,7 @@ import ./routes { Cost, Costs, Routes, Trip }
 import ./snow { Snow }
 
 // Nobody drives into more than 15 centimeters on purpose.
-pub const impassable = 1500
+const impassable = 1500
 
 // Many drivers share a goal, so each search is kept until the next report.
 pub type Report { costs: Costs, searches: Map<JunctionId, Routes> = Map() }
