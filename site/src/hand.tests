@@ -1,4 +1,5 @@
 import shading { sign }
+import ./town/helpers { street_east_of }
 import ./town/weather
 
 const whole_town = Camera2d { top_left: vec2(-50, -50), size: plan.size + vec2(100, 100) }
@@ -7,24 +8,22 @@ fn painted(town: Town) -> List<Int> {
   List.filled_by(plan.street_count, id => id).filter(id => town.board.is_priority(id))
 }
 
-fn street_at(column: F32, row: F32) -> Int { plan.nearest_street(plan.bend(column, row)) }
-
 test "one quick stroke paints the streets along it and none across it, and the eraser undoes that" {
   var town = Town(1), hand = Hand {}
   hand.press(plan.bend(1, 6), town)
   hand.drag(plan.bend(4, 6), whole_town, edit town)
-  expect painted(town) == [street_at(1.5, 6), street_at(2.5, 6), street_at(3.5, 6)]
+  expect painted(town) == [street_east_of(1, 6), street_east_of(2, 6), street_east_of(3, 6)]
 
   hand.tool = :erase
   hand.drag(plan.bend(3, 6), whole_town, edit town)
-  expect painted(town) == [street_at(1.5, 6), street_at(2.5, 6)]
+  expect painted(town) == [street_east_of(1, 6), street_east_of(2, 6)]
 }
 
 test "a tap switches a street on and off, and misses in a garden" {
   var town = Town(1), hand = Hand {}
   hand.press(plan.bend(1.15, 6), town)
   hand.tap(edit town)
-  expect painted(town) == [street_at(1.5, 6)]
+  expect painted(town) == [street_east_of(1, 6)]
   hand.tap(edit town)
   hand.press(plan.bend(1.5, 6.5), town)
   hand.tap(edit town)
@@ -33,7 +32,7 @@ test "a tap switches a street on and off, and misses in a garden" {
 
 test "a tap with the eraser takes paint off, and never puts any on" {
   var town = Town(1), hand = Hand { tool: :erase }
-  town.paint(street_at(1.5, 6), :lasting)
+  town.paint(street_east_of(1, 6), :lasting)
   hand.press(plan.bend(1.5, 6), town)
   for _ in 0..2 {
     hand.tap(edit town)
@@ -43,7 +42,7 @@ test "a tap with the eraser takes paint off, and never puts any on" {
 
 test "Once goes around lasting paint, and both kinds come back after Erase all" {
   var town = Town(1), hand = Hand {}
-  streets = [1.5, 2.5, 3.5].map(column => street_at(F32(column), 6))
+  streets = [1, 2, 3].map(column => street_east_of(column, 6))
   hand.press(plan.bend(1.5, 6), town)
   hand.tap(edit town)
   hand.tool = :once
@@ -70,7 +69,7 @@ test "what each tool's tap and drag do to each kind of paint" {
   )
 
   var town = Town(1), hand = Hand { tool }
-  (street, is_tap) = (street_at(1.5, 6), each(true, false))
+  (street, is_tap) = (street_east_of(1, 6), each(true, false))
   town.paint(street, before)
   hand.press(plan.bend(1.4, 6), town)
   if is_tap { hand.tap(edit town) } else { hand.drag(plan.bend(1.6, 6), whole_town, edit town) }
@@ -92,7 +91,7 @@ test "a cloud follows the hand without painting, and stays for as long as it's h
 }
 
 // The middle of a street that's behind a cloud.
-pub fn under_a_cloud(town: Town) -> Vec2 {
+fn under_a_cloud(town: Town) -> Vec2 {
   middles = plan.streets.map(street => street.point_at(street.length / 2))
   middles.min_by(at => (at - town.weather.clouds[0].middle()).length().to_int_clamped())
     else panic("there are streets")
@@ -150,13 +149,13 @@ test "a finger's paint goes on at 30 pixels or as it lifts, unless a second fing
   hand.notice_pinch(is_second_finger, on_map)
   expect (hand.grip == :map) == (on_map == 2 or not is_painted)
   hand.let_go(true, 0, edit town)
-  expect painted(town) == (if is_painted { [street_at(1.5, 6)].list() } else { [] })
+  expect painted(town) == (if is_painted { [street_east_of(1, 6)].list() } else { [] })
   expect hand.grip == :nothing and hand.at is none
 }
 
 test "switching to Move with the button down leaves the paint alone" {
   var town = Town(1), hand = Hand {}
-  town.paint(street_at(1.5, 6), :lasting)
+  town.paint(street_east_of(1, 6), :lasting)
   hand.press(plan.bend(1.5, 6), town)
   hand.tool = :pan
   if each(true, false) {
@@ -165,14 +164,14 @@ test "switching to Move with the button down leaves the paint alone" {
     hand.tap(edit town)
   }
 
-  expect painted(town) == [street_at(1.5, 6)]
+  expect painted(town) == [street_east_of(1, 6)]
 }
 
 test "a stroke from anywhere to anywhere only paints streets that are in view" (x: u8, y: u8) {
   view = Camera2d { top_left: plan.bend(2.5, 1.5), size: vec2(400, 300) }
   var town = Town(1), hand = Hand { grip: :brush, at: plan.bend(4.5, 2) }
   hand.drag(vec2(F32(x), F32(y)).times(plan.size / 255), view, edit town)
-  expect painted(town).has(street_at(4.5, 2))
+  expect painted(town).has(street_east_of(4, 2))
 
   // The brush reaches a little way past the pointer.
   (low, high) = (view.top_left, view.top_left + view.size)
@@ -203,7 +202,7 @@ test "the keys can paint every street, one at a time" {
 
 test "T does to the crosshair's street what a tap with each tool would, and changes no other" {
   var town = Town(1), hand = Hand { at: plan.bend(1.5, 6) }
-  street = street_at(1.5, 6)
+  street = street_east_of(1, 6)
   presses: [(Tool, Coat); _] = [
     (:once, :once), (:once, :bare), (:paint, :lasting), (:once, :lasting), (:pan, :lasting),
     (:erase, :bare), (:pan, :bare),
@@ -225,56 +224,4 @@ test "the keys pick up a cloud, carry it and put it down, without painting" {
   hand.nudge(vec2(-1, 0), whole_town, edit town)
   expect (town.weather.clouds[1].at - cloud.at - vec2(0, 232)).length() < 0.01
   expect painted(town).is_empty()
-}
-
-type Street = Int where 0 <= it < 4
-type Edit = paint(Street) | once(Street) | rub_out(Street) | erase_all | undo | wait
-
-test "an undo brings back what was erased, until the paint next changes" (edits: List<Edit>) {
-  var town = Town(1), model = List.filled(4, Coat.bare), offer: List<Coat>? = none
-  for change in edits {
-    before = copy model
-    match change {
-      :paint(street) => {
-        town.paint(street, :lasting)
-        model[street] = :lasting
-      }
-      :once(street) => {
-        town.paint(street, :once)
-        if model[street] == :bare { model[street] = :once }
-      }
-      :rub_out(street) => {
-        town.paint(street, :bare)
-        model[street] = :bare
-      }
-      :erase_all => {
-        town.erase_all()
-        model.fill(:bare)
-      }
-      :undo => {
-        town.undo()
-        if offer is some(erased) { model = copy erased }
-      }
-      :wait => for _ in 0..3 {
-        crews = copy town.plows
-        town.run(0.1)
-        for plow in town.plows {
-          street = plow.place.street
-          if street >= 4 or crews[plow.id].place.is_at_end() or not plow.place.is_at_end() {
-            continue
-          }
-
-          is_blocked = town.traffic.drivers.any(each => each.car.is_stuck_on(street))
-          if model[street] == :once and not is_blocked { model[street] = :bare }
-        }
-      }
-    }
-
-    if model != before {
-      offer = if change == :erase_all { some(before) } else { none }
-    }
-
-    expect town.board.coats[..4] == model and painted(town).all(street => street < 4)
-    expect (town.board.erased is none) == (offer is none)
-  }
 }

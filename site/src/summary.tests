@@ -11,10 +11,10 @@ import ./town/plan
 import ./town/plows { Dig }
 import ./town/road { Place }
 import ./town/snow { Snow }
-import ./town/town {
-  at_work, run_in, run_unplowed, town_of_one, with_cars_left, with_hospital_cut_off,
-  with_stuck_ambulance,
+import ./town/staging {
+  at_work, run_in, run_unplowed, with_cars_left, with_hospital_cut_off, with_stuck_ambulance,
 }
+import ./town/town { with_drivers }
 
 test "a plow's chip says what it's doing" {
   var board = Board(), conditions = condition.all_quiet()
@@ -45,7 +45,7 @@ fn expect_listed_as(town: Town, label: Str) {
 }
 
 test "a driver who's snowed in at work overnight doesn't count until they drive in again" {
-  var town = town_of_one(commuter(leaves: 7.3))
+  var town = with_drivers([commuter(leaves: 7.3)])
   (clear, no_way_home) = (Snow(), snow_on([northwest_home.street], 1600))
   run_in(edit town, clear, 8.0)
   expect_listed_as(town, "At work")
@@ -72,7 +72,7 @@ test "a driver who's snowed in at work overnight doesn't count until they drive 
 test "a driver at a junction is snowed in for just as long as the street they need is buried" {
   // The second is the same on the way home.
   (start, address, label) = each((6.0, school, "At work"), (17.0, northwest_home, "At home"))
-  var town = town_of_one(commuter())
+  var town = with_drivers([commuter()])
   run_in(edit town, Snow(), start + 0.05)
   expect_listed_as(town, "On the road")
 

@@ -1,5 +1,7 @@
-import /site/src/town/helpers { at, commuters_of }
-import /site/src/town/town { with_cars_left, with_two_crews }
+import /site/src/town/helpers { at, commuters_of, partway_along }
+import /site/src/town/plows { Dig, Plow }
+import /site/src/town/staging { with_cars_left }
+import /site/src/town/town { set_plows, strand_car }
 
 test "a pin fills up only while a crew is digging out its own car" {
   var town = Town(1)
@@ -27,7 +29,13 @@ test "a driver who's snowed in at work has a violet pin" {
 
 test "with two crews on one car, its pin shows the one that's further along" {
   (first, second) = each((F32(0.875), F32(2.625)), (F32(2.625), F32(0.875)))
-  crowded = with_two_crews(first, second)
+  var crowded = Town(1)
+  drift = partway_along(20)
+  strand_car(edit crowded, 0, drift)
+  set_plows(edit crowded, [
+    Plow { id: 0, place: drift.moved(-20), dig: Dig { car: 0, seconds: first } },
+    Plow { id: 1, place: drift.moved(20).turned(), dig: Dig { car: 0, seconds: second } },
+  ])
   expect all(crowded, Poses(crowded)).map(pin => pin.dug) == [0.75]
 }
 

@@ -1,7 +1,7 @@
-import /site/src/town/helpers { partway_along }
+import /site/src/town/helpers { partway_along, street_east_of }
 
 test "a car keeps to the right, and onto the bank while a plow passes" {
-  east = partway_along(plan.nearest_street(plan.bend(2.5, 2)))
+  east = partway_along(street_east_of(2, 2))
   expect 4 < giving_way(east, []).at.y - east.point().y < 5
   expect 12 < giving_way(east, [east.moved(20).turned()]).at.y - east.point().y < 13
 }

@@ -1,8 +1,11 @@
+import ./dispatch { Board }
 import ./helpers {
-  bridges, called_to, commute, errand_of, first_bay, north_bridge, school, snow_on, south_bridge,
-  surroundings_at, with_cleared,
+  arriving, bridges, called_to, commute, errand_of, first_bay, north_bridge, partway_along, school,
+  snow_on, south_bridge, street_east_of, surroundings_at, with_cleared,
 }
-import ./legs { ahead_of }
+import ./legs { Leg, ahead_of }
+import ./staging { with_stuck_ambulance }
+import ./town { longest_step, put_plow, set_board, set_snow }
 
 test "an ambulance drives to any home and back by the routes that are shown, and then stays" {
   clear = Snow()
@@ -57,4 +60,28 @@ test "an ambulance doesn't pull out while its own street is closed" {
   lying = snow_on([first_bay.street], 1501)
   expect commute(edit ambulance, surroundings_at(7.0, lying), lying).size == 0
     and ambulance.is_held()
+}
+
+test "a stuck ambulance waits behind the paint, and keeps its place and its call until it's dug out" {
+  (drift, painted) = (partway_along(street_east_of(3, 2)), street_east_of(9, 6))
+  var town = with_stuck_ambulance(drift)
+  put_plow(edit town, 0, arriving((2, 2), (3, 2)))
+  set_board(edit town, Board())
+  set_snow(edit town, snow_on([painted], 600))
+  town.paint(painted, :once)
+  town.run(longest_step)
+  expect town.board.jobs[0] == painted
+
+  var steps_dug = 0
+  while town.traffic.drivers[0].car.state == :stuck(drift) {
+    town.run(longest_step)
+    expect town.log.calls[0].progress == :taken(0)
+    if town.plows.any(plow => plow.dig is not none) {
+      steps_dug += 1
+      expect town.traffic.routes()[0] is Leg { is_closed: true, .. }
+    }
+  }
+
+  // In the last step, the dig is over.
+  expect 35 <= steps_dug + 1 <= 36
 }

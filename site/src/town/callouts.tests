@@ -1,5 +1,8 @@
-import ./helpers { at, errand_of, first_ambulance, second_ambulance }
+import ./helpers { ambulances_of, at, errand_of, first_ambulance, second_ambulance }
 import ./road { Place }
+import ./snow { Snow }
+import ./staging { run_in, with_hospital_cut_off }
+import ./town { Town }
 
 fn progress(log: Log) -> List<Progress> { log.calls.map(call => call.progress) }
 
@@ -65,4 +68,37 @@ test "calls come from all over town, but never from a home that's still waiting"
   }
 
   expect homes.size == 200
+}
+
+test "calls wait overnight for a hospital that's cut off, and the next day's go to the next town" {
+  set_time_limit(120s)
+  var town = with_hospital_cut_off()
+  expect town.log.calls.map(call => call.progress) == [
+    :taken(first_ambulance),
+    :taken(second_ambulance),
+    :waiting,
+    :next_town,
+    :next_town,
+    :next_town,
+  ]
+  expect ambulances_of(town.traffic.drivers)
+    .all(each => each.car.state == :parked and not each.is_at_caller() and each.is_held())
+
+  // The first one back takes the third call.
+  while town.log.calls[2].progress == :waiting {
+    expect not town.traffic.drivers.any(each => each.is_idle())
+    run_in(edit town, Snow(), town.day.hours + 0.001)
+  }
+
+  expect town.log.calls[2].progress is :taken(number)
+    and town.log.calls[number - first_ambulance].progress is :answered(_)
+  run_in(edit town, Snow(), 48.0)
+  expect town.log.calls[..3].all(call => call.progress is :answered(_) and not call.is_in_time())
+  expect town.mornings.map(morning => morning.in_time) == [0, 0]
+}
+
+test "on clear streets, all three of a morning's calls are in time" {
+  var town = Town(1)
+  run_in(edit town, Snow(), 9.0)
+  expect town.mornings.map(morning => morning.in_time) == [3]
 }

@@ -1,5 +1,10 @@
 import ./condition { all_quiet }
-import ./helpers { bridges, drifts_on, north_bridge, street_east_of }
+import ./helpers { arriving, at, bridges, drifts_on, north_bridge, snow_on, street_east_of }
+import ./plows { Plow }
+import ./road { Place }
+import ./staging { with_cars_left }
+import ./step_model { drive_to }
+import ./town { Town, longest_step, set_plows, set_snow, set_trips }
 
 const corner = plan.junction(1, 2)
 
@@ -103,4 +108,50 @@ test "an overdue car that no drive leads to is passed over" {
   conditions[far] = overdue
   _ = board.assign(0, corner, Snow(), conditions)
   expect board.jobs[0] == north_bridge
+}
+
+// What each plow picks, if these are the only ones out and they're all about to.
+fn picks(take town: Town, choosers: [Place]) -> List<StreetId?> {
+  set_plows(edit town, List.filled_by(choosers.size, id => Plow { id, place: choosers[id] }))
+  town.run(longest_step)
+  town.board.jobs[..choosers.size]
+}
+
+test "a plow leaves a deep, busy street for a car eight blocks off, once the car is overdue" {
+  (deep, quiet) = (street_east_of(1, 1), street_east_of(9, 1))
+  for (minute, pick) in [(at(6, 49), deep), (at(6, 50), quiet)] {
+    var town = with_cars_left([(at(5, 50), quiet)], minute)
+    set_snow(edit town, snow_on([deep], 3000))
+    set_trips(edit town, deep, 40)
+    expect picks(town, [arriving((0, 1), (1, 1))]) == [pick]
+  }
+}
+
+test "of two overdue cars, the nearer goes first, and the next plow takes the older" {
+  (near, older) = (street_east_of(3, 1), street_east_of(7, 1))
+  var town = with_cars_left([(at(5, 0), older), (at(6, 50), near)], at(8, 0))
+  set_snow(edit town, snow_on([older], 3000))
+  set_trips(edit town, older, 40)
+  second = each(arriving((1, 0), (1, 1)), arriving((1, 1), (0, 1)))
+  expect picks(town, [arriving((0, 1), (1, 1)), second]) == [near, older]
+}
+
+test "of two overdue cars, a plow takes the one with the shorter drive, however close it is" {
+  set_time_limit(120s)
+  chooser = arriving((4, 4), (5, 4))
+  opening = Town(1)
+
+  // Streets that are next to each other in this order are often within a pace of a tie.
+  by_drive = List
+    .filled_by(plan.street_count, id => id)
+    .sorted_by(id => drive_to(opening, id, chooser) else 0)
+  for k in 1..by_drive.size {
+    pair = [by_drive[k - 1], by_drive[k]]
+    town = with_cars_left(pair.map(street => (at(4, 1), street)), at(5, 1))
+    shortest =
+      pair.filter_map(street => drive_to(town, street, chooser)).min() else panic("one is in reach")
+    expect picks(town, [chooser])[0] is some(job)
+      and drive_to(town, job, chooser) is some(paces)
+      and paces < shortest + 0.02
+  }
 }

@@ -1,6 +1,5 @@
 import ./helpers {
-  ambulances_of, at, bridges, clock_at, commuter, first_ambulance, partway_along, snow_everywhere,
-  with_cleared,
+  at, bridges, clock_at, commuter, first_ambulance, partway_along, snow_everywhere, with_cleared,
 }
 import ./plan { StreetId }
 import ./tally
@@ -38,13 +37,7 @@ pub fn route_of(cars: Traffic, ambulance: Size) -> List<Leg> {
   legs.ahead_of([cars.drivers[ambulance]], cars.around)
 }
 
-pub fn with_only_ambulances() -> Traffic {
-  Traffic { ..Traffic(1), drivers: ambulances_of(Traffic(1).drivers) }
-}
-
-pub fn with_only(lone: Driver) -> Traffic { with_all([lone]) }
-
-pub fn with_all(drivers: [Driver]) -> Traffic { Traffic { ..Traffic(1), drivers } }
+pub fn with_only(drivers: [Driver]) -> Traffic { Traffic { ..Traffic(1), drivers } }
 
 test "on clear streets everyone reaches work, even if they all leave at once" {
   var traffic = Traffic(1)
@@ -181,7 +174,7 @@ fn overdue_at(cars: Traffic, minutes: [Int]) -> List<Bool> {
 }
 
 test "a car is overdue after an hour, until it's freed, and starts afresh if it bogs down again" {
-  var cars = with_only(commuter(leaves: 5.0))
+  var cars = with_only([commuter(leaves: 5.0)])
   expect overdue_at(cars, [at(5, 50)]) == [false]
   bog_down(edit cars, at(5, 50))
   drive(edit cars, 2, 6.5, Snow())
@@ -194,7 +187,7 @@ test "a car is overdue after an hour, until it's freed, and starts afresh if it 
 }
 
 test "a car that bogs down at 11:30 pm is overdue at 12:30 am" {
-  var cars = with_only(commuter(parked_at: :work))
+  var cars = with_only([commuter(parked_at: :work)])
   bog_down(edit cars, at(23, 30))
   expect overdue_at(cars, [at(23, 59), at(24, 0), at(24, 29), at(24, 30), at(47, 45)])
     == [false, false, false, true, true]

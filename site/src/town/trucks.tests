@@ -1,3 +1,6 @@
+import ./helpers { end_of }
+import ./town { Town, put_truck }
+
 test "a truck fills up from the banks, and tips its load at the dump" {
   var lying = Snow(), truck = fleet()[0], tipped = 0
   for patch in 0..snow.patch_count {
@@ -27,4 +30,15 @@ test "a truck stops short of a car that's stuck in either lane, and then turns b
   }
 
   expect truck.place.street == 20 and 45 < truck.place.along() < 50
+}
+
+test "two trucks that leave a junction together go one behind the other" {
+  var town = Town(1)
+  for id in 0..2 {
+    put_truck(edit town, id, end_of(Place { street: 20, is_forward: true }))
+  }
+
+  town.run(2)
+  (first, second) = (town.trucks[0].place, town.trucks[1].place)
+  expect first.shares_lane(second) and first.traveled - second.traveled > 20
 }
