@@ -2,7 +2,7 @@ import shading { Vec2, direction, vec2 }
 import test_tabs { BrowserTab, TestColor, becomes_true, css, open_tab, wait }
 import ./lens { Lens }
 import ./looking {
-  brightness, color_of, is_behind_cloud, is_behind_pin, is_in_storm, is_warm, open_town,
+  brightness, color_of, is_behind_cloud, is_behind_pin, is_in_storm, is_warm, open_page,
 }
 import ./picture/poses { Poses }
 import ./picture/vehicles
@@ -22,7 +22,7 @@ test "a browser without a GPU is told what's missing" {
 
 test "cleared streets are dark, buried ones are pale, and the river is blue" {
   set_time_limit(480s)
-  (tab, town) = (open_town(), session.opening_town())
+  (tab, town) = (open_page(:drawn), session.opening_town())
   moving = vehicles.all(town, Poses(town)).filter(each => each.is_running)
   var cleared = List<Int>(), buried = List<Int>()
   for id, street in plan.streets {
@@ -46,7 +46,7 @@ test "cleared streets are dark, buried ones are pale, and the river is blue" {
 
 test "the hospital shows its red cross, the houses their windows, and the forest its pines" {
   set_time_limit(480s)
-  tab = open_town()
+  tab = open_page(:drawn)
   cross = color_of(tab, Workplace.hospital.site() + vec2(6, -18))
   expect cross.r > 200 and cross.g < 90
 
@@ -63,7 +63,7 @@ test "the hospital shows its red cross, the houses their windows, and the forest
 
 test "plows, trucks and cars are drawn where the town has them" {
   set_time_limit(480s)
-  (tab, town) = (open_town(), session.opening_town())
+  (tab, town) = (open_page(:drawn), session.opening_town())
   poses = Poses(town)
   for plow in poses.plows.filter(pose => not is_behind_cloud(town, pose.at)) {
     // A flake or a puff of spray may cover part of the cab.
@@ -92,7 +92,7 @@ test "plows, trucks and cars are drawn where the town has them" {
 
 test "each cloud is drawn above its patch of town, with flakes falling under it" {
   set_time_limit(480s)
-  (tab, town) = (open_town(), session.opening_town())
+  (tab, town) = (open_page(:drawn), session.opening_town())
   fleet = vehicles.all(town, Poses(town))
   for cloud in town.weather.clouds {
     // Vehicles show through it.
@@ -131,7 +131,7 @@ fn curb(column: F32, row: F32) -> Vec2 {
 
 test "a drag paints the streets that it follows, and another carries a cloud away" {
   set_time_limit(480s)
-  (tab, town) = (open_town(), session.opening_town())
+  (tab, town) = (open_page(:drawn), session.opening_town())
   curbs = [curb(1, 0), curb(2, 0), curb(3, 0)]
   expect not curbs.any(point => is_green(color_of(tab, point)))
   looking.drag(tab, plan.bend(1, 0), plan.bend(3, 0))
@@ -152,7 +152,7 @@ fn top_streets(tab: BrowserTab) -> List<Bool> {
 
 test "Z brings back the paint a minute after C, and turns nothing else back" {
   set_time_limit(480s)
-  tab = looking.open_undrawn()
+  tab = open_page(:paused)
   looking.drag(tab, plan.bend(1, 0), plan.bend(4, 0))
   for _ in 0..2 { tab.press("c") }
   expect top_streets(tab) == [false, false, false, false]
@@ -175,7 +175,7 @@ fn is_lime(color: TestColor) -> Bool { color.r > 150 and color.g > 200 and color
 
 test "Once is a broken lime line beside lasting paint's green one, before C and after Z" {
   set_time_limit(480s)
-  tab = looking.open_undrawn()
+  tab = open_page(:paused)
   looking.drag(tab, plan.bend(1, 0), plan.bend(2, 0))
   tab.press("o")
   looking.drag(tab, plan.bend(1, 0), plan.bend(4, 0))
@@ -191,7 +191,7 @@ test "Once is a broken lime line beside lasting paint's green one, before C and 
 
 test "once another street is painted, Undo is no longer on offer" {
   set_time_limit(480s)
-  tab = looking.open_undrawn()
+  tab = open_page(:paused)
   looking.drag(tab, plan.bend(1, 0), plan.bend(4, 0))
   tab.press("c")
   expect tab.is_enabled("Undo")
@@ -233,7 +233,7 @@ fn ring_colors(tab: BrowserTab, poses: Poses, side: F32) -> List<TestColor> {
 
 test "both ambulances start at the hospital, and at 5:40 one flashes and has a route" {
   set_time_limit(480s)
-  tab = open_town()
+  tab = open_page(:drawn)
   var town = session.opening_town()
   var poses = Poses(town)
   for bay in poses.cars[first_ambulance..] {
@@ -266,7 +266,7 @@ test "both ambulances start at the hospital, and at 5:40 one flashes and has a r
 
 test "a closed street that holds an ambulance stands out, with or without paint" {
   set_time_limit(480s)
-  tab = looking.open_undrawn()
+  tab = open_page(:paused)
   tab.click("Play")
   expect becomes_true(120s, () => tab.is_visible("Ambulance held by a closed street"))
   tab.click("Pause")
@@ -288,7 +288,7 @@ test "a closed street that holds an ambulance stands out, with or without paint"
 
 test "a closed street stands out on an ambulance's way back to the hospital too" {
   set_time_limit(480s)
-  tab = looking.open_undrawn()
+  tab = open_page(:paused)
   var town = session.opening_town()
   var poses = Poses(town)
   tab.click("Play")
@@ -307,7 +307,7 @@ test "a closed street stands out on an ambulance's way back to the hospital too"
 
 test "a tap paints through a cloud, and the paint, a plow and a route all show through one" {
   set_time_limit(480s)
-  tab = looking.open_undrawn()
+  tab = open_page(:paused)
   var town = session.opening_town()
   var poses = Poses(town)
   cloud = town.weather.clouds[0].middle()
@@ -339,7 +339,7 @@ test "a tap paints through a cloud, and the paint, a plow and a route all show t
 
 test "zooming in enlarges the town hall's clock, which tells the time" {
   set_time_limit(480s)
-  tab = open_town()
+  tab = open_page(:drawn)
   box = tab.bounding_box(looking.canvas())
   var closer = Lens { width: box.width, height: box.height }
   closer.zoom_by(4.0)
@@ -361,7 +361,7 @@ test "zooming in enlarges the town hall's clock, which tells the time" {
 
 test "stuck cars have red pins, snowed-in drivers violet ones, and blades throw snow" {
   set_time_limit(480s)
-  (tab, town) = (open_town(), session.opening_town())
+  (tab, town) = (open_page(:drawn), session.opening_town())
   (poses, drivers) = (Poses(town), town.traffic.drivers)
   expect tally.count(drivers, :stuck, 1) > 0 and tally.count(drivers, :cut_off, 1) > 0
   for k, each in drivers {
@@ -386,7 +386,7 @@ test "stuck cars have red pins, snowed-in drivers violet ones, and blades throw 
 test "an overdue car's red pin is over twenty pixels tall, on a phone too, and no other is" {
   set_time_limit(480s)
   (width, height, pixel_ratio) = each((1280, 800, 1.0), (700, 360, 2.0))
-  tab = looking.open_undrawn(width: width, height: height, pixel_ratio: pixel_ratio)
+  tab = open_page(:paused, width: width, height: height, pixel_ratio: pixel_ratio)
   var town = session.opening_town()
   var poses = Poses(town)
 
@@ -416,7 +416,7 @@ test "an overdue car's red pin is over twenty pixels tall, on a phone too, and n
 
 test "by nine it's light, the dump has a heap, and the morning's count is announced and listed" {
   set_time_limit(480s)
-  tab = open_town()
+  tab = open_page(:drawn)
   tab.click("Play")
   tab.set_frame_rate(4)
   expect becomes_true(130s, () => tab.count(css("#mornings li")) == 1)
@@ -442,7 +442,7 @@ test "by nine it's light, the dump has a heap, and the morning's count is announ
 
 test "the town survives the loss of the GPU" {
   set_time_limit(480s)
-  tab = open_town()
+  tab = open_page(:drawn)
   looking.drag(tab, plan.bend(1, 0), plan.bend(2, 0))
   tab.lose_gpu(missing_for: 1s)
   wait(5s)
@@ -452,7 +452,7 @@ test "the town survives the loss of the GPU" {
 
 test "a claimed street has orange dots, and a cloud under the pointer has a ring" {
   set_time_limit(480s)
-  (tab, town) = (open_town(), session.opening_town())
+  (tab, town) = (open_page(:drawn), session.opening_town())
   moving = vehicles.all(town, Poses(town)).filter(each => each.is_running)
   claimed = town.board.jobs.filter_map(job => job)
   dots =
@@ -485,7 +485,7 @@ fn ridge_of(tab: BrowserTab, street: plan.Street) -> Int {
 
 test "tall banks stand out beside their streets" {
   set_time_limit(480s)
-  (tab, town) = (open_town(), session.opening_town())
+  (tab, town) = (open_page(:drawn), session.opening_town())
   var tall = List<Int>(), none_yet = List<Int>()
   for id, street in plan.streets {
     bank = town.snow.bank[snow.patch_at(id, street.length / 2)]

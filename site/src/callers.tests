@@ -4,7 +4,7 @@ import random { Rng }
 import shading { Vec2, direction, vec2 }
 import sim { always }
 import test_tabs { BoundingBox, BrowserTab, becomes_true, css, wait }
-import ./looking { is_inside, open_playing }
+import ./looking { is_inside, open_page }
 import ./town/callouts { Log }
 import ./town/day
 import ./town/places { Workplace }
@@ -80,7 +80,7 @@ fn expect_in_sight(tab: BrowserTab, homes: [Vec2]) {
 test "a large phone that's held sideways shows both callers at 6:42" {
   set_time_limit(480s)
   (width, height) = each((915, 412), (874, 402), (932, 430), (915, 360))
-  tab = open_playing(width, height)
+  tab = open_page(:playing, width: width, height: height, has_touch: true)
   pause_at(tab, 6, 42)
   expect tab.texts(css(".caller small")) == ["5:40 am", "6:40 am"]
   expect_in_sight(tab, first_homes()[..2])
@@ -88,7 +88,7 @@ test "a large phone that's held sideways shows both callers at 6:42" {
 
 test "both callers stay in sight when a phone is turned, and turned back" {
   set_time_limit(480s)
-  tab = open_playing(412, 915)
+  tab = open_page(:playing, width: 412, height: 915, has_touch: true)
   pause_at(tab, 6, 41)
   for (width, height) in [(915, 412), (412, 915)] {
     tab.resize(width, height)
@@ -99,7 +99,7 @@ test "both callers stay in sight when a phone is turned, and turned back" {
 
 test "in a large window a marker is on its home, and waits at the edge once that's out of view" {
   set_time_limit(480s)
-  tab = open_playing(1280, 800, has_touch: false)
+  tab = open_page(:playing)
   pause_at(tab, 5, 41)
   expect_in_sight(tab, first_homes()[..1])
   expect tab.count(css(".arrow")) == 0
@@ -112,7 +112,7 @@ test "in a large window a marker is on its home, and waits at the edge once that
 
 test "a marker's time turns late at its deadline, and the marker goes once the call is answered" {
   set_time_limit(480s)
-  tab = open_playing(1280, 800, has_touch: false)
+  tab = open_page(:playing)
   for (minute, late, deadline) in [
     (54, 0, "5:40 am call: 1 min left"),
     (55, 1, "6:40 am call: 60 min left"),
@@ -171,7 +171,7 @@ fn keep_messages_up(tab: BrowserTab) {
 test "every caller is in sight in any window, at any zoom, wherever the map is moved" {
   set_time_limit(480s)
   has_touch = each(true, false)
-  tab = open_playing(844, 390, has_touch: has_touch)
+  tab = open_page(:playing, width: 844, height: 390, has_touch: has_touch)
   keep_messages_up(tab)
   var luck = random.new(if has_touch { 1 } else { 2 })
 
@@ -193,7 +193,7 @@ test "every caller is in sight in any window, at any zoom, wherever the map is m
 
 test "the keys' crosshair hides no part of a marker or its time" {
   set_time_limit(480s)
-  tab = open_playing(1280, 800, has_touch: false)
+  tab = open_page(:playing)
   pause_at(tab, 5, 41)
   tab.press("shift+up")
   for _ in 0..40 {
@@ -208,7 +208,7 @@ test "the keys' crosshair hides no part of a marker or its time" {
 
 test "however many messages pile up, they stay off the map, and the newest shows in full" {
   set_time_limit(480s)
-  tab = open_playing(360, 640)
+  tab = open_page(:playing, width: 360, height: 640, has_touch: true)
   tab.set_frame_rate(4)
   keep_messages_up(tab)
   tab.press("f")
@@ -224,10 +224,36 @@ test "however many messages pile up, they stay off the map, and the newest shows
   }
 }
 
+// The one message is in the window, and is over neither the map nor the line under the clock.
+fn expect_message_in_sight(tab: BrowserTab, width: Int, height: Int) {
+  message = tab.bounding_box(css(".toast"))
+  expect is_inside(message, BoundingBox { x: 0.0, y: 0.0, width: F64(width), height: F64(height) })
+  expect not tab.bounding_boxes(css("canvas, #deadline")).any(box => box.overlaps(message))
+}
+
+test "on an untouched phone, a call's message, its marker and all of its time are in sight" {
+  set_time_limit(480s)
+  (width, height, arrows) = each((700, 360, 0), (360, 700, 1), (844, 390, 0), (390, 800, 1))
+  tab = open_page(:playing, width: width, height: height, has_touch: true)
+  expect becomes_true(5s, () => tab.count(css(".toast")) == 1)
+  wait(300ms)
+  expect tab.texts(css(".caller small")) == ["5:40 am"]
+    and tab.count(css(".caller .arrow")) == arrows
+  expect_message_in_sight(tab, width, height)
+  expect_in_sight(tab, first_homes()[..1])
+
+  // The second caller lives on the bottom street, by the toolbar.
+  expect becomes_true(40s, () => tab.count(css(".toast", showing: "6:40 am")) == 1)
+  wait(300ms)
+  expect tab.texts(css(".caller small")) == ["5:40 am", "6:40 am"]
+  expect_message_in_sight(tab, width, height)
+  expect_in_sight(tab, first_homes()[..2])
+}
+
 test "in a short window, the first call's message hides neither its marker nor its time" {
   set_time_limit(480s)
   (width, height, has_touch) = each((854, 480, true), (1280, 560, false))
-  tab = open_playing(width, height, has_touch: has_touch)
+  tab = open_page(:playing, width: width, height: height, has_touch: has_touch)
   pause_at(tab, 5, 41)
   message = tab.bounding_box(css(".toast", showing: "Ambulance call at 5:40 am"))
   expect is_inside(message, tab.bounding_box(css("main")))
@@ -238,7 +264,7 @@ test "in a short window, the first call's message hides neither its marker nor i
 test "the hint doesn't hide the second morning's first caller" {
   set_time_limit(480s)
   (width, height) = each((700, 360), (360, 700))
-  tab = open_playing(width, height)
+  tab = open_page(:playing, width: width, height: height, has_touch: true)
   tab.set_frame_rate(4)
   wait(290s)
   pause_at(tab, 5, 42)
@@ -252,7 +278,7 @@ test "the hint doesn't hide the second morning's first caller" {
 
 test "two callers who are out of view both show, from each corner of a zoomed map" {
   set_time_limit(480s)
-  tab = open_playing(390, 800)
+  tab = open_page(:playing, width: 390, height: 800, has_touch: true)
   pause_at(tab, 7, 41)
   for _ in 0..2 { tab.tap("Zoom in") }
   for _ in 0..60 { tab.press("left") }
@@ -268,7 +294,7 @@ test "two callers who are out of view both show, from each corner of a zoomed ma
 
 test "a caller who's out of view has an arrow from the moment that their marker appears" {
   set_time_limit(480s)
-  tab = open_playing(390, 800)
+  tab = open_page(:playing, width: 390, height: 800, has_touch: true)
   always(() => tab.count(css(".caller")) == tab.count(css(".caller .arrow")), () => wait(5s))
   expect_in_sight(tab, first_homes()[..1])
 }

@@ -1,6 +1,6 @@
 import test_tabs { BrowserTab, css, open_tab, wait }
 import ./lens { Lens }
-import ./looking { open_town }
+import ./looking { open_page }
 import ./town/plan
 
 with test_tabs
@@ -31,7 +31,7 @@ test "the keys choose tools and open the help" {
 
 test "the clock stops while it's paused, and runs three times as fast when it's hurried" {
   set_time_limit(480s)
-  tab = open_town()
+  tab = open_page(:drawn)
   wait(6s)
   expect tab.texts(css("time")) == ["5:33 am"]
   tab.click("Play")
@@ -48,7 +48,7 @@ test "the clock stops while it's paused, and runs three times as fast when it's 
 
 test "a frame moves the town on by a quarter of a second at most" {
   set_time_limit(480s)
-  tab = looking.open_undrawn()
+  tab = open_page(:paused)
   expect tab.texts(css("time")) == ["5:33 am"]
   tab.set_frame_rate(1)
   tab.click("Play")
@@ -60,7 +60,7 @@ test "a frame moves the town on by a quarter of a second at most" {
 
 test "Erase all takes the paint off, and the Move tool puts none on" {
   set_time_limit(480s)
-  tab = open_town()
+  tab = open_page(:drawn)
   expect tab.is_visible(hint)
   looking.drag(tab, plan.bend(1, 0), plan.bend(3, 0))
   wait(300ms)
@@ -74,15 +74,10 @@ test "Erase all takes the paint off, and the Move tool puts none on" {
   expect tab.is_disabled("Erase all")
 }
 
-fn open_phone() -> BrowserTab {
-  tab = looking.open_playing(390, 800)
-  wait(300ms)
-  tab
-}
-
 test "on a phone, upright or sideways, the buttons erase all the paint and bring it back" {
   set_time_limit(480s)
-  tab = open_phone()
+  tab = open_page(:playing, width: 390, height: 800, has_touch: true)
+  wait(300ms)
   for key in ["k", "shift+down", "t"] { tab.press(key) }
   for (width, height) in [(390, 800), (320, 568), (844, 390), (740, 360), (640, 360), (568, 320)] {
     tab.resize(width, height)
@@ -113,42 +108,19 @@ test "on a phone, upright or sideways, the buttons erase all the paint and bring
   expect tab.is_enabled("Erase all")
 }
 
-test "on a phone the controls fit, and a pinch zooms without painting" {
+test "on a phone the controls fit" {
   set_time_limit(480s)
-  tab = open_phone()
+  tab = open_page(:playing, width: 390, height: 800, has_touch: true)
+  wait(300ms)
   (toolbar, zoom) = (tab.bounding_box(css(".toolbar")), tab.bounding_box("Zoom in"))
   expect toolbar.x >= 0.0
     and toolbar.x + toolbar.width <= 390.0
     and zoom.y + zoom.height <= toolbar.y
-
-  label = css(".label", text: "Snow dump")
-  before = tab.bounding_box(label).y
-  tab.finger_down(looking.canvas(), 150.0, 250.0)
-  tab.finger_down(looking.canvas(), 230.0, 250.0, finger: 2)
-  tab.finger_move(looking.canvas(), 290.0, 250.0, finger: 2)
-  tab.finger_up(finger: 2)
-  tab.finger_up()
-  wait(300ms)
-  expect tab.bounding_box(label).y > before + 100.0 and tab.is_disabled("Erase all")
-}
-
-test "the desk shows plows turning to the streets that are painted" {
-  set_time_limit(480s)
-  tab = open_town()
-  expect tab.count(css(".chips span")) == 12 and tab.count(css(".chips .is-priority")) == 0
-  looking.drag(tab, plan.bend(1, 0), plan.bend(10, 0))
-  tab.click("Play")
-  wait(6s)
-  (on_priority, digging) =
-    (tab.count(css(".chips .is-priority")), tab.count(css(".chips .is-digging")))
-  expect on_priority >= 2
-  expect tab.texts(css("#fleet p"))
-    == ["{on_priority} on priority streets, {digging} digging, 1 car overdue"]
 }
 
 test "the wheel zooms in, and Show all goes back" {
   set_time_limit(480s)
-  (tab, label) = (open_town(), css(".label", text: "Snow dump"))
+  (tab, label) = (open_page(:drawn), css(".label", text: "Snow dump"))
   before = tab.bounding_box(label).y
   tab.scroll_by(looking.canvas(), 0.0, -400.0)
   expect tab.bounding_box(label).y > before + 50.0
@@ -158,7 +130,7 @@ test "the wheel zooms in, and Show all goes back" {
 
 test "the arrow keys still move the map after a button has been pressed" {
   set_time_limit(480s)
-  (tab, label) = (looking.open_undrawn(), css(".label", text: "Snow dump"))
+  (tab, label) = (open_page(:paused), css(".label", text: "Snow dump"))
   tab.click("Zoom in")
   before = tab.bounding_box(label).y
   tab.press("down")
@@ -167,7 +139,7 @@ test "the arrow keys still move the map after a button has been pressed" {
 
 test "the keys that move and zoom the map work whichever button has the focus" {
   set_time_limit(480s)
-  (tab, label) = (looking.open_undrawn(), css(".label", text: "Snow dump"))
+  (tab, label) = (open_page(:paused), css(".label", text: "Snow dump"))
   tab.press("+")
   buttons = [
     "Paint", "Once", "Erase", "Move", "Play", "Fast forward", "Help", "Zoom in", "Zoom out",
@@ -187,7 +159,7 @@ test "the keys that move and zoom the map work whichever button has the focus" {
 
 test "a desk that scrolls keeps the up and down keys while it has the focus" {
   set_time_limit(480s)
-  (tab, label) = (looking.open_undrawn(), css(".label", text: "Snow dump"))
+  (tab, label) = (open_page(:paused), css(".label", text: "Snow dump"))
   tab.resize(1280, 400)
   wait(200ms)
   tab.press("+")
@@ -203,7 +175,7 @@ test "a desk that scrolls keeps the up and down keys while it has the focus" {
 
 test "a stroke that runs off the map paints no street that's out of sight" {
   set_time_limit(480s)
-  tab = looking.open_undrawn()
+  tab = open_page(:paused)
   box = tab.bounding_box(looking.canvas())
   var closer = Lens { width: box.width, height: box.height }
   closer.zoom_by(2.0)
@@ -223,7 +195,7 @@ test "a stroke that runs off the map paints no street that's out of sight" {
 
 test "in a small window of any shape, the map has most of it and the controls fit" {
   set_time_limit(480s)
-  tab = looking.open_undrawn()
+  tab = open_page(:paused)
   for (width, height) in [(667, 375), (640, 360), (568, 320), (740, 360), (320, 568), (700, 600)] {
     tab.resize(width, height)
     map = tab.bounding_box(looking.canvas())
@@ -237,7 +209,7 @@ test "in a small window of any shape, the map has most of it and the controls fi
 
 test "the keyboard alone paints a street, and erases it" {
   set_time_limit(480s)
-  tab = looking.open_undrawn()
+  tab = open_page(:paused)
 
   // The crosshair starts in the middle of the map, and the main street is one step south.
   tab.press("shift+down")
@@ -253,7 +225,7 @@ test "the keyboard alone paints a street, and erases it" {
 
 test "T goes by the tool that's chosen" {
   set_time_limit(480s)
-  tab = looking.open_undrawn()
+  tab = open_page(:paused)
   looking.point_to(tab, plan.bend(2.5, 0))
   for (tool, is_painted) in [
     ("Once", true), ("Once", false), ("Paint", true), ("Once", true), ("Move", true),
@@ -266,9 +238,28 @@ test "T goes by the tool that's chosen" {
   }
 }
 
+test "the crosshair's keys wait until the mouse has let go" {
+  set_time_limit(480s)
+  (tab, crosshair) = (open_page(:paused), css(".crosshair"))
+  looking.point_to(tab, plan.bend(2.5, 0))
+  tab.pointer_down()
+  for key in ["shift+down", "t"] { tab.press(key) }
+  wait(300ms)
+  expect tab.count(crosshair) == 0 and tab.is_disabled("Erase all")
+
+  tab.pointer_up()
+  wait(300ms)
+  expect tab.is_enabled("Erase all")
+  tab.press("shift+down")
+  expect tab.count(crosshair) == 1
+  looking.tap(tab, plan.bend(2.5, 0))
+  wait(300ms)
+  expect tab.is_disabled("Erase all")
+}
+
 test "each arrow moves the crosshair its own way, and the map follows it to the edge of town" {
   set_time_limit(480s)
-  (tab, crosshair) = (looking.open_undrawn(), css(".crosshair"))
+  (tab, crosshair) = (open_page(:paused), css(".crosshair"))
   map = tab.bounding_box(looking.canvas())
   expect tab.count(crosshair) == 0
   tab.press("+")

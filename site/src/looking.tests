@@ -1,4 +1,4 @@
-// Helpers for tests that look at the picture.
+// Helpers for tests that open the page, point at it and look at its picture.
 import shading { Vec2, vec2 }
 import test_tabs { BoundingBox, BrowserTab, TestColor, css, open_blank_tab, wait }
 import ./lens { Lens }
@@ -8,36 +8,30 @@ import ./town/town { Town }
 
 pub fn canvas() -> Text { css("canvas") }
 
-// It's paused before its first frame, so it shows exactly the opening town. The software GPU is
-// slow, so the tab only draws when a test is about to look.
-pub fn open_town() -> BrowserTab {
-  tab = open_undrawn()
-  draw(tab)
-  tab
-}
+// A page that's `playing` is as a visitor opens it, with nothing touched. One that's `paused` has
+// had no frame yet, so it has exactly the opening town. The software GPU is slow, so a tab only
+// draws when a test is about to look, and one that's `drawn` is paused and ready for that.
+pub type Opening = playing | paused | drawn
 
-// The same, for a test that never looks at the picture.
-pub fn open_undrawn(width: Int = 1280, height: Int = 800, pixel_ratio: F64 = 1.0) -> BrowserTab {
-  tab = open_blank_tab()
-  tab.add_gpu()
-  tab.resize(width, height, pixel_ratio: pixel_ratio)
-  tab.set_frame_rate(10)
-  tab.visit("/")
-  tab.click("Pause")
-  tab.set_gpu_drawing(false)
-  wait(200ms)
-  tab
-}
-
-// The page as a visitor opens it, with the town running and nothing touched.
-pub fn open_playing(width: Int, height: Int, has_touch: Bool = true) -> BrowserTab {
+pub fn open_page(
+  opening: Opening,
+  width: Int = 1280,
+  height: Int = 800,
+  has_touch: Bool = false,
+  pixel_ratio: F64 = 1.0,
+) -> BrowserTab {
   tab = open_blank_tab()
   tab.add_gpu()
   if has_touch { tab.add_touch_screen() }
-  tab.resize(width, height)
+  tab.resize(width, height, pixel_ratio: pixel_ratio)
   tab.set_frame_rate(10)
   tab.visit("/")
   tab.set_gpu_drawing(false)
+  if opening == :playing { return tab }
+
+  tab.click("Pause")
+  wait(200ms)
+  if opening == :drawn { draw(tab) }
   tab
 }
 

@@ -1,8 +1,9 @@
-import test_tabs { BoundingBox, BrowserTab, becomes_true, css, open_tab, wait }
-import ./looking { is_inside }
+import test_tabs { BrowserTab, css, open_tab, wait }
+import ./looking { open_page }
 import ./session
 import ./town/helpers { commuters_of }
 import ./town/places
+import ./town/plan
 import ./town/tally { Status }
 
 with test_tabs
@@ -60,7 +61,7 @@ fn expect_mornings(tab: BrowserTab, counts: [Size]) {
 
 test "each figure, bar, chip and label shows its own part of the summary" {
   set_time_limit(480s)
-  (tab, desk) = (looking.open_undrawn(), Summary(session.opening_town()))
+  (tab, desk) = (open_page(:paused), Summary(session.opening_town()))
   expect tab.texts(css(".clock > *")) == [desk.clock, desk.caption]
   expect tab.texts(css(".headline")) == ["{desk.at_work()} of 200 at work"]
   expect tab.texts(css("#tally dt, #tally dd"))
@@ -80,7 +81,7 @@ fn numbers(tab: BrowserTab, selector: Str) -> List<Int> {
 
 test "for six mornings, the desk lists each count that was announced, and its tally adds up" {
   set_time_limit(900s)
-  tab = looking.open_undrawn()
+  tab = open_page(:paused)
   tab.set_frame_rate(4)
   tab.click("Fast forward")
   tab.click("Play")
@@ -114,7 +115,7 @@ test "for six mornings, the desk lists each count that was announced, and its ta
 
 test "at 5:40 a call is announced, marked and listed, and any phone shows its deadline" {
   set_time_limit(480s)
-  tab = looking.open_undrawn()
+  tab = open_page(:paused)
   expect tab.is_visible("No call is waiting.") and tab.is_visible("The first call is at 5:40 am.")
   expect tab.count(css(".caller, .toast, #calls li")) == 0
   looking.play_to_first_call(tab)
@@ -142,9 +143,23 @@ test "at 5:40 a call is announced, marked and listed, and any phone shows its de
   }
 }
 
+test "the desk shows plows turning to the streets that are painted" {
+  set_time_limit(480s)
+  tab = open_page(:drawn)
+  expect tab.count(css(".chips span")) == 12 and tab.count(css(".chips .is-priority")) == 0
+  looking.drag(tab, plan.bend(1, 0), plan.bend(10, 0))
+  tab.click("Play")
+  wait(6s)
+  (on_priority, digging) =
+    (tab.count(css(".chips .is-priority")), tab.count(css(".chips .is-digging")))
+  expect on_priority >= 2
+  expect tab.texts(css("#fleet p"))
+    == ["{on_priority} on priority streets, {digging} digging, 1 car overdue"]
+}
+
 test "the line about the plows adds the overdue cars, only while there are any" {
   set_time_limit(480s)
-  tab = looking.open_undrawn()
+  tab = open_page(:paused)
   var town = session.opening_town()
   for (seconds, overdue, ending) in [
     (0, 0, ""), (10, 1, ", 1 car overdue"), (23, 3, ", 3 cars overdue"), (20, 0, ""),
@@ -158,33 +173,4 @@ test "the line about the plows adds the overdue cars, only while there are any" 
     digging = town.plows.count(plow => plow.dig is not none)
     expect tab.texts(css("#fleet p")) == ["0 on priority streets, {digging} digging{ending}"]
   }
-}
-
-// The message is in the window, and each marker and its time are on the map, with nothing over
-// them.
-fn expect_call_in_sight(tab: BrowserTab, width: Int, height: Int) {
-  (message, map) = (tab.bounding_box(css(".toast")), tab.bounding_box(looking.canvas()))
-  expect is_inside(message, BoundingBox { x: 0.0, y: 0.0, width: F64(width), height: F64(height) })
-  expect not message.overlaps(map) and not message.overlaps(tab.bounding_box(css("#deadline")))
-  covers = tab.bounding_boxes(css(".hint, .toolbar, .zoom button"))
-  for box in tab.bounding_boxes(css(".caller, .caller small")) {
-    expect is_inside(box, map) and not covers.any(cover => cover.overlaps(box))
-  }
-}
-
-test "on an untouched phone, a call's message, its marker and all of its time are in sight" {
-  set_time_limit(480s)
-  (width, height, arrows) = each((700, 360, 0), (360, 700, 1), (844, 390, 0), (390, 800, 1))
-  tab = looking.open_playing(width, height)
-  expect becomes_true(5s, () => tab.count(css(".toast")) == 1)
-  wait(300ms)
-  expect tab.texts(css(".caller small")) == ["5:40 am"]
-    and tab.count(css(".caller .arrow")) == arrows
-  expect_call_in_sight(tab, width, height)
-
-  // The second caller lives on the bottom street, by the toolbar.
-  expect becomes_true(40s, () => tab.count(css(".toast", showing: "6:40 am")) == 1)
-  wait(300ms)
-  expect tab.texts(css(".caller small")) == ["5:40 am", "6:40 am"]
-  expect_call_in_sight(tab, width, height)
 }

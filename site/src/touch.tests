@@ -1,19 +1,17 @@
 // What fingers do to the paint.
 import math { tau }
 import random
+import shading { vec2 }
 import test_tabs { BrowserTab, css, wait }
-import ./looking { canvas }
+import ./hand { Hand, Tool }
+import ./lens { Lens }
+import ./looking { canvas, open_page }
+import ./session { opening_town }
 import ./town/dispatch { Coat }
 import ./town/plan
+import ./town/town { Town }
 
 with test_tabs
-
-fn open_paused_phone() -> BrowserTab {
-  tab = looking.open_playing(390, 800)
-  tab.click("Pause")
-  wait(300ms)
-  tab
-}
 
 // Where the middle of the street that runs east from a junction is, as the page opens.
 fn mid_street(tab: BrowserTab, column: F32, row: F32) -> (F64, F64) {
@@ -58,9 +56,24 @@ fn expect_painted(tab: BrowserTab, streets: [(F32, F32)]) {
   expect tab.is_disabled("Erase all")
 }
 
+test "a pinch zooms without painting" {
+  set_time_limit(480s)
+  tab = open_page(:playing, width: 390, height: 800, has_touch: true)
+  wait(300ms)
+  label = css(".label", text: "Snow dump")
+  before = tab.bounding_box(label).y
+  tab.finger_down(canvas(), 150.0, 250.0)
+  tab.finger_down(canvas(), 230.0, 250.0, finger: 2)
+  tab.finger_move(canvas(), 290.0, 250.0, finger: 2)
+  tab.finger_up(finger: 2)
+  tab.finger_up()
+  wait(300ms)
+  expect tab.bounding_box(label).y > before + 100.0 and tab.is_disabled("Erase all")
+}
+
 test "a pinch whose first finger slips 14 pixels paints nothing, and Undo still works" {
   set_time_limit(480s)
-  tab = open_paused_phone()
+  tab = open_page(:paused, width: 390, height: 800, has_touch: true)
   tap_at(tab, mid_street(tab, 4, 1))
   wait(300ms)
   tab.tap("Erase all")
@@ -75,7 +88,7 @@ test "a pinch whose first finger slips 14 pixels paints nothing, and Undo still 
 
 test "with Erase, such a pinch leaves a painted street painted" {
   set_time_limit(480s)
-  tab = open_paused_phone()
+  tab = open_page(:paused, width: 390, height: 800, has_touch: true)
   (x, y) = mid_street(tab, 4, 4)
   tap_at(tab, (x, y))
   tab.tap("Erase")
@@ -86,7 +99,7 @@ test "with Erase, such a pinch leaves a painted street painted" {
 
 test "a short stroke paints, and a long one keeps its paint when a second finger lands" {
   set_time_limit(480s)
-  tab = open_paused_phone()
+  tab = open_page(:paused, width: 390, height: 800, has_touch: true)
   slide(tab, mid_street(tab, 4, 1), 14.0)
   tab.finger_up()
   (x, y) = mid_street(tab, 4, 4)
@@ -97,7 +110,7 @@ test "a short stroke paints, and a long one keeps its paint when a second finger
 
 test "a finger's paint goes on once it has gone 30 pixels, and a mouse's sooner" {
   set_time_limit(480s)
-  tab = open_paused_phone()
+  tab = open_page(:paused, width: 390, height: 800, has_touch: true)
   (x, y) = mid_street(tab, 4, 4)
   slide(tab, (x, y), 14.0)
   wait(300ms)
@@ -117,25 +130,6 @@ test "a finger's paint goes on once it has gone 30 pixels, and a mouse's sooner"
   expect tab.is_enabled("Erase all")
   tab.pointer_up()
   expect_painted(tab, [(4, 4)])
-}
-
-test "the crosshair's keys wait until the mouse has let go" {
-  set_time_limit(480s)
-  (tab, crosshair) = (looking.open_undrawn(), css(".crosshair"))
-  looking.point_to(tab, plan.bend(2.5, 0))
-  tab.pointer_down()
-  for key in ["shift+down", "t"] { tab.press(key) }
-  wait(300ms)
-  expect tab.count(crosshair) == 0 and tab.is_disabled("Erase all")
-
-  tab.pointer_up()
-  wait(300ms)
-  expect tab.is_enabled("Erase all")
-  tab.press("shift+down")
-  expect tab.count(crosshair) == 1
-  looking.tap(tab, plan.bend(2.5, 0))
-  wait(300ms)
-  expect tab.is_disabled("Erase all")
 }
 
 // How a touch goes on once its first finger has wandered. Either finger of two may miss the map.
@@ -176,7 +170,7 @@ fn switch(tab: BrowserTab, edit model: Town, street: plan.StreetId, coat: Coat) 
 test "a pinch leaves the paint and Undo alone, and any other touch paints as a mouse would" {
   set_time_limit(480s)
   (tab, (tool, key)) = (
-    open_paused_phone(),
+    open_page(:paused, width: 390, height: 800, has_touch: true),
     each((Tool.paint, "p"), (Tool.once, "o"), (Tool.erase, "e"), (Tool.pan, "m")),
   )
   var model = opening_town(), luck = random.new(Int(tool))
