@@ -159,9 +159,10 @@ pub fn Traffic.conditions(self) -> Conditions {
     )
   }
 
+  stuck = @drivers.filter(each => each.car.state is :stuck(_))
   overdue = @drivers.filter(each => each.car.is_overdue(@minute()))
   List.filled_by(plan.street_count, street => Condition {
-    is_blocked: @drivers.any(each => each.car.is_stuck_on(street)),
+    is_blocked: stuck.any(each => each.car.is_stuck_on(street)),
     has_overdue: overdue.any(each => each.car.is_stuck_on(street)),
     trips: @trips[street],
   })
