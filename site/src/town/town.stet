@@ -189,6 +189,19 @@ fn Town.step(edit self, seconds: Tick) {
   hauling = road.in_lanes(@trucks.map(truck => truck.place))
   plows.step_all(edit @plows, seconds, plowing, edit @board, edit @snow, edit @traffic)
   @traffic.step(seconds, @day, @snow, plowing + hauling)
+
+  // Freeing a car doesn't move it, so the drivers' own turns are all that parks one.
+  prove every number, before in old @traffic.drivers {
+    driver.parks_fairly(before, @traffic.drivers[number])
+  }
+
+  // So an ambulance that's now at its caller's has just driven there.
+  prove every call in @log.calls {
+    if call.progress is :taken(number) and driver.has_reached_caller(@traffic.drivers[number]) {
+      callouts.has_pulled_in(call, (old @traffic.drivers)[number], @traffic.drivers[number])
+    }
+  }
+
   @log.step(@day.minute(), edit @traffic)
   plows.finish_passes(crews, @plows, @traffic.drivers, edit @board)
   for id in 0..@trucks.size {
